@@ -1,0 +1,25 @@
+import random
+import ./signals { to_pcm }
+
+expect block_energy([]) == 0
+expect block_energy(to_pcm([3, -4, 12])) == 169
+
+test "the energy is the sum of the squares" (samples: List<i16>) {
+  expect block_energy(to_pcm(samples)) == samples.sum(sample => Int(sample) * Int(sample))
+}
+
+test "every length and alignment matches the plain version" {
+  var rng = random.new(1)
+  pcm = rng.bytes(700)
+  for offset in 0..4 {
+    for count in 0..300 {
+      block = pcm[offset..offset + 2 * count]
+      expect block_energy(block) == plain_block_energy(block)
+    }
+  }
+}
+
+test "the loudest samples don't overflow a lane" {
+  count = each(2, 17, 960, 3841)
+  expect block_energy(to_pcm(List.filled(count, i16(-32_768)))) == count * (1 << 30)
+}
