@@ -1,0 +1,38 @@
+// Turns samples into one loudness level for each 20 ms block. Everything later works on levels.
+import ./energy
+
+pub const block_ms = 20
+pub const blocks_per_second = 1000 / block_ms
+
+// Samples per second. A block needs at least one, and a WAV header holds the rate in 32 bits.
+pub type Rate = Int where blocks_per_second <= it < 1 << 32
+
+// A level relative to the loudest possible sound, or the difference between two levels.
+pub type Decibels = Decimal(1)
+
+// The level of samples that stay within one step of zero, as a switched-off microphone's do.
+pub const muted: Decibels = -90.3
+
+const full_scale_power = 32_768.0 * 32_768.0
+
+fn block_level(pcm: [u8]) -> Decibels {
+  require pcm.size > 0
+
+  power = F64(energy.block_energy(pcm)) / F64(pcm.size / 2)
+  if power <= 1.0 { return muted }
+  tenths = (100.0 * (power / full_scale_power).log10()).round()
+  Decibels.units(tenths.to_int() else panic("a power between 1 and 2^30 has a logarithm"))
+}
+
+// Appends the level of each block of `pcm`, which has to begin on a whole second of its track. If
+// 20 ms isn't a whole number of samples, blocks differ by one sample, so that they never drift.
+pub fn add_levels(edit levels: List<Decibels>, pcm: [u8], rate: Rate) {
+  require pcm.size % 2 == 0
+
+  sample_count = pcm.size / 2
+  for block in 0..(sample_count * blocks_per_second).ceil_div(rate) {
+    start = block * rate / blocks_per_second
+    end = min((block + 1) * rate / blocks_per_second, sample_count)
+    levels.push(block_level(pcm[2 * start..2 * end]))
+  }
+}
