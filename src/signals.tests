@@ -5,3 +5,25 @@ pub fn to_pcm(samples: [i16]) -> List<u8> {
   for sample in samples { pcm.put_le16(u16.wrap(sample)) }
   pcm
 }
+
+pub fn chunk(id: Str, body: [u8]) -> List<u8> {
+  concat([id, u32(body.size).le_bytes(), body, List.filled(body.size % 2, u8(0))])
+}
+
+pub fn wav_format(rate: u32, channels: u16 = 1, bits: u16 = 16, tag: u16 = 1) -> List<u8> {
+  frame_size = channels * bits / 8
+  var body = List<u8>()
+  body.put_le16(tag)
+  body.put_le16(channels)
+  body.put_le32(rate)
+  body.put_le32(rate * frame_size)
+  body.put_le16(frame_size)
+  body.put_le16(bits)
+  body
+}
+
+pub fn riff(chunks: [u8]) -> List<u8> { chunk("RIFF", concat(["WAVE", chunks])) }
+
+pub fn wav_file(format: [u8], pcm: [u8]) -> List<u8> {
+  riff(chunk("fmt ", format) + chunk("data", pcm))
+}
