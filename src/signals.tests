@@ -1,4 +1,5 @@
 // Test helpers that make sound.
+import ./levels { Decibels, block_ms }
 
 pub fn to_pcm(samples: [i16]) -> List<u8> {
   var pcm = List<u8>()
@@ -27,3 +28,6 @@ pub fn riff(chunks: [u8]) -> List<u8> { chunk("RIFF", concat(["WAVE", chunks])) 
 pub fn wav_file(format: [u8], pcm: [u8]) -> List<u8> {
   riff(chunk("fmt ", format) + chunk("data", pcm))
 }
+
+// The blocks of a level that's held for a while.
+pub fn held(level: Decibels, ms: Size) -> List<Decibels> { List.filled(ms / block_ms, level) }
