@@ -4,6 +4,8 @@ import ./levels { Rate }
 // Where a file's 16-bit samples are, in bytes, and how fast they were recorded.
 pub data Layout { offset: Size, size: Size, rate: Rate } where size % 2 == 0
 
+pub fn Layout.bytes_per_second(self) -> Int { 2 * @rate }
+
 pub table Problem | message: Str {
   cut_short       | "the WAV file is cut short"
   damaged         | "the WAV header is damaged"
@@ -11,7 +13,7 @@ pub table Problem | message: Str {
   not_mono        | "the track isn't mono: give each microphone its own file"
 }
 
-const riff_header_size = 12
+pub const riff_header_size = 12
 const chunk_header_size = 8
 const basic_format_size = 16
 const extensible_format_size = 40
