@@ -1,0 +1,29 @@
+fn problem(rows: Str, header: Str = "speaker,start,end") -> Text {
+  _ = parse("{header}\n{rows}", 60_000) catch e { return e.message }
+  "accepted"
+}
+
+test "a spreadsheet's file is read, and put in order of time" {
+  text =
+    "\u{feff}Start, End ,Topic,Speaker\r\n0:30, 1:00,buses,\"Li, Bo\"\r\n,,,\r\n1.5,30,,Ann\r\n"
+  expect parse(text, 60_000) == [
+    Turn { speaker: "Ann", start_ms: 1500, end_ms: 30_000 },
+    Turn { speaker: "Li, Bo", start_ms: 30_000, end_ms: 60_000 },
+  ]
+}
+
+test "a mistake is reported with its line" {
+  expect problem("Ann,0,60.001") == "line 2: the turn runs past a track's end at 0:01:00.000"
+  expect problem("Bo,9.999,20\nAnn,0,10") == "line 2: the turn starts before Ann's has ended"
+  expect problem("Ann,0,10\nBo,0,10") == "line 3: the turn starts before Ann's has ended"
+  expect problem("Ann,5,5") == "line 2: the turn has to end after it starts"
+  expect problem(" ,0,5") == "line 2: the speaker has no name"
+  expect problem("Ann,0,7pm") == "line 2: the end isn't a time such as 95.5, 1:35 or 0:01:35.500"
+  expect problem("Li, Bo,0,5").contains("line 2")
+}
+
+test "a file without turns or columns is refused" {
+  expect problem("") == "there are no turns"
+  expect problem("", header: "") == "there are no turns"
+  expect problem("Ann,0,5", header: "speaker,start,stop") == "there's no column named end"
+}
