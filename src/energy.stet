@@ -2,7 +2,7 @@
 // 16 bits wide and little-endian.
 
 // A square is at most 2^30, so the energy of this many bytes fits in an Int.
-const max_block_bytes = 1 << 32
+pub const max_block_bytes = 1 << 32
 
 // The plain version, which defines the answer.
 fn plain_block_energy(pcm: [u8]) -> Int {

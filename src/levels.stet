@@ -16,7 +16,7 @@ pub const muted: Decibels = -90.3
 const full_scale_power = 32_768.0 * 32_768.0
 
 fn block_level(pcm: [u8]) -> Decibels {
-  require pcm.size > 0
+  require pcm.size % 2 == 0, 0 < pcm.size <= energy.max_block_bytes
 
   power = F64(energy.block_energy(pcm)) / F64(pcm.size / 2)
   if power <= 1.0 { return muted }

@@ -1,0 +1,83 @@
+import ./signals { held }
+
+// Each level is held for a second.
+fn track_of(seconds: [Decibels]) -> Track {
+  Track(seconds.flat_map(level => held(level, 1000)), 1000 * seconds.size)
+}
+
+fn blocks_of(podium: Track, board: [Track], start_ms: Size = 0) -> List<Block> {
+  classify(podium, board, Turn { speaker: "Ann", start_ms, end_ms: podium.length_ms })
+}
+
+// What the board heard at the end of each second, with a + if the podium had direct sound.
+fn heard(podium: [Decibels], board: [List<Decibels>], from_second: Size = 0) -> Text {
+  blocks = blocks_of(track_of(podium), board.map(each => track_of(each)), 1000 * from_second)
+  ends = blocks.chunks(levels.blocks_per_second).map(second => second[second.size - 1])
+  ends.map(block => "{block.board.name}{if block.podium_is_direct { "+" } else { "" }}").join(" ")
+}
+
+test "silence, the speaker, both and the board are told apart" {
+  expect heard([-60, -20, -20, -38], [[-60, -38, -22, -20]]) == "quiet leakage+ direct+ direct"
+}
+
+test "a board microphone may be turned up until its leakage is louder than the podium" {
+  expect heard([-70, -30, -30, -48], [[-46, -24, -8, -6]]) == "quiet leakage+ direct+ direct"
+}
+
+test "a hissing podium microphone doesn't turn leakage into direct sound" {
+  expect heard([-45, -20, -20], [[-70, -35, -22]]) == "quiet leakage+ direct+"
+}
+
+test "a shout's leakage isn't direct, though a softer board member is" {
+  expect heard([-70, -30, -3, -70, -55], [[-70, -45, -18, -70, -40]])
+    == "quiet leakage+ leakage+ quiet direct"
+}
+
+test "a soft sound within a second of a shout can't be told from its echo" {
+  expect heard([-70, -30, -3, -55], [[-70, -45, -18, -40]]) == "quiet leakage+ leakage+ leakage+"
+}
+
+test "leakage may be 9 dB over its measured level" {
+  expect heard([-70, -20, -20, -20], [[-70, -45, -36, -35.9]]) == "quiet leakage+ leakage+ direct+"
+}
+
+test "a speaker who stands back is measured apart from one who leaned in" {
+  expect heard([-70, -10, -10, -30], [[-70, -40, -40, -40]], from_second: 3) == "leakage+"
+}
+
+test "soft crosstalk for most of a turn isn't taken for leakage" {
+  expect heard([-70, -20, -20, -20], [[-70, -42, -28, -28]]) == "quiet leakage+ direct+ direct+"
+}
+
+test "the board is heard when the speaker never gets a word in" {
+  expect heard([-60, -38, -38], [[-60, -20, -20]]) == "quiet direct direct"
+}
+
+test "a microphone that's switched on late still hears leakage as leakage" {
+  expect heard([-60, -20, -20, -20], [[muted, muted, muted, -38]]) == "quiet quiet+ quiet+ leakage+"
+}
+
+test "a podium with a noise gate says nothing about the board's gain" {
+  expect heard([muted, -38], [[-55, -20]]) == "quiet direct"
+}
+
+test "direct sound on any one microphone is enough" {
+  expect heard([-60, -20, -20, -20], [[-60, -38, -20, -38], [-60, -60, -60, -20]])
+    == "quiet leakage+ direct+ direct+"
+}
+
+test "leakage that arrives late is leakage, even if its source was before the turn" {
+  podium = Track(held(-20.0, 1000) + held(-60.0, 1000), 2000)
+  board = Track(held(-60.0, 100) + held(-38.0, 1000) + held(-60.0, 900), 2000)
+  blocks = blocks_of(podium, [board], each(0, 1000))
+  expect blocks.any(block => block.board == :leakage)
+  expect not blocks.any(block => block.board == :direct)
+}
+
+test "a turn gets just its own part of the blocks at its ends" {
+  quiet = track_of([-60])
+  long = classify(quiet, [quiet], Turn { speaker: "Ann", start_ms: 15, end_ms: 47 })
+  short = classify(quiet, [quiet], Turn { speaker: "Ann", start_ms: 22, end_ms: 23 })
+  expect long.map(block => block.ms) == [5, 20, 7]
+  expect short.map(block => block.ms) == [1]
+}
