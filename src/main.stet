@@ -2,25 +2,39 @@
 import cli
 import io
 import system
+import ./audit { Meeting }
 import ./levels { Rate }
+import ./policy { Policy }
 import ./report
 import ./track { Track }
 import ./track_file
+import ./turns { Turn }
 import ./wav
 
 const bad_input: u8 = 2
 const output_lost: u8 = 3
 
-// Measures the tracks of a public meeting. Tracks are mono 16-bit PCM, as WAV or with no header.
+// Measures each commenter's speaking, silent and interrupted time, and the extension that's due.
+// Tracks are mono 16-bit PCM, as WAV or with no header, and all begin at the same instant.
 data Options {
-  podium: cli.File,   // the podium microphone's track
-  board: BoardFiles,  // a track for each of the board's microphones
-  rate: Rate?,        // samples per second, for tracks that have no header
+  turns: cli.File,                   // CSV with the columns speaker, start and end
+  podium: cli.File,                  // the podium microphone's track
+  board: BoardFiles,                 // a track for each of the board's microphones
+  rate: Rate?,                       // samples per second, for tracks that have no header
+  min_interruption: Length = 300ms,  // ignore board sound that's briefer than this
+  threshold: Length = 0s,            // a turn that lost less than this earns nothing
+  round_up: Step = 1s,               // round extensions up to a multiple of this
+  cap: Length?,                      // the longest extension
 }
 
-Options is cli.Cli { podium as "PODIUM", board as "BOARD" }
+Options is cli.Cli { turns as "TURNS", podium as "PODIUM", board as "BOARD" }
 
 type BoardFiles = List<cli.File> where it.size > 0
+
+type Length = Duration
+  where it >= 0s and it.micros() % 1000 == 0, "has to be zero or more whole milliseconds"
+
+type Step = Length where it > 0s, "has to be more than zero"
 
 data InputError { message: Text }
 
@@ -38,11 +52,57 @@ fn read_track(file: cli.File, raw_rate: Rate?) -> Track {
   }
 }
 
+fn read_turns(file: cli.File, recorded_ms: Size) -> List<Turn> {
+  text = io.read_text(file.path()) catch e { fail InputError { message: "{e.unquoted()}" } }
+  turns.parse(text, recorded_ms) catch e { fail input_error(file, e.message) }
+}
+
+fn read_meeting(options: Options) -> Meeting {
+  // No turn is judged on time that a track didn't record.
+  claim if succeeds {
+    every turn in result.turns {
+      turn.end_ms <= result.podium.length_ms
+        and every each in result.board { turn.end_ms <= each.length_ms }
+    }
+  }
+
+  podium = read_track(options.podium, options.rate)
+  var board = List<Track>(), recorded_ms = podium.length_ms
+  for file in options.board {
+    invariant recorded_ms <= podium.length_ms
+      and every each in board { recorded_ms <= each.length_ms }
+
+    recorded = read_track(file, options.rate)
+
+    // A pattern such as *.wav can name the podium again, and the speakers would interrupt
+    // themselves.
+    if recorded == podium {
+      fail input_error(file, "the track is the same as the podium's")
+    }
+
+    recorded_ms = min(recorded_ms, recorded.length_ms)
+    board.push(recorded)
+  }
+
+  Meeting { podium, board, turns: read_turns(options.turns, recorded_ms) }
+}
+
 fn run(options: Options) -> Text {
-  var track_files: List<cli.File> = [options.podium]
-  track_files.extend(options.board)
-  tracks = track_files.map(file => read_track(file, options.rate))
-  report.tracks_table(track_files.map(file => "{file.text()}"), tracks)
+  min_interruption_ms = options.min_interruption.ms()
+  rules = Policy {
+    threshold_ms: options.threshold.ms(),
+    step_ms: options.round_up.ms(),
+    cap_ms: options.cap?.ms(),
+  }
+
+  meeting = read_meeting(options)
+  sections = [
+    report.findings_table(meeting.findings(min_interruption_ms, rules)),
+    report.policy_lines(min_interruption_ms, rules),
+    report.tracks_table(meeting, options.podium.text(), options.board.map(file => file.text())),
+  ]
+
+  sections.join("\n")
 }
 
 fn main() -> u8 {

@@ -19,6 +19,7 @@ fn with_meeting(scene: fn()) {
     write_file("podium.wav", wav_file(wav_format(rate), podium))
     write_file("chair.wav", wav_file(wav_format(rate), chair))
     write_file("chair.raw", chair)
+    write_file("turns.csv", "speaker,start,end\nAnn,0:08.505,0:41\nBo,0:50,1:20\n")
     scene()
   })
 }
@@ -29,21 +30,60 @@ fn refusal(message: Str) -> CommandResult {
 
 test "the report of a meeting" with scenarios {
   expected = """
-    Track            Length  Background
-    podium.wav  0:01:30.000    -60.8 dB
-    chair.wav   0:01:30.000    -64.3 dB
+    Speaker        Start   Length  Speaking  Silent  Interrupted  Extension
+    Ann      0:00:08.505  32.495s   30.000s  2.495s       0.000s     0.000s
+    Bo       0:00:50.000  30.000s   23.000s  0.000s       7.000s     7.000s
+
+    An interruption is at least 0.300s of the board's own sound.
+    Interrupted time is given back, rounded up to a multiple of 1.000s.
+
+    Microphone  Track            Length  Background
+    podium      podium.wav  0:01:30.000    -60.8 dB
+    board       chair.wav   0:01:30.000    -64.3 dB
 
     """
   with_meeting(() => {
-    expect run_command("podium.wav chair.wav") == CommandResult { stdout: expected }
-    expect run_command("podium.wav chair.raw --rate 100")
+    expect run_command("turns.csv podium.wav chair.wav") == CommandResult { stdout: expected }
+    expect run_command("turns.csv podium.wav chair.raw --rate 100")
       == CommandResult { stdout: expected.replace("chair.wav", "chair.raw") }
+  })
+}
+
+// Options, and the last two columns of Bo's row under them.
+table PolicyCase | options: Str            | interrupted: Str | extension: Str | statement: Str {
+  rounded        | "--round-up 5s"         | "7.000s"         | "10.000s"      | "multiple of 5.000s"
+  capped         | "--cap 4.5s"            | "7.000s"         | "4.500s"       | "longer than 4.500s"
+  too_little     | "--threshold 8s"        | "7.000s"         | "0.000s"       | "less than 8.000s"
+  too_brief      | "--min-interruption 8s" | "0.000s"         | "0.000s"       | "at least 8.000s"
+}
+
+test "each option changes the policy" with scenarios {
+  case = each(PolicyCase.all)
+  with_meeting(() => {
+    output = run_command("turns.csv podium.wav chair.wav {case.options}").stdout
+    expect output.lines()[2].words().list()[5..] == [case.interrupted, case.extension]
+    expect output.contains(case.statement)
+  })
+}
+
+test "turns have to fit in the shortest track" with scenarios {
+  with_meeting(() => {
+    write_file("short.wav", wav_file(wav_format(rate), pcm([(20, 79)])))
+    expect run_command("turns.csv podium.wav short.wav chair.wav")
+      == refusal("turns.csv: line 3: the turn runs past a track's end at 0:01:19.000")
+  })
+}
+
+test "the podium can't also be a board microphone" with scenarios {
+  with_meeting(() => {
+    expect run_command("turns.csv podium.wav chair.wav podium.wav")
+      == refusal("podium.wav: the track is the same as the podium's")
   })
 }
 
 test "a track that can't be used is refused" with scenarios {
   with_meeting(() => {
-    command = "podium.wav bad --rate 100"
+    command = "turns.csv podium.wav bad --rate 100"
     expect run_command(command) == refusal("bad: no such file or folder")
     write_file("bad", "")
     expect run_command(command) == refusal("bad: the track has no samples")
@@ -53,22 +93,26 @@ test "a track that can't be used is refused" with scenarios {
     expect run_command(command) == refusal("bad: the track is neither plain WAV nor headerless PCM")
     write_file("bad", wav_file(wav_format(rate), "abcd")[..46])
     expect run_command(command) == refusal("bad: the WAV file is cut short")
-    expect run_command("podium.wav chair.raw")
+    expect run_command("turns.csv podium.wav chair.raw")
       == refusal("chair.raw: the track has no WAV header, so give its sample rate with --rate")
   })
 }
 
 test "a wrong command line is refused" with scenarios {
   with_meeting(() => {
-    expect run_command("podium.wav").exit_code == 2
-    expect run_command("podium.wav chair.raw --rate 49").exit_code == 2
+    expect run_command("turns.csv podium.wav").exit_code == 2
+    expect run_command("turns.csv podium.wav chair.raw --rate 49").exit_code == 2
+    for option in ["--round-up 0s", "--round-up 50us", "--cap=-1s", "--threshold soon"] {
+      expect run_command("turns.csv podium.wav chair.wav {option}").exit_code == 2
+    }
+
     expect run_command("--help").stdout.contains("usage")
   })
 }
 
 test "a reader that goes away ends the tool with 141" with scenarios {
   with_meeting(() => {
-    process = start_command("podium.wav chair.wav")
+    process = start_command("turns.csv podium.wav chair.wav")
     process.close_output()
     expect process.wait_for_exit(1m) == 141
   })

@@ -1,15 +1,59 @@
 // The text that the command prints.
 import unicode
+import ./audit { Finding, Meeting }
+import ./policy { Policy }
 import ./timecode
 import ./track { Track }
 
-pub fn tracks_table(names: [Text], tracks: [Track]) -> Text {
-  require names.size == tracks.size
+type Seconds = Decimal(3)
 
-  var rows: List<List<Text>> = [["Track", "Length", "Background"]]
-  for i, each in tracks {
-    rows.push([names[i], timecode.format(each.length_ms), "{each.background} dB"])
+// Times are printed to the millisecond, so that the printed columns add up too.
+fn seconds(ms: Int) -> Text { "{Seconds.units(ms)}s" }
+
+pub fn findings_table(findings: [Finding]) -> Text {
+  var rows: List<List<Text>> = [
+    ["Speaker", "Start", "Length", "Speaking", "Silent", "Interrupted", "Extension"],
+  ]
+
+  for found in findings {
+    rows.push([
+      found.turn.speaker,
+      timecode.format(found.turn.start_ms),
+      seconds(found.turn.length_ms()),
+      seconds(found.times.speaking_ms),
+      seconds(found.times.silent_ms),
+      seconds(found.times.interrupted_ms),
+      seconds(found.extension_ms),
+    ])
   }
 
-  unicode.format_table(rows, [:left, :right, :right])
+  unicode.format_table(rows, [:left, :right, :right, :right, :right, :right, :right])
+}
+
+// States the settings, so that anyone with the report and the tracks can repeat the audit.
+pub fn policy_lines(min_interruption_ms: Size, rules: Policy) -> Text {
+  var text =
+    "An interruption is at least {seconds(min_interruption_ms)} of the board's own sound.\n"
+  text.add(
+    "Interrupted time is given back, rounded up to a multiple of {seconds(rules.step_ms)}.\n"
+  )
+  if rules.threshold_ms > 0 {
+    text.add("A turn that lost less than {seconds(rules.threshold_ms)} earns nothing.\n")
+  }
+
+  if rules.cap_ms is some(cap) { text.add("No extension is longer than {seconds(cap)}.\n") }
+  text
+}
+
+pub fn tracks_table(meeting: Meeting, podium_name: Str, board_names: [Str]) -> Text {
+  require board_names.size == meeting.board.size
+
+  var rows: List<List<Text>> = [["Microphone", "Track", "Length", "Background"]]
+  rows.push(track_row("podium", podium_name, meeting.podium))
+  for i, name in board_names { rows.push(track_row("board", name, meeting.board[i])) }
+  unicode.format_table(rows, [:left, :left, :right, :right])
+}
+
+fn track_row(microphone: Str, name: Str, recorded: Track) -> List<Text> {
+  [microphone, name, timecode.format(recorded.length_ms), "{recorded.background} dB"]
 }

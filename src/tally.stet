@@ -9,14 +9,13 @@ const min_speech_ms = 100
 
 type Category = speaking | silent | interrupted
 
-pub data Tally { speaking_ms: Int = 0, silent_ms: Int = 0, interrupted_ms: Int = 0 }
+pub data Tally { speaking_ms: Size = 0, silent_ms: Size = 0, interrupted_ms: Size = 0 }
 
 // A stretch of the board's sound is ignored if it adds up to less than `min_interruption_ms`.
 pub fn count(blocks: [Block], min_interruption_ms: Size) -> Tally {
   // The categories add up to the turn's length.
   claim result.speaking_ms + result.silent_ms + result.interrupted_ms
     == blocks.sum(block => block.ms)
-  claim result.speaking_ms >= 0 and result.silent_ms >= 0 and result.interrupted_ms >= 0
 
   // None of the interrupted time is leakage, and there's none unless the board made a sound.
   claim result.interrupted_ms

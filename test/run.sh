@@ -19,14 +19,16 @@ expect_text() {
 }
 
 head -c 32000 /dev/zero > quiet.raw
-expect_exit 0 "$PROGRAM" quiet.raw quiet.raw --rate 8000
-expect_text out '0:00:02.000'
+{ head -c 16000 /dev/zero; head -c 16000 /dev/zero | tr '\0' ' '; } > loud.raw
+printf 'speaker,start,end\nAnn,0.5,2\n' > turns.csv
+expect_exit 0 "$PROGRAM" turns.csv quiet.raw loud.raw --rate 8000
+expect_text out 'Ann      0:00:00.500  1.500s    0.000s  0.500s       1.000s     1.000s'
 
-expect_exit 2 "$PROGRAM" missing quiet.raw
+expect_exit 2 "$PROGRAM" turns.csv missing quiet.raw
 expect_text err 'no such file or folder'
 
 mkfifo pipe
-expect_exit 2 "$PROGRAM" pipe quiet.raw --rate 8000
+expect_exit 2 "$PROGRAM" turns.csv pipe quiet.raw --rate 8000
 expect_text err 'ordinary file'
 
 expect_exit 0 "$PROGRAM" --help
