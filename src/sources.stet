@@ -16,6 +16,11 @@ const sample_lead: Decibels = 6.0
 // How much louder than its measured level leakage may get, as the speaker moves or changes pitch.
 const leakage_margin: Decibels = 9.0
 
+// The margin is narrower just after a microphone's sound has passed the wide one. Otherwise the
+// softer syllables of someone who talks over the speaker would be taken for leakage.
+const talking_margin: Decibels = 3.0
+const talking_blocks = 300 / block_ms
+
 // Sound is never leakage unless its source leads by at least this much.
 const least_lead: Decibels = 3.0
 
@@ -34,7 +39,8 @@ type BlockMs = Int where 0 < it <= block_ms
 type Microphone {
   track: read Track,
   extra_gain: Decibels,
-  leakage_limit: Decibels,  // Sound up to this level, relative to the podium's echo, is leakage.
+  leakage: Decibels,        // How loudly it hears the speaker, relative to the podium's microphone.
+  talking_until: Size = 0,  // The narrow margin applies before this block.
 }
 
 pub fn classify(podium: Track, board: [Track], turn: Turn) -> List<Block> {
@@ -42,7 +48,7 @@ pub fn classify(podium: Track, board: [Track], turn: Turn) -> List<Block> {
   claim result.sum(block => block.ms) == turn.end_ms - turn.start_ms
 
   (first, end) = (turn.start_ms / block_ms, turn.end_ms.ceil_div(block_ms))
-  microphones = board.map(each => calibrate(podium, each, first, end))
+  var microphones = board.map(each => calibrate(podium, each, first, end))
   var blocks = List<Block>(), podium_echo = echo_before(podium, first), board_echo = muted
   for at in first..end {
     invariant blocks.sum(block => block.ms)
@@ -50,6 +56,7 @@ pub fn classify(podium: Track, board: [Track], turn: Turn) -> List<Block> {
 
     level = podium.levels[at]
     podium_echo = next_echo(podium_echo, level)
+    for edit microphone in microphones { microphone.notice_talk(at, podium_echo) }
     board_echo = next_echo(board_echo, loudest_direct(microphones, at, podium_echo))
     blocks.push(Block {
       ms: min((at + 1) * block_ms, turn.end_ms) - max(at * block_ms, turn.start_ms),
@@ -74,12 +81,9 @@ fn calibrate(podium: Track, board: Track, first: Size, end: Size) -> Microphone 
     }
   }
 
-  var leakage_limit = gain - least_lead
-  if not samples.is_empty() {
-    leakage_limit = min(leakage_limit, samples.sorted()[samples.size / 4] + leakage_margin)
-  }
-
-  Microphone { track: board, extra_gain: gain, leakage_limit }
+  // With no samples, assume the most leakage that there can be.
+  leakage = samples.sorted().get(samples.size / 4) else (gain - least_lead)
+  Microphone { track: board, extra_gain: gain, leakage }
 }
 
 // How far a board microphone is turned up beyond the podium's, judging by the room's noise in each.
@@ -98,10 +102,20 @@ fn echo_before(podium: Track, block: Size) -> Decibels {
   echo
 }
 
+fn Microphone.exceeds_leakage(self, at: Size, podium_echo: Decibels, margin: Decibels) -> Bool {
+  @track.levels[at] > podium_echo + min(@leakage + margin, @extra_gain - least_lead)
+}
+
+fn Microphone.notice_talk(edit self, at: Size, podium_echo: Decibels) {
+  if @track.is_sound(@track.levels[at]) and @exceeds_leakage(at, podium_echo, leakage_margin) {
+    @talking_until = at + 1 + talking_blocks
+  }
+}
+
 fn Microphone.sound(self, at: Size, podium_echo: Decibels) -> BoardSound {
-  level = @track.levels[at]
-  if not @track.is_sound(level) { return :quiet }
-  if level <= podium_echo + @leakage_limit { :leakage } else { :direct }
+  if not @track.is_sound(@track.levels[at]) { return :quiet }
+  margin = if at < @talking_until { talking_margin } else { leakage_margin }
+  if @exceeds_leakage(at, podium_echo, margin) { :direct } else { :leakage }
 }
 
 fn board_sound(microphones: [Microphone], at: Size, podium_echo: Decibels) -> BoardSound {

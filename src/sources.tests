@@ -41,6 +41,12 @@ test "leakage may be 9 dB over its measured level" {
   expect heard([-70, -20, -20, -20], [[-70, -45, -36, -35.9]]) == "quiet leakage+ leakage+ direct+"
 }
 
+test "softer sound is direct for just 300 ms after sound that clearly is" {
+  podium = track_of([-70, -20, -20, -20])
+  board = Track(held(-70.0, 1000) + held(-45.0, 1000) + held(-20.0, 100) + held(-40.0, 1900), 4000)
+  expect blocks_of(podium, [board]).count(block => block.board == :direct) * block_ms == 100 + 300
+}
+
 test "a speaker who stands back is measured apart from one who leaned in" {
   expect heard([-70, -10, -10, -30], [[-70, -40, -40, -40]], from_second: 3) == "leakage+"
 }
