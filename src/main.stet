@@ -84,7 +84,7 @@ fn read_meeting(options: Options) -> Meeting {
     board.push(recorded)
   }
 
-  Meeting { podium, board, turns: read_turns(options.turns, recorded_ms) }
+  Meeting(podium, board, read_turns(options.turns, recorded_ms))
 }
 
 fn run(options: Options) -> Text {

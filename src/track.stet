@@ -8,7 +8,7 @@ const blocks_per_span = 10
 // The background is at least the level that the quietest 1 in 50 spans stay under.
 const quiet_share = 50
 
-// Five seconds that are this even and this quiet are noise, since speech rises and falls more.
+// Five seconds that are this even and this quiet may be noise.
 const steady_spans = 25
 const steady_range: Decibels = 6.0
 const loudest_steady_noise: Decibels = -45.0
@@ -22,7 +22,7 @@ pub data Track { levels: List<Decibels>, length_ms: Size, background: Decibels }
 pub fn Track.new(take block_levels: List<Decibels>, length_ms: Size) -> Track {
   require block_levels.size > 0, length_ms <= block_levels.size * block_ms
 
-  Track { background: background_level(block_levels), levels: block_levels, length_ms }
+  Track { background: quietest_level(block_levels), levels: block_levels, length_ms }
 }
 
 pub fn Track.is_sound(self, level: Decibels) -> Bool { level >= @background + sound_margin }
@@ -32,24 +32,48 @@ pub fn span_peaks(block_levels: [Decibels]) -> List<Decibels> {
   block_levels.chunks(blocks_per_span).filter_map(span => span.max())
 }
 
-// The quietest moments alone would mislead if a microphone was off for a while, or a fan came on
-// later, since the room's noise would then pass for speech. So steady noise raises the level.
-fn background_level(block_levels: [Decibels]) -> Decibels {
+fn quietest_level(block_levels: [Decibels]) -> Decibels {
   require block_levels.size > 0
 
   peaks = span_peaks(block_levels)
-  var background = peaks.sorted()[peaks.size / quiet_share]
-  for end in steady_spans..=peaks.size {
-    if steady_noise(peaks[end - steady_spans..end]) is some(noise) {
-      background = max(background, noise)
-    }
-  }
-
-  background
+  peaks.sorted()[peaks.size / quiet_share]
 }
 
-// Returns the level of these spans, if they hold nothing but steady noise.
-fn steady_noise(peaks: [Decibels]) -> Decibels? {
+// The quietest moments mislead if a microphone was off for a while, or a fan came on later, since
+// the room's noise would then pass for speech. So steady noise raises a track's background. It only
+// counts when no microphone hears anything else, because faint leakage can be just as steady.
+pub fn allow_for_steady_noise(edit podium: Track, edit board: [Track]) {
+  var is_idle = podium.steady_noise().map(noise => noise is not none)
+  for each in board {
+    noises = each.steady_noise()
+    is_idle.truncate(noises.size)  // Tracks may differ in length.
+    for at, edit idle in is_idle { idle = idle and noises[at] is not none }
+  }
+
+  podium.background = podium.loudest_noise(is_idle)
+  for edit each in board { each.background = each.loudest_noise(is_idle) }
+}
+
+fn Track.loudest_noise(self, is_idle: [Bool]) -> Decibels {
+  noises = @steady_noise()
+  var loudest = @background
+  for at, idle in is_idle {
+    if idle and noises[at] is some(noise) { loudest = max(loudest, noise) }
+  }
+
+  loudest
+}
+
+// For each span, the level of the five seconds that it begins, if they may be steady noise.
+fn Track.steady_noise(self) -> List<Decibels?> {
+  peaks = span_peaks(@levels)
+  var noises = List<Decibels?>()
+  for end in steady_spans..=peaks.size { noises.push(@noise_level(peaks[end - steady_spans..end])) }
+  noises
+}
+
+fn Track.noise_level(self, peaks: [Decibels]) -> Decibels? {
   (low, high) = (try peaks.min(), try peaks.max())
-  if high - low <= steady_range and low <= loudest_steady_noise { low } else { none }
+  is_quiet = low <= loudest_steady_noise or not @is_sound(low)
+  if is_quiet and high - low <= steady_range { low } else { none }
 }

@@ -6,6 +6,17 @@ fn speech(level: Decibels) -> List<Decibels> {
   List.filled(15, held(level, 600) + held(level - 12.0, 200)).flat_map(word => word)
 }
 
+fn backgrounds(first: [Decibels], second: [Decibels]) -> (Decibels, Decibels) {
+  var podium = Track(first, first.size * block_ms), board = [Track(second, second.size * block_ms)]
+  allow_for_steady_noise(edit podium, edit board)
+  (podium.background, board[0].background)
+}
+
+// The background of a track beside one that has nothing but a loud hiss.
+fn background_level(heard: [Decibels]) -> Decibels {
+  backgrounds(heard, held(-40.0, heard.size * block_ms)).0
+}
+
 expect background_level([-60.0]) == -60.0
 
 test "a short pause is enough to show the background" {
@@ -23,6 +34,20 @@ test "time with the microphone or the fan off doesn't lower the background" {
 
 test "neither faint speech nor a loud, even sound is background" {
   expect background_level(held(-80.0, 2000) + speech(-50.0) + held(-20.0, 10_000)) == -80.0
+}
+
+test "a fan raises both backgrounds, though the tracks differ in length" {
+  long = held(-75.0, 2000) + held(-52.0, 9000)
+  short = held(-70.0, 2000) + held(-50.0, 5000)
+  expect backgrounds(long, short) == (-52.0, -50.0)
+  expect backgrounds(short, long) == (-50.0, -52.0)
+}
+
+test "faint, even leakage isn't background" {
+  source = held(-70.0, 2000) + held(-28.0, 8000)
+  leaked = held(-70.0, 2000) + held(-46.0, 8000)
+  expect backgrounds(source, leaked) == (-70.0, -70.0)
+  expect backgrounds(leaked, source) == (-70.0, -70.0)
 }
 
 test "a rumble whose blocks vary widely isn't sound" {

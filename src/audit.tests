@@ -1,0 +1,80 @@
+// Audits generated recordings of a room, where it's known who talked and when.
+import random { Rng }
+import ./levels { Decibels }
+import ./signals { to_pcm }
+
+const rate = 1000  // A sample is a millisecond.
+const length_ms = 32_000
+
+data Room { leakage_db: LeakageDb, board_gain_db: GainDb, delay_ms: DelayMs, seed: u32 }
+
+type LeakageDb = Int where -35 <= it <= -14
+type GainDb = Int where -10 <= it <= 10
+type DelayMs = Int where 0 <= it <= 60
+
+fn amplitude(db: Int) -> F64 { 10.0.pow(F64(db) / 20.0) }
+
+// Syllables of noise with varying length and loudness, during each span of milliseconds.
+fn voice(edit rng: Rng, spans: [(Int, Int)]) -> List<F64> {
+  var samples = List.filled(length_ms, 0.0)
+  for (start, end) in spans {
+    var at = start
+    while at < end {
+      syllable_end = min(at + rng.between(100, 300), end)
+      loudness = 1000.0 * amplitude(rng.between(-4, 4))
+      for i in at..syllable_end { samples[i] = loudness * rng.normal() }
+      at = syllable_end + rng.below(40)
+    }
+  }
+
+  samples
+}
+
+// What a microphone records of a voice beside it, a voice across the room, and the room's noise.
+fn Room.record(self, edit rng: Rng, near: [F64], far: [F64], gain_db: Int) -> Track {
+  (leakage, gain) = (amplitude(@leakage_db), amplitude(gain_db))
+  var leaked = List.filled(length_ms, 0.0), samples = List<i16>(), found = List<Decibels>()
+  for at in 0..length_ms {
+    if at >= @delay_ms { leaked[at] = leakage * far[at - @delay_ms] }
+    if at >= 70 { leaked[at] += 0.5 * leaked[at - 70] }  // The far wall's echo.
+    sample = gain * (near[at] + leaked[at] + 10.0 * rng.normal())
+    samples.push(i16(sample.to_int_clamped(-32_768, 32_767)))
+  }
+
+  levels.add_levels(edit found, to_pcm(samples), rate)
+  Track(found, length_ms)
+}
+
+fn check_room(room: Room) {
+  var rng = random.new(room.seed)
+  speakers = voice(edit rng, [(2000, 10_000), (12_000, 25_000), (29_000, 32_000)])
+  chair = voice(edit rng, [(15_000, 19_000), (25_000, 29_000)])
+  meeting = Meeting(
+    room.record(edit rng, speakers, chair, 0),
+    [room.record(edit rng, chair, speakers, room.board_gain_db)],
+    [
+      Turn { speaker: "left alone", start_ms: 2000, end_ms: 12_000 },
+      Turn { speaker: "talked over", start_ms: 12_000, end_ms: 22_000 },
+      Turn { speaker: "stopped", start_ms: 22_000, end_ms: 32_000 },
+    ],
+  )
+
+  rules = Policy { threshold_ms: 0, step_ms: 1000, cap_ms: none }
+  [alone, talked_over, stopped] = meeting.findings(300, rules) else panic("there are three turns")
+  expect alone.times.interrupted_ms == 0 and alone.extension_ms == 0
+  expect 7940 <= alone.times.speaking_ms <= 8000
+
+  // The chair talked for 4 s in each. In crosstalk, the gaps between the chair's syllables hold
+  // only leakage, and they're about a tenth of the time. For 300 ms after the chair stops, the
+  // margin is still narrow, so a peak of the speaker's leakage can pass for direct sound.
+  expect 3200 <= talked_over.times.interrupted_ms <= 4000 + 300
+  expect 3700 <= stopped.times.interrupted_ms <= 4000 + 300
+}
+
+test "only those who were interrupted get time, and about as much as they lost" (room: Room) {
+  check_room(room)
+}
+
+test "a room whose leakage was once taken for background noise" {
+  check_room(Room { leakage_db: -16, board_gain_db: 0, delay_ms: 2, seed: 11 })
+}
