@@ -1,0 +1,29 @@
+#!/bin/sh
+# Audits a seven-hour meeting at 48 kHz, with 140 turns. Each track is 2.4 GB, but mostly holes.
+set -eu
+
+bytes_per_second=96000
+turn_seconds=180
+turns=140
+
+# Fills a track with one byte: sound FILE BYTE START_SECOND SECONDS
+sound() {
+  head -c $(($4 * bytes_per_second)) /dev/zero | tr '\0' "$2" > part
+  dd if=part of="$1" bs=$bytes_per_second seek="$3" conv=notrunc 2> /dev/null
+}
+
+echo speaker,start,end > turns.csv
+for turn in $(seq $turns); do
+  echo "speaker$turn,$(((turn - 1) * turn_seconds)),$((turn * turn_seconds))" >> turns.csv
+done
+
+# The last speaker talks throughout, leaks in at -24 dB, and is talked over for 12 seconds.
+last=$(((turns - 1) * turn_seconds))
+sound podium.raw '\040' $last $turn_seconds
+sound board.raw '\002' $last $turn_seconds
+sound board.raw '\040' $((last + 55)) 12
+
+"$PROGRAM" turns.csv podium.raw board.raw --rate 48000 --round-up 5s > out
+tr -s ' ' < out > rows
+test "$(grep -c ' 180.000s 0.000s 180.000s 0.000s 0.000s$' rows)" = $((turns - 1))
+grep -qx 'speaker140 6:57:00.000 180.000s 168.000s 0.000s 12.000s 15.000s' rows
