@@ -13,3 +13,17 @@
 4. Equal interrupted time always earns an equal extension.
 5. Being interrupted for longer never earns less, and nobody gets back less than they lost, unless the board's threshold or cap says so.
 6. No turn is judged on time that a track didn't record.
+
+## Other rules
+- Turns are reported in order of time. Turns that overlap, are empty or have no name are refused, and so is a list with none.
+- Someone who speaks twice gets a row and an extension for each turn.
+- The list's column names ignore case and spaces. Other columns and blank rows are ignored.
+- Tracks may differ in length, and WAV tracks in rate. `--rate` never overrides a header.
+- A track has to be an ordinary file. One that's cut short, in another known format, or the same as the podium's is refused.
+- A gap of up to 300 ms between the speaker's words is speaking time. Less than 100 ms of sound at the podium is silent time.
+- A gap of up to 300 ms between the board's words is interrupted time, unless it holds the speaker's voice or its leakage.
+- `--min-interruption` is compared with the direct sound in one stretch of the board's talk, leaving out its gaps and any part outside the turn.
+- Direct sound on one board microphone counts, even while the others hear only leakage.
+- Board sound is direct if it's more than 9 dB over the turn's measured leakage, or less than 3 dB under the podium's echo, allowing for gain. For the next 300 ms, 3 dB over the leakage is enough.
+- A track's background is the level of its quietest 2%. Five seconds of steady noise at -45 dB or less raise it, if no microphone hears anything else then. A background of -90.3 dB is digital silence.
+- A turn that reaches `--threshold` earns all of its interrupted time, and not just the excess.
