@@ -49,8 +49,8 @@ Four hours from eight microphones at 48 kHz (11 GB) took 0.4 s and 60 MB on four
 
 ## What's proved
 - A block's SIMD energy is exactly the plain version's.
-- Every turn that's read gets a finding, whose speaking, silent and interrupted time add up to its length, to the millisecond.
-- A block that's classified as leakage from the podium is never interrupted time, however many microphones hear it. A turn in which no board sound is classified as direct has no interrupted time.
+- Each turn's speaking, silent and interrupted time add up to its length, to the millisecond.
+- A block that's classified as leakage from the podium is never interrupted time. A turn in which no board sound is classified as direct has no interrupted time.
 - Equal interrupted time earns an equal extension, and more never earns less.
 - An extension covers the interrupted time, unless that's under the threshold or the cap is reached. It never passes the cap, and adds less than one rounding step.
 - No turn is accepted that ends after the measured length of any track.
