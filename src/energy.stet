@@ -18,23 +18,61 @@ fn plain_block_energy(pcm: [u8]) -> Int {
   total
 }
 
-// Adds up the squares in pairs, because a processor can square a vector of 16-bit samples and add
-// each to its neighbor in one instruction (vpmaddwd). Adding them singly takes 2.5 times as long.
+// A row is one 64-byte vector, which holds 16 pairs of samples.
+const row_pairs = 16
+const row_bytes = 4 * row_pairs
+
+// The low 16 bits of this many bytes' pairs add up to less than 2^32.
+const max_run_bytes = 4 << 16
+
 pub simd fn block_energy(pcm: [u8]) -> Int {
   require pcm.size % 2 == 0, pcm.size <= max_block_bytes
-  claim same as plain_block_energy
+  tested claim same as plain_block_energy
 
-  var total = 0
-  for pair in 0..pcm.size / 4 {
-    invariant 0 <= total <= pair * (1 << 31)
-    invariant total == plain_block_energy.after(2 * pair).total
-
-    // Two samples of -32,768 give 2^31, which wraps as an i32 but is exact as a u32.
-    total += Int(u32.wrap(square_at(pcm, 2 * pair) +% square_at(pcm, 2 * pair + 1)))
+  var total = 0, at: Size = 0
+  while pcm.size - at >= row_bytes {
+    size = min((pcm.size - at) / row_bytes * row_bytes, max_run_bytes)
+    total += run_energy(pcm[at..at + size])
+    at += size
   }
 
-  if pcm.size % 4 != 0 { total += square_at(pcm, pcm.size / 2 - 1) }
+  for index in at / 2..pcm.size / 2 { total += square_at(pcm, index) }
   total
+}
+
+// Keeps its sums in 32-bit lanes, since widening each pair takes more than twice as long. `high`
+// adds up the pairs' top 16 bits exactly, and `wrapped` adds up the pairs modulo 2^32. What
+// `wrapped` has beyond `high` is the sum of their low 16 bits.
+inline fn run_energy(pcm: [u8]) -> Int {
+  require pcm.size % row_bytes == 0, pcm.size <= max_run_bytes
+
+  var wrapped = [u32(0); row_pairs], high = [u32(0); row_pairs]
+  for row in 0..pcm.size / row_bytes {
+    bytes = pcm[row * row_bytes..row * row_bytes + row_bytes]
+    for lane in 0..row_pairs {
+      pair = pair_energy(bytes, lane)
+      wrapped[lane] = wrapped[lane] +% pair
+      high[lane] = high[lane] +% (pair >> 16)
+    }
+  }
+
+  high_sum = wrapping_sum(high)
+  low_sum = wrapping_sum(wrapped) -% (high_sum <<% 16)
+  (Int(high_sum) << 16) + Int(low_sum)
+}
+
+inline fn wrapping_sum(lanes: [u32; row_pairs]) -> u32 {
+  var sum: u32 = 0
+  for lane in 0..row_pairs { sum = sum +% lanes[lane] }
+  sum
+}
+
+// A processor can square a vector of 16-bit samples and add each to its neighbor in one instruction
+// (vpmaddwd). Two samples of -32,768 give 2^31, which wraps as an i32 but is exact as a u32.
+inline fn pair_energy(pcm: [u8], pair: Size) -> u32 {
+  require 4 * pair + 4 <= pcm.size
+
+  u32.wrap(square_at(pcm, 2 * pair) +% square_at(pcm, 2 * pair + 1))
 }
 
 inline fn square_at(pcm: [u8], index: Size) -> i32 {

@@ -23,3 +23,9 @@ test "the loudest samples don't overflow a lane" {
   count = each(2, 17, 960, 3841)
   expect block_energy(to_pcm(List.filled(count, i16(-32_768)))) == count * (1 << 30)
 }
+
+// Each pair's energy is just under 2^16, so a longer run would overflow its sum of low bits.
+test "a block that's longer than a run matches the plain version" {
+  pcm = to_pcm(List.filled_by(max_run_bytes + 45, at => if at % 2 == 0 { i16(255) } else { 22 }))
+  expect block_energy(pcm) == plain_block_energy(pcm)
+}
