@@ -1,6 +1,7 @@
 // Audits generated recordings of a room, where it's known who talked and when.
 import random { Rng }
-import ./levels { Decibels }
+import ./decibels { Decibels }
+import ./levels
 import ./signals { to_pcm }
 
 const rate = 1000  // A sample is a millisecond.

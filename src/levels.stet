@@ -1,4 +1,5 @@
 // Turns samples into one loudness level for each 20 ms block. Everything later works on levels.
+import ./decibels { Decibels }
 import ./energy
 
 pub const block_ms = 20
@@ -7,21 +8,10 @@ pub const blocks_per_second = 1000 / block_ms
 // Samples per second. A block needs at least one, and a WAV header holds the rate in 32 bits.
 pub type Rate = Int where blocks_per_second <= it < 1 << 32
 
-// A level relative to the loudest possible sound, or the difference between two levels.
-pub type Decibels = Decimal(1)
-
-// The level of samples that stay within one step of zero, as a switched-off microphone's do.
-pub const muted: Decibels = -90.3
-
-const full_scale_power = 32_768.0 * 32_768.0
-
 fn block_level(pcm: [u8]) -> Decibels {
   require pcm.size % 2 == 0, 0 < pcm.size <= energy.max_block_bytes
 
-  power = F64(energy.block_energy(pcm)) / F64(pcm.size / 2)
-  if power <= 1.0 { return muted }
-  tenths = (100.0 * (power / full_scale_power).log10()).round()
-  Decibels.units(tenths.to_int() else panic("a power between 1 and 2^30 has a logarithm"))
+  decibels.level(F64(energy.block_energy(pcm)) / F64(pcm.size / 2))
 }
 
 // Appends the level of each block of `pcm`, which has to begin on a whole second of its track. If

@@ -1,3 +1,4 @@
+import ./decibels { muted }
 import ./signals { to_pcm }
 
 fn levels_of(samples: [i16], rate: Rate) -> List<Decibels> {

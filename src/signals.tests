@@ -1,5 +1,6 @@
 // Test helpers that make sound.
-import ./levels { Decibels, block_ms }
+import ./decibels { Decibels }
+import ./levels { block_ms }
 
 pub fn to_pcm(samples: [i16]) -> List<u8> {
   var pcm = List<u8>()

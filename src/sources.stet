@@ -1,5 +1,6 @@
 // Works out where the sound in each block of a turn came from, by comparing the microphones.
-import ./levels { Decibels, block_ms, muted }
+import ./decibels { Decibels, muted }
+import ./levels { block_ms }
 import ./track { Track, span_peaks }
 import ./turns { Turn }
 

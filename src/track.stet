@@ -1,5 +1,6 @@
 // One microphone's recording, and its background level.
-import ./levels { Decibels, block_ms }
+import ./decibels { Decibels }
+import ./levels { block_ms }
 
 // A span is 200 ms. Spans are compared by their loudest blocks, which vary far less than single
 // blocks do when the sound is a low rumble or has crossed a room.

@@ -1,4 +1,4 @@
-import ./levels { muted }
+import ./decibels { muted }
 import ./signals { held }
 
 // Words and short gaps, for 12 seconds.

@@ -1,7 +1,8 @@
 // Reads a track's file on all cores, and keeps only its levels.
 import cores
 import io
-import ./levels { Decibels, Rate }
+import ./decibels { Decibels }
+import ./levels { Rate }
 import ./track { Track }
 import ./wav { Layout }
 
