@@ -1,6 +1,6 @@
 // Audits generated recordings of a room, where it's known who talked and when.
 import random { Rng }
-import ./decibels { Decibels }
+import ./decibels { Level }
 import ./levels
 import ./signals { to_pcm }
 
@@ -34,7 +34,7 @@ fn voice(edit rng: Rng, spans: [(Int, Int)]) -> List<F64> {
 // What a microphone records of a voice beside it, a voice across the room, and the room's noise.
 fn Room.record(self, edit rng: Rng, near: [F64], far: [F64], gain_db: Int) -> Track {
   (leakage, gain) = (amplitude(@leakage_db), amplitude(gain_db))
-  var leaked = List.filled(length_ms, 0.0), samples = List<i16>(), found = List<Decibels>()
+  var leaked = List.filled(length_ms, 0.0), samples = List<i16>(), found = List<Level>()
   for at in 0..length_ms {
     if at >= @delay_ms { leaked[at] = leakage * far[at - @delay_ms] }
     if at >= 70 { leaked[at] += 0.5 * leaked[at - 70] }  // The far wall's echo.

@@ -11,6 +11,17 @@ const full_scale_power = 32_768.0 * 32_768.0
 // The number of levels from muted up to full scale.
 pub const level_count = 1 - muted.units
 
+// A block's level, as lists hold it: the number of 0.1 dB steps above muted.
+pub type Level = distinct u16
+
+pub fn Level.decibels(self) -> Decibels { muted + Decibels.units(Int(self)) }
+
+pub fn to_level(decibels: Decibels) -> Level {
+  require muted <= decibels <= 0.0
+
+  Level(u16((decibels - muted).units))
+}
+
 // The plain version, which defines the answer. The tables below are built from it.
 fn plain_level(power: F64) -> Decibels {
   if power <= 1.0 { return muted }
@@ -24,9 +35,9 @@ const bucket_shift = 52 - 6
 const first_bucket = 1.0.bits() >> bucket_shift
 const bucket_count = Int((full_scale_power.bits() >> bucket_shift) - first_bucket) + 1
 
-// The lowest level in each bucket, in steps above muted.
-const bucket_steps: List<u16> = List.filled_by(bucket_count, bucket => {
-  u16((plain_level(F64.from_bits((first_bucket + u64(bucket)) << bucket_shift)) - muted).units)
+// The lowest level in each bucket.
+const bucket_levels: List<Level> = List.filled_by(bucket_count, bucket => {
+  to_level(plain_level(F64.from_bits((first_bucket + u64(bucket)) << bucket_shift)))
 })
 
 // For each level from muted up, the least power that's louder.
@@ -45,10 +56,10 @@ fn least_power_above(limit: Decibels) -> F64 {
 }
 
 // Gives the plain version's answer without taking a logarithm.
-pub inline fn level(power: F64) -> Decibels {
+pub inline fn level(power: F64) -> Level {
   require 0.0 <= power <= full_scale_power
 
   bucket = if power < 1.0 { 0 } else { Int((power.bits() >> bucket_shift) - first_bucket) }
-  step = Int(bucket_steps[bucket])
-  muted + Decibels.units(step + Int(power >= louder_from[step]))
+  lowest = bucket_levels[bucket]
+  lowest + Level(u16(power >= louder_from[Int(lowest)]))
 }

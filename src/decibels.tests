@@ -1,4 +1,4 @@
-fn check(power: F64) { expect level(power) == plain_level(power) }
+fn check(power: F64) { expect level(power).decibels() == plain_level(power) }
 
 test "silence and full scale match the plain version" {
   check(each(0.0, 0.5, 1.0, full_scale_power))

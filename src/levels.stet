@@ -1,5 +1,5 @@
 // Turns samples into one loudness level for each 20 ms block. Everything later works on levels.
-import ./decibels { Decibels }
+import ./decibels { Level }
 import ./energy
 
 pub const block_ms = 20
@@ -8,7 +8,7 @@ pub const blocks_per_second = 1000 / block_ms
 // Samples per second. A block needs at least one, and a WAV header holds the rate in 32 bits.
 pub type Rate = Int where blocks_per_second <= it < 1 << 32
 
-fn block_level(pcm: [u8]) -> Decibels {
+fn block_level(pcm: [u8]) -> Level {
   require pcm.size % 2 == 0, 0 < pcm.size <= energy.max_block_bytes
 
   decibels.level(F64(energy.block_energy(pcm)) / F64(pcm.size / 2))
@@ -16,7 +16,7 @@ fn block_level(pcm: [u8]) -> Decibels {
 
 // Appends the level of each block of `pcm`, which has to begin on a whole second of its track. If
 // 20 ms isn't a whole number of samples, blocks differ by one sample, so that they never drift.
-pub fn add_levels(edit levels: List<Decibels>, pcm: [u8], rate: Rate) {
+pub fn add_levels(edit levels: List<Level>, pcm: [u8], rate: Rate) {
   require pcm.size % 2 == 0
 
   sample_count = pcm.size / 2

@@ -1,10 +1,10 @@
-import ./decibels { muted }
+import ./decibels { Decibels, muted }
 import ./signals { to_pcm }
 
 fn levels_of(samples: [i16], rate: Rate) -> List<Decibels> {
-  var levels = List<Decibels>()
+  var levels = List<Level>()
   add_levels(edit levels, to_pcm(samples), rate)
-  levels
+  levels.map(Level.decibels)
 }
 
 expect levels_of([], 8000).is_empty()

@@ -1,5 +1,6 @@
 // Test helpers that make sound.
-import ./decibels { Decibels }
+import ./decibels { Decibels, to_level }
+import ./track { Track }
 import ./levels { block_ms }
 
 pub fn to_pcm(samples: [i16]) -> List<u8> {
@@ -32,3 +33,5 @@ pub fn wav_file(format: [u8], pcm: [u8]) -> List<u8> {
 
 // The blocks of a level that's held for a while.
 pub fn held(level: Decibels, ms: Size) -> List<Decibels> { List.filled(ms / block_ms, level) }
+
+pub fn track_with(heard: [Decibels]) -> Track { Track(heard.map(to_level), heard.size * block_ms) }

@@ -55,7 +55,7 @@ pub fn classify(podium: Track, board: [Track], turn: Turn) -> List<Block> {
     invariant blocks.sum(block => block.ms)
       == min(max(at * block_ms, turn.start_ms), turn.end_ms) - turn.start_ms
 
-    level = podium.levels[at]
+    level = podium.levels[at].decibels()
     podium_echo = next_echo(podium_echo, level)
     for edit microphone in microphones { microphone.notice_talk(at, podium_echo) }
     board_echo = next_echo(board_echo, loudest_direct(microphones, at, podium_echo))
@@ -99,22 +99,26 @@ fn next_echo(echo: Decibels, level: Decibels) -> Decibels { max(echo - echo_fade
 
 fn echo_before(podium: Track, block: Size) -> Decibels {
   var echo = muted
-  for level in podium.levels[..block].last_items(echo_blocks) { echo = next_echo(echo, level) }
+  for level in podium.levels[..block].last_items(echo_blocks) {
+    echo = next_echo(echo, level.decibels())
+  }
+
   echo
 }
 
 fn Microphone.exceeds_leakage(self, at: Size, podium_echo: Decibels, margin: Decibels) -> Bool {
-  @track.levels[at] > podium_echo + min(@leakage + margin, @extra_gain - least_lead)
+  @track.levels[at].decibels() > podium_echo + min(@leakage + margin, @extra_gain - least_lead)
 }
 
 fn Microphone.notice_talk(edit self, at: Size, podium_echo: Decibels) {
-  if @track.is_sound(@track.levels[at]) and @exceeds_leakage(at, podium_echo, leakage_margin) {
+  if @track.is_sound(@track.levels[at].decibels())
+      and @exceeds_leakage(at, podium_echo, leakage_margin) {
     @talking_until = at + 1 + talking_blocks
   }
 }
 
 fn Microphone.sound(self, at: Size, podium_echo: Decibels) -> BoardSound {
-  if not @track.is_sound(@track.levels[at]) { return :quiet }
+  if not @track.is_sound(@track.levels[at].decibels()) { return :quiet }
   margin = if at < @talking_until { talking_margin } else { leakage_margin }
   if @exceeds_leakage(at, podium_echo, margin) { :direct } else { :leakage }
 }
@@ -141,7 +145,7 @@ fn loudest_direct(microphones: [Microphone], at: Size, podium_echo: Decibels) ->
   var loudest = muted
   for microphone in microphones {
     if microphone.sound(at, podium_echo) == :direct {
-      loudest = max(loudest, microphone.track.levels[at] - microphone.extra_gain)
+      loudest = max(loudest, microphone.track.levels[at].decibels() - microphone.extra_gain)
     }
   }
 

@@ -1,8 +1,8 @@
-import ./signals { held }
+import ./signals { held, track_with }
 
 // Each level is held for a second.
 fn track_of(seconds: [Decibels]) -> Track {
-  Track(seconds.flat_map(level => held(level, 1000)), 1000 * seconds.size)
+  track_with(seconds.flat_map(level => held(level, 1000)))
 }
 
 fn blocks_of(podium: Track, board: [Track], start_ms: Size = 0) -> List<Block> {
@@ -43,7 +43,7 @@ test "leakage may be 9 dB over its measured level" {
 
 test "softer sound is direct for just 300 ms after sound that clearly is" {
   podium = track_of([-70, -20, -20, -20])
-  board = Track(held(-70.0, 1000) + held(-45.0, 1000) + held(-20.0, 100) + held(-40.0, 1900), 4000)
+  board = track_with(held(-70.0, 1000) + held(-45.0, 1000) + held(-20.0, 100) + held(-40.0, 1900))
   expect blocks_of(podium, [board]).count(block => block.board == :direct) * block_ms == 100 + 300
 }
 
@@ -73,8 +73,8 @@ test "direct sound on any one microphone is enough" {
 }
 
 test "leakage that arrives late is leakage, even if its source was before the turn" {
-  podium = Track(held(-20.0, 1000) + held(-60.0, 1000), 2000)
-  board = Track(held(-60.0, 100) + held(-38.0, 1000) + held(-60.0, 900), 2000)
+  podium = track_with(held(-20.0, 1000) + held(-60.0, 1000))
+  board = track_with(held(-60.0, 100) + held(-38.0, 1000) + held(-60.0, 900))
   blocks = blocks_of(podium, [board], each(0, 1000))
   expect blocks.any(block => block.board == :leakage)
   expect not blocks.any(block => block.board == :direct)

@@ -1,5 +1,5 @@
 // One microphone's recording, and its background level.
-import ./decibels { Decibels }
+import ./decibels { Decibels, Level }
 import ./levels { block_ms }
 
 // A span is 200 ms. Spans are compared by their loudest blocks, which vary far less than single
@@ -17,10 +17,10 @@ const loudest_steady_noise: Decibels = -45.0
 // How far above the background a block has to be to count as sound.
 const sound_margin: Decibels = 10.0
 
-pub data Track { levels: List<Decibels>, length_ms: Size, background: Decibels }
+pub data Track { levels: List<Level>, length_ms: Size, background: Decibels }
   where length_ms <= levels.size * block_ms
 
-pub fn Track.new(take block_levels: List<Decibels>, length_ms: Size) -> Track {
+pub fn Track.new(take block_levels: List<Level>, length_ms: Size) -> Track {
   require block_levels.size > 0, length_ms <= block_levels.size * block_ms
 
   Track { background: quietest_level(block_levels), levels: block_levels, length_ms }
@@ -29,11 +29,11 @@ pub fn Track.new(take block_levels: List<Decibels>, length_ms: Size) -> Track {
 pub fn Track.is_sound(self, level: Decibels) -> Bool { level >= @background + sound_margin }
 
 // The level of the loudest block in each span.
-pub fn span_peaks(block_levels: [Decibels]) -> List<Decibels> {
-  block_levels.chunks(blocks_per_span).filter_map(span => span.max())
+pub fn span_peaks(block_levels: [Level]) -> List<Decibels> {
+  block_levels.chunks(blocks_per_span).filter_map(span => span.max()?.decibels())
 }
 
-fn quietest_level(block_levels: [Decibels]) -> Decibels {
+fn quietest_level(block_levels: [Level]) -> Decibels {
   require block_levels.size > 0
 
   peaks = span_peaks(block_levels)

@@ -1,5 +1,5 @@
 import ./decibels { muted }
-import ./signals { held }
+import ./signals { held, track_with }
 
 // Words and short gaps, for 12 seconds.
 fn speech(level: Decibels) -> List<Decibels> {
@@ -7,7 +7,7 @@ fn speech(level: Decibels) -> List<Decibels> {
 }
 
 fn backgrounds(first: [Decibels], second: [Decibels]) -> (Decibels, Decibels) {
-  var podium = Track(first, first.size * block_ms), board = [Track(second, second.size * block_ms)]
+  var podium = track_with(first), board = [track_with(second)]
   allow_for_steady_noise(edit podium, edit board)
   (podium.background, board[0].background)
 }
@@ -52,11 +52,11 @@ test "faint, even leakage isn't background" {
 
 test "a rumble whose blocks vary widely isn't sound" {
   rumble = List.filled_by(200, block => Decibels(-55 - block * 7 % 15))
-  track = Track(rumble, 4000)
+  track = track_with(rumble)
   expect not rumble.any(level => track.is_sound(level))
 }
 
 test "sound begins 10 dB above the background" {
-  track = Track(held(-60.0, 1000), 1000)
+  track = track_with(held(-60.0, 1000))
   expect track.is_sound(-50.0) and not track.is_sound(-50.1)
 }

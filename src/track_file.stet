@@ -1,7 +1,7 @@
 // Reads a track's file on all cores, and keeps only its levels.
 import cores
 import io
-import ./decibels { Decibels }
+import ./decibels { Level }
 import ./levels { Rate }
 import ./track { Track }
 import ./wav { Layout }
@@ -59,9 +59,9 @@ fn split(whole: Layout) -> List<Layout> {
 }
 
 // Reads a second at a time, so that the samples are still in the cache when they're summed.
-fn read_levels(file: io.File, piece: Layout) -> List<Decibels> {
+fn read_levels(file: io.File, piece: Layout) -> List<Level> {
   step = piece.bytes_per_second()
-  var buffer = List.filled(min(step, piece.size), u8(0)), found = List<Decibels>()
+  var buffer = List.filled(min(step, piece.size), u8(0)), found = List<Level>()
   for at in 0..piece.size by step {
     size = min(step, piece.size - at)
     if file.read_at(piece.offset + at, edit buffer[..size]) < size { fail file.error(:changed) }
