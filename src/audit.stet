@@ -1,4 +1,5 @@
 // The findings for each turn of a meeting.
+import cores
 import ./policy { Policy }
 import ./sources
 import ./tally { Tally }
@@ -41,7 +42,7 @@ pub fn Meeting.findings(self, min_interruption_ms: Size, rules: Policy) -> List<
     }
   }
 
-  @turns.map(turn => {
+  cores.map(@turns, turn => {
     times = tally.count(sources.classify(@podium, @board, turn), min_interruption_ms)
     Finding { turn, times, extension_ms: rules.extension_ms(times.interrupted_ms) }
   })

@@ -12,7 +12,7 @@ const full_scale_power = 32_768.0 * 32_768.0
 pub const level_count = 1 - muted.units
 
 // A block's level, as lists hold it: the number of 0.1 dB steps above muted.
-pub type Level = distinct u16
+pub type Level = distinct u16 where Int(it) < level_count
 
 pub fn Level.decibels(self) -> Decibels { muted + Decibels.units(Int(self)) }
 
@@ -61,5 +61,5 @@ pub inline fn level(power: F64) -> Level {
 
   bucket = if power < 1.0 { 0 } else { Int((power.bits() >> bucket_shift) - first_bucket) }
   lowest = bucket_levels[bucket]
-  lowest + Level(u16(power >= louder_from[Int(lowest)]))
+  Level(u16(lowest) + u16(power >= louder_from[Int(lowest)]))
 }

@@ -5,6 +5,10 @@ import ./energy
 pub const block_ms = 20
 pub const blocks_per_second = 1000 / block_ms
 
+// A span is 200 ms. Spans are compared by their loudest blocks, which vary far less than single
+// blocks do when the sound is a low rumble or has crossed a room.
+pub const blocks_per_span = 10
+
 // Samples per second. A block needs at least one, and a WAV header holds the rate in 32 bits.
 pub type Rate = Int where blocks_per_second <= it < 1 << 32
 
@@ -25,4 +29,18 @@ pub fn add_levels(edit levels: List<Level>, pcm: [u8], rate: Rate) {
     end = min((block + 1) * rate / blocks_per_second, sample_count)
     levels.push(block_level(pcm[2 * start..2 * end]))
   }
+}
+
+// The level of the loudest block in each span. The last span may be short.
+pub simd fn span_peaks(levels: [Level]) -> List<Level> {
+  whole = levels.size / blocks_per_span
+  var peaks = List.filled_by(whole, span => {
+    blocks = levels[span * blocks_per_span..][..blocks_per_span]
+    var peak = blocks[0]
+    for at in 1..blocks_per_span { peak = max(peak, blocks[at]) }
+    peak
+  })
+
+  if levels[whole * blocks_per_span..].max() is some(peak) { peaks.push(peak) }
+  peaks
 }

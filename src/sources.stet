@@ -1,7 +1,7 @@
 // Works out where the sound in each block of a turn came from, by comparing the microphones.
-import ./decibels { Decibels, muted }
-import ./levels { block_ms }
-import ./track { Track, span_peaks }
+import ./decibels { Decibels, Level, muted, to_level }
+import ./levels { block_ms, span_peaks }
+import ./track { Track }
 import ./turns { Turn }
 
 // Leakage arrives late and lingers, so it's compared with an echo of its source, which fades by
@@ -38,53 +38,93 @@ type BlockMs = Int where 0 < it <= block_ms
 
 // A board microphone, as it compares with the podium's during one turn.
 type Microphone {
-  track: read Track,
+  sound_from: Decibels,
   extra_gain: Decibels,
-  leakage: Decibels,        // How loudly it hears the speaker, relative to the podium's microphone.
-  talking_until: Size = 0,  // The narrow margin applies before this block.
+  leakage: Decibels,  // How loudly it hears the speaker, relative to the podium's microphone.
+}
+
+// What the board's microphones heard in each block of a turn.
+type Hearing {
+  sounds: List<BoardSound>,
+  loudest_direct: List<Level>,  // The level of the board's own sound, at the podium's gain.
 }
 
 pub fn classify(podium: Track, board: [Track], turn: Turn) -> List<Block> {
   require turn.end_ms <= podium.length_ms, board.all(each => turn.end_ms <= each.length_ms)
-  claim result.sum(block => block.ms) == turn.end_ms - turn.start_ms
+  tested claim result.sum(block => block.ms) == turn.end_ms - turn.start_ms
 
   (first, end) = (turn.start_ms / block_ms, turn.end_ms.ceil_div(block_ms))
-  var microphones = board.map(each => calibrate(podium, each, first, end))
-  var blocks = List<Block>(), podium_echo = echo_before(podium, first), board_echo = muted
+  hearing = hear_board(podium, board, first, end)
+  podium_levels = podium.levels[first..end]
+  var blocks = List<Block>(), board_echo = muted
+  blocks.reserve(end - first)
   for at in first..end {
-    invariant blocks.sum(block => block.ms)
-      == min(max(at * block_ms, turn.start_ms), turn.end_ms) - turn.start_ms
-
-    level = podium.levels[at].decibels()
-    podium_echo = next_echo(podium_echo, level)
-    for edit microphone in microphones { microphone.notice_talk(at, podium_echo) }
-    board_echo = next_echo(board_echo, loudest_direct(microphones, at, podium_echo))
+    level = podium_levels[at - first].decibels()
+    board_echo = next_echo(board_echo, hearing.loudest_direct[at - first].decibels())
     blocks.push(Block {
       ms: min((at + 1) * block_ms, turn.end_ms) - max(at * block_ms, turn.start_ms),
-      board: board_sound(microphones, at, podium_echo),
-      podium_is_direct: podium.is_sound(level) and level > board_echo - least_lead,
+      board: hearing.sounds[at - first],
+      podium_is_direct: podium.is_sound(level) & (level > board_echo - least_lead),
     })
   }
 
   blocks
 }
 
+fn hear_board(podium: Track, board: [Track], first: Size, end: Size) -> Hearing {
+  podium_peaks = span_peaks(podium.levels[first..end])
+  podium_echoes = echoes(podium, first, end)
+  var hearing = Hearing {
+    sounds: List.filled(end - first, BoardSound.quiet),
+    loudest_direct: List.filled(end - first, to_level(muted)),
+  }
+
+  for each in board {
+    heard = each.levels[first..end]
+    microphone = calibrate(podium, podium_peaks, each, span_peaks(heard))
+    microphone.mark_sound(heard, edit hearing.sounds)
+    microphone.mark_direct(heard, podium_echoes, edit hearing.sounds, edit hearing.loudest_direct)
+  }
+
+  hearing
+}
+
 // Leakage is measured again for each turn, because more of a voice leaks when the speaker stands
 // back from the podium. Crosstalk can only raise a sample, so this goes by their lower quartile.
-fn calibrate(podium: Track, board: Track, first: Size, end: Size) -> Microphone {
+fn calibrate(
+  podium: Track,
+  podium_peaks: [Level],
+  board: Track,
+  board_peaks: [Level],
+) -> Microphone {
   gain = extra_gain(podium, board)
-  board_peaks = span_peaks(board.levels[first..end])
-  var samples = List<Decibels>()
-  for span, source in span_peaks(podium.levels[first..end]) {
-    leaked = board_peaks[span]
+  var samples = List<i16>()
+  samples.reserve(podium_peaks.size)
+  for span, peak in podium_peaks {
+    (source, leaked) = (peak.decibels(), board_peaks[span].decibels())
     if podium.is_sound(source) and leaked != muted and leaked - gain <= source - sample_lead {
-      samples.push(leaked - source)
+      samples.push(i16((leaked - source).units))
     }
   }
 
   // With no samples, assume the most leakage that there can be.
-  leakage = samples.sorted().get(samples.size / 4) else (gain - least_lead)
-  Microphone { track: board, extra_gain: gain, leakage }
+  leakage = if samples.is_empty() { gain - least_lead } else { lower_quartile(samples) }
+  Microphone { sound_from: board.sound_from(), extra_gain: gain, leakage }
+}
+
+// Takes differences between levels, in tenths. Bisecting their range is much quicker than a sort.
+simd fn lower_quartile(tenths: [i16]) -> Decibels {
+  var low = i16(muted.units), high = i16(-muted.units)
+  while low < high {
+    middle = low + (high - low) / 2
+    if tenths.count(each => each <= middle) > tenths.size / 4 {
+      high = middle
+    } else {
+      low = middle + 1
+    }
+  }
+
+  Decibels.units(low)
 }
 
 // How far a board microphone is turned up beyond the podium's, judging by the room's noise in each.
@@ -97,57 +137,83 @@ fn extra_gain(podium: Track, board: Track) -> Decibels {
 
 fn next_echo(echo: Decibels, level: Decibels) -> Decibels { max(echo - echo_fade, level) }
 
-fn echo_before(podium: Track, block: Size) -> Decibels {
-  var echo = muted
-  for level in podium.levels[..block].last_items(echo_blocks) {
+// The podium's echo in each block from `first` to `end`.
+fn echoes(podium: Track, first: Size, end: Size) -> List<Level> {
+  start = max(first - echo_blocks, 0)
+  var found = copy podium.levels[start..end], echo = muted
+  for edit level in found {
     echo = next_echo(echo, level.decibels())
+    level = to_level(echo)
   }
 
-  echo
+  found.remove_range(0, first - start)
+  found
 }
 
-fn Microphone.exceeds_leakage(self, at: Size, podium_echo: Decibels, margin: Decibels) -> Bool {
-  @track.levels[at].decibels() > podium_echo + min(@leakage + margin, @extra_gain - least_lead)
-}
+// Any sound is leakage until it's found to be direct.
+simd fn Microphone.mark_sound(self, heard: [Level], edit sounds: [BoardSound]) {
+  require sounds.size == heard.size, muted <= @sound_from <= 10.0
 
-fn Microphone.notice_talk(edit self, at: Size, podium_echo: Decibels) {
-  if @track.is_sound(@track.levels[at].decibels())
-      and @exceeds_leakage(at, podium_echo, leakage_margin) {
-    @talking_until = at + 1 + talking_blocks
-  }
-}
-
-fn Microphone.sound(self, at: Size, podium_echo: Decibels) -> BoardSound {
-  if not @track.is_sound(@track.levels[at].decibels()) { return :quiet }
-  margin = if at < @talking_until { talking_margin } else { leakage_margin }
-  if @exceeds_leakage(at, podium_echo, margin) { :direct } else { :leakage }
-}
-
-fn board_sound(microphones: [Microphone], at: Size, podium_echo: Decibels) -> BoardSound {
   // Leakage doesn't add up to direct sound, however many microphones hear it.
-  claim (result == :direct) == microphones.any(each => each.sound(at, podium_echo) == :direct)
-  claim (result == :quiet) == microphones.all(each => each.sound(at, podium_echo) == :quiet)
-
-  var heard: BoardSound = :quiet
-  for microphone in microphones {
-    match microphone.sound(at, podium_echo) {
-      :direct => return :direct
-      :leakage => heard = :leakage
-      :quiet => {}
-    }
+  tested claim every at, level in heard {
+    sounds[at]
+      == if (old sounds)[at] == :quiet and level.decibels() >= @sound_from {
+        :leakage
+      } else {
+        (old sounds)[at]
+      }
   }
 
-  heard
+  sound_from = u16((@sound_from - muted).units)
+  for at, level in heard {
+    is_first_sound = (sounds[at] == :quiet) & (u16(level) >= sound_from)
+    sounds[at] = if is_first_sound { :leakage } else { sounds[at] }
+  }
 }
 
-// The level of the board's own sound, at the podium's gain.
-fn loudest_direct(microphones: [Microphone], at: Size, podium_echo: Decibels) -> Decibels {
-  var loudest = muted
-  for microphone in microphones {
-    if microphone.sound(at, podium_echo) == :direct {
-      loudest = max(loudest, microphone.track.levels[at].decibels() - microphone.extra_gain)
-    }
+// How far this microphone's sound may be over the podium's echo, and still be leakage.
+fn Microphone.most_leakage(self, margin: Decibels) -> Decibels {
+  min(@leakage + margin, @extra_gain - least_lead)
+}
+
+spec fn Microphone.exceeds_leakage(self, level: Level, echo: Level, margin: Decibels) -> Bool {
+  level.decibels() >= @sound_from and level.decibels() > echo.decibels() + @most_leakage(margin)
+}
+
+fn Microphone.mark_direct(
+  self,
+  heard: [Level],
+  podium_echoes: [Level],
+  edit sounds: [BoardSound],
+  edit loudest_direct: [Level],
+) {
+  require podium_echoes.size == heard.size,
+    sounds.size == heard.size,
+    loudest_direct.size == heard.size
+
+  // Sound is direct if it passes the wide margin, and never unless it passes the narrow one.
+  tested claim every at, level in heard {
+    if @exceeds_leakage(level, podium_echoes[at], leakage_margin) { sounds[at] == :direct }
   }
 
-  loudest
+  tested claim every at, level in heard {
+    sounds[at] == (old sounds)[at]
+      or (sounds[at] == :direct and @exceeds_leakage(level, podium_echoes[at], talking_margin))
+  }
+
+  (wide, narrow) = (@most_leakage(leakage_margin), @most_leakage(talking_margin))
+  var talking_until = 0  // The narrow margin applies before this block.
+  for at in 0..heard.size {
+    level = heard[at].decibels()
+    lead = level - podium_echoes[at].decibels()
+
+    // This takes one branch, which is seldom taken, where `and` would follow every word and pause.
+    if (level >= @sound_from) & (lead > narrow) {
+      if lead > wide { talking_until = at + 1 + talking_blocks }
+      if at < talking_until {
+        sounds[at] = :direct
+        loudest_direct[at] = max(loudest_direct[at], to_level(level - @extra_gain))
+      }
+    }
+  }
 }

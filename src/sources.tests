@@ -1,3 +1,5 @@
+import random { Rng }
+import ./plain_sources
 import ./signals { held, track_with }
 
 // Each level is held for a second.
@@ -86,4 +88,44 @@ test "a turn gets just its own part of the blocks at its ends" {
   short = classify(quiet, [quiet], Turn { speaker: "Ann", start_ms: 22, end_ms: 23 })
   expect long.map(block => block.ms) == [5, 20, 7]
   expect short.map(block => block.ms) == [1]
+}
+
+// Levels that hold for a few blocks. They're near `source`'s less `loss`, or now and then anywhere.
+fn levels_near(edit rng: Rng, source: [Decibels], loss: Decibels) -> List<Decibels> {
+  var found = List<Decibels>(), offset = -loss
+  for level in source {
+    if rng.below(6) == 0 {
+      offset = Decibels.units(
+        if rng.below(5) == 0 { rng.between(-900, 900) } else { rng.between(-40, 110) }
+      ) - loss
+    }
+
+    found.push((level + offset).clamp(muted, 0.0))
+  }
+
+  found
+}
+
+fn plain_track(edit rng: Rng, take heard: List<Decibels>) -> plain_sources.Track {
+  background = if rng.below(5) == 0 { muted } else { Decibels.units(rng.between(-800, -300)) }
+  plain_sources.Track { levels: heard, background }
+}
+
+fn fast_track(plain: plain_sources.Track) -> Track {
+  Track { ..track_with(plain.levels), background: plain.background }
+}
+
+test "generated turns match the plain version" (seed: u32) {
+  var rng = random.new(seed)
+  podium = plain_track(edit rng, levels_near(edit rng, held(-30.0, 10_000), 0.0))
+  var board = List<plain_sources.Track>()
+  for _ in 0..rng.between(1, 3) {
+    heard = levels_near(edit rng, podium.levels, Decibels(rng.between(0, 30)))
+    board.push(plain_track(edit rng, heard))
+  }
+
+  start_ms = rng.below(10_000)
+  turn = Turn { speaker: "Ann", start_ms, end_ms: rng.between(start_ms + 1, 10_000) }
+  expect classify(fast_track(podium), board.map(fast_track), turn)
+    == plain_sources.classify(podium, board, turn)
 }

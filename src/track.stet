@@ -1,10 +1,6 @@
 // One microphone's recording, and its background level.
-import ./decibels { Decibels, Level }
-import ./levels { block_ms }
-
-// A span is 200 ms. Spans are compared by their loudest blocks, which vary far less than single
-// blocks do when the sound is a low rumble or has crossed a room.
-const blocks_per_span = 10
+import ./decibels { Decibels, Level, muted }
+import ./levels { block_ms, span_peaks }
 
 // The background is at least the level that the quietest 1 in 50 spans stay under.
 const quiet_share = 50
@@ -18,7 +14,7 @@ const loudest_steady_noise: Decibels = -45.0
 const sound_margin: Decibels = 10.0
 
 pub data Track { levels: List<Level>, length_ms: Size, background: Decibels }
-  where length_ms <= levels.size * block_ms
+  where length_ms <= levels.size * block_ms, muted <= background <= 0.0
 
 pub fn Track.new(take block_levels: List<Level>, length_ms: Size) -> Track {
   require block_levels.size > 0, length_ms <= block_levels.size * block_ms
@@ -26,18 +22,15 @@ pub fn Track.new(take block_levels: List<Level>, length_ms: Size) -> Track {
   Track { background: quietest_level(block_levels), levels: block_levels, length_ms }
 }
 
-pub fn Track.is_sound(self, level: Decibels) -> Bool { level >= @background + sound_margin }
+pub fn Track.sound_from(self) -> Decibels { @background + sound_margin }
 
-// The level of the loudest block in each span.
-pub fn span_peaks(block_levels: [Level]) -> List<Decibels> {
-  block_levels.chunks(blocks_per_span).filter_map(span => span.max()?.decibels())
-}
+pub fn Track.is_sound(self, level: Decibels) -> Bool { level >= @sound_from() }
 
 fn quietest_level(block_levels: [Level]) -> Decibels {
   require block_levels.size > 0
 
   peaks = span_peaks(block_levels)
-  peaks.sorted()[peaks.size / quiet_share]
+  peaks.sorted()[peaks.size / quiet_share].decibels()
 }
 
 // The quietest moments mislead if a microphone was off for a while, or a fan came on later, since
@@ -67,7 +60,7 @@ fn Track.loudest_noise(self, is_idle: [Bool]) -> Decibels {
 
 // For each span, the level of the five seconds that it begins, if they may be steady noise.
 fn Track.steady_noise(self) -> List<Decibels?> {
-  peaks = span_peaks(@levels)
+  peaks = span_peaks(@levels).map(Level.decibels)
   var noises = List<Decibels?>()
   for end in steady_spans..=peaks.size { noises.push(@noise_level(peaks[end - steady_spans..end])) }
   noises

@@ -1,0 +1,115 @@
+// The plain version of src/sources.stet, which goes through a turn one block at a time.
+import ./decibels { Decibels, muted }
+import ./levels { block_ms }
+import ./sources { Block, BoardSound }
+import ./turns { Turn }
+
+const echo_fade: Decibels = 0.6
+const echo_blocks = (-muted).units.ceil_div(echo_fade.units)
+const sample_lead: Decibels = 6.0
+const leakage_margin: Decibels = 9.0
+const talking_margin: Decibels = 3.0
+const talking_blocks = 300 / block_ms
+const least_lead: Decibels = 3.0
+
+pub data Track { levels: List<Decibels>, background: Decibels }
+
+pub fn Track.is_sound(self, level: Decibels) -> Bool { level >= @background + 10.0 }
+
+pub fn span_peaks(levels: [Decibels]) -> List<Decibels> {
+  levels.chunks(10).filter_map(span => span.max())
+}
+
+type Microphone {
+  track: read Track,
+  extra_gain: Decibels,
+  leakage: Decibels,
+  talking_until: Size = 0,
+}
+
+pub fn classify(podium: Track, board: [Track], turn: Turn) -> List<Block> {
+  (first, end) = (turn.start_ms / block_ms, turn.end_ms.ceil_div(block_ms))
+  var microphones = board.map(each => calibrate(podium, each, first, end))
+  var blocks = List<Block>(), podium_echo = echo_before(podium, first), board_echo = muted
+  for at in first..end {
+    level = podium.levels[at]
+    podium_echo = next_echo(podium_echo, level)
+    for edit microphone in microphones { microphone.notice_talk(at, podium_echo) }
+    board_echo = next_echo(board_echo, loudest_direct(microphones, at, podium_echo))
+    blocks.push(Block {
+      ms: min((at + 1) * block_ms, turn.end_ms) - max(at * block_ms, turn.start_ms),
+      board: board_sound(microphones, at, podium_echo),
+      podium_is_direct: podium.is_sound(level) and level > board_echo - least_lead,
+    })
+  }
+
+  blocks
+}
+
+fn calibrate(podium: Track, board: Track, first: Size, end: Size) -> Microphone {
+  gain = extra_gain(podium, board)
+  board_peaks = span_peaks(board.levels[first..end])
+  var samples = List<Decibels>()
+  for span, source in span_peaks(podium.levels[first..end]) {
+    leaked = board_peaks[span]
+    if podium.is_sound(source) and leaked != muted and leaked - gain <= source - sample_lead {
+      samples.push(leaked - source)
+    }
+  }
+
+  leakage = samples.sorted().get(samples.size / 4) else (gain - least_lead)
+  Microphone { track: board, extra_gain: gain, leakage }
+}
+
+fn extra_gain(podium: Track, board: Track) -> Decibels {
+  if podium.background == muted { return 0.0 }
+  max(board.background - podium.background, 0.0)
+}
+
+fn next_echo(echo: Decibels, level: Decibels) -> Decibels { max(echo - echo_fade, level) }
+
+fn echo_before(podium: Track, block: Size) -> Decibels {
+  var echo = muted
+  for level in podium.levels[..block].last_items(echo_blocks) { echo = next_echo(echo, level) }
+  echo
+}
+
+fn Microphone.exceeds_leakage(self, at: Size, podium_echo: Decibels, margin: Decibels) -> Bool {
+  @track.levels[at] > podium_echo + min(@leakage + margin, @extra_gain - least_lead)
+}
+
+fn Microphone.notice_talk(edit self, at: Size, podium_echo: Decibels) {
+  if @track.is_sound(@track.levels[at]) and @exceeds_leakage(at, podium_echo, leakage_margin) {
+    @talking_until = at + 1 + talking_blocks
+  }
+}
+
+fn Microphone.sound(self, at: Size, podium_echo: Decibels) -> BoardSound {
+  if not @track.is_sound(@track.levels[at]) { return :quiet }
+  margin = if at < @talking_until { talking_margin } else { leakage_margin }
+  if @exceeds_leakage(at, podium_echo, margin) { :direct } else { :leakage }
+}
+
+fn board_sound(microphones: [Microphone], at: Size, podium_echo: Decibels) -> BoardSound {
+  var heard: BoardSound = :quiet
+  for microphone in microphones {
+    match microphone.sound(at, podium_echo) {
+      :direct => return :direct
+      :leakage => heard = :leakage
+      :quiet => {}
+    }
+  }
+
+  heard
+}
+
+fn loudest_direct(microphones: [Microphone], at: Size, podium_echo: Decibels) -> Decibels {
+  var loudest = muted
+  for microphone in microphones {
+    if microphone.sound(at, podium_echo) == :direct {
+      loudest = max(loudest, microphone.track.levels[at] - microphone.extra_gain)
+    }
+  }
+
+  loudest
+}
