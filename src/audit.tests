@@ -1,8 +1,6 @@
 // Audits generated recordings of a room, where it's known who talked and when.
 import random { Rng }
-import ./decibels { Level }
-import ./levels
-import ./signals { to_pcm }
+import ./signals { levels_in }
 
 const rate = 1000  // A sample is a millisecond.
 const length_ms = 32_000
@@ -34,7 +32,7 @@ fn voice(edit rng: Rng, spans: [(Int, Int)]) -> List<F64> {
 // What a microphone records of a voice beside it, a voice across the room, and the room's noise.
 fn Room.record(self, edit rng: Rng, near: [F64], far: [F64], gain_db: Int) -> Track {
   (leakage, gain) = (amplitude(@leakage_db), amplitude(gain_db))
-  var leaked = List.filled(length_ms, 0.0), samples = List<i16>(), found = List<Level>()
+  var leaked = List.filled(length_ms, 0.0), samples = List<i16>()
   for at in 0..length_ms {
     if at >= @delay_ms { leaked[at] = leakage * far[at - @delay_ms] }
     if at >= 70 { leaked[at] += 0.5 * leaked[at - 70] }  // The far wall's echo.
@@ -42,8 +40,7 @@ fn Room.record(self, edit rng: Rng, near: [F64], far: [F64], gain_db: Int) -> Tr
     samples.push(i16(sample.to_int_clamped(-32_768, 32_767)))
   }
 
-  levels.add_levels(edit found, to_pcm(samples), rate)
-  Track(found, length_ms)
+  Track(levels_in(samples, rate), length_ms)
 }
 
 fn check_room(room: Room) {

@@ -9,25 +9,33 @@ pub const blocks_per_second = 1000 / block_ms
 // blocks do when the sound is a low rumble or has crossed a room.
 pub const blocks_per_span = 10
 
+// Powers become levels this many at a time, so that their table lookups overlap.
+const batch_blocks = 64
+
 // Samples per second. A block needs at least one, and a WAV header holds the rate in 32 bits.
 pub type Rate = Int where blocks_per_second <= it < 1 << 32
 
-fn block_level(pcm: [u8]) -> Level {
-  require pcm.size % 2 == 0, 0 < pcm.size <= energy.max_block_bytes
+// If 20 ms isn't a whole number of samples, blocks differ by one sample, so that they never drift.
+pub fn first_sample(block: Size, rate: Rate) -> Size { block * rate / blocks_per_second }
 
-  decibels.level(F64(energy.block_energy(pcm)) / F64(pcm.size / 2))
+// The last block may be short.
+pub fn block_count(sample_count: Size, rate: Rate) -> Size {
+  (sample_count * blocks_per_second).ceil_div(rate)
 }
 
-// Appends the level of each block of `pcm`, which has to begin on a whole second of its track. If
-// 20 ms isn't a whole number of samples, blocks differ by one sample, so that they never drift.
-pub fn add_levels(edit levels: List<Level>, pcm: [u8], rate: Rate) {
-  require pcm.size % 2 == 0
+// Fills `found` with the levels of the blocks from `first` on. `pcm` holds just their samples.
+pub simd fn measure(pcm: [u8], rate: Rate, first: Size, edit found: [Level]) {
+  origin = first_sample(first, rate)
+  var powers = [0.0; batch_blocks], start: Size = 0
+  for done in 0..found.size by batch_blocks {
+    count = min(batch_blocks, found.size - done)
+    for at in 0..count {
+      end = min(first_sample(first + done + at + 1, rate) - origin, pcm.size / 2)
+      powers[at] = F64(energy.block_energy(pcm[2 * start..2 * end])) / F64(end - start)
+      start = end
+    }
 
-  sample_count = pcm.size / 2
-  for block in 0..(sample_count * blocks_per_second).ceil_div(rate) {
-    start = block * rate / blocks_per_second
-    end = min((block + 1) * rate / blocks_per_second, sample_count)
-    levels.push(block_level(pcm[2 * start..2 * end]))
+    for at in 0..count { found[done + at] = decibels.level(powers[at]) }
   }
 }
 

@@ -1,10 +1,8 @@
 import ./decibels { Decibels, muted }
-import ./signals { to_pcm }
+import ./signals { levels_in }
 
 fn levels_of(samples: [i16], rate: Rate) -> List<Decibels> {
-  var levels = List<Level>()
-  add_levels(edit levels, to_pcm(samples), rate)
-  levels.map(Level.decibels)
+  levels_in(samples, rate).map(Level.decibels)
 }
 
 expect levels_of([], 8000).is_empty()

@@ -6,8 +6,8 @@ import ./audit { Meeting }
 import ./levels { Rate }
 import ./policy { Policy }
 import ./report
-import ./track { Track }
-import ./track_file
+import ./survey
+import ./track_file { TrackFile }
 import ./turns { Turn }
 import ./wav
 
@@ -42,10 +42,12 @@ fn input_error(file: cli.File, problem: Str) -> InputError {
   InputError { message: "{file.text()}: {problem}" }
 }
 
-fn read_track(file: cli.File, raw_rate: Rate?) -> Track {
-  track_file.read(file.path(), raw_rate) catch e {
+fn read_error(cause: io.Error) -> InputError { InputError { message: "{cause.unquoted()}" } }
+
+fn open_track(file: cli.File, raw_rate: Rate?) -> TrackFile {
+  track_file.open(file.path(), raw_rate) catch e {
     fail match e {
-      io.Error(cause) => InputError { message: "{cause.unquoted()}" }
+      io.Error(cause) => read_error(cause)
       track_file.Problem(problem) => input_error(file, problem.message)
       wav.Problem(problem) => input_error(file, problem.message)
     }
@@ -53,38 +55,39 @@ fn read_track(file: cli.File, raw_rate: Rate?) -> Track {
 }
 
 fn read_turns(file: cli.File, recorded_ms: Size) -> List<Turn> {
-  text = io.read_text(file.path()) catch e { fail InputError { message: "{e.unquoted()}" } }
+  text = io.read_text(file.path()) catch e { fail read_error(e) }
   turns.parse(text, recorded_ms) catch e { fail input_error(file, e.message) }
 }
 
 fn read_meeting(options: Options) -> Meeting {
   // No turn is judged on time that a track didn't record.
-  claim if succeeds {
+  tested claim if succeeds {
     every turn in result.turns {
       turn.end_ms <= result.podium.length_ms
         and every each in result.board { turn.end_ms <= each.length_ms }
     }
   }
 
-  podium = read_track(options.podium, options.rate)
-  var board = List<Track>(), recorded_ms = podium.length_ms
+  var files: List<TrackFile> = [open_track(options.podium, options.rate)]
+  var recorded_ms = files[0].length_ms()
   for file in options.board {
-    invariant recorded_ms <= podium.length_ms
-      and every each in board { recorded_ms <= each.length_ms }
-
-    recorded = read_track(file, options.rate)
+    opened = open_track(file, options.rate)
 
     // A pattern such as *.wav can name the podium again, and the speakers would interrupt
     // themselves.
-    if recorded == podium {
+    is_podium = track_file.sound_the_same(files[0], opened) catch e { fail read_error(e) }
+    if is_podium {
       fail input_error(file, "the track is the same as the podium's")
     }
 
-    recorded_ms = min(recorded_ms, recorded.length_ms)
-    board.push(recorded)
+    recorded_ms = min(recorded_ms, opened.length_ms())
+    files.push(opened)
   }
 
-  Meeting(podium, board, read_turns(options.turns, recorded_ms))
+  listed = read_turns(options.turns, recorded_ms)
+  var board = survey.measure(files) catch e { fail read_error(e) }
+  podium = board.remove(0)
+  Meeting(podium, board, listed)
 }
 
 fn run(options: Options) -> Text {

@@ -1,12 +1,18 @@
 // Test helpers that make sound.
-import ./decibels { Decibels, to_level }
+import ./decibels { Decibels, Level, muted, to_level }
 import ./track { Track }
-import ./levels { block_ms }
+import ./levels { Rate, block_ms }
 
 pub fn to_pcm(samples: [i16]) -> List<u8> {
   var pcm = List<u8>()
   for sample in samples { pcm.put_le16(u16.wrap(sample)) }
   pcm
+}
+
+pub fn levels_in(samples: [i16], rate: Rate) -> List<Level> {
+  var found = List.filled(levels.block_count(samples.size, rate), to_level(muted))
+  levels.measure(to_pcm(samples), rate, 0, edit found)
+  found
 }
 
 pub fn chunk(id: Str, body: [u8]) -> List<u8> {

@@ -1,9 +1,8 @@
-// Reads a track's file on all cores, and keeps only its levels.
+// An open track, whose levels are measured as they're asked for.
 import cores
 import io
-import ./decibels { Level }
-import ./levels { Rate }
-import ./track { Track }
+import ./decibels { Level, muted, to_level }
+import ./levels { Rate, blocks_per_second, first_sample }
 import ./wav { Layout }
 
 pub table Problem | message: Str {
@@ -17,17 +16,23 @@ pub table Problem | message: Str {
 // The first bytes of other sound files, which would be loud noise if they were read as samples.
 const other_formats = ["RIFF", "RIFX", "RF64", "BW64", "FORM", "caff", "fLaC", "OggS", "ID3"]
 
-// Each core takes this much of a track at a time.
-const seconds_per_piece = 60
+// A read is about this large, so that its samples are still in the cache when they're summed.
+const read_bytes = 128 << 10
+
+// Each core takes up to this many blocks at a time, which is 200 seconds.
+pub const blocks_per_piece = 10_000
+
+// Two tracks are compared in this many places before they're compared throughout.
+const spot_checks = 64
+
+pub type TrackFile { file: io.File, layout: Layout }
 
 // `raw_rate` is the sample rate to use if the file has no header.
-pub fn read(path: Path, raw_rate: Rate?) -> Track {
+pub fn open(path: Path, raw_rate: Rate?) -> TrackFile {
   file = io.open(path)
   layout = find_layout(file, raw_rate)
   if layout.size == 0 { fail Problem.empty }
-
-  pieces = cores.map(split(layout), piece => read_levels(file, piece))
-  Track(pieces.flat_map(piece => piece), layout.size / 2 * 1000 / layout.rate)
+  TrackFile { file, layout }
 }
 
 fn find_layout(file: io.File, raw_rate: Rate?) -> Layout {
@@ -44,29 +49,47 @@ fn find_layout(file: io.File, raw_rate: Rate?) -> Layout {
   Layout { offset: 0, size, rate }
 }
 
-fn split(whole: Layout) -> List<Layout> {
-  piece_size = seconds_per_piece * whole.bytes_per_second()
-  var pieces = List<Layout>()
-  for at in 0..whole.size by piece_size {
-    pieces.push(Layout {
-      ..whole,
-      offset: whole.offset + at,
-      size: min(piece_size, whole.size - at),
-    })
-  }
+pub fn TrackFile.length_ms(self) -> Size { @layout.size / 2 * 1000 / @layout.rate }
 
-  pieces
-}
+pub fn TrackFile.block_count(self) -> Size { levels.block_count(@layout.size / 2, @layout.rate) }
 
-// Reads a second at a time, so that the samples are still in the cache when they're summed.
-fn read_levels(file: io.File, piece: Layout) -> List<Level> {
-  step = piece.bytes_per_second()
-  var buffer = List.filled(min(step, piece.size), u8(0)), found = List<Level>()
-  for at in 0..piece.size by step {
-    size = min(step, piece.size - at)
-    if file.read_at(piece.offset + at, edit buffer[..size]) < size { fail file.error(:changed) }
-    levels.add_levels(edit found, buffer[..size], piece.rate)
+// Returns the levels of the blocks from `first` to `end`.
+pub fn TrackFile.measure(self, first: Size, end: Size) -> List<Level> {
+  require first <= end <= @block_count()
+
+  step = max(read_bytes * blocks_per_second / (2 * @layout.rate), 1)
+  var found = List.filled(end - first, to_level(muted)), buffer = List<u8>()
+  for block in first..end by step {
+    next = min(block + step, end)
+    (at, size) = (@position(block), @position(next) - @position(block))
+    buffer.grow_to(size, 0)
+    if @file.read_at(at, edit buffer[..size]) < size { fail @file.error(:changed) }
+    levels.measure(buffer[..size], @layout.rate, block, edit found[block - first..next - first])
   }
 
   found
+}
+
+// Where a block begins in the file, or where the samples end.
+fn TrackFile.position(self, block: Size) -> Size {
+  @layout.offset + min(2 * first_sample(block, @layout.rate), @layout.size)
+}
+
+// Whether two tracks have the same length, and the same level in every block.
+pub fn sound_the_same(a: TrackFile, b: TrackFile) -> Bool {
+  count = a.block_count()
+  if a.length_ms() != b.length_ms() or count != b.block_count() { return false }
+
+  // Different microphones nearly always differ in the first place that's tried.
+  for block in 0..count by count.ceil_div(spot_checks) {
+    if a.measure(block, block + 1) != b.measure(block, block + 1) { return false }
+  }
+
+  firsts = List.filled_by(count.ceil_div(blocks_per_piece), piece => piece * blocks_per_piece)
+  matches = cores.map(firsts, first => {
+    end = min(first + blocks_per_piece, count)
+    a.measure(first, end) == b.measure(first, end)
+  })
+
+  not matches.has(false)
 }

@@ -4,8 +4,6 @@ import ./levels { Rate }
 // Where a file's 16-bit samples are, in bytes, and how fast they were recorded.
 pub data Layout { offset: Size, size: Size, rate: Rate } where size % 2 == 0
 
-pub fn Layout.bytes_per_second(self) -> Int { 2 * @rate }
-
 pub table Problem | message: Str {
   cut_short       | "the WAV file is cut short"
   damaged         | "the WAV header is damaged"
