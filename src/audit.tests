@@ -1,6 +1,6 @@
 // Audits generated recordings of a room, where it's known who talked and when.
 import random { Rng }
-import ./signals { levels_in }
+import ./signals { levels_in, measured_track }
 
 const rate = 1000  // A sample is a millisecond.
 const length_ms = 32_000
@@ -40,7 +40,7 @@ fn Room.record(self, edit rng: Rng, near: [F64], far: [F64], gain_db: Int) -> Tr
     samples.push(i16(sample.to_int_clamped(-32_768, 32_767)))
   }
 
-  Track(levels_in(samples, rate), length_ms)
+  measured_track(levels_in(samples, rate))
 }
 
 fn check_room(room: Room) {

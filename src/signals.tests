@@ -1,6 +1,7 @@
 // Test helpers that make sound.
 import ./decibels { Decibels, Level, muted, to_level }
-import ./track { Track }
+import ./packed_levels { PackedLevels }
+import ./track { Excerpt, Track }
 import ./levels { Rate, block_ms }
 
 pub fn to_pcm(samples: [i16]) -> List<u8> {
@@ -40,4 +41,14 @@ pub fn wav_file(format: [u8], pcm: [u8]) -> List<u8> {
 // The blocks of a level that's held for a while.
 pub fn held(level: Decibels, ms: Size) -> List<Decibels> { List.filled(ms / block_ms, level) }
 
-pub fn track_with(heard: [Decibels]) -> Track { Track(heard.map(to_level), heard.size * block_ms) }
+// A track that's measured throughout, in excerpts of three seconds.
+pub fn measured_track(heard: [Level]) -> Track {
+  var excerpts = List<Excerpt>()
+  for at, part in heard.chunks(150) {
+    excerpts.push(Excerpt { first: 150 * at, levels: PackedLevels(part) })
+  }
+
+  Track(excerpts, heard.size, heard.size * block_ms)
+}
+
+pub fn track_with(heard: [Decibels]) -> Track { measured_track(heard.map(to_level)) }

@@ -55,7 +55,7 @@ pub fn classify(podium: Track, board: [Track], turn: Turn) -> List<Block> {
 
   (first, end) = (turn.start_ms / block_ms, turn.end_ms.ceil_div(block_ms))
   hearing = hear_board(podium, board, first, end)
-  podium_levels = podium.levels[first..end]
+  podium_levels = podium.levels(first, end)
   var blocks = List<Block>(), board_echo = muted
   blocks.reserve(end - first)
   for at in first..end {
@@ -72,7 +72,7 @@ pub fn classify(podium: Track, board: [Track], turn: Turn) -> List<Block> {
 }
 
 fn hear_board(podium: Track, board: [Track], first: Size, end: Size) -> Hearing {
-  podium_peaks = span_peaks(podium.levels[first..end])
+  podium_peaks = span_peaks(podium.levels(first, end))
   podium_echoes = echoes(podium, first, end)
   var hearing = Hearing {
     sounds: List.filled(end - first, BoardSound.quiet),
@@ -80,7 +80,7 @@ fn hear_board(podium: Track, board: [Track], first: Size, end: Size) -> Hearing 
   }
 
   for each in board {
-    heard = each.levels[first..end]
+    heard = each.levels(first, end)
     microphone = calibrate(podium, podium_peaks, each, span_peaks(heard))
     microphone.mark_sound(heard, edit hearing.sounds)
     microphone.mark_direct(heard, podium_echoes, edit hearing.sounds, edit hearing.loudest_direct)
@@ -140,7 +140,7 @@ fn next_echo(echo: Decibels, level: Decibels) -> Decibels { max(echo - echo_fade
 // The podium's echo in each block from `first` to `end`.
 fn echoes(podium: Track, first: Size, end: Size) -> List<Level> {
   start = max(first - echo_blocks, 0)
-  var found = copy podium.levels[start..end], echo = muted
+  var found = podium.levels(start, end), echo = muted
   for edit level in found {
     echo = next_echo(echo, level.decibels())
     level = to_level(echo)

@@ -1,7 +1,7 @@
 // Measures a meeting's tracks on all cores.
 import cores
-import ./decibels { Level }
-import ./track { Track }
+import ./packed_levels { PackedLevels }
+import ./track { Excerpt, Track }
 import ./track_file { TrackFile, blocks_per_piece }
 
 data Piece { microphone: Size, first: Size, end: Size }
@@ -20,8 +20,19 @@ pub fn measure(files: [TrackFile]) -> List<Track> {
 
   // Cores that read the same file at once contend for its reference counts.
   pieces.sort_by(piece => piece.first)
-  measured = cores.map(pieces, piece => files[piece.microphone].measure(piece.first, piece.end))
-  var heard = files.map(_ => List<Level>())
-  for at, piece in pieces { heard[piece.microphone].extend(measured[at]) }
-  List.filled_by(files.size, at => Track(heard[at], files[at].length_ms()))
+  measured = cores.map(pieces, piece => {
+    PackedLevels(files[piece.microphone].measure(piece.first, piece.end))
+  })
+
+  var tracks = files.map(_ => List<Excerpt>())
+  for at, packed in take measured {
+    tracks[pieces[at].microphone].push(Excerpt { first: pieces[at].first, levels: packed })
+  }
+
+  var found = List<Track>()
+  for at, excerpts in take tracks {
+    found.push(Track(excerpts, files[at].block_count(), files[at].length_ms()))
+  }
+
+  found
 }

@@ -1,6 +1,7 @@
 // One microphone's recording, and its background level.
 import ./decibels { Decibels, Level, muted }
 import ./levels { block_ms, span_peaks }
+import ./packed_levels { PackedLevels }
 
 // The background is at least the level that the quietest 1 in 50 spans stay under.
 const quiet_share = 50
@@ -13,13 +14,37 @@ const loudest_steady_noise: Decibels = -45.0
 // How far above the background a block has to be to count as sound.
 const sound_margin: Decibels = 10.0
 
-pub data Track { levels: List<Level>, length_ms: Size, background: Decibels }
-  where length_ms <= levels.size * block_ms, muted <= background <= 0.0
+// The levels of a run of blocks.
+pub data Excerpt { first: Size, levels: PackedLevels }
 
-pub fn Track.new(take block_levels: List<Level>, length_ms: Size) -> Track {
-  require block_levels.size > 0, length_ms <= block_levels.size * block_ms
+pub fn Excerpt.end(self) -> Int { @first + @levels.size }
 
-  Track { background: quietest_level(block_levels), levels: block_levels, length_ms }
+// The excerpts are in order, and don't overlap.
+pub data Track { excerpts: List<Excerpt>, block_count: Size, length_ms: Size, background: Decibels }
+  where length_ms <= block_count * block_ms, muted <= background <= 0.0
+
+pub fn Track.new(take excerpts: List<Excerpt>, block_count: Size, length_ms: Size) -> Track {
+  require block_count > 0, length_ms <= block_count * block_ms
+
+  var track = Track { excerpts, block_count, length_ms, background: muted }
+  track.background = quietest_level(track.levels(0, block_count))
+  track
+}
+
+// Returns the levels of the blocks from `first` to `end`, which the excerpts have to hold.
+pub fn Track.levels(self, first: Size, end: Size) -> List<Level> {
+  require first <= end
+
+  var found = List<Level>()
+  found.reserve(end - first)
+  for excerpt in @excerpts[@excerpts.partition_point(each => each.end() <= first)..] {
+    if excerpt.first >= end { break }
+    (from, to) = (max(first, excerpt.first), min(end, excerpt.end()))
+    excerpt.levels.unpack(from - excerpt.first, to - excerpt.first, edit found)
+  }
+
+  if found.size != end - first { panic("the blocks that are asked for have been measured") }
+  found
 }
 
 pub fn Track.sound_from(self) -> Decibels { @background + sound_margin }
@@ -60,7 +85,7 @@ fn Track.loudest_noise(self, is_idle: [Bool]) -> Decibels {
 
 // For each span, the level of the five seconds that it begins, if they may be steady noise.
 fn Track.steady_noise(self) -> List<Decibels?> {
-  peaks = span_peaks(@levels).map(Level.decibels)
+  peaks = span_peaks(@levels(0, @block_count)).map(Level.decibels)
   var noises = List<Decibels?>()
   for end in steady_spans..=peaks.size { noises.push(@noise_level(peaks[end - steady_spans..end])) }
   noises
