@@ -6,20 +6,7 @@ import ./tally { Tally }
 import ./track { Track }
 import ./turns { Turn }
 
-pub type Meeting {
-  pub readonly podium: Track,
-  pub readonly board: List<Track>,
-  pub readonly turns: List<Turn>,
-}
-
-pub fn Meeting.new(
-  take podium: Track,
-  take board: List<Track>,
-  take listed: List<Turn>,
-) -> Meeting {
-  track.allow_for_steady_noise(edit podium, edit board)
-  Meeting { podium, board, turns: listed }
-}
+pub data Meeting { podium: Track, board: List<Track>, turns: List<Turn> }
 
 pub data Finding { turn: Turn, times: Tally, extension_ms: Int }
 

@@ -1,6 +1,8 @@
 // Audits generated recordings of a room, where it's known who talked and when.
 import random { Rng }
-import ./signals { levels_in, measured_track }
+import ./background
+import ./decibels { Level }
+import ./signals { excerpts_of, levels_in, whole_track }
 
 const rate = 1000  // A sample is a millisecond.
 const length_ms = 32_000
@@ -30,7 +32,7 @@ fn voice(edit rng: Rng, spans: [(Int, Int)]) -> List<F64> {
 }
 
 // What a microphone records of a voice beside it, a voice across the room, and the room's noise.
-fn Room.record(self, edit rng: Rng, near: [F64], far: [F64], gain_db: Int) -> Track {
+fn Room.record(self, edit rng: Rng, near: [F64], far: [F64], gain_db: Int) -> List<Level> {
   (leakage, gain) = (amplitude(@leakage_db), amplitude(gain_db))
   var leaked = List.filled(length_ms, 0.0), samples = List<i16>()
   for at in 0..length_ms {
@@ -40,22 +42,31 @@ fn Room.record(self, edit rng: Rng, near: [F64], far: [F64], gain_db: Int) -> Tr
     samples.push(i16(sample.to_int_clamped(-32_768, 32_767)))
   }
 
-  measured_track(levels_in(samples, rate))
+  levels_in(samples, rate)
 }
 
 fn check_room(room: Room) {
   var rng = random.new(room.seed)
   speakers = voice(edit rng, [(2000, 10_000), (12_000, 25_000), (29_000, 32_000)])
   chair = voice(edit rng, [(15_000, 19_000), (25_000, 29_000)])
-  meeting = Meeting(
+  heard = [
     room.record(edit rng, speakers, chair, 0),
-    [room.record(edit rng, chair, speakers, room.board_gain_db)],
-    [
+    room.record(edit rng, chair, speakers, room.board_gain_db),
+  ]
+
+  backgrounds = background.find(heard.map(each => excerpts_of(each, _ => false)), (at, blocks) => {
+    copy heard[at][blocks.first..blocks.end]
+  })
+
+  meeting = Meeting {
+    podium: whole_track(heard[0], backgrounds[0]),
+    board: [whole_track(heard[1], backgrounds[1])],
+    turns: [
       Turn { speaker: "left alone", start_ms: 2000, end_ms: 12_000 },
       Turn { speaker: "talked over", start_ms: 12_000, end_ms: 22_000 },
       Turn { speaker: "stopped", start_ms: 22_000, end_ms: 32_000 },
     ],
-  )
+  }
 
   rules = Policy { threshold_ms: 0, step_ms: 1000, cap_ms: none }
   [alone, talked_over, stopped] = meeting.findings(300, rules) else panic("there are three turns")

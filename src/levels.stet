@@ -9,11 +9,26 @@ pub const blocks_per_second = 1000 / block_ms
 // blocks do when the sound is a low rumble or has crossed a room.
 pub const blocks_per_span = 10
 
+// Each core takes up to this many blocks at a time, which is 200 seconds.
+const blocks_per_piece = 1000 * blocks_per_span
+
 // Powers become levels this many at a time, so that their table lookups overlap.
 const batch_blocks = 64
 
 // Samples per second. A block needs at least one, and a WAV header holds the rate in 32 bits.
 pub type Rate = Int where blocks_per_second <= it < 1 << 32
+
+// The blocks from `first` up to `end`.
+pub data Blocks { first: Size, end: Size } where first <= end
+
+pub fn Blocks.pieces(self) -> List<Blocks> {
+  var pieces = List<Blocks>()
+  for first in @first..@end by blocks_per_piece {
+    pieces.push(Blocks { first, end: min(first + blocks_per_piece, @end) })
+  }
+
+  pieces
+}
 
 // If 20 ms isn't a whole number of samples, blocks differ by one sample, so that they never drift.
 pub fn first_sample(block: Size, rate: Rate) -> Size { block * rate / blocks_per_second }

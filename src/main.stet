@@ -87,7 +87,7 @@ fn read_meeting(options: Options) -> Meeting {
   listed = read_turns(options.turns, recorded_ms)
   var board = survey.measure(files) catch e { fail read_error(e) }
   podium = board.remove(0)
-  Meeting(podium, board, listed)
+  Meeting { podium, board, turns: listed }
 }
 
 fn run(options: Options) -> Text {

@@ -1,7 +1,9 @@
 // Test helpers that make sound.
 import ./decibels { Decibels, Level, muted, to_level }
 import ./packed_levels { PackedLevels }
-import ./track { Excerpt, Track }
+import ./excerpts { Excerpt, Excerpts }
+import ./plain_background
+import ./track { Track }
 import ./levels { Rate, block_ms }
 
 pub fn to_pcm(samples: [i16]) -> List<u8> {
@@ -41,14 +43,23 @@ pub fn wav_file(format: [u8], pcm: [u8]) -> List<u8> {
 // The blocks of a level that's held for a while.
 pub fn held(level: Decibels, ms: Size) -> List<Decibels> { List.filled(ms / block_ms, level) }
 
-// A track that's measured throughout, in excerpts of three seconds.
-pub fn measured_track(heard: [Level]) -> Track {
-  var excerpts = List<Excerpt>()
+// Divides a track into excerpts of three seconds, and keeps those whose numbers pass `is_kept`.
+pub fn excerpts_of(heard: [Level], is_kept: fn(Int) -> Bool) -> Excerpts {
+  var list = List<Excerpt>()
   for at, part in heard.chunks(150) {
-    excerpts.push(Excerpt { first: 150 * at, levels: PackedLevels(part) })
+    if is_kept(at) {
+      list.push(Excerpt { first: 150 * at, levels: PackedLevels(part) })
+    }
   }
 
-  Track(excerpts, heard.size, heard.size * block_ms)
+  Excerpts { list, block_count: heard.size }
 }
 
-pub fn track_with(heard: [Decibels]) -> Track { measured_track(heard.map(to_level)) }
+pub fn whole_track(heard: [Level], background: Decibels) -> Track {
+  Track { kept: excerpts_of(heard, _ => true), length_ms: heard.size * block_ms, background }
+}
+
+// A track whose background is its quietest level.
+pub fn track_with(heard: [Decibels]) -> Track {
+  whole_track(heard.map(to_level), plain_background.quietest_level(heard))
+}

@@ -1,6 +1,6 @@
 import random { Rng }
 import ./plain_sources
-import ./signals { held, track_with }
+import ./signals { held, track_with, whole_track }
 
 // Each level is held for a second.
 fn track_of(seconds: [Decibels]) -> Track {
@@ -112,7 +112,7 @@ fn plain_track(edit rng: Rng, take heard: List<Decibels>) -> plain_sources.Track
 }
 
 fn fast_track(plain: plain_sources.Track) -> Track {
-  Track { ..track_with(plain.levels), background: plain.background }
+  whole_track(plain.levels.map(to_level), plain.background)
 }
 
 test "generated turns match the plain version" (seed: u32) {

@@ -2,7 +2,7 @@
 import cores
 import io
 import ./decibels { Level, muted, to_level }
-import ./levels { Rate, blocks_per_second, first_sample }
+import ./levels { Blocks, Rate, blocks_per_second, first_sample }
 import ./wav { Layout }
 
 pub table Problem | message: Str {
@@ -18,9 +18,6 @@ const other_formats = ["RIFF", "RIFX", "RF64", "BW64", "FORM", "caff", "fLaC", "
 
 // A read is about this large, so that its samples are still in the cache when they're summed.
 const read_bytes = 128 << 10
-
-// Each core takes up to this many blocks at a time, which is 200 seconds.
-pub const blocks_per_piece = 10_000
 
 // Two tracks are compared in this many places before they're compared throughout.
 const spot_checks = 64
@@ -53,10 +50,10 @@ pub fn TrackFile.length_ms(self) -> Size { @layout.size / 2 * 1000 / @layout.rat
 
 pub fn TrackFile.block_count(self) -> Size { levels.block_count(@layout.size / 2, @layout.rate) }
 
-// Returns the levels of the blocks from `first` to `end`.
-pub fn TrackFile.measure(self, first: Size, end: Size) -> List<Level> {
-  require first <= end <= @block_count()
+pub fn TrackFile.measure(self, blocks: Blocks) -> List<Level> {
+  require blocks.end <= @block_count()
 
+  Blocks { first, end } = blocks
   step = max(read_bytes * blocks_per_second / (2 * @layout.rate), 1)
   var found = List.filled(end - first, to_level(muted)), buffer = List<u8>()
   for block in first..end by step {
@@ -81,15 +78,11 @@ pub fn sound_the_same(a: TrackFile, b: TrackFile) -> Bool {
   if a.length_ms() != b.length_ms() or count != b.block_count() { return false }
 
   // Different microphones nearly always differ in the first place that's tried.
-  for block in 0..count by count.ceil_div(spot_checks) {
-    if a.measure(block, block + 1) != b.measure(block, block + 1) { return false }
+  for first in 0..count by count.ceil_div(spot_checks) {
+    spot = Blocks { first, end: first + 1 }
+    if a.measure(spot) != b.measure(spot) { return false }
   }
 
-  firsts = List.filled_by(count.ceil_div(blocks_per_piece), piece => piece * blocks_per_piece)
-  matches = cores.map(firsts, first => {
-    end = min(first + blocks_per_piece, count)
-    a.measure(first, end) == b.measure(first, end)
-  })
-
-  not matches.has(false)
+  pieces = Blocks { first: 0, end: count }.pieces()
+  not cores.map(pieces, piece => a.measure(piece) == b.measure(piece)).has(false)
 }

@@ -1,15 +1,27 @@
-import ./decibels { muted }
-import ./signals { held, track_with }
+import random { Rng }
+import ./decibels { to_level }
+import ./levels { block_ms }
+import ./plain_background
+import ./signals { excerpts_of, held, track_with }
 
 // Words and short gaps, for 12 seconds.
 fn speech(level: Decibels) -> List<Decibels> {
   List.filled(15, held(level, 600) + held(level - 12.0, 200)).flat_map(word => word)
 }
 
+// `is_kept(microphone, excerpt)` chooses the excerpts that are in memory.
+fn find_with(heard: [List<Decibels>], is_kept: fn(Int, Int) -> Bool) -> List<Decibels> {
+  levels = heard.map(each => each.map(to_level))
+  tracks =
+    List.filled_by(heard.size, at => excerpts_of(levels[at], excerpt => is_kept(at, excerpt)))
+  find(tracks, (at, blocks) => copy levels[at][blocks.first..blocks.end])
+}
+
 fn backgrounds(first: [Decibels], second: [Decibels]) -> (Decibels, Decibels) {
-  var podium = track_with(first), board = [track_with(second)]
-  allow_for_steady_noise(edit podium, edit board)
-  (podium.background, board[0].background)
+  heard: List<List<Decibels>> = [first, second]
+  found = find_with(heard, (_, _) => true)
+  expect find_with(heard, (_, _) => false) == found
+  (found[0], found[1])
 }
 
 // The background of a track beside one that has nothing but a loud hiss.
@@ -59,4 +71,37 @@ test "a rumble whose blocks vary widely isn't sound" {
 test "sound begins 10 dB above the background" {
   track = track_with(held(-60.0, 1000))
   expect track.is_sound(-50.0) and not track.is_sound(-50.1)
+}
+
+test "loud, even noise is background if it's within 10 dB of the floor" {
+  for (noise, expected) in [(Decibels(-30.1), Decibels(-30.1)), (-30.0, -40.0)] {
+    expect background_level(held(-40.0, 1000) + held(noise, 5000)) == expected
+  }
+}
+
+// A scene is a few seconds at about one level, which is often near a limit on steady noise.
+fn any_track(edit rng: Rng, scene_spans: [Int]) -> List<Decibels> {
+  base = [-903, -700, -560, -500, -450, -300][rng.below(6)]
+  var heard = List<Decibels>()
+  for spans in scene_spans {
+    low = base + if rng.below(8) == 0 { rng.below(300) } else { rng.below(110) }
+    spread = [0, 10, 30, 60, 61, 70][rng.below(6)]
+    for _ in 0..spans {
+      heard.extend(held(Decibels.units(min(low + rng.between(0, spread), 0)), 200))
+    }
+  }
+
+  heard.truncate(max(heard.size - rng.below(30), 1))
+  heard
+}
+
+test "generated tracks match the plain version, whichever parts are kept" (seed: u32) {
+  var rng = random.new(seed)
+  for _ in 0..5 {
+    scene_spans = List.filled_by(rng.between(1, 8), _ => rng.between(1, 60))
+    heard = List.filled_by(rng.between(2, 3), _ => any_track(edit rng, scene_spans))
+    share_kept = rng.below(5)
+    expect find_with(heard, (_, _) => rng.below(4) < share_kept)
+      == plain_background.tracks(heard).map(each => each.background)
+  }
 }
