@@ -9,7 +9,7 @@ import ./turns { Turn }
 const echo_fade: Decibels = 0.6
 
 // After this many blocks, nothing is left of even the loudest sound's echo.
-const echo_blocks = (-muted).units.ceil_div(echo_fade.units)
+pub const echo_blocks = (-muted).units.ceil_div(echo_fade.units)
 
 // A span is a sample of leakage only if the podium leads by at least this much.
 const sample_lead: Decibels = 6.0
