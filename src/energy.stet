@@ -22,8 +22,9 @@ fn plain_block_energy(pcm: [u8]) -> Int {
 const row_pairs = 16
 const row_bytes = 4 * row_pairs
 
-// The low 16 bits of this many bytes' pairs add up to less than 2^32.
-const max_run_bytes = 4 << 16
+// A run is up to 32 rows. If its pairs are all under 2^27, then each lane's sum fits in 32 bits.
+const max_run_bytes = 32 * row_bytes
+const loud_pair = 1 << 27
 
 pub simd fn block_energy(pcm: [u8]) -> Int {
   require pcm.size % 2 == 0, pcm.size <= max_block_bytes
@@ -32,7 +33,8 @@ pub simd fn block_energy(pcm: [u8]) -> Int {
   var total = 0, at: Size = 0
   while pcm.size - at >= row_bytes {
     size = min((pcm.size - at) / row_bytes * row_bytes, max_run_bytes)
-    total += run_energy(pcm[at..at + size])
+    run = pcm[at..at + size]
+    total += soft_run_energy(run) else loud_run_energy(run)
     at += size
   }
 
@@ -40,10 +42,31 @@ pub simd fn block_energy(pcm: [u8]) -> Int {
   total
 }
 
+// Returns none if a pair is loud, which takes a sample within 12 dB of full scale.
+inline fn soft_run_energy(pcm: [u8]) -> Int? {
+  require pcm.size % row_bytes == 0, pcm.size <= max_run_bytes
+
+  var sums = [u32(0); row_pairs], bits = [u32(0); row_pairs]
+  for row in 0..pcm.size / row_bytes {
+    bytes = pcm[row * row_bytes..row * row_bytes + row_bytes]
+    bytes.prefetch(max_run_bytes)  // The next run is usually the next block's.
+    for lane in 0..row_pairs {
+      pair = pair_energy(bytes, lane)
+      sums[lane] = sums[lane] +% pair
+      bits[lane] |= pair
+    }
+  }
+
+  var is_loud = false, total = 0
+  for lane in 0..row_pairs { is_loud |= bits[lane] >= loud_pair }
+  for lane in 0..row_pairs { total += Int(sums[lane]) }
+  if is_loud { none } else { total }
+}
+
 // Keeps its sums in 32-bit lanes, since widening each pair takes more than twice as long. `high`
 // adds up the pairs' top 16 bits exactly, and `wrapped` adds up the pairs modulo 2^32. What
 // `wrapped` has beyond `high` is the sum of their low 16 bits.
-inline fn run_energy(pcm: [u8]) -> Int {
+inline fn loud_run_energy(pcm: [u8]) -> Int {
   require pcm.size % row_bytes == 0, pcm.size <= max_run_bytes
 
   var wrapped = [u32(0); row_pairs], high = [u32(0); row_pairs]

@@ -24,8 +24,17 @@ test "the loudest samples don't overflow a lane" {
   expect block_energy(to_pcm(List.filled(count, i16(-32_768)))) == count * (1 << 30)
 }
 
-// Each pair's energy is just under 2^16, so a longer run would overflow its sum of low bits.
-test "a block that's longer than a run matches the plain version" {
-  pcm = to_pcm(List.filled_by(max_run_bytes + 45, at => if at % 2 == 0 { i16(255) } else { 22 }))
+test "several runs of pairs that are near the limit on loudness match the plain version" {
+  (a, b) = each((8192, 8191), (8192, 8192), (8193, -8192), (255, 22))
+  pcm = to_pcm(List.filled_by(max_run_bytes + 45, at => i16(if at % 2 == 0 { a } else { b })))
   expect block_energy(pcm) == plain_block_energy(pcm)
+}
+
+test "one loud sample anywhere in a soft block matches the plain version" {
+  var samples = List.filled(1100, i16(8191))
+  for at in 0..samples.size {
+    samples[at] = -32_768
+    expect block_energy(to_pcm(samples)) == 1099 * 8191 * 8191 + (1 << 30)
+    samples[at] = 8191
+  }
 }

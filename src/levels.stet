@@ -41,15 +41,17 @@ pub fn block_count(sample_count: Size, rate: Rate) -> Size {
 // Fills `found` with the levels of the blocks from `first` on. `pcm` holds just their samples.
 pub simd fn measure(pcm: [u8], rate: Rate, first: Size, edit found: [Level]) {
   origin = first_sample(first, rate)
-  var powers = [0.0; batch_blocks], start: Size = 0
+  var energies = [0; batch_blocks], sizes = [1; batch_blocks], start: Size = 0
   for done in 0..found.size by batch_blocks {
     count = min(batch_blocks, found.size - done)
     for at in 0..count {
       end = min(first_sample(first + done + at + 1, rate) - origin, pcm.size / 2)
-      powers[at] = F64(energy.block_energy(pcm[2 * start..2 * end])) / F64(end - start)
+      (energies[at], sizes[at]) = (energy.block_energy(pcm[2 * start..2 * end]), end - start)
       start = end
     }
 
+    var powers = [0.0; batch_blocks]
+    for at in 0..batch_blocks { powers[at] = F64(energies[at]) / F64(sizes[at]) }
     for at in 0..count { found[done + at] = decibels.level(powers[at]) }
   }
 }

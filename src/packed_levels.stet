@@ -46,13 +46,16 @@ inline fn pack(levels: [Level; group_size]) -> Group {
 }
 
 inline fn Group.levels(self) -> [Level; group_size] {
-  var levels = [to_level(muted); group_size]
+  var steps = [u16(0); group_size], high = [u16(0); lanes]
+  for lane in 0..lanes { high[lane] = u16(@high[lane]) << 8 }
   for row in 0..4 {
     for lane in 0..lanes {
-      top = (u16(@high[lane]) >> (2 * row)) & 3
-      levels[row * lanes + lane] = Level((top << 8) | u16(@low[row * lanes + lane]))
+      steps[row * lanes + lane] =
+        ((high[lane] >> (2 * row)) & 0x300) | u16(@low[row * lanes + lane])
     }
   }
 
+  var levels = [to_level(muted); group_size]
+  for at in 0..group_size { levels[at] = Level(steps[at]) }
   levels
 }
