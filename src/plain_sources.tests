@@ -37,7 +37,7 @@ pub fn classify(podium: Track, board: [Track], turn: Turn) -> List<Block> {
     for edit microphone in microphones { microphone.notice_talk(at, podium_echo) }
     board_echo = next_echo(board_echo, loudest_direct(microphones, at, podium_echo))
     blocks.push(Block {
-      ms: min((at + 1) * block_ms, turn.end_ms) - max(at * block_ms, turn.start_ms),
+      ms: u8(min((at + 1) * block_ms, turn.end_ms) - max(at * block_ms, turn.start_ms)),
       board: board_sound(microphones, at, podium_echo),
       podium_is_direct: podium.is_sound(level) and level > board_echo - least_lead,
     })

@@ -34,7 +34,7 @@ pub data Block {
   podium_is_direct: Bool,
 }
 
-type BlockMs = Int where 0 < it <= block_ms
+type BlockMs = u8 where 0 < it <= block_ms
 
 // A board microphone, as it compares with the podium's during one turn.
 type Microphone {
@@ -51,7 +51,7 @@ type Hearing {
 
 pub fn classify(podium: Track, board: [Track], turn: Turn) -> List<Block> {
   require turn.end_ms <= podium.length_ms, board.all(each => turn.end_ms <= each.length_ms)
-  tested claim result.sum(block => block.ms) == turn.end_ms - turn.start_ms
+  tested claim result.sum(block => Int(block.ms)) == turn.end_ms - turn.start_ms
 
   (first, end) = (turn.start_ms / block_ms, turn.end_ms.ceil_div(block_ms))
   hearing = hear_board(podium, board, first, end)
@@ -62,7 +62,7 @@ pub fn classify(podium: Track, board: [Track], turn: Turn) -> List<Block> {
     level = podium_levels[at - first].decibels()
     board_echo = next_echo(board_echo, hearing.loudest_direct[at - first].decibels())
     blocks.push(Block {
-      ms: min((at + 1) * block_ms, turn.end_ms) - max(at * block_ms, turn.start_ms),
+      ms: u8(min((at + 1) * block_ms, turn.end_ms) - max(at * block_ms, turn.start_ms)),
       board: hearing.sounds[at - first],
       podium_is_direct: podium.is_sound(level) & (level > board_echo - least_lead),
     })

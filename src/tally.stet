@@ -15,11 +15,11 @@ pub data Tally { speaking_ms: Size = 0, silent_ms: Size = 0, interrupted_ms: Siz
 pub fn count(blocks: [Block], min_interruption_ms: Size) -> Tally {
   // The categories add up to the turn's length.
   claim result.speaking_ms + result.silent_ms + result.interrupted_ms
-    == blocks.sum(block => block.ms)
+    == blocks.sum(block => Int(block.ms))
 
   // None of the interrupted time is leakage, and there's none unless the board made a sound.
   claim result.interrupted_ms
-    <= blocks.sum(block => if block.board == :leakage { 0 } else { block.ms })
+    <= blocks.sum(block => if block.board == :leakage { 0 } else { Int(block.ms) })
   claim if blocks.all(block => block.board != :direct) { result.interrupted_ms == 0 }
 
   categories = categorize(blocks, min_interruption_ms)

@@ -10,7 +10,11 @@ table Scene    | board: sources.BoardSound | podium_is_direct: Bool {
 // Each scene lasts for its number of milliseconds.
 fn blocks_of(scenes: [(Scene, Int)]) -> List<Block> {
   scenes.flat_map(((scene, ms)) => List.filled_by(ms.ceil_div(20), i => {
-    Block { ms: min(20, ms - 20 * i), board: scene.board, podium_is_direct: scene.podium_is_direct }
+    Block {
+      ms: u8(min(20, ms - 20 * i)),
+      board: scene.board,
+      podium_is_direct: scene.podium_is_direct,
+    }
   }))
 }
 
@@ -54,12 +58,12 @@ fn model_talking(blocks: [Block], min_sound_ms: Size) -> List<Bool> {
   var groups = List<List<Int>>(), previous: Int? = none
   for at, block in blocks {
     if block.board != :direct { continue }
-    is_near = previous is some(last) and blocks[last + 1..at].sum(each => each.ms) <= 300
+    is_near = previous is some(last) and blocks[last + 1..at].sum(each => Int(each.ms)) <= 300
     if is_near { groups[groups.size - 1].push(at) } else { groups.push([at]) }
     previous = at
   }
 
-  groups.retain(group => group.sum(at => blocks[at].ms) >= min_sound_ms)
+  groups.retain(group => group.sum(at => Int(blocks[at].ms)) >= min_sound_ms)
   List.filled_by(blocks.size, at => groups.any(group => group[0] <= at <= group[group.size - 1]))
 }
 
