@@ -81,6 +81,19 @@ test "the podium can't also be a board microphone" with scenarios {
   })
 }
 
+test "a track is the podium's only if every block has the same level" with scenarios {
+  with_meeting(() => {
+    var samples = pcm([(30, 10), (8000, 30), (30, 10), (8000, 30), (30, 10)])
+    write_file("copy.raw", samples)
+    expect run_command("turns.csv podium.wav copy.raw missing.wav --rate 100")
+      == refusal("copy.raw: the track is the same as the podium's")
+
+    samples[samples.size - 1] = 1
+    write_file("copy.raw", samples)
+    expect run_command("turns.csv podium.wav copy.raw --rate 100").exit_code == 0
+  })
+}
+
 test "a track that can't be used is refused" with scenarios {
   with_meeting(() => {
     command = "turns.csv podium.wav bad --rate 100"

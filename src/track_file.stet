@@ -72,6 +72,8 @@ fn TrackFile.position(self, block: Size) -> Size {
   @layout.offset + min(2 * first_sample(block, @layout.rate), @layout.size)
 }
 
+type Difference {}
+
 // Whether two tracks have the same length, and the same level in every block.
 pub fn sound_the_same(a: TrackFile, b: TrackFile) -> Bool {
   count = a.block_count()
@@ -83,6 +85,13 @@ pub fn sound_the_same(a: TrackFile, b: TrackFile) -> Bool {
     if a.measure(spot) != b.measure(spot) { return false }
   }
 
-  pieces = Blocks { first: 0, end: count }.pieces()
-  not cores.map(pieces, piece => a.measure(piece) == b.measure(piece)).has(false)
+  // Failing stops the other cores too.
+  _ = cores.map(Blocks { first: 0, end: count }.pieces(), piece => {
+    if a.measure(piece) != b.measure(piece) { fail Difference {} }
+    true
+  }) catch Difference(_) {
+    return false
+  }
+
+  true
 }
