@@ -26,68 +26,155 @@ const row_bytes = 4 * row_pairs
 const max_run_bytes = 32 * row_bytes
 const loud_pair = 1 << 27
 
+// The energy of the samples from `first` to `end`.
+spec fn energy_of(pcm: [u8], first: Int, end: Int) -> Int {
+  require 0 <= first, 2 * end <= pcm.size
+  decreases end - first
+
+  if end <= first { 0 } else { energy_of(pcm, first, end - 1) + square_at(pcm, end - 1) }
+}
+
 pub simd fn block_energy(pcm: [u8]) -> Int {
   require pcm.size % 2 == 0, pcm.size <= max_block_bytes
-  tested claim same as plain_block_energy
+  claim same as plain_block_energy
+
+  prove every i in 0..pcm.size / 2 + 1 { plain_block_energy.after(i).total == energy_of(pcm, 0, i) }
 
   var total = 0, at: Size = 0
   while pcm.size - at >= row_bytes {
+    invariant at % row_bytes == 0 and at <= pcm.size and 0 <= total <= at * (1 << 29)
+    invariant total == energy_of(pcm, 0, at / 2)
+
     size = min((pcm.size - at) / row_bytes * row_bytes, max_run_bytes)
     run = pcm[at..at + size]
     total += soft_run_energy(run) else loud_run_energy(run)
+    prove every i in 0..size / 2 + 1 {
+      energy_of(pcm, 0, at / 2 + i) == energy_of(pcm, 0, at / 2) + energy_of(run, 0, i)
+        and 0 <= energy_of(run, 0, i) <= i * (1 << 30)
+    }
+
     at += size
   }
 
-  for index in at / 2..pcm.size / 2 { total += square_at(pcm, index) }
+  for index in at / 2..pcm.size / 2 {
+    invariant total == energy_of(pcm, 0, index) and 0 <= total <= index * (1 << 30)
+
+    total += square_at(pcm, index)
+  }
+
   total
+}
+
+type Lanes = [u32; row_pairs]
+
+spec fn lane_total(lanes: Lanes, count: Int) -> Int {
+  require count <= row_pairs
+  decreases count
+
+  if count <= 0 { 0 } else { lane_total(lanes, count - 1) + lanes[count - 1] }
 }
 
 // Returns none if a pair is loud, which takes a sample within 12 dB of full scale.
 inline fn soft_run_energy(pcm: [u8]) -> Int? {
   require pcm.size % row_bytes == 0, pcm.size <= max_run_bytes
+  claim if result is some(total) { total == energy_of(pcm, 0, pcm.size / 2) }
 
   var sums = [u32(0); row_pairs], bits = [u32(0); row_pairs]
   for row in 0..pcm.size / row_bytes {
-    bytes = pcm[row * row_bytes..row * row_bytes + row_bytes]
-    bytes.prefetch(max_run_bytes)  // The next run is usually the next block's.
-    for lane in 0..row_pairs {
-      pair = pair_energy(bytes, lane)
-      sums[lane] = sums[lane] +% pair
-      bits[lane] |= pair
+    invariant if bits.all(each => each < loud_pair) {
+      lane_total(sums, row_pairs) == energy_of(pcm, 0, 2 * row_pairs * row)
+        and sums.all(sum => Int(sum) <= row * (loud_pair - 1))
+    }
+
+    pcm.prefetch(row * row_bytes + max_run_bytes)  // The next run is usually the next block's.
+    pairs = row_energies(pcm, row)
+    spec before = sums
+    spec bits_before = bits
+    for lane in 0..row_pairs { sums[lane] = sums[lane] +% pairs[lane] }
+    for lane in 0..row_pairs { bits[lane] |= pairs[lane] }
+    prove every lane in 0..row_pairs {
+      bits[lane] >= pairs[lane] and bits[lane] >= bits_before[lane]
+    }
+
+    prove if bits.all(each => each < loud_pair) {
+      every n in 0..row_pairs + 1 {
+        lane_total(sums, n) == lane_total(before, n) + lane_total(pairs, n)
+      }
     }
   }
 
   var is_loud = false, total = 0
-  for lane in 0..row_pairs { is_loud |= bits[lane] >= loud_pair }
-  for lane in 0..row_pairs { total += Int(sums[lane]) }
+  for lane in 0..row_pairs {
+    invariant is_loud or every earlier in 0..lane { bits[earlier] < loud_pair }
+
+    is_loud |= bits[lane] >= loud_pair
+  }
+
+  for lane in 0..row_pairs {
+    invariant total == lane_total(sums, lane) and 0 <= total <= lane * (1 << 32)
+
+    total += Int(sums[lane])
+  }
+
   if is_loud { none } else { total }
 }
 
-// Keeps its sums in 32-bit lanes, since widening each pair takes more than twice as long. `high`
-// adds up the pairs' top 16 bits exactly, and `wrapped` adds up the pairs modulo 2^32. What
-// `wrapped` has beyond `high` is the sum of their low 16 bits.
+// Keeps its sums in 32-bit lanes too, by adding up the top and bottom halves of each pair apart.
 inline fn loud_run_energy(pcm: [u8]) -> Int {
   require pcm.size % row_bytes == 0, pcm.size <= max_run_bytes
+  claim result == energy_of(pcm, 0, pcm.size / 2)
 
-  var wrapped = [u32(0); row_pairs], high = [u32(0); row_pairs]
+  var low = [u32(0); row_pairs], high = [u32(0); row_pairs]
   for row in 0..pcm.size / row_bytes {
-    bytes = pcm[row * row_bytes..row * row_bytes + row_bytes]
-    for lane in 0..row_pairs {
-      pair = pair_energy(bytes, lane)
-      wrapped[lane] = wrapped[lane] +% pair
-      high[lane] = high[lane] +% (pair >> 16)
+    invariant every lane in 0..row_pairs {
+      Int(low[lane]) <= row * 0xffff and Int(high[lane]) <= row * 0xffff
+    }
+
+    invariant 0x10000 * lane_total(high, row_pairs) + lane_total(low, row_pairs)
+      == energy_of(pcm, 0, 2 * row_pairs * row)
+
+    pairs = row_energies(pcm, row)
+    spec low_before = low
+    spec high_before = high
+    for lane in 0..row_pairs { low[lane] += pairs[lane] & 0xffff }
+    for lane in 0..row_pairs { high[lane] += pairs[lane] >> 16 }
+    prove every n in 0..row_pairs + 1 {
+      0x10000 * lane_total(high, n) + lane_total(low, n)
+        == 0x10000 * lane_total(high_before, n) + lane_total(low_before, n) + lane_total(pairs, n)
     }
   }
 
-  high_sum = wrapping_sum(high)
-  low_sum = wrapping_sum(wrapped) -% (high_sum <<% 16)
-  (Int(high_sum) << 16) + Int(low_sum)
+  var total = 0
+  for lane in 0..row_pairs {
+    invariant total == 0x10000 * lane_total(high, lane) + lane_total(low, lane)
+      and 0 <= total <= lane * (1 << 49)
+
+    total += 0x10000 * Int(high[lane]) + Int(low[lane])
+  }
+
+  total
 }
 
-inline fn wrapping_sum(lanes: [u32; row_pairs]) -> u32 {
-  var sum: u32 = 0
-  for lane in 0..row_pairs { sum = sum +% lanes[lane] }
-  sum
+inline fn row_energies(pcm: [u8], row: Size) -> Lanes {
+  require row * row_bytes + row_bytes <= pcm.size
+  claim energy_of(pcm, 0, 2 * row_pairs * (row + 1))
+    == energy_of(pcm, 0, 2 * row_pairs * row) + lane_total(result, row_pairs)
+
+  bytes = pcm[row * row_bytes..row * row_bytes + row_bytes]
+  var pairs = [u32(0); row_pairs]
+  for lane in 0..row_pairs { pairs[lane] = pair_energy(bytes, lane) }
+  prove every lane in 0..row_pairs {
+    Int(pairs[lane])
+      == Int(square_at(pcm, 2 * (row_pairs * row + lane)))
+        + Int(square_at(pcm, 2 * (row_pairs * row + lane) + 1))
+  }
+
+  prove every n in 0..row_pairs + 1 {
+    energy_of(pcm, 0, 2 * (row_pairs * row + n))
+      == energy_of(pcm, 0, 2 * row_pairs * row) + lane_total(pairs, n)
+  }
+
+  pairs
 }
 
 // A processor can square a vector of 16-bit samples and add each to its neighbor in one instruction

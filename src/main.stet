@@ -61,7 +61,7 @@ fn read_turns(file: cli.File, recorded_ms: Size) -> List<Turn> {
 
 fn read_meeting(options: Options) -> Meeting {
   // No turn is judged on time that a track didn't record.
-  tested claim if succeeds {
+  claim if succeeds {
     every turn in result.turns {
       turn.end_ms <= result.podium.length_ms
         and every each in result.board { turn.end_ms <= each.length_ms }
@@ -71,6 +71,8 @@ fn read_meeting(options: Options) -> Meeting {
   var files: List<TrackFile> = [open_track(options.podium, options.rate)]
   var recorded_ms = files[0].length_ms()
   for file in options.board {
+    invariant files.size > 0 and every each in files { recorded_ms <= each.length_ms() }
+
     opened = open_track(file, options.rate)
 
     // A pattern such as *.wav can name the podium again, and the speakers would interrupt

@@ -51,7 +51,7 @@ type Hearing {
 
 pub fn classify(podium: Track, board: [Track], turn: Turn) -> List<Block> {
   require turn.end_ms <= podium.length_ms, board.all(each => turn.end_ms <= each.length_ms)
-  tested claim result.sum(block => Int(block.ms)) == turn.end_ms - turn.start_ms
+  claim result.sum(block => Int(block.ms)) == turn.end_ms - turn.start_ms
 
   (first, end) = (turn.start_ms / block_ms, turn.end_ms.ceil_div(block_ms))
   hearing = hear_board(podium, board, first, end)
@@ -59,6 +59,9 @@ pub fn classify(podium: Track, board: [Track], turn: Turn) -> List<Block> {
   var blocks = List<Block>(), board_echo = muted
   blocks.reserve(end - first)
   for at in first..end {
+    invariant blocks.sum(block => Int(block.ms))
+      == min(max(at * block_ms, turn.start_ms), turn.end_ms) - turn.start_ms
+
     level = podium_levels[at - first].decibels()
     board_echo = next_echo(board_echo, hearing.loudest_direct[at - first].decibels())
     blocks.push(Block {
@@ -155,7 +158,7 @@ simd fn Microphone.mark_sound(self, heard: [Level], edit sounds: [BoardSound]) {
   require sounds.size == heard.size, muted <= @sound_from <= 10.0
 
   // Leakage doesn't add up to direct sound, however many microphones hear it.
-  tested claim every at, level in heard {
+  claim every at, level in heard {
     sounds[at]
       == if (old sounds)[at] == :quiet and level.decibels() >= @sound_from {
         :leakage
@@ -192,11 +195,11 @@ fn Microphone.mark_direct(
     loudest_direct.size == heard.size
 
   // Sound is direct if it passes the wide margin, and never unless it passes the narrow one.
-  tested claim every at, level in heard {
+  claim every at, level in heard {
     if @exceeds_leakage(level, podium_echoes[at], leakage_margin) { sounds[at] == :direct }
   }
 
-  tested claim every at, level in heard {
+  claim every at, level in heard {
     sounds[at] == (old sounds)[at]
       or (sounds[at] == :direct and @exceeds_leakage(level, podium_echoes[at], talking_margin))
   }

@@ -18,6 +18,11 @@ data Piece { microphone: Size, blocks: Blocks }
 
 // The first file is the podium's, and the turns are in order of time.
 pub fn measure(files: [TrackFile], turns: [Turn]) -> List<Track> {
+  claim if succeeds {
+    result.size == files.size
+      and every at, each in result { each.length_ms == files[at].length_ms() }
+  }
+
   kept = read_excerpts(files, turns)
   backgrounds = background.find(kept, (microphone, blocks) => files[microphone].measure(blocks))
   var tracks = List<Track>()
@@ -29,6 +34,8 @@ pub fn measure(files: [TrackFile], turns: [Turn]) -> List<Track> {
 }
 
 fn read_excerpts(files: [TrackFile], turns: [Turn]) -> List<Excerpts> {
+  claim if succeeds { result.size == files.size }
+
   var pieces = List<Piece>()
   for microphone, file in files {
     lead_blocks = if microphone == 0 { sources.echo_blocks } else { 0 }
