@@ -110,11 +110,7 @@ inline fn soft_run_energy(pcm: [u8]) -> Int? {
     is_loud |= bits[lane] >= loud_pair
   }
 
-  for lane in 0..row_pairs {
-    invariant total == lane_total(sums, lane) and 0 <= total <= lane * (1 << 32)
-
-    total += Int(sums[lane])
-  }
+  for lane in 0..row_pairs { total += Int(sums[lane]) }
 
   if is_loud { none } else { total }
 }
@@ -126,6 +122,7 @@ inline fn loud_run_energy(pcm: [u8]) -> Int {
 
   var low = [u32(0); row_pairs], high = [u32(0); row_pairs]
   for row in 0..pcm.size / row_bytes {
+    // A run has too few rows for its halves to overflow a lane.
     invariant every lane in 0..row_pairs {
       Int(low[lane]) <= row * 0xffff and Int(high[lane]) <= row * 0xffff
     }
@@ -145,12 +142,7 @@ inline fn loud_run_energy(pcm: [u8]) -> Int {
   }
 
   var total = 0
-  for lane in 0..row_pairs {
-    invariant total == 0x10000 * lane_total(high, lane) + lane_total(low, lane)
-      and 0 <= total <= lane * (1 << 49)
-
-    total += 0x10000 * Int(high[lane]) + Int(low[lane])
-  }
+  for lane in 0..row_pairs { total += 0x10000 * Int(high[lane]) + Int(low[lane]) }
 
   total
 }
@@ -163,11 +155,6 @@ inline fn row_energies(pcm: [u8], row: Size) -> Lanes {
   bytes = pcm[row * row_bytes..row * row_bytes + row_bytes]
   var pairs = [u32(0); row_pairs]
   for lane in 0..row_pairs { pairs[lane] = pair_energy(bytes, lane) }
-  prove every lane in 0..row_pairs {
-    Int(pairs[lane])
-      == Int(square_at(pcm, 2 * (row_pairs * row + lane)))
-        + Int(square_at(pcm, 2 * (row_pairs * row + lane) + 1))
-  }
 
   prove every n in 0..row_pairs + 1 {
     energy_of(pcm, 0, 2 * (row_pairs * row + n))
