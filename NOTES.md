@@ -13,6 +13,7 @@
 4. Equal interrupted time always earns an equal extension.
 5. Being interrupted for longer never earns less, and nobody gets back less than they lost, unless the board's threshold or cap says so.
 6. No turn is judged on time that a track didn't record.
+7. Leaving samples between turns unread never changes an answer.
 
 ## Other rules
 - Turns are reported in order of time. Turns that overlap, are empty or have no name are refused, and so is a list with none.
@@ -20,6 +21,7 @@
 - The list's column names ignore case and spaces. Other columns and blank rows are ignored.
 - Tracks may differ in length, and WAV tracks in rate. `--rate` never overrides a header.
 - A track has to be an ordinary file. One that's cut short, in another known format, or the same as the podium's is refused.
+- A disk error in samples that the answer doesn't need may go unreported, since they may not be read.
 - A gap of up to 300 ms between the speaker's words is speaking time. Less than 100 ms of sound at the podium is silent time.
 - A gap of up to 300 ms between the board's words is interrupted time, unless it holds the speaker's voice or its leakage.
 - `--min-interruption` is compared with the direct sound in one stretch of the board's talk, leaving out its gaps and any part outside the turn.

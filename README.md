@@ -40,12 +40,22 @@ PODIUM and each BOARD hold one microphone's track, in mono 16-bit PCM. A track i
 It exits with 2 if an option or an input is wrong, and with 3 if the report couldn't be written.
 
 ## How it decides
-1. Each track becomes a level for every 20 ms block, by a SIMD sum of squares (src/energy.stet, src/levels.stet).
-2. A block holds sound if it's 10 dB over its track's background (src/track.stet).
+1. Each track has a level for every 20 ms block, by a SIMD sum of squares (src/energy.stet, src/levels.stet).
+2. A block holds sound if it's 10 dB over its track's background (src/background.stet, src/track.stet).
 3. For each turn, it measures how loudly each board microphone hears the speaker. Sound near that level, or its echo, is leakage, and louder sound is the board's own (src/sources.stet).
 4. The board's own sound is interrupted time, the podium's is otherwise speaking time, and the rest is silent (src/tally.stet).
 
-Four hours from eight microphones at 48 kHz (11 GB) took 0.4 s and 60 MB on four cores, with the files already cached. The SIMD sum is about 18 times as fast as the plain loop.
+## Speed
+Four hours from eight microphones at 48 kHz (11 GB), with 70 turns of three minutes, take about 0.45 s and 11 MB on four cores, if the files are already cached. Four fifths of that time is the kernel copying the samples. From disk, it goes at the disk's speed.
+
+Every sample in a turn is read, and its block's level is kept in 10 bits. The time between turns only bears on the backgrounds, so just enough of it is read to be sure of them (src/survey.stet). The answers are the same as if all of it were.
+
+To time it:
+
+    stet build -o tmp/comment-audit
+    python3 bench/make_load.py tmp/load
+    cd tmp/load
+    time ../comment-audit turns.csv podium.wav board*.wav
 
 ## What's proved
 - A block's SIMD energy is exactly the plain version's.
@@ -57,6 +67,8 @@ Four hours from eight microphones at 48 kHz (11 GB) took 0.4 s and 60 MB on four
 
 ## What's only tested
 Reading the files, measuring their lengths, levels and backgrounds, classifying sound correctly, finding interruptions, and printing the report.
+
+The fast code for levels, backgrounds and classification is compared with plain versions that look at every block, on generated tracks and files (src/decibels.tests, src/plain_background.tests, src/plain_sources.tests, src/survey.tests).
 
 Accuracy has only been tried on synthetic sound, and never on a real meeting. In the generated rooms of src/audit.tests, a speaker who's left alone gets no interrupted time. Four seconds of the chair's talk measure 3.7 to 4.3 s if the speaker yields, and 3.2 to 4.3 s if both talk.
 
