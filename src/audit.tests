@@ -3,52 +3,22 @@ import random { Rng }
 import ./background
 import ./decibels { Level }
 import ./signals { excerpts_of, levels_in, whole_track }
+import ./voices { DelayMs, GainDb, LeakageDb, across_room, rate, recorded, voice }
 
-const rate = 1000  // A sample is a millisecond.
 const length_ms = 32_000
 
 data Room { leakage_db: LeakageDb, board_gain_db: GainDb, delay_ms: DelayMs, seed: u32 }
 
-type LeakageDb = Int where -35 <= it <= -14
-type GainDb = Int where -10 <= it <= 10
-type DelayMs = Int where 0 <= it <= 60
-
-fn amplitude(db: Int) -> F64 { 10.0.pow(F64(db) / 20.0) }
-
-// Syllables of noise with varying length and loudness, during each span of milliseconds.
-fn voice(edit rng: Rng, spans: [(Int, Int)]) -> List<F64> {
-  var samples = List.filled(length_ms, 0.0)
-  for (start, end) in spans {
-    var at = start
-    while at < end {
-      syllable_end = min(at + rng.between(100, 300), end)
-      loudness = 1000.0 * amplitude(rng.between(-4, 4))
-      for i in at..syllable_end { samples[i] = loudness * rng.normal() }
-      at = syllable_end + rng.below(40)
-    }
-  }
-
-  samples
-}
-
 // What a microphone records of a voice beside it, a voice across the room, and the room's noise.
 fn Room.record(self, edit rng: Rng, near: [F64], far: [F64], gain_db: Int) -> List<Level> {
-  (leakage, gain) = (amplitude(@leakage_db), amplitude(gain_db))
-  var leaked = List.filled(length_ms, 0.0), samples = List<i16>()
-  for at in 0..length_ms {
-    if at >= @delay_ms { leaked[at] = leakage * far[at - @delay_ms] }
-    if at >= 70 { leaked[at] += 0.5 * leaked[at - 70] }  // The far wall's echo.
-    sample = gain * (near[at] + leaked[at] + 10.0 * rng.normal())
-    samples.push(i16(sample.to_int_clamped(-32_768, 32_767)))
-  }
-
-  levels_in(samples, rate)
+  sounds: List<List<F64>> = [near, across_room(far, @leakage_db, @delay_ms)]
+  levels_in(recorded(edit rng, sounds, gain_db), rate)
 }
 
 fn check_room(room: Room) {
   var rng = random.new(room.seed)
-  speakers = voice(edit rng, [(2000, 10_000), (12_000, 25_000), (29_000, 32_000)])
-  chair = voice(edit rng, [(15_000, 19_000), (25_000, 29_000)])
+  speakers = voice(edit rng, [(2000, 10_000), (12_000, 25_000), (29_000, 32_000)], length_ms)
+  chair = voice(edit rng, [(15_000, 19_000), (25_000, 29_000)], length_ms)
   heard = [
     room.record(edit rng, speakers, chair, 0),
     room.record(edit rng, chair, speakers, room.board_gain_db),

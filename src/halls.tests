@@ -1,0 +1,96 @@
+// Audits generated recordings of a hall with several board microphones. They go through the files,
+// as a real meeting's do, and it's known who talked and when.
+import random { Rng }
+import system { FakeDisk }
+import ./audit { Finding, Meeting }
+import ./policy { Policy }
+import ./signals { to_pcm, wav_file, wav_format }
+import ./survey
+import ./track_file
+import ./turns { Turn }
+import ./voices { DelayMs, GainDb, LeakageDb, across_room, rate, recorded, voice }
+
+with Fs, Disk, FileInfo, FileControl = FakeDisk.new()
+
+const length_ms = 32_000
+
+// How loudly a board microphone hears the other members.
+const neighbor_db = -14
+
+// There, a member's voice takes about three reflections to fade into the room's noise.
+const echo_ms = 3 * 70
+
+// A board member's place. Sound crosses between it and the podium alike in both directions.
+data Seat { leakage_db: LeakageDb, gain_db: GainDb, delay_ms: DelayMs }
+
+// `first` and `second` are the seats of the members who interrupt, and may be the same.
+data Hall { seats: List<Seat>, first: Size, second: Size, seed: u32 }
+
+// The first member talks over the speaker, and the second joins in and goes on alone. Later the
+// second stops the speaker altogether.
+fn Hall.talk_at(self, seat: Size) -> List<(Int, Int)> {
+  var spans = List<(Int, Int)>()
+  if seat == @first { spans.push((15_000, 17_500)) }
+  if seat == @second { spans.extend([(17_000, 19_000), (25_000, 29_000)]) }
+  spans
+}
+
+// The podium's samples, and then each seat's.
+fn Hall.record(self, edit rng: Rng) -> List<List<i16>> {
+  speakers = voice(edit rng, [(2000, 10_000), (12_000, 25_000), (29_000, 32_000)], length_ms)
+  members = List.filled_by(@seats.size, at => voice(edit rng, @talk_at(at), length_ms))
+  var at_podium: List<List<F64>> = [speakers], tracks = List<List<i16>>()
+  for at, seat in @seats {
+    var sounds: List<List<F64>> = [
+      members[at],
+      across_room(speakers, seat.leakage_db, seat.delay_ms),
+    ]
+    for other, member in members {
+      if other != at and not @talk_at(other).is_empty() {
+        sounds.push(across_room(member, neighbor_db, 5))
+      }
+    }
+
+    tracks.push(recorded(edit rng, sounds, seat.gain_db))
+    at_podium.push(across_room(members[at], seat.leakage_db, seat.delay_ms))
+  }
+
+  [recorded(edit rng, at_podium, 0)] + tracks
+}
+
+fn audit_of(tracks: [List<i16>]) -> List<Finding> {
+  files = List.filled_by(tracks.size, at => {
+    Fs.files["{at}.wav"] = wav_file(wav_format(rate), to_pcm(tracks[at]))
+    track_file.open("./{at}.wav", none)
+  })
+
+  listed: List<Turn> = [
+    Turn { speaker: "left alone", start_ms: 2000, end_ms: 12_000 },
+    Turn { speaker: "talked over", start_ms: 12_000, end_ms: 22_000 },
+    Turn { speaker: "stopped", start_ms: 22_000, end_ms: 32_000 },
+  ]
+
+  var board = survey.measure(files, listed)
+  podium = board.remove(0)
+  rules = Policy { threshold_ms: 0, step_ms: 1000, cap_ms: none }
+  Meeting { podium, board, turns: listed }.findings(300, rules)
+}
+
+fn check_hall(hall: Hall) {
+  var rng = random.new(hall.seed)
+  [alone, talked_over, stopped] =
+    audit_of(hall.record(edit rng)) else panic("there are three turns")
+  expect alone.times.interrupted_ms == 0 and alone.extension_ms == 0
+  expect 7940 <= alone.times.speaking_ms <= 8000
+
+  // The board talked for 4 s in each. The limits are those of src/audit.tests, but here the other
+  // members' microphones also hear the echo of that talk, which is the board's own sound.
+  expect 3200 <= talked_over.times.interrupted_ms <= 4000 + echo_ms + 300
+  expect 3700 <= stopped.times.interrupted_ms <= 4000 + echo_ms + 300
+}
+
+type Seats = List<Seat> where 2 <= it.size <= 4
+
+test "any member's interruption counts, and only once" (seats: Seats, a: u8, b: u8, seed: u32) {
+  check_hall(Hall { seats, first: Int(a) % seats.size, second: Int(b) % seats.size, seed })
+}
