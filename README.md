@@ -27,7 +27,7 @@ That prints:
 
 TURNS is CSV with the columns `speaker`, `start` and `end`. Times count from the start of the recording, as in `95.5`, `1:35` or `0:01:35.500`.
 
-PODIUM and each BOARD hold one microphone's track, in mono 16-bit PCM. A track is a WAV file, or signed little-endian samples with no header. All tracks have to begin at the same instant, and should include some time when nobody talks.
+PODIUM and each BOARD hold one microphone's track, in mono 16-bit PCM. A track is a WAV file, or signed little-endian samples with no header. All tracks have to begin at the same instant, and should include some time when nobody talks. A microphone may be muted, if it's on for a second of that time.
 
 | Option | Meaning | Default |
 |-|-|-|
@@ -74,4 +74,5 @@ Accuracy has only been tried on synthetic sound, and never on a real meeting. In
 
 Energy doesn't say what a sound is, so listen to a turn that's disputed:
 - Applause, a gavel or rustling paper at a board microphone can count as an interruption. So can a speaker who walks away from the podium during a turn.
+- If a muted microphone is never on for a second when nobody talks, its background is shown as -90.3 dB. Its noise and gain are then unknown, so the speaker's short pauses or loud leakage can count as an interruption.
 - Soft crosstalk is undercounted, most of all where microphones are close together.

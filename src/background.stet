@@ -12,6 +12,9 @@ const window_spans = 25
 const steady_range: Decibels = 6.0
 const loudest_steady_noise: Decibels = -45.0
 
+// A pause of one second has to do for a microphone that's muted in every such window.
+const pause_spans = 5
+
 const level_step: Decibels = 0.1
 
 // What's known of a track's floor.
@@ -50,10 +53,24 @@ pub fn find<E: Copy>(
     }
   }
 
-  microphones.map(at => {
+  found = microphones.map(at => {
     if floors[at].is_exact { return max(floors[at].at_most, noises[at]) }
     censuses[at].floor_or(noises[at], blocks => measure(at, blocks))
   })
+
+  cores.map(microphones, at => {
+    if found[at] == muted { quietest_pause(tracks, found, at, measure) } else { found[at] }
+  })
+}
+
+// The number of spans that all of the tracks have.
+fn shared_spans(tracks: [Excerpts]) -> Size {
+  tracks.map(each => each.block_count.ceil_div(blocks_per_span)).min() else 0
+}
+
+// The loudest level that may be noise, on a microphone that's known to get as quiet as `floor`.
+fn noise_limit(floor: Decibels) -> Decibels {
+  max(loudest_steady_noise, floor + sound_margin - level_step)
 }
 
 // The highest level of noise on one microphone in any idle window. A window's level is that of its
@@ -64,7 +81,7 @@ fn loudest_noise<E>(
   microphone: Size,
   measure: fn(Size, Blocks) -> List<Level> fails E,
 ) -> Noise {
-  span_count = tracks.map(each => each.block_count.ceil_div(blocks_per_span)).min() else 0
+  span_count = shared_spans(tracks)
   var peaks = tracks.map(each => Peaks { track: each })
   var loudest = muted, start: Size = 0
   while start + window_spans <= span_count {
@@ -97,7 +114,7 @@ fn judge<E>(
   for turn in 0..floors.size {
     at = (microphone + turn) % floors.size
     least = if at == microphone { loudest + level_step } else { muted }
-    most = max(loudest_steady_noise, floors[at].at_most + sound_margin - level_step)
+    most = noise_limit(floors[at].at_most)
 
     // Going backward, the first span that doesn't fit rules out as many windows as it can.
     var low: Decibels = 0.0, high = muted
@@ -113,6 +130,60 @@ fn judge<E>(
   }
 
   :idle(noise)
+}
+
+// A microphone's noise in the quietest pause for which it was on, or `muted` if there's none.
+// Without this, the room's noise would pass for speech whenever a muted microphone was switched on.
+// A pause is too short to tell noise from a murmur, which is why the loudest one isn't used.
+fn quietest_pause<E>(
+  tracks: [Excerpts],
+  backgrounds: [Decibels],
+  microphone: Size,
+  measure: fn(Size, Blocks) -> List<Level> fails E,
+) -> Decibels {
+  span_count = shared_spans(tracks)
+  var peaks = tracks.map(each => Peaks { track: each })
+  var quietest = muted, most = loudest_steady_noise, start: Size = 0
+  while start + pause_spans <= span_count {
+    pause = judge_pause(backgrounds, microphone, most, start, (at, span) => {
+      peaks[at].get(span, blocks => measure(at, blocks))
+    })
+
+    match pause {
+      :ruled_out(through) => start = through + 1
+      :level(level) => (quietest, most, start) = (level, level - level_step, start + 1)
+    }
+  }
+
+  quietest
+}
+
+// A pause's level is that of its loudest span, since the microphone may be on for part of another.
+type Pause = level(Decibels) | ruled_out(through: Size)
+
+// Whether the spans from `start` are steady noise of at most `most` on `microphone`, and may be
+// noise on all the others.
+fn judge_pause<E>(
+  backgrounds: [Decibels],
+  microphone: Size,
+  most: Decibels,
+  start: Size,
+  peak: fn(Size, Size) -> Decibels fails E,
+) -> Pause {
+  var low: Decibels = 0.0, high = muted
+  for span in reverse start..start + pause_spans {
+    level = peak(microphone, span)
+    (low, high) = (min(low, level), max(high, level))
+    if low == muted or high > min(most, low + steady_range) { return :ruled_out(span) }
+  }
+
+  for at, background in backgrounds {
+    for span in reverse start..start + pause_spans {
+      if peak(at, span) > noise_limit(background) { return :ruled_out(span) }
+    }
+  }
+
+  :level(high)
 }
 
 // A track's span peaks. It remembers a window's worth, since windows overlap.

@@ -44,6 +44,21 @@ test "time with the microphone or the fan off doesn't lower the background" {
   expect background_level(held(off, 61_000) + held(-52.0, 5000) + speech(-20.0)) == -52.0
 }
 
+test "a muted microphone's background is its quietest pause of a second" {
+  off = held(muted, 2000)
+  expect background_level(off + held(-50.0, 1000) + speech(-20.0) + held(-60.0, 1000) + off)
+    == -60.0
+  expect background_level(off + held(-45.0, 1000)) == -45.0
+  expect background_level(off + held(-60.0, 800) + off) == muted
+}
+
+test "a gated microphone's speech or leakage isn't a pause" {
+  off = held(muted, 2000)
+  expect background_level(off + held(-44.9, 1000) + speech(-50.0)) == muted
+  expect backgrounds(off + held(-50.0, 2000), held(-70.0, 2000) + held(-30.0, 2000))
+    == (muted, -70.0)
+}
+
 test "neither faint speech nor a loud, even sound is background" {
   expect background_level(held(-80.0, 2000) + speech(-50.0) + held(-20.0, 10_000)) == -80.0
 }
@@ -82,8 +97,14 @@ test "loud, even noise is background if it's within 10 dB of the floor" {
 // A scene is a few seconds at about one level, which is often near a limit on steady noise.
 fn any_track(edit rng: Rng, scene_spans: [Int]) -> List<Decibels> {
   base = [-903, -700, -560, -500, -450, -300][rng.below(6)]
+  has_mute_button = rng.below(3) == 0
   var heard = List<Decibels>()
   for spans in scene_spans {
+    if has_mute_button and rng.below(2) == 0 {
+      heard.extend(held(muted, 200 * spans))
+      continue
+    }
+
     low = base + if rng.below(8) == 0 { rng.below(300) } else { rng.below(110) }
     spread = [0, 10, 30, 60, 61, 70][rng.below(6)]
     for _ in 0..spans {

@@ -21,7 +21,12 @@ const neighbor_db = -14
 const echo_ms = 3 * 70
 
 // A board member's place. Sound crosses between it and the podium alike in both directions.
-data Seat { leakage_db: LeakageDb, gain_db: GainDb, delay_ms: DelayMs }
+data Seat { leakage_db: LeakageDb, gain_db: GainDb, delay_ms: DelayMs, muting: Muting = :open }
+
+// When a microphone records digital silence. Members who interrupt have theirs on from the pause
+// before that turn.
+type Muting = open | throughout | until(TimeMs) | after(TimeMs)
+type TimeMs = Int where 0 <= it <= length_ms
 
 // `first` and `second` are the seats of the members who interrupt, and may be the same.
 data Hall { seats: List<Seat>, first: Size, second: Size, seed: u32 }
@@ -33,6 +38,27 @@ fn Hall.talk_at(self, seat: Size) -> List<(Int, Int)> {
   if seat == @first { spans.push((15_000, 17_500)) }
   if seat == @second { spans.extend([(17_000, 19_000), (25_000, 29_000)]) }
   spans
+}
+
+fn Hall.is_muted(self, seat: Size, ms: Int) -> Bool {
+  if seat == @second and ms >= 10_000 { return false }
+  if seat == @first and 10_000 <= ms < 22_000 { return false }
+  match @seats[seat].muting {
+    :open => false
+    :throughout => true
+    :until(end) => ms < end
+    :after(start) => ms >= start
+  }
+}
+
+// Whether each microphone that's ever on is on for a second when nobody talks. If one isn't,
+// nothing shows its noise or its gain, and a speaker may get more time than they lost.
+fn Hall.shows_all_noise(self) -> Bool {
+  every seat in 0..@seats.size {
+    (not @is_muted(seat, 0) and not @is_muted(seat, 999))
+      or (not @is_muted(seat, 11_000) and not @is_muted(seat, 11_999))
+      or (@is_muted(seat, 0) and @is_muted(seat, 11_000) and @is_muted(seat, length_ms - 1))
+  }
 }
 
 // The podium's samples, and then each seat's.
@@ -51,7 +77,12 @@ fn Hall.record(self, edit rng: Rng) -> List<List<i16>> {
       }
     }
 
-    tracks.push(recorded(edit rng, sounds, seat.gain_db))
+    var samples = recorded(edit rng, sounds, seat.gain_db)
+    for ms, edit sample in samples {
+      if @is_muted(at, ms) { sample = 0 }
+    }
+
+    tracks.push(samples)
     at_podium.push(across_room(members[at], seat.leakage_db, seat.delay_ms))
   }
 
@@ -80,17 +111,61 @@ fn check_hall(hall: Hall) {
   var rng = random.new(hall.seed)
   [alone, talked_over, stopped] =
     audit_of(hall.record(edit rng)) else panic("there are three turns")
-  expect alone.times.interrupted_ms == 0 and alone.extension_ms == 0
-  expect 7940 <= alone.times.speaking_ms <= 8000
 
   // The board talked for 4 s in each. The limits are those of src/audit.tests, but here the other
   // members' microphones also hear the echo of that talk, which is the board's own sound.
-  expect 3200 <= talked_over.times.interrupted_ms <= 4000 + echo_ms + 300
-  expect 3700 <= stopped.times.interrupted_ms <= 4000 + echo_ms + 300
+  expect talked_over.times.interrupted_ms >= 3200 and stopped.times.interrupted_ms >= 3700
+  expect alone.times.speaking_ms + alone.times.interrupted_ms >= 7940
+  if not hall.shows_all_noise() { return }
+
+  expect talked_over.times.interrupted_ms <= 4000 + echo_ms + 300
+  expect stopped.times.interrupted_ms <= 4000 + echo_ms + 300
+  expect alone.times.interrupted_ms == 0 and alone.extension_ms == 0
+  expect alone.times.speaking_ms <= 8000
 }
 
 type Seats = List<Seat> where 2 <= it.size <= 4
 
 test "any member's interruption counts, and only once" (seats: Seats, a: u8, b: u8, seed: u32) {
   check_hall(Hall { seats, first: Int(a) % seats.size, second: Int(b) % seats.size, seed })
+}
+
+// The room's noise at such a microphone was once taken for the board's talk, in the speaker's
+// pause.
+test "a microphone that's switched on late doesn't interrupt" {
+  open = Seat { leakage_db: each(-35, -14), gain_db: each(0, 10), delay_ms: 5 }
+  check_hall(Hall {
+    seats: [open, Seat { ..open, muting: :until(1500) }],
+    first: 0,
+    second: 0,
+    seed: 1,
+  })
+}
+
+// The span in which it came on was once taken for a sample of very faint leakage.
+test "a microphone that's switched on for the speaker's last word doesn't interrupt" {
+  open = Seat { leakage_db: -14, gain_db: 0, delay_ms: 0 }
+  check_hall(Hall {
+    seats: [open, Seat { ..open, muting: :until(9796) }],
+    first: 0,
+    second: 0,
+    seed: 0,
+  })
+}
+
+test "a podium that's switched on late doesn't turn a pause into speech" {
+  seat = Seat { leakage_db: -20, gain_db: 0, delay_ms: 5 }
+  var rng = random.new(1)
+  var tracks = Hall { seats: [seat], first: 0, second: 0, seed: 1 }.record(edit rng)
+  tracks[0][..1500].fill(0)
+  expect 7940 <= audit_of(tracks)[0].times.speaking_ms <= 8000
+}
+
+// This is a known limit, which README.md gives.
+test "a microphone that's on for under a second of any pause can add that much time" {
+  open = Seat { leakage_db: -14, gain_db: 0, delay_ms: 0 }
+  late = Seat { ..open, muting: :until(11_184) }
+  var rng = random.new(0)
+  tracks = Hall { seats: [open, open, late], first: 0, second: 0, seed: 0 }.record(edit rng)
+  expect audit_of(tracks)[0].times.interrupted_ms == 660
 }

@@ -1,9 +1,10 @@
 // The plain version of src/background.stet, which looks at every span of every track.
-import ./decibels { Decibels }
+import ./decibels { Decibels, muted }
 import ./plain_sources { Track, span_peaks }
 
 const quiet_share = 50
 const steady_spans = 25
+const pause_spans = 5
 const steady_range: Decibels = 6.0
 const loudest_steady_noise: Decibels = -45.0
 
@@ -12,7 +13,35 @@ pub fn tracks(heard: [List<Decibels>]) -> List<Track> {
   var found = heard.map(levels => Track { levels, background: quietest_level(levels) })
   var podium = found.remove(0)
   allow_for_steady_noise(edit podium, edit found)
-  [podium] + found
+  all = [podium] + found
+  all.map(each => {
+    if each.background != muted { return each }
+    Track { ..each, background: pauses(each, all).min() else muted }
+  })
+}
+
+// The loudest span of each second in which the track has steady noise, and none has any more.
+fn pauses(track: Track, all: [Track]) -> List<Decibels> {
+  peaks = span_peaks(track.levels)
+  var is_lull = peaks.map(peak => peak != muted)
+  for each in all {
+    heard = span_peaks(each.levels)
+    is_lull.truncate(heard.size)
+    for at, edit lull in is_lull {
+      lull = lull and (heard[at] <= loudest_steady_noise or not each.is_sound(heard[at]))
+    }
+  }
+
+  var found = List<Decibels>()
+  for end in pause_spans..=is_lull.size {
+    second = peaks[end - pause_spans..end].sorted()
+    (low, high) = (second[0], second[pause_spans - 1])
+    if not is_lull[end - pause_spans..end].has(false) and high - low <= steady_range {
+      found.push(high)
+    }
+  }
+
+  found
 }
 
 pub fn quietest_level(levels: [Decibels]) -> Decibels {

@@ -52,7 +52,8 @@ fn calibrate(podium: Track, board: Track, first: Size, end: Size) -> Microphone 
   var samples = List<Decibels>()
   for span, source in span_peaks(podium.levels[first..end]) {
     leaked = board_peaks[span]
-    if podium.is_sound(source) and leaked != muted and leaked - gain <= source - sample_lead {
+    was_on = not board.levels[first..end][10 * span..].first_items(10).has(muted)
+    if podium.is_sound(source) and was_on and leaked - gain <= source - sample_lead {
       samples.push(leaked - source)
     }
   }

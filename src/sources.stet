@@ -1,6 +1,6 @@
 // Works out where the sound in each block of a turn came from, by comparing the microphones.
 import ./decibels { Decibels, Level, muted, to_level }
-import ./levels { block_ms, span_peaks }
+import ./levels { block_ms, blocks_per_span, span_peaks }
 import ./track { Track }
 import ./turns { Turn }
 
@@ -84,7 +84,7 @@ fn hear_board(podium: Track, board: [Track], first: Size, end: Size) -> Hearing 
 
   for each in board {
     heard = each.levels(first, end)
-    microphone = calibrate(podium, podium_peaks, each, span_peaks(heard))
+    microphone = calibrate(podium, podium_peaks, each, heard)
     microphone.mark_sound(heard, edit hearing.sounds)
     microphone.mark_direct(heard, podium_echoes, edit hearing.sounds, edit hearing.loudest_direct)
   }
@@ -94,18 +94,13 @@ fn hear_board(podium: Track, board: [Track], first: Size, end: Size) -> Hearing 
 
 // Leakage is measured again for each turn, because more of a voice leaks when the speaker stands
 // back from the podium. Crosstalk can only raise a sample, so this goes by their lower quartile.
-fn calibrate(
-  podium: Track,
-  podium_peaks: [Level],
-  board: Track,
-  board_peaks: [Level],
-) -> Microphone {
-  gain = extra_gain(podium, board)
+fn calibrate(podium: Track, podium_peaks: [Level], board: Track, heard: [Level]) -> Microphone {
+  (gain, board_peaks) = (extra_gain(podium, board), span_peaks(heard))
   var samples = List<i16>()
   samples.reserve(podium_peaks.size)
   for span, peak in podium_peaks {
     (source, leaked) = (peak.decibels(), board_peaks[span].decibels())
-    if podium.is_sound(source) and leaked != muted and leaked - gain <= source - sample_lead {
+    if podium.is_sound(source) and leaked - gain <= source - sample_lead and was_on(heard, span) {
       samples.push(i16((leaked - source).units))
     }
   }
@@ -113,6 +108,12 @@ fn calibrate(
   // With no samples, assume the most leakage that there can be.
   leakage = if samples.is_empty() { gain - least_lead } else { lower_quartile(samples) }
   Microphone { sound_from: board.sound_from(), extra_gain: gain, leakage }
+}
+
+// A microphone that's muted for part of a span may miss the loudest of the leakage.
+fn was_on(heard: [Level], span: Size) -> Bool {
+  first = span * blocks_per_span
+  not heard[first..min(first + blocks_per_span, heard.size)].has(to_level(muted))
 }
 
 // Takes differences between levels, in tenths. Bisecting their range is much quicker than a sort.
