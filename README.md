@@ -75,4 +75,4 @@ Accuracy has only been tried on synthetic sound, and never on a real meeting. In
 Energy doesn't say what a sound is, so listen to a turn that's disputed:
 - Applause, a gavel or rustling paper at a board microphone can count as an interruption. So can a speaker who walks away from the podium during a turn.
 - If a muted microphone is never on for a second when nobody talks, its background is shown as -90.3 dB. Its noise and gain are then unknown, so the speaker's short pauses or loud leakage can count as an interruption.
-- Soft crosstalk is undercounted, most of all where microphones are close together.
+- Soft crosstalk is undercounted, most of all where microphones are close together. Most of it can be missed if a member unmutes only to talk, and their microphone has less gain than the podium's.

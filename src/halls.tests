@@ -169,3 +169,16 @@ test "a microphone that's on for under a second of any pause can add that much t
   tracks = Hall { seats: [open, open, late], first: 0, second: 0, seed: 0 }.record(edit rng)
   expect audit_of(tracks)[0].times.interrupted_ms == 660
 }
+
+// With less gain than the podium's, its crosstalk looks just like leakage, as README.md says.
+test "a member who unmutes only to talk is counted" {
+  seat = Seat { leakage_db: each(-35, -20, -14), gain_db: each(0, 10), delay_ms: 5 }
+  var rng = random.new(1)
+  var tracks = Hall { seats: [seat], first: 0, second: 0, seed: 1 }.record(edit rng)
+  for (start, end) in [(0, 14_700), (19_300, 24_700), (29_300, length_ms)] {
+    tracks[1][start..end].fill(0)
+  }
+
+  lost = audit_of(tracks).map(found => found.times.interrupted_ms)
+  expect lost[0] == 0 and 3700 <= lost[1] <= 4300 and 3700 <= lost[2] <= 4300
+}
