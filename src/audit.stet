@@ -6,7 +6,19 @@ import ./tally { Tally }
 import ./track { Track }
 import ./turns { Turn }
 
-pub data Meeting { podium: Track, board: List<Track>, turns: List<Turn> }
+pub type Meeting {
+  pub readonly podium: Track,
+  pub readonly board: List<Track>,
+  pub readonly turns: List<Turn>,
+}
+  // All the levels that the turns need were kept.
+  claim every turn in @turns { sources.has_levels(@podium, @board, turn) }
+
+pub fn Meeting.new(take podium: Track, take board: List<Track>, take turns: List<Turn>) -> Meeting {
+  proved require every turn in turns { sources.has_levels(podium, board, turn) }
+
+  Meeting { podium, board, turns }
+}
 
 pub data Finding { turn: Turn, times: Tally, extension_ms: Int }
 
@@ -29,8 +41,11 @@ pub fn Meeting.findings(self, min_interruption_ms: Size, rules: Policy) -> List<
     }
   }
 
-  cores.map(@turns, turn => {
-    times = tally.count(sources.classify(@podium, @board, turn), min_interruption_ms)
-    Finding { turn, times, extension_ms: rules.extension_ms(times.interrupted_ms) }
-  })
+  cores.map(List.filled_by(@turns.size, at => at), at => @finding(at, min_interruption_ms, rules))
+}
+
+fn Meeting.finding(self, at: Size, min_interruption_ms: Size, rules: Policy) -> Finding {
+  turn = @turns[at]
+  times = tally.count(sources.classify(@podium, @board, turn), min_interruption_ms)
+  Finding { turn, times, extension_ms: rules.extension_ms(times.interrupted_ms) }
 }

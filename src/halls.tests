@@ -104,7 +104,7 @@ fn audit_of(tracks: [List<i16>]) -> List<Finding> {
   var board = survey.measure(files, listed)
   podium = board.remove(0)
   rules = Policy { threshold_ms: 0, step_ms: 1000, cap_ms: none }
-  Meeting { podium, board, turns: listed }.findings(300, rules)
+  Meeting(podium, board, listed).findings(300, rules)
 }
 
 fn check_hall(hall: Hall) {

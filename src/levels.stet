@@ -21,9 +21,29 @@ pub type Rate = Int where blocks_per_second <= it < 1 << 32
 // The blocks from `first` up to `end`.
 pub data Blocks { first: Size, end: Size } where first <= end
 
+pub spec fn Blocks.has(self, block: Int) -> Bool { @first <= block < @end }
+
+// Whether the runs are in order, and none is empty or overlaps another.
+pub spec fn are_apart(runs: [Blocks]) -> Bool {
+  every later, run in runs {
+    run.first < run.end and every earlier in 0..later { runs[earlier].end <= run.first }
+  }
+}
+
 pub fn Blocks.pieces(self) -> List<Blocks> {
+  claim are_apart(result) and every piece in result { @first <= piece.first and piece.end <= @end }
+  claim every block in @first..@end {
+    any piece in result { piece.has(block) }
+  }
+
   var pieces = List<Blocks>()
   for first in @first..@end by blocks_per_piece {
+    invariant are_apart(pieces)
+    invariant every piece in pieces { @first <= piece.first and piece.end <= min(first, @end) }
+    invariant every block in @first..min(first, @end) {
+      any piece in pieces { piece.has(block) }
+    }
+
     pieces.push(Blocks { first, end: min(first + blocks_per_piece, @end) })
   }
 

@@ -89,7 +89,7 @@ fn read_meeting(options: Options) -> Meeting {
   listed = read_turns(options.turns, recorded_ms)
   var board = survey.measure(files, listed) catch e { fail read_error(e) }
   podium = board.remove(0)
-  Meeting { podium, board, turns: listed }
+  Meeting(podium, board, listed)
 }
 
 fn run(options: Options) -> Text {

@@ -52,7 +52,7 @@ pub fn excerpts_of(heard: [Level], is_kept: fn(Int) -> Bool) -> Excerpts {
     }
   }
 
-  Excerpts { list, block_count: heard.size }
+  Excerpts(list, heard.size)
 }
 
 pub fn whole_track(heard: [Level], background: Decibels) -> Track {

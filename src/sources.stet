@@ -49,12 +49,19 @@ type Hearing {
   loudest_direct: List<Level>,  // The level of the board's own sound, at the podium's gain.
 }
 
+// Classifying a turn takes its own levels, and the podium's for as long before it as an echo lasts.
+pub spec fn has_levels(podium: Track, board: [Track], turn: Turn) -> Bool {
+  podium.kept.keeps(max(turn.first_block() - echo_blocks, 0), turn.end_block())
+    and every each in board { each.kept.keeps(turn.first_block(), turn.end_block()) }
+}
+
 pub fn classify(podium: Track, board: [Track], turn: Turn) -> List<Block> {
   require turn.end_ms <= podium.length_ms, board.all(each => turn.end_ms <= each.length_ms)
+  proved require has_levels(podium, board, turn)
   claim result.sum(block => Int(block.ms)) == turn.end_ms - turn.start_ms
 
-  (first, end) = (turn.start_ms / block_ms, turn.end_ms.ceil_div(block_ms))
-  hearing = hear_board(podium, board, first, end)
+  (first, end) = (turn.first_block(), turn.end_block())
+  hearing = hear_board(podium, board, turn)
   podium_levels = podium.levels(first, end)
   var blocks = List<Block>(), board_echo = muted
   blocks.reserve(end - first)
@@ -74,7 +81,10 @@ pub fn classify(podium: Track, board: [Track], turn: Turn) -> List<Block> {
   blocks
 }
 
-fn hear_board(podium: Track, board: [Track], first: Size, end: Size) -> Hearing {
+fn hear_board(podium: Track, board: [Track], turn: Turn) -> Hearing {
+  proved require has_levels(podium, board, turn)
+
+  (first, end) = (turn.first_block(), turn.end_block())
   podium_peaks = span_peaks(podium.levels(first, end))
   podium_echoes = echoes(podium, first, end)
   var hearing = Hearing {
@@ -143,6 +153,8 @@ fn next_echo(echo: Decibels, level: Decibels) -> Decibels { max(echo - echo_fade
 
 // The podium's echo in each block from `first` to `end`.
 fn echoes(podium: Track, first: Size, end: Size) -> List<Level> {
+  proved require first <= end and podium.kept.keeps(max(first - echo_blocks, 0), end)
+
   start = max(first - echo_blocks, 0)
   var found = podium.levels(start, end), echo = muted
   for edit level in found {

@@ -3,12 +3,12 @@
 import cores
 import ./background
 import ./excerpts { Excerpt, Excerpts }
-import ./levels { Blocks, block_ms, blocks_per_second, blocks_per_span }
+import ./levels { Blocks, are_apart, blocks_per_second, blocks_per_span }
 import ./packed_levels { PackedLevels }
 import ./sources
 import ./track { Track }
 import ./track_file { TrackFile }
-import ./turns { Turn }
+import ./turns { Turn, in_order }
 
 // A gap that's shorter than this is read with the turns around it, as that costs less than a new
 // piece.
@@ -16,17 +16,43 @@ const min_gap_blocks = blocks_per_second
 
 data Piece { microphone: Size, blocks: Blocks }
 
-// The first file is the podium's, and the turns are in order of time.
+// How many blocks before a turn are needed from a microphone. The first is the podium's.
+fn lead_blocks(microphone: Size) -> Size {
+  if microphone == 0 { sources.echo_blocks } else { 0 }
+}
+
+spec fn first_needed(turn: Turn, lead: Int) -> Int { max(turn.first_block() - lead, 0) }
+
+spec fn keeps_turns(kept: Excerpts, turns: [Turn], lead: Int) -> Bool {
+  every turn in turns { kept.keeps(first_needed(turn, lead), turn.end_block()) }
+}
+
+// The first file is the podium's.
 pub fn measure(files: [TrackFile], turns: [Turn]) -> List<Track> {
+  proved require in_order(turns)
+  proved require every file in files {
+    every turn in turns { turn.end_ms <= file.length_ms() }
+  }
+
   claim if succeeds {
     result.size == files.size
       and every at, each in result { each.length_ms == files[at].length_ms() }
+  }
+
+  // All the levels that the turns need are kept.
+  claim if succeeds and files.size > 0 {
+    every turn in turns { sources.has_levels(result[0], result[1..], turn) }
   }
 
   kept = read_excerpts(files, turns)
   backgrounds = background.find(kept, (microphone, blocks) => files[microphone].measure(blocks))
   var tracks = List<Track>()
   for at, each in take kept {
+    invariant tracks.size == at and every microphone, track in tracks {
+      track.length_ms == files[microphone].length_ms()
+        and keeps_turns(track.kept, turns, lead_blocks(microphone))
+    }
+
     tracks.push(Track { kept: each, length_ms: files[at].length_ms(), background: backgrounds[at] })
   }
 
@@ -34,34 +60,170 @@ pub fn measure(files: [TrackFile], turns: [Turn]) -> List<Track> {
 }
 
 fn read_excerpts(files: [TrackFile], turns: [Turn]) -> List<Excerpts> {
-  claim if succeeds { result.size == files.size }
-
-  var pieces = List<Piece>()
-  for microphone, file in files {
-    lead_blocks = if microphone == 0 { sources.echo_blocks } else { 0 }
-    for run in needed_runs(turns, lead_blocks, file.block_count()) {
-      for blocks in run.pieces() { pieces.push(Piece { microphone, blocks }) }
-    }
+  proved require in_order(turns)
+  proved require every file in files {
+    every turn in turns { turn.end_ms <= file.length_ms() }
   }
 
-  // Cores that read the same file at once contend for its reference counts.
-  pieces.sort_by(piece => piece.blocks.first)
+  claim if succeeds {
+    result.size == files.size
+      and every at, kept in result { keeps_turns(kept, turns, lead_blocks(at)) }
+  }
+
+  block_counts = files.map(file => file.block_count())
+  pieces = needed_pieces(turns, block_counts)
   measured = cores.map(pieces, piece => {
     levels = PackedLevels(files[piece.microphone].measure(piece.blocks))
     Excerpt { first: piece.blocks.first, levels }
   })
 
-  var kept = files.map(file => Excerpts { list: [], block_count: file.block_count() })
-  for at, excerpt in take measured { kept[pieces[at].microphone].list.push(excerpt) }
+  by_microphone(pieces, measured, block_counts)
+}
+
+spec fn is_read(pieces: [Piece], microphone: Int, block: Int) -> Bool {
+  any piece in pieces { piece.microphone == microphone and piece.blocks.has(block) }
+}
+
+// Whether each microphone's pieces are in order, and none is empty or overlaps another.
+spec fn pieces_are_apart(pieces: [Piece]) -> Bool {
+  every later, piece in pieces {
+    piece.blocks.first < piece.blocks.end and every earlier in 0..later {
+      pieces[earlier].microphone != piece.microphone
+        or pieces[earlier].blocks.end <= piece.blocks.first
+    }
+  }
+}
+
+// Gives each microphone the excerpts that were measured for its pieces.
+fn by_microphone(
+  pieces: [Piece],
+  take measured: List<Excerpt>,
+  block_counts: [Size],
+) -> List<Excerpts> {
+  proved require pieces_are_apart(pieces) and measured.size == pieces.size
+  proved require every at, piece in pieces {
+    measured[at].first == piece.blocks.first
+      and measured[at].levels.size == piece.blocks.end - piece.blocks.first
+  }
+
+  claim result.size == block_counts.size
+  claim every piece in pieces {
+    piece.microphone < result.size
+      and result[piece.microphone].keeps(piece.blocks.first, piece.blocks.end)
+  }
+
+  var lists = List.filled(block_counts.size, List<Excerpt>())
+  for at, excerpt in take measured {
+    invariant lists.size == block_counts.size and every list in lists { excerpts.in_order(list) }
+    invariant every piece in pieces[..at] {
+      piece.microphone < lists.size and any each in lists[piece.microphone] {
+        each.first == piece.blocks.first and each.first + each.levels.size == piece.blocks.end
+      }
+    }
+
+    invariant every later in at..pieces.size {
+      pieces[later].microphone >= lists.size or every each in lists[pieces[later].microphone] {
+        each.first + each.levels.size <= pieces[later].blocks.first
+      }
+    }
+
+    lists[pieces[at].microphone].push(excerpt)
+  }
+
+  spec all_lists = lists
+  var kept = List<Excerpts>()
+  for at, list in take lists {
+    invariant kept.size == at and every i, each in kept { each.list == all_lists[i] }
+
+    kept.push(Excerpts(list, block_counts[at]))
+  }
+
   kept
 }
 
-// Runs of whole spans that cover each turn, and the `lead_blocks` before it.
-fn needed_runs(turns: [Turn], lead_blocks: Size, block_count: Size) -> List<Blocks> {
+// What to read of each track, which has its number of `block_counts`.
+fn needed_pieces(turns: [Turn], block_counts: [Size]) -> List<Piece> {
+  proved require in_order(turns)
+  proved require every count in block_counts {
+    every turn in turns { turn.end_block() <= count }
+  }
+
+  claim pieces_are_apart(result)
+  claim every microphone in 0..block_counts.size {
+    every turn in turns {
+      every block in first_needed(turn, lead_blocks(microphone))..turn.end_block() {
+        is_read(result, microphone, block)
+      }
+    }
+  }
+
+  var pieces = List<Piece>()
+  for microphone, count in block_counts {
+    invariant pieces_are_apart(pieces) and every piece in pieces { piece.microphone < microphone }
+    invariant every done in 0..microphone {
+      every turn in turns {
+        every block in first_needed(turn, lead_blocks(done))..turn.end_block() {
+          is_read(pieces, done, block)
+        }
+      }
+    }
+
+    runs = needed_runs(turns, lead_blocks(microphone), count)
+    pieces.append(pieces_of(microphone, runs))
+  }
+
+  // Cores that read the same file at once contend for its reference counts.
+  pieces.sort_by(piece => piece.blocks.first)
+  pieces
+}
+
+fn pieces_of(microphone: Size, runs: [Blocks]) -> List<Piece> {
+  proved require are_apart(runs)
+  claim pieces_are_apart(result) and every piece in result { piece.microphone == microphone }
+  claim every run in runs {
+    every block in run.first..run.end { is_read(result, microphone, block) }
+  }
+
+  var pieces = List<Piece>()
+  for at, run in runs {
+    invariant pieces_are_apart(pieces) and every piece in pieces { piece.microphone == microphone }
+    invariant every piece in pieces { at > 0 and piece.blocks.end <= runs[at - 1].end }
+    invariant every done in runs[..at] {
+      every block in done.first..done.end { is_read(pieces, microphone, block) }
+    }
+
+    pieces.append(run.pieces().map(blocks => Piece { microphone, blocks }))
+  }
+
+  pieces
+}
+
+// Runs of whole spans that cover each turn, and the `lead` blocks before it.
+fn needed_runs(turns: [Turn], lead: Size, block_count: Size) -> List<Blocks> {
+  proved require in_order(turns) and every turn in turns { turn.end_block() <= block_count }
+  claim are_apart(result)
+  claim every turn in turns {
+    any run in result {
+      run.first <= first_needed(turn, lead) and turn.end_block() <= run.end
+    }
+  }
+
   var runs = List<Blocks>()
-  for turn in turns {
-    first = max(turn.start_ms / block_ms - lead_blocks, 0) / blocks_per_span * blocks_per_span
-    end = min(turn.end_ms.ceil_div(block_ms).round_up(blocks_per_span), block_count)
+  for at, turn in turns {
+    invariant are_apart(runs) and (at == 0) == runs.is_empty()
+    invariant every run in runs {
+      run.first <= first_needed(turns[at - 1], lead)
+        and run.end <= min(turns[at - 1].end_block().round_up(blocks_per_span), block_count)
+    }
+
+    invariant every done in turns[..at] {
+      any run in runs {
+        run.first <= first_needed(done, lead) and done.end_block() <= run.end
+      }
+    }
+
+    first = max(turn.first_block() - lead, 0) / blocks_per_span * blocks_per_span
+    end = min(turn.end_block().round_up(blocks_per_span), block_count)
     if edit runs.last() is some(previous) and first < previous.end + min_gap_blocks {
       previous.end = end
     } else {

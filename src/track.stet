@@ -10,6 +10,12 @@ pub data Track { kept: Excerpts, length_ms: Size, background: Decibels }
   where length_ms <= kept.block_count * block_ms, muted <= background <= 0.0
 
 pub fn Track.levels(self, first: Size, end: Size) -> List<Level> {
+  // Every caller has to prove that these were kept, so the panic below can't happen.
+  proved require first <= end and @kept.keeps(first, end)
+  claim never panics
+  claim result.size == end - first
+    and every at, level in result { level == @kept.level(first + at) }
+
   @kept.levels(Blocks { first, end }) else panic("the levels that a turn needs are kept")
 }
 

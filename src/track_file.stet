@@ -2,7 +2,7 @@
 import cores
 import io
 import ./decibels { Level, muted, to_level }
-import ./levels { Blocks, Rate, blocks_per_second, first_sample }
+import ./levels { Blocks, Rate, block_ms, blocks_per_second, first_sample }
 import ./wav { Layout }
 
 pub table Problem | message: Str {
@@ -48,10 +48,15 @@ fn find_layout(file: io.File, raw_rate: Rate?) -> Layout {
 
 pub fn TrackFile.length_ms(self) -> Size { @layout.size / 2 * 1000 / @layout.rate }
 
-pub fn TrackFile.block_count(self) -> Size { levels.block_count(@layout.size / 2, @layout.rate) }
+pub fn TrackFile.block_count(self) -> Size {
+  claim @length_ms() <= result * block_ms
+
+  levels.block_count(@layout.size / 2, @layout.rate)
+}
 
 pub fn TrackFile.measure(self, blocks: Blocks) -> List<Level> {
   require blocks.end <= @block_count()
+  claim if succeeds { result.size == blocks.end - blocks.first }
 
   Blocks { first, end } = blocks
   step = max(read_bytes * blocks_per_second / (2 * @layout.rate), 1)

@@ -1,11 +1,23 @@
 // The clerk's list of turns, which is CSV with the columns speaker, start and end.
 import csv
+import ./levels { block_ms }
 import ./timecode
 
 // Times count from the start of the tracks. The end is the first instant after the turn.
 pub data Turn { speaker: Text, start_ms: Size, end_ms: Size } where start_ms < end_ms
 
 pub fn Turn.length_ms(self) -> Size { @end_ms - @start_ms }
+
+// The blocks that a turn has any part of.
+pub fn Turn.first_block(self) -> Size { @start_ms / block_ms }
+pub fn Turn.end_block(self) -> Size { @end_ms.ceil_div(block_ms) }
+
+// Whether each turn is over before the next begins.
+pub spec fn in_order(turns: [Turn]) -> Bool {
+  every later in 0..turns.size {
+    every earlier in 0..later { turns[earlier].end_ms <= turns[later].start_ms }
+  }
+}
 
 pub data InvalidTurns { message: Text }
 
@@ -17,6 +29,8 @@ pub fn parse(text: Str, recorded_ms: Size) -> List<Turn> {
   claim if succeeds {
     every turn in result { turn.end_ms <= recorded_ms }
   }
+
+  claim if succeeds { in_order(result) }
 
   var rows = read_rows(text) catch csv.ParseError(e) { fail InvalidTurns { message: "{e}" } }
   if rows.is_empty() { fail InvalidTurns { message: "there are no turns" } }
