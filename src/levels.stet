@@ -76,8 +76,19 @@ pub simd fn measure(pcm: [u8], rate: Rate, first: Size, edit found: [Level]) {
   }
 }
 
+pub spec fn is_peak(peak: Level, levels: [Level], first: Int, end: Int) -> Bool {
+  require 0 <= first, end <= levels.size
+
+  (every at in first..end { levels[at] <= peak }) and any at in first..end { levels[at] == peak }
+}
+
 // The level of the loudest block in each span. The last span may be short.
 pub simd fn span_peaks(levels: [Level]) -> List<Level> {
+  claim result.size == levels.size.ceil_div(blocks_per_span)
+  claim every span, peak in result {
+    is_peak(peak, levels, span * blocks_per_span, min((span + 1) * blocks_per_span, levels.size))
+  }
+
   whole = levels.size / blocks_per_span
   var peaks = List.filled_by(whole, span => {
     blocks = levels[span * blocks_per_span..][..blocks_per_span]

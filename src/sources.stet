@@ -1,6 +1,7 @@
 // Works out where the sound in each block of a turn came from, by comparing the microphones.
 import ./decibels { Decibels, Level, muted, to_level }
 import ./levels { block_ms, blocks_per_span, span_peaks }
+import ./sound_rules as rules
 import ./track { Track }
 import ./turns { Turn }
 
@@ -94,7 +95,7 @@ fn hear_board(podium: Track, board: [Track], turn: Turn) -> Hearing {
 
   for each in board {
     heard = each.levels(first, end)
-    microphone = calibrate(podium, podium_peaks, each, heard)
+    microphone = calibrate(podium, podium_peaks, each, heard, turn)
     microphone.mark_sound(heard, edit hearing.sounds)
     microphone.mark_direct(heard, podium_echoes, edit hearing.sounds, edit hearing.loudest_direct)
   }
@@ -102,13 +103,40 @@ fn hear_board(podium: Track, board: [Track], turn: Turn) -> Hearing {
   hearing
 }
 
+spec fn are_levels(found: [Level], track: Track, turn: Turn) -> Bool {
+  found.size == turn.end_block() - turn.first_block()
+    and every at, level in found { level == track.kept.level(turn.first_block() + at) }
+}
+
+spec fn are_peaks(found: [Level], track: Track, turn: Turn) -> Bool {
+  found.size == rules.span_count(turn) and every span, peak in found {
+    peak.decibels().units
+      == rules.peak(track, rules.span_first(turn, span), rules.span_end(turn, span))
+  }
+}
+
 // Leakage is measured again for each turn, because more of a voice leaks when the speaker stands
 // back from the podium. Crosstalk can only raise a sample, so this goes by their lower quartile.
-fn calibrate(podium: Track, podium_peaks: [Level], board: Track, heard: [Level]) -> Microphone {
+fn calibrate(
+  podium: Track,
+  podium_peaks: [Level],
+  board: Track,
+  heard: [Level],
+  turn: Turn,
+) -> Microphone {
+  proved require are_peaks(podium_peaks, podium, turn) and are_levels(heard, board, turn)
+  claim result.sound_from.units == board.background.units + 100
+  claim result.extra_gain.units == rules.extra_gain(podium, board)
+  claim result.leakage.units == rules.leakage(podium, board, turn)
+
   (gain, board_peaks) = (extra_gain(podium, board), span_peaks(heard))
+  prove are_peaks(board_peaks, board, turn)
+
   var samples = List<i16>()
   samples.reserve(podium_peaks.size)
   for span, peak in podium_peaks {
+    invariant samples.map(each => Int(each)) == rules.leakage_samples(podium, board, turn, span)
+
     (source, leaked) = (peak.decibels(), board_peaks[span].decibels())
     if podium.is_sound(source) and leaked - gain <= source - sample_lead and was_on(heard, span) {
       samples.push(i16((leaked - source).units))
@@ -128,12 +156,27 @@ fn was_on(heard: [Level], span: Size) -> Bool {
 
 // Takes differences between levels, in tenths. Bisecting their range is much quicker than a sort.
 simd fn lower_quartile(tenths: [i16]) -> Decibels {
+  claim result.units == rules.lower_quartile(tenths.map(each => Int(each)), -903)
+
+  spec samples = tenths.map(each => Int(each))
   var low = i16(muted.units), high = i16(-muted.units)
   while low < high {
+    invariant -903 <= low <= high <= 903
+    invariant rules.lower_quartile(samples, -903) == rules.lower_quartile(samples, low)
+    invariant high == 903 or samples.count(each => each <= Int(high)) > samples.size / 4
+
     middle = low + (high - low) / 2
     if tenths.count(each => each <= middle) > tenths.size / 4 {
       high = middle
     } else {
+      prove every value in Int(low)..Int(middle) + 1 {
+        samples.count(each => each <= value) <= samples.size / 4
+      }
+
+      prove every value in Int(low)..Int(middle) + 2 {
+        rules.lower_quartile(samples, value) == rules.lower_quartile(samples, low)
+      }
+
       low = middle + 1
     }
   }
@@ -154,10 +197,20 @@ fn next_echo(echo: Decibels, level: Decibels) -> Decibels { max(echo - echo_fade
 // The podium's echo in each block from `first` to `end`.
 fn echoes(podium: Track, first: Size, end: Size) -> List<Level> {
   proved require first <= end and podium.kept.keeps(max(first - echo_blocks, 0), end)
+  claim result.size == end - first and every at, echo in result {
+    echo.decibels().units == rules.echo(podium, max(first - echo_blocks, 0), first + at)
+  }
 
   start = max(first - echo_blocks, 0)
   var found = podium.levels(start, end), echo = muted
-  for edit level in found {
+  for at, edit level in found {
+    invariant echo.units == rules.echo(podium, start, start + at - 1)
+    invariant every i in 0..at {
+      found[i].decibels().units == rules.echo(podium, start, start + i)
+    }
+
+    invariant every i in at..found.size { found[i] == podium.kept.level(start + i) }
+
     echo = next_echo(echo, level.decibels())
     level = to_level(echo)
   }
