@@ -1,6 +1,7 @@
 // The rules on leakage and direct sound, which src/sources.stet is proved to follow. Levels here
 // are in tenths of a decibel. The numbers are written out again, so that a slip in one of the
 // code's constants is caught.
+import ./sources { BoardSound }
 import ./track { Track }
 import ./turns { Turn }
 
@@ -81,4 +82,103 @@ pub spec fn leakage(podium: Track, microphone: Track, turn: Turn) -> Int {
   } else {
     lower_quartile(samples, -903)
   }
+}
+
+// The podium's echo in a block of a turn. Nothing is left of a sound after 151 blocks.
+pub spec fn echo_in(podium: Track, turn: Turn, block: Int) -> Int {
+  echo(podium, max(turn.first_block() - 151, 0), block)
+}
+
+// Whether a microphone has sound that's over its leakage by more than `margin`, or is less than
+// 3 dB under the podium's echo, allowing for gain.
+pub spec fn exceeds_leakage(
+  podium: Track,
+  microphone: Track,
+  turn: Turn,
+  block: Int,
+  margin: Int,
+) -> Bool {
+  lead = level(microphone, block) - echo_in(podium, turn, block)
+  is_sound(microphone, level(microphone, block))
+    and (lead > leakage(podium, microphone, turn) + margin
+      or lead > extra_gain(podium, microphone) - 30)
+}
+
+// Sound is direct if it's 9 dB over the leakage. For the next 300 ms of the turn, 3 dB is enough.
+pub spec fn hears_direct(podium: Track, microphone: Track, turn: Turn, block: Int) -> Bool {
+  exceeds_leakage(podium, microphone, turn, block, 30)
+    and any earlier in max(block - 15, turn.first_block())..block + 1 {
+      exceeds_leakage(podium, microphone, turn, earlier, 90)
+    }
+}
+
+// Direct sound on one microphone is enough. Leakage stays leakage, however many hear it.
+pub spec fn board_sound(podium: Track, board: [Track], turn: Turn, block: Int) -> BoardSound {
+  if any each in board { hears_direct(podium, each, turn, block) } { return :direct }
+  if any each in board { is_sound(each, level(each, block)) } { :leakage } else { :quiet }
+}
+
+// The next two rules don't depend on how leakage is measured.
+
+// However much leakage was measured, a member who's about as loud as the speaker is heard.
+pub proof fn loud_talk_is_direct(
+  podium: Track,
+  board: [Track],
+  member: Size,
+  turn: Turn,
+  block: Size,
+) {
+  require member < board.size, block >= turn.first_block()
+  require is_sound(board[member], level(board[member], block))
+  require every earlier in 0..block + 1 {
+    level(board[member], block) - extra_gain(podium, board[member])
+      > level(podium, earlier) - 6 * (block - earlier) - 30
+  }
+
+  claim board_sound(podium, board, turn, block) == :direct
+
+  spec start = max(turn.first_block() - 151, 0)
+  spec bound = level(board[member], block) - extra_gain(podium, board[member]) + 30
+  prove every at in start..block + 1 { echo(podium, start, at) < bound + 6 * (block - at) }
+  prove exceeds_leakage(podium, board[member], turn, block, 90)
+  prove hears_direct(podium, board[member], turn, block)
+}
+
+// Speakers can't interrupt themselves. Here a microphone has nothing but noise and the podium's
+// sound, which is `loss` softer there, or up to 9 dB less than that, and always 3 dB softer.
+pub proof fn steady_leakage_is_never_direct(
+  podium: Track,
+  microphone: Track,
+  turn: Turn,
+  loss: Int,
+) {
+  require every block in turn.first_block()..turn.end_block() {
+    (level(microphone, block) == -903 or level(microphone, block) >= level(podium, block) - loss)
+      and (not is_sound(microphone, level(microphone, block))
+        or level(microphone, block)
+          <= level(podium, block) + min(90 - loss, extra_gain(podium, microphone) - 30))
+  }
+
+  claim every block in turn.first_block()..turn.end_block() {
+    not hears_direct(podium, microphone, turn, block)
+  }
+
+  prove every spans in 0..span_count(turn) + 1 {
+    every sample in leakage_samples(podium, microphone, turn, spans) { -loss <= sample <= 903 }
+  }
+
+  spec samples = leakage_samples(podium, microphone, turn, span_count(turn))
+  if samples.size > 0 { quartile_is_at_least(samples, -903, -loss) }
+  prove leakage(podium, microphone, turn) >= min(-loss, extra_gain(podium, microphone) - 30)
+  prove every block in turn.first_block()..turn.end_block() {
+    not exceeds_leakage(podium, microphone, turn, block, 90)
+  }
+}
+
+proof fn quartile_is_at_least(samples: [Int], low: Int, least: Int) {
+  require least <= 903, every sample in samples { sample >= least }
+  decreases 903 - low
+  claim lower_quartile(samples, low) >= least
+
+  if low < 903 { quartile_is_at_least(samples, low + 1, least) }
 }

@@ -61,6 +61,13 @@ pub fn classify(podium: Track, board: [Track], turn: Turn) -> List<Block> {
   proved require has_levels(podium, board, turn)
   claim result.sum(block => Int(block.ms)) == turn.end_ms - turn.start_ms
 
+  // Each of the turn's blocks has what the rules say that the board heard.
+  claim result.size == turn.end_block() - turn.first_block()
+  claim every at, block in result {
+    block.board == rules.board_sound(podium, board, turn, turn.first_block() + at)
+      and block.ms == turn.ms_in(turn.first_block() + at)
+  }
+
   (first, end) = (turn.first_block(), turn.end_block())
   hearing = hear_board(podium, board, turn)
   podium_levels = podium.levels(first, end)
@@ -69,6 +76,9 @@ pub fn classify(podium: Track, board: [Track], turn: Turn) -> List<Block> {
   for at in first..end {
     invariant blocks.sum(block => Int(block.ms))
       == min(max(at * block_ms, turn.start_ms), turn.end_ms) - turn.start_ms
+    invariant blocks.size == at - first and every i, block in blocks {
+      block.board == hearing.sounds[i] and block.ms == turn.ms_in(first + i)
+    }
 
     level = podium_levels[at - first].decibels()
     board_echo = next_echo(board_echo, hearing.loudest_direct[at - first].decibels())
@@ -84,6 +94,10 @@ pub fn classify(podium: Track, board: [Track], turn: Turn) -> List<Block> {
 
 fn hear_board(podium: Track, board: [Track], turn: Turn) -> Hearing {
   proved require has_levels(podium, board, turn)
+  claim result.sounds.size == turn.end_block() - turn.first_block()
+  claim every at, sound in result.sounds {
+    sound == rules.board_sound(podium, board, turn, turn.first_block() + at)
+  }
 
   (first, end) = (turn.first_block(), turn.end_block())
   podium_peaks = span_peaks(podium.levels(first, end))
@@ -93,9 +107,26 @@ fn hear_board(podium: Track, board: [Track], turn: Turn) -> Hearing {
     loudest_direct: List.filled(end - first, to_level(muted)),
   }
 
-  for each in board {
+  for done, each in board {
+    invariant hearing.sounds.size == end - first and every at, sound in hearing.sounds {
+      (sound == :direct)
+        == any i in 0..done { rules.hears_direct(podium, board[i], turn, first + at) }
+    }
+
+    invariant every at, sound in hearing.sounds {
+      (sound != :quiet)
+        == any i in 0..done { rules.is_sound(board[i], rules.level(board[i], first + at)) }
+    }
+
     heard = each.levels(first, end)
     microphone = calibrate(podium, podium_peaks, each, heard, turn)
+    prove every at in 0..heard.size {
+      microphone.exceeds_leakage(heard[at], podium_echoes[at], leakage_margin)
+          == rules.exceeds_leakage(podium, each, turn, first + at, 90)
+        and microphone.exceeds_leakage(heard[at], podium_echoes[at], talking_margin)
+          == rules.exceeds_leakage(podium, each, turn, first + at, 30)
+    }
+
     microphone.mark_sound(heard, edit hearing.sounds)
     microphone.mark_direct(heard, podium_echoes, edit hearing.sounds, edit hearing.loudest_direct)
   }
@@ -246,7 +277,22 @@ fn Microphone.most_leakage(self, margin: Decibels) -> Decibels {
 }
 
 spec fn Microphone.exceeds_leakage(self, level: Level, echo: Level, margin: Decibels) -> Bool {
-  level.decibels() >= @sound_from and level.decibels() > echo.decibels() + @most_leakage(margin)
+  most = min(@leakage.units + margin.units, @extra_gain.units - least_lead.units)
+  level.decibels() >= @sound_from and Int(level) > Int(echo) + most
+}
+
+// Whether any of the last blocks before `end`, back to `first`, passed the wide margin.
+spec fn Microphone.was_loud(self, heard: [Level], echoes: [Level], first: Int, end: Int) -> Bool {
+  require echoes.size == heard.size, end <= heard.size
+
+  any at in max(first, 0)..end { @exceeds_leakage(heard[at], echoes[at], leakage_margin) }
+}
+
+spec fn Microphone.is_direct(self, heard: [Level], echoes: [Level], at: Int) -> Bool {
+  require echoes.size == heard.size, 0 <= at < heard.size
+
+  @exceeds_leakage(heard[at], echoes[at], talking_margin)
+    and @was_loud(heard, echoes, at - talking_blocks, at + 1)
 }
 
 fn Microphone.mark_direct(
@@ -270,9 +316,24 @@ fn Microphone.mark_direct(
       or (sounds[at] == :direct and @exceeds_leakage(level, podium_echoes[at], talking_margin))
   }
 
+  claim every at in 0..heard.size {
+    sounds[at] == if @is_direct(heard, podium_echoes, at) { :direct } else { (old sounds)[at] }
+  }
+
   (wide, narrow) = (@most_leakage(leakage_margin), @most_leakage(talking_margin))
   var talking_until = 0  // The narrow margin applies before this block.
   for at in 0..heard.size {
+    spec last_loud = talking_until - 1 - talking_blocks
+
+    invariant talking_until == 0
+      or (0 <= last_loud < at
+        and @exceeds_leakage(heard[last_loud], podium_echoes[last_loud], leakage_margin))
+    invariant not @was_loud(heard, podium_echoes, last_loud + 1, at)
+    invariant every i in 0..heard.size {
+      sounds[i]
+        == if i < at and @is_direct(heard, podium_echoes, i) { :direct } else { (old sounds)[i] }
+    }
+
     level = heard[at].decibels()
     lead = level - podium_echoes[at].decibels()
 

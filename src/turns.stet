@@ -12,6 +12,11 @@ pub fn Turn.length_ms(self) -> Size { @end_ms - @start_ms }
 pub fn Turn.first_block(self) -> Size { @start_ms / block_ms }
 pub fn Turn.end_block(self) -> Size { @end_ms.ceil_div(block_ms) }
 
+// How much of one of its blocks is inside the turn.
+pub spec fn Turn.ms_in(self, block: Int) -> Int {
+  min((block + 1) * block_ms, @end_ms) - max(block * block_ms, @start_ms)
+}
+
 // Whether each turn is over before the next begins.
 pub spec fn in_order(turns: [Turn]) -> Bool {
   every later in 0..turns.size {
