@@ -1,5 +1,6 @@
 // Divides a turn's time into speaking, silent and interrupted.
 import ./sources { Block }
+import ./time_rules as rules
 
 // A gap of up to this long is part of speech, as between two words.
 const max_gap_ms = 300
@@ -22,9 +23,16 @@ pub fn count(blocks: [Block], min_interruption_ms: Size) -> Tally {
     <= blocks.sum(block => if block.board == :leakage { 0 } else { Int(block.ms) })
   claim if blocks.all(block => block.board != :direct) { result.interrupted_ms == 0 }
 
+  // All of the time that the rules call interrupted or speaking is counted, and no more.
+  claim result.interrupted_ms == rules.interrupted_ms(blocks, min_interruption_ms, blocks.size)
+  claim result.speaking_ms == rules.speaking_ms(blocks, min_interruption_ms, blocks.size)
+
   categories = categorize(blocks, min_interruption_ms)
   var tally = Tally {}
   for at, block in blocks {
+    invariant tally.interrupted_ms == rules.interrupted_ms(blocks, min_interruption_ms, at)
+    invariant tally.speaking_ms == rules.speaking_ms(blocks, min_interruption_ms, at)
+
     match categories[at] {
       :speaking => tally.speaking_ms += block.ms
       :silent => tally.silent_ms += block.ms
@@ -44,6 +52,10 @@ fn categorize(blocks: [Block], min_interruption_ms: Size) -> List<Category> {
   }
 
   claim if blocks.all(block => block.board != :direct) { not result.has(:interrupted) }
+  claim every at, found in result {
+    (found == :interrupted) == rules.is_interrupted(blocks, min_interruption_ms, at)
+      and (found == :speaking) == rules.is_speaking(blocks, min_interruption_ms, at)
+  }
 
   board_talks = talking(blocks, min_interruption_ms, block => block.board == :direct)
   speaker_talks = talking(blocks, min_speech_ms, block => block.podium_is_direct)
@@ -69,18 +81,66 @@ table category(
 fn talking(blocks: [Block], min_sound_ms: Size, has_sound: pure fn(Block) -> Bool) -> List<Bool> {
   claim result.size == blocks.size
   claim if result.has(true) { blocks.any(block => has_sound(block)) }
+  claim every at, is_marked in result {
+    is_marked == rules.is_talk(blocks, has_sound, min_sound_ms, at)
+  }
 
   var marks = List.filled(blocks.size, false), unmarked_from = 0, sound_ms = 0, gap_ms = 0
+  spec var start = 0
   for at, block in blocks {
+    invariant marks.size == blocks.size
+      and sound_ms >= 0
+      and gap_ms == rules.gap_ms(blocks, has_sound, at)
+
+    // If there's talk going on, it began at `start`.
+    invariant sound_ms == 0
+      or (rules.goes_on(blocks, has_sound, start, at)
+        and sound_ms
+          == rules.sound_ms(blocks, has_sound, at) - rules.sound_ms(blocks, has_sound, start)
+        and start <= unmarked_from <= at
+        and every i in start..unmarked_from { marks[i] })
+    invariant every first in 0..at {
+      if rules.goes_on(blocks, has_sound, first, at) { sound_ms > 0 and start <= first }
+    }
+
+    // The marks are just those of the stretches that have ended so far.
+    invariant every i, is_marked in marks {
+      if is_marked { rules.is_talk(blocks, has_sound, min_sound_ms, i) }
+    }
+
+    invariant every end in 0..at + 1 {
+      every first in 0..end {
+        if rules.is_stretch(blocks, has_sound, min_sound_ms, first, end) {
+          every i in first..end { marks[i] }
+        }
+      }
+    }
+
+    prove every first in 0..at {
+      if rules.goes_on(blocks, has_sound, first, at + 1) {
+        rules.goes_on(blocks, has_sound, first, at)
+      }
+    }
+
     if not has_sound(block) {
       gap_ms += block.ms
       if gap_ms > max_gap_ms { sound_ms = 0 }
       continue
     }
 
-    if sound_ms == 0 { unmarked_from = at }
+    if sound_ms == 0 {
+      unmarked_from = at
+      spec start = at
+    }
+
+    prove rules.goes_on(blocks, has_sound, start, at + 1)
+    prove every first in start..at + 1 {
+      rules.sound_ms(blocks, has_sound, first) >= rules.sound_ms(blocks, has_sound, start)
+    }
+
     (sound_ms, gap_ms) = (sound_ms + block.ms, 0)
     if sound_ms >= min_sound_ms {
+      prove rules.is_stretch(blocks, has_sound, min_sound_ms, start, at + 1)
       marks[unmarked_from..at + 1].fill(true)
       unmarked_from = at + 1
     }

@@ -1,0 +1,93 @@
+// The rules on speaking and interrupted time, which src/tally.stet is proved to follow.
+import ./sources { Block }
+
+// How long the first `end` blocks have had the sound for.
+pub spec fn sound_ms(blocks: [Block], has_sound: pure fn(Block) -> Bool, end: Int) -> Int {
+  require end <= blocks.size
+  decreases end
+
+  if end <= 0 { return 0 }
+  last = blocks[end - 1]
+  sound_ms(blocks, has_sound, end - 1) + if has_sound(last) { Int(last.ms) } else { 0 }
+}
+
+// How long it has been without the sound, after the first `end` blocks.
+pub spec fn gap_ms(blocks: [Block], has_sound: pure fn(Block) -> Bool, end: Int) -> Int {
+  require end <= blocks.size
+  decreases end
+
+  if end <= 0 or has_sound(blocks[end - 1]) { return 0 }
+  gap_ms(blocks, has_sound, end - 1) + Int(blocks[end - 1].ms)
+}
+
+// Whether there's sound at `first`, and no gap of over 300 ms from there to `end`.
+pub spec fn goes_on(
+  blocks: [Block],
+  has_sound: pure fn(Block) -> Bool,
+  first: Int,
+  end: Int,
+) -> Bool {
+  0 <= first < end <= blocks.size
+    and has_sound(blocks[first])
+    and every at in first + 1..end + 1 { gap_ms(blocks, has_sound, at) <= 300 }
+}
+
+// A stretch of talk begins and ends with sound, and has at least `min_ms` of it.
+pub spec fn is_stretch(
+  blocks: [Block],
+  has_sound: pure fn(Block) -> Bool,
+  min_ms: Int,
+  first: Int,
+  end: Int,
+) -> Bool {
+  goes_on(blocks, has_sound, first, end)
+    and has_sound(blocks[end - 1])
+    and sound_ms(blocks, has_sound, end) - sound_ms(blocks, has_sound, first) >= min_ms
+}
+
+// Whether a block is within any stretch of talk.
+pub spec fn is_talk(
+  blocks: [Block],
+  has_sound: pure fn(Block) -> Bool,
+  min_ms: Int,
+  at: Int,
+) -> Bool {
+  any end in at + 1..blocks.size + 1 {
+    any first in 0..at + 1 { is_stretch(blocks, has_sound, min_ms, first, end) }
+  }
+}
+
+// The board's talk is interrupted time, but not a gap in it that has the speaker's voice or
+// leakage.
+pub spec fn is_interrupted(blocks: [Block], min_ms: Int, at: Int) -> Bool {
+  require 0 <= at < blocks.size
+
+  is_talk(blocks, block => block.board == :direct, min_ms, at)
+    and (blocks[at].board == :direct
+      or (blocks[at].board == :quiet and not blocks[at].podium_is_direct))
+}
+
+pub spec fn is_speaking(blocks: [Block], min_ms: Int, at: Int) -> Bool {
+  require 0 <= at < blocks.size
+
+  is_talk(blocks, block => block.podium_is_direct, 100, at)
+    and not is_interrupted(blocks, min_ms, at)
+}
+
+pub spec fn interrupted_ms(blocks: [Block], min_ms: Int, end: Int) -> Int {
+  require end <= blocks.size
+  decreases end
+
+  if end <= 0 { return 0 }
+  interrupted_ms(blocks, min_ms, end - 1)
+    + if is_interrupted(blocks, min_ms, end - 1) { Int(blocks[end - 1].ms) } else { 0 }
+}
+
+pub spec fn speaking_ms(blocks: [Block], min_ms: Int, end: Int) -> Int {
+  require end <= blocks.size
+  decreases end
+
+  if end <= 0 { return 0 }
+  speaking_ms(blocks, min_ms, end - 1)
+    + if is_speaking(blocks, min_ms, end - 1) { Int(blocks[end - 1].ms) } else { 0 }
+}
