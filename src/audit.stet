@@ -1,8 +1,12 @@
 // The findings for each turn of a meeting.
+part audit_proofs
+
 import cores
 import ./policy { Policy }
-import ./sources
+import ./sound_rules
+import ./sources { Block }
 import ./tally { Tally }
+import ./time_rules
 import ./track { Track }
 import ./turns { Turn }
 
@@ -30,6 +34,16 @@ pub fn Meeting.findings(self, min_interruption_ms: Size, rules: Policy) -> List<
       == found.turn.end_ms - found.turn.start_ms
   }
 
+  // Each turn's times are those that the rules give for its own blocks.
+  claim every found in result {
+    @follows_rules(found, sources.classify(@podium, @board, found.turn), min_interruption_ms)
+  }
+
+  // Leakage from the podium never counts as an interruption, and the board's unbroken talk does.
+  claim every found in result {
+    @leaves_out_leakage(found) and @counts_board_talk(found, min_interruption_ms)
+  }
+
   // Equal interrupted time earns an equal extension, which is the policy's.
   claim every found in result {
     found.extension_ms == rules.extension_ms(found.times.interrupted_ms)
@@ -44,8 +58,38 @@ pub fn Meeting.findings(self, min_interruption_ms: Size, rules: Policy) -> List<
   cores.map(List.filled_by(@turns.size, at => at), at => @finding(at, min_interruption_ms, rules))
 }
 
+spec fn Meeting.follows_rules(self, found: Finding, blocks: [Block], min_ms: Int) -> Bool {
+  sources.are_blocks_of(blocks, @podium, @board, found.turn)
+    and found.times.interrupted_ms == time_rules.interrupted_ms(blocks, min_ms, blocks.size)
+    and found.times.speaking_ms == time_rules.speaking_ms(blocks, min_ms, blocks.size)
+}
+
+spec fn Meeting.time_with(self, sound: sources.BoardSound, turn: Turn) -> Int {
+  sound_rules.time_with(sound, @podium, @board, turn, turn.end_block())
+}
+
+// Interrupted time fits in the time that isn't leakage, and there's none without direct sound.
+spec fn Meeting.leaves_out_leakage(self, found: Finding) -> Bool {
+  found.times.interrupted_ms <= found.turn.length_ms() - @time_with(:leakage, found.turn)
+    and (found.times.interrupted_ms == 0 or @time_with(:direct, found.turn) > 0)
+}
+
+// Any unbroken talk from the board that lasts for `min_ms` is counted in full.
+spec fn Meeting.counts_board_talk(self, found: Finding, min_ms: Int) -> Bool {
+  every from_ms in found.turn.start_ms..found.turn.end_ms {
+    every to_ms in from_ms + min_ms..found.turn.end_ms + 1 {
+      if sound_rules.board_talks(@podium, @board, found.turn, from_ms, to_ms) {
+        found.times.interrupted_ms >= to_ms - from_ms
+      }
+    }
+  }
+}
+
 fn Meeting.finding(self, at: Size, min_interruption_ms: Size, rules: Policy) -> Finding {
   turn = @turns[at]
-  times = tally.count(sources.classify(@podium, @board, turn), min_interruption_ms)
-  Finding { turn, times, extension_ms: rules.extension_ms(times.interrupted_ms) }
+  blocks = sources.classify(@podium, @board, turn)
+  times = tally.count(blocks, min_interruption_ms)
+  found = Finding { turn, times, extension_ms: rules.extension_ms(times.interrupted_ms) }
+  proof rules_are_fair(self, found, blocks, min_interruption_ms)
+  found
 }

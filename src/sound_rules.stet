@@ -118,6 +118,35 @@ pub spec fn board_sound(podium: Track, board: [Track], turn: Turn, block: Int) -
   if any each in board { is_sound(each, level(each, block)) } { :leakage } else { :quiet }
 }
 
+// How long the board heard this kind of sound for, in a turn's blocks before `end`.
+pub spec fn time_with(
+  sound: BoardSound,
+  podium: Track,
+  board: [Track],
+  turn: Turn,
+  end: Int,
+) -> Int {
+  decreases end
+
+  if end <= turn.first_block() { return 0 }
+  time_with(sound, podium, board, turn, end - 1)
+    + if board_sound(podium, board, turn, end - 1) == sound { turn.ms_in(end - 1) } else { 0 }
+}
+
+// Whether the board's own sound fills the time from `from_ms` to `to_ms`, which is inside the turn.
+pub spec fn board_talks(
+  podium: Track,
+  board: [Track],
+  turn: Turn,
+  from_ms: Int,
+  to_ms: Int,
+) -> Bool {
+  turn.start_ms <= from_ms < to_ms <= turn.end_ms
+    and every block in from_ms / 20..to_ms.ceil_div(20) {
+      board_sound(podium, board, turn, block) == :direct
+    }
+}
+
 // The next two rules don't depend on how leakage is measured.
 
 // However much leakage was measured, a member who's about as loud as the speaker is heard.

@@ -56,17 +56,20 @@ pub spec fn has_levels(podium: Track, board: [Track], turn: Turn) -> Bool {
     and every each in board { each.kept.keeps(turn.first_block(), turn.end_block()) }
 }
 
+pub spec fn are_blocks_of(blocks: [Block], podium: Track, board: [Track], turn: Turn) -> Bool {
+  blocks.size == turn.end_block() - turn.first_block() and every at, block in blocks {
+    block.board == rules.board_sound(podium, board, turn, turn.first_block() + at)
+      and block.ms == turn.ms_in(turn.first_block() + at)
+  }
+}
+
 pub fn classify(podium: Track, board: [Track], turn: Turn) -> List<Block> {
   require turn.end_ms <= podium.length_ms, board.all(each => turn.end_ms <= each.length_ms)
   proved require has_levels(podium, board, turn)
   claim result.sum(block => Int(block.ms)) == turn.end_ms - turn.start_ms
 
   // Each of the turn's blocks has what the rules say that the board heard.
-  claim result.size == turn.end_block() - turn.first_block()
-  claim every at, block in result {
-    block.board == rules.board_sound(podium, board, turn, turn.first_block() + at)
-      and block.ms == turn.ms_in(turn.first_block() + at)
-  }
+  claim are_blocks_of(result, podium, board, turn)
 
   (first, end) = (turn.first_block(), turn.end_block())
   hearing = hear_board(podium, board, turn)

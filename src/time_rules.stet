@@ -91,3 +91,30 @@ pub spec fn speaking_ms(blocks: [Block], min_ms: Int, end: Int) -> Int {
   speaking_ms(blocks, min_ms, end - 1)
     + if is_speaking(blocks, min_ms, end - 1) { Int(blocks[end - 1].ms) } else { 0 }
 }
+
+// Unbroken talk from the board is counted in full, if it's long enough.
+pub proof fn unbroken_talk_counts(blocks: [Block], min_ms: Int, first: Int, end: Int) {
+  require 0 <= first < end <= blocks.size
+  require every at in first..end { blocks[at].board == :direct }
+  require blocks[first..end].sum(block => Int(block.ms)) >= min_ms
+
+  claim interrupted_ms(blocks, min_ms, blocks.size)
+    >= blocks[first..end].sum(block => Int(block.ms))
+
+  prove every at in first..end + 1 {
+    sound_ms(blocks, block => block.board == :direct, at)
+      == sound_ms(blocks, block => block.board == :direct, first)
+        + blocks[first..at].sum(block => Int(block.ms))
+  }
+
+  prove is_stretch(blocks, block => block.board == :direct, min_ms, first, end)
+  prove every at in first..end { is_interrupted(blocks, min_ms, at) }
+  prove every at in 0..first + 1 { interrupted_ms(blocks, min_ms, at) >= 0 }
+  prove every at in first..end + 1 {
+    interrupted_ms(blocks, min_ms, at) >= blocks[first..at].sum(block => Int(block.ms))
+  }
+
+  prove every at in end..blocks.size + 1 {
+    interrupted_ms(blocks, min_ms, at) >= interrupted_ms(blocks, min_ms, end)
+  }
+}
