@@ -28,21 +28,80 @@ pub data InvalidTurns { message: Text }
 
 data NumberedTurn { line: Int, turn: Turn }
 
+// The cells of the clerk's list. The columns' names are trimmed and in lower case.
+pub data Sheet { columns: List<Text>, rows: List<Row> }
+pub data Row { line: Int, cells: List<Text> }
+
+// A spreadsheet's empty row is ",,".
+fn Row.is_blank(self) -> Bool { @cells.all(each => each.is_blank()) }
+
+// Whether the row has `text` in the column, apart from spaces around it.
+spec fn Sheet.says(self, row: Row, column: Str, text: [u8]) -> Bool {
+  @columns.find_where(name => name == column) is some(at)
+    and row.cells.get(at) is some(cell)
+    and cell.trim() == text
+}
+
+spec fn Sheet.time_in(self, row: Row, column: Str) -> Size? {
+  at = try @columns.find_where(name => name == column)
+  timecode.parse((try row.cells.get(at)).trim())
+}
+
+spec fn Sheet.describes(self, row: Row, turn: Turn) -> Bool {
+  @says(row, "speaker", turn.speaker)
+    and @time_in(row, "start") == turn.start_ms
+    and @time_in(row, "end") == turn.end_ms
+}
+
+// Whether there's one turn for each row that isn't blank, with its name and times, and no other.
+pub spec fn Sheet.lists(self, turns: [Turn]) -> Bool {
+  turns.size == @rows.count(row => not row.is_blank())
+    and (every row in @rows {
+      row.is_blank() or any turn in turns { @describes(row, turn) }
+    })
+    and every turn in turns {
+      any row in @rows { not row.is_blank() and @describes(row, turn) }
+    }
+}
+
 // Returns the turns in order of time. `recorded_ms` is the length of the shortest track.
 pub fn parse(text: Str, recorded_ms: Size) -> List<Turn> {
+  // The turns are all of those in the list, and none overlaps another.
+  claim if succeeds { read_sheet(text) returns sheet and sheet.lists(result) }
+  claim if succeeds { in_order(result) }
+
   // No turn is judged on time that wasn't recorded.
   claim if succeeds {
     every turn in result { turn.end_ms <= recorded_ms }
   }
 
-  claim if succeeds { in_order(result) }
-
-  var rows = read_rows(text) catch csv.ParseError(e) { fail InvalidTurns { message: "{e}" } }
+  sheet = read_sheet(text) catch csv.ParseError(e) { fail InvalidTurns { message: "{e}" } }
+  rows = sheet.numbered_turns()
   if rows.is_empty() { fail InvalidTurns { message: "there are no turns" } }
-  rows.sort_by(row => row.turn.start_ms)
+  put_in_order(rows, recorded_ms)
+}
 
+fn put_in_order(take rows: List<NumberedTurn>, recorded_ms: Size) -> List<Turn> {
+  claim if succeeds { is_permutation(result, (old rows).map(row => row.turn)) }
+  claim if succeeds {
+    in_order(result) and every turn in result { turn.end_ms <= recorded_ms }
+  }
+
+  // Turns that fit in the recording and don't overlap are never refused.
+  claim if fails {
+    any later, row in old rows {
+      row.turn.end_ms > recorded_ms or any other in (old rows)[..later] {
+        other.turn.start_ms < row.turn.end_ms and row.turn.start_ms < other.turn.end_ms
+      }
+    }
+  }
+
+  rows.sort_by(row => row.turn.start_ms)
   var found = List<Turn>()
-  for row in rows {
+  for at, row in rows {
+    invariant found == rows[..at].map(each => each.turn)
+    invariant in_order(found) and every turn in found { turn.end_ms <= recorded_ms }
+
     if row.turn.end_ms > recorded_ms {
       fail invalid(row.line, "the turn runs past a track's end at {timecode.format(recorded_ms)}")
     }
@@ -57,32 +116,57 @@ pub fn parse(text: Str, recorded_ms: Size) -> List<Turn> {
   found
 }
 
-fn read_rows(text: Str) -> List<NumberedTurn> {
-  var reader = csv.named_reader(text, ','), rows = List<NumberedTurn>()
+pub fn read_sheet(text: Str) -> Sheet {
+  var reader = csv.named_reader(text, ','), rows = List<Row>()
   reader.rename_columns(name => name.trim().lower_ascii())
-  while reader.next() {
-    if reader.row.all(each => each.is_blank()) { continue }  // A spreadsheet's empty row is ",,".
-    speaker = cell(reader, "speaker")
-    (start_ms, end_ms) = (time_cell(reader, "start"), time_cell(reader, "end"))
-    if speaker.is_empty() { fail invalid(reader.line, "the speaker has no name") }
-    if end_ms <= start_ms {
-      fail invalid(reader.line, "the turn has to end after it starts")
+  while reader.next() { rows.push(Row { line: reader.line, cells: reader.row }) }
+  Sheet { columns: reader.names, rows }
+}
+
+fn Sheet.numbered_turns(self) -> List<NumberedTurn> {
+  claim if succeeds { @lists(result.map(each => each.turn)) }
+
+  var found = List<NumberedTurn>()
+  for at, row in @rows {
+    invariant found.size == @rows[..at].count(each => not each.is_blank())
+    invariant every done in @rows[..at] {
+      done.is_blank() or any each in found { @describes(done, each.turn) }
     }
 
-    rows.push(NumberedTurn { line: reader.line, turn: Turn { speaker, start_ms, end_ms } })
+    invariant every each in found {
+      any done in @rows { not done.is_blank() and @describes(done, each.turn) }
+    }
+
+    if not row.is_blank() {
+      found.push(NumberedTurn { line: row.line, turn: @turn_in(row) })
+    }
   }
 
-  rows
+  found
 }
 
-fn cell(reader: csv.Reader, column: Str) -> Text {
-  text = reader.get(column) else fail InvalidTurns { message: "there's no column named {column}" }
-  text.trim()
+fn Sheet.turn_in(self, row: Row) -> Turn {
+  claim if succeeds { @describes(row, result) and not result.speaker.is_empty() }
+
+  speaker = @cell(row, "speaker")
+  (start_ms, end_ms) = (@time_cell(row, "start"), @time_cell(row, "end"))
+  if speaker.is_empty() { fail invalid(row.line, "the speaker has no name") }
+  if end_ms <= start_ms {
+    fail invalid(row.line, "the turn has to end after it starts")
+  }
+
+  Turn { speaker, start_ms, end_ms }
 }
 
-fn time_cell(reader: csv.Reader, column: Str) -> Size {
-  timecode.parse(cell(reader, column))
-    else fail invalid(reader.line, "the {column} isn't a time such as 95.5, 1:35 or 0:01:35.500")
+fn Sheet.cell(self, row: Row, column: Str) -> Str {
+  at = @columns.find_where(name => name == column)
+    else fail InvalidTurns { message: "there's no column named {column}" }
+  row.cells[at].trim()
+}
+
+fn Sheet.time_cell(self, row: Row, column: Str) -> Size {
+  timecode.parse(@cell(row, column))
+    else fail invalid(row.line, "the {column} isn't a time such as 95.5, 1:35 or 0:01:35.500")
 }
 
 fn invalid(line: Int, problem: Str) -> InvalidTurns {
