@@ -68,6 +68,14 @@ fn read_meeting(options: Options) -> Meeting {
     }
   }
 
+  claim if succeeds {
+    any io.read_text(path, _) returned text {
+      path == options.turns.path()
+        and turns.read_sheet(text) returns sheet
+        and sheet.lists(result.turns)
+    }
+  }
+
   var files: List<TrackFile> = [open_track(options.podium, options.rate)]
   var recorded_ms = files[0].length_ms()
   for file in options.board {
@@ -93,6 +101,24 @@ fn read_meeting(options: Options) -> Meeting {
 }
 
 fn run(options: Options) -> Text {
+  // The table's turns are all of those in the clerk's file, with their names and times.
+  claim before report.findings_table(findings) {
+    any io.read_text(path, _) returned text {
+      path == options.turns.path()
+        and turns.read_sheet(text) returns sheet
+        and sheet.lists(findings.map(found => found.turn))
+    }
+  }
+
+  // The report begins with that table, of the findings just as they were worked out.
+  claim before report.findings_table(findings) {
+    last Meeting.findings returned found and found == findings
+  }
+
+  claim if succeeds {
+    last report.findings_table returned rows and result.starts_with(rows)
+  }
+
   min_interruption_ms = options.min_interruption.ms()
   rules = Policy {
     threshold_ms: options.threshold.ms(),

@@ -11,6 +11,22 @@ type Seconds = Decimal(3)
 fn seconds(ms: Int) -> Text { "{Seconds.units(ms)}s" }
 
 pub fn findings_table(findings: [Finding]) -> Text {
+  unicode.format_table(findings_rows(findings), [
+    :left,
+    :right,
+    :right,
+    :right,
+    :right,
+    :right,
+    :right,
+  ])
+}
+
+fn findings_rows(findings: [Finding]) -> List<List<Text>> {
+  // Each finding has a row, with each of its values under the right heading.
+  claim result.size == findings.size + 1
+  claim every at, found in findings { shows(result[0], result[at + 1], found) }
+
   var rows: List<List<Text>> = [
     ["Speaker", "Start", "Length", "Speaking", "Silent", "Interrupted", "Extension"],
   ]
@@ -27,7 +43,21 @@ pub fn findings_table(findings: [Finding]) -> Text {
     ])
   }
 
-  unicode.format_table(rows, [:left, :right, :right, :right, :right, :right, :right])
+  rows
+}
+
+spec fn shows(headings: [Text], row: [Text], found: Finding) -> Bool {
+  row.size == headings.size and every at, heading in headings {
+    row[at] == match heading {
+      "Speaker" => found.turn.speaker
+      "Start" => timecode.format(found.turn.start_ms)
+      "Length" => seconds(found.turn.end_ms - found.turn.start_ms)
+      "Speaking" => seconds(found.times.speaking_ms)
+      "Silent" => seconds(found.times.silent_ms)
+      "Interrupted" => seconds(found.times.interrupted_ms)
+      else => seconds(found.extension_ms)
+    }
+  }
 }
 
 // States the settings, so that anyone with the report and the tracks can repeat the audit.
