@@ -130,3 +130,78 @@ test "a reader that goes away ends the tool with 141" with scenarios {
     expect process.wait_for_exit(1m) == 141
   })
 }
+
+table Name | cell: Str            | printed: Str {
+  plain    | "Ann"                | "Ann"
+  padded   | " Bo Lindqvist "     | "Bo Lindqvist"
+  comma    | `"Diaz, Carmen"`     | "Diaz, Carmen"
+  quoted   | `"Dee ""DJ"" Núñez"` | `Dee "DJ" Núñez`
+  two_line | "\"Eli\nPark\""      | "Eli\u{fffd}Park"
+}
+
+// A row of the clerk's list. Its `place` decides where it goes in the file.
+data Entry { name: Name, pause_ms: EntryMs, length_ms: EntryMs, place: u8, has_blank_row: Bool }
+type EntryMs = Int where 0 <= it < 5000
+type Entries = List<Entry> where 1 <= it.size <= 9
+
+fn decimal_seconds(ms: Int) -> Text { "{ms / 1000}.{(ms % 1000).zero_pad(3)}" }
+
+fn minutes_and_seconds(ms: Int) -> Text {
+  "{(ms / 60_000).zero_pad(2)}:{decimal_seconds(ms % 60_000).pad_start(6, '0')}"
+}
+
+test "each listed turn is printed, in order, and its times add up" (entries: Entries)
+    with scenarios {
+  var rows = List<(u8, Text)>(), expected = List<List<Text>>(), end = 0
+  for entry in entries {
+    start = end + entry.pause_ms
+    end = start + entry.length_ms + 1
+    row = "{minutes_and_seconds(end)},{entry.name.cell},buses,{decimal_seconds(start)}\n"
+    rows.push((entry.place, if entry.has_blank_row { ",,,\n{row}" } else { row }))
+    expected.push([
+      entry.name.printed,
+      "0:{minutes_and_seconds(start)}",
+      "{decimal_seconds(end - start)}s",
+    ])
+  }
+
+  rows.sort_by(row => row.0)
+  with_meeting(() => {
+    write_file("turns.csv", "End,Speaker,Topic,Start\n" + rows.map(row => row.1).join(""))
+    output = run_command("turns.csv podium.wav chair.wav").stdout
+    printed = output.lines()[1..].split_where(line => line.is_empty())[0].map(line => {
+      words = line.words().map(word => "{word}")
+      [start, length, speaking, silent, interrupted, _] =
+        words.last_items(6) else panic("a short row")
+      expect printed_ms(speaking) + printed_ms(silent) + printed_ms(interrupted)
+        == printed_ms(length)
+      cells: List<Text> = [words[..words.size - 6].join(" "), start, length]
+      cells
+    })
+
+    expect printed == expected
+  })
+}
+
+fn printed_ms(cell: Str) -> Int {
+  cell.trim_suffix("s").replace(".", "").to_int() else panic("a time is printed as a number")
+}
+
+test "each track is printed with its own length and background" with scenarios {
+  with_meeting(() => {
+    write_file("muted.wav", wav_file(wav_format(rate), pcm([(0, 85)])))
+    output = run_command("turns.csv podium.wav muted.wav chair.wav").stdout
+    expect output.lines()[8..11] == [
+      "podium      podium.wav  0:01:30.000    -60.8 dB",
+      "board       muted.wav   0:01:25.000    -90.3 dB",
+      "board       chair.wav   0:01:30.000    -64.3 dB",
+    ]
+  })
+}
+
+test "a list that can't be read is refused" with scenarios {
+  with_meeting(() => {
+    expect run_command("lost.csv podium.wav chair.wav")
+      == refusal("lost.csv: no such file or folder")
+  })
+}
