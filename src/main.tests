@@ -205,3 +205,16 @@ test "a list that can't be read is refused" with scenarios {
       == refusal("lost.csv: no such file or folder")
   })
 }
+
+test "a failed read or write never passes for a report" with scenarios {
+  with_meeting(() => {
+    command = "turns.csv podium.wav chair.wav"
+    right = run_command(command)
+    outcome = simulate(only: [:error], () => run_command(command))
+    match outcome.exit_code {
+      2 => expect outcome.stdout.is_empty()
+      3 => expect outcome.stderr.contains("the output is incomplete")
+      else => expect outcome == right
+    }
+  })
+}

@@ -1,4 +1,5 @@
 // Audits generated files, and compares everything that's found with the plain versions' answers.
+import io
 import random { Rng }
 import system { FakeDisk }
 import ./decibels { Decibels }
@@ -82,4 +83,14 @@ test "a turn that takes several reads matches the plain version" {
   var rng = random.new(1)
   listed = [Turn { speaker: "Ann", start_ms: 210, end_ms: 6900 }]
   check_meeting(edit rng, List.filled(7, 1000), [11_025, 22_051], listed)
+}
+
+test "a track that's cut short after it was opened isn't taken for silence" {
+  Fs.files["cut.raw"] = List.filled(2000, u8(1))
+  file = track_file.open("./cut.raw", 100)
+  io.open_to_write("./cut.raw").resize(1998)
+  expect measure([file], [Turn { speaker: "Ann", start_ms: 0, end_ms: 10_000 }]) fails io.Error {
+    reason: :changed,
+    ..,
+  }
 }

@@ -24,6 +24,11 @@ printf 'speaker,start,end\nAnn,0.5,2\n' > turns.csv
 expect_exit 0 "$PROGRAM" turns.csv quiet.raw loud.raw --rate 8000
 expect_text out 'Ann      0:00:00.500  1.500s    0.000s  0.500s       1.000s     1.000s'
 
+if [ -c /dev/full ]; then
+  expect_exit 3 sh -c '"$PROGRAM" turns.csv quiet.raw loud.raw --rate 8000 > /dev/full'
+  expect_text err 'the output is incomplete'
+fi
+
 expect_exit 2 "$PROGRAM" turns.csv missing quiet.raw
 expect_text err 'no such file or folder'
 
