@@ -52,6 +52,12 @@ test "a muted microphone's background is its quietest pause of a second" {
   expect background_level(off + held(-60.0, 800) + off) == muted
 }
 
+test "a pause may vary by 6 dB" {
+  start = held(muted, 2000) + held(-60.0, 800)
+  expect background_level(start + held(-54.0, 200)) == -54.0
+  expect background_level(start + held(-53.9, 200)) == muted
+}
+
 test "a gated microphone's speech or leakage isn't a pause" {
   off = held(muted, 2000)
   expect background_level(off + held(-44.9, 1000) + speech(-50.0)) == muted

@@ -110,7 +110,15 @@ fn run(options: Options) -> Text {
     }
   }
 
-  // The report begins with that table, of the findings just as they were worked out.
+  // The findings go by the options that were given.
+  claim before Meeting.findings(_, min_ms, policy) {
+    min_ms == options.min_interruption.ms()
+      and policy.threshold_ms == options.threshold.ms()
+      and policy.step_ms == options.round_up.ms()
+      and policy.cap_ms == options.cap?.ms()
+  }
+
+  // The report begins with the table of the findings just as they were worked out.
   claim before report.findings_table(findings) {
     last Meeting.findings returned found and found == findings
   }

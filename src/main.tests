@@ -54,6 +54,7 @@ table PolicyCase | options: Str            | interrupted: Str | extension: Str |
   rounded        | "--round-up 5s"         | "7.000s"         | "10.000s"      | "multiple of 5.000s"
   capped         | "--cap 4.5s"            | "7.000s"         | "4.500s"       | "longer than 4.500s"
   too_little     | "--threshold 8s"        | "7.000s"         | "0.000s"       | "less than 8.000s"
+  just_enough    | "--min-interruption 7s" | "7.000s"         | "7.000s"       | "at least 7.000s"
   too_brief      | "--min-interruption 8s" | "0.000s"         | "0.000s"       | "at least 8.000s"
 }
 
@@ -74,6 +75,14 @@ test "turns have to fit in the shortest track" with scenarios {
   })
 }
 
+test "a turn can't end in a millisecond that's only partly recorded" with scenarios {
+  with_meeting(() => {
+    write_file("short.raw", to_pcm(List.filled(80 * 1001 - 1, i16(20))))
+    expect run_command("turns.csv podium.wav short.raw --rate 1001")
+      == refusal("turns.csv: line 3: the turn runs past a track's end at 0:01:19.999")
+  })
+}
+
 test "the podium can't also be a board microphone" with scenarios {
   with_meeting(() => {
     expect run_command("turns.csv podium.wav chair.wav podium.wav")
@@ -87,6 +96,9 @@ test "a track is the podium's only if every block has the same level" with scena
     write_file("copy.raw", samples)
     expect run_command("turns.csv podium.wav copy.raw missing.wav --rate 100")
       == refusal("copy.raw: the track is the same as the podium's")
+
+    write_file("copy.raw", samples[..samples.size - 2])  // Its last block is shorter, but as loud.
+    expect run_command("turns.csv podium.wav copy.raw --rate 100").exit_code == 0
 
     samples[samples.size - 1] = 1
     write_file("copy.raw", samples)
@@ -102,8 +114,12 @@ test "a track that can't be used is refused" with scenarios {
     expect run_command(command) == refusal("bad: the track has no samples")
     write_file("bad", "abc")
     expect run_command(command) == refusal("bad: the track ends in the middle of a 16-bit sample")
-    write_file("bad", "fLaC....")
-    expect run_command(command) == refusal("bad: the track is neither plain WAV nor headerless PCM")
+    for signature in ["RIFF", "RIFX", "RF64", "BW64", "FORM", "caff", "fLaC", "OggS", "ID3."] {
+      write_file("bad", "{signature}....")
+      expect run_command(command)
+        == refusal("bad: the track is neither plain WAV nor headerless PCM")
+    }
+
     write_file("bad", wav_file(wav_format(rate), "abcd")[..46])
     expect run_command(command) == refusal("bad: the WAV file is cut short")
     expect run_command("turns.csv podium.wav chair.raw")

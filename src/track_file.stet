@@ -46,7 +46,12 @@ fn find_layout(file: io.File, raw_rate: Rate?) -> Layout {
   Layout { offset: 0, size, rate }
 }
 
-pub fn TrackFile.length_ms(self) -> Size { @layout.size / 2 * 1000 / @layout.rate }
+pub fn TrackFile.length_ms(self) -> Size {
+  // It has every whole millisecond that was recorded, and no more.
+  claim result * @layout.rate <= @layout.size / 2 * 1000 < (result + 1) * @layout.rate
+
+  @layout.size / 2 * 1000 / @layout.rate
+}
 
 pub fn TrackFile.block_count(self) -> Size {
   claim @length_ms() <= result * block_ms
