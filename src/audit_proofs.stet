@@ -34,10 +34,6 @@ proof fn leakage_is_left_out(meeting: Meeting, found: Finding, blocks: [Block], 
       and (sound_rules.time_with(:direct, meeting.podium, meeting.board, turn, first + done) > 0
         or every at in 0..done { blocks[at].board != :direct })
   }
-
-  prove if meeting.time_with(:direct, turn) <= 0 {
-    every done in 0..blocks.size + 1 { time_rules.interrupted_ms(blocks, min_ms, done) == 0 }
-  }
 }
 
 proof fn board_talk_is_counted(

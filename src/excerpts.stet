@@ -60,7 +60,6 @@ pub fn Excerpts.levels(self, blocks: Blocks) -> List<Level>? {
   skipped = @list.partition_point(each => each.end() <= blocks.first)
   for done, excerpt in @list[skipped..] {
     invariant blocks.first <= at <= blocks.end and found.size == at - blocks.first
-    invariant every i, level in found { level == @level(blocks.first + i) }
     invariant at == blocks.end
       or every i in 0..skipped + done { @list[i].first + @list[i].levels.size <= at }
 

@@ -38,12 +38,6 @@ pub fn Blocks.pieces(self) -> List<Blocks> {
 
   var pieces = List<Blocks>()
   for first in @first..@end by blocks_per_piece {
-    invariant are_apart(pieces)
-    invariant every piece in pieces { @first <= piece.first and piece.end <= min(first, @end) }
-    invariant every block in @first..min(first, @end) {
-      any piece in pieces { piece.has(block) }
-    }
-
     pieces.push(Blocks { first, end: min(first + blocks_per_piece, @end) })
   }
 

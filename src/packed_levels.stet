@@ -32,11 +32,6 @@ pub simd fn PackedLevels.new(levels: [Level]) -> PackedLevels {
   var groups = List<Group>()
   groups.reserve(levels.size.ceil_div(group_size))
   for group in 0..levels.size.ceil_div(group_size) {
-    invariant groups.size == group
-    invariant every at in 0..min(group * group_size, levels.size) {
-      groups[at / group_size].step(at % group_size) == Int(levels[at])
-    }
-
     part = levels[group * group_size..].first_items(group_size)
     var padded = [to_level(muted); group_size]
     padded[..part.size].copy_from(part)

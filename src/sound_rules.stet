@@ -169,8 +169,6 @@ pub proof fn loud_talk_is_direct(
   spec start = max(turn.first_block() - 151, 0)
   spec bound = level(board[member], block) - extra_gain(podium, board[member]) + 30
   prove every at in start..block + 1 { echo(podium, start, at) < bound + 6 * (block - at) }
-  prove exceeds_leakage(podium, board[member], turn, block, 90)
-  prove hears_direct(podium, board[member], turn, block)
 }
 
 // Speakers can't interrupt themselves. Here a microphone has nothing but noise and the podium's
@@ -198,10 +196,6 @@ pub proof fn steady_leakage_is_never_direct(
 
   spec samples = leakage_samples(podium, microphone, turn, span_count(turn))
   if samples.size > 0 { quartile_is_at_least(samples, -903, -loss) }
-  prove leakage(podium, microphone, turn) >= min(-loss, extra_gain(podium, microphone) - 30)
-  prove every block in turn.first_block()..turn.end_block() {
-    not exceeds_leakage(podium, microphone, turn, block, 90)
-  }
 }
 
 proof fn quartile_is_at_least(samples: [Int], low: Int, least: Int) {

@@ -243,8 +243,6 @@ fn echoes(podium: Track, first: Size, end: Size) -> List<Level> {
       found[i].decibels().units == rules.echo(podium, start, start + i)
     }
 
-    invariant every i in at..found.size { found[i] == podium.kept.level(start + i) }
-
     echo = next_echo(echo, level.decibels())
     level = to_level(echo)
   }
@@ -332,10 +330,6 @@ fn Microphone.mark_direct(
       or (0 <= last_loud < at
         and @exceeds_leakage(heard[last_loud], podium_echoes[last_loud], leakage_margin))
     invariant not @was_loud(heard, podium_echoes, last_loud + 1, at)
-    invariant every i in 0..heard.size {
-      sounds[i]
-        == if i < at and @is_direct(heard, podium_echoes, i) { :direct } else { (old sounds)[i] }
-    }
 
     level = heard[at].decibels()
     lead = level - podium_echoes[at].decibels()

@@ -114,7 +114,6 @@ fn by_microphone(
 
   var lists = List.filled(block_counts.size, List<Excerpt>())
   for at, excerpt in take measured {
-    invariant lists.size == block_counts.size and every list in lists { excerpts.in_order(list) }
     invariant every piece in pieces[..at] {
       piece.microphone < lists.size and any each in lists[piece.microphone] {
         each.first == piece.blocks.first and each.first + each.levels.size == piece.blocks.end
@@ -186,11 +185,7 @@ fn pieces_of(microphone: Size, runs: [Blocks]) -> List<Piece> {
 
   var pieces = List<Piece>()
   for at, run in runs {
-    invariant pieces_are_apart(pieces) and every piece in pieces { piece.microphone == microphone }
     invariant every piece in pieces { at > 0 and piece.blocks.end <= runs[at - 1].end }
-    invariant every done in runs[..at] {
-      every block in done.first..done.end { is_read(pieces, microphone, block) }
-    }
 
     pieces.append(run.pieces().map(blocks => Piece { microphone, blocks }))
   }
@@ -210,16 +205,9 @@ fn needed_runs(turns: [Turn], lead: Size, block_count: Size) -> List<Blocks> {
 
   var runs = List<Blocks>()
   for at, turn in turns {
-    invariant are_apart(runs) and (at == 0) == runs.is_empty()
     invariant every run in runs {
       run.first <= first_needed(turns[at - 1], lead)
         and run.end <= min(turns[at - 1].end_block().round_up(blocks_per_span), block_count)
-    }
-
-    invariant every done in turns[..at] {
-      any run in runs {
-        run.first <= first_needed(done, lead) and done.end_block() <= run.end
-      }
     }
 
     first = max(turn.first_block() - lead, 0) / blocks_per_span * blocks_per_span

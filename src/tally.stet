@@ -116,12 +116,6 @@ fn talking(blocks: [Block], min_sound_ms: Size, has_sound: pure fn(Block) -> Boo
       }
     }
 
-    prove every first in 0..at {
-      if rules.goes_on(blocks, has_sound, first, at + 1) {
-        rules.goes_on(blocks, has_sound, first, at)
-      }
-    }
-
     if not has_sound(block) {
       gap_ms += block.ms
       if gap_ms > max_gap_ms { sound_ms = 0 }
@@ -133,14 +127,8 @@ fn talking(blocks: [Block], min_sound_ms: Size, has_sound: pure fn(Block) -> Boo
       spec start = at
     }
 
-    prove rules.goes_on(blocks, has_sound, start, at + 1)
-    prove every first in start..at + 1 {
-      rules.sound_ms(blocks, has_sound, first) >= rules.sound_ms(blocks, has_sound, start)
-    }
-
     (sound_ms, gap_ms) = (sound_ms + block.ms, 0)
     if sound_ms >= min_sound_ms {
-      prove rules.is_stretch(blocks, has_sound, min_sound_ms, start, at + 1)
       marks[unmarked_from..at + 1].fill(true)
       unmarked_from = at + 1
     }

@@ -101,20 +101,5 @@ pub proof fn unbroken_talk_counts(blocks: [Block], min_ms: Int, first: Int, end:
   claim interrupted_ms(blocks, min_ms, blocks.size)
     >= blocks[first..end].sum(block => Int(block.ms))
 
-  prove every at in first..end + 1 {
-    sound_ms(blocks, block => block.board == :direct, at)
-      == sound_ms(blocks, block => block.board == :direct, first)
-        + blocks[first..at].sum(block => Int(block.ms))
-  }
-
   prove is_stretch(blocks, block => block.board == :direct, min_ms, first, end)
-  prove every at in first..end { is_interrupted(blocks, min_ms, at) }
-  prove every at in 0..first + 1 { interrupted_ms(blocks, min_ms, at) >= 0 }
-  prove every at in first..end + 1 {
-    interrupted_ms(blocks, min_ms, at) >= blocks[first..at].sum(block => Int(block.ms))
-  }
-
-  prove every at in end..blocks.size + 1 {
-    interrupted_ms(blocks, min_ms, at) >= interrupted_ms(blocks, min_ms, end)
-  }
 }

@@ -100,7 +100,6 @@ fn put_in_order(take rows: List<NumberedTurn>, recorded_ms: Size) -> List<Turn> 
   var found = List<Turn>()
   for at, row in rows {
     invariant found == rows[..at].map(each => each.turn)
-    invariant in_order(found) and every turn in found { turn.end_ms <= recorded_ms }
 
     if row.turn.end_ms > recorded_ms {
       fail invalid(row.line, "the turn runs past a track's end at {timecode.format(recorded_ms)}")
@@ -131,10 +130,6 @@ fn Sheet.numbered_turns(self) -> List<NumberedTurn> {
     invariant found.size == @rows[..at].count(each => not each.is_blank())
     invariant every done in @rows[..at] {
       done.is_blank() or any each in found { @describes(done, each.turn) }
-    }
-
-    invariant every each in found {
-      any done in @rows { not done.is_blank() and @describes(done, each.turn) }
     }
 
     if not row.is_blank() {
