@@ -101,7 +101,7 @@ fn read_meeting(options: Options) -> Meeting {
 }
 
 fn run(options: Options) -> Text {
-  // The table's turns are all of those in the clerk's file, with their names and times.
+  // The table's turns are all of those in the clerk's file, with their names and times, in order.
   claim before report.findings_table(findings) {
     any io.read_text(path, _) returned text {
       path == options.turns.path()
@@ -109,6 +109,8 @@ fn run(options: Options) -> Text {
         and sheet.lists(findings.map(found => found.turn))
     }
   }
+
+  claim before report.findings_table(findings) { turns.in_order(findings.map(found => found.turn)) }
 
   // The findings go by the options that were given.
   claim before Meeting.findings(_, min_ms, policy) {

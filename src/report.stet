@@ -25,6 +25,8 @@ pub fn findings_table(findings: [Finding]) -> Text {
 fn findings_rows(findings: [Finding]) -> List<List<Text>> {
   // Each finding has a row, with each of its values under the right heading.
   claim result.size == findings.size + 1
+  claim result[0]
+    == ["Speaker", "Start", "Length", "Speaking", "Silent", "Interrupted", "Extension"]
   claim every at, found in findings { shows(result[0], result[at + 1], found) }
 
   var rows: List<List<Text>> = [
