@@ -5,6 +5,7 @@
 - **Is it an interruption when a board member talks while the speaker is quiet?** Taken as yes, since a speaker who yields has still lost the time. So an answer that the speaker asked for counts too.
 - **Does a turn that already ran long earn less?** Taken as no, since equal interrupted time has to earn an equal extension. So the promised length of a turn isn't an input.
 - **What is a raw track?** Taken as one microphone's 16-bit PCM samples, with no header or in a WAV file. All tracks begin at the same instant.
+- **Should a microphone whose noise is unknown be refused?** That's one that's muted in every pause of a second. Taken as no, since microphones with noise gates look the same. It's taken to have the podium's gain and no noise, which can give a speaker too much time or too little (README.md).
 
 ## Rules that must always hold
 1. The fast energy of a block is exactly the plain sum of its squared samples.
@@ -14,6 +15,8 @@
 5. Being interrupted for longer never earns less, and nobody gets back less than they lost, unless the board's threshold or cap says so.
 6. No turn is judged on time that a track didn't record.
 7. Leaving samples between turns unread never changes an answer.
+8. Unbroken direct sound from the board that lasts for `--min-interruption` always counts, whichever microphone hears it.
+9. Every turn in the clerk's list is reported once, with its name and times, or else the list is refused.
 
 ## Other rules
 - Turns are reported in order of time. Turns that overlap, are empty or have no name are refused, and so is a list with none.

@@ -58,19 +58,37 @@ To time it:
     time ../comment-audit turns.csv podium.wav board*.wav
 
 ## What's proved
+These start from each track's levels and background, and from the cells of the clerk's list.
+
+**Time**
 - A block's SIMD energy is exactly the plain version's.
 - Each turn's speaking, silent and interrupted time add up to its length, to the millisecond.
+- Each block of a turn is quiet, leakage or direct just as src/sound_rules.stet says, for any number of board microphones. That includes measuring the leakage and the podium's echo. Direct sound on one microphone is enough, and leakage on many never adds up to it.
+- Given those blocks, and which have the speaker's own voice, a turn's interrupted and speaking time are exactly what src/time_rules.stet says. Finding the speaker's own voice is only tested.
 - A block that's classified as leakage from the podium is never interrupted time. A turn in which no board sound is classified as direct has no interrupted time.
+- Unbroken direct sound from the board that lasts for `--min-interruption` is counted in full.
+- Board sound is always direct if it's less than 3 dB under the podium's echo, allowing for gain. A microphone has no direct sound in a turn if it follows the podium's level within a range of 9 dB, and stays at least 3 dB under it, allowing for gain.
+
+**Extensions**
 - Equal interrupted time earns an equal extension, and more never earns less.
 - An extension covers the interrupted time, unless that's under the threshold or the cap is reached. It never passes the cap, and adds less than one rounding step.
-- No turn is accepted that ends after the measured length of any track.
+- The policy that's applied is the one in the options.
+
+**Turns**
+- The report's table has one row for each row of the clerk's list that isn't blank, and no others. Each has that row's name and times, with its findings under the right headings. Splitting the CSV into cells, reading and writing a time, and laying out the table are only tested.
+- The turns are in order of time, and none overlaps another.
+- No turn is accepted that ends after the last whole millisecond of any track, going by the size and rate that were read for it.
+
+**Memory**
+- Every level that a turn needs is kept, so looking one up never panics.
+- Packed levels come back as they went in.
 
 ## What's only tested
-Reading the files, measuring their lengths, levels and backgrounds, classifying sound correctly, finding interruptions, and printing the report.
+Reading the files, turning a block's energy into its level, keeping each level under the right microphone, finding backgrounds, and printing the report. So is the rule that leaving samples unread never changes an answer. The program as a whole isn't proved never to panic: some indexes, sums and ranges are checked as it runs.
 
-The fast code for levels, backgrounds and classification is compared with plain versions that look at every block, on generated tracks and files (src/decibels.tests, src/plain_background.tests, src/plain_sources.tests, src/survey.tests).
+The fast code for levels, backgrounds and classification is compared with plain versions that look at every block, on generated tracks and files (src/decibels.tests, src/plain_background.tests, src/plain_sources.tests, src/survey.tests). src/main.tests reads the report back for generated lists of turns, and runs the command on a failing disk.
 
-Accuracy has only been tried on synthetic sound, and never on a real meeting. In the generated rooms of src/audit.tests, a speaker who's left alone gets no interrupted time. Four seconds of the chair's talk measure 3.7 to 4.3 s if the speaker yields, and 3.2 to 4.3 s if both talk.
+No proof says that the rules tell real talk from leakage. Accuracy has only been tried on synthetic sound, and never on a real meeting. In the generated rooms of src/audit.tests, a speaker who's left alone gets no interrupted time. Four seconds of the chair's talk measure 3.7 to 4.3 s if the speaker yields, and 3.2 to 4.3 s if both talk. The halls of src/halls.tests have two to four board microphones, which may be muted for part or all of the meeting. There the board's own echo can add another 0.2 s.
 
 Energy doesn't say what a sound is, so listen to a turn that's disputed:
 - Applause, a gavel or rustling paper at a board microphone can count as an interruption. So can a speaker who walks away from the podium during a turn.
