@@ -182,3 +182,31 @@ test "a member who unmutes only to talk is counted" {
   lost = audit_of(tracks).map(found => found.times.interrupted_ms)
   expect lost[0] == 0 and 3700 <= lost[1] <= 4300 and 3700 <= lost[2] <= 4300
 }
+
+// The recording goes on for six seconds in which nobody talks, and every microphone is on.
+fn Hall.record_with_lull(self, edit rng: Rng) -> List<List<i16>> {
+  var tracks = @record(edit rng)
+  gains_db = [0] + @seats.map(seat => Int(seat.gain_db))
+  for at, edit samples in tracks {
+    samples.append(recorded(edit rng, [List.filled(6000, 0.0)], gains_db[at]))
+  }
+
+  tracks
+}
+
+// The recorder's own noise, which muting a microphone doesn't stop.
+fn add_hiss(edit rng: Rng, edit samples: [i16], level_db: Int) {
+  hiss = 32_768.0 * 10.0.pow(F64(level_db) / 20.0)
+  for edit sample in samples {
+    sample = i16((F64(sample) + hiss * rng.normal()).round().to_int_clamped(-32_768, 32_767))
+  }
+}
+
+test "a microphone that hisses while it's muted doesn't interrupt when it comes on" {
+  open = Seat { leakage_db: -20, gain_db: 0, delay_ms: 5 }
+  hall = Hall { seats: [open, Seat { ..open, muting: :until(5000) }], first: 0, second: 0, seed: 1 }
+  var rng = random.new(hall.seed)
+  var tracks = hall.record_with_lull(edit rng)
+  add_hiss(edit rng, edit tracks[2], -85)
+  expect audit_of(tracks)[0].times.interrupted_ms == 0
+}
