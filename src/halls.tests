@@ -8,7 +8,7 @@ import ./signals { to_pcm, wav_file, wav_format }
 import ./survey
 import ./track_file
 import ./turns { Turn }
-import ./voices { DelayMs, GainDb, LeakageDb, across_room, rate, recorded, voice }
+import ./voices { DelayMs, GainDb, LeakageDb, across_room, noise_db, rate, recorded, voice }
 
 with Fs, Disk, FileInfo, FileControl = FakeDisk.new()
 
@@ -109,14 +109,17 @@ fn audit_of(tracks: [List<i16>]) -> List<Finding> {
 
 fn check_hall(hall: Hall) {
   var rng = random.new(hall.seed)
-  [alone, talked_over, stopped] =
-    audit_of(hall.record(edit rng)) else panic("there are three turns")
+  check_findings(audit_of(hall.record(edit rng)), hall.shows_all_noise())
+}
+
+fn check_findings(findings: [Finding], is_noise_known: Bool) {
+  [alone, talked_over, stopped] = findings else panic("there are three turns")
 
   // The board talked for 4 s in each. The limits are those of src/audit.tests, but here the other
   // members' microphones also hear the echo of that talk, which is the board's own sound.
   expect talked_over.times.interrupted_ms >= 3200 and stopped.times.interrupted_ms >= 3700
   expect alone.times.speaking_ms + alone.times.interrupted_ms >= 7940
-  if not hall.shows_all_noise() { return }
+  if not is_noise_known { return }
 
   expect talked_over.times.interrupted_ms <= 4000 + echo_ms + 300
   expect stopped.times.interrupted_ms <= 4000 + echo_ms + 300
@@ -209,4 +212,17 @@ test "a microphone that hisses while it's muted doesn't interrupt when it comes 
   var tracks = hall.record_with_lull(edit rng)
   add_hiss(edit rng, edit tracks[2], -85)
   expect audit_of(tracks)[0].times.interrupted_ms == 0
+}
+
+type HissDb = Int where -95 <= it <= -76
+
+test "a mute may leave a hiss" (seats: Seats, a: u8, b: u8, hiss_db: HissDb, seed: u32) {
+  hall = Hall { seats, first: Int(a) % seats.size, second: Int(b) % seats.size, seed }
+  var rng = random.new(seed)
+  var tracks = hall.record_with_lull(edit rng)
+  for at, seat in seats {
+    add_hiss(edit rng, edit tracks[at + 1], min(hiss_db, noise_db + seat.gain_db - 10))
+  }
+
+  check_findings(audit_of(tracks), is_noise_known: true)
 }

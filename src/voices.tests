@@ -2,6 +2,7 @@
 import random { Rng }
 
 pub const rate = 1000  // A sample is a millisecond.
+pub const noise_db = -70  // About how loud the room's noise is, before any gain.
 
 pub type LeakageDb = Int where -35 <= it <= -14
 pub type GainDb = Int where -10 <= it <= 10
