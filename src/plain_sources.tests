@@ -16,6 +16,10 @@ pub data Track { levels: List<Decibels>, background: Decibels }
 
 pub fn Track.is_sound(self, level: Decibels) -> Bool { level >= @background + 10.0 }
 
+fn Track.is_muted(self, level: Decibels) -> Bool {
+  level == muted or (level <= -75.0 and level <= @background - 10.0)
+}
+
 pub fn span_peaks(levels: [Decibels]) -> List<Decibels> {
   levels.chunks(10).filter_map(span => span.max())
 }
@@ -52,7 +56,8 @@ fn calibrate(podium: Track, board: Track, first: Size, end: Size) -> Microphone 
   var samples = List<Decibels>()
   for span, source in span_peaks(podium.levels[first..end]) {
     leaked = board_peaks[span]
-    was_on = not board.levels[first..end][10 * span..].first_items(10).has(muted)
+    was_on =
+      not board.levels[first..end][10 * span..].first_items(10).any(level => board.is_muted(level))
     if podium.is_sound(source) and was_on and leaked - gain <= source - sample_lead {
       samples.push(leaked - source)
     }

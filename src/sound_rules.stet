@@ -13,6 +13,11 @@ pub spec fn level(track: Track, block: Int) -> Int {
 
 pub spec fn is_sound(track: Track, tenths: Int) -> Bool { tenths >= track.background.units + 100 }
 
+// Digital silence, or a faint hiss that's 10 dB under the background.
+pub spec fn is_muted(track: Track, tenths: Int) -> Bool {
+  tenths == -903 or (tenths <= -750 and tenths <= track.background.units - 100)
+}
+
 pub spec fn extra_gain(podium: Track, microphone: Track) -> Int {
   if podium.background.units == -903 { return 0 }
   max(microphone.background.units - podium.background.units, 0)
@@ -60,7 +65,7 @@ pub spec fn leakage_samples(podium: Track, microphone: Track, turn: Turn, spans:
   (source, leaked) = (peak(podium, first, end), peak(microphone, first, end))
   is_sample = is_sound(podium, source)
     and leaked - extra_gain(podium, microphone) <= source - 60
-    and every block in first..end { level(microphone, block) > -903 }
+    and every block in first..end { not is_muted(microphone, level(microphone, block)) }
   if is_sample { earlier + [leaked - source] } else { earlier }
 }
 
@@ -180,7 +185,8 @@ pub proof fn steady_leakage_is_never_direct(
   loss: Int,
 ) {
   require every block in turn.first_block()..turn.end_block() {
-    (level(microphone, block) == -903 or level(microphone, block) >= level(podium, block) - loss)
+    (is_muted(microphone, level(microphone, block))
+        or level(microphone, block) >= level(podium, block) - loss)
       and (not is_sound(microphone, level(microphone, block))
         or level(microphone, block)
           <= level(podium, block) + min(90 - loss, extra_gain(podium, microphone) - 30))

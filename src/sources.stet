@@ -166,13 +166,15 @@ fn calibrate(
   (gain, board_peaks) = (extra_gain(podium, board), span_peaks(heard))
   prove are_peaks(board_peaks, board, turn)
 
+  muted_up_to = to_level(board.muted_up_to())
   var samples = List<i16>()
   samples.reserve(podium_peaks.size)
   for span, peak in podium_peaks {
     invariant samples.map(each => Int(each)) == rules.leakage_samples(podium, board, turn, span)
 
     (source, leaked) = (peak.decibels(), board_peaks[span].decibels())
-    if podium.is_sound(source) and leaked - gain <= source - sample_lead and was_on(heard, span) {
+    podium_leads = podium.is_sound(source) and leaked - gain <= source - sample_lead
+    if podium_leads and was_on(heard, span, muted_up_to) {
       samples.push(i16((leaked - source).units))
     }
   }
@@ -183,9 +185,9 @@ fn calibrate(
 }
 
 // A microphone that's muted for part of a span may miss the loudest of the leakage.
-fn was_on(heard: [Level], span: Size) -> Bool {
+fn was_on(heard: [Level], span: Size, muted_up_to: Level) -> Bool {
   first = span * blocks_per_span
-  not heard[first..min(first + blocks_per_span, heard.size)].has(to_level(muted))
+  heard[first..min(first + blocks_per_span, heard.size)].all(level => level > muted_up_to)
 }
 
 // Takes differences between levels, in tenths. Bisecting their range is much quicker than a sort.

@@ -65,6 +65,18 @@ test "a microphone that's switched on late still hears leakage as leakage" {
   expect heard([-60, -20, -20, -20], [[muted, muted, muted, -38]]) == "quiet quiet+ quiet+ leakage+"
 }
 
+// Three seconds at `first`, and then one that's 15 dB under the speaker.
+fn sound_after(first: Decibels, background: Decibels) -> BoardSound {
+  podium = whole_track(held(-20.0, 4000).map(to_level), background)
+  board = whole_track((held(first, 3000) + held(-35.0, 1000)).map(to_level), background)
+  blocks_of(podium, [board]).last()?.board else panic("a turn has a block")
+}
+
+test "a hiss isn't a sample of leakage, if it's at most -75 dB and 10 dB under the background" {
+  expect sound_after(-80.0, -70.0) == :leakage and sound_after(-79.9, -70.0) == :direct
+  expect sound_after(-75.0, -50.0) == :leakage and sound_after(-74.9, -50.0) == :direct
+}
+
 test "a podium with a noise gate says nothing about the board's gain" {
   expect heard([muted, -38], [[-55, -20]]) == "quiet direct"
 }

@@ -6,6 +6,9 @@ import ./levels { Blocks, block_ms }
 // How far above the background a block has to be to count as sound.
 pub const sound_margin: Decibels = 10.0
 
+// Muting a microphone can leave the recorder's own hiss, which is taken to be no louder than this.
+const loudest_hiss: Decibels = -75.0
+
 pub data Track { kept: Excerpts, length_ms: Size, background: Decibels }
   where length_ms <= kept.block_count * block_ms, muted <= background <= 0.0
 
@@ -22,3 +25,8 @@ pub fn Track.levels(self, first: Size, end: Size) -> List<Level> {
 pub fn Track.sound_from(self) -> Decibels { @background + sound_margin }
 
 pub fn Track.is_sound(self, level: Decibels) -> Bool { level >= @sound_from() }
+
+// A microphone that's this quiet is muted, since it doesn't even hear the room's noise.
+pub fn Track.muted_up_to(self) -> Decibels {
+  (@background - sound_margin).clamp(muted, loudest_hiss)
+}

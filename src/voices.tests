@@ -1,7 +1,7 @@
 // Test helpers that make voices, and what microphones around a room record of them.
 import random { Rng }
 
-pub const rate = 1000  // A sample is a millisecond.
+pub const rate = 1000     // A sample is a millisecond.
 pub const noise_db = -70  // About how loud the room's noise is, before any gain.
 
 pub type LeakageDb = Int where -35 <= it <= -14
