@@ -215,6 +215,17 @@ test "each track is printed with its own length and background" with scenarios {
   })
 }
 
+test "a member who was unmuted while someone spoke softly is still heard" with scenarios {
+  podium = pcm([(5, 20), (160, 3), (5, 27), (8000, 30), (5, 10)])
+  chair = pcm([(0, 20), (40, 3), (0, 35), (7000, 7), (0, 25)])
+  with_meeting(() => {
+    write_file("podium.wav", wav_file(wav_format(rate), podium))
+    write_file("chair.wav", wav_file(wav_format(rate), chair))
+    output = run_command("turns.csv podium.wav chair.wav").stdout
+    expect output.lines()[2].words().list()[5..] == ["7.000s", "7.000s"]
+  })
+}
+
 test "a list that can't be read is refused" with scenarios {
   with_meeting(() => {
     expect run_command("lost.csv podium.wav chair.wav")
