@@ -65,6 +65,26 @@ test "a gated microphone's speech or leakage isn't a pause" {
     == (muted, -70.0)
 }
 
+// Talk at a microphone whose noise is known, and how much softer it is at one that's often muted.
+data Remark { over_noise_db: SoundDb, loss_db: SoundDb, spans: RemarkSpans }
+type SoundDb = Int where 10 <= it <= 45
+type NoiseDb = Int where -90 <= it <= -45
+type RemarkSpans = Int where 1 <= it < window_spans  // Any longer, and an even sound may be a fan.
+
+test "leakage is never a muted microphone's noise" (noise_db: NoiseDb, remarks: List<Remark>) {
+  noise = Decibels(noise_db)
+  var source = held(noise, 1000), leaked = held(muted, 1000)
+  for remark in remarks {
+    talk = noise + Decibels(remark.over_noise_db)
+    leakage = max(talk - Decibels(remark.loss_db), muted)
+    source += held(talk, 200 * remark.spans) + held(noise, 1000)
+    leaked += held(leakage, 200 * remark.spans) + held(muted, 1000)
+  }
+
+  expect backgrounds(source, leaked) == (noise, muted)
+  expect backgrounds(leaked, source) == (muted, noise)
+}
+
 test "neither faint speech nor a loud, even sound is background" {
   expect background_level(held(-80.0, 2000) + speech(-50.0) + held(-20.0, 10_000)) == -80.0
 }
