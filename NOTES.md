@@ -32,5 +32,5 @@
 - Board sound is direct if it's more than 9 dB over the turn's measured leakage, or less than 3 dB under the podium's echo, allowing for gain. For the next 300 ms, 3 dB over the leakage is enough.
 - Leakage is measured in the spans of 200 ms in which the podium leads by 6 dB, and the board's microphone is never muted. It's muted at digital silence, or at -75 dB or less if that's 10 dB under its background.
 - A track's background is the level of its quietest 2%. Five seconds of steady noise at -45 dB or less raise it, if no microphone hears anything else then.
-- If that leaves a background at digital silence (-90.3 dB), as muting does, it's the quietest second of such noise for which the microphone was on. With no such second, it stays at digital silence.
+- If that leaves a background at digital silence (-90.3 dB), as muting does, it's the quietest second of such noise for which the microphone was on, and no other had sound. With no such second, it stays at digital silence.
 - A turn that reaches `--threshold` earns all of its interrupted time, and not just the excess.

@@ -161,8 +161,8 @@ fn quietest_pause<E>(
 // A pause's level is that of its loudest span, since the microphone may be on for part of another.
 type Pause = level(Decibels) | ruled_out(through: Size)
 
-// Whether the spans from `start` are steady noise of at most `most` on `microphone`, and may be
-// noise on all the others.
+// Whether the spans from `start` are steady noise of at most `most` on `microphone`, and no other
+// has sound. One whose own noise is unknown may have anything that could be noise.
 fn judge_pause<E>(
   backgrounds: [Decibels],
   microphone: Size,
@@ -178,8 +178,14 @@ fn judge_pause<E>(
   }
 
   for at, background in backgrounds {
+    limit = if background == muted {
+      loudest_steady_noise
+    } else {
+      background + sound_margin - level_step
+    }
+
     for span in reverse start..start + pause_spans {
-      if peak(at, span) > noise_limit(background) { return :ruled_out(span) }
+      if peak(at, span) > limit { return :ruled_out(span) }
     }
   }
 

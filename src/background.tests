@@ -65,6 +65,13 @@ test "a gated microphone's speech or leakage isn't a pause" {
     == (muted, -70.0)
 }
 
+test "a pause may have anything short of sound on the other microphones" {
+  late = held(muted, 2000) + held(-60.0, 1000)
+  expect backgrounds(late, held(-70.0, 2000) + held(-60.1, 1000)) == (-60.0, -70.0)
+  expect backgrounds(late, held(muted, 2000) + held(-45.0, 1000)) == (-60.0, -45.0)
+  expect backgrounds(late, held(muted, 2000) + held(-44.9, 1000)) == (muted, muted)
+}
+
 // Talk at a microphone whose noise is known, and how much softer it is at one that's often muted.
 data Remark { over_noise_db: SoundDb, loss_db: SoundDb, spans: RemarkSpans }
 type SoundDb = Int where 10 <= it <= 45

@@ -28,7 +28,8 @@ fn pauses(track: Track, all: [Track]) -> List<Decibels> {
     heard = span_peaks(each.levels)
     is_lull.truncate(heard.size)
     for at, edit lull in is_lull {
-      lull = lull and (heard[at] <= loudest_steady_noise or not each.is_sound(heard[at]))
+      may_be_noise = each.background == muted and heard[at] <= loudest_steady_noise
+      lull = lull and (may_be_noise or not each.is_sound(heard[at]))
     }
   }
 
