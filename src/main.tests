@@ -1,4 +1,5 @@
 // These tests run the real main on a simulated machine.
+import random
 import server/scenarios { CommandResult, run_command, start_command, write_file }
 import ./signals { to_pcm, wav_file, wav_format }
 
@@ -114,7 +115,7 @@ test "a track that can't be used is refused" with scenarios {
     expect run_command(command) == refusal("bad: the track has no samples")
     write_file("bad", "abc")
     expect run_command(command) == refusal("bad: the track ends in the middle of a 16-bit sample")
-    for signature in ["RIFF", "RIFX", "RF64", "BW64", "FORM", "caff", "fLaC", "OggS", "ID3."] {
+    for signature in "RIFF RIFX RF64 BW64 FORM caff fLaC OggS ID3. riff .snd ....ftyp".words() {
       write_file("bad", "{signature}....")
       expect run_command(command)
         == refusal("bad: the track is neither plain WAV nor headerless PCM")
@@ -124,6 +125,18 @@ test "a track that can't be used is refused" with scenarios {
     expect run_command(command) == refusal("bad: the WAV file is cut short")
     expect run_command("turns.csv podium.wav chair.raw")
       == refusal("chair.raw: the track has no WAV header, so give its sample rate with --rate")
+  })
+}
+
+// An MP3 needs no header, and a sample could have the same bytes as its first two.
+test "compressed sound isn't taken for samples" with scenarios {
+  var rng = random.new(1)
+  mp3 = [u8(0xff), 0xfb] + List.filled_by(2 * 90 * rate, _ => u8(rng.below(256)))
+  with_meeting(() => {
+    write_file("track.mp3", mp3)
+    tracks = each("podium.wav chair.wav track.mp3", "track.mp3 chair.wav")
+    expect run_command("turns.csv {tracks} --rate 100")
+      == refusal("track.mp3: the track is too noisy to hear anyone, so it may not be 16-bit PCM")
   })
 }
 
