@@ -6,6 +6,7 @@ import ./audit { Meeting }
 import ./levels { Rate }
 import ./policy { Policy }
 import ./report
+import ./sound_rules
 import ./survey
 import ./track_file { TrackFile }
 import ./turns { Turn }
@@ -66,6 +67,13 @@ fn read_meeting(options: Options) -> Meeting {
       turn.end_ms <= result.podium.length_ms
         and every each in result.board { turn.end_ms <= each.length_ms }
     }
+  }
+
+  // No microphone is left out, or judged by a background that would hide even the loudest sound.
+  claim if succeeds { result.board.size == options.board.size }
+  claim if succeeds {
+    sound_rules.is_sound(result.podium, 0)
+      and every each in result.board { sound_rules.is_sound(each, 0) }
   }
 
   claim if succeeds {
