@@ -23,7 +23,7 @@
 - Someone who speaks twice gets a row and an extension for each turn.
 - The list's column names ignore case and spaces. Other columns and blank rows are ignored.
 - Tracks may differ in length, and WAV tracks in rate. `--rate` never overrides a header.
-- A track has to be an ordinary file. One that's cut short, in another known format, or the same as the podium's is refused.
+- A track has to be an ordinary file. One that's cut short, in another known format, or the same as the podium's is refused. So is one whose background is over -10 dB, since nothing on it could count as sound.
 - A disk error in samples that the answer doesn't need may go unreported, since they may not be read.
 - A gap of up to 300 ms between the speaker's words is speaking time. Less than 100 ms of sound at the podium is silent time.
 - A gap of up to 300 ms between the board's words is interrupted time, unless it holds the speaker's voice or its leakage.

@@ -8,6 +8,7 @@ import ./policy { Policy }
 import ./report
 import ./sound_rules
 import ./survey
+import ./track { Track }
 import ./track_file { TrackFile }
 import ./turns { Turn }
 import ./wav
@@ -60,6 +61,13 @@ fn read_turns(file: cli.File, recorded_ms: Size) -> List<Turn> {
   turns.parse(text, recorded_ms) catch e { fail input_error(file, e.message) }
 }
 
+// Compressed sound, or samples of another width, read as noise that's close to full scale.
+fn check_noise(file: cli.File, recorded: Track) {
+  if not recorded.is_sound(0.0) {
+    fail input_error(file, "the track is too noisy to hear anyone, so it may not be 16-bit PCM")
+  }
+}
+
 fn read_meeting(options: Options) -> Meeting {
   // No turn is judged on time that a track didn't record.
   claim if succeeds {
@@ -105,6 +113,8 @@ fn read_meeting(options: Options) -> Meeting {
   listed = read_turns(options.turns, recorded_ms)
   var board = survey.measure(files, listed) catch e { fail read_error(e) }
   podium = board.remove(0)
+  check_noise(options.podium, podium)
+  for at, each in board { check_noise(options.board[at], each) }
   Meeting(podium, board, listed)
 }
 

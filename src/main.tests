@@ -140,6 +140,14 @@ test "compressed sound isn't taken for samples" with scenarios {
   })
 }
 
+test "a track's background may be as loud as -10 dB" with scenarios {
+  (amplitude, exit_code) = each((i16(10_362), 0), (i16(10_482), 2))
+  with_meeting(() => {
+    write_file("noisy.raw", pcm([(amplitude, 90)]))
+    expect run_command("turns.csv podium.wav noisy.raw --rate 100").exit_code == exit_code
+  })
+}
+
 test "a wrong command line is refused" with scenarios {
   with_meeting(() => {
     expect run_command("turns.csv podium.wav").exit_code == 2

@@ -14,7 +14,9 @@ pub table Problem | message: Str {
 }
 
 // The first bytes of other sound files, which would be loud noise if they were read as samples.
-const other_formats = ["RIFF", "RIFX", "RF64", "BW64", "FORM", "caff", "fLaC", "OggS", "ID3"]
+const other_formats = [
+  "RIFF", "RIFX", "RF64", "BW64", "FORM", "caff", "fLaC", "OggS", "ID3", "riff", ".snd",
+]
 
 // A read is about this large, so that its samples are still in the cache when they're summed.
 const read_bytes = 128 << 10
@@ -40,10 +42,15 @@ fn find_layout(file: io.File, raw_rate: Rate?) -> Layout {
     return wav.find_samples(size, (at, count) => file.read_exact(at, count))
   }
 
-  if other_formats.any(signature => head.starts_with(signature)) { fail Problem.other_format }
+  if is_other_format(head) { fail Problem.other_format }
   rate = raw_rate else fail Problem.needs_rate
   if size % 2 != 0 { fail Problem.half_sample }
   Layout { offset: 0, size, rate }
+}
+
+fn is_other_format(head: [u8]) -> Bool {
+  is_mp4 = head.size >= 4 and head[4..].starts_with("ftyp")
+  is_mp4 or other_formats.any(signature => head.starts_with(signature))
 }
 
 pub fn TrackFile.length_ms(self) -> Size {
