@@ -48,3 +48,21 @@ test "changed bytes never lead outside the file" (changes: List<(u8, u8)>) {
   layout = layout_of(file) catch _ { return }
   expect layout.offset + layout.size <= file.size
 }
+
+// How many reads it takes to refuse a file that has `rest` where its "data" chunk should be.
+fn reads_to_refuse(rest: [u8]) -> Int {
+  file = riff(concat([chunk("fmt ", wav_format(8000)), rest]))
+  var reads = 0
+  _ = find_samples(file.size, (at, size) => {
+    reads += 1
+    file.slice(at, at + size).map(bytes => copy bytes)
+  }) catch _ {
+    return reads
+  }
+
+  panic("a file with no samples is refused")
+}
+
+test "a file that a crash left full of zeros is refused at once" {
+  expect reads_to_refuse(List.filled(80_000, u8(0))) == 3
+}
