@@ -1,4 +1,4 @@
-import ./signals { chunk, riff, wav_file, wav_format }
+import ./signals { chunk, riff, to_pcm, wav_file, wav_format }
 
 fn layout_of(file: [u8]) -> Layout {
   find_samples(file.size, (at, size) => file.slice(at, at + size).map(bytes => copy bytes))
@@ -65,4 +65,9 @@ fn reads_to_refuse(rest: [u8]) -> Int {
 
 test "a file that a crash left full of zeros is refused at once" {
   expect reads_to_refuse(List.filled(80_000, u8(0))) == 3
+}
+
+test "a quiet room's samples never pass for chunks" (samples: List<i8>) {
+  pcm = to_pcm(samples.map(each => i16(each)) + List.filled(200, i16(0)))
+  expect reads_to_refuse(pcm) == 3
 }
