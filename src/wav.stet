@@ -30,6 +30,10 @@ pub fn find_samples<E>(file_size: Size, read_at: fn(Int, Int) -> List<u8>? fails
   var at = riff_header_size, rate: Rate? = none
   loop {
     header = read_at(at, chunk_header_size) else fail Problem.cut_short
+
+    // A chunk's name is text. Without this test, silence would read as a row of empty chunks.
+    if not header[..4].all(byte => byte is ' '..='~') { fail Problem.damaged }
+
     offset = at + chunk_header_size
     size = Int(header.load_le32(4))
     if size > file_size - offset { fail Problem.cut_short }
