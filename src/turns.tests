@@ -27,3 +27,9 @@ test "a file without turns or columns is refused" {
   expect problem("", header: "") == "there are no turns"
   expect problem("Ann,0,5", header: "speaker,start,stop") == "there's no column named end"
 }
+
+test "blank rows and other columns are ignored, whatever they look like" {
+  expect problem("Ann,0,5\n ") == "accepted"
+  expect problem("Ann,0,5", header: ",,\nspeaker,start,end") == "accepted"
+  expect problem("Ann,0,5,buses,late", header: "speaker,start,end,Notes,Notes") == "accepted"
+}
