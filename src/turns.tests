@@ -33,3 +33,37 @@ test "blank rows and other columns are ignored, whatever they look like" {
   expect problem("Ann,0,5", header: ",,\nspeaker,start,end") == "accepted"
   expect problem("Ann,0,5,buses,late", header: "speaker,start,end,Notes,Notes") == "accepted"
 }
+
+table Filler | cell: Str {
+  empty      | ""
+  space      | " "
+  notes      | "notes"
+  capital    | "Notes"
+  time       | "0:07"
+}
+
+data OtherColumn { place: u8, cells: [Filler; 3] }
+data BlankRow { place: u8, commas: u8, has_space: Bool }
+
+test "the turns don't depend on anything else" (
+  columns: List<OtherColumn>,
+  blanks: List<BlankRow>,
+) {
+  var rows: List<List<Text>> = [["speaker", "start", "end"], ["Ann", "0", "5"], ["Bo", "6", "9"]]
+  for column in columns {
+    for at, edit row in rows {
+      row.insert(Int(column.place) % (row.size + 1), column.cells[at].cell)
+    }
+  }
+
+  var lines = rows.map(row => row.join(","))
+  for blank in blanks {
+    line = ",".repeat(Int(blank.commas)) + if blank.has_space { " " } else { "" }
+    lines.insert(Int(blank.place) % (lines.size + 1), line)
+  }
+
+  expect parse(lines.join("\n"), 60_000) == [
+    Turn { speaker: "Ann", start_ms: 0, end_ms: 5000 },
+    Turn { speaker: "Bo", start_ms: 6000, end_ms: 9000 },
+  ]
+}
