@@ -155,8 +155,11 @@ fn run(options: Options) -> Text {
   }
 
   meeting = read_meeting(options)
+  all_findings = meeting.findings(min_interruption_ms, rules)
+  prove all_findings.map(found => found.turn) == meeting.turns
+
   sections = [
-    report.findings_table(meeting.findings(min_interruption_ms, rules)),
+    report.findings_table(all_findings),
     report.policy_lines(min_interruption_ms, rules),
     report.tracks_table(meeting, options.podium.text(), options.board.map(file => file.text())),
   ]

@@ -115,11 +115,19 @@ fn put_in_order(take rows: List<NumberedTurn>, recorded_ms: Size) -> List<Turn> 
   found
 }
 
+// The first row that isn't blank names the columns.
 pub fn read_sheet(text: Str) -> Sheet {
-  var reader = csv.named_reader(text, ','), rows = List<Row>()
-  reader.rename_columns(name => name.trim().lower_ascii())
-  while reader.next() { rows.push(Row { line: reader.line, cells: reader.row }) }
-  Sheet { columns: reader.names, rows }
+  var reader = csv.reader(text, ','), sheet = Sheet { columns: [], rows: [] }
+  while reader.next() {
+    row = Row { line: reader.line, cells: reader.row }
+    if not sheet.columns.is_empty() {
+      sheet.rows.push(row)
+    } else if not row.is_blank() {
+      sheet.columns = row.cells.map(name => name.trim().lower_ascii())
+    }
+  }
+
+  sheet
 }
 
 fn Sheet.numbered_turns(self) -> List<NumberedTurn> {
@@ -143,6 +151,11 @@ fn Sheet.numbered_turns(self) -> List<NumberedTurn> {
 fn Sheet.turn_in(self, row: Row) -> Turn {
   claim if succeeds { @describes(row, result) and not result.speaker.is_empty() }
 
+  // A comma that isn't quoted would move the later cells into the wrong columns.
+  if row.cells.size != @columns.size {
+    fail invalid(row.line, "the row has a different number of cells than the header")
+  }
+
   speaker = @cell(row, "speaker")
   (start_ms, end_ms) = (@time_cell(row, "start"), @time_cell(row, "end"))
   if speaker.is_empty() { fail invalid(row.line, "the speaker has no name") }
@@ -156,6 +169,10 @@ fn Sheet.turn_in(self, row: Row) -> Turn {
 fn Sheet.cell(self, row: Row, column: Str) -> Str {
   at = @columns.find_where(name => name == column)
     else fail InvalidTurns { message: "there's no column named {column}" }
+  if @columns[at + 1..].any(name => name == column) {
+    fail InvalidTurns { message: "two columns are named {column}" }
+  }
+
   row.cells[at].trim()
 }
 

@@ -28,6 +28,12 @@ test "a file without turns or columns is refused" {
   expect problem("Ann,0,5", header: "speaker,start,stop") == "there's no column named end"
 }
 
+test "a list is refused if it isn't clear which cell is meant" {
+  expect problem("Ann,0,5,1", header: "speaker,Start,end, start") == "two columns are named start"
+  expect problem(each("Ann,0", "Ann,0,5", "Ann,1,2,5,buses"), header: "speaker,start,end,topic")
+    == "line 2: the row has a different number of cells than the header"
+}
+
 test "blank rows and other columns are ignored, whatever they look like" {
   expect problem("Ann,0,5\n ") == "accepted"
   expect problem("Ann,0,5", header: ",,\nspeaker,start,end") == "accepted"
