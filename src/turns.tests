@@ -18,6 +18,7 @@ test "a mistake is reported with its line" {
   expect problem("Ann,0,10\nBo,0,10") == "line 3: the turn starts before Ann's has ended"
   expect problem("Ann,5,5") == "line 2: the turn has to end after it starts"
   expect problem(" ,0,5") == "line 2: the speaker has no name"
+  expect problem("\u{a0}\u{200b},0,5") == "line 2: the speaker has no name"
   expect problem("Ann,0,7pm") == "line 2: the end isn't a time such as 95.5, 1:35 or 0:01:35.500"
   expect problem("Li, Bo,0,5").contains("line 2")
 }
