@@ -149,7 +149,7 @@ fn Sheet.numbered_turns(self) -> List<NumberedTurn> {
 }
 
 fn Sheet.turn_in(self, row: Row) -> Turn {
-  claim if succeeds { @describes(row, result) and not result.speaker.is_empty() }
+  claim if succeeds { @describes(row, result) and not result.speaker.is_blank() }
 
   // A comma that isn't quoted would move the later cells into the wrong columns.
   if row.cells.size != @columns.size {
@@ -158,7 +158,7 @@ fn Sheet.turn_in(self, row: Row) -> Turn {
 
   speaker = @cell(row, "speaker")
   (start_ms, end_ms) = (@time_cell(row, "start"), @time_cell(row, "end"))
-  if speaker.is_empty() { fail invalid(row.line, "the speaker has no name") }
+  if speaker.is_blank() { fail invalid(row.line, "the speaker has no name") }
   if end_ms <= start_ms {
     fail invalid(row.line, "the turn has to end after it starts")
   }
