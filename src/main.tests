@@ -236,17 +236,6 @@ test "each track is printed with its own length and background" with scenarios {
   })
 }
 
-test "a member who was unmuted while someone spoke softly is still heard" with scenarios {
-  podium = pcm([(5, 20), (160, 3), (5, 27), (8000, 30), (5, 10)])
-  chair = pcm([(0, 20), (40, 3), (0, 35), (7000, 7), (0, 25)])
-  with_meeting(() => {
-    write_file("podium.wav", wav_file(wav_format(rate), podium))
-    write_file("chair.wav", wav_file(wav_format(rate), chair))
-    output = run_command("turns.csv podium.wav chair.wav").stdout
-    expect output.lines()[2].words().list()[5..] == ["7.000s", "7.000s"]
-  })
-}
-
 test "a list that can't be read is refused" with scenarios {
   with_meeting(() => {
     expect run_command("lost.csv podium.wav chair.wav")
@@ -265,4 +254,56 @@ test "a failed read or write never passes for a report" with scenarios {
       else => expect outcome == right
     }
   })
+}
+
+// Checks the speaking, silent and interrupted time of Bo's turn, which is from 0:50 to 1:20.
+fn check_times(podium: [(i16, Int)], chair: [(i16, Int)], expected: Str) {
+  with_meeting(() => {
+    write_file("podium.wav", wav_file(wav_format(rate), pcm(podium)))
+    write_file("chair.wav", wav_file(wav_format(rate), pcm(chair)))
+    output = run_command("turns.csv podium.wav chair.wav").stdout
+    expect output.lines()[2].words().list()[3..6].join(" ") == expected
+  })
+}
+
+test "a member who was unmuted while someone spoke softly is still heard" with scenarios {
+  check_times(
+    [(5, 20), (160, 3), (5, 27), (8000, 30), (5, 10)],
+    [(0, 20), (40, 3), (0, 35), (7000, 7), (0, 25)],
+    "23.000s 0.000s 7.000s",
+  )
+}
+
+// The rest are limits that README.md gives. Each has a meeting that's judged rightly, and then a
+// similar one that isn't. The second answers aren't wanted, so change them if they improve.
+
+test "known limit: a fan before the turn hides a soft member" with scenarios {
+  podium = [(i16(10), 50), (2000, 20), (30, 10), (10, 10)]
+  rest: List<(i16, Int)> = [(10, 44), (200, 20), (300, 10), (10, 10)]
+  check_times(podium, [(10, 6)] + rest, "20.000s 0.180s 9.820s")  // Bo's echo covers 0.18 s.
+  check_times(podium, [(150, 6)] + rest, "20.000s 10.000s 0.000s")
+}
+
+test "known limit: a noisy board microphone is taken to be turned up" with scenarios {
+  podium = [(i16(10), 50), (2000, 3), (400, 27), (10, 10)]
+  check_times(podium, [(10, 50), (400, 3), (2000, 27)], "3.000s 0.000s 27.000s")
+  check_times(podium, [(150, 50), (400, 3), (2000, 27)], "30.000s 0.000s 0.000s")
+}
+
+test "known limit: a mixer that turns a microphone up interrupts the speaker" with scenarios {
+  podium = [(i16(10), 50), (8000, 30)]
+  check_times(podium, [(10, 50), (800, 10), (800, 20)], "30.000s 0.000s 0.000s")
+  check_times(podium, [(10, 50), (140, 10), (800, 20)], "10.000s 0.000s 20.000s")
+}
+
+test "known limit: digital silence hides a loud background" with scenarios {
+  podium = [(i16(200), 60), (8000, 20)]
+  check_times(podium, [(200, 3), (200, 57), (800, 20)], "20.000s 10.000s 0.000s")
+  check_times(podium, [(0, 3), (200, 57), (800, 20)], "20.000s 0.000s 10.000s")
+}
+
+test "known limit: soft crosstalk for over three quarters of a turn is missed" with scenarios {
+  podium = [(i16(10), 50), (8000, 30)]
+  check_times(podium, [(10, 50), (250, 8), (2500, 22)], "8.000s 0.000s 22.000s")
+  check_times(podium, [(10, 50), (250, 7), (2500, 23)], "30.000s 0.000s 0.000s")
 }
