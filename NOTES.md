@@ -1,11 +1,15 @@
 # Notes
 
 ## Open questions
+- **Should each turn have its own backgrounds?** Taken as no, since a turn may have no pause to show them. So the loudest lull of the meeting sets them for every turn, and can hide soft talk (README.md).
+- **Can the clerk give each microphone's gain, or record a sound check?** Taken as no. So gain is guessed from the backgrounds, and leakage from the turn itself. That can miss a noisy microphone's talk, or soft crosstalk that fills most of the time for which a microphone is on (README.md).
+- **Are the tracks recorded before any automatic mixer?** Taken as yes, since they're raw. A microphone that's turned up looks just like a member who starts to talk softly.
+- **Is it an interruption when the podium's microphone is cut?** It's judged like any other time: interrupted while the board's microphones hear the speaker go on, and otherwise silent.
 - **What is the board's policy?** The spec doesn't give it. By default all interrupted time is given back, rounded up to a whole second. Options set a threshold, another step and a cap.
 - **Is it an interruption when a board member talks while the speaker is quiet?** Taken as yes, since a speaker who yields has still lost the time. So an answer that the speaker asked for counts too.
 - **Does a turn that already ran long earn less?** Taken as no, since equal interrupted time has to earn an equal extension. So the promised length of a turn isn't an input.
 - **What is a raw track?** Taken as one microphone's 16-bit PCM samples, with no header or in a WAV file. All tracks begin at the same instant.
-- **Should a microphone whose noise is unknown be refused?** That's one that's muted in every pause of a second. Taken as no, since microphones with noise gates look the same. It's taken to have the podium's gain and no noise, which can give a speaker too much time or too little (README.md).
+- **Should a microphone whose noise is unknown be refused?** That's one that's muted in every pause of a second, or is sometimes muted and has noise over -45 dB. Taken as no, since microphones with noise gates look the same. It's taken to have the podium's gain and no noise, which can give a speaker too much time or too little (README.md).
 
 ## Rules that must always hold
 1. The fast energy of a block is exactly the plain sum of its squared samples.
@@ -21,7 +25,7 @@
 ## Other rules
 - Turns are reported in order of time. Turns that overlap, are empty or have no name are refused, and so is a list with none.
 - Someone who speaks twice gets a row and an extension for each turn.
-- The list's column names ignore case and spaces. Other columns and blank rows are ignored.
+- The list's column names ignore case and spaces. Other columns and blank rows are ignored. A list is refused if it has one of its three columns twice, or a turn with more or fewer cells than the header.
 - Tracks may differ in length, and WAV tracks in rate. `--rate` never overrides a header.
 - A track has to be an ordinary file. One that's cut short, in another known format, or the same as the podium's is refused. So is one whose background is over -10 dB, since nothing on it could count as sound.
 - A disk error in samples that the answer doesn't need may go unreported, since they may not be read.

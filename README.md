@@ -27,7 +27,7 @@ That prints:
 
 TURNS is CSV with the columns `speaker`, `start` and `end`. Times count from the start of the recording, as in `95.5`, `1:35` or `0:01:35.500`.
 
-PODIUM and each BOARD hold one microphone's track, in mono 16-bit PCM. A track is a WAV file, or signed little-endian samples with no header. All tracks have to begin at the same instant, and should include some time when nobody talks. A microphone may be muted, if it's on for a second of that time.
+PODIUM and each BOARD hold one microphone's track, in mono 16-bit PCM. A track is a WAV file, or signed little-endian samples with no header. All tracks have to begin at the same instant, and should include some time when nobody talks. Record them before any automatic mixer, so that their gain never changes. A microphone may be muted if its noise is at most -45 dB, and it's on for a second when nobody talks. If its mute leaves a hiss, it has to be on for five such seconds, and the hiss has to be at most -75 dB and 10 dB under its noise.
 
 | Option | Meaning | Default |
 |-|-|-|
@@ -58,7 +58,7 @@ To time it:
     time ../comment-audit turns.csv podium.wav board*.wav
 
 ## What's proved
-These start from each track's levels and background, and from the cells of the clerk's list.
+These start from each track's levels and background, and from the cells of the clerk's list. A microphone's "gain" is only a guess: it's how much louder its background is than the podium's.
 
 **Time**
 - A block's SIMD energy is exactly the plain version's.
@@ -67,7 +67,8 @@ These start from each track's levels and background, and from the cells of the c
 - Given those blocks, and which have the speaker's own voice, a turn's interrupted and speaking time are exactly what src/time_rules.stet says. Finding the speaker's own voice is only tested.
 - A block that's classified as leakage from the podium is never interrupted time. A turn in which no board sound is classified as direct has no interrupted time.
 - Unbroken direct sound from the board that lasts for `--min-interruption` is counted in full.
-- Board sound is always direct if it's less than 3 dB under the podium's echo, allowing for gain. A microphone has no direct sound in a turn if it follows the podium's level within a range of 9 dB, and stays at least 3 dB under it, allowing for gain.
+- Board sound is always direct if it's less than 3 dB under the podium's echo, allowing for gain. A microphone has no direct sound in a turn if, in every block where it isn't muted, it follows the podium's level within a range of 9 dB, and stays at least 3 dB under it, allowing for gain. Leakage that arrives late or lingers, as it does in a room, is only tested.
+- There's a track for each board file, and none is accepted whose background would hide even the loudest sound.
 
 **Extensions**
 - Equal interrupted time earns an equal extension, and more never earns less.
@@ -75,7 +76,7 @@ These start from each track's levels and background, and from the cells of the c
 - The policy that's applied is the one in the options.
 
 **Turns**
-- The report's table has one row for each row of the clerk's list that isn't blank, and no others. Each has that row's name and times, with its findings under the right headings. Splitting the CSV into cells, reading and writing a time, and laying out the table are only tested.
+- The report's table has one row for each row of the clerk's list that isn't blank, and no others. Each has that row's name and times, with its findings under the right headings. Splitting the CSV into cells, reading and writing a time, and laying out the table are only tested. So is accepting a list that has no mistake.
 - The turns are in order of time, and none overlaps another.
 - No turn is accepted that ends after the last whole millisecond of any track, going by the size and rate that were read for it.
 
@@ -88,9 +89,13 @@ Reading the files, turning a block's energy into its level, keeping each level u
 
 The fast code for levels, backgrounds and classification is compared with plain versions that look at every block, on generated tracks and files (src/decibels.tests, src/plain_background.tests, src/plain_sources.tests, src/survey.tests). src/main.tests reads the report back for generated lists of turns, and runs the command on a failing disk.
 
-No proof says that the rules tell real talk from leakage. Accuracy has only been tried on synthetic sound, and never on a real meeting. In the generated rooms of src/audit.tests, a speaker who's left alone gets no interrupted time. Four seconds of the chair's talk measure 3.7 to 4.3 s if the speaker yields, and 3.2 to 4.3 s if both talk. The halls of src/halls.tests have two to four board microphones, which may be muted for part or all of the meeting. There the board's own echo can add another 0.2 s.
+No proof says that the rules tell real talk from leakage. Accuracy has only been tried on synthetic sound, and never on a real meeting. In the generated rooms of src/audit.tests, a speaker who's left alone gets no interrupted time. Four seconds of the chair's talk measure 3.7 to 4.3 s if the speaker yields, and 3.2 to 4.3 s if both talk. The halls of src/halls.tests have two to four board microphones, which may be muted for part or all of the meeting, with or without a hiss. There the board's own echo can add another 0.2 s.
 
 Energy doesn't say what a sound is, so listen to a turn that's disputed:
-- Applause, a gavel or rustling paper at a board microphone can count as an interruption. So can a speaker who walks away from the podium during a turn.
-- If a muted microphone is never on for a second when nobody talks, its background is shown as -90.3 dB. Its noise and gain are then unknown, so the speaker's short pauses or loud leakage can count as an interruption.
-- Soft crosstalk is undercounted, most of all where microphones are close together. Most of it can be missed if a member unmutes only to talk, and their microphone has less gain than the podium's.
+- Applause, a gavel or rustling paper at a board microphone can count as an interruption. So can a speaker who walks away from the podium during a turn, or goes on after the podium's microphone is cut.
+- A track has one background for the whole meeting. Five seconds of a fan or a murmuring crowd, at any time, can raise it as far as -45 dB, and talk under -35 dB then counts as silence in every turn.
+- A board microphone with a louder background than the podium's is taken to be turned up, even if the cause is a fan, a hum or a DC offset. On one that's muted in every pause, a second of mumbling can do the same. With some 20 dB between them, a member who takes over most of a turn can be counted as the speaker. So compare the backgrounds in the report.
+- If a muted microphone is never on for a second when nobody talks, or its noise is over -45 dB, its background is shown as -90.3 dB. Padding over 2% of a track with digital silence counts as muting it. Its noise and gain are then unknown, so the speaker's pauses or loud leakage can count as an interruption. The same goes for a mute that hisses, without five seconds of quiet.
+- If a mixer turns a board microphone up by more than 9 dB during a turn, the speaker's own leakage can count as an interruption from then on.
+- Soft crosstalk is undercounted, most of all where microphones are close together. Most of it can be missed if a member unmutes only to talk, or talks for over three quarters of the turn, and their microphone has less gain than the podium's.
+- Nothing checks that PODIUM really is the podium's track. If the tracks are swapped, so are speaking and interrupted time.
