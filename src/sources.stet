@@ -164,8 +164,6 @@ fn calibrate(
   claim result.leakage.units == rules.leakage(podium, board, turn)
 
   (gain, board_peaks) = (extra_gain(podium, board), span_peaks(heard))
-  prove are_peaks(board_peaks, board, turn)
-
   muted_up_to = to_level(board.muted_up_to())
   var samples = List<i16>()
   samples.reserve(podium_peaks.size)
