@@ -1,5 +1,6 @@
 // Runs the real main on meetings whose noise or gain is guessed wrongly.
 import server/scenarios { CommandResult, run_command, write_file }
+import ./decibels { Decibels }
 import ./main
 import ./signals { to_pcm }
 
@@ -41,4 +42,70 @@ test "a fan's background is warned of" with scenarios {
   scenarios.run(main.main, autostart: false, () => {
     expect after_a_fan("") == CommandResult { stdout: expected }
   })
+}
+
+// Steady noises. Alone or in pairs, they fall on both sides of each limit on a warning.
+table Noise | amplitude: i16 | level: Decibels {
+  dead      | 0              | -90.3
+  dithered  | 1              | -90.3
+  faintest  | 2              | -84.3
+  soft      | 33             | -59.9
+  not_loud  | 104            | -50.0
+  just_loud | 105            | -49.9
+  louder    | 324            | -40.1
+  loudest   | 328            | -40.0
+}
+
+// The podium's comes first.
+type Noises = List<Noise> where 2 <= it.size <= 5
+
+fn track_names(count: Size) -> Text { List.filled_by(count, at => "{at}.raw").join(" ") }
+
+// The parts of a report, which blank lines divide.
+fn sections_of(outcome: CommandResult) -> List<Text> {
+  expect outcome.exit_code == 0 and outcome.stderr.is_empty()
+  text = outcome.stdout.strip_suffix("\n") else panic("a report ends with a whole line")
+  text.split_text("\n\n").map(section => "{section}")
+}
+
+fn check_warnings(sections: [Text], backgrounds: [Decibels]) {
+  var lines = List<Text>()
+  for at, background in backgrounds {
+    start = "Warning: {at}.raw"
+    if background == -90.3 {
+      lines.push("{start} was muted or dead, so its noise is unknown and times may be wrong.")
+    }
+
+    if background > -50.0 {
+      lines.push("{start} has a loud background, so soft talk may be missed. See --quiet-at.")
+    }
+
+    (low, high) = (min(background, backgrounds[0]), max(background, backgrounds[0]))
+    if low != -90.3 and high >= low + 10.0 {
+      lines.push(
+        "{start} has a background unlike the podium's, so its gain is a guess. See --gains."
+      )
+    }
+  }
+
+  expect sections[3..] == if lines.is_empty() { List<Text>() } else { [lines.join("\n")] }
+}
+
+fn check_noises(noises: [Noise]) {
+  // The lengths differ, so that no track is the same as the podium's.
+  for at, noise in noises { write_track("{at}.raw", [(noise.amplitude, 50 + at)]) }
+  sections = sections_of(run_audit("Ann,0,1", "", track_names(noises.size)))
+  check_warnings(sections, noises.map(noise => noise.level))
+}
+
+test "each warning begins exactly at its limit" with scenarios {
+  scenarios.run(main.main, autostart: false, () => {
+    for podium in Noise.all {
+      for board in Noise.all { check_noises([podium, board]) }
+    }
+  })
+}
+
+test "every track gets its own warnings, in order" (noises: Noises) with scenarios {
+  scenarios.run(main.main, autostart: false, () => check_noises(noises))
 }
