@@ -21,6 +21,7 @@
 7. Leaving samples between turns unread never changes an answer.
 8. Unbroken direct sound from the board that lasts for `--min-interruption` always counts, whichever microphone hears it.
 9. Every turn in the clerk's list is reported once, with its name and times, or else the list is refused.
+10. A warning is printed exactly when its condition holds.
 
 ## Other rules
 - Turns are reported in order of time. Turns that overlap, are empty or have no name are refused, and so is a list with none.
@@ -37,4 +38,5 @@
 - Leakage is measured in the spans of 200 ms in which the podium leads by 6 dB, and the board's microphone is never muted. It's muted at digital silence, or at -75 dB or less if that's 10 dB under its background.
 - A track's background is the level of its quietest 2%. Five seconds of steady noise at -45 dB or less raise it, if no microphone hears anything else then.
 - If that leaves a background at digital silence (-90.3 dB), as muting does, it's the quietest second of such noise for which the microphone was on, and no other had sound. With no such second, it stays at digital silence.
+- A warning names its track just as the table of tracks does, with U+FFFD for any control character.
 - A turn that reaches `--threshold` earns all of its interrupted time, and not just the excess.

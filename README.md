@@ -39,6 +39,17 @@ PODIUM and each BOARD hold one microphone's track, in mono 16-bit PCM. A track i
 
 It exits with 2 if an option or an input is wrong, and with 3 if the report couldn't be written.
 
+## When a guess is wrong
+Each track's background and each microphone's gain are guessed from the levels. Where a guess is doubtful, the report ends with a warning, and the exit code is still 0. Warnings go by track, podium first, and then in this order:
+
+| The track | When its background is |
+|-|-|
+| was muted or dead | -90.3 dB |
+| has a loud background | over -50.0 dB |
+| has a background unlike the podium's | at least 10.0 dB over or under the podium's, if neither is -90.3 dB |
+
+**A report with no warning can still be wrong.** For example, a microphone that's turned down can have the same background as the podium's. The end of this page lists the known limits.
+
 ## How it decides
 1. Each track has a level for every 20 ms block, by a SIMD sum of squares (src/energy.stet, src/levels.stet).
 2. A block holds sound if it's 10 dB over its track's background (src/background.stet, src/track.stet).

@@ -109,3 +109,12 @@ test "each warning begins exactly at its limit" with scenarios {
 test "every track gets its own warnings, in order" (noises: Noises) with scenarios {
   scenarios.run(main.main, autostart: false, () => check_noises(noises))
 }
+
+test "a track's name can't break a warning's line" with scenarios {
+  scenarios.run(main.main, autostart: false, () => {
+    write_track("podium.raw", [(10, 50)])
+    write_track("a\nb\u{1b}.raw", [(0, 50)])
+    expect sections_of(run_audit("Ann,0,1", "", "podium.raw 'a\nb\u{1b}.raw'"))[3]
+      .starts_with("Warning: a\u{fffd}b\u{fffd}.raw was muted or dead")
+  })
+}

@@ -158,12 +158,15 @@ fn run(options: Options) -> Text {
   all_findings = meeting.findings(min_interruption_ms, rules)
   prove all_findings.map(found => found.turn) == meeting.turns
 
-  sections = [
+  (podium_name, board_names) = (options.podium.text(), options.board.map(file => file.text()))
+  var sections: List<Text> = [
     report.findings_table(all_findings),
     report.policy_lines(min_interruption_ms, rules),
-    report.tracks_table(meeting, options.podium.text(), options.board.map(file => file.text())),
+    report.tracks_table(meeting, podium_name, board_names),
   ]
 
+  warnings = report.warning_lines(meeting, podium_name, board_names)
+  if not warnings.is_empty() { sections.push(warnings) }
   sections.join("\n")
 }
 

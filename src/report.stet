@@ -4,6 +4,7 @@ import ./audit { Finding, Meeting }
 import ./policy { Policy }
 import ./timecode
 import ./track { Track }
+import ./warnings
 
 type Seconds = Decimal(3)
 
@@ -88,4 +89,21 @@ pub fn tracks_table(meeting: Meeting, podium_name: Str, board_names: [Str]) -> T
 
 fn track_row(microphone: Str, name: Str, recorded: Track) -> List<Text> {
   [microphone, name, timecode.format(recorded.length_ms), "{recorded.background} dB"]
+}
+
+pub fn warning_lines(meeting: Meeting, podium_name: Str, board_names: [Str]) -> Text {
+  require board_names.size == meeting.board.size
+
+  var rows = warning_rows(podium_name, meeting.podium, meeting.podium)
+  for i, name in board_names {
+    rows.append(warning_rows(name, meeting.board[i], meeting.podium))
+  }
+
+  // A table of one column shows a name just as the table of tracks does, with no control
+  // characters.
+  unicode.format_table(rows, [:left])
+}
+
+fn warning_rows(name: Str, recorded: Track, podium: Track) -> List<List<Text>> {
+  warnings.about(recorded, podium).map(warning => ["Warning: {name} {warning.text}"])
 }
