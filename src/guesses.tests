@@ -44,6 +44,60 @@ test "a fan's background is warned of" with scenarios {
   })
 }
 
+// The chair's microphone is noisy, but has the podium's gain. The chair takes 9 s of Bo's 10 s.
+fn with_a_noisy_chair(options: Str) -> CommandResult {
+  write_track("podium.raw", [(10, 300), (2048, 50), (512, 450)])
+  write_track("chair.raw", [(120, 300), (512, 50), (2048, 450)])
+  run_audit("Bo,6,16", options)
+}
+
+test "a noisy microphone whose gain is given isn't taken to be turned up" with scenarios {
+  expected = """
+    Speaker        Start   Length  Speaking  Silent  Interrupted  Extension
+    Bo       0:00:06.000  10.000s    1.000s  0.000s       9.000s     9.000s
+
+    An interruption is at least 0.300s of the board's own sound.
+    Interrupted time is given back, rounded up to a multiple of 1.000s.
+    The board's gains were given as 0 dB.
+
+    Microphone  Track            Length  Background
+    podium      podium.raw  0:00:16.000    -70.3 dB
+    board       chair.raw   0:00:16.000    -48.7 dB
+
+    Warning: chair.raw has a loud background, so soft talk may be missed. See --quiet-at.
+
+    """
+  scenarios.run(main.main, autostart: false, () => {
+    expect with_a_noisy_chair("--gains=0") == CommandResult { stdout: expected }
+  })
+}
+
+test "long crosstalk is heard on a microphone that's given less gain" with scenarios {
+  expected = """
+    Speaker        Start   Length  Speaking  Silent  Interrupted  Extension
+    Cy       0:00:06.000  10.000s    2.000s  0.000s       8.000s     8.000s
+
+    An interruption is at least 0.300s of the board's own sound.
+    Interrupted time is given back, rounded up to a multiple of 1.000s.
+    The board's gains were given as 0 dB, -10 dB.
+
+    Microphone  Track            Length  Background
+    podium      podium.raw  0:00:16.000    -70.3 dB
+    board       spare.raw   0:00:16.000    -90.3 dB
+    board       chair.raw   0:00:16.000    -70.3 dB
+
+    Warning: spare.raw was muted or dead, so its noise is unknown and times may be wrong.
+
+    """
+  scenarios.run(main.main, autostart: false, () => {
+    write_track("podium.raw", [(10, 300), (8000, 500)])
+    write_track("spare.raw", [(0, 800)])
+    write_track("chair.raw", [(10, 300), (256, 100), (2560, 400)])
+    expect run_audit("Cy,6,16", "--gains=0,-10", "podium.raw spare.raw chair.raw")
+      == CommandResult { stdout: expected }
+  })
+}
+
 // Steady noises. Alone or in pairs, they fall on both sides of each limit on a warning.
 table Noise | amplitude: i16 | level: Decibels {
   dead      | 0              | -90.3
