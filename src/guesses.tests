@@ -1,8 +1,14 @@
 // Runs the real main on meetings whose noise or gain is guessed wrongly.
+import random { Rng }
 import server/scenarios { CommandResult, run_command, write_file }
 import ./decibels { Decibels }
 import ./main
-import ./signals { to_pcm }
+import ./plain_background
+import ./plain_sources
+import ./signals { plain_levels, to_pcm }
+import ./tally
+import ./timecode
+import ./turns { Turn }
 
 // At 50 samples a second, a sample is a block. Each amplitude is held for its number of blocks.
 fn samples_of(parts: [(i16, Int)]) -> List<i16> {
@@ -11,8 +17,8 @@ fn samples_of(parts: [(i16, Int)]) -> List<i16> {
 
 fn write_track(name: Str, parts: [(i16, Int)]) { write_file(name, to_pcm(samples_of(parts))) }
 
-fn run_audit(turn: Str, options: Str, tracks: Str = "podium.raw chair.raw") -> CommandResult {
-  write_file("turns.csv", "speaker,start,end\n{turn}\n")
+fn run_audit(rows: Str, options: Str, tracks: Str = "podium.raw chair.raw") -> CommandResult {
+  write_file("turns.csv", "speaker,start,end\n{rows}\n")
   run_command("--rate=50 {options} turns.csv {tracks}")
 }
 
@@ -98,6 +104,33 @@ test "long crosstalk is heard on a microphone that's given less gain" with scena
   })
 }
 
+fn check_refusal(outcome: CommandResult, message: Str) {
+  expect outcome.exit_code == 2 and outcome.stdout.is_empty()
+  expect outcome.stderr.lines()[0].contains(message)
+}
+
+test "gains are refused unless there's one for each board track" with scenarios {
+  scenarios.run(main.main, autostart: false, () => {
+    message = "--gains needs one gain for each board track"
+    check_refusal(with_a_noisy_chair("--gains=0,0"), message)
+    check_refusal(run_audit("Bo,6,16", "--gains=0", "podium.raw chair.raw chair.raw"), message)
+  })
+}
+
+test "a gain is refused unless it's whole decibels from -40 to 40" with scenarios {
+  gains = each("", "41", "-41", "1.5", "1.0", "3dB", " 3", "0,", ",0", "-", "9".repeat(30))
+  scenarios.run(main.main, autostart: false, () => {
+    check_refusal(with_a_noisy_chair("'--gains={gains}'"), "--gains has to be whole decibels")
+  })
+}
+
+test "a gain may have either sign, even as a separate argument" with scenarios {
+  (gain, stated) = each(("-40", "-40"), ("+40", "40"), ("-0", "0"))
+  scenarios.run(main.main, autostart: false, () => {
+    expect with_a_noisy_chair("--gains {gain}").stdout.contains("were given as {stated} dB.\n")
+  })
+}
+
 // Steady noises. Alone or in pairs, they fall on both sides of each limit on a warning.
 table Noise | amplitude: i16 | level: Decibels {
   dead      | 0              | -90.3
@@ -122,7 +155,7 @@ fn sections_of(outcome: CommandResult) -> List<Text> {
   text.split_text("\n\n").map(section => "{section}")
 }
 
-fn check_warnings(sections: [Text], backgrounds: [Decibels]) {
+fn check_warnings(sections: [Text], backgrounds: [Decibels], has_gains: Bool) {
   var lines = List<Text>()
   for at, background in backgrounds {
     start = "Warning: {at}.raw"
@@ -135,7 +168,7 @@ fn check_warnings(sections: [Text], backgrounds: [Decibels]) {
     }
 
     (low, high) = (min(background, backgrounds[0]), max(background, backgrounds[0]))
-    if low != -90.3 and high >= low + 10.0 {
+    if not has_gains and low != -90.3 and high >= low + 10.0 {
       lines.push(
         "{start} has a background unlike the podium's, so its gain is a guess. See --gains."
       )
@@ -149,7 +182,7 @@ fn check_noises(noises: [Noise]) {
   // The lengths differ, so that no track is the same as the podium's.
   for at, noise in noises { write_track("{at}.raw", [(noise.amplitude, 50 + at)]) }
   sections = sections_of(run_audit("Ann,0,1", "", track_names(noises.size)))
-  check_warnings(sections, noises.map(noise => noise.level))
+  check_warnings(sections, noises.map(noise => noise.level), has_gains: false)
 }
 
 test "each warning begins exactly at its limit" with scenarios {
@@ -170,5 +203,90 @@ test "a track's name can't break a warning's line" with scenarios {
     write_track("a\nb\u{1b}.raw", [(0, 50)])
     expect sections_of(run_audit("Ann,0,1", "", "podium.raw 'a\nb\u{1b}.raw'"))[3]
       .starts_with("Warning: a\u{fffd}b\u{fffd}.raw was muted or dead")
+  })
+}
+
+const meeting_ms = 12_000
+
+// The room's noise, with sounds of any loudness, and now and then a mute.
+fn any_samples(edit rng: Rng, blocks: Size) -> List<i16> {
+  room = rng.between(2, 1 << rng.between(2, 8))
+  var samples = List.filled(50, i16(room))
+  while samples.size < blocks {
+    loudness = match rng.below(8) {
+      0 => 0
+      1..=3 => room
+      else => rng.below(1 << rng.between(5, 15))
+    }
+
+    for _ in 0..rng.between(1, 100) { samples.push(i16(rng.between(loudness * 3 / 4, loudness))) }
+  }
+
+  samples.truncate(blocks)
+  samples
+}
+
+fn printed_seconds(ms: Int) -> Text { "{ms / 1000}.{(ms % 1000).zero_pad(3)}s" }
+
+// Audits a generated meeting, and compares the report with the plain versions' answers.
+fn check_meeting(edit rng: Rng, board_size: Size, gains: List<Int>?) {
+  var heard = List<List<Decibels>>()
+  for at in 0..=board_size {
+    samples = any_samples(edit rng, meeting_ms / 20 + at)
+    write_file("{at}.raw", to_pcm(samples))
+    heard.push(plain_levels(samples, 50))
+  }
+
+  var tracks = plain_background.tracks(heard)
+  var options = "--cap=1m", stated: List<Text> = ["No extension is longer than 60.000s."]
+  if gains is some(given) {
+    for at, gain in given { tracks[at + 1].given_gain = Decibels(gain) }
+    options.add(" --gains={given.map(gain => "{gain}").join(",")}")
+    stated.push("The board's gains were given as {given.map(gain => "{gain} dB").join(", ")}.")
+  }
+
+  middle = rng.between(1, meeting_ms - 1)
+  listed = [
+    Turn { speaker: "Ann", start_ms: 0, end_ms: middle },
+    Turn { speaker: "Bo", start_ms: rng.between(middle, meeting_ms - 1), end_ms: meeting_ms },
+  ]
+
+  rows = listed.map(turn => {
+    "{turn.speaker},{timecode.format(turn.start_ms)},{timecode.format(turn.end_ms)}"
+  })
+
+  sections = sections_of(run_audit(rows.join("\n"), options, track_names(tracks.size)))
+  check_times(sections[0], tracks, listed)
+  expect sections[1].lines()[2..].join("\n") == stated.join("\n")
+  backgrounds = tracks.map(each => each.background)
+  expect sections[2].lines()[1..].map(row => "{row.words().list()[3]}")
+    == backgrounds.map(level => "{level}")
+  check_warnings(sections, backgrounds, has_gains: gains is not none)
+}
+
+fn check_times(findings: Str, tracks: [plain_sources.Track], listed: [Turn]) {
+  for at, turn in listed {
+    times = tally.count(plain_sources.classify(tracks[0], tracks[1..], turn), 300)
+    expect findings.lines()[at + 1].words().list()[3..6].join(" ")
+      == [times.speaking_ms, times.silent_ms, times.interrupted_ms].map(printed_seconds).join(" ")
+  }
+}
+
+type Gain = Int where -40 <= it <= 40
+type Gains = List<Gain> where 1 <= it.size <= 3
+
+test "each microphone is judged by the gain that's stated for it" (gains: Gains, seed: u32)
+    with scenarios {
+  scenarios.run(main.main, autostart: false, () => {
+    var rng = random.new(seed)
+    check_meeting(edit rng, gains.size, gains.map(gain => Int(gain)))
+  })
+}
+
+test "with no option, each microphone is judged by the guesses" (seed: u32) with scenarios {
+  scenarios.run(main.main, autostart: false, () => {
+    var rng = random.new(seed)
+    board_size = rng.between(1, 3)
+    check_meeting(edit rng, board_size, none)
   })
 }

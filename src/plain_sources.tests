@@ -12,7 +12,7 @@ const talking_margin: Decibels = 3.0
 const talking_blocks = 300 / block_ms
 const least_lead: Decibels = 3.0
 
-pub data Track { levels: List<Decibels>, background: Decibels }
+pub data Track { levels: List<Decibels>, background: Decibels, given_gain: Decibels? = none }
 
 pub fn Track.is_sound(self, level: Decibels) -> Bool { level >= @background + 10.0 }
 
@@ -68,6 +68,7 @@ fn calibrate(podium: Track, board: Track, first: Size, end: Size) -> Microphone 
 }
 
 fn extra_gain(podium: Track, board: Track) -> Decibels {
+  if board.given_gain is some(gain) { return gain }
   if podium.background == muted { return 0.0 }
   max(board.background - podium.background, 0.0)
 }

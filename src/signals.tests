@@ -18,6 +18,15 @@ pub fn levels_in(samples: [i16], rate: Rate) -> List<Level> {
   found
 }
 
+pub fn plain_levels(samples: [i16], rate: Int) -> List<Decibels> {
+  List.filled_by((samples.size * 50).ceil_div(rate), at => {
+    block = samples[at * rate / 50..min((at + 1) * rate / 50, samples.size)]
+    power = F64(block.sum(sample => Int(sample) * Int(sample))) / F64(block.size)
+    tenths = (100.0 * (max(power, 1.0) / F64(1 << 30)).log10()).round()
+    Decibels.units(tenths.to_int() else panic("a level is finite"))
+  })
+}
+
 pub fn chunk(id: Str, body: [u8]) -> List<u8> {
   concat([id, u32(body.size).le_bytes(), body, List.filled(body.size % 2, u8(0))])
 }

@@ -5,7 +5,7 @@ import system { FakeDisk }
 import ./decibels { Decibels }
 import ./plain_background
 import ./plain_sources
-import ./signals { to_pcm, wav_file, wav_format }
+import ./signals { plain_levels, to_pcm, wav_file, wav_format }
 
 with Fs, Disk, FileInfo, FileControl = FakeDisk.new()
 
@@ -36,15 +36,6 @@ fn any_turns(edit rng: Rng, length_ms: Int) -> List<Turn> {
   cuts = List.filled_by(2 * rng.between(1, 4), _ => rng.between(0, length_ms)).sorted()
   cuts.chunks(2).filter_map(cut => {
     if cut[0] < cut[1] { Turn { speaker: "Ann", start_ms: cut[0], end_ms: cut[1] } } else { none }
-  })
-}
-
-fn plain_levels(samples: [i16], rate: Int) -> List<Decibels> {
-  List.filled_by((samples.size * 50).ceil_div(rate), at => {
-    block = samples[at * rate / 50..min((at + 1) * rate / 50, samples.size)]
-    power = F64(block.sum(sample => Int(sample) * Int(sample))) / F64(block.size)
-    tenths = (100.0 * (max(power, 1.0) / F64(1 << 30)).log10()).round()
-    Decibels.units(tenths.to_int() else panic("a level is finite"))
   })
 }
 
