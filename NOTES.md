@@ -2,7 +2,6 @@
 
 ## Open questions
 - **Should each turn have its own backgrounds?** Taken as no, since a turn may have no pause to show them. So the loudest lull of the meeting sets them for every turn, and can hide soft talk (README.md).
-- **Can the clerk give each microphone's gain, or record a sound check?** Taken as no. So gain is guessed from the backgrounds, and leakage from the turn itself. That can miss a noisy microphone's talk, or soft crosstalk that fills most of the time for which a microphone is on (README.md).
 - **Are the tracks recorded before any automatic mixer?** Taken as yes, since they're raw. A microphone that's turned up looks just like a member who starts to talk softly.
 - **Is it an interruption when the podium's microphone is cut?** It's judged like any other time: interrupted while the board's microphones hear the speaker go on, and otherwise silent.
 - **What is the board's policy?** The spec doesn't give it. By default all interrupted time is given back, rounded up to a whole second. Options set a threshold, another step and a cap.
@@ -22,6 +21,7 @@
 8. Unbroken direct sound from the board that lasts for `--min-interruption` always counts, whichever microphone hears it.
 9. Every turn in the clerk's list is reported once, with its name and times, or else the list is refused.
 10. A warning is printed exactly when its condition holds.
+11. Every turn is judged by the backgrounds that the report shows and any gains that it states, each on its own microphone.
 
 ## Other rules
 - Turns are reported in order of time. Turns that overlap, are empty or have no name are refused, and so is a list with none.
@@ -35,6 +35,8 @@
 - `--min-interruption` is compared with the direct sound in one stretch of the board's talk, leaving out its gaps and any part outside the turn.
 - Direct sound on one board microphone counts, even while the others hear only leakage.
 - Board sound is direct if it's more than 9 dB over the turn's measured leakage, or less than 3 dB under the podium's echo, allowing for gain. For the next 300 ms, 3 dB over the leakage is enough.
+- Without `--gains`, a board microphone's gain is how far its background is over the podium's. It's 0 dB if that's negative, or the podium's background is -90.3 dB.
+- A gain may have a plus sign, which the report leaves out. Spaces and decimals are refused.
 - Leakage is measured in the spans of 200 ms in which the podium leads by 6 dB, and the board's microphone is never muted. It's muted at digital silence, or at -75 dB or less if that's 10 dB under its background.
 - A track's background is the level of its quietest 2%. Five seconds of steady noise at -45 dB or less raise it, if no microphone hears anything else then.
 - If that leaves a background at digital silence (-90.3 dB), as muting does, it's the quietest second of such noise for which the microphone was on, and no other had sound. With no such second, it stays at digital silence.

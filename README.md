@@ -36,6 +36,7 @@ PODIUM and each BOARD hold one microphone's track, in mono 16-bit PCM. A track i
 | `--threshold TIME` | A turn that lost less than this earns nothing | `0s` |
 | `--round-up TIME` | Extensions are rounded up to a multiple of this | `1s` |
 | `--cap TIME` | The longest extension, after rounding | none |
+| `--gains LIST` | Each board microphone's gain against the podium's, as in `0,-10` | guessed |
 
 It exits with 2 if an option or an input is wrong, and with 3 if the report couldn't be written.
 
@@ -46,7 +47,9 @@ Each track's background and each microphone's gain are guessed from the levels. 
 |-|-|
 | was muted or dead | -90.3 dB |
 | has a loud background | over -50.0 dB |
-| has a background unlike the podium's | at least 10.0 dB over or under the podium's, if neither is -90.3 dB |
+| has a background unlike the podium's | at least 10.0 dB over or under the podium's, if neither is -90.3 dB and no gains were given |
+
+**Use `--gains`** whenever you know how the recorder was set, and above all if a board microphone is noisy or turned down. Give whole decibels from -40 to 40, one for each BOARD and in their order. So `--gains=0,-10` says that the second has 10 dB less gain than the podium's. They replace the guessed gains in every rule, and change no background. The report states them, so that the audit can be repeated.
 
 **A report with no warning can still be wrong.** For example, a microphone that's turned down can have the same background as the podium's. The end of this page lists the known limits.
 

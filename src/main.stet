@@ -3,6 +3,7 @@ import cli
 import io
 import system
 import ./audit { Meeting }
+import ./gains { Gains }
 import ./levels { Rate }
 import ./policy { Policy }
 import ./report
@@ -27,9 +28,14 @@ data Options {
   threshold: Length = 0s,            // a turn that lost less than this earns nothing
   round_up: Step = 1s,               // round extensions up to a multiple of this
   cap: Length?,                      // the longest extension
+  gains: Gains?,                     // each board microphone's gain against the podium's, in dB
 }
+  where gains is none or gains?.list.size == board.size,
+    "--gains needs one gain for each board track"
 
-Options is cli.Cli { turns as "TURNS", podium as "PODIUM", board as "BOARD" }
+Options is cli.Cli {
+  turns as "TURNS", podium as "PODIUM", board as "BOARD", gains as "--gains LIST"
+}
 
 type BoardFiles = List<cli.File> where it.size > 0
 
@@ -113,6 +119,7 @@ fn read_meeting(options: Options) -> Meeting {
   listed = read_turns(options.turns, recorded_ms)
   var board = survey.measure(files, listed) catch e { fail read_error(e) }
   podium = board.remove(0)
+  for at, edit each in board { each.given_gain = options.gains?.list[at] }
   check_noise(options.podium, podium)
   for at, each in board { check_noise(options.board[at], each) }
   Meeting(podium, board, listed)
@@ -161,7 +168,7 @@ fn run(options: Options) -> Text {
   (podium_name, board_names) = (options.podium.text(), options.board.map(file => file.text()))
   var sections: List<Text> = [
     report.findings_table(all_findings),
-    report.policy_lines(min_interruption_ms, rules),
+    report.policy_lines(min_interruption_ms, rules) + report.given_lines(options.gains),
     report.tracks_table(meeting, podium_name, board_names),
   ]
 

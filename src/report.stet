@@ -1,6 +1,7 @@
 // The text that the command prints.
 import unicode
 import ./audit { Finding, Meeting }
+import ./gains { Gains }
 import ./policy { Policy }
 import ./timecode
 import ./track { Track }
@@ -75,6 +76,17 @@ pub fn policy_lines(min_interruption_ms: Size, rules: Policy) -> Text {
   }
 
   if rules.cap_ms is some(cap) { text.add("No extension is longer than {seconds(cap)}.\n") }
+  text
+}
+
+// States what the clerk gave in place of the guesses, for the same reason.
+pub fn given_lines(gains: Gains?) -> Text {
+  var text = ""
+  if gains is some(given) {
+    listed = given.list.map(gain => "{gain} dB").join(", ")
+    text.add("The board's gains were given as {listed}.\n")
+  }
+
   text
 }
 

@@ -19,6 +19,7 @@ pub spec fn is_muted(track: Track, tenths: Int) -> Bool {
 }
 
 pub spec fn extra_gain(podium: Track, microphone: Track) -> Int {
+  if microphone.given_gain is some(gain) { return 10 * gain }
   if podium.background.units == -903 { return 0 }
   max(microphone.background.units - podium.background.units, 0)
 }

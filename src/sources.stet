@@ -47,7 +47,10 @@ type Microphone {
 // What the board's microphones heard in each block of a turn.
 type Hearing {
   sounds: List<BoardSound>,
-  loudest_direct: List<Level>,  // The level of the board's own sound, at the podium's gain.
+
+  // The level of the board's own sound at the podium's gain, in tenths. It isn't a Level, since a
+  // gain can put it over full scale, or under digital silence.
+  loudest_direct: List<i16>,
 }
 
 // Classifying a turn takes its own levels, and the podium's for as long before it as an echo lasts.
@@ -84,7 +87,7 @@ pub fn classify(podium: Track, board: [Track], turn: Turn) -> List<Block> {
     }
 
     level = podium_levels[at - first].decibels()
-    board_echo = next_echo(board_echo, hearing.loudest_direct[at - first].decibels())
+    board_echo = next_echo(board_echo, Decibels.units(hearing.loudest_direct[at - first]))
     blocks.push(Block {
       ms: u8(min((at + 1) * block_ms, turn.end_ms) - max(at * block_ms, turn.start_ms)),
       board: hearing.sounds[at - first],
@@ -107,7 +110,7 @@ fn hear_board(podium: Track, board: [Track], turn: Turn) -> Hearing {
   podium_echoes = echoes(podium, first, end)
   var hearing = Hearing {
     sounds: List.filled(end - first, BoardSound.quiet),
-    loudest_direct: List.filled(end - first, to_level(muted)),
+    loudest_direct: List.filled(end - first, i16(muted.units)),
   }
 
   for done, each in board {
@@ -218,10 +221,15 @@ simd fn lower_quartile(tenths: [i16]) -> Decibels {
   Decibels.units(low)
 }
 
-// How far a board microphone is turned up beyond the podium's, judging by the room's noise in each.
-// A quieter background isn't taken as less gain, since a hissing podium microphone looks the same,
-// and its speaker's leakage would then pass for the board's own speech.
+// How far a board microphone is turned up beyond the podium's. It's negative if it's turned down.
 fn extra_gain(podium: Track, board: Track) -> Decibels {
+  if board.given_gain is some(gain) { Decibels(gain) } else { guessed_gain(podium, board) }
+}
+
+// This goes by the room's noise in each microphone. A quieter background isn't taken as less gain,
+// since a hissing podium microphone looks the same, and its speaker's leakage would then pass for
+// the board's own speech.
+fn guessed_gain(podium: Track, board: Track) -> Decibels {
   if podium.background == muted { return 0.0 }  // The podium has no noise to compare with.
   max(board.background - podium.background, 0.0)
 }
@@ -301,7 +309,7 @@ fn Microphone.mark_direct(
   heard: [Level],
   podium_echoes: [Level],
   edit sounds: [BoardSound],
-  edit loudest_direct: [Level],
+  edit loudest_direct: [i16],
 ) {
   require podium_echoes.size == heard.size,
     sounds.size == heard.size,
@@ -339,7 +347,7 @@ fn Microphone.mark_direct(
       if lead > wide { talking_until = at + 1 + talking_blocks }
       if at < talking_until {
         sounds[at] = :direct
-        loudest_direct[at] = max(loudest_direct[at], to_level(level - @extra_gain))
+        loudest_direct[at] = max(loudest_direct[at], i16((level - @extra_gain).units))
       }
     }
   }

@@ -1,4 +1,5 @@
 import random { Rng }
+import ./gains { Gain }
 import ./plain_sources
 import ./signals { held, track_with, whole_track }
 
@@ -81,6 +82,28 @@ test "a podium with a noise gate says nothing about the board's gain" {
   expect heard([muted, -38], [[-55, -20]]) == "quiet direct"
 }
 
+// The last block of a second of sound on each microphone, which are both muted before it.
+fn block_with_gain(podium: Decibels, board: Decibels, gain: Gain) -> Block {
+  microphone = Track { ..track_of([muted, board]), given_gain: gain }
+  blocks_of(track_of([muted, podium]), [microphone]).last() else panic("a turn has a block")
+}
+
+test "a microphone that's turned down can hear more than the podium's full scale" {
+  expect block_with_gain(-1.0, -5.0, -6).podium_is_direct
+  expect not block_with_gain(-1.0, -5.0, each(-7, -40)).podium_is_direct
+}
+
+test "a given gain applies even if the podium has a noise gate" {
+  expect block_with_gain(-40.0, -20.0, 40).board == :leakage
+  expect block_with_gain(-40.0, -20.0, 0).board == :direct
+}
+
+test "a microphone that's turned up can hear less than the podium's digital silence" {
+  board = Track { ..track_of([muted, -85, -60]), given_gain: 40 }
+  last = blocks_of(track_of([muted, -50, -50]), [board]).last()
+  expect last == Block { ms: 20, board: :direct, podium_is_direct: true }
+}
+
 test "direct sound on any one microphone is enough" {
   expect heard([-60, -20, -20, -20], [[-60, -38, -20, -38], [-60, -60, -60, -20]])
     == "quiet leakage+ direct+ direct+"
@@ -120,11 +143,15 @@ fn levels_near(edit rng: Rng, source: [Decibels], loss: Decibels) -> List<Decibe
 
 fn plain_track(edit rng: Rng, take heard: List<Decibels>) -> plain_sources.Track {
   background = if rng.below(5) == 0 { muted } else { Decibels.units(rng.between(-800, -300)) }
-  plain_sources.Track { levels: heard, background }
+  given_gain = if rng.below(3) == 0 { Decibels(rng.between(-40, 40)) } else { none }
+  plain_sources.Track { levels: heard, background, given_gain }
 }
 
 fn fast_track(plain: plain_sources.Track) -> Track {
-  whole_track(plain.levels.map(to_level), plain.background)
+  Track {
+    ..whole_track(plain.levels.map(to_level), plain.background),
+    given_gain: plain.given_gain.map(gain => gain.units / 10),
+  }
 }
 
 test "generated turns match the plain version" (seed: u32) {

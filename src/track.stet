@@ -1,6 +1,7 @@
 // One microphone's recording, and its background level.
 import ./decibels { Decibels, Level, muted }
 import ./excerpts { Excerpts }
+import ./gains { Gain }
 import ./levels { Blocks, block_ms }
 
 // How far above the background a block has to be to count as sound.
@@ -9,8 +10,12 @@ pub const sound_margin: Decibels = 10.0
 // Muting a microphone can leave the recorder's own hiss, which is taken to be no louder than this.
 const loudest_hiss: Decibels = -75.0
 
-pub data Track { kept: Excerpts, length_ms: Size, background: Decibels }
-  where length_ms <= kept.block_count * block_ms, muted <= background <= 0.0
+pub data Track {
+  kept: Excerpts,
+  length_ms: Size,
+  background: Decibels,
+  given_gain: Gain? = none,  // Only a board microphone has one, and it replaces the guess.
+} where length_ms <= kept.block_count * block_ms, muted <= background <= 0.0
 
 pub fn Track.levels(self, first: Size, end: Size) -> List<Level> {
   // Every caller has to prove that these were kept, so the panic below can't happen.

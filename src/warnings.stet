@@ -17,7 +17,8 @@ pub fn about(recorded: Track, podium: Track) -> List<Warning> {
   Warning.all.filter(warning => match warning {
     :unknown_noise => recorded.background == muted
     :loud_background => recorded.background > loudest_usual_background
-    :guessed_gain => are_unlike(recorded.background, podium.background)
+    :guessed_gain =>
+      recorded.given_gain is none and are_unlike(recorded.background, podium.background)
   })
 }
 
