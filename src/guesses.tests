@@ -50,6 +50,25 @@ test "a fan's background is warned of" with scenarios {
   })
 }
 
+test "a quiet second shows the soft talk that a fan hid" with scenarios {
+  expected = """
+    Speaker        Start  Length  Speaking  Silent  Interrupted  Extension
+    Ann      0:00:12.000  8.000s    4.000s  0.000s       4.000s     4.000s
+
+    An interruption is at least 0.300s of the board's own sound.
+    Interrupted time is given back, rounded up to a multiple of 1.000s.
+    The second from 0:00:08.000 was given as quiet.
+
+    Microphone  Track            Length  Background
+    podium      podium.raw  0:00:20.000    -70.3 dB
+    board       chair.raw   0:00:20.000    -70.3 dB
+
+    """
+  scenarios.run(main.main, autostart: false, () => {
+    expect after_a_fan("--quiet-at=0:08") == CommandResult { stdout: expected }
+  })
+}
+
 // The chair's microphone is noisy, but has the podium's gain. The chair takes 9 s of Bo's 10 s.
 fn with_a_noisy_chair(options: Str) -> CommandResult {
   write_track("podium.raw", [(10, 300), (2048, 50), (512, 450)])
@@ -101,6 +120,52 @@ test "long crosstalk is heard on a microphone that's given less gain" with scena
     write_track("chair.raw", [(10, 300), (256, 100), (2560, 400)])
     expect run_audit("Cy,6,16", "--gains=0,-10", "podium.raw spare.raw chair.raw")
       == CommandResult { stdout: expected }
+  })
+}
+
+test "a quiet second shows the loud room that digital silence hid" with scenarios {
+  expected = """
+    Speaker        Start  Length  Speaking  Silent  Interrupted  Extension
+    Di       0:00:06.000  6.000s    4.000s  2.000s       0.000s     0.000s
+
+    An interruption is at least 0.300s of the board's own sound.
+    Interrupted time is given back, rounded up to a multiple of 1.000s.
+    The second from 0:00:03.500 was given as quiet.
+    The board's gains were given as 0 dB.
+
+    Microphone  Track            Length  Background
+    podium      podium.raw  0:00:12.000    -42.1 dB
+    board       chair.raw   0:00:12.000    -42.1 dB
+
+    Warning: podium.raw has a loud background, so soft talk may be missed. See --quiet-at.
+    Warning: chair.raw has a loud background, so soft talk may be missed. See --quiet-at.
+
+    """
+  scenarios.run(main.main, autostart: false, () => {
+    write_track("podium.raw", [(256, 400), (8000, 200)])
+    write_track("chair.raw", [(0, 150), (256, 230), (270, 20), (800, 200)])
+    expect run_audit("Di,6,12", "--gains=0 --quiet-at=3.5") == CommandResult { stdout: expected }
+  })
+}
+
+test "a quiet second's loudest block counts, unless the track is muted in it" with scenarios {
+  expected = """
+    Speaker        Start  Length  Speaking  Silent  Interrupted  Extension
+    Ed       0:00:08.000  4.000s    2.000s  0.000s       2.000s     2.000s
+
+    An interruption is at least 0.300s of the board's own sound.
+    Interrupted time is given back, rounded up to a multiple of 1.000s.
+    The second from 0:00:00.010 was given as quiet.
+
+    Microphone  Track            Length  Background
+    podium      podium.raw  0:00:12.000    -62.4 dB
+    board       chair.raw   0:00:12.000    -70.3 dB
+
+    """
+  scenarios.run(main.main, autostart: false, () => {
+    write_track("podium.raw", [(20, 50), (25, 1), (10, 349), (2048, 200)])
+    write_track("chair.raw", [(40, 25), (0, 25), (10, 350), (100, 100), (4096, 100)])
+    expect run_audit("Ed,8,12", "--quiet-at=0.01") == CommandResult { stdout: expected }
   })
 }
 
