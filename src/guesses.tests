@@ -196,6 +196,42 @@ test "a gain may have either sign, even as a separate argument" with scenarios {
   })
 }
 
+test "a quiet second has to fit in every track" with scenarios {
+  scenarios.run(main.main, autostart: false, () => {
+    message = "--quiet-at names a second that runs past a track's end at"
+    check_refusal(with_a_noisy_chair("--quiet-at=15.001"), "{message} 0:00:16.000")
+    check_refusal(with_a_noisy_chair("--quiet-at=72057594037927.936"), message)
+    expect with_a_noisy_chair("--quiet-at=15").exit_code == 0
+
+    write_track("short.raw", [(10, 799)])
+    for tracks in ["short.raw chair.raw", "podium.raw short.raw chair.raw"] {
+      check_refusal(run_audit("Bo,6,8", "--quiet-at=15", tracks), "{message} 0:00:15.980")
+    }
+  })
+}
+
+test "a quiet second is refused unless it's written as a turn's time is" with scenarios {
+  start = each("", "-1", "8s", "0:8", "1.2345", "1,2", "soon", "9".repeat(30))
+  scenarios.run(main.main, autostart: false, () => {
+    check_refusal(with_a_noisy_chair("--quiet-at={start}"), "--quiet-at has to be a time")
+  })
+}
+
+test "the quiet second's background decides whether a track is too noisy" with scenarios {
+  scenarios.run(main.main, autostart: false, () => {
+    write_track("podium.raw", [(10, 5000)])
+    write_track("chair.raw", [(10, 50), (20_000, 4950)])
+    check_refusal(run_audit("Ann,0,1", ""), "chair.raw: the track is too noisy")
+    expect run_audit("Ann,0,1", "--quiet-at=0").exit_code == 0
+
+    write_track("chair.raw", [(10, 4999), (20_000, 1)])
+    expect run_audit("Ann,0,1", "").exit_code == 0
+    outcome = run_audit("Ann,0,1", "--quiet-at=99")
+    check_refusal(outcome, "chair.raw: the track is too noisy")
+    check_refusal(outcome, "--quiet-at")
+  })
+}
+
 // Steady noises. Alone or in pairs, they fall on both sides of each limit on a warning.
 table Noise | amplitude: i16 | level: Decibels {
   dead      | 0              | -90.3
@@ -294,7 +330,7 @@ fn any_samples(edit rng: Rng, blocks: Size) -> List<i16> {
 fn printed_seconds(ms: Int) -> Text { "{ms / 1000}.{(ms % 1000).zero_pad(3)}s" }
 
 // Audits a generated meeting, and compares the report with the plain versions' answers.
-fn check_meeting(edit rng: Rng, board_size: Size, gains: List<Int>?) {
+fn check_meeting(edit rng: Rng, board_size: Size, quiet_ms: Size?, gains: List<Gain>?) {
   var heard = List<List<Decibels>>()
   for at in 0..=board_size {
     samples = any_samples(edit rng, meeting_ms / 20 + at)
@@ -304,6 +340,12 @@ fn check_meeting(edit rng: Rng, board_size: Size, gains: List<Int>?) {
 
   var tracks = plain_background.tracks(heard)
   var options = "--cap=1m", stated: List<Text> = ["No extension is longer than 60.000s."]
+  if quiet_ms is some(start) {
+    for edit each in tracks { each.background = plain_background.given_quiet(each, start) }
+    options.add(" --quiet-at={timecode.format(start)}")
+    stated.push("The second from {timecode.format(start)} was given as quiet.")
+  }
+
   if gains is some(given) {
     for at, gain in given { tracks[at + 1].given_gain = Decibels(gain) }
     options.add(" --gains={given.map(gain => "{gain}").join(",")}")
@@ -320,7 +362,12 @@ fn check_meeting(edit rng: Rng, board_size: Size, gains: List<Int>?) {
     "{turn.speaker},{timecode.format(turn.start_ms)},{timecode.format(turn.end_ms)}"
   })
 
-  sections = sections_of(run_audit(rows.join("\n"), options, track_names(tracks.size)))
+  outcome = run_audit(rows.join("\n"), options, track_names(tracks.size))
+  if tracks.find_where(each => each.background > -10.0) is some(at) {
+    return check_refusal(outcome, "{at}.raw: the track is too noisy")
+  }
+
+  sections = sections_of(outcome)
   check_times(sections[0], tracks, listed)
   expect sections[1].lines()[2..].join("\n") == stated.join("\n")
   backgrounds = tracks.map(each => each.background)
@@ -344,7 +391,7 @@ test "each microphone is judged by the gain that's stated for it" (gains: Gains,
     with scenarios {
   scenarios.run(main.main, autostart: false, () => {
     var rng = random.new(seed)
-    check_meeting(edit rng, gains.size, gains.map(gain => Int(gain)))
+    check_meeting(edit rng, gains.size, none, gains)
   })
 }
 
@@ -352,6 +399,17 @@ test "with no option, each microphone is judged by the guesses" (seed: u32) with
   scenarios.run(main.main, autostart: false, () => {
     var rng = random.new(seed)
     board_size = rng.between(1, 3)
-    check_meeting(edit rng, board_size, none)
+    check_meeting(edit rng, board_size, none, none)
+  })
+}
+
+type QuietMs = Int where 0 <= it <= meeting_ms - 1000
+
+test "each track is judged by its own quiet second" (start_ms: QuietMs, gains: Gains, seed: u32)
+    with scenarios {
+  scenarios.run(main.main, autostart: false, () => {
+    var rng = random.new(seed)
+    check_meeting(edit rng, gains.size, start_ms, none)
+    check_meeting(edit rng, gains.size, start_ms, gains)
   })
 }

@@ -20,6 +20,17 @@ pub fn tracks(heard: [List<Decibels>]) -> List<Track> {
   })
 }
 
+// A track's background if nobody talks in the second from `start_ms`.
+pub fn given_quiet(track: Track, start_ms: Int) -> Decibels {
+  var overlapping = List<Decibels>()
+  for block, level in track.levels {
+    if 20 * block < start_ms + 1000 and start_ms < 20 * (block + 1) { overlapping.push(level) }
+  }
+
+  if overlapping.has(muted) { return track.background }
+  overlapping.max() else panic("the second was recorded")
+}
+
 // The loudest span of each second in which the track has steady noise, and none has any more.
 fn pauses(track: Track, all: [Track]) -> List<Decibels> {
   peaks = span_peaks(track.levels)
