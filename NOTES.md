@@ -1,7 +1,6 @@
 # Notes
 
 ## Open questions
-- **Should each turn have its own backgrounds?** Taken as no, since a turn may have no pause to show them. So the loudest lull of the meeting sets them for every turn, and can hide soft talk (README.md).
 - **Are the tracks recorded before any automatic mixer?** Taken as yes, since they're raw. A microphone that's turned up looks just like a member who starts to talk softly.
 - **Is it an interruption when the podium's microphone is cut?** It's judged like any other time: interrupted while the board's microphones hear the speaker go on, and otherwise silent.
 - **What is the board's policy?** The spec doesn't give it. By default all interrupted time is given back, rounded up to a whole second. Options set a threshold, another step and a cap.
@@ -28,7 +27,7 @@
 - Someone who speaks twice gets a row and an extension for each turn.
 - The list's column names ignore case and spaces. Other columns and blank rows are ignored. A list is refused if it has one of its three columns twice, or a turn with more or fewer cells than the header.
 - Tracks may differ in length, and WAV tracks in rate. `--rate` never overrides a header.
-- A track has to be an ordinary file. One that's cut short, in another known format, or the same as the podium's is refused. So is one whose background is over -10 dB, since nothing on it could count as sound.
+- A track has to be an ordinary file. One that's cut short, in another known format, or the same as the podium's is refused. So is one whose background is over -10 dB, even by `--quiet-at`, since nothing on it could count as sound.
 - A disk error in samples that the answer doesn't need may go unreported, since they may not be read.
 - A gap of up to 300 ms between the speaker's words is speaking time. Less than 100 ms of sound at the podium is silent time.
 - A gap of up to 300 ms between the board's words is interrupted time, unless it holds the speaker's voice or its leakage.
@@ -38,7 +37,8 @@
 - Without `--gains`, a board microphone's gain is how far its background is over the podium's. It's 0 dB if that's negative, or the podium's background is -90.3 dB.
 - A gain may have a plus sign, which the report leaves out. Spaces and decimals are refused.
 - Leakage is measured in the spans of 200 ms in which the podium leads by 6 dB, and the board's microphone is never muted. It's muted at digital silence, or at -75 dB or less if that's 10 dB under its background.
-- A track's background is the level of its quietest 2%. Five seconds of steady noise at -45 dB or less raise it, if no microphone hears anything else then.
+- A track has one background for the whole meeting, since a turn may have no pause to show its own.
+- Unless `--quiet-at` gives it, a track's background is the level of its quietest 2%. Five seconds of steady noise at -45 dB or less raise it, if no microphone hears anything else then.
 - If that leaves a background at digital silence (-90.3 dB), as muting does, it's the quietest second of such noise for which the microphone was on, and no other had sound. With no such second, it stays at digital silence.
 - A warning names its track just as the table of tracks does, with U+FFFD for any control character.
 - A turn that reaches `--threshold` earns all of its interrupted time, and not just the excess.

@@ -36,6 +36,7 @@ PODIUM and each BOARD hold one microphone's track, in mono 16-bit PCM. A track i
 | `--threshold TIME` | A turn that lost less than this earns nothing | `0s` |
 | `--round-up TIME` | Extensions are rounded up to a multiple of this | `1s` |
 | `--cap TIME` | The longest extension, after rounding | none |
+| `--quiet-at TIME` | The start of a second in which nobody talks, written as in TURNS | none |
 | `--gains LIST` | Each board microphone's gain against the podium's, as in `0,-10` | guessed |
 
 It exits with 2 if an option or an input is wrong, and with 3 if the report couldn't be written.
@@ -49,7 +50,11 @@ Each track's background and each microphone's gain are guessed from the levels. 
 | has a loud background | over -50.0 dB |
 | has a background unlike the podium's | at least 10.0 dB over or under the podium's, if neither is -90.3 dB and no gains were given |
 
-**Use `--gains`** whenever you know how the recorder was set, and above all if a board microphone is noisy or turned down. Give whole decibels from -40 to 40, one for each BOARD and in their order. So `--gains=0,-10` says that the second has 10 dB less gain than the podium's. They replace the guessed gains in every rule, and change no background. The report states them, so that the audit can be repeated.
+**Use `--quiet-at`** if a background in the report isn't the room's noise during the turns: a fan or a crowd has raised it, or muting has hidden it. Listen for a second in which nobody talks, every microphone is on, and the room sounds as it does in the turns. It may be inside a turn, and has to fit in every track. Each track's background is then its loudest block that overlaps that second, for the whole meeting and in every rule. If any of those blocks is at digital silence, that track keeps its guess.
+
+**Use `--gains`** whenever you know how the recorder was set, and above all if a board microphone is noisy or turned down. Give whole decibels from -40 to 40, one for each BOARD and in their order. So `--gains=0,-10` says that the second has 10 dB less gain than the podium's. They replace the guessed gains in every rule, and change no background.
+
+The report states each of these that's given, so that the audit can be repeated.
 
 **A report with no warning can still be wrong.** For example, a microphone that's turned down can have the same background as the podium's. The end of this page lists the known limits.
 

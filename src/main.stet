@@ -6,9 +6,11 @@ import ./audit { Meeting }
 import ./gains { Gains }
 import ./levels { Rate }
 import ./policy { Policy }
+import ./quiet_second { QuietSecond }
 import ./report
 import ./sound_rules
 import ./survey
+import ./timecode
 import ./track { Track }
 import ./track_file { TrackFile }
 import ./turns { Turn }
@@ -28,13 +30,18 @@ data Options {
   threshold: Length = 0s,            // a turn that lost less than this earns nothing
   round_up: Step = 1s,               // round extensions up to a multiple of this
   cap: Length?,                      // the longest extension
+  quiet_at: QuietSecond?,            // the start of a second in which nobody talks
   gains: Gains?,                     // each board microphone's gain against the podium's, in dB
 }
   where gains is none or gains?.list.size == board.size,
     "--gains needs one gain for each board track"
 
 Options is cli.Cli {
-  turns as "TURNS", podium as "PODIUM", board as "BOARD", gains as "--gains LIST"
+  turns as "TURNS",
+  podium as "PODIUM",
+  board as "BOARD",
+  quiet_at as "--quiet-at TIME",
+  gains as "--gains LIST"
 }
 
 type BoardFiles = List<cli.File> where it.size > 0
@@ -67,11 +74,19 @@ fn read_turns(file: cli.File, recorded_ms: Size) -> List<Turn> {
   turns.parse(text, recorded_ms) catch e { fail input_error(file, e.message) }
 }
 
-// Compressed sound, or samples of another width, read as noise that's close to full scale.
-fn check_noise(file: cli.File, recorded: Track) {
-  if not recorded.is_sound(0.0) {
-    fail input_error(file, "the track is too noisy to hear anyone, so it may not be 16-bit PCM")
+fn check_recorded(second: QuietSecond, recorded_ms: Size) {
+  if second.end_ms() > recorded_ms {
+    end = timecode.format(recorded_ms)
+    fail InputError { message: "--quiet-at names a second that runs past a track's end at {end}" }
   }
+}
+
+// Compressed sound, or samples of another width, read as noise that's close to full scale.
+fn check_noise(file: cli.File, recorded: Track, quiet: QuietSecond?) {
+  if recorded.is_sound(0.0) { return }
+  var problem = "the track is too noisy to hear anyone, so it may not be 16-bit PCM"
+  if quiet is not none { problem.add(", or --quiet-at may name a loud second") }
+  fail input_error(file, problem)
 }
 
 fn read_meeting(options: Options) -> Meeting {
@@ -116,12 +131,13 @@ fn read_meeting(options: Options) -> Meeting {
     files.push(opened)
   }
 
+  if options.quiet_at is some(second) { check_recorded(second, recorded_ms) }
   listed = read_turns(options.turns, recorded_ms)
-  var board = survey.measure(files, listed) catch e { fail read_error(e) }
+  var board = survey.measure(files, listed, options.quiet_at) catch e { fail read_error(e) }
   podium = board.remove(0)
   for at, edit each in board { each.given_gain = options.gains?.list[at] }
-  check_noise(options.podium, podium)
-  for at, each in board { check_noise(options.board[at], each) }
+  check_noise(options.podium, podium, options.quiet_at)
+  for at, each in board { check_noise(options.board[at], each, options.quiet_at) }
   Meeting(podium, board, listed)
 }
 
@@ -168,7 +184,8 @@ fn run(options: Options) -> Text {
   (podium_name, board_names) = (options.podium.text(), options.board.map(file => file.text()))
   var sections: List<Text> = [
     report.findings_table(all_findings),
-    report.policy_lines(min_interruption_ms, rules) + report.given_lines(options.gains),
+    report.policy_lines(min_interruption_ms, rules)
+      + report.given_lines(options.quiet_at, options.gains),
     report.tracks_table(meeting, podium_name, board_names),
   ]
 

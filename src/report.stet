@@ -3,6 +3,7 @@ import unicode
 import ./audit { Finding, Meeting }
 import ./gains { Gains }
 import ./policy { Policy }
+import ./quiet_second { QuietSecond }
 import ./timecode
 import ./track { Track }
 import ./warnings
@@ -80,8 +81,9 @@ pub fn policy_lines(min_interruption_ms: Size, rules: Policy) -> Text {
 }
 
 // States what the clerk gave in place of the guesses, for the same reason.
-pub fn given_lines(gains: Gains?) -> Text {
+pub fn given_lines(quiet: QuietSecond?, gains: Gains?) -> Text {
   var text = ""
+  if quiet is some(second) { text.add("The second from {second} was given as quiet.\n") }
   if gains is some(given) {
     listed = given.list.map(gain => "{gain} dB").join(", ")
     text.add("The board's gains were given as {listed}.\n")

@@ -2,9 +2,11 @@
 // between turns only bears on the backgrounds, which need little of it.
 import cores
 import ./background
+import ./decibels { Decibels }
 import ./excerpts { Excerpt, Excerpts }
 import ./levels { Blocks, are_apart, blocks_per_second, blocks_per_span }
 import ./packed_levels { PackedLevels }
+import ./quiet_second { QuietSecond }
 import ./sources
 import ./track { Track }
 import ./track_file { TrackFile }
@@ -28,7 +30,7 @@ spec fn keeps_turns(kept: Excerpts, turns: [Turn], lead: Int) -> Bool {
 }
 
 // The first file is the podium's.
-pub fn measure(files: [TrackFile], turns: [Turn]) -> List<Track> {
+pub fn measure(files: [TrackFile], turns: [Turn], quiet: QuietSecond? = none) -> List<Track> {
   proved require in_order(turns)
   proved require every file in files {
     every turn in turns { turn.end_ms <= file.length_ms() }
@@ -45,7 +47,7 @@ pub fn measure(files: [TrackFile], turns: [Turn]) -> List<Track> {
   }
 
   kept = read_excerpts(files, turns)
-  backgrounds = background.find(kept, (microphone, blocks) => files[microphone].measure(blocks))
+  backgrounds = find_backgrounds(files, kept, quiet)
   var tracks = List<Track>()
   for at, each in take kept {
     invariant tracks.size == at and every microphone, track in tracks {
@@ -57,6 +59,18 @@ pub fn measure(files: [TrackFile], turns: [Turn]) -> List<Track> {
   }
 
   tracks
+}
+
+// All the guesses come first, since each depends on the other tracks' guesses. So a track that's
+// muted in the quiet second keeps just the background that it would have without one.
+fn find_backgrounds(files: [TrackFile], kept: [Excerpts], quiet: QuietSecond?) -> List<Decibels> {
+  var found = background.find(kept, (microphone, blocks) => files[microphone].measure(blocks))
+  second = quiet else return found
+  for at, file in files {
+    if quiet_second.background(file.measure(second.blocks())) is some(level) { found[at] = level }
+  }
+
+  found
 }
 
 fn read_excerpts(files: [TrackFile], turns: [Turn]) -> List<Excerpts> {
