@@ -89,6 +89,12 @@ fn check_noise(file: cli.File, recorded: Track, quiet: QuietSecond?) {
   fail input_error(file, problem)
 }
 
+// Whether each microphone has the gain that was given in its place, or else none has any.
+spec fn has_gains(board: [Track], gains: Gains?) -> Bool {
+  given = gains else return every each in board { each.given_gain is none }
+  given.list.size == board.size and every at, each in board { each.given_gain == given.list[at] }
+}
+
 fn read_meeting(options: Options) -> Meeting {
   // No turn is judged on time that a track didn't record.
   claim if succeeds {
@@ -97,6 +103,14 @@ fn read_meeting(options: Options) -> Meeting {
         and every each in result.board { turn.end_ms <= each.length_ms }
     }
   }
+
+  // Nor does a background come from such time.
+  claim if succeeds and options.quiet_at is some(second) {
+    second.start_ms + 1000 <= result.podium.length_ms
+      and every each in result.board { second.start_ms + 1000 <= each.length_ms }
+  }
+
+  claim if succeeds { has_gains(result.board, options.gains) }
 
   // No microphone is left out, or judged by a background that would hide even the loudest sound.
   claim if succeeds { result.board.size == options.board.size }
@@ -141,6 +155,12 @@ fn read_meeting(options: Options) -> Meeting {
   Meeting(podium, board, listed)
 }
 
+spec fn are_names(options: Options, podium: [u8], board: [Str]) -> Bool {
+  podium == options.podium.text()
+    and board.size == options.board.size
+    and every at, name in board { name == options.board[at].text() }
+}
+
 fn run(options: Options) -> Text {
   // The table's turns are all of those in the clerk's file, with their names and times, in order.
   claim before report.findings_table(findings) {
@@ -161,6 +181,27 @@ fn run(options: Options) -> Text {
       and policy.cap_ms == options.cap?.ms()
   }
 
+  // The turns are judged by the gains that the report states.
+  claim before report.given_lines(quiet, gains) {
+    quiet == options.quiet_at
+      and gains == options.gains
+      and last Meeting.findings(judged, _, _) returned _
+      and has_gains(judged.board, gains)
+  }
+
+  // The backgrounds and warnings that it shows are those of the tracks that were judged.
+  claim before report.tracks_table(shown, podium_name, board_names) {
+    are_names(options, podium_name, board_names)
+      and last Meeting.findings(judged, _, _) returned _
+      and identical(judged, shown)
+  }
+
+  claim before report.warning_lines(shown, podium_name, board_names) {
+    are_names(options, podium_name, board_names)
+      and last Meeting.findings(judged, _, _) returned _
+      and identical(judged, shown)
+  }
+
   // The report begins with the table of the findings just as they were worked out.
   claim before report.findings_table(findings) {
     last Meeting.findings returned found and found == findings
@@ -168,6 +209,10 @@ fn run(options: Options) -> Text {
 
   claim if succeeds {
     last report.findings_table returned rows and result.starts_with(rows)
+  }
+
+  claim if succeeds {
+    last report.warning_lines returned lines and result.ends_with(lines)
   }
 
   min_interruption_ms = options.min_interruption.ms()

@@ -93,12 +93,30 @@ pub fn given_lines(quiet: QuietSecond?, gains: Gains?) -> Text {
 }
 
 pub fn tracks_table(meeting: Meeting, podium_name: Str, board_names: [Str]) -> Text {
+  unicode.format_table(track_rows(meeting, podium_name, board_names), [
+    :left,
+    :left,
+    :right,
+    :right,
+  ])
+}
+
+fn track_rows(meeting: Meeting, podium_name: Str, board_names: [Str]) -> List<List<Text>> {
   require board_names.size == meeting.board.size
+
+  // Each track has a row, with its own name and background.
+  claim result.size == meeting.board.size + 2
+    and shows_track(result[1], podium_name, meeting.podium)
+  claim every at, each in meeting.board { shows_track(result[at + 2], board_names[at], each) }
 
   var rows: List<List<Text>> = [["Microphone", "Track", "Length", "Background"]]
   rows.push(track_row("podium", podium_name, meeting.podium))
   for i, name in board_names { rows.push(track_row("board", name, meeting.board[i])) }
-  unicode.format_table(rows, [:left, :left, :right, :right])
+  rows
+}
+
+spec fn shows_track(row: [Text], name: [u8], recorded: Track) -> Bool {
+  row.size == 4 and row[1] == name and row[3] == "{recorded.background} dB"
 }
 
 fn track_row(microphone: Str, name: Str, recorded: Track) -> List<Text> {

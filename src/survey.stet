@@ -29,6 +29,10 @@ spec fn keeps_turns(kept: Excerpts, turns: [Turn], lead: Int) -> Bool {
   every turn in turns { kept.keeps(first_needed(turn, lead), turn.end_block()) }
 }
 
+spec fn have_backgrounds(tracks: [Track], levels: [Decibels]) -> Bool {
+  every at, each in tracks { each.background == levels.get(at) }
+}
+
 // The first file is the podium's.
 pub fn measure(files: [TrackFile], turns: [Turn], quiet: QuietSecond? = none) -> List<Track> {
   proved require in_order(turns)
@@ -46,8 +50,20 @@ pub fn measure(files: [TrackFile], turns: [Turn], quiet: QuietSecond? = none) ->
     every turn in turns { sources.has_levels(result[0], result[1..], turn) }
   }
 
+  // The backgrounds are the guesses, unless a quiet second overrules them.
+  claim if succeeds and quiet is none {
+    last background.find returned levels and have_backgrounds(result, levels)
+  }
+
+  claim if succeeds and quiet is some(given) {
+    last overrule(_, _, second) returned levels
+      and second == given
+      and have_backgrounds(result, levels)
+  }
+
   kept = read_excerpts(files, turns)
-  backgrounds = find_backgrounds(files, kept, quiet)
+  guesses = background.find(kept, (microphone, blocks) => files[microphone].measure(blocks))
+  backgrounds = if quiet is some(second) { overrule(guesses, files, second) } else { guesses }
   var tracks = List<Track>()
   for at, each in take kept {
     invariant tracks.size == at and every microphone, track in tracks {
@@ -61,13 +77,25 @@ pub fn measure(files: [TrackFile], turns: [Turn], quiet: QuietSecond? = none) ->
   tracks
 }
 
-// All the guesses come first, since each depends on the other tracks' guesses. So a track that's
+// Takes the guesses once they're all made, since each depends on the others. So a track that's
 // muted in the quiet second keeps just the background that it would have without one.
-fn find_backgrounds(files: [TrackFile], kept: [Excerpts], quiet: QuietSecond?) -> List<Decibels> {
-  var found = background.find(kept, (microphone, blocks) => files[microphone].measure(blocks))
-  second = quiet else return found
+fn overrule(guesses: [Decibels], files: [TrackFile], second: QuietSecond) -> List<Decibels> {
+  require guesses.size == files.size
+
+  // Each track's background is what its own file shows in that second, or else its own guess.
+  claim if succeeds {
+    result.size == files.size and every at, level in result {
+      any TrackFile.measure(file, blocks) returned heard {
+        identical(file, files[at])
+          and blocks == second.blocks()
+          and level == (quiet_second.background(heard) else guesses[at])
+      }
+    }
+  }
+
+  var found = List<Decibels>()
   for at, file in files {
-    if quiet_second.background(file.measure(second.blocks())) is some(level) { found[at] = level }
+    found.push(quiet_second.background(file.measure(second.blocks())) else guesses[at])
   }
 
   found

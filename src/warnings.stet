@@ -14,6 +14,17 @@ pub table Warning | text: Str {
 
 // `recorded` may be the podium's own track.
 pub fn about(recorded: Track, podium: Track) -> List<Warning> {
+  spec level = recorded.background.units
+  spec podium_level = podium.background.units
+
+  // Each is given exactly when its condition holds, in the tenths that the report shows.
+  claim result.has(:unknown_noise) == (level == -903)
+  claim result.has(:loud_background) == (level > -500)
+  claim result.has(:guessed_gain)
+    == (recorded.given_gain is none
+      and min(level, podium_level) > -903
+      and not (podium_level - 100 < level < podium_level + 100))
+
   Warning.all.filter(warning => match warning {
     :unknown_noise => recorded.background == muted
     :loud_background => recorded.background > loudest_usual_background
