@@ -3,7 +3,9 @@
 import random { Rng }
 import system { FakeDisk }
 import ./audit { Finding, Meeting }
+import ./gains { Gain }
 import ./policy { Policy }
+import ./quiet_second { QuietSecond }
 import ./signals { to_pcm, wav_file, wav_format }
 import ./survey
 import ./track_file
@@ -89,7 +91,7 @@ fn Hall.record(self, edit rng: Rng) -> List<List<i16>> {
   [recorded(edit rng, at_podium, 0)] + tracks
 }
 
-fn audit_of(tracks: [List<i16>]) -> List<Finding> {
+fn audit_of(tracks: [List<i16>], quiet: QuietSecond? = none, gains: [Gain] = []) -> List<Finding> {
   files = List.filled_by(tracks.size, at => {
     Fs.files["{at}.wav"] = wav_file(wav_format(rate), to_pcm(tracks[at]))
     track_file.open("./{at}.wav", none)
@@ -101,8 +103,9 @@ fn audit_of(tracks: [List<i16>]) -> List<Finding> {
     Turn { speaker: "stopped", start_ms: 22_000, end_ms: 32_000 },
   ]
 
-  var board = survey.measure(files, listed)
+  var board = survey.measure(files, listed, quiet)
   podium = board.remove(0)
+  for at, gain in gains { board[at].given_gain = gain }
   rules = Policy { threshold_ms: 0, step_ms: 1000, cap_ms: none }
   Meeting(podium, board, listed).findings(300, rules)
 }
@@ -131,6 +134,14 @@ type Seats = List<Seat> where 2 <= it.size <= 4
 
 test "any member's interruption counts, and only once" (seats: Seats, a: u8, b: u8, seed: u32) {
   check_hall(Hall { seats, first: Int(a) % seats.size, second: Int(b) % seats.size, seed })
+}
+
+test "true gains and a true quiet second do no harm" (seats: Seats, a: u8, b: u8, seed: u32) {
+  hall = Hall { seats, first: Int(a) % seats.size, second: Int(b) % seats.size, seed }
+  var rng = random.new(seed)
+  gains = seats.map(seat => Gain(seat.gain_db))
+  findings = audit_of(hall.record(edit rng), QuietSecond { start_ms: 11_000 }, gains)
+  check_findings(findings, hall.shows_all_noise())
 }
 
 // The room's noise at such a microphone was once taken for the board's talk, in the speaker's
@@ -173,17 +184,26 @@ test "a microphone that's on for under a second of any pause can add that much t
   expect audit_of(tracks)[0].times.interrupted_ms == 660
 }
 
-// With less gain than the podium's, its crosstalk looks just like leakage, as README.md says.
-test "a member who unmutes only to talk is counted" {
-  seat = Seat { leakage_db: each(-35, -20, -14), gain_db: each(0, 10), delay_ms: 5 }
+fn check_unmuting_to_talk(seat: Seat, gains: [Gain]) {
   var rng = random.new(1)
   var tracks = Hall { seats: [seat], first: 0, second: 0, seed: 1 }.record(edit rng)
   for (start, end) in [(0, 14_700), (19_300, 24_700), (29_300, length_ms)] {
     tracks[1][start..end].fill(0)
   }
 
-  lost = audit_of(tracks).map(found => found.times.interrupted_ms)
+  lost = audit_of(tracks, gains: gains).map(found => found.times.interrupted_ms)
   expect lost[0] == 0 and 3700 <= lost[1] <= 4300 and 3700 <= lost[2] <= 4300
+}
+
+// With less gain than the podium's, its crosstalk looks just like leakage, as README.md says.
+test "a member who unmutes only to talk is counted" {
+  seat = Seat { leakage_db: each(-35, -20, -14), gain_db: each(0, 10), delay_ms: 5 }
+  check_unmuting_to_talk(seat, [])
+}
+
+test "a member who unmutes only to talk is counted at less gain, if that's given" {
+  seat = Seat { leakage_db: each(-35, -20, -14), gain_db: -10, delay_ms: 5 }
+  check_unmuting_to_talk(seat, [-10])
 }
 
 // The recording goes on for six seconds in which nobody talks, and every microphone is on.

@@ -27,3 +27,12 @@ sound board.raw '\040' $((last + 55)) 12
 tr -s ' ' < out > rows
 test "$(grep -c ' 180.000s 0.000s 180.000s 0.000s 0.000s$' rows)" = $((turns - 1))
 grep -qx 'speaker140 6:57:00.000 180.000s 168.000s 0.000s 12.000s 15.000s' rows
+
+# A quiet second is read from past 2 GB. The podium is muted in it, so only the board's background
+# changes. At this gain, the board's echo hides the speaker for 61 blocks after its talk.
+sound board.raw '\001' $((last - 5)) 1
+"$PROGRAM" turns.csv podium.raw board.raw --rate 48000 --quiet-at $((last - 5)) --gains=-40 > out
+tr -s ' ' < out > rows
+grep -qx 'podium podium.raw 7:00:00.000 -90.3 dB' rows
+grep -qx 'board board.raw 7:00:00.000 -42.1 dB' rows
+grep -qx 'speaker140 6:57:00.000 180.000s 166.780s 1.220s 12.000s 12.000s' rows
