@@ -1,13 +1,7 @@
 # Notes
 
 ## Open questions
-- **Are the tracks recorded before any automatic mixer?** Taken as yes, since they're raw. A microphone that's turned up looks just like a member who starts to talk softly.
-- **Is it an interruption when the podium's microphone is cut?** It's judged like any other time: interrupted while the board's microphones hear the speaker go on, and otherwise silent.
-- **What is the board's policy?** The spec doesn't give it. By default all interrupted time is given back, rounded up to a whole second. Options set a threshold, another step and a cap.
-- **Is it an interruption when a board member talks while the speaker is quiet?** Taken as yes, since a speaker who yields has still lost the time. So an answer that the speaker asked for counts too.
-- **Does a turn that already ran long earn less?** Taken as no, since equal interrupted time has to earn an equal extension. So the promised length of a turn isn't an input.
-- **What is a raw track?** Taken as one microphone's 16-bit PCM samples, with no header or in a WAV file. All tracks begin at the same instant.
-- **Should a microphone whose noise is unknown be refused?** That's one that's muted in every pause of a second, or is sometimes muted and has noise over -45 dB. Taken as no, since microphones with noise gates look the same. It's taken to have the podium's gain and no noise, which can give a speaker too much time or too little (README.md).
+None.
 
 ## Rules that must always hold
 1. The fast energy of a block is exactly the plain sum of its squared samples.
@@ -23,6 +17,12 @@
 11. Every turn is judged by the backgrounds that the report shows and any gains that it states, each on its own microphone.
 
 ## Other rules
+- By default, the board's policy gives all interrupted time back, rounded up to a whole second. Options set a threshold, another step and a cap.
+- A turn that ran long earns no less, so the promised length of a turn isn't an input.
+- A board member who talks while the speaker is quiet interrupts, since a speaker who yields has still lost the time. So an answer that the speaker asked for counts too.
+- A cut podium microphone is judged like any other time: interrupted while the board's microphones hear the speaker go on, and otherwise silent.
+- A raw track is one microphone's 16-bit PCM samples, with no header or in a WAV file. Tracks are recorded before any automatic mixer, and all begin at the same instant.
+- A microphone whose noise is unknown is warned of, and isn't refused, since one with a noise gate looks the same.
 - Turns are reported in order of time. Turns that overlap, are empty or have no name are refused, and so is a list with none.
 - Someone who speaks twice gets a row and an extension for each turn.
 - The list's column names ignore case and spaces. Other columns and blank rows are ignored. A list is refused if it has one of its three columns twice, or a turn with more or fewer cells than the header.
@@ -38,7 +38,7 @@
 - A gain may have a plus sign, which the report leaves out. Spaces and decimals are refused.
 - Leakage is measured in the spans of 200 ms in which the podium leads by 6 dB, and the board's microphone is never muted. It's muted at digital silence, or at -75 dB or less if that's 10 dB under its background.
 - A track has one background for the whole meeting, since a turn may have no pause to show its own.
-- Unless `--quiet-at` gives it, a track's background is the level of its quietest 2%. Five seconds of steady noise at -45 dB or less raise it, if no microphone hears anything else then.
-- If that leaves a background at digital silence (-90.3 dB), as muting does, it's the quietest second of such noise for which the microphone was on, and no other had sound. With no such second, it stays at digital silence.
+- Unless `--quiet-at` gives it, a track's background is guessed. The guess is the level of its quietest 2%. Five seconds of steady noise at -45 dB or less raise it, if no microphone hears anything else then.
+- If that leaves the guess at digital silence (-90.3 dB), as muting does, it's the quietest second of such noise for which the microphone was on, and no other had sound. With no such second, it stays at digital silence.
 - A warning names its track just as the table of tracks does, with U+FFFD for any control character.
 - A turn that reaches `--threshold` earns all of its interrupted time, and not just the excess.

@@ -77,7 +77,7 @@ To time it:
     time ../comment-audit turns.csv podium.wav board*.wav
 
 ## What's proved
-These start from each track's levels and background, and from the cells of the clerk's list. A microphone's "gain" is only a guess: it's how much louder its background is than the podium's.
+These start from each track's levels and background, and from the cells of the clerk's list. A microphone's "gain" is the one in `--gains`, or else a guess: how much louder its background is than the podium's. Nothing proves that a background or a gain is true.
 
 **Time**
 - A block's SIMD energy is exactly the plain version's.
@@ -88,6 +88,11 @@ These start from each track's levels and background, and from the cells of the c
 - Unbroken direct sound from the board that lasts for `--min-interruption` is counted in full.
 - Board sound is always direct if it's less than 3 dB under the podium's echo, allowing for gain. A microphone has no direct sound in a turn if, in every block where it isn't muted, it follows the podium's level within a range of 9 dB, and stays at least 3 dB under it, allowing for gain. Leakage that arrives late or lingers, as it does in a room, is only tested.
 - There's a track for each board file, and none is accepted whose background would hide even the loudest sound.
+
+**Backgrounds, gains and warnings**
+- Every turn is judged by the backgrounds in the table of tracks, each beside its own track's name, and by any gains that were given, each on the board track in its place. Reading the options' text, and writing the lines that state them, are only tested.
+- Given a quiet second, a track's background is its loudest block that overlaps it, or its guess if any of those is at digital silence. No quiet second is accepted that ends after a track does. Passing the option, the files and the guesses to that rule is only tested, and so is accepting a second that fits.
+- A track has each warning exactly when its condition holds. Printing those in order, under the right names, is only tested.
 
 **Extensions**
 - Equal interrupted time earns an equal extension, and more never earns less.
@@ -104,17 +109,18 @@ These start from each track's levels and background, and from the cells of the c
 - Packed levels come back as they went in.
 
 ## What's only tested
-Reading the files, turning a block's energy into its level, keeping each level under the right microphone, finding backgrounds, and printing the report. So is the rule that leaving samples unread never changes an answer. The program as a whole isn't proved never to panic: some indexes, sums and ranges are checked as it runs.
+Reading the files, turning a block's energy into its level, keeping each level under the right microphone, guessing backgrounds, and printing the report. So is the rule that leaving samples unread never changes an answer. The program as a whole isn't proved never to panic: some indexes, sums and ranges are checked as it runs.
 
-The fast code for levels, backgrounds and classification is compared with plain versions that look at every block, on generated tracks and files (src/decibels.tests, src/plain_background.tests, src/plain_sources.tests, src/survey.tests). src/main.tests reads the report back for generated lists of turns, and runs the command on a failing disk.
+The fast code for levels, backgrounds and classification is compared with plain versions that look at every block, on generated tracks and files (src/decibels.tests, src/plain_background.tests, src/plain_sources.tests, src/survey.tests). src/main.tests reads the report back for generated lists of turns, and runs the command on a failing disk. src/guesses.tests compares the report's times, backgrounds and warnings with the plain versions', with `--quiet-at`, `--gains`, both and neither.
 
-No proof says that the rules tell real talk from leakage. Accuracy has only been tried on synthetic sound, and never on a real meeting. In the generated rooms of src/audit.tests, a speaker who's left alone gets no interrupted time. Four seconds of the chair's talk measure 3.7 to 4.3 s if the speaker yields, and 3.2 to 4.3 s if both talk. The halls of src/halls.tests have two to four board microphones, which may be muted for part or all of the meeting, with or without a hiss. There the board's own echo can add another 0.2 s.
+No proof says that the rules tell real talk from leakage. Accuracy has only been tried on synthetic sound, and never on a real meeting. In the generated rooms of src/audit.tests, a speaker who's left alone gets no interrupted time. Four seconds of the chair's talk measure 3.7 to 4.3 s if the speaker yields, and 3.2 to 4.3 s if both talk. The halls of src/halls.tests have two to four board microphones, which may be muted for part or all of the meeting, with or without a hiss. There the board's own echo can add another 0.2 s. The same limits hold if the true gains and a quiet second are given.
 
 Energy doesn't say what a sound is, so listen to a turn that's disputed:
 - Applause, a gavel or rustling paper at a board microphone can count as an interruption. So can a speaker who walks away from the podium during a turn, or goes on after the podium's microphone is cut.
-- A track has one background for the whole meeting. Five seconds of a fan or a murmuring crowd, at any time, can raise it as far as -45 dB, and talk under -35 dB then counts as silence in every turn.
-- A board microphone with a louder background than the podium's is taken to be turned up, even if the cause is a fan, a hum or a DC offset. On one that's muted in every pause, a second of mumbling can do the same. With some 20 dB between them, a member who takes over most of a turn can be counted as the speaker. So compare the backgrounds in the report.
-- If a muted microphone is never on for a second when nobody talks, or its noise is over -45 dB, its background is shown as -90.3 dB. Padding over 2% of a track with digital silence counts as muting it. Its noise and gain are then unknown, so the speaker's pauses or loud leakage can count as an interruption. The same goes for a mute that hisses, without five seconds of quiet.
+- A track has one background for the whole meeting. Five seconds of a fan or a murmuring crowd, at any time, can raise it as far as -45 dB, and talk under -35 dB then counts as silence in every turn. Use `--quiet-at`.
+- A board microphone with a louder background than the podium's is taken to be turned up, even if the cause is a fan, a hum or a DC offset. On one that's muted in every pause, a second of mumbling can do the same. With some 20 dB between them, a member who takes over most of a turn can be counted as the speaker. Use `--gains`.
+- If a muted microphone is never on for a second when nobody talks, or its noise is over -45 dB, its background is shown as -90.3 dB. Padding over 2% of a track with digital silence counts as muting it. Its noise and gain are then unknown, so the speaker's pauses or loud leakage can count as an interruption. The same goes for a mute that hisses, without five seconds of quiet, and that may get no warning. Use `--gains`, and `--quiet-at` if the microphone was ever on for a quiet second.
 - If a mixer turns a board microphone up by more than 9 dB during a turn, the speaker's own leakage can count as an interruption from then on.
-- Soft crosstalk is undercounted, most of all where microphones are close together. Most of it can be missed if a member unmutes only to talk, or talks for over three quarters of the turn, and their microphone has less gain than the podium's.
+- Soft crosstalk is undercounted, most of all where microphones are close together. Most of it can be missed if a member unmutes only to talk, or talks for over three quarters of the turn, and their microphone has less gain than the podium's. Use `--gains`.
+- Nothing checks that what the clerk gives is true. Talk or a bump in the quiet second raises a background, and a mute that hisses lowers it. A gain that's too low can make speakers interrupt themselves, and one that's too high can hide a member.
 - Nothing checks that PODIUM really is the podium's track. If the tracks are swapped, so are speaking and interrupted time.
