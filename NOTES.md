@@ -5,21 +5,24 @@ None.
 
 ## Rules that must always hold
 1. The fast energy of a block is exactly the plain sum of its squared samples.
-2. A turn's speaking, silent and interrupted time add up to its length.
+2. A turn's speaking, silent, interrupted and excused time add up to its length.
 3. Sound classified as leakage from the podium never counts as an interruption.
 4. Equal interrupted time always earns an equal extension.
-5. Being interrupted for longer never earns less, and nobody gets back less than they lost, unless the board's threshold or cap says so.
+5. Being interrupted for longer never earns less, and nobody gets back less than they lost, unless the board's threshold or cap says so. Excused time isn't lost.
 6. No turn is judged on time that a track didn't record.
 7. Leaving samples between turns unread never changes an answer.
-8. Unbroken direct sound from the board that lasts for `--min-interruption` always counts, whichever microphone hears it.
+8. Unbroken direct sound from the board that lasts for `--min-interruption` always counts, as interrupted or excused time, whichever microphone hears it.
 9. Every turn in the clerk's list is reported once, with its name and times, or else the list is refused.
 10. A warning is printed exactly when its condition holds.
 11. Every turn is judged by the backgrounds that the report shows and any gains that it states, each on its own microphone.
+12. A turn's listed interruptions add up to exactly its interrupted and its excused time.
+13. Excusing moves just the interrupted time that's inside the spans, and all of it is on the record beside a reason.
+14. Nobody's extension grows by excusing.
 
 ## Other rules
 - By default, the board's policy gives all interrupted time back, rounded up to a whole second. Options set a threshold, another step and a cap.
 - A turn that ran long earns no less, so the promised length of a turn isn't an input.
-- A board member who talks while the speaker is quiet interrupts, since a speaker who yields has still lost the time. So an answer that the speaker asked for counts too.
+- A board member who talks while the speaker is quiet interrupts, since a speaker who yields has still lost the time. So an answer that the speaker asked for counts too, unless the clerk excuses it.
 - A cut podium microphone is judged like any other time: interrupted while the board's microphones hear the speaker go on, and otherwise silent.
 - A raw track is one microphone's 16-bit PCM samples, with no header or in a WAV file. Tracks are recorded before any automatic mixer, and all begin at the same instant.
 - A microphone whose noise is unknown is warned of, and isn't refused, since one with a noise gate looks the same.
@@ -42,3 +45,8 @@ None.
 - If that leaves the guess at digital silence (-90.3 dB), as muting does, it's the quietest second of such noise for which the microphone was on, and no other had sound. With no such second, it stays at digital silence.
 - A warning names its track just as the table of tracks does, with U+FFFD for any control character.
 - A turn that reaches `--threshold` earns all of its interrupted time, and not just the excess.
+- An interruption is a run of one turn's interrupted time, joined across gaps of up to and including 1 s. It's found before anything is excused, so excusing changes no row's Start, End or Tracks.
+- Each millisecond of an interruption's time that has direct sound is credited to the board microphone whose direct sound is loudest, allowing for gain. Tracks has the one with the most credit, and any other with at least a quarter of it all, most first. Every tie goes to the track that was given first.
+- The list of spans is read and refused by the same rules as the list of turns, with `reason` in place of `speaker`. So one with no spans is refused.
+- What's left of an interruption after excusing counts, even if it's briefer than `--min-interruption`. The threshold, rounding and cap go by what's left.
+- No line of the report ends in a space, even if a reason or a track's name does.
