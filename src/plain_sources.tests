@@ -44,6 +44,7 @@ pub fn classify(podium: Track, board: [Track], turn: Turn) -> List<Block> {
       ms: u8(min((at + 1) * block_ms, turn.end_ms) - max(at * block_ms, turn.start_ms)),
       board: board_sound(microphones, at, podium_echo),
       podium_is_direct: podium.is_sound(level) and level > board_echo - least_lead,
+      loudest: loudest_place(microphones, at, podium_echo),
     })
   }
 
@@ -119,4 +120,15 @@ fn loudest_direct(microphones: [Microphone], at: Size, podium_echo: Decibels) ->
   }
 
   loudest
+}
+
+fn loudest_place(microphones: [Microphone], at: Size, podium_echo: Decibels) -> u32? {
+  var direct = List<(Decibels, u32)>()
+  for place, microphone in microphones {
+    if microphone.sound(at, podium_echo) == :direct {
+      direct.push((microphone.extra_gain - microphone.track.levels[at], u32(place)))
+    }
+  }
+
+  direct.sorted().first()?.1
 }

@@ -33,9 +33,13 @@ pub data Block {
   ms: BlockMs,  // This is less than a whole block where the turn starts or ends inside one.
   board: BoardSound,
   podium_is_direct: Bool,
+  loudest: Place? = none,  // The microphone with the loudest direct sound, allowing for gain.
 }
 
 type BlockMs = u8 where 0 < it <= block_ms
+
+// A microphone's position among the board's tracks.
+pub type Place = u32
 
 // A board microphone, as it compares with the podium's during one turn.
 type Microphone {
@@ -51,6 +55,7 @@ type Hearing {
   // The level of the board's own sound at the podium's gain, in tenths. It isn't a Level, since a
   // gain can put it over full scale, or under digital silence.
   loudest_direct: List<i16>,
+  loudest: List<Place?>,
 }
 
 // Classifying a turn takes its own levels, and the podium's for as long before it as an echo lasts.
@@ -92,6 +97,7 @@ pub fn classify(podium: Track, board: [Track], turn: Turn) -> List<Block> {
       ms: u8(min((at + 1) * block_ms, turn.end_ms) - max(at * block_ms, turn.start_ms)),
       board: hearing.sounds[at - first],
       podium_is_direct: podium.is_sound(level) & (level > board_echo - least_lead),
+      loudest: hearing.loudest[at - first],
     })
   }
 
@@ -111,6 +117,7 @@ fn hear_board(podium: Track, board: [Track], turn: Turn) -> Hearing {
   var hearing = Hearing {
     sounds: List.filled(end - first, BoardSound.quiet),
     loudest_direct: List.filled(end - first, i16(muted.units)),
+    loudest: List.filled(end - first, none),
   }
 
   for done, each in board {
@@ -134,7 +141,14 @@ fn hear_board(podium: Track, board: [Track], turn: Turn) -> Hearing {
     }
 
     microphone.mark_sound(heard, edit hearing.sounds)
-    microphone.mark_direct(heard, podium_echoes, edit hearing.sounds, edit hearing.loudest_direct)
+    microphone.mark_direct(
+      Place(done),
+      heard,
+      podium_echoes,
+      edit hearing.sounds,
+      edit hearing.loudest_direct,
+      edit hearing.loudest,
+    )
   }
 
   hearing
@@ -306,14 +320,17 @@ spec fn Microphone.is_direct(self, heard: [Level], echoes: [Level], at: Int) -> 
 
 fn Microphone.mark_direct(
   self,
+  place: Place,
   heard: [Level],
   podium_echoes: [Level],
   edit sounds: [BoardSound],
   edit loudest_direct: [i16],
+  edit loudest: [Place?],
 ) {
   require podium_echoes.size == heard.size,
     sounds.size == heard.size,
-    loudest_direct.size == heard.size
+    loudest_direct.size == heard.size,
+    loudest.size == heard.size
 
   // Sound is direct if it passes the wide margin, and never unless it passes the narrow one.
   claim every at, level in heard {
@@ -347,7 +364,12 @@ fn Microphone.mark_direct(
       if lead > wide { talking_until = at + 1 + talking_blocks }
       if at < talking_until {
         sounds[at] = :direct
-        loudest_direct[at] = max(loudest_direct[at], i16((level - @extra_gain).units))
+
+        // A tie stays with the microphone that was marked first.
+        own = i16((level - @extra_gain).units)
+        if loudest[at] is none or own > loudest_direct[at] {
+          (loudest[at], loudest_direct[at]) = (place, own)
+        }
       }
     }
   }

@@ -101,12 +101,35 @@ test "a given gain applies even if the podium has a noise gate" {
 test "a microphone that's turned up can hear less than the podium's digital silence" {
   board = Track { ..track_of([muted, -85, -60]), given_gain: 40 }
   last = blocks_of(track_of([muted, -50, -50]), [board]).last()
-  expect last == Block { ms: 20, board: :direct, podium_is_direct: true }
+  expect last == Block { ms: 20, board: :direct, podium_is_direct: true, loudest: 0 }
 }
 
 test "direct sound on any one microphone is enough" {
   expect heard([-60, -20, -20, -20], [[-60, -38, -20, -38], [-60, -60, -60, -20]])
     == "quiet leakage+ direct+ direct+"
+}
+
+// Which microphone is loudest in the last block, given each one's level there and its gain.
+fn loudest_of(podium: Decibels, board: [(Decibels, Gain)]) -> Place? {
+  tracks = board.map(((level, gain)) => Track { ..track_of([muted, -85, level]), given_gain: gain })
+  blocks_of(track_of([muted, podium, podium]), tracks).last()?.loudest
+}
+
+test "the loudest direct sound allows for gain, and a tie goes to the first track" {
+  expect loudest_of(-40.0, [(-20.0, 0), (-10.1, 10)]) == 0
+  expect loudest_of(-40.0, [(-20.0, 0), (-10.0, 10)]) == 0
+  expect loudest_of(-40.0, [(-20.0, 0), (-9.9, 10)]) == 1
+  expect loudest_of(-40.0, [(-85.0, 0), (-85.0, 0)]) is none
+}
+
+test "direct sounds are compared even if their gains put them under digital silence" {
+  expect loudest_of(-50.0, [(-85.0, 40), (-60.0, 40), (-59.0, 40)]) == 2
+}
+
+test "louder leakage isn't the loudest direct sound" {
+  podium = track_of([-60, -20, -20])
+  board = [track_of([-60, -25, -25]), track_of([-60, -48, -30])]
+  expect blocks_of(podium, board).last()?.loudest == 1
 }
 
 test "leakage that arrives late is leakage, even if its source was before the turn" {
