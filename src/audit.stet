@@ -2,6 +2,7 @@
 part audit_proofs
 
 import cores
+import ./interruptions { Interruption }
 import ./policy { Policy }
 import ./sound_rules
 import ./sources { Block }
@@ -24,7 +25,7 @@ pub fn Meeting.new(take podium: Track, take board: List<Track>, take turns: List
   Meeting { podium, board, turns }
 }
 
-pub data Finding { turn: Turn, times: Tally, extension_ms: Int }
+pub data Finding { turn: Turn, times: Tally, interruptions: List<Interruption>, extension_ms: Int }
 
 pub fn Meeting.findings(self, min_interruption_ms: Size, rules: Policy) -> List<Finding> {
   // Every turn is reported, and its categories add up to its length.
@@ -89,7 +90,13 @@ fn Meeting.finding(self, at: Size, min_interruption_ms: Size, rules: Policy) -> 
   turn = @turns[at]
   blocks = sources.classify(@podium, @board, turn)
   times = tally.count(blocks, min_interruption_ms)
-  found = Finding { turn, times, extension_ms: rules.extension_ms(times.interrupted_ms) }
+  found = Finding {
+    turn,
+    times,
+    interruptions: interruptions.find(turn, blocks, min_interruption_ms),
+    extension_ms: rules.extension_ms(times.interrupted_ms),
+  }
+
   proof rules_are_fair(self, found, blocks, min_interruption_ms)
   found
 }

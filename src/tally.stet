@@ -8,7 +8,7 @@ const max_gap_ms = 300
 // Less sound than this at the podium is a click or a bump.
 const min_speech_ms = 100
 
-type Category = speaking | silent | interrupted
+pub type Category = speaking | silent | interrupted
 
 pub data Tally { speaking_ms: Size = 0, silent_ms: Size = 0, interrupted_ms: Size = 0 }
 
@@ -43,7 +43,7 @@ pub fn count(blocks: [Block], min_interruption_ms: Size) -> Tally {
   tally
 }
 
-fn categorize(blocks: [Block], min_interruption_ms: Size) -> List<Category> {
+pub fn categorize(blocks: [Block], min_interruption_ms: Size) -> List<Category> {
   claim result.size == blocks.size
 
   // Leakage from the podium is never an interruption, even between a board member's words.
