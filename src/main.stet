@@ -32,6 +32,7 @@ data Options {
   cap: Length?,                      // the longest extension
   quiet_at: QuietSecond?,            // the start of a second in which nobody talks
   gains: Gains?,                     // each board microphone's gain against the podium's, in dB
+  details: Bool,                     // list each interruption, and where to listen
 }
   where gains is none or gains?.list.size == board.size,
     "--gains needs one gain for each board track"
@@ -227,13 +228,17 @@ fn run(options: Options) -> Text {
   prove all_findings.map(found => found.turn) == meeting.turns
 
   (podium_name, board_names) = (options.podium.text(), options.board.map(file => file.text()))
-  var sections: List<Text> = [
-    report.findings_table(all_findings),
-    report.policy_lines(min_interruption_ms, rules)
-      + report.given_lines(options.quiet_at, options.gains),
-    report.tracks_table(meeting, podium_name, board_names),
-  ]
+  var sections: List<Text> = [report.findings_table(all_findings)]
+  if options.details {
+    sections.push(report.interruptions_table(all_findings, board_names))
+  }
 
+  sections.push(
+    report.policy_lines(min_interruption_ms, rules)
+      + report.given_lines(options.quiet_at, options.gains)
+  )
+
+  sections.push(report.tracks_table(meeting, podium_name, board_names))
   warnings = report.warning_lines(meeting, podium_name, board_names)
   if not warnings.is_empty() { sections.push(warnings) }
   sections.join("\n")

@@ -2,6 +2,7 @@
 import unicode
 import ./audit { Finding, Meeting }
 import ./gains { Gains }
+import ./interruptions { Interruption }
 import ./policy { Policy }
 import ./quiet_second { QuietSecond }
 import ./timecode
@@ -63,6 +64,33 @@ spec fn shows(headings: [Text], row: [Text], found: Finding) -> Bool {
       else => seconds(found.extension_ms)
     }
   }
+}
+
+pub fn interruptions_table(findings: [Finding], board_names: [Str]) -> Text {
+  var rows: List<List<Text>> = [["Speaker", "Start", "End", "Interrupted", "Tracks"]]
+  for found in findings {
+    for each in found.interruptions {
+      rows.push(interruption_row(found.turn.speaker, each, board_names))
+    }
+  }
+
+  if rows.size == 1 { return "No interruptions were found.\n" }
+  trim_lines(unicode.format_table(rows, [:left, :right, :right, :right, :left]))
+}
+
+fn interruption_row(speaker: Str, found: Interruption, board_names: [Str]) -> List<Text> {
+  [
+    speaker,
+    timecode.format(found.start_ms()),
+    timecode.format(found.end_ms()),
+    seconds(found.interrupted_ms()),
+    found.tracks.map(place => board_names[place]).join(", "),
+  ]
+}
+
+// A table's lines aren't padded, but a name in its last column can itself end in a space.
+fn trim_lines(text: Str) -> Text {
+  text.lines().map(line => "{unicode.split_suffix_where(line, c => c.is_space()).0}\n").join("")
 }
 
 // States the settings, so that anyone with the report and the tracks can repeat the audit.
