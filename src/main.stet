@@ -124,7 +124,7 @@ fn read_meeting(options: Options) -> Meeting {
     any io.read_text(path, _) returned text {
       path == options.turns.path()
         and turns.read_sheet(text) returns sheet
-        and sheet.lists(result.turns)
+        and sheet.lists(result.turns, "speaker")
     }
   }
 
@@ -168,7 +168,7 @@ fn run(options: Options) -> Text {
     any io.read_text(path, _) returned text {
       path == options.turns.path()
         and turns.read_sheet(text) returns sheet
-        and sheet.lists(findings.map(found => found.turn))
+        and sheet.lists(findings.map(found => found.turn), "speaker")
     }
   }
 

@@ -1,4 +1,5 @@
-// The clerk's list of turns, which is CSV with the columns speaker, start and end.
+// The clerk's list of turns, which is CSV with the columns speaker, start and end. The list of
+// excused spans is read here too, as if each span were a turn with its reason for a speaker.
 import csv
 import ./levels { block_ms }
 import ./timecode
@@ -24,6 +25,12 @@ pub spec fn in_order(turns: [Turn]) -> Bool {
   }
 }
 
+// What a list's rows are, and the column that says whose or what each is.
+pub table Kind | label: Str | missing_label: Str {
+  turn         | "speaker"  | "the speaker has no name"
+  span         | "reason"   | "the span has no reason"
+}
+
 pub data InvalidTurns { message: Text }
 
 data NumberedTurn { line: Int, turn: Turn }
@@ -47,27 +54,30 @@ spec fn Sheet.time_in(self, row: Row, column: Str) -> Size? {
   timecode.parse((try row.cells.get(at)).trim())
 }
 
-spec fn Sheet.describes(self, row: Row, turn: Turn) -> Bool {
-  @says(row, "speaker", turn.speaker)
+spec fn Sheet.describes(self, row: Row, turn: Turn, label: Str) -> Bool {
+  @says(row, label, turn.speaker)
     and @time_in(row, "start") == turn.start_ms
     and @time_in(row, "end") == turn.end_ms
 }
 
 // Whether there's one turn for each row that isn't blank, with its name and times, and no other.
-pub spec fn Sheet.lists(self, turns: [Turn]) -> Bool {
+pub spec fn Sheet.lists(self, turns: [Turn], label: Str) -> Bool {
   turns.size == @rows.count(row => not row.is_blank())
     and (every row in @rows {
-      row.is_blank() or any turn in turns { @describes(row, turn) }
+      row.is_blank() or any turn in turns { @describes(row, turn, label) }
     })
     and every turn in turns {
-      any row in @rows { not row.is_blank() and @describes(row, turn) }
+      any row in @rows { not row.is_blank() and @describes(row, turn, label) }
     }
 }
 
 // Returns the turns in order of time. `recorded_ms` is the length of the shortest track.
-pub fn parse(text: Str, recorded_ms: Size) -> List<Turn> {
+pub fn parse(text: Str, recorded_ms: Size, kind: Kind = :turn) -> List<Turn> {
   // The turns are all of those in the list, and none overlaps another.
-  claim if succeeds { read_sheet(text) returns sheet and sheet.lists(result) }
+  claim if succeeds {
+    read_sheet(text) returns sheet and sheet.lists(result, kind.label)
+  }
+
   claim if succeeds { in_order(result) }
 
   // No turn is judged on time that wasn't recorded.
@@ -76,12 +86,12 @@ pub fn parse(text: Str, recorded_ms: Size) -> List<Turn> {
   }
 
   sheet = read_sheet(text) catch csv.ParseError(e) { fail InvalidTurns { message: "{e}" } }
-  rows = sheet.numbered_turns()
-  if rows.is_empty() { fail InvalidTurns { message: "there are no turns" } }
-  put_in_order(rows, recorded_ms)
+  rows = sheet.numbered_turns(kind)
+  if rows.is_empty() { fail InvalidTurns { message: "there are no {kind.name}s" } }
+  put_in_order(rows, recorded_ms, kind)
 }
 
-fn put_in_order(take rows: List<NumberedTurn>, recorded_ms: Size) -> List<Turn> {
+fn put_in_order(take rows: List<NumberedTurn>, recorded_ms: Size, kind: Kind) -> List<Turn> {
   claim if succeeds { is_permutation(result, (old rows).map(row => row.turn)) }
   claim if succeeds {
     in_order(result) and every turn in result { turn.end_ms <= recorded_ms }
@@ -102,11 +112,17 @@ fn put_in_order(take rows: List<NumberedTurn>, recorded_ms: Size) -> List<Turn> 
     invariant found == rows[..at].map(each => each.turn)
 
     if row.turn.end_ms > recorded_ms {
-      fail invalid(row.line, "the turn runs past a track's end at {timecode.format(recorded_ms)}")
+      end = timecode.format(recorded_ms)
+      fail invalid(row.line, "the {kind.name} runs past a track's end at {end}")
     }
 
     if found.last() is some(previous) and row.turn.start_ms < previous.end_ms {
-      fail invalid(row.line, "the turn starts before {previous.speaker}'s has ended")
+      earlier = match kind {
+        :turn => "{previous.speaker}'s"
+        :span => "the one on line {rows[at - 1].line}"
+      }
+
+      fail invalid(row.line, "the {kind.name} starts before {earlier} has ended")
     }
 
     found.push(row.turn)
@@ -130,37 +146,39 @@ pub fn read_sheet(text: Str) -> Sheet {
   sheet
 }
 
-fn Sheet.numbered_turns(self) -> List<NumberedTurn> {
-  claim if succeeds { @lists(result.map(each => each.turn)) }
+fn Sheet.numbered_turns(self, kind: Kind) -> List<NumberedTurn> {
+  claim if succeeds { @lists(result.map(each => each.turn), kind.label) }
 
   var found = List<NumberedTurn>()
   for at, row in @rows {
     invariant found.size == @rows[..at].count(each => not each.is_blank())
     invariant every done in @rows[..at] {
-      done.is_blank() or any each in found { @describes(done, each.turn) }
+      done.is_blank() or any each in found { @describes(done, each.turn, kind.label) }
     }
 
     if not row.is_blank() {
-      found.push(NumberedTurn { line: row.line, turn: @turn_in(row) })
+      found.push(NumberedTurn { line: row.line, turn: @turn_in(row, kind) })
     }
   }
 
   found
 }
 
-fn Sheet.turn_in(self, row: Row) -> Turn {
-  claim if succeeds { @describes(row, result) and not result.speaker.is_blank() }
+fn Sheet.turn_in(self, row: Row, kind: Kind) -> Turn {
+  claim if succeeds {
+    @describes(row, result, kind.label) and not result.speaker.is_blank()
+  }
 
   // A comma that isn't quoted would move the later cells into the wrong columns.
   if row.cells.size != @columns.size {
     fail invalid(row.line, "the row has a different number of cells than the header")
   }
 
-  speaker = @cell(row, "speaker")
+  speaker = @cell(row, kind.label)
   (start_ms, end_ms) = (@time_cell(row, "start"), @time_cell(row, "end"))
-  if speaker.is_blank() { fail invalid(row.line, "the speaker has no name") }
+  if speaker.is_blank() { fail invalid(row.line, kind.missing_label) }
   if end_ms <= start_ms {
-    fail invalid(row.line, "the turn has to end after it starts")
+    fail invalid(row.line, "the {kind.name} has to end after it starts")
   }
 
   Turn { speaker, start_ms, end_ms }
