@@ -2,7 +2,7 @@
 import random { Rng }
 import ./background
 import ./decibels { Level }
-import ./signals { excerpts_of, levels_in, whole_track }
+import ./signals { excerpts_of, held, levels_in, track_with, whole_track }
 import ./voices { DelayMs, GainDb, LeakageDb, across_room, rate, recorded, voice }
 
 const length_ms = 32_000
@@ -56,4 +56,25 @@ test "only those who were interrupted get time, and about as much as they lost" 
 
 test "a room whose leakage was once taken for background noise" {
   check_room(Room { leakage_db: -16, board_gain_db: 0, delay_ms: 2, seed: 11 })
+}
+
+test "a span is shared among its turns, and the extension goes by what's left" {
+  span = Span { period: Period { start_ms: 1150, end_ms: 3601 }, reason: "Applause" }
+  meeting = Meeting {
+    podium: track_with(held(-70.0, 5000)),
+    board: [track_with(held(-70.0, 1000) + held(-20.0, 4000))],
+    turns: [
+      Turn { speaker: "Ann", start_ms: 0, end_ms: 3000 },
+      Turn { speaker: "Bo", start_ms: 3500, end_ms: 5000 },
+    ],
+    spans: [span],
+  }
+
+  findings = meeting.findings(300, Policy { threshold_ms: 0, step_ms: 1000, cap_ms: none })
+  expect findings.map(found => (found.times, found.extension_ms)) == [
+    (Tally { silent_ms: 1000, interrupted_ms: 150, excused_ms: 1850 }, 1000),
+    (Tally { interrupted_ms: 1399, excused_ms: 101 }, 2000),
+  ]
+
+  expect meeting.rulings(findings) == [Ruling { span, excused_ms: 1951 }]
 }

@@ -9,7 +9,7 @@ proof fn rules_are_fair(meeting: Meeting, found: Finding, blocks: [Block], min_m
   prove every from_ms in found.turn.start_ms..found.turn.end_ms {
     every to_ms in from_ms + min_ms..found.turn.end_ms + 1 {
       if sound_rules.board_talks(meeting.podium, meeting.board, found.turn, from_ms, to_ms) {
-        found.times.interrupted_ms >= to_ms - from_ms
+        found.times.heard_ms() >= to_ms - from_ms
       }
     }
   } by {
@@ -46,7 +46,7 @@ proof fn board_talk_is_counted(
 ) {
   require meeting.follows_rules(found, blocks, min_ms), to_ms - from_ms >= min_ms
   require sound_rules.board_talks(meeting.podium, meeting.board, found.turn, from_ms, to_ms)
-  claim found.times.interrupted_ms >= to_ms - from_ms
+  claim found.times.heard_ms() >= to_ms - from_ms
 
   spec origin = found.turn.first_block()
   spec first = from_ms / 20 - origin

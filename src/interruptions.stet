@@ -11,18 +11,34 @@ const max_gap_ms = 1000
 pub data Interruption {
   parts: Parts,         // The interrupted time, in order and without the gaps.
   tracks: List<Place>,  // Where to listen, best first.
+  excused_ms: Size,     // How much of the parts the clerk has ruled out.
 }
 
 type Parts = List<Period> where it.size > 0
 
 pub fn Interruption.start_ms(self) -> Size { @parts[0].start_ms }
 pub fn Interruption.end_ms(self) -> Size { @parts[@parts.size - 1].end_ms }
-pub fn Interruption.interrupted_ms(self) -> Int { @parts.sum(part => part.length_ms()) }
+
+// The time that's left after excusing.
+pub fn Interruption.interrupted_ms(self) -> Int {
+  @parts.sum(part => part.length_ms()) - @excused_ms
+}
 
 // `blocks` are the turn's. The result is in order of time.
-pub fn find(turn: Turn, blocks: [Block], min_interruption_ms: Size) -> List<Interruption> {
+pub fn find(
+  turn: Turn,
+  blocks: [Block],
+  min_interruption_ms: Size,
+  excused: [Period],
+) -> List<Interruption> {
+  proved require periods.in_order(excused)
+
   join(interrupted_time(turn, blocks, min_interruption_ms)).map(parts => {
-    Interruption { parts, tracks: tracks_to_hear(turn, blocks, parts) }
+    Interruption {
+      parts,
+      tracks: tracks_to_hear(turn, blocks, parts),
+      excused_ms: parts.sum(part => part.time_in(excused)),
+    }
   })
 }
 

@@ -10,7 +10,11 @@ table Scene | board: sources.BoardSound | podium_is_direct: Bool | loudest: Plac
 
 // Each scene lasts for its number of milliseconds, from the start of a turn at `start_ms`. Only the
 // turn's own start and end may be inside a block.
-fn found_in(scenes: [(Scene, Int)], start_ms: Size = 0) -> List<Interruption> {
+fn found_in(
+  scenes: [(Scene, Int)],
+  start_ms: Size = 0,
+  excused: [Period] = [],
+) -> List<Interruption> {
   var blocks = List<Block>(), at_ms = start_ms
   for (scene, ms) in scenes {
     end_ms = at_ms + ms
@@ -27,7 +31,7 @@ fn found_in(scenes: [(Scene, Int)], start_ms: Size = 0) -> List<Interruption> {
     }
   }
 
-  find(Turn { speaker: "Flo", start_ms, end_ms: at_ms }, blocks, 300)
+  find(Turn { speaker: "Flo", start_ms, end_ms: at_ms }, blocks, 300, excused)
 }
 
 // The start, end and interrupted time of each interruption.
@@ -77,4 +81,14 @@ test "the track with the most credit is listed however little that is" {
 test "a tie in credit goes to the track that was given first" {
   expect tracks_in([(:di, 100), (:cy, 100), (:bo, 100), (:ann, 100)]) == [0, 1, 2, 3]
   expect tracks_in([(:ed, 100), (:di, 100), (:cy, 100), (:bo, 100), (:ann, 100)]) == [0]
+}
+
+test "a span excuses just the interrupted time in it, and changes nothing else" {
+  scenes = [(Scene.ann, 400), (:speaker, 500), (:bo, 300)]
+  [whole] = found_in(scenes) else panic("there's one interruption")
+  (start_ms, end_ms, excused_ms) =
+    each((395, 903, 8), (400, 900, 0), (0, 1199, 699), (0, 9000, 700))
+  found = found_in(scenes, excused: [Period { start_ms, end_ms }])
+  expect found == [Interruption { ..whole, excused_ms }]
+  expect found[0].interrupted_ms() == 700 - excused_ms
 }

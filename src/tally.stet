@@ -1,4 +1,4 @@
-// Divides a turn's time into speaking, silent and interrupted.
+// Divides a turn's time into speaking, silent, interrupted and excused.
 import ./sources { Block }
 import ./time_rules as rules
 
@@ -10,13 +10,29 @@ const min_speech_ms = 100
 
 pub type Category = speaking | silent | interrupted
 
-pub data Tally { speaking_ms: Size = 0, silent_ms: Size = 0, interrupted_ms: Size = 0 }
+pub data Tally {
+  speaking_ms: Size = 0,
+  silent_ms: Size = 0,
+  interrupted_ms: Size = 0,
+  excused_ms: Size = 0,
+}
+
+// The time that the sound showed to be interrupted, before any was excused.
+pub spec fn Tally.heard_ms(self) -> Int { @interrupted_ms + @excused_ms }
+
+pub fn Tally.excuse(edit self, ms: Size) {
+  require ms <= @interrupted_ms
+
+  @interrupted_ms -= ms
+  @excused_ms += ms
+}
 
 // A stretch of the board's sound is ignored if it adds up to less than `min_interruption_ms`.
 pub fn count(blocks: [Block], min_interruption_ms: Size) -> Tally {
   // The categories add up to the turn's length.
   claim result.speaking_ms + result.silent_ms + result.interrupted_ms
     == blocks.sum(block => Int(block.ms))
+  claim result.excused_ms == 0
 
   // None of the interrupted time is leakage, and there's none unless the board made a sound.
   claim result.interrupted_ms
