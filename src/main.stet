@@ -3,6 +3,7 @@ import cli
 import io
 import system
 import ./audit { Meeting }
+import ./excuses { Span }
 import ./gains { Gains }
 import ./levels { Rate }
 import ./policy { Policy }
@@ -33,6 +34,7 @@ data Options {
   quiet_at: QuietSecond?,            // the start of a second in which nobody talks
   gains: Gains?,                     // each board microphone's gain against the podium's, in dB
   details: Bool,                     // list each interruption, and where to listen
+  excuse: cli.File?,                 // CSV of spans to rule out: start, end and reason
 }
   where gains is none or gains?.list.size == board.size,
     "--gains needs one gain for each board track"
@@ -42,7 +44,8 @@ Options is cli.Cli {
   podium as "PODIUM",
   board as "BOARD",
   quiet_at as "--quiet-at TIME",
-  gains as "--gains LIST"
+  gains as "--gains LIST",
+  excuse as "--excuse FILE"
 }
 
 type BoardFiles = List<cli.File> where it.size > 0
@@ -73,6 +76,12 @@ fn open_track(file: cli.File, raw_rate: Rate?) -> TrackFile {
 fn read_turns(file: cli.File, recorded_ms: Size) -> List<Turn> {
   text = io.read_text(file.path()) catch e { fail read_error(e) }
   turns.parse(text, recorded_ms) catch e { fail input_error(file, e.message) }
+}
+
+fn read_spans(given: cli.File?, recorded_ms: Size) -> List<Span> {
+  file = given else return []
+  text = io.read_text(file.path()) catch e { fail read_error(e) }
+  excuses.parse(text, recorded_ms) catch e { fail input_error(file, e.message) }
 }
 
 fn check_recorded(second: QuietSecond, recorded_ms: Size) {
@@ -148,12 +157,13 @@ fn read_meeting(options: Options) -> Meeting {
 
   if options.quiet_at is some(second) { check_recorded(second, recorded_ms) }
   listed = read_turns(options.turns, recorded_ms)
+  spans = read_spans(options.excuse, recorded_ms)
   var board = survey.measure(files, listed, options.quiet_at) catch e { fail read_error(e) }
   podium = board.remove(0)
   for at, edit each in board { each.given_gain = options.gains?.list[at] }
   check_noise(options.podium, podium, options.quiet_at)
   for at, each in board { check_noise(options.board[at], each, options.quiet_at) }
-  Meeting(podium, board, listed)
+  Meeting(podium, board, listed, spans)
 }
 
 spec fn are_names(options: Options, podium: [u8], board: [Str]) -> Bool {
@@ -164,7 +174,7 @@ spec fn are_names(options: Options, podium: [u8], board: [Str]) -> Bool {
 
 fn run(options: Options) -> Text {
   // The table's turns are all of those in the clerk's file, with their names and times, in order.
-  claim before report.findings_table(findings) {
+  claim before report.findings_table(findings, _) {
     any io.read_text(path, _) returned text {
       path == options.turns.path()
         and turns.read_sheet(text) returns sheet
@@ -172,7 +182,9 @@ fn run(options: Options) -> Text {
     }
   }
 
-  claim before report.findings_table(findings) { turns.in_order(findings.map(found => found.turn)) }
+  claim before report.findings_table(findings, _) {
+    turns.in_order(findings.map(found => found.turn))
+  }
 
   // The findings go by the options that were given.
   claim before Meeting.findings(_, min_ms, policy) {
@@ -197,14 +209,14 @@ fn run(options: Options) -> Text {
       and identical(judged, shown)
   }
 
-  claim before report.warning_lines(shown, podium_name, board_names) {
+  claim before report.warning_lines(shown, podium_name, board_names, _) {
     are_names(options, podium_name, board_names)
       and last Meeting.findings(judged, _, _) returned _
       and identical(judged, shown)
   }
 
   // The report begins with the table of the findings just as they were worked out.
-  claim before report.findings_table(findings) {
+  claim before report.findings_table(findings, _) {
     last Meeting.findings returned found and found == findings
   }
 
@@ -226,20 +238,23 @@ fn run(options: Options) -> Text {
   meeting = read_meeting(options)
   all_findings = meeting.findings(min_interruption_ms, rules)
   prove all_findings.map(found => found.turn) == meeting.turns
+  rulings = meeting.rulings(all_findings)
 
   (podium_name, board_names) = (options.podium.text(), options.board.map(file => file.text()))
-  var sections: List<Text> = [report.findings_table(all_findings)]
+  has_spans = options.excuse is not none
+  var sections: List<Text> = [report.findings_table(all_findings, has_spans)]
   if options.details {
-    sections.push(report.interruptions_table(all_findings, board_names))
+    sections.push(report.interruptions_table(all_findings, board_names, has_spans))
   }
 
+  if has_spans { sections.push(report.rulings_table(rulings)) }
   sections.push(
     report.policy_lines(min_interruption_ms, rules)
       + report.given_lines(options.quiet_at, options.gains)
   )
 
   sections.push(report.tracks_table(meeting, podium_name, board_names))
-  warnings = report.warning_lines(meeting, podium_name, board_names)
+  warnings = report.warning_lines(meeting, podium_name, board_names, rulings)
   if not warnings.is_empty() { sections.push(warnings) }
   sections.join("\n")
 }

@@ -1,8 +1,9 @@
 // The text that the command prints.
 import unicode
-import ./audit { Finding, Meeting }
+import ./audit { Finding, Meeting, Ruling }
 import ./gains { Gains }
 import ./interruptions { Interruption }
+import ./periods { Period }
 import ./policy { Policy }
 import ./quiet_second { QuietSecond }
 import ./timecode
@@ -14,39 +15,43 @@ type Seconds = Decimal(3)
 // Times are printed to the millisecond, so that the printed columns add up too.
 fn seconds(ms: Int) -> Text { "{Seconds.units(ms)}s" }
 
-pub fn findings_table(findings: [Finding]) -> Text {
-  unicode.format_table(findings_rows(findings), [
-    :left,
-    :right,
-    :right,
-    :right,
-    :right,
-    :right,
-    :right,
-  ])
+pub fn findings_table(findings: [Finding], shows_excused: Bool) -> Text {
+  rows = findings_rows(findings, shows_excused)
+  unicode.format_table(rows, List.filled_by(rows[0].size, at => if at == 0 {
+    :left
+  } else {
+    :right
+  }))
 }
 
-fn findings_rows(findings: [Finding]) -> List<List<Text>> {
+fn findings_rows(findings: [Finding], shows_excused: Bool) -> List<List<Text>> {
   // Each finding has a row, with each of its values under the right heading.
   claim result.size == findings.size + 1
-  claim result[0]
-    == ["Speaker", "Start", "Length", "Speaking", "Silent", "Interrupted", "Extension"]
+  claim shows_excused
+    or result[0] == ["Speaker", "Start", "Length", "Speaking", "Silent", "Interrupted", "Extension"]
+  claim not shows_excused
+    or result[0]
+      == ["Speaker", "Start", "Length", "Speaking", "Silent", "Interrupted", "Excused", "Extension"]
   claim every at, found in findings { shows(result[0], result[at + 1], found) }
 
-  var rows: List<List<Text>> = [
-    ["Speaker", "Start", "Length", "Speaking", "Silent", "Interrupted", "Extension"],
-  ]
+  var headings: List<Text> = ["Speaker", "Start", "Length", "Speaking", "Silent", "Interrupted"]
+  if shows_excused { headings.push("Excused") }
+  headings.push("Extension")
 
+  var rows: List<List<Text>> = [headings]
   for found in findings {
-    rows.push([
+    var row: List<Text> = [
       found.turn.speaker,
       timecode.format(found.turn.start_ms),
       seconds(found.turn.length_ms()),
       seconds(found.times.speaking_ms),
       seconds(found.times.silent_ms),
       seconds(found.times.interrupted_ms),
-      seconds(found.extension_ms),
-    ])
+    ]
+
+    if shows_excused { row.push(seconds(found.times.excused_ms)) }
+    row.push(seconds(found.extension_ms))
+    rows.push(row)
   }
 
   rows
@@ -61,34 +66,64 @@ spec fn shows(headings: [Text], row: [Text], found: Finding) -> Bool {
       "Speaking" => seconds(found.times.speaking_ms)
       "Silent" => seconds(found.times.silent_ms)
       "Interrupted" => seconds(found.times.interrupted_ms)
+      "Excused" => seconds(found.times.excused_ms)
       else => seconds(found.extension_ms)
     }
   }
 }
 
-pub fn interruptions_table(findings: [Finding], board_names: [Str]) -> Text {
-  var rows: List<List<Text>> = [["Speaker", "Start", "End", "Interrupted", "Tracks"]]
+pub fn interruptions_table(findings: [Finding], board_names: [Str], shows_excused: Bool) -> Text {
+  var headings: List<Text> = ["Speaker", "Start", "End", "Interrupted"]
+  if shows_excused { headings.push("Excused") }
+  headings.push("Tracks")
+
+  var rows: List<List<Text>> = [headings]
   for found in findings {
     for each in found.interruptions {
-      rows.push(interruption_row(found.turn.speaker, each, board_names))
+      rows.push(interruption_row(found.turn.speaker, each, board_names, shows_excused))
     }
   }
 
   if rows.size == 1 { return "No interruptions were found.\n" }
-  trim_lines(unicode.format_table(rows, [:left, :right, :right, :right, :left]))
+  alignments: List<unicode.Align> =
+    headings.map(heading => if heading is "Speaker" | "Tracks" { :left } else { :right })
+  trim_lines(unicode.format_table(rows, alignments))
 }
 
-fn interruption_row(speaker: Str, found: Interruption, board_names: [Str]) -> List<Text> {
-  [
+fn interruption_row(
+  speaker: Str,
+  found: Interruption,
+  board_names: [Str],
+  shows_excused: Bool,
+) -> List<Text> {
+  var row: List<Text> = [
     speaker,
     timecode.format(found.start_ms()),
     timecode.format(found.end_ms()),
     seconds(found.interrupted_ms()),
-    found.tracks.map(place => board_names[place]).join(", "),
   ]
+
+  if shows_excused { row.push(seconds(found.excused_ms)) }
+  row.push(found.tracks.map(place => board_names[place]).join(", "))
+  row
 }
 
-// A table's lines aren't padded, but a name in its last column can itself end in a space.
+pub fn rulings_table(rulings: [Ruling]) -> Text {
+  var rows: List<List<Text>> = [["Start", "End", "Excused", "Reason"]]
+  for ruling in rulings {
+    rows.push([
+      timecode.format(ruling.span.period.start_ms),
+      timecode.format(ruling.span.period.end_ms),
+      seconds(ruling.excused_ms),
+      ruling.span.reason,
+    ])
+  }
+
+  trim_lines(unicode.format_table(rows, [:right, :right, :right, :left]))
+}
+
+// A table's lines aren't padded, but a name or a reason in its last column can itself end in a
+// space.
 fn trim_lines(text: Str) -> Text {
   text.lines().map(line => "{unicode.split_suffix_where(line, c => c.is_space()).0}\n").join("")
 }
@@ -151,12 +186,21 @@ fn track_row(microphone: Str, name: Str, recorded: Track) -> List<Text> {
   [microphone, name, timecode.format(recorded.length_ms), "{recorded.background} dB"]
 }
 
-pub fn warning_lines(meeting: Meeting, podium_name: Str, board_names: [Str]) -> Text {
+pub fn warning_lines(
+  meeting: Meeting,
+  podium_name: Str,
+  board_names: [Str],
+  rulings: [Ruling],
+) -> Text {
   require board_names.size == meeting.board.size
 
   var rows = warning_rows(podium_name, meeting.podium, meeting.podium)
   for i, name in board_names {
     rows.append(warning_rows(name, meeting.board[i], meeting.podium))
+  }
+
+  for ruling in rulings {
+    if ruling.excused_ms == 0 { rows.push([unused_span_warning(ruling.span.period)]) }
   }
 
   // A table of one column shows a name just as the table of tracks does, with no control
@@ -166,4 +210,9 @@ pub fn warning_lines(meeting: Meeting, podium_name: Str, board_names: [Str]) -> 
 
 fn warning_rows(name: Str, recorded: Track, podium: Track) -> List<List<Text>> {
   warnings.about(recorded, podium).map(warning => ["Warning: {name} {warning.text}"])
+}
+
+fn unused_span_warning(period: Period) -> Text {
+  (start, end) = (timecode.format(period.start_ms), timecode.format(period.end_ms))
+  "Warning: nothing was excused from {start} to {end}."
 }
