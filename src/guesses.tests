@@ -5,7 +5,7 @@ import ./decibels { Decibels }
 import ./main
 import ./plain_background
 import ./plain_sources
-import ./signals { plain_levels, to_pcm }
+import ./signals { any_samples, plain_levels, printed_seconds, to_pcm }
 import ./tally
 import ./timecode
 import ./turns { Turn }
@@ -308,26 +308,6 @@ test "a track's name can't break a warning's line" with scenarios {
 }
 
 const meeting_ms = 12_000
-
-// The room's noise, with sounds of any loudness, and now and then a mute.
-fn any_samples(edit rng: Rng, blocks: Size) -> List<i16> {
-  room = rng.between(2, 1 << rng.between(2, 8))
-  var samples = List.filled(50, i16(room))
-  while samples.size < blocks {
-    loudness = match rng.below(8) {
-      0 => 0
-      1..=3 => room
-      else => rng.below(1 << rng.between(5, 15))
-    }
-
-    for _ in 0..rng.between(1, 100) { samples.push(i16(rng.between(loudness * 3 / 4, loudness))) }
-  }
-
-  samples.truncate(blocks)
-  samples
-}
-
-fn printed_seconds(ms: Int) -> Text { "{ms / 1000}.{(ms % 1000).zero_pad(3)}s" }
 
 // Audits a generated meeting, and compares the report with the plain versions' answers.
 fn check_meeting(edit rng: Rng, board_size: Size, quiet_ms: Size?, gains: List<Gain>?) {

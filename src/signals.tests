@@ -1,4 +1,5 @@
 // Test helpers that make sound.
+import random { Rng }
 import ./decibels { Decibels, Level, muted, to_level }
 import ./packed_levels { PackedLevels }
 import ./excerpts { Excerpt, Excerpts }
@@ -72,3 +73,23 @@ pub fn whole_track(heard: [Level], background: Decibels) -> Track {
 pub fn track_with(heard: [Decibels]) -> Track {
   whole_track(heard.map(to_level), plain_background.quietest_level(heard))
 }
+
+// The room's noise, with sounds of any loudness, and now and then a mute.
+pub fn any_samples(edit rng: Rng, blocks: Size) -> List<i16> {
+  room = rng.between(2, 1 << rng.between(2, 8))
+  var samples = List.filled(50, i16(room))
+  while samples.size < blocks {
+    loudness = match rng.below(8) {
+      0 => 0
+      1..=3 => room
+      else => rng.below(1 << rng.between(5, 15))
+    }
+
+    for _ in 0..rng.between(1, 100) { samples.push(i16(rng.between(loudness * 3 / 4, loudness))) }
+  }
+
+  samples.truncate(blocks)
+  samples
+}
+
+pub fn printed_seconds(ms: Int) -> Text { "{ms / 1000}.{(ms % 1000).zero_pad(3)}s" }

@@ -1,0 +1,174 @@
+// Compares the tables of --details and --excuse with a plain version, which goes through a
+// generated meeting one millisecond at a time.
+import random { Rng }
+import server/scenarios { run_command, write_file }
+import ./decibels { Decibels }
+import ./main
+import ./plain_background
+import ./plain_sources { Track }
+import ./signals { any_samples, plain_levels, printed_seconds, to_pcm }
+import ./tally
+import ./timecode
+import ./turns { Turn }
+
+const meeting_ms = 12_000
+
+// A millisecond that the sound shows to be interrupted, and the span that it's in.
+data Instant { ms: Size, loudest: u32?, span: Int? }
+
+fn instants_of(tracks: [Track], turn: Turn, spans: [Turn]) -> List<Instant> {
+  blocks = plain_sources.classify(tracks[0], tracks[1..], turn)
+  categories = tally.categorize(blocks, 300)
+  var found = List<Instant>()
+  for ms in turn.start_ms..turn.end_ms {
+    at = ms / 20 - turn.start_ms / 20
+    if categories[at] != :interrupted { continue }
+    span = spans.find_where(each => each.start_ms <= ms < each.end_ms)
+    found.push(Instant { ms, loudest: blocks[at].loudest, span })
+  }
+
+  found
+}
+
+fn runs_of(instants: [Instant]) -> List<List<Instant>> {
+  var runs = List<List<Instant>>()
+  for at, instant in instants {
+    if at == 0 or instant.ms - (instants[at - 1].ms + 1) > 1000 { runs.push([]) }
+    runs[runs.size - 1].push(instant)
+  }
+
+  runs
+}
+
+fn tracks_of(run: [Instant], board_size: Size) -> Text {
+  credits = List.filled_by(board_size, place => run.count(each => each.loudest == u32(place)))
+  ranked = List.filled_by(board_size, place => place).sorted_by(place => -credits[place])
+  listed = ranked.filter(place => place == ranked[0] or credits[place] * 4 >= credits.sum())
+  listed.map(place => "{place + 1}.raw").join(", ")
+}
+
+// The cells Interrupted and Excused.
+fn lost_cells(instants: [Instant], has_spans: Bool) -> Text {
+  left = printed_seconds(instants.count(each => each.span is none))
+  excused = printed_seconds(instants.count(each => each.span is not none))
+  if has_spans { "{left} {excused}" } else { left }
+}
+
+fn turn_row(tracks: [Track], turn: Turn, instants: [Instant], has_spans: Bool) -> Text {
+  times = tally.count(plain_sources.classify(tracks[0], tracks[1..], turn), 300)
+  left_ms = instants.count(each => each.span is none)
+  extension_ms = if left_ms < 200 { 0 } else { min(left_ms.round_up(500), 2200) }
+  kept = [turn.length_ms(), times.speaking_ms, times.silent_ms].map(printed_seconds).join(" ")
+  lost = lost_cells(instants, has_spans)
+  "{turn.speaker} {timecode.format(turn.start_ms)} {kept} {lost} {printed_seconds(extension_ms)}"
+}
+
+// The report's tables of turns, interruptions and spans, with one space between cells, and then its
+// warnings about spans.
+fn plain_report(
+  tracks: [Track],
+  listed: [Turn],
+  spans: [Turn],
+  has_details: Bool,
+) -> (List<Text>, List<Text>) {
+  has_spans = not spans.is_empty()
+  lost = if has_spans { "Interrupted Excused" } else { "Interrupted" }
+  var lines: List<Text> = ["Speaker Start Length Speaking Silent {lost} Extension"]
+  var details: List<Text> = ["", "Speaker Start End {lost} Tracks"], everything = List<Instant>()
+  for turn in listed {
+    instants = instants_of(tracks, turn, spans)
+    lines.push(turn_row(tracks, turn, instants, has_spans))
+    for run in runs_of(instants) {
+      times = "{timecode.format(run[0].ms)} {timecode.format(run[run.size - 1].ms + 1)}"
+      names = tracks_of(run, tracks.size - 1)
+      details.push("{turn.speaker} {times} {lost_cells(run, has_spans)} {names}")
+    }
+
+    everything.append(instants)
+  }
+
+  if everything.is_empty() { details[1] = "No interruptions were found." }
+  if has_details { lines.append(details) }
+  if has_spans { lines.append(["", "Start End Excused Reason"]) }
+  var warnings = List<Text>()
+  for at, span in spans {
+    (start, end) = (timecode.format(span.start_ms), timecode.format(span.end_ms))
+    excused_ms = everything.count(each => each.span == at)
+    lines.push("{start} {end} {printed_seconds(excused_ms)} {span.speaker}")
+    if excused_ms == 0 {
+      warnings.push("Warning: nothing was excused from {start} to {end}.")
+    }
+  }
+
+  (lines, warnings)
+}
+
+// Writes a list in any order, and returns it in order of time. Its rows often touch, or lie on the
+// edges of blocks.
+fn write_list(edit rng: Rng, label: Str, longest_ms: Int) -> List<Turn> {
+  var listed = List<Turn>(), start_ms = rng.below(2000)
+  while start_ms < meeting_ms {
+    reach_ms = (start_ms + rng.between(1, longest_ms)).round_up([1, 20][rng.below(2)])
+    end_ms = min(reach_ms, meeting_ms)
+    listed.push(Turn { speaker: "{label}{listed.size}", start_ms, end_ms })
+    start_ms = end_ms + rng.below(2) * rng.below(1500)
+  }
+
+  var rows = listed.map(row => {
+    "{row.speaker},{timecode.format(row.start_ms)},{timecode.format(row.end_ms)}\n"
+  })
+
+  rng.shuffle(edit rows)
+  write_file("{label}s.csv", "{label},start,end\n" + rows.join(""))
+  listed
+}
+
+// Returns the tracks, and the arguments that give them and any gains.
+fn write_tracks(edit rng: Rng) -> (List<Track>, Text) {
+  var heard = List<List<Decibels>>(), arguments = "--rate=50"
+  for at in 0..=rng.between(1, 5) {
+    samples = any_samples(edit rng, meeting_ms / 20 + at)
+    write_file("{at}.raw", to_pcm(samples))
+    heard.push(plain_levels(samples, 50))
+    arguments.add(" {at}.raw")
+  }
+
+  var tracks = plain_background.tracks(heard)
+  if rng.below(2) == 0 {
+    gains = List.filled_by(tracks.size - 1, _ => rng.between(-40, 40))
+    for at, gain in gains { tracks[at + 1].given_gain = Decibels(gain) }
+    arguments.add(" --gains={gains.map(gain => "{gain}").join(",")}")
+  }
+
+  (tracks, arguments)
+}
+
+test "the tables match the plain version's, with either option, both or neither" (seed: u32)
+    with scenarios {
+  scenarios.run(main.main, autostart: false, () => {
+    var rng = random.new(seed)
+    (tracks, arguments) = write_tracks(edit rng)
+    listed = write_list(edit rng, "speaker", 9000)
+    longest_ms = [30, 1000, 9000][rng.below(3)]
+    spans = write_list(edit rng, "reason", longest_ms)
+    for (has_details, has_spans) in [(false, false), (true, false), (false, true), (true, true)] {
+      var command = "speakers.csv {arguments} --threshold=200ms --round-up=500ms --cap=2200ms"
+      if has_details { command.add(" --details") }
+      if has_spans { command.add(" --excuse=reasons.csv") }
+      outcome = run_command(command)
+      if tracks.any(each => each.background > -10.0) {
+        expect outcome.exit_code == 2 and outcome.stderr.contains("the track is too noisy")
+        continue
+      }
+
+      (tables, warnings) =
+        plain_report(tracks, listed, spans[..if has_spans { spans.size } else { 0 }], has_details)
+      printed = outcome.stdout.lines().map(line => line.words().list().join(" "))
+      expect outcome.exit_code == 0 and not outcome.stdout.contains(" \n")
+      expect printed.first_items(tables.size + 1) == tables + [""]
+      expect printed[tables.size + 1].starts_with("An interruption is at least")
+      expect printed.last_items(warnings.size) == warnings
+      expect printed.count(line => line.contains("nothing was excused")) == warnings.size
+    }
+  })
+}
