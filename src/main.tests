@@ -245,7 +245,8 @@ test "a list that can't be read is refused" with scenarios {
 
 test "a failed read or write never passes for a report" with scenarios {
   with_meeting(() => {
-    command = "turns.csv podium.wav chair.wav"
+    write_file("spans.csv", "start,end,reason\n0:59,1:01,Applause\n")
+    command = "turns.csv podium.wav chair.wav" + each("", " --details --excuse spans.csv")
     right = run_command(command)
     outcome = simulate(only: [:error], () => run_command(command))
     match outcome.exit_code {
