@@ -3,7 +3,7 @@ part audit_proofs
 
 import cores
 import ./excuses { Span }
-import ./interruptions { Interruption }
+import ./interruptions { Interruption, parts_of }
 import ./periods { Period }
 import ./policy { Policy }
 import ./sound_rules
@@ -58,6 +58,24 @@ pub fn Meeting.findings(self, min_interruption_ms: Size, rules: Policy) -> List<
     @leaves_out_leakage(found) and @counts_board_talk(found, min_interruption_ms)
   }
 
+  // A turn's interruptions hold just the time that the rules call interrupted, and add up to it.
+  claim every found in result {
+    lists_time(found, sources.classify(@podium, @board, found.turn), min_interruption_ms)
+  }
+
+  claim every found in result {
+    found.interruptions.sum(each => each.heard_ms() - each.excused_ms) == found.times.interrupted_ms
+      and found.interruptions.sum(each => each.excused_ms) == found.times.excused_ms
+  }
+
+  // Just the part of that time that's inside the spans is excused.
+  claim every found in result { is_excused_by(found, @spans.map(span => span.period)) }
+
+  // Nobody's extension grows by it.
+  claim every found in result {
+    found.extension_ms <= rules.extension_ms(found.times.heard_ms())
+  }
+
   // Equal interrupted time earns an equal extension, which is the policy's.
   claim every found in result {
     found.extension_ms == rules.extension_ms(found.times.interrupted_ms)
@@ -79,6 +97,19 @@ spec fn Meeting.follows_rules(self, found: Finding, blocks: [Block], min_ms: Int
   sources.are_blocks_of(blocks, @podium, @board, found.turn)
     and found.times.heard_ms() == time_rules.interrupted_ms(blocks, min_ms, blocks.size)
     and found.times.speaking_ms == time_rules.speaking_ms(blocks, min_ms, blocks.size)
+}
+
+spec fn lists_time(found: Finding, blocks: [Block], min_ms: Int) -> Bool {
+  interruptions.is_interrupted_time(parts_of(found.interruptions), found.turn, blocks, min_ms)
+    and interruptions.are_joined(found.interruptions.map(each => each.parts))
+}
+
+spec fn is_excused_by(found: Finding, excused: [Period]) -> Bool {
+  interruptions.are_inside(parts_of(found.interruptions), found.turn)
+    and found.times.excused_ms == periods.total_shared_ms(parts_of(found.interruptions), excused)
+    and every each in found.interruptions {
+      each.excused_ms == periods.total_shared_ms(each.parts, excused)
+    }
 }
 
 spec fn Meeting.time_with(self, sound: sources.BoardSound, turn: Turn) -> Int {
@@ -110,6 +141,12 @@ fn Meeting.finding(
   excused: [Period],
 ) -> Finding {
   proved require periods.in_order(excused)
+  claim result.turn == @turns[at] and is_excused_by(result, excused)
+  claim lists_time(result, sources.classify(@podium, @board, result.turn), min_interruption_ms)
+  claim result.interruptions.sum(each => each.heard_ms() - each.excused_ms)
+      == result.times.interrupted_ms
+    and result.interruptions.sum(each => each.excused_ms) == result.times.excused_ms
+  claim result.extension_ms <= rules.extension_ms(result.times.heard_ms())
 
   turn = @turns[at]
   blocks = sources.classify(@podium, @board, turn)
@@ -123,6 +160,8 @@ fn Meeting.finding(
     extension_ms: rules.extension_ms(times.interrupted_ms),
   }
 
+  proof interruptions_add_up(found.interruptions, excused)
+  proof policy.longer_never_earns_less(rules, times.interrupted_ms, times.heard_ms())
   proof rules_are_fair(self, found, blocks, min_interruption_ms)
   found
 }
@@ -130,9 +169,34 @@ fn Meeting.finding(
 // How much a span excused, in all the turns together.
 pub data Ruling { span: Span, excused_ms: Size }
 
-// `findings` are this meeting's.
 pub fn Meeting.rulings(self, findings: [Finding]) -> List<Ruling> {
-  if @spans.is_empty() { return [] }
-  heard = findings.flat_map(found => found.interruptions.flat_map(each => each.parts))
+  proved require findings.map(found => found.turn) == @turns
+  proved require every found in findings { is_excused_by(found, @spans.map(span => span.period)) }
+
+  // Every span is recorded, with the interrupted time that's inside it.
+  claim result.size == @spans.size and every at, ruling in result {
+    ruling.span == @spans[at]
+      and ruling.excused_ms == ruling.span.period.shared_ms(all_parts(findings))
+  }
+
+  // That accounts for all the time that the turns were excused.
+  claim result.sum(ruling => ruling.excused_ms) == findings.sum(found => found.times.excused_ms)
+
+  spec excused = @spans.map(span => span.period)
+  var heard = List<Period>()
+  for at, found in findings {
+    invariant heard == all_parts(findings[..at]) and periods.in_order(heard)
+    invariant every part in heard { at > 0 and part.end_ms <= @turns[at - 1].end_ms }
+    invariant periods.total_shared_ms(heard, excused)
+      == findings[..at].sum(each => each.times.excused_ms)
+
+    heard.append(found.interruptions.flat_map(each => each.parts))
+  }
+
+  proof periods.sharing_is_mutual(heard, excused)
   @spans.map(span => Ruling { span, excused_ms: span.period.time_in(heard) })
+}
+
+spec fn all_parts(findings: [Finding]) -> [Period] {
+  findings.flat_map(found => parts_of(found.interruptions))
 }

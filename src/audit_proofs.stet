@@ -1,4 +1,5 @@
 // Shows that a finding which follows the rules leaves out leakage, and counts the board's talk.
+// Also shows that its interruptions add up to its times.
 part of audit
 
 proof fn rules_are_fair(meeting: Meeting, found: Finding, blocks: [Block], min_ms: Int) {
@@ -56,4 +57,16 @@ proof fn board_talk_is_counted(
   }
 
   time_rules.unbroken_talk_counts(blocks, min_ms, first, end)
+}
+
+proof fn interruptions_add_up(listed: [Interruption], excused: [Period]) {
+  require every each in listed {
+    each.excused_ms == periods.total_shared_ms(each.parts, excused)
+  }
+
+  claim listed.sum(each => each.excused_ms) == periods.total_shared_ms(parts_of(listed), excused)
+  claim listed.sum(each => each.heard_ms() - each.excused_ms)
+    == periods.total_ms(parts_of(listed)) - listed.sum(each => each.excused_ms)
+
+  if listed.size > 0 { interruptions_add_up(listed[..listed.size - 1], excused) }
 }

@@ -3,6 +3,7 @@ import ./levels { block_ms }
 import ./periods { Period }
 import ./sources { Block, Place }
 import ./tally
+import ./time_rules
 import ./turns { Turn }
 
 // Interrupted time on both sides of a gap of up to this long is one interruption.
@@ -19,9 +20,47 @@ type Parts = List<Period> where it.size > 0
 pub fn Interruption.start_ms(self) -> Size { @parts[0].start_ms }
 pub fn Interruption.end_ms(self) -> Size { @parts[@parts.size - 1].end_ms }
 
+pub spec fn Interruption.heard_ms(self) -> Int { periods.total_ms(@parts) }
+
 // The time that's left after excusing.
 pub fn Interruption.interrupted_ms(self) -> Int {
+  claim result == @heard_ms() - @excused_ms
+
   @parts.sum(part => part.length_ms()) - @excused_ms
+}
+
+pub spec fn parts_of(found: [Interruption]) -> [Period] { found.flat_map(each => each.parts) }
+
+spec fn fill(blocks: [Block], turn: Turn) -> Bool {
+  blocks.size == turn.end_block() - turn.first_block()
+    and every at, block in blocks { block.ms == turn.ms_in(turn.first_block() + at) }
+}
+
+pub spec fn are_inside(parts: [Period], turn: Turn) -> Bool {
+  periods.in_order(parts) and every part in parts {
+    turn.start_ms <= part.start_ms and part.end_ms <= turn.end_ms
+  }
+}
+
+// Whether the parts hold each millisecond that the rules call interrupted, once, and no other.
+pub spec fn is_interrupted_time(parts: [Period], turn: Turn, blocks: [Block], min_ms: Int) -> Bool {
+  fill(blocks, turn)
+    and are_inside(parts, turn)
+    and periods.total_ms(parts) == time_rules.interrupted_ms(blocks, min_ms, blocks.size)
+    and every ms in turn.start_ms..turn.end_ms {
+      (any part in parts { part.has(ms) })
+        == time_rules.is_interrupted(blocks, min_ms, ms / 20 - turn.first_block())
+    }
+}
+
+// Whether no gap within a run is over a second, and every gap between runs is.
+pub spec fn are_joined(runs: [Parts]) -> Bool {
+  (every run in runs {
+    every at in 1..run.size { run[at].start_ms - run[at - 1].end_ms <= 1000 }
+  })
+    and every at in 1..runs.size {
+      runs[at][0].start_ms - runs[at - 1][runs[at - 1].size - 1].end_ms > 1000
+    }
 }
 
 // `blocks` are the turn's. The result is in order of time.
@@ -31,22 +70,50 @@ pub fn find(
   min_interruption_ms: Size,
   excused: [Period],
 ) -> List<Interruption> {
-  proved require periods.in_order(excused)
+  proved require fill(blocks, turn) and periods.in_order(excused)
+  claim is_interrupted_time(parts_of(result), turn, blocks, min_interruption_ms)
+  claim are_joined(result.map(each => each.parts))
+  claim every each in result {
+    each.excused_ms == periods.total_shared_ms(each.parts, excused)
+  }
 
-  join(interrupted_time(turn, blocks, min_interruption_ms)).map(parts => {
-    Interruption {
-      parts,
-      tracks: tracks_to_hear(turn, blocks, parts),
-      excused_ms: parts.sum(part => part.time_in(excused)),
-    }
+  runs = join(interrupted_time(turn, blocks, min_interruption_ms))
+  found = runs.map(parts => Interruption {
+    parts,
+    tracks: tracks_to_hear(turn, blocks, parts),
+    excused_ms: excused_time(parts, excused),
   })
+
+  proof flat_map_same(found, each => each.parts, runs, run => run)
+  prove found.map(each => each.parts) == runs
+  found
+}
+
+fn excused_time(parts: [Period], excused: [Period]) -> Size {
+  proved require periods.in_order(excused)
+  claim result == periods.total_shared_ms(parts, excused) and result <= periods.total_ms(parts)
+
+  var excused_ms = 0
+  for part in parts { excused_ms += part.time_in(excused) }
+  excused_ms
 }
 
 // Each period is an unbroken run of interrupted blocks.
 fn interrupted_time(turn: Turn, blocks: [Block], min_interruption_ms: Size) -> List<Period> {
+  proved require fill(blocks, turn)
+  claim is_interrupted_time(result, turn, blocks, min_interruption_ms)
+
   categories = tally.categorize(blocks, min_interruption_ms)
   var found = List<Period>(), end_ms = turn.start_ms
   for at, block in blocks {
+    invariant end_ms == min(max((turn.first_block() + at) * 20, turn.start_ms), turn.end_ms)
+    invariant are_inside(found, turn) and every part in found { part.end_ms <= end_ms }
+    invariant periods.total_ms(found) == time_rules.interrupted_ms(blocks, min_interruption_ms, at)
+    invariant every ms in turn.start_ms..end_ms {
+      (any part in found { part.has(ms) })
+        == (categories[ms / 20 - turn.first_block()] == :interrupted)
+    }
+
     start_ms = end_ms
     end_ms += block.ms
     if categories[at] != :interrupted { continue }
@@ -61,8 +128,13 @@ fn interrupted_time(turn: Turn, blocks: [Block], min_interruption_ms: Size) -> L
 }
 
 fn join(parts: [Period]) -> List<Parts> {
+  claim result.flat_map(run => run) == parts and are_joined(result)
+
   var runs = List<Parts>()
   for at, part in parts {
+    invariant runs.flat_map(run => run) == parts[..at] and are_joined(runs)
+    invariant if at == 0 { runs.is_empty() } else { runs.last()?.last() == parts[at - 1] }
+
     if at > 0 and part.start_ms - parts[at - 1].end_ms <= max_gap_ms {
       runs[runs.size - 1].push(part)
     } else {

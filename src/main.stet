@@ -238,7 +238,6 @@ fn run(options: Options) -> Text {
   meeting = read_meeting(options)
   all_findings = meeting.findings(min_interruption_ms, rules)
   prove all_findings.map(found => found.turn) == meeting.turns
-  rulings = meeting.rulings(all_findings)
 
   (podium_name, board_names) = (options.podium.text(), options.board.map(file => file.text()))
   has_spans = options.excuse is not none
@@ -247,6 +246,7 @@ fn run(options: Options) -> Text {
     sections.push(report.interruptions_table(all_findings, board_names, has_spans))
   }
 
+  rulings = meeting.rulings(all_findings)
   if has_spans { sections.push(report.rulings_table(rulings)) }
   sections.push(
     report.policy_lines(min_interruption_ms, rules)
