@@ -1,12 +1,34 @@
 // The spans of time that the clerk has heard and ruled out.
 import ./periods { Period }
-import ./turns
+import ./turns { Sheet, Turn }
 
 pub data Span { period: Period, reason: Text }
 
+// Whether there's one span for each row that isn't blank, with its reason and times, and no other.
+pub spec fn are_listed(spans: [Span], sheet: Sheet) -> Bool {
+  sheet.lists(spans.map(as_row), "reason")
+}
+
+spec fn as_row(span: Span) -> Turn {
+  Turn { speaker: span.reason, start_ms: span.period.start_ms, end_ms: span.period.end_ms }
+}
+
 // Returns the spans in order of time. `recorded_ms` is the length of the shortest track.
 pub fn parse(text: Str, recorded_ms: Size) -> List<Span> {
-  turns.parse(text, recorded_ms, :span).map(row => {
+  claim if succeeds {
+    turns.read_sheet(text) returns sheet and are_listed(result, sheet)
+  }
+
+  claim if succeeds { periods.in_order(result.map(span => span.period)) }
+  claim if succeeds {
+    every span in result { span.period.end_ms <= recorded_ms }
+  }
+
+  rows = turns.parse(text, recorded_ms, :span)
+  spans = rows.map(row => {
     Span { period: Period { start_ms: row.start_ms, end_ms: row.end_ms }, reason: row.speaker }
   })
+
+  prove spans.map(as_row) == rows
+  spans
 }

@@ -137,6 +137,23 @@ fn read_meeting(options: Options) -> Meeting {
     }
   }
 
+  // The spans are just those in the clerk's file, and are on every track too.
+  claim if succeeds and options.excuse is none { result.spans.is_empty() }
+  claim if succeeds and options.excuse is some(file) {
+    any io.read_text(path, _) returned text {
+      path == file.path()
+        and turns.read_sheet(text) returns sheet
+        and excuses.are_listed(result.spans, sheet)
+    }
+  }
+
+  claim if succeeds {
+    every span in result.spans {
+      span.period.end_ms <= result.podium.length_ms
+        and every each in result.board { span.period.end_ms <= each.length_ms }
+    }
+  }
+
   var files: List<TrackFile> = [open_track(options.podium, options.rate)]
   var recorded_ms = files[0].length_ms()
   for file in options.board {
@@ -213,6 +230,21 @@ fn run(options: Options) -> Text {
     are_names(options, podium_name, board_names)
       and last Meeting.findings(judged, _, _) returned _
       and identical(judged, shown)
+  }
+
+  // With --excuse, the report shows the excused time, and the record of the spans that were
+  // applied.
+  claim before report.findings_table(_, shows_excused) {
+    shows_excused == (options.excuse is not none)
+  }
+
+  claim if succeeds and options.excuse is not none { report.rulings_table called }
+  claim before report.rulings_table(shown) {
+    last Meeting.findings(judged, _, _) returned found
+      and last Meeting.rulings(ruled, findings) returned recorded
+      and identical(judged, ruled)
+      and findings == found
+      and shown == recorded
   }
 
   // The report begins with the table of the findings just as they were worked out.

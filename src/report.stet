@@ -109,6 +109,14 @@ fn interruption_row(
 }
 
 pub fn rulings_table(rulings: [Ruling]) -> Text {
+  trim_lines(unicode.format_table(ruling_rows(rulings), [:right, :right, :right, :left]))
+}
+
+fn ruling_rows(rulings: [Ruling]) -> List<List<Text>> {
+  // Each span has a row, with what it excused beside its reason.
+  claim result.size == rulings.size + 1 and result[0] == ["Start", "End", "Excused", "Reason"]
+  claim every at, ruling in rulings { shows_ruling(result[at + 1], ruling) }
+
   var rows: List<List<Text>> = [["Start", "End", "Excused", "Reason"]]
   for ruling in rulings {
     rows.push([
@@ -119,7 +127,15 @@ pub fn rulings_table(rulings: [Ruling]) -> Text {
     ])
   }
 
-  trim_lines(unicode.format_table(rows, [:right, :right, :right, :left]))
+  rows
+}
+
+spec fn shows_ruling(row: [Text], ruling: Ruling) -> Bool {
+  row.size == 4
+    and row[0] == timecode.format(ruling.span.period.start_ms)
+    and row[1] == timecode.format(ruling.span.period.end_ms)
+    and row[2] == seconds(ruling.excused_ms)
+    and row[3] == ruling.span.reason
 }
 
 // A table's lines aren't padded, but a name or a reason in its last column can itself end in a
