@@ -142,6 +142,7 @@ fn Meeting.finding(
 ) -> Finding {
   proved require periods.in_order(excused)
   claim result.turn == @turns[at] and is_excused_by(result, excused)
+  claim @leaves_out_leakage(result) and @counts_board_talk(result, min_interruption_ms)
   claim lists_time(result, sources.classify(@podium, @board, result.turn), min_interruption_ms)
   claim result.interruptions.sum(each => each.heard_ms() - each.excused_ms)
       == result.times.interrupted_ms

@@ -24,11 +24,7 @@ pub fn parse(text: Str, recorded_ms: Size) -> List<Span> {
     every span in result { span.period.end_ms <= recorded_ms }
   }
 
-  rows = turns.parse(text, recorded_ms, :span)
-  spans = rows.map(row => {
+  turns.parse(text, recorded_ms, :span).map(row => {
     Span { period: Period { start_ms: row.start_ms, end_ms: row.end_ms }, reason: row.speaker }
   })
-
-  prove spans.map(as_row) == rows
-  spans
 }

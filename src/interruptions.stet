@@ -85,7 +85,6 @@ pub fn find(
   })
 
   proof flat_map_same(found, each => each.parts, runs, run => run)
-  prove found.map(each => each.parts) == runs
   found
 }
 
