@@ -38,8 +38,52 @@ PODIUM and each BOARD hold one microphone's track, in mono 16-bit PCM. A track i
 | `--cap TIME` | The longest extension, after rounding | none |
 | `--quiet-at TIME` | The start of a second in which nobody talks, written as in TURNS | none |
 | `--gains LIST` | Each board microphone's gain against the podium's, as in `0,-10` | guessed |
+| `--details` | Lists each interruption, and where to listen | off |
+| `--excuse FILE` | Spans of time that the clerk has ruled out | none |
 
 It exits with 2 if an option or an input is wrong, and with 3 if the report couldn't be written.
+
+## Settling a complaint
+Say that a board member objects to Bo's extension in the meeting above.
+
+**1. List** the interruptions, by adding `--details`:
+
+    Speaker             Start          End  Interrupted  Tracks
+    Bo Lindqvist  0:00:50.000  0:00:57.500       7.500s  chair.wav
+    Carmen Diaz   0:01:20.000  0:01:24.000       4.000s  chair.wav
+
+A row joins one turn's interrupted time across gaps of up to a second, and Interrupted leaves out the gaps. Tracks has the board microphone whose own sound was loudest for the longest, allowing for gain, and then any other that was loudest for at least a quarter of that sound.
+
+**2. Listen** to those tracks from Start to End. They say where the sound was loudest, and not who made it. Say that from 0:53 the chair is answering Bo's own question.
+
+**3. Excuse** that time, in a file such as excused.csv:
+
+    start,end,reason
+    0:53,0:58,"Answer, as Bo asked"
+
+It's read just as TURNS is, with `reason` in place of `speaker`. Spans come in any order and may touch, but can't overlap, lack a reason or run past a track's end. A file with no spans is refused. A span may cover part of an interruption or several turns, and excuses every track's sound in that time.
+
+**4. Run again,** with the same options as before:
+
+    ../comment-audit turns.csv podium.wav chair.wav --round-up 5s --cap 1m --details --excuse excused.csv
+
+The report now begins:
+
+    Speaker             Start   Length  Speaking  Silent  Interrupted  Excused  Extension
+    Ann Okafor    0:00:05.000  30.000s   27.000s  3.000s       0.000s   0.000s     0.000s
+    Bo Lindqvist  0:00:37.000  30.000s   21.500s  1.000s       3.000s   4.500s     5.000s
+    Carmen Diaz   0:01:09.000  30.000s   26.000s  0.000s       4.000s   0.000s     5.000s
+
+    Speaker             Start          End  Interrupted  Excused  Tracks
+    Bo Lindqvist  0:00:50.000  0:00:57.500       3.000s   4.500s  chair.wav
+    Carmen Diaz   0:01:20.000  0:01:24.000       4.000s   0.000s  chair.wav
+
+          Start          End  Excused  Reason
+    0:00:53.000  0:00:58.000   4.500s  Answer, as Bo asked
+
+Only interrupted time is excused, so speaking and silent time never change. What's left counts however brief it is, and the threshold, rounding and cap go by that alone. So excusing a little can take a turn under `--threshold`, and cost it the whole extension.
+
+A span that excused nothing may be mistyped, so it gets a warning after any on the tracks. The exit code is still 0. A mistyped span that lands on another interruption gets no warning, so check the table of spans.
 
 ## When a guess is wrong
 Each track's background and each microphone's gain are guessed from the levels. Where a guess is doubtful, the report ends with a warning, and the exit code is still 0. Warnings go by track, podium first, and then in this order:
@@ -63,9 +107,10 @@ The report states each of these that's given, so that the audit can be repeated.
 2. A block holds sound if it's 10 dB over its track's background (src/background.stet, src/track.stet).
 3. For each turn, it measures how loudly each board microphone hears the speaker. Sound near that level, or its echo, is leakage, and louder sound is the board's own (src/sources.stet).
 4. The board's own sound is interrupted time, the podium's is otherwise speaking time, and the rest is silent (src/tally.stet).
+5. Interrupted time is joined into interruptions, and any inside the clerk's spans becomes excused time (src/interruptions.stet).
 
 ## Speed
-Four hours from eight microphones at 48 kHz (11 GB), with 70 turns of three minutes, take about 0.45 s and 11 MB on four cores, if the files are already cached. Four fifths of that time is the kernel copying the samples. From disk, it goes at the disk's speed.
+Four hours from eight microphones at 48 kHz (11 GB), with 70 turns of three minutes, take about 0.45 s and 11 MB on four cores, if the files are already cached. Four fifths of that time is the kernel copying the samples. From disk, it goes at the disk's speed. `--details` and `--excuse` read no more samples, and with 143 spans they add no time that can be measured. A thousand times as many add about 0.4 s and 60 MB.
 
 Every sample in a turn is read, and its block's level is kept in 10 bits. The time between turns only bears on the backgrounds, so just enough of it is read to be sure of them (src/survey.stet). The answers are the same as if all of it were.
 
@@ -77,11 +122,13 @@ To time it:
     time ../comment-audit turns.csv podium.wav board*.wav
 
 ## What's proved
-These start from each track's levels and background, and from the cells of the clerk's list. A microphone's "gain" is the one in `--gains`, or else a guess: how much louder its background is than the podium's. Nothing proves that a background or a gain is true.
+These start from each track's levels and background, and from the cells of the clerk's lists. A microphone's "gain" is the one in `--gains`, or else a guess: how much louder its background is than the podium's. Nothing proves that a background or a gain is true.
 
 **Time**
+
+After the first two of these, interrupted time includes any that's excused.
 - A block's SIMD energy is exactly the plain version's.
-- Each turn's speaking, silent and interrupted time add up to its length, to the millisecond.
+- Each turn's speaking, silent, interrupted and excused time add up to its length, to the millisecond.
 - Each block of a turn is quiet, leakage or direct just as src/sound_rules.stet says, for any number of board microphones. That includes measuring the leakage and the podium's echo. Direct sound on one microphone is enough, and leakage on many never adds up to it.
 - Given those blocks, and which have the speaker's own voice, a turn's interrupted and speaking time are exactly what src/time_rules.stet says. Finding the speaker's own voice is only tested.
 - A block that's classified as leakage from the podium is never interrupted time. A turn in which no board sound is classified as direct has no interrupted time.
@@ -94,7 +141,16 @@ These start from each track's levels and background, and from the cells of the c
 - Given a quiet second, a track's background is its loudest block that overlaps it, or its guess if any of those is at digital silence. No quiet second is accepted that ends after a track does. Passing the option, the files and the guesses to that rule is only tested, and so is accepting a second that fits.
 - A track has each warning exactly when its condition holds. Printing those in order, under the right names, is only tested.
 
+**Interruptions and excusing**
+- A turn's interruptions hold each millisecond of its interrupted and excused time once, in order, and nothing else. They add up to exactly its interrupted and its excused time. No gap inside one is over a second, and every gap between two of a turn's is. Choosing their tracks and printing their table, with its Start and End, are only tested.
+- The excused time of a turn, and of each interruption, is exactly the part of that time that's inside the spans.
+- The spans are those in the clerk's file, with their times and reasons. They're in order, don't overlap and fit in every track. Without `--excuse`, there are none. As with the turns, splitting the CSV, reading a time and accepting a right list are only tested.
+- Each span has a row, with its reason and exactly the time that it excused. Those times add up to all the turns' excused time. Laying out that table, putting it in the report and warning of a span that excused nothing are only tested.
+- No extension is longer than it would be with nothing excused.
+
 **Extensions**
+
+Here interrupted time is what's left after excusing.
 - Equal interrupted time earns an equal extension, and more never earns less.
 - An extension covers the interrupted time, unless that's under the threshold or the cap is reached. It never passes the cap, and adds less than one rounding step.
 - The policy that's applied is the one in the options.
@@ -111,12 +167,12 @@ These start from each track's levels and background, and from the cells of the c
 ## What's only tested
 Reading the files, turning a block's energy into its level, keeping each level under the right microphone, guessing backgrounds, and printing the report. So is the rule that leaving samples unread never changes an answer. The program as a whole isn't proved never to panic: some indexes, sums and ranges are checked as it runs.
 
-The fast code for levels, backgrounds and classification is compared with plain versions that look at every block, on generated tracks and files (src/decibels.tests, src/plain_background.tests, src/plain_sources.tests, src/survey.tests). src/main.tests reads the report back for generated lists of turns, and runs the command on a failing disk. src/guesses.tests compares the report's times, backgrounds and warnings with the plain versions', with `--quiet-at`, `--gains`, both and neither.
+The fast code for levels, backgrounds and classification is compared with plain versions that look at every block, on generated tracks and files (src/decibels.tests, src/plain_background.tests, src/plain_sources.tests, src/survey.tests). src/main.tests reads the report back for generated lists of turns, and runs the command on a failing disk. src/guesses.tests compares the report's times, backgrounds and warnings with the plain versions', with `--quiet-at`, `--gains`, both and neither. src/plain_complaints.tests compares the tables and warnings of `--details` and `--excuse` with a version that goes through each millisecond.
 
 No proof says that the rules tell real talk from leakage. Accuracy has only been tried on synthetic sound, and never on a real meeting. In the generated rooms of src/audit.tests, a speaker who's left alone gets no interrupted time. Four seconds of the chair's talk measure 3.7 to 4.3 s if the speaker yields, and 3.2 to 4.3 s if both talk. The halls of src/halls.tests have two to four board microphones, which may be muted for part or all of the meeting, with or without a hiss. There the board's own echo can add another 0.2 s. The same limits hold if the true gains and a quiet second are given.
 
 Energy doesn't say what a sound is, so listen to a turn that's disputed:
-- Applause, a gavel or rustling paper at a board microphone can count as an interruption. So can a speaker who walks away from the podium during a turn, or goes on after the podium's microphone is cut.
+- Applause, a gavel or rustling paper at a board microphone can count as an interruption. So can a speaker who walks away from the podium during a turn, or goes on after the podium's microphone is cut. Use `--excuse`.
 - A track has one background for the whole meeting. Five seconds of a fan or a murmuring crowd, at any time, can raise it as far as -45 dB, and talk under -35 dB then counts as silence in every turn. Use `--quiet-at`.
 - A board microphone with a louder background than the podium's is taken to be turned up, even if the cause is a fan, a hum or a DC offset. On one that's muted in every pause, a second of mumbling can do the same. With some 20 dB between them, a member who takes over most of a turn can be counted as the speaker. Use `--gains`.
 - If a muted microphone is never on for a second when nobody talks, or its noise is over -45 dB, its background is shown as -90.3 dB. Padding over 2% of a track with digital silence counts as muting it. Its noise and gain are then unknown, so the speaker's pauses or loud leakage can count as an interruption. The same goes for a mute that hisses, without five seconds of quiet, and that may get no warning. Use `--gains`, and `--quiet-at` if the microphone was ever on for a quiet second.
