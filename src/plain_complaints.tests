@@ -156,11 +156,6 @@ test "the tables match the plain version's, with either option, both or neither"
       if has_details { command.add(" --details") }
       if has_spans { command.add(" --excuse=reasons.csv") }
       outcome = run_command(command)
-      if tracks.any(each => each.background > -10.0) {
-        expect outcome.exit_code == 2 and outcome.stderr.contains("the track is too noisy")
-        continue
-      }
-
       (tables, warnings) =
         plain_report(tracks, listed, spans[..if has_spans { spans.size } else { 0 }], has_details)
       printed = outcome.stdout.lines().map(line => line.words().list().join(" "))
