@@ -1,14 +1,14 @@
 # Notes
 
 ## Open questions
-None.
+- **Who is shortened when several extensions tie for the longest under `--total-cap`?** The ticket shortens "the longest" and stops as soon as they fit. Taken one turn at a time, that could break rules 4 and 5, so those rules decide. The turn that lost the least time goes first, and turns that lost exactly the same time go together, even if shortening just one would fit. So two turns that each lost 5.2 s get 5 s each under a limit of 11 s, and a second goes unused. If one lost 5.3 s, it keeps 6 s. The other way to keep both rules is to shorten all of the longest at once, which leaves more of the limit unused.
 
 ## Rules that must always hold
 1. The fast energy of a block is exactly the plain sum of its squared samples.
 2. A turn's speaking, silent, interrupted and excused time add up to its length.
 3. Sound classified as leakage from the podium never counts as an interruption.
 4. Equal interrupted time always earns an equal extension.
-5. Being interrupted for longer never earns less, and nobody gets back less than they lost, unless the board's threshold or cap says so. Excused time isn't lost.
+5. Being interrupted for longer never earns less, and nobody gets back less than they lost, unless the board's threshold, cap or total cap says so. Excused time isn't lost.
 6. No turn is judged on time that a track didn't record.
 7. Leaving samples between turns unread never changes an answer.
 8. Unbroken direct sound from the board that lasts for `--min-interruption` always counts, as interrupted or excused time, whichever microphone hears it.
@@ -17,10 +17,14 @@ None.
 11. Every turn is judged by the backgrounds that the report shows and any gains that it states, each on its own microphone.
 12. A turn's listed interruptions add up to exactly its interrupted and its excused time.
 13. Excusing moves just the interrupted time that's inside the spans, and all of it is on the record beside a reason.
-14. Nobody's extension grows by excusing.
+14. What a turn is due never grows by excusing. Its extension can grow only under `--total-cap`, and only if another turn's time is excused.
+15. The extensions never add up to more than `--total-cap`.
+16. Nobody gets more than they're due, and if all that's due fits, everybody gets just that.
+17. `--total-cap` changes no measured time, listed interruption or excused span.
 
 ## Other rules
 - By default, the board's policy gives all interrupted time back, rounded up to a whole second. Options set a threshold, another step and a cap.
+- While the extensions add up to more than `--total-cap`, the longest is shortened to the next lower multiple of the rounding step. Any of the limit that's then left over isn't given out.
 - A turn that ran long earns no less, so the promised length of a turn isn't an input.
 - A board member who talks while the speaker is quiet interrupts, since a speaker who yields has still lost the time. So an answer that the speaker asked for counts too, unless the clerk excuses it.
 - A cut podium microphone is judged like any other time: interrupted while the board's microphones hear the speaker go on, and otherwise silent.
