@@ -72,13 +72,11 @@ pub fn Meeting.findings(self, min_interruption_ms: Size, rules: Policy) -> List<
   claim every found in result { is_excused_by(found, @spans.map(span => span.period)) }
 
   // Nobody's extension grows by it.
-  claim every found in result {
-    found.extension_ms <= rules.extension_ms(found.times.heard_ms())
-  }
+  claim every found in result { found.extension_ms <= rules.due_ms(found.times.heard_ms()) }
 
   // Equal interrupted time earns an equal extension, which is the policy's.
   claim every found in result {
-    found.extension_ms == rules.extension_ms(found.times.interrupted_ms)
+    found.extension_ms == rules.due_ms(found.times.interrupted_ms)
   }
 
   claim every a in result {
@@ -147,7 +145,7 @@ fn Meeting.finding(
   claim result.interruptions.sum(each => each.heard_ms() - each.excused_ms)
       == result.times.interrupted_ms
     and result.interruptions.sum(each => each.excused_ms) == result.times.excused_ms
-  claim result.extension_ms <= rules.extension_ms(result.times.heard_ms())
+  claim result.extension_ms <= rules.due_ms(result.times.heard_ms())
 
   turn = @turns[at]
   blocks = sources.classify(@podium, @board, turn)
@@ -158,7 +156,7 @@ fn Meeting.finding(
     turn,
     times,
     interruptions: listed,
-    extension_ms: rules.extension_ms(times.interrupted_ms),
+    extension_ms: rules.due_ms(times.interrupted_ms),
   }
 
   proof interruptions_add_up(found.interruptions, excused)

@@ -8,7 +8,7 @@ pub data Policy {
 
 pub type StepMs = Size where it > 0
 
-pub fn Policy.extension_ms(self, interrupted_ms: Size) -> Int {
+pub fn Policy.due_ms(self, interrupted_ms: Size) -> Int {
   claim result >= 0
   claim if interrupted_ms == 0 or interrupted_ms < @threshold_ms { result == 0 }
   claim if @cap_ms is some(cap) { result <= cap }
@@ -26,5 +26,5 @@ pub fn Policy.extension_ms(self, interrupted_ms: Size) -> Int {
 pub proof fn longer_never_earns_less(policy: Policy, shorter_ms: Size, longer_ms: Size) {
   require shorter_ms <= longer_ms
 
-  claim policy.extension_ms(shorter_ms) <= policy.extension_ms(longer_ms)
+  claim policy.due_ms(shorter_ms) <= policy.due_ms(longer_ms)
 }
