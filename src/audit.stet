@@ -35,7 +35,13 @@ pub fn Meeting.new(
   Meeting { podium, board, turns: listed, spans }
 }
 
-pub data Finding { turn: Turn, times: Tally, interruptions: List<Interruption>, extension_ms: Int }
+pub data Finding {
+  turn: Turn,
+  times: Tally,
+  interruptions: List<Interruption>,
+  due_ms: Int,  // What the extension would be with no total cap.
+  extension_ms: Int,
+}
 
 pub fn Meeting.findings(self, min_interruption_ms: Size, rules: Policy) -> List<Finding> {
   // Every turn is reported, and its categories add up to its length.
@@ -71,14 +77,14 @@ pub fn Meeting.findings(self, min_interruption_ms: Size, rules: Policy) -> List<
   // Just the part of that time that's inside the spans is excused.
   claim every found in result { is_excused_by(found, @spans.map(span => span.period)) }
 
-  // Nobody's extension grows by it.
-  claim every found in result { found.extension_ms <= rules.due_ms(found.times.heard_ms()) }
+  // What a turn is due never grows by it.
+  claim every found in result { found.due_ms <= rules.due_ms(found.times.heard_ms()) }
 
-  // Equal interrupted time earns an equal extension, which is the policy's.
-  claim every found in result {
-    found.extension_ms == rules.due_ms(found.times.interrupted_ms)
-  }
+  // What's due and what's given are both the policy's.
+  claim every found in result { found.due_ms == rules.due_ms(found.times.interrupted_ms) }
+  claim result.map(found => found.extension_ms) == rules.extensions(losses_of(result))
 
+  // Equal interrupted time earns an equal extension.
   claim every a in result {
     every b in result {
       if a.times.interrupted_ms == b.times.interrupted_ms { a.extension_ms == b.extension_ms }
@@ -86,9 +92,17 @@ pub fn Meeting.findings(self, min_interruption_ms: Size, rules: Policy) -> List<
   }
 
   excused = @spans.map(span => span.period)
-  cores.map(List.filled_by(@turns.size, at => at), at => {
+  var all = cores.map(List.filled_by(@turns.size, at => at), at => {
     @finding(at, min_interruption_ms, rules, excused)
   })
+
+  extensions = rules.extensions(losses_of(all))
+  for at, edit found in all { found.extension_ms = extensions[at] }
+  all
+}
+
+fn losses_of(findings: [Finding]) -> List<Size> {
+  findings.map(found => found.times.interrupted_ms)
 }
 
 spec fn Meeting.follows_rules(self, found: Finding, blocks: [Block], min_ms: Int) -> Bool {
@@ -131,6 +145,7 @@ spec fn Meeting.counts_board_talk(self, found: Finding, min_ms: Int) -> Bool {
   }
 }
 
+// The extension is all that's due, since the total cap can't be applied to one turn alone.
 fn Meeting.finding(
   self,
   at: Size,
@@ -145,19 +160,15 @@ fn Meeting.finding(
   claim result.interruptions.sum(each => each.heard_ms() - each.excused_ms)
       == result.times.interrupted_ms
     and result.interruptions.sum(each => each.excused_ms) == result.times.excused_ms
-  claim result.extension_ms <= rules.due_ms(result.times.heard_ms())
+  claim result.due_ms <= rules.due_ms(result.times.heard_ms())
 
   turn = @turns[at]
   blocks = sources.classify(@podium, @board, turn)
   listed = interruptions.find(turn, blocks, min_interruption_ms, excused)
   var times = tally.count(blocks, min_interruption_ms)
   times.excuse(listed.sum(each => each.excused_ms))
-  found = Finding {
-    turn,
-    times,
-    interruptions: listed,
-    extension_ms: rules.due_ms(times.interrupted_ms),
-  }
+  due_ms = rules.due_ms(times.interrupted_ms)
+  found = Finding { turn, times, interruptions: listed, due_ms, extension_ms: due_ms }
 
   proof interruptions_add_up(found.interruptions, excused)
   proof policy.longer_never_earns_less(rules, times.interrupted_ms, times.heard_ms())

@@ -1,12 +1,7 @@
 // Runs the real main as a clerk does to settle a complaint.
 import server/scenarios { CommandResult, run_command, write_file }
 import ./main
-import ./signals { to_pcm }
-
-// At 50 samples a second, a sample is a block. Each amplitude is held for its milliseconds.
-fn write_track(name: Str, parts: [(i16, Int)]) {
-  write_file(name, to_pcm(parts.flat_map(((amplitude, ms)) => List.filled(ms / 20, amplitude))))
-}
+import ./signals { write_track }
 
 fn run_audit(rows: Str, options: Str, board: Str = "chair.raw") -> CommandResult {
   write_file("turns.csv", "speaker,start,end\n{rows}\n")

@@ -31,6 +31,7 @@ data Options {
   threshold: Length = 0s,            // a turn that lost less than this earns nothing
   round_up: Step = 1s,               // round extensions up to a multiple of this
   cap: Length?,                      // the longest extension
+  total_cap: Length?,                // the most that all the extensions may add up to
   quiet_at: QuietSecond?,            // the start of a second in which nobody talks
   gains: Gains?,                     // each board microphone's gain against the podium's, in dB
   details: Bool,                     // list each interruption, and where to listen
@@ -191,7 +192,7 @@ spec fn are_names(options: Options, podium: [u8], board: [Str]) -> Bool {
 
 fn run(options: Options) -> Text {
   // The table's turns are all of those in the clerk's file, with their names and times, in order.
-  claim before report.findings_table(findings, _) {
+  claim before report.findings_table(findings, _, _) {
     any io.read_text(path, _) returned text {
       path == options.turns.path()
         and turns.read_sheet(text) returns sheet
@@ -199,7 +200,7 @@ fn run(options: Options) -> Text {
     }
   }
 
-  claim before report.findings_table(findings, _) {
+  claim before report.findings_table(findings, _, _) {
     turns.in_order(findings.map(found => found.turn))
   }
 
@@ -209,6 +210,7 @@ fn run(options: Options) -> Text {
       and policy.threshold_ms == options.threshold.ms()
       and policy.step_ms == options.round_up.ms()
       and policy.cap_ms == options.cap?.ms()
+      and policy.total_cap_ms == options.total_cap?.ms()
   }
 
   // The turns are judged by the gains that the report states.
@@ -234,7 +236,7 @@ fn run(options: Options) -> Text {
 
   // With --excuse, the report shows the excused time, and the record of the spans that were
   // applied.
-  claim before report.findings_table(_, shows_excused) {
+  claim before report.findings_table(_, shows_excused, _) {
     shows_excused == (options.excuse is not none)
   }
 
@@ -247,8 +249,13 @@ fn run(options: Options) -> Text {
       and shown == recorded
   }
 
+  // With --total-cap, it shows what was due too.
+  claim before report.findings_table(_, _, shows_due) {
+    shows_due == (options.total_cap is not none)
+  }
+
   // The report begins with the table of the findings just as they were worked out.
-  claim before report.findings_table(findings, _) {
+  claim before report.findings_table(findings, _, _) {
     last Meeting.findings returned found and found == findings
   }
 
@@ -265,6 +272,7 @@ fn run(options: Options) -> Text {
     threshold_ms: options.threshold.ms(),
     step_ms: options.round_up.ms(),
     cap_ms: options.cap?.ms(),
+    total_cap_ms: options.total_cap?.ms(),
   }
 
   meeting = read_meeting(options)
@@ -273,7 +281,8 @@ fn run(options: Options) -> Text {
 
   (podium_name, board_names) = (options.podium.text(), options.board.map(file => file.text()))
   has_spans = options.excuse is not none
-  var sections: List<Text> = [report.findings_table(all_findings, has_spans)]
+  has_total_cap = options.total_cap is not none
+  var sections: List<Text> = [report.findings_table(all_findings, has_spans, has_total_cap)]
   if options.details {
     sections.push(report.interruptions_table(all_findings, board_names, has_spans))
   }

@@ -15,8 +15,8 @@ type Seconds = Decimal(3)
 // Times are printed to the millisecond, so that the printed columns add up too.
 fn seconds(ms: Int) -> Text { "{Seconds.units(ms)}s" }
 
-pub fn findings_table(findings: [Finding], shows_excused: Bool) -> Text {
-  rows = findings_rows(findings, shows_excused)
+pub fn findings_table(findings: [Finding], shows_excused: Bool, shows_due: Bool) -> Text {
+  rows = findings_rows(findings, shows_excused, shows_due)
   unicode.format_table(rows, List.filled_by(rows[0].size, at => if at == 0 {
     :left
   } else {
@@ -24,18 +24,22 @@ pub fn findings_table(findings: [Finding], shows_excused: Bool) -> Text {
   }))
 }
 
-fn findings_rows(findings: [Finding], shows_excused: Bool) -> List<List<Text>> {
+fn findings_rows(findings: [Finding], shows_excused: Bool, shows_due: Bool) -> List<List<Text>> {
   // Each finding has a row, with each of its values under the right heading.
   claim result.size == findings.size + 1
-  claim shows_excused
-    or result[0] == ["Speaker", "Start", "Length", "Speaking", "Silent", "Interrupted", "Extension"]
-  claim not shows_excused
-    or result[0]
-      == ["Speaker", "Start", "Length", "Speaking", "Silent", "Interrupted", "Excused", "Extension"]
+  claim result[0][..6] == ["Speaker", "Start", "Length", "Speaking", "Silent", "Interrupted"]
+  claim match (shows_excused, shows_due) {
+    (false, false) => result[0][6..] == ["Extension"]
+    (true, false) => result[0][6..] == ["Excused", "Extension"]
+    (false, true) => result[0][6..] == ["Due", "Extension"]
+    (true, true) => result[0][6..] == ["Excused", "Due", "Extension"]
+  }
+
   claim every at, found in findings { shows(result[0], result[at + 1], found) }
 
   var headings: List<Text> = ["Speaker", "Start", "Length", "Speaking", "Silent", "Interrupted"]
   if shows_excused { headings.push("Excused") }
+  if shows_due { headings.push("Due") }
   headings.push("Extension")
 
   var rows: List<List<Text>> = [headings]
@@ -50,6 +54,7 @@ fn findings_rows(findings: [Finding], shows_excused: Bool) -> List<List<Text>> {
     ]
 
     if shows_excused { row.push(seconds(found.times.excused_ms)) }
+    if shows_due { row.push(seconds(found.due_ms)) }
     row.push(seconds(found.extension_ms))
     rows.push(row)
   }
@@ -67,6 +72,7 @@ spec fn shows(headings: [Text], row: [Text], found: Finding) -> Bool {
       "Silent" => seconds(found.times.silent_ms)
       "Interrupted" => seconds(found.times.interrupted_ms)
       "Excused" => seconds(found.times.excused_ms)
+      "Due" => seconds(found.due_ms)
       else => seconds(found.extension_ms)
     }
   }
@@ -156,6 +162,10 @@ pub fn policy_lines(min_interruption_ms: Size, rules: Policy) -> Text {
   }
 
   if rules.cap_ms is some(cap) { text.add("No extension is longer than {seconds(cap)}.\n") }
+  if rules.total_cap_ms is some(limit) {
+    text.add("The extensions add up to at most {seconds(limit)}.\n")
+  }
+
   text
 }
 
