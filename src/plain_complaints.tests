@@ -1,10 +1,11 @@
-// Compares the tables of --details and --excuse with a plain version, which goes through a
-// generated meeting one millisecond at a time.
+// Compares the tables of --details, --excuse and --total-cap with a plain version, which goes
+// through a generated meeting one millisecond at a time.
 import random { Rng }
 import server/scenarios { run_command, write_file }
 import ./decibels { Decibels }
 import ./main
 import ./plain_background
+import ./plain_policy
 import ./plain_sources { Track }
 import ./signals { any_samples, plain_levels, printed_seconds, to_pcm }
 import ./tally
@@ -54,13 +55,20 @@ fn lost_cells(instants: [Instant], has_spans: Bool) -> Text {
   if has_spans { "{left} {excused}" } else { left }
 }
 
+// Each turn's cells Due and Extension.
+fn extension_cells(losses: [Size], limit_ms: Int?) -> List<Text> {
+  due: List<Int> = losses.map(ms => if ms < 200 { 0 } else { min(ms.round_up(500), 2200) })
+  limit = limit_ms else return due.map(printed_seconds)
+  given = plain_policy.shortened(losses, due, 500, limit)
+  List.filled_by(due.size, at => "{printed_seconds(due[at])} {printed_seconds(given[at])}")
+}
+
+// A turn's row, up to those cells.
 fn turn_row(tracks: [Track], turn: Turn, instants: [Instant], has_spans: Bool) -> Text {
   times = tally.count(plain_sources.classify(tracks[0], tracks[1..], turn), 300)
-  left_ms = instants.count(each => each.span is none)
-  extension_ms = if left_ms < 200 { 0 } else { min(left_ms.round_up(500), 2200) }
   kept = [turn.length_ms(), times.speaking_ms, times.silent_ms].map(printed_seconds).join(" ")
   lost = lost_cells(instants, has_spans)
-  "{turn.speaker} {timecode.format(turn.start_ms)} {kept} {lost} {printed_seconds(extension_ms)}"
+  "{turn.speaker} {timecode.format(turn.start_ms)} {kept} {lost}"
 }
 
 // The report's tables of turns, interruptions and spans, with one space between cells, and then its
@@ -70,14 +78,18 @@ fn plain_report(
   listed: [Turn],
   spans: [Turn],
   has_details: Bool,
+  limit_ms: Int?,
 ) -> (List<Text>, List<Text>) {
   has_spans = not spans.is_empty()
   lost = if has_spans { "Interrupted Excused" } else { "Interrupted" }
-  var lines: List<Text> = ["Speaker Start Length Speaking Silent {lost} Extension"]
+  earned = if limit_ms is none { "Extension" } else { "Due Extension" }
+  var lines: List<Text> = ["Speaker Start Length Speaking Silent {lost} {earned}"]
+  var losses = List<Size>()
   var details: List<Text> = ["", "Speaker Start End {lost} Tracks"], everything = List<Instant>()
   for turn in listed {
     instants = instants_of(tracks, turn, spans)
     lines.push(turn_row(tracks, turn, instants, has_spans))
+    losses.push(instants.count(each => each.span is none))
     for run in runs_of(instants) {
       times = "{timecode.format(run[0].ms)} {timecode.format(run[run.size - 1].ms + 1)}"
       names = tracks_of(run, tracks.size - 1)
@@ -87,6 +99,7 @@ fn plain_report(
     everything.append(instants)
   }
 
+  for at, cells in extension_cells(losses, limit_ms) { lines[at + 1].add(" {cells}") }
   if everything.is_empty() { details[1] = "No interruptions were found." }
   if has_details { lines.append(details) }
   if has_spans { lines.append(["", "Start End Excused Reason"]) }
@@ -143,7 +156,7 @@ fn write_tracks(edit rng: Rng) -> (List<Track>, Text) {
   (tracks, arguments)
 }
 
-test "the tables match the plain version's, with either option, both or neither" (seed: u32)
+test "the tables match the plain version's, with every mix of the options" (seed: u32)
     with scenarios {
   scenarios.run(main.main, autostart: false, () => {
     var rng = random.new(seed)
@@ -151,13 +164,16 @@ test "the tables match the plain version's, with either option, both or neither"
     listed = write_list(edit rng, "speaker", 9000)
     longest_ms = [30, 1000, 9000][rng.below(3)]
     spans = write_list(edit rng, "reason", longest_ms)
-    for (has_details, has_spans) in [(false, false), (true, false), (false, true), (true, true)] {
+    for mix in 0..8 {
+      (has_details, has_spans) = ((mix & 1) != 0, (mix & 2) != 0)
+      limit_ms: Int? = if (mix & 4) != 0 { rng.below(1500 * listed.size) } else { none }
       var command = "speakers.csv {arguments} --threshold=200ms --round-up=500ms --cap=2200ms"
       if has_details { command.add(" --details") }
       if has_spans { command.add(" --excuse=reasons.csv") }
+      if limit_ms is some(ms) { command.add(" --total-cap={ms}ms") }
       outcome = run_command(command)
-      (tables, warnings) =
-        plain_report(tracks, listed, spans[..if has_spans { spans.size } else { 0 }], has_details)
+      excused = spans[..if has_spans { spans.size } else { 0 }]
+      (tables, warnings) = plain_report(tracks, listed, excused, has_details, limit_ms)
       printed = outcome.stdout.lines().map(line => line.words().list().join(" "))
       expect outcome.exit_code == 0 and not outcome.stdout.contains(" \n")
       expect printed.first_items(tables.size + 1) == tables + [""]
