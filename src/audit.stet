@@ -84,6 +84,21 @@ pub fn Meeting.findings(self, min_interruption_ms: Size, rules: Policy) -> List<
   claim every found in result { found.due_ms == rules.due_ms(found.times.interrupted_ms) }
   claim result.map(found => found.extension_ms) == rules.extensions(losses_of(result))
 
+  // The extensions fit in the total cap, and nobody gets more than they're due. If all that's due
+  // fits, everybody gets just that.
+  claim rules.allows(result.sum(found => found.extension_ms))
+  claim every found in result { found.extension_ms <= found.due_ms }
+  claim if rules.allows(result.sum(found => found.due_ms)) {
+    every found in result { found.extension_ms == found.due_ms }
+  }
+
+  // The total cap changes nothing in a finding but its extension.
+  spec unlimited = Policy { ..rules, total_cap_ms: none }
+  claim every at, found in result {
+    Finding { ..found, extension_ms: found.due_ms }
+      == @finding(at, min_interruption_ms, unlimited, @spans.map(span => span.period))
+  }
+
   // Equal interrupted time earns an equal extension.
   claim every a in result {
     every b in result {
