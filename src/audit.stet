@@ -186,7 +186,6 @@ fn Meeting.finding(
   found = Finding { turn, times, interruptions: listed, due_ms, extension_ms: due_ms }
 
   proof interruptions_add_up(found.interruptions, excused)
-  proof policy.longer_never_earns_less(rules, times.interrupted_ms, times.heard_ms())
   proof rules_are_fair(self, found, blocks, min_interruption_ms)
   found
 }

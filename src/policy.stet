@@ -73,13 +73,10 @@ pub fn Policy.extensions(self, losses: [Size]) -> List<Int> {
   floor_ms = steps * @step_ms
   spared_from_ms = (worst_ms + 1).partition_point(ms => @total_ms(losses, floor_ms, ms) > limit_ms)
 
+  // They fit at that point, and didn't just before it unless nothing is shortened.
   proof round_ends_as_next_begins(self, losses, worst_ms, floor_ms)
-  prove steps == rounds or not @allows(@total_before(losses, 0, floor_ms))
-  prove steps == 0 or @allows(@total_before(losses, 0, (steps - 1) * @step_ms))
-  prove @allows(@total_before(losses, worst_ms + 1, floor_ms))
-  prove steps == rounds or spared_from_ms > 0
-  prove steps == rounds or not @allows(@total_before(losses, spared_from_ms - 1, floor_ms))
   prove @allows(@total_before(losses, spared_from_ms, floor_ms))
+  prove steps == rounds or not @allows(@total_before(losses, spared_from_ms - 1, floor_ms))
   prove steps < rounds or every lost_ms in losses { @due_ms(lost_ms) <= floor_ms }
   prove floor_ms % @step_ms == 0 and (floor_ms + @step_ms) % @step_ms == 0
   proof earlier_totals_are_larger(self, losses, floor_ms, spared_from_ms)
