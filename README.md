@@ -36,12 +36,32 @@ PODIUM and each BOARD hold one microphone's track, in mono 16-bit PCM. A track i
 | `--threshold TIME` | A turn that lost less than this earns nothing | `0s` |
 | `--round-up TIME` | Extensions are rounded up to a multiple of this | `1s` |
 | `--cap TIME` | The longest extension, after rounding | none |
+| `--total-cap TIME` | The most that all the extensions may add up to, which may be `0s` | none |
 | `--quiet-at TIME` | The start of a second in which nobody talks, written as in TURNS | none |
 | `--gains LIST` | Each board microphone's gain against the podium's, as in `0,-10` | guessed |
 | `--details` | Lists each interruption, and where to listen | off |
 | `--excuse FILE` | Spans of time that the clerk has ruled out | none |
 
 It exits with 2 if an option or an input is wrong, and with 3 if the report couldn't be written.
+
+## Limiting the extra time
+If the board can spare only 12 s for the meeting above, add `--total-cap 12s`:
+
+    Speaker             Start   Length  Speaking  Silent  Interrupted      Due  Extension
+    Ann Okafor    0:00:05.000  30.000s   27.000s  3.000s       0.000s   0.000s     0.000s
+    Bo Lindqvist  0:00:37.000  30.000s   21.500s  1.000s       7.500s  10.000s     5.000s
+    Carmen Diaz   0:01:09.000  30.000s   26.000s  0.000s       4.000s   5.000s     5.000s
+
+    An interruption is at least 0.300s of the board's own sound.
+    Interrupted time is given back, rounded up to a multiple of 5.000s.
+    No extension is longer than 60.000s.
+    The extensions add up to at most 12.000s.
+
+Due is what the turn would get without the option: after excusing, and by the threshold, rounding and cap. While the extensions add up to more than the limit, the longest is shortened to the next lower multiple of the rounding step. That may leave a speaker with less than they lost, and there's no warning.
+
+If several tie for the longest, the turn with the least interrupted time is shortened first. Turns with exactly the same interrupted time are shortened together, so that they still get the same. That can leave more than a step of the limit unused, and can even leave everyone with nothing. A smaller `--round-up` usually leaves less unused.
+
+Excusing one turn's time may leave more of the limit for the others, so their extensions can grow.
 
 ## Settling a complaint
 Say that a board member objects to Bo's extension in the meeting above.
@@ -108,9 +128,10 @@ The report states each of these that's given, so that the audit can be repeated.
 3. For each turn, it measures how loudly each board microphone hears the speaker. Sound near that level, or its echo, is leakage, and louder sound is the board's own (src/sources.stet).
 4. The board's own sound is interrupted time, the podium's is otherwise speaking time, and the rest is silent (src/tally.stet).
 5. Interrupted time is joined into interruptions, and any inside the clerk's spans becomes excused time (src/interruptions.stet).
+6. What's left earns an extension, which is shortened if the meeting's don't fit in `--total-cap` (src/policy.stet).
 
 ## Speed
-Four hours from eight microphones at 48 kHz (11 GB), with 70 turns of three minutes, take about 0.45 s and 11 MB on four cores, if the files are already cached. Four fifths of that time is the kernel copying the samples. From disk, it goes at the disk's speed. `--details` and `--excuse` read no more samples, and with 143 spans they add no time that can be measured. A thousand times as many add about 0.4 s and 60 MB.
+Four hours from eight microphones at 48 kHz (11 GB), with 70 turns of three minutes, take about 0.45 s and 11 MB on four cores, if the files are already cached. Four fifths of that time is the kernel copying the samples. From disk, it goes at the disk's speed. `--details` and `--excuse` read no more samples, and with 143 spans they add no time that can be measured. A thousand times as many add about 0.4 s and 60 MB. `--total-cap` adds no time that can be measured, even with 280,000 turns and a step of 1 ms.
 
 Every sample in a turn is read, and its block's level is kept in 10 bits. The time between turns only bears on the backgrounds, so just enough of it is read to be sure of them (src/survey.stet). The answers are the same as if all of it were.
 
@@ -146,14 +167,18 @@ After the first two of these, interrupted time includes any that's excused.
 - The excused time of a turn, and of each interruption, is exactly the part of that time that's inside the spans.
 - The spans are those in the clerk's file, with their times and reasons. They're in order, don't overlap and fit in every track. Without `--excuse`, there are none. As with the turns, splitting the CSV, reading a time and accepting a right list are only tested.
 - Each span has a row, with its reason and exactly the time that it excused. Those times add up to all the turns' excused time. Laying out that table, putting it in the report and warning of a span that excused nothing are only tested.
-- No extension is longer than it would be with nothing excused.
+- No turn is due more than it would be with nothing excused. Under `--total-cap`, it's only tested that excusing one turn's time never lengthens its own extension, or shortens another's.
 
 **Extensions**
 
 Here interrupted time is what's left after excusing.
 - Equal interrupted time earns an equal extension, and more never earns less.
-- An extension covers the interrupted time, unless that's under the threshold or the cap is reached. It never passes the cap, and adds less than one rounding step.
-- The policy that's applied is the one in the options.
+- What a turn is due covers the interrupted time, unless that's under the threshold or the cap is reached. It never passes the cap, and adds less than one rounding step.
+- Nobody gets more than they're due. If all that's due fits in `--total-cap`, or there's none, everybody gets just that.
+- The extensions never add up to more than `--total-cap`.
+- A shortened extension is a multiple of the rounding step, and at most one step under the longest. Just before its last step was taken off, the extensions didn't fit.
+- `--total-cap` changes no turn's times, interruptions or due, and no span's excused time.
+- The policy that's applied is the one in the options. The column Due is shown exactly when `--total-cap` is given. Writing the lines that state the policy is only tested.
 
 **Turns**
 - The report's table has one row for each row of the clerk's list that isn't blank, and no others. Each has that row's name and times, with its findings under the right headings. Splitting the CSV into cells, reading and writing a time, and laying out the table are only tested. So is accepting a list that has no mistake.
@@ -167,7 +192,7 @@ Here interrupted time is what's left after excusing.
 ## What's only tested
 Reading the files, turning a block's energy into its level, keeping each level under the right microphone, guessing backgrounds, and printing the report. So is the rule that leaving samples unread never changes an answer. The program as a whole isn't proved never to panic: some indexes, sums and ranges are checked as it runs.
 
-The fast code for levels, backgrounds and classification is compared with plain versions that look at every block, on generated tracks and files (src/decibels.tests, src/plain_background.tests, src/plain_sources.tests, src/survey.tests). src/main.tests reads the report back for generated lists of turns, and runs the command on a failing disk. src/guesses.tests compares the report's times, backgrounds and warnings with the plain versions', with `--quiet-at`, `--gains`, both and neither. src/plain_complaints.tests compares the tables and warnings of `--details` and `--excuse` with a version that goes through each millisecond.
+The fast code for levels, backgrounds and classification is compared with plain versions that look at every block, on generated tracks and files (src/decibels.tests, src/plain_background.tests, src/plain_sources.tests, src/survey.tests). src/main.tests reads the report back for generated lists of turns, and runs the command on a failing disk. src/guesses.tests compares the report's times, backgrounds and warnings with the plain versions', with `--quiet-at`, `--gains`, both and neither. src/plain_complaints.tests compares the tables and warnings of `--details`, `--excuse` and `--total-cap` with a version that goes through each millisecond. It and src/plain_policy.tests compare the extensions with a version that shortens them one step at a time.
 
 No proof says that the rules tell real talk from leakage. Accuracy has only been tried on synthetic sound, and never on a real meeting. In the generated rooms of src/audit.tests, a speaker who's left alone gets no interrupted time. Four seconds of the chair's talk measure 3.7 to 4.3 s if the speaker yields, and 3.2 to 4.3 s if both talk. The halls of src/halls.tests have two to four board microphones, which may be muted for part or all of the meeting, with or without a hiss. There the board's own echo can add another 0.2 s. The same limits hold if the true gains and a quiet second are given.
 
