@@ -143,51 +143,55 @@ To time it:
     time ../comment-audit turns.csv podium.wav board*.wav
 
 ## What's proved
-These start from each track's levels and background, and from the cells of the clerk's lists. A microphone's "gain" is the one in `--gains`, or else a guess: how much louder its background is than the podium's. Nothing proves that a background or a gain is true.
+The proofs start from each track's levels and background, and from the cells of the clerk's lists. They end at the cells of the report's tables. So for every rule below, these jobs are only tested:
+- Reading the files and the options, keeping each file's levels under its own microphone, and guessing the backgrounds.
+- Splitting a list into rows and cells, telling which rows are blank, reading a time, and accepting input that has no mistake.
+- Writing a time, laying out the tables, and writing the warnings and the lines that state the options.
+
+A microphone's "gain" is the one in `--gains`, or else a guess: how much louder its background is than the podium's. Nothing proves that a background or a gain is true.
 
 **Time**
 
-After the first two of these, interrupted time includes any that's excused.
+A block is 20 ms of a track, and it holds "sound" if it's at least 10 dB over the track's background. Sound at a board microphone is classified as "leakage" from the podium, or as "direct", which is taken for the board's own. In this list, "interrupted" time includes any that's later excused, unless both are named.
 - A block's SIMD energy is exactly the plain version's.
 - Each turn's speaking, silent, interrupted and excused time add up to its length, to the millisecond.
-- Each block of a turn is quiet, leakage or direct just as src/sound_rules.stet says, for any number of board microphones. That includes measuring the leakage and the podium's echo. Direct sound on one microphone is enough, and leakage on many never adds up to it.
-- Given those blocks, and which have the speaker's own voice, a turn's interrupted and speaking time are exactly what src/time_rules.stet says. Finding the speaker's own voice is only tested.
-- A block that's classified as leakage from the podium is never interrupted time. A turn in which no board sound is classified as direct has no interrupted time.
-- Unbroken direct sound from the board that lasts for `--min-interruption` is counted in full.
-- Board sound is always direct if it's less than 3 dB under the podium's echo, allowing for gain. A microphone has no direct sound in a turn if, in every block where it isn't muted, it follows the podium's level within a range of 9 dB, and stays at least 3 dB under it, allowing for gain. Leakage that arrives late or lingers, as it does in a room, is only tested.
-- There's a track for each board file, and none is accepted whose background would hide even the loudest sound.
+- Each block of a turn is classified just as src/sound_rules.stet says, for any number of board microphones. Direct sound on one microphone is enough, and leakage on many never adds up to it.
+- A turn's interrupted and speaking time follow from its blocks just as src/time_rules.stet says. Finding which blocks have the speaker's own voice is only tested. That decides the speaking time, and whether a gap between the board's words counts as interrupted.
+- A block that's classified as leakage is never interrupted time. A turn with no direct sound has no interrupted time.
+- Unbroken direct sound that lasts for `--min-interruption` inside one turn is counted in full. Any part of it outside that turn doesn't help it to reach that length.
+- Board sound is always direct if, allowing for gain, it's less than 3 dB under the podium's echo. That echo is the podium's recent sound, fading by 30 dB a second.
+- Steady leakage is never direct. That means a microphone which, whenever it isn't muted in a turn, follows the podium's level within a range of 9 dB, and stays at least 3 dB under it, allowing for gain. Leakage that arrives late or lingers, as it does in a room, is only tested.
 
 **Backgrounds, gains and warnings**
-- Every turn is judged by the backgrounds in the table of tracks, each beside its own track's name, and by any gains that were given, each on the board track in its place. Reading the options' text, and writing the lines that state them, are only tested.
-- Given a quiet second, a track's background is its loudest block that overlaps it, or its guess if any of those is at digital silence. No quiet second is accepted that ends after a track does. Passing the option, the files and the guesses to that rule is only tested, and so is accepting a second that fits.
-- A track has each warning exactly when its condition holds. Printing those in order, under the right names, is only tested.
+- There's a track for each board file, and no track is accepted whose background would hide even the loudest sound.
+- Every turn is judged by the backgrounds that the table of tracks shows. Any gains that were given go to the board's tracks in order.
+- Given a quiet second, a track's background is its loudest block that overlaps that second. If any of those blocks is at digital silence, the track keeps its guess. Passing the option, the files and the guesses to this rule is only tested.
+- No quiet second is accepted that ends after a track does.
+- A track has each warning exactly when its condition holds. Printing them all, in order and under the right names, is only tested.
 
 **Interruptions and excusing**
-- A turn's interruptions hold each millisecond of its interrupted and excused time once, in order, and nothing else. They add up to exactly its interrupted and its excused time. No gap inside one is over a second, and every gap between two of a turn's is. Choosing their tracks and printing their table, with its Start and End, are only tested.
-- The excused time of a turn, and of each interruption, is exactly the part of that time that's inside the spans.
-- The spans are those in the clerk's file, with their times and reasons. They're in order, don't overlap and fit in every track. Without `--excuse`, there are none. As with the turns, splitting the CSV, reading a time and accepting a right list are only tested.
-- Each span has a row, with its reason and exactly the time that it excused. Those times add up to all the turns' excused time. Laying out that table, putting it in the report and warning of a span that excused nothing are only tested.
+- A turn's interruptions are in order, and hold each millisecond of its interrupted and excused time once, and nothing else. No gap inside one is over a second, and every gap between two in the same turn is. Choosing their tracks and filling in the table of `--details` are only tested.
+- Exactly the interrupted time that's inside the spans is excused, in each turn and in each interruption.
+- The spans are those in the clerk's file, with their times and reasons. They're in order, don't overlap and fit in every track. Without `--excuse`, there are none.
+- Each span has a row, with its reason and exactly the time that it excused. Those times add up to all the turns' excused time. Putting that table in the report, and warning of a span that excused nothing, are only tested.
 - No turn is due more than it would be with nothing excused. Under `--total-cap`, it's only tested that excusing one turn's time never lengthens its own extension, or shortens another's.
 
 **Extensions**
 
-Here interrupted time is what's left after excusing.
+Here interrupted time is what's left after excusing. What a turn is "due" is its extension before `--total-cap` is applied.
+- The threshold, rounding, cap and total cap that are applied are the ones in the options.
 - Equal interrupted time earns an equal extension, and more never earns less.
-- What a turn is due covers the interrupted time, unless that's under the threshold or the cap is reached. It never passes the cap, and adds less than one rounding step.
-- Nobody gets more than they're due. If all that's due fits in `--total-cap`, or there's none, everybody gets just that.
+- A turn is due at least its interrupted time, unless that's under the threshold or the cap is reached. It's never due more than the cap, and rounding adds less than one step.
+- Nobody gets more than they're due. If all that's due fits in `--total-cap`, or there's no such limit, everybody gets just that.
 - The extensions never add up to more than `--total-cap`.
-- A shortened extension is a multiple of the rounding step, and at most one step under the longest. Just before its last step was taken off, the extensions didn't fit.
-- `--total-cap` changes no turn's times, interruptions or due, and no span's excused time.
-- The policy that's applied is the one in the options. The column Due is shown exactly when `--total-cap` is given. Writing the lines that state the policy is only tested.
+- A shortened extension is a multiple of the rounding step, and at most one step under the longest. It lost each step only while the extensions didn't fit. Turns with equal interrupted time lose a step together, so some or all of the limit may go unused.
+- `--total-cap` changes no measured or excused time, no interruption, and nothing that's due. The column Due is shown exactly when it's given.
 
 **Turns**
-- The report's table has one row for each row of the clerk's list that isn't blank, and no others. Each has that row's name and times, with its findings under the right headings. Splitting the CSV into cells, reading and writing a time, and laying out the table are only tested. So is accepting a list that has no mistake.
+- The table of turns has one row for each row of the clerk's list that isn't blank, and no others. Each has that row's name and times, with its findings under the right headings.
 - The turns are in order of time, and none overlaps another.
-- No turn is accepted that ends after the last whole millisecond of any track, going by the size and rate that were read for it.
-
-**Memory**
-- Every level that a turn needs is kept, so looking one up never panics.
-- Packed levels come back as they went in.
+- No turn is accepted that ends after any track does, going by the size and rate that were read for the track.
+- Every level that a turn needs is kept in memory, and packing levels into 10 bits changes none of them.
 
 ## What's only tested
 Reading the files, turning a block's energy into its level, keeping each level under the right microphone, guessing backgrounds, and printing the report. So is the rule that leaving samples unread never changes an answer. The program as a whole isn't proved never to panic: some indexes, sums and ranges are checked as it runs.
