@@ -58,3 +58,66 @@ These follow the written rules, or could be meant, but each can hurt someone. Un
 10. **A fan after the turn made a soft speaker's whole minute silent.** That was warned of, and `--quiet-at` mended it.
 11. **The clerk's mistakes aren't caught.** Swapped tracks gave an extension of 60 s, and `--gains=-25` on equal microphones gave 50 s, both to a speaker who was left alone.
 12. **Excusing a little can cost a whole extension.** In the demo with `--threshold 7s`, excusing 0.6 s takes Bo from 8 s to nothing.
+
+## 2027-01-08, at d464bf6
+Three bugs, each a wrong answer. The code is the same as in the review above, so its bug and its questions still stand.
+
+### What I tried
+- 1,200 random meetings of up to about 20 minutes against a separate plain model, with mixed sample rates and much of the time between turns. It also checked what the last review didn't list: the rows and Tracks of `--details`, the table of spans, and the warnings. All agreed, in 20,111 interruptions.
+- Rooms with speech-like syllables, delay and reverberation of up to 4 s. They had noises that only one microphone hears, speakers who move, tracks that drift apart, low recording levels, and mutes at the edges of what README.md allows. I had no real recording.
+- Headerless tracks in seven wrong formats, files in the wrong places, `-` for a file, a name that isn't UTF-8, and too many open files.
+- One core, and a processor without AVX-512 (under valgrind), which gave the same report. The four-hour benchmark took about 1 s with up to eight dead tracks added, and 7 to 10 s from disk with none.
+
+### Bugs
+Save this as make.py in an empty folder, and run it. For bug N, run `comment-audit t.csv pN.raw bN.raw --rate 8000`. No board member talks in any of them, and the exit code is 0.
+
+    import array, math, random
+    g = random.Random(1)
+    def track(name, level, noise=lambda b: -65):  # 80 s at 8 kHz. Block b is 20 ms at level(b) dB.
+        out = array.array("h")
+        for b in range(4000):
+            size = 32768 * math.sqrt(10 ** (level(b) / 10) + 10 ** (noise(b) / 10))
+            out.extend(max(-32768, min(32767, round(g.gauss(0, size)))) for _ in range(160))
+        open(name, "wb").write(out.tobytes())
+    def talk(b, first, end):
+        return (-25, -22, -28, -25, -31)[b // 10 % 5] if first <= b < end else -200
+    track("p1.raw", lambda b: -30 if 500 <= b < 1300 else talk(b, 1300, 3500))
+    track("b1.raw", lambda b: talk(b, 1300, 3500) - 20)
+    track("p2.raw", lambda b: talk(b, 500, 3500))
+    track("b2.raw", lambda b: -6 if 500 <= b < 3500 and b % 50 == 0 else talk(b, 500, 3500) - 20)
+    voice = lambda b: max(talk(b, 0, 102), talk(b, 357, 2000), talk(b, 2150, 4000))
+    on = lambda b: b < 450 or 1500 <= b < 2150
+    track("p3.raw", voice, lambda b: -60)
+    track("b3.raw", lambda b: voice(b) - 20 if on(b) else -200, lambda b: -60 if on(b) else -80)
+    open("t.csv", "w").write("speaker,start,end\nAnn,10,70\n")
+
+#### 1. Handling the podium's microphone turns the whole speech into an interruption
+**Input.** Ann spends the first 16 s of her minute adjusting the microphone and sorting papers, at -30 dB, which the board's microphone doesn't hear. Then she talks for 44 s, and it hears her a steady 20 dB down.
+
+**The right answer** is no interrupted time and no extension. The board's track holds only noise and her own leakage, which SPEC.md says is told from direct speech. The same tracks give 0 s if her turn is listed from 0:26. README.md warns of rustling at a board microphone, but not at the podium's.
+
+**What it did.** It gave 16 s speaking, **44 s interrupted and an extension of 44 s**, with no warning. True `--gains` and `--quiet-at` change nothing. With 15 s of handling, it gave 0 s. So this follows the rule on measuring leakage in NOTES.md, but the result can't be meant, and a speaker could do it on purpose. In a speech-like room, tapping the podium's microphone at -8 dB every 0.7 s while talking gave 12.3 s.
+
+#### 2. A speaker who never stops is reported as silent for most of the turn
+**Input.** Ann talks for the whole minute, over 30 dB above the background. Once a second, something taps the board's microphone for 20 ms at -6 dB, as a pen might. The podium's microphone doesn't hear it.
+
+**The right answer** is 60 s speaking, as it is without the taps, or at the least 58.8 s. The taps last 1.2 s in all, and are too brief to be interruptions. README.md says that such board sound is "ignored", and that the podium's sound is "otherwise speaking time".
+
+**What it did.** It gave 24.3 s speaking, **35.7 s silent** and none interrupted, with no warning. True `--gains` and `--quiet-at` don't help. The extension is right, but the record says that she left most of her time unused. In a speech-like room, a soft speaker (-35 dB) was "silent" for 7.4 s with a tap of -15 dB every 5 s, and for 59.7 s with two a second.
+
+#### 3. A mute that meets README.md's conditions makes the speaker interrupt herself
+**Input.** The board's microphone has noise at -60 dB, and a hiss at -80 dB while it's muted. It's on for 5.1 s in which nobody talks, from 2.04 to 7.14 s. It's on again from 0:30 to 0:43, in Ann's turn.
+
+**The right answer** is 57 s speaking, 3 s silent and no extension. README.md allows such a mute if the microphone is on for five quiet seconds. A pause from 2.00 to 7.00 s, which is shorter, does give that answer.
+
+**What it did.** It took the hiss for the background, and gave **13 s interrupted and an extension of 13 s**. Its warning points to `--gains`, but it takes `--quiet-at` to mend it. Likewise, a mute to digital silence needs only one quiet second by README.md, but 2.04 to 3.14 s left the background at -90.3 dB, with a warning, where 2.00 to 3.00 s found it.
+
+### For the owner to decide
+These go on from the list above. Each is one turn of 60 s in a speech-like room, with exit code 0 and, unless it says otherwise, no warning.
+
+13. **Tracks that drift apart make speakers interrupt themselves.** README.md only asks that they begin together, but two recorders whose clocks differ by 50 parts in a million are 0.4 s apart after about two hours. A board track that was 0.4 s early or late gave 5 to 6 s of interruption. At 0.2 s it gave up to 2.5 s, and at 0.1 s none.
+14. **Leaning in is enough to earn an extension.** README.md names a speaker who walks away. One who was 8 dB louder at the podium for the first 20 s got 9.8 s, and at 10 dB got 36.3 s. At 6 dB it was none.
+15. **A slightly noisy board microphone hides crosstalk.** README.md names "some 20 dB" between the backgrounds, and the warning begins at 10 dB. With 5 dB, a member who talked for 50 s, 3 dB softer than the speaker, got 23.8 s. With 9 dB it was 16.7 s. `--gains=0` gave 41 s for both.
+16. **Raising `--min-interruption` can turn speech into silence.** A member talked over the speaker, 10 dB louder, in 15 remarks of 1.5 s. With `--min-interruption 2s`, the speaker was "silent" for 24.8 s, though she never stopped. This is akin to bug 2.
+17. **Headerless stereo or 32-bit tracks are accepted,** and are read at half speed, so each turn is judged on the wrong part of the meeting. Only the doubled Length in the table of tracks shows it. Headerless 24-bit tracks made the whole turn silent, with warnings of a loud background.
+18. **A dropout on every track counts as the speaker's silence.** Thirty seconds of digital silence on all the tracks, in mid-turn, gave 30 s silent. Any interruption in that time would earn nothing.
