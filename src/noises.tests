@@ -1,0 +1,39 @@
+// Runs the real main on meetings with noises that only one microphone hears.
+import server/scenarios { run_command, write_file }
+import ./main
+import ./signals { write_track }
+
+// The rows of the report's tables, up to the lines on policy, with one space between cells.
+fn audited(rows: Str, arguments: Str = "chair.raw") -> List<Text> {
+  write_file("turns.csv", "speaker,start,end\n{rows}\n")
+  outcome = run_command("--rate=50 turns.csv podium.raw {arguments}")
+  expect outcome.exit_code == 0
+  tables = outcome.stdout.cut_text("An interruption is").0.lines()
+  tables.filter(line => line.contains(":")).map(line => line.words().list().join(" "))
+}
+
+// Ann sorts papers for 6 s, and then talks for 14 s.
+fn write_papers() {
+  write_track("podium.raw", [(10, 2000), (1024, 6000), (2560, 14_000)])
+}
+
+test "sorting papers doesn't turn the speech after it into an interruption" with scenarios {
+  scenarios.run(main.main, autostart: false, () => {
+    write_papers()
+    write_track("chair.raw", [(10, 8000), (256, 14_000)])
+    expect audited("Ann,2,22") == ["Ann 0:00:02.000 20.000s 20.000s 0.000s 0.000s 0.000s"]
+  })
+}
+
+test "members still interrupt after it, whether or not they hear the speaker" with scenarios {
+  scenarios.run(main.main, autostart: false, () => {
+    write_papers()
+    write_track("chair.raw", [(10, 8000), (256, 4000), (4096, 3000), (256, 7000)])
+    write_track("vice.raw", [(10, 18_000), (512, 2000), (10, 2000)])
+    expect audited("Ann,2,22", "chair.raw vice.raw --details") == [
+      "Ann 0:00:02.000 20.000s 14.980s 0.020s 5.000s 5.000s",
+      "Ann 0:00:12.000 0:00:15.000 3.000s chair.raw",
+      "Ann 0:00:18.000 0:00:20.000 2.000s vice.raw",
+    ]
+  })
+}
