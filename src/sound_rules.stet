@@ -55,19 +55,44 @@ pub spec fn peak(track: Track, first: Int, end: Int) -> Int {
   if end <= first { -903 } else { max(peak(track, first, end - 1), level(track, end - 1)) }
 }
 
-// How the microphone compares with the podium's, in each of the turn's first spans in which the
-// podium has sound and leads by 6 dB, and the microphone is never muted.
+pub spec fn span_peak(track: Track, turn: Turn, span: Int) -> Int {
+  peak(track, span_first(turn, span), span_end(turn, span))
+}
+
+// A span measures leakage if the podium has sound and leads by 6 dB, and the microphone is never
+// muted.
+pub spec fn measures_leakage(podium: Track, microphone: Track, turn: Turn, span: Int) -> Bool {
+  source = span_peak(podium, turn, span)
+  is_sound(podium, source)
+    and span_peak(microphone, turn, span) - extra_gain(podium, microphone) <= source - 60
+    and every block in span_first(turn, span)..span_end(turn, span) {
+      not is_muted(microphone, level(microphone, block))
+    }
+}
+
+// How the microphone compares with the podium's, in each of the turn's first spans that measures
+// its leakage.
 pub spec fn leakage_samples(podium: Track, microphone: Track, turn: Turn, spans: Int) -> [Int] {
   decreases spans
 
   if spans <= 0 { return [] }
   earlier = leakage_samples(podium, microphone, turn, spans - 1)
-  (first, end) = (span_first(turn, spans - 1), span_end(turn, spans - 1))
-  (source, leaked) = (peak(podium, first, end), peak(microphone, first, end))
-  is_sample = is_sound(podium, source)
-    and leaked - extra_gain(podium, microphone) <= source - 60
-    and every block in first..end { not is_muted(microphone, level(microphone, block)) }
-  if is_sample { earlier + [leaked - source] } else { earlier }
+  sample = span_peak(microphone, turn, spans - 1) - span_peak(podium, turn, spans - 1)
+  if measures_leakage(podium, microphone, turn, spans - 1) { earlier + [sample] } else { earlier }
+}
+
+// Those of the same samples whose spans hold sound on the microphone.
+pub spec fn samples_with_sound(podium: Track, microphone: Track, turn: Turn, spans: Int) -> [Int] {
+  decreases spans
+
+  if spans <= 0 { return [] }
+  earlier = samples_with_sound(podium, microphone, turn, spans - 1)
+  leaked = span_peak(microphone, turn, spans - 1)
+  if measures_leakage(podium, microphone, turn, spans - 1) and is_sound(microphone, leaked) {
+    earlier + [leaked - span_peak(podium, turn, spans - 1)]
+  } else {
+    earlier
+  }
 }
 
 // The least value from `low` up that more than a quarter of the samples don't exceed.
@@ -153,7 +178,7 @@ pub spec fn board_talks(
     }
 }
 
-// The next two rules don't depend on how leakage is measured.
+// The next three rules have to hold however leakage is measured.
 
 // However much leakage was measured, a member who's about as loud as the speaker is heard.
 pub proof fn loud_talk_is_direct(
@@ -203,6 +228,39 @@ pub proof fn steady_leakage_is_never_direct(
 
   spec samples = leakage_samples(podium, microphone, turn, span_count(turn))
   if samples.size > 0 { quartile_is_at_least(samples, -903, -loss) }
+}
+
+// Nor can they by making a noise that only the podium's microphone hears. Here the leakage is just
+// as steady, but only in the spans that hold sound on the microphone, which are over half of those
+// that measure it. The podium may have anything in the rest.
+pub proof fn podium_noise_never_makes_leakage_direct(
+  podium: Track,
+  microphone: Track,
+  turn: Turn,
+  loss: Int,
+) {
+  require 2 * samples_with_sound(podium, microphone, turn, span_count(turn)).size
+    > leakage_samples(podium, microphone, turn, span_count(turn)).size
+  require every span in 0..span_count(turn) {
+    not is_sound(microphone, span_peak(microphone, turn, span))
+      or span_peak(microphone, turn, span) >= span_peak(podium, turn, span) - loss
+  }
+
+  require every block in turn.first_block()..turn.end_block() {
+    not is_sound(microphone, level(microphone, block))
+      or level(microphone, block)
+        <= level(podium, block) + min(90 - loss, extra_gain(podium, microphone) - 30)
+  }
+
+  claim every block in turn.first_block()..turn.end_block() {
+    not hears_direct(podium, microphone, turn, block)
+  }
+
+  prove every spans in 0..span_count(turn) + 1 {
+    every sample in samples_with_sound(podium, microphone, turn, spans) { -loss <= sample <= 903 }
+  }
+
+  quartile_is_at_least(samples_with_sound(podium, microphone, turn, span_count(turn)), -903, -loss)
 }
 
 proof fn quartile_is_at_least(samples: [Int], low: Int, least: Int) {
