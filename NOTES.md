@@ -21,6 +21,7 @@
 15. The extensions never add up to more than `--total-cap`.
 16. Nobody gets more than they're due, and if all that's due fits, everybody gets just that.
 17. `--total-cap` changes no measured time, listed interruption or excused span.
+18. Steady leakage that a board microphone hears in over half of its measuring spans never counts as an interruption, whatever the podium picks up in the rest.
 
 ## Other rules
 - By default, the board's policy gives all interrupted time back, rounded up to a whole second. Options set a threshold, another step and a cap.
@@ -44,6 +45,7 @@
 - Without `--gains`, a board microphone's gain is how far its background is over the podium's. It's 0 dB if that's negative, or the podium's background is -90.3 dB.
 - A gain may have a plus sign, which the report leaves out. Spaces and decimals are refused.
 - Leakage is measured in the spans of 200 ms in which the podium leads by 6 dB, and the board's microphone is never muted. It's muted at digital silence, or at -75 dB or less if that's 10 dB under its background.
+- If a board microphone holds sound in more than half of those spans in a turn, its leakage is measured in just the ones with sound. A span holds sound if any of its blocks does.
 - A track has one background for the whole meeting, since a turn may have no pause to show its own.
 - Unless `--quiet-at` gives it, a track's background is guessed. The guess is the level of its quietest 2%. Five seconds of steady noise at -45 dB or less raise it, if no microphone hears anything else then.
 - If that leaves the guess at digital silence (-90.3 dB), as muting does, it's the quietest second of such noise for which the microphone was on, and no other had sound. With no such second, it stays at digital silence.

@@ -161,6 +161,7 @@ A block is 20 ms of a track, and it holds "sound" if it's at least 10 dB over th
 - Unbroken direct sound that lasts for `--min-interruption` inside one turn is counted in full. Any part of it outside that turn doesn't help it to reach that length.
 - Board sound is always direct if, allowing for gain, it's less than 3 dB under the podium's echo. That echo is the podium's recent sound, fading by 30 dB a second.
 - Steady leakage is never direct. That means a microphone which, whenever it isn't muted in a turn, follows the podium's level within a range of 9 dB, and stays at least 3 dB under it, allowing for gain. Leakage that arrives late or lingers, as it does in a room, is only tested.
+- Nor is it direct if the podium also picks up something else, such as papers. The microphone has to hold sound in over half of the 200 ms spans that measure its leakage in the turn, and follow the podium's level as above throughout every span in which it has sound. The podium may have anything in the other spans.
 
 **Backgrounds, gains and warnings**
 - There's a track for each board file, and no track is accepted whose background would hide even the loudest sound.
@@ -206,6 +207,8 @@ Energy doesn't say what a sound is, so listen to a turn that's disputed:
 - A board microphone with a louder background than the podium's is taken to be turned up, even if the cause is a fan, a hum or a DC offset. On one that's muted in every pause, a second of mumbling can do the same. With some 20 dB between them, a member who takes over most of a turn can be counted as the speaker. Use `--gains`.
 - If a muted microphone is never on for a second when nobody talks, or its noise is over -45 dB, its background is shown as -90.3 dB. Padding over 2% of a track with digital silence counts as muting it. Its noise and gain are then unknown, so the speaker's pauses or loud leakage can count as an interruption. The same goes for a mute that hisses, without five seconds of quiet, and that may get no warning. Use `--gains`, and `--quiet-at` if the microphone was ever on for a quiet second.
 - If a mixer turns a board microphone up by more than 9 dB during a turn, the speaker's own leakage can count as an interruption from then on.
+- Noise that only the podium's microphone hears, such as shuffled papers, can still make the speech count as an interruption if it goes on for as long as the speech does. So can knocks on the podium that are louder than the voice, if they come all through the speech. Use `--excuse`.
+- Soft crosstalk for over half of a turn can be missed on a microphone that never hears the speaker, since it looks just like leakage after such noise.
 - Soft crosstalk is undercounted, most of all where microphones are close together. Most of it can be missed if a member unmutes only to talk, or talks for over three quarters of the turn, and their microphone has less gain than the podium's. Use `--gains`.
 - Nothing checks that what the clerk gives is true. Talk or a bump in the quiet second raises a background, and a mute that hisses lowers it. A gain that's too low can make speakers interrupt themselves, and one that's too high can hide a member.
 - Nothing checks that PODIUM really is the podium's track. If the tracks are swapped, so are speaking and interrupted time.

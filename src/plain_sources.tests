@@ -54,16 +54,19 @@ pub fn classify(podium: Track, board: [Track], turn: Turn) -> List<Block> {
 fn calibrate(podium: Track, board: Track, first: Size, end: Size) -> Microphone {
   gain = extra_gain(podium, board)
   board_peaks = span_peaks(board.levels[first..end])
-  var samples = List<Decibels>()
+  var measuring = List<(Decibels, Bool)>()
   for span, source in span_peaks(podium.levels[first..end]) {
     leaked = board_peaks[span]
-    was_on =
-      not board.levels[first..end][10 * span..].first_items(10).any(level => board.is_muted(level))
+    blocks = board.levels[first..end][10 * span..].first_items(10)
+    was_on = not blocks.any(level => board.is_muted(level))
     if podium.is_sound(source) and was_on and leaked - gain <= source - sample_lead {
-      samples.push(leaked - source)
+      holds_sound = blocks.any(level => board.is_sound(level))
+      measuring.push((leaked - source, holds_sound))
     }
   }
 
+  if measuring.count(span => span.1) > measuring.size / 2 { measuring.retain(span => span.1) }
+  samples = measuring.map(span => span.0)
   leakage = samples.sorted().get(samples.size / 4) else (gain - least_lead)
   Microphone { track: board, extra_gain: gain, leakage }
 }

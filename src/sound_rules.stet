@@ -103,16 +103,15 @@ pub spec fn lower_quartile(samples: [Int], low: Int) -> Int {
   lower_quartile(samples, low + 1)
 }
 
-// How loudly a microphone hears the speaker during a turn, relative to the podium's.
+// How loudly a microphone hears the speaker during a turn, relative to the podium's. If over half
+// of the samples have sound, the rest are left out.
 pub spec fn leakage(podium: Track, microphone: Track, turn: Turn) -> Int {
   opaque
 
   samples = leakage_samples(podium, microphone, turn, span_count(turn))
-  if samples.size == 0 {
-    extra_gain(podium, microphone) - 30
-  } else {
-    lower_quartile(samples, -903)
-  }
+  with_sound = samples_with_sound(podium, microphone, turn, span_count(turn))
+  if samples.size == 0 { return extra_gain(podium, microphone) - 30 }
+  lower_quartile(if 2 * with_sound.size > samples.size { with_sound } else { samples }, -903)
 }
 
 // The podium's echo in a block of a turn. Nothing is left of a sound after 151 blocks.
@@ -226,8 +225,14 @@ pub proof fn steady_leakage_is_never_direct(
     every sample in leakage_samples(podium, microphone, turn, spans) { -loss <= sample <= 903 }
   }
 
+  prove every spans in 0..span_count(turn) + 1 {
+    every sample in samples_with_sound(podium, microphone, turn, spans) { -loss <= sample <= 903 }
+  }
+
   spec samples = leakage_samples(podium, microphone, turn, span_count(turn))
+  spec with_sound = samples_with_sound(podium, microphone, turn, span_count(turn))
   if samples.size > 0 { quartile_is_at_least(samples, -903, -loss) }
+  if with_sound.size > 0 { quartile_is_at_least(with_sound, -903, -loss) }
 }
 
 // Nor can they by making a noise that only the podium's microphone hears. Here the leakage is just

@@ -182,20 +182,31 @@ fn calibrate(
 
   (gain, board_peaks) = (extra_gain(podium, board), span_peaks(heard))
   muted_up_to = to_level(board.muted_up_to())
-  var samples = List<i16>()
+  var samples = List<i16>(), with_sound = List<i16>()
   samples.reserve(podium_peaks.size)
+  with_sound.reserve(podium_peaks.size)
   for span, peak in podium_peaks {
     invariant samples.map(each => Int(each)) == rules.leakage_samples(podium, board, turn, span)
+    invariant with_sound.map(each => Int(each))
+      == rules.samples_with_sound(podium, board, turn, span)
 
     (source, leaked) = (peak.decibels(), board_peaks[span].decibels())
     podium_leads = podium.is_sound(source) and leaked - gain <= source - sample_lead
     if podium_leads and was_on(heard, span, muted_up_to) {
-      samples.push(i16((leaked - source).units))
+      sample = i16((leaked - source).units)
+      samples.push(sample)
+      if board.is_sound(leaked) { with_sound.push(sample) }
     }
   }
 
-  // With no samples, assume the most leakage that there can be.
-  leakage = if samples.is_empty() { gain - least_lead } else { lower_quartile(samples) }
+  leakage = if samples.is_empty() {
+    gain - least_lead  // Assume the most leakage that there can be.
+  } else if 2 * with_sound.size > samples.size {
+    lower_quartile(with_sound)  // What it didn't hear may be papers, and not a voice.
+  } else {
+    lower_quartile(samples)
+  }
+
   Microphone { sound_from: board.sound_from(), extra_gain: gain, leakage }
 }
 
