@@ -160,6 +160,20 @@ test "a wrong command line is refused" with scenarios {
   })
 }
 
+test "a second list of spans is refused, and doesn't replace the first" with scenarios {
+  with_meeting(() => {
+    write_file("a.csv", "start,end,reason\n0:59,1:01,Answer\n")
+    write_file("b.csv", "start,end,reason\n1:02,1:03,Gavel\n")
+    check_repeat_is_refused("--excuse", "--excuse a.csv --excuse b.csv")
+  })
+}
+
+fn check_repeat_is_refused(option: Str, options: Str) {
+  outcome = run_command("turns.csv podium.wav chair.wav {options}")
+  expect outcome.exit_code == 2 and outcome.stdout.is_empty()
+  expect outcome.stderr.lines()[0].contains("{option} was given twice")
+}
+
 test "a reader that goes away ends the tool with 141" with scenarios {
   with_meeting(() => {
     process = start_command("turns.csv podium.wav chair.wav")
