@@ -42,7 +42,7 @@ PODIUM and each BOARD hold one microphone's track, in mono 16-bit PCM. A track i
 | `--details` | Lists each interruption, and where to listen | off |
 | `--excuse FILE` | Spans of time that the clerk has ruled out | none |
 
-It exits with 2 if an option or an input is wrong, and with 3 if the report couldn't be written.
+An option that takes a value can be given only once. It exits with 2 if an option or an input is wrong, and with 3 if the report couldn't be written.
 
 ## Limiting the extra time
 If the board can spare only 12 s for the meeting above, add `--total-cap 12s`:

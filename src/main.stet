@@ -301,7 +301,10 @@ fn run(options: Options) -> Text {
 }
 
 fn main() -> u8 {
-  options = cli.read<Options>("comment-audit") catch e { return cli.report(e) }
+  options = cli.read<Options>("comment-audit", reject_repeats: true) catch e {
+    return cli.report(e)
+  }
+
   output = run(options) catch e {
     return io.report(bad_input, "comment-audit: {system.unquoted_line(e.message)}")
   }

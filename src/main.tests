@@ -168,6 +168,38 @@ test "a second list of spans is refused, and doesn't replace the first" with sce
   })
 }
 
+table sample_value(option: Str) -> Str {
+  "--rate"     => "100"
+  "--quiet-at" => "1"
+  "--gains"    => "0"
+  "--excuse"   => "a.csv"
+  else         => "1s"
+}
+
+// The options come from the help, so that any new one is tried too.
+test "every option that takes a value is refused if it's given twice" with scenarios {
+  with_meeting(() => {
+    write_file("a.csv", "start,end,reason\n0:59,1:01,Answer\n")
+    usages = run_command("--help").stdout.lines().map(line => "{line.trim().cut_text("  ").0}")
+    with_values = usages.filter(usage => usage.starts_with("--") and usage.has(' '))
+    expect with_values.size >= 9
+    for usage in with_values {
+      option = usage.cut(' ').0
+      value = sample_value(option)
+      expect run_command("turns.csv podium.wav chair.wav {option} {value}").exit_code == 0
+      check_repeat_is_refused(option, "{option} {value} --details {option}={value}")
+    }
+  })
+}
+
+test "a flag may be given twice" with scenarios {
+  with_meeting(() => {
+    once = run_command("turns.csv podium.wav chair.wav --details")
+    expect once.exit_code == 0
+    expect run_command("--details turns.csv podium.wav chair.wav --details") == once
+  })
+}
+
 fn check_repeat_is_refused(option: Str, options: Str) {
   outcome = run_command("turns.csv podium.wav chair.wav {options}")
   expect outcome.exit_code == 2 and outcome.stdout.is_empty()
