@@ -289,6 +289,18 @@ test "a list that can't be read is refused" with scenarios {
   })
 }
 
+test "ditto marks don't hide a turn or a span" with scenarios {
+  problem = "line 3: a cell runs on to a later line, and a stray quote may be the cause"
+  with_meeting(() => {
+    write_file("ditto.csv", "speaker,start,end,notes\nAnn,2,4,Budget\nBo,4,12,\"\nCy,12,22,\"\n")
+    expect run_command("ditto.csv podium.wav chair.wav") == refusal("ditto.csv: {problem}")
+
+    write_file("ditto.csv", "reason,start,end\r\nAnswer,5,6\r\n\",6.5,7\r\n\",8,9\r\n")
+    expect run_command("turns.csv podium.wav chair.wav --excuse=ditto.csv")
+      == refusal("ditto.csv: {problem}")
+  })
+}
+
 test "a failed read or write never passes for a report" with scenarios {
   with_meeting(() => {
     write_file("spans.csv", "start,end,reason\n0:59,1:01,Applause\n")
