@@ -22,6 +22,7 @@
 16. Nobody gets more than they're due, and if all that's due fits, everybody gets just that.
 17. `--total-cap` changes no measured time, listed interruption or excused span.
 18. Steady leakage that a board microphone hears in over half of its measuring spans never counts as an interruption, whatever the podium picks up in the rest.
+19. No turn or span that the clerk lists is dropped without a refusal, by ditto marks or a repeated option.
 
 ## Other rules
 - By default, the board's policy gives all interrupted time back, rounded up to a whole second. Options set a threshold, another step and a cap.
@@ -34,6 +35,7 @@
 - Turns are reported in order of time. Turns that overlap, are empty or have no name are refused, and so is a list with none.
 - Someone who speaks twice gets a row and an extension for each turn.
 - The list's column names ignore case and spaces. Other columns and blank rows are ignored. A list is refused if it has one of its three columns twice, or a turn with more or fewer cells than the header.
+- The rule on ditto marks covers the header and blank rows too. Any white space counts as spaces there, and a lone CR as a line break.
 - Tracks may differ in length, and WAV tracks in rate. `--rate` never overrides a header.
 - A track has to be an ordinary file. One that's cut short, in another known format, or the same as the podium's is refused. So is one whose background is over -10 dB, even by `--quiet-at`, since nothing on it could count as sound.
 - A disk error in samples that the answer doesn't need may go unreported, since they may not be read.

@@ -25,7 +25,7 @@ That prints:
 ## Input
     comment-audit [options] TURNS PODIUM BOARD...
 
-TURNS is CSV with the columns `speaker`, `start` and `end`. Times count from the start of the recording, as in `95.5`, `1:35` or `0:01:35.500`.
+TURNS is CSV with the columns `speaker`, `start` and `end`. Times count from the start of the recording, as in `95.5`, `1:35` or `0:01:35.500`. Don't use `"` as a ditto mark, since CSV reads two of them as the quotes around one cell. A list is refused if it has a cell that runs over more than one line and, apart from spaces, begins with a comma or a line break.
 
 PODIUM and each BOARD hold one microphone's track, in mono 16-bit PCM. A track is a WAV file, or signed little-endian samples with no header. All tracks have to begin at the same instant, and should include some time when nobody talks. Record them before any automatic mixer, so that their gain never changes. A microphone may be muted if its noise is at most -45 dB, and it's on for a second when nobody talks. If its mute leaves a hiss, it has to be on for five such seconds, and the hiss has to be at most -75 dB and 10 dB under its noise.
 

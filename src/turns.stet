@@ -136,6 +136,10 @@ pub fn read_sheet(text: Str) -> Sheet {
   var reader = csv.reader(text, ','), sheet = Sheet { columns: [], rows: [] }
   while reader.next() {
     row = Row { line: reader.line, cells: reader.row }
+    if row.cells.any(cell => may_hide_rows(cell)) {
+      fail invalid(row.line, "a cell runs on to a later line, and a stray quote may be the cause")
+    }
+
     if not sheet.columns.is_empty() {
       sheet.rows.push(row)
     } else if not row.is_blank() {
@@ -144,6 +148,15 @@ pub fn read_sheet(text: Str) -> Sheet {
   }
 
   sheet
+}
+
+const line_breaks = ascii_set("\r\n")
+const cell_ends = ascii_set(",\r\n")
+
+// Two ditto marks read as the quotes around one cell, which takes in all that's between them. So it
+// begins with whatever ended the first mark's own cell.
+fn may_hide_rows(cell: Str) -> Bool {
+  cell.find_in(line_breaks) is not none and cell.split_in(cell_ends)[0].is_blank()
 }
 
 fn Sheet.numbered_turns(self, kind: Kind) -> List<NumberedTurn> {

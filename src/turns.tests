@@ -43,6 +43,27 @@ test "blank rows and other columns are ignored, whatever they look like" {
   expect problem("Ann,0,5,buses,late", header: "speaker,start,end,Notes,Notes") == "accepted"
 }
 
+const stray_quote = "a cell runs on to a later line, and a stray quote may be the cause"
+const with_notes = "speaker,start,end,notes"
+
+test "a cell of several lines is refused if it begins with a comma or a line break" {
+  cell = each("", "  ", "\t") + each("\n", "\r\nBuses", "\rBuses", ",\n", ", and\nbuses")
+  expect problem("Ann,0,5,\"Two\nlines\"\n\nBo,5,9,\"{cell}\"", with_notes)
+    == "line 5: {stray_quote}"
+}
+
+test "so is one in the header or a blank row, and it's named before a later mistake" {
+  expect problem("Ann,0,5,\"\nBo,5,9,", "speaker,start,end,\"") == "line 1: {stray_quote}"
+  expect problem("Ann,0,5\n\"\n\"") == "line 3: {stray_quote}"
+  expect problem("Ann,0,5,\"\nBo,5,9,\"\nCy,9,20,\"", with_notes) == "line 2: {stray_quote}"
+}
+
+test "other cells may have line breaks, or begin with a comma" {
+  cell = each("Buses,\nand the budget", " Buses\r\n", "\"\"\n", ", and buses", ",")
+  expect parse("{with_notes}\nAnn,2,22,\"{cell}\"\n", 60_000)
+    == [Turn { speaker: "Ann", start_ms: 2000, end_ms: 22_000 }]
+}
+
 table Filler | cell: Str {
   empty      | ""
   space      | " "
