@@ -38,6 +38,31 @@ test "members still interrupt after it, whether or not they hear the speaker" wi
   })
 }
 
+// The chair's microphone is tapped once a second in Ann's turn. In a pause in Bo's, the chair makes
+// a remark of 200 ms, which echoes at the podium.
+test "taps don't make a speaker silent, and a brief remark isn't the speaker's" with scenarios {
+  taps =
+    List.filled(10, [(i16(256), 500), (16_384, 20), (256, 480)]).flat_map(second => copy second[..])
+  scenarios.run(main.main, autostart: false, () => {
+    write_track("podium.raw", [
+      (10, 2000),
+      (2560, 13_000),
+      (10, 1000),
+      (512, 300),
+      (10, 1700),
+      (2560, 4000),
+    ])
+    write_track(
+      "chair.raw",
+      [(i16(10), 2000)] + taps + [(256, 3000), (10, 1000), (4096, 200), (10, 1800), (256, 4000)],
+    )
+    expect audited("Ann,2,12\nBo,12,22") == [
+      "Ann 0:00:02.000 10.000s 10.000s 0.000s 0.000s 0.000s",
+      "Bo 0:00:12.000 10.000s 7.000s 3.000s 0.000s 0.000s",
+    ]
+  })
+}
+
 // The next two are the limits that README.md gives. Levels can't tell their meetings apart.
 
 test "known limit: soft crosstalk for over half a turn is missed where nothing leaks"
