@@ -2,6 +2,7 @@
 import server/scenarios { run_command, write_file }
 import ./main
 import ./signals { write_track }
+import ./timecode
 
 // The rows of the report's tables, up to the lines on policy, with one space between cells.
 fn audited(rows: Str, arguments: Str = "chair.raw") -> List<Text> {
@@ -60,6 +61,34 @@ test "taps don't make a speaker silent, and a brief remark isn't the speaker's" 
       "Ann 0:00:02.000 10.000s 10.000s 0.000s 0.000s 0.000s",
       "Bo 0:00:12.000 10.000s 7.000s 3.000s 0.000s 0.000s",
     ]
+  })
+}
+
+// A sound at the chair's microphone, and how long it is until the next, both in blocks.
+data Knock { amplitude: Loudness, blocks: KnockBlocks, pause_blocks: PauseBlocks }
+type Loudness = i16 where it >= 128
+type KnockBlocks = Int where 1 <= it <= 50
+type PauseBlocks = Int where 16 <= it <= 100
+
+test "a sound that's too brief to interrupt costs a speaker at most 100 ms more than it lasts" (
+  voice: Loudness,
+  knocks: List<Knock>,
+) with scenarios {
+  var chair: List<(i16, Int)> = [(2, 3000)], most_silent_ms = 0
+  for knock in knocks {
+    chair.extend([(knock.amplitude, 20 * knock.blocks), (2, 20 * knock.pause_blocks)])
+    hidden_ms = 20 * knock.blocks + 100
+    if hidden_ms > 300 { most_silent_ms += hidden_ms }  // Any less is like a gap between words.
+  }
+
+  end_ms = chair.sum(part => part.1)
+  scenarios.run(main.main, autostart: false, () => {
+    write_track("podium.raw", [(2, 2000), (voice, end_ms - 2000)])
+    write_track("chair.raw", chair)
+    rows =
+      audited("Ann,2,{timecode.format(end_ms)}", "chair.raw --min-interruption=2s --quiet-at=0")
+    [_, _, _, _, silent, "0.000s", _] = rows[0].words().list() else panic("nobody interrupts")
+    expect timecode.parse(silent.trim_suffix("s")) is some(ms) and ms <= most_silent_ms
   })
 }
 
