@@ -41,6 +41,7 @@
 - A disk error in samples that the answer doesn't need may go unreported, since they may not be read.
 - A gap of up to 300 ms between the speaker's words is speaking time. Less than 100 ms of sound at the podium is silent time.
 - A gap of up to 300 ms between the board's words is interrupted time, unless it holds the speaker's voice or its leakage.
+- The board's direct sound hides any voice at the podium that's at least 3 dB under its echo. If it's part of an interruption, excused or not, that lasts until the echo has faded. Any other unbroken direct sound hides the voice only while it lasts and for 100 ms after.
 - `--min-interruption` is compared with the direct sound in one stretch of the board's talk, leaving out its gaps and any part outside the turn.
 - Direct sound on one board microphone counts, even while the others hear only leakage.
 - Board sound is direct if it's more than 9 dB over the turn's measured leakage, or less than 3 dB under the podium's echo, allowing for gain. For the next 300 ms, 3 dB over the leakage is enough.

@@ -32,7 +32,7 @@ PODIUM and each BOARD hold one microphone's track, in mono 16-bit PCM. A track i
 | Option | Meaning | Default |
 |-|-|-|
 | `--rate N` | Samples per second, needed for tracks with no header | |
-| `--min-interruption TIME` | Board sound that's briefer than this is ignored | `300ms` |
+| `--min-interruption TIME` | Board sound that's briefer than this isn't an interruption | `300ms` |
 | `--threshold TIME` | A turn that lost less than this earns nothing | `0s` |
 | `--round-up TIME` | Extensions are rounded up to a multiple of this | `1s` |
 | `--cap TIME` | The longest extension, after rounding | none |
@@ -210,5 +210,6 @@ Energy doesn't say what a sound is, so listen to a turn that's disputed:
 - Noise that only the podium's microphone hears, such as shuffled papers, can still make the speech count as an interruption if it goes on for as long as the speech does. So can knocks on the podium that are louder than the voice, if they come all through the speech. Use `--excuse`.
 - Soft crosstalk for over half of a turn can be missed on a microphone that never hears the speaker, since it looks just like leakage after such noise.
 - Soft crosstalk is undercounted, most of all where microphones are close together. Most of it can be missed if a member unmutes only to talk, or talks for over three quarters of the turn, and their microphone has less gain than the podium's. Use `--gains`.
+- A louder member's brief remarks can still show as silence. Board sound that's briefer than `--min-interruption` isn't an interruption, but it hides a softer speaker's voice while it lasts and for 100 ms after. If that's over 300 ms in all, it's silent time.
 - Nothing checks that what the clerk gives is true. Talk or a bump in the quiet second raises a background, and a mute that hisses lowers it. A gain that's too low can make speakers interrupt themselves, and one that's too high can hide a member.
 - Nothing checks that PODIUM really is the podium's track. If the tracks are swapped, so are speaking and interrupted time.

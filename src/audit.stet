@@ -56,7 +56,11 @@ pub fn Meeting.findings(self, min_interruption_ms: Size, rules: Policy) -> List<
 
   // Each turn's times are those that the rules give for its own blocks.
   claim every found in result {
-    @follows_rules(found, sources.classify(@podium, @board, found.turn), min_interruption_ms)
+    @follows_rules(
+      found,
+      sources.classify(@podium, @board, found.turn, min_interruption_ms),
+      min_interruption_ms,
+    )
   }
 
   // Leakage from the podium never counts as an interruption, and the board's unbroken talk does.
@@ -66,7 +70,11 @@ pub fn Meeting.findings(self, min_interruption_ms: Size, rules: Policy) -> List<
 
   // A turn's interruptions hold just the time that the rules call interrupted, and add up to it.
   claim every found in result {
-    lists_time(found, sources.classify(@podium, @board, found.turn), min_interruption_ms)
+    lists_time(
+      found,
+      sources.classify(@podium, @board, found.turn, min_interruption_ms),
+      min_interruption_ms,
+    )
   }
 
   claim every found in result {
@@ -171,14 +179,18 @@ fn Meeting.finding(
   proved require periods.in_order(excused)
   claim result.turn == @turns[at] and is_excused_by(result, excused)
   claim @leaves_out_leakage(result) and @counts_board_talk(result, min_interruption_ms)
-  claim lists_time(result, sources.classify(@podium, @board, result.turn), min_interruption_ms)
+  claim lists_time(
+    result,
+    sources.classify(@podium, @board, result.turn, min_interruption_ms),
+    min_interruption_ms,
+  )
   claim result.interruptions.sum(each => each.heard_ms() - each.excused_ms)
       == result.times.interrupted_ms
     and result.interruptions.sum(each => each.excused_ms) == result.times.excused_ms
   claim result.due_ms <= rules.due_ms(result.times.heard_ms())
 
   turn = @turns[at]
-  blocks = sources.classify(@podium, @board, turn)
+  blocks = sources.classify(@podium, @board, turn, min_interruption_ms)
   listed = interruptions.find(turn, blocks, min_interruption_ms, excused)
   var times = tally.count(blocks, min_interruption_ms)
   times.excuse(listed.sum(each => each.excused_ms))

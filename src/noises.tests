@@ -64,6 +64,19 @@ test "taps don't make a speaker silent, and a brief remark isn't the speaker's" 
   })
 }
 
+test "an interruption hides the speaker for as long, even if it's excused" with scenarios {
+  scenarios.run(main.main, autostart: false, () => {
+    write_track("podium.raw", [(10, 2000), (2560, 10_000)])
+    write_track("chair.raw", [(10, 2000), (256, 4000), (16_384, 1000), (256, 5000)])
+    write_file("spans.csv", "start,end,reason\n6,7,Gavel\n")
+    expect audited("Ann,2,12") == ["Ann 0:00:02.000 10.000s 8.580s 0.420s 1.000s 1.000s"]
+    expect audited("Ann,2,12", "chair.raw --excuse=spans.csv")[0]
+      == "Ann 0:00:02.000 10.000s 8.580s 0.420s 0.000s 1.000s 0.000s"
+    expect audited("Ann,2,12", "chair.raw --min-interruption=2s")
+      == ["Ann 0:00:02.000 10.000s 8.900s 1.100s 0.000s 0.000s"]
+  })
+}
+
 // A sound at the chair's microphone, and how long it is until the next, both in blocks.
 data Knock { amplitude: Loudness, blocks: KnockBlocks, pause_blocks: PauseBlocks }
 type Loudness = i16 where it >= 128

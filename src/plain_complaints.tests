@@ -18,7 +18,7 @@ const meeting_ms = 12_000
 data Instant { ms: Size, loudest: u32?, span: Int? }
 
 fn instants_of(tracks: [Track], turn: Turn, spans: [Turn]) -> List<Instant> {
-  blocks = plain_sources.classify(tracks[0], tracks[1..], turn)
+  blocks = plain_sources.classify(tracks[0], tracks[1..], turn, 300)
   categories = tally.categorize(blocks, 300)
   var found = List<Instant>()
   for ms in turn.start_ms..turn.end_ms {
@@ -65,7 +65,7 @@ fn extension_cells(losses: [Size], limit_ms: Int?) -> List<Text> {
 
 // A turn's row, up to those cells.
 fn turn_row(tracks: [Track], turn: Turn, instants: [Instant], has_spans: Bool) -> Text {
-  times = tally.count(plain_sources.classify(tracks[0], tracks[1..], turn), 300)
+  times = tally.count(plain_sources.classify(tracks[0], tracks[1..], turn, 300), 300)
   kept = [turn.length_ms(), times.speaking_ms, times.silent_ms].map(printed_seconds).join(" ")
   lost = lost_cells(instants, has_spans)
   "{turn.speaker} {timecode.format(turn.start_ms)} {kept} {lost}"

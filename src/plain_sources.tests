@@ -2,6 +2,7 @@
 import ./decibels { Decibels, muted }
 import ./levels { block_ms }
 import ./sources { Block, BoardSound }
+import ./tally
 import ./turns { Turn }
 
 const echo_fade: Decibels = 0.6
@@ -31,24 +32,46 @@ type Microphone {
   talking_until: Size = 0,
 }
 
-pub fn classify(podium: Track, board: [Track], turn: Turn) -> List<Block> {
+pub fn classify(
+  podium: Track,
+  board: [Track],
+  turn: Turn,
+  min_interruption_ms: Size,
+) -> List<Block> {
   (first, end) = (turn.start_ms / block_ms, turn.end_ms.ceil_div(block_ms))
   var microphones = board.map(each => calibrate(podium, each, first, end))
-  var blocks = List<Block>(), podium_echo = echo_before(podium, first), board_echo = muted
+  var blocks = List<Block>(), podium_echo = echo_before(podium, first), own = List<Decibels>()
   for at in first..end {
     level = podium.levels[at]
     podium_echo = next_echo(podium_echo, level)
     for edit microphone in microphones { microphone.notice_talk(at, podium_echo) }
-    board_echo = next_echo(board_echo, loudest_direct(microphones, at, podium_echo))
+    own.push(loudest_direct(microphones, at, podium_echo))
     blocks.push(Block {
       ms: u8(min((at + 1) * block_ms, turn.end_ms) - max(at * block_ms, turn.start_ms)),
       board: board_sound(microphones, at, podium_echo),
-      podium_is_direct: podium.is_sound(level) and level > board_echo - least_lead,
+      podium_is_direct: podium.is_sound(level),
       loudest: loudest_place(microphones, at, podium_echo),
     })
   }
 
+  hide_voice(edit blocks, podium.levels[first..end], own, min_interruption_ms)
   blocks
+}
+
+// Each block of the board's own sound hides any voice that's 3 dB under its echo. If it isn't part
+// of an interruption, it does so only until 100 ms after that sound has ended.
+fn hide_voice(edit blocks: [Block], voice: [Decibels], own: [Decibels], min_interruption_ms: Size) {
+  categories = tally.categorize(blocks, min_interruption_ms)
+  for source in 0..blocks.size {
+    if blocks[source].board != :direct { continue }
+    var echo = own[source], after_ms = 0
+    for at in source..blocks.size {
+      if after_ms > 0 or blocks[at].board != :direct { after_ms += block_ms }
+      if echo < muted or (after_ms > 100 and categories[source] != :interrupted) { break }
+      if voice[at] <= echo - least_lead { blocks[at].podium_is_direct = false }
+      echo -= echo_fade
+    }
+  }
 }
 
 fn calibrate(podium: Track, board: Track, first: Size, end: Size) -> Microphone {

@@ -2,6 +2,7 @@
 import ./decibels { Decibels, Level, muted, to_level }
 import ./levels { block_ms, blocks_per_span, span_peaks }
 import ./sound_rules as rules
+import ./tally
 import ./track { Track }
 import ./turns { Turn }
 
@@ -11,6 +12,9 @@ const echo_fade: Decibels = 0.6
 
 // After this many blocks, nothing is left of even the loudest sound's echo.
 pub const echo_blocks = (-muted).units.ceil_div(echo_fade.units)
+
+// Board sound that's too brief to interrupt hides the speaker for only this long after it ends.
+const brief_echo_blocks = 100 / block_ms
 
 // A span is a sample of leakage only if the podium leads by at least this much.
 const sample_lead: Decibels = 6.0
@@ -71,7 +75,12 @@ pub spec fn are_blocks_of(blocks: [Block], podium: Track, board: [Track], turn: 
   }
 }
 
-pub fn classify(podium: Track, board: [Track], turn: Turn) -> List<Block> {
+pub fn classify(
+  podium: Track,
+  board: [Track],
+  turn: Turn,
+  min_interruption_ms: Size,
+) -> List<Block> {
   require turn.end_ms <= podium.length_ms, board.all(each => turn.end_ms <= each.length_ms)
   proved require has_levels(podium, board, turn)
   claim result.sum(block => Int(block.ms)) == turn.end_ms - turn.start_ms
@@ -81,8 +90,7 @@ pub fn classify(podium: Track, board: [Track], turn: Turn) -> List<Block> {
 
   (first, end) = (turn.first_block(), turn.end_block())
   hearing = hear_board(podium, board, turn)
-  podium_levels = podium.levels(first, end)
-  var blocks = List<Block>(), board_echo = muted
+  var blocks = List<Block>()
   blocks.reserve(end - first)
   for at in first..end {
     invariant blocks.sum(block => Int(block.ms))
@@ -91,17 +99,49 @@ pub fn classify(podium: Track, board: [Track], turn: Turn) -> List<Block> {
       block.board == hearing.sounds[i] and block.ms == turn.ms_in(first + i)
     }
 
-    level = podium_levels[at - first].decibels()
-    board_echo = next_echo(board_echo, Decibels.units(hearing.loudest_direct[at - first]))
     blocks.push(Block {
       ms: u8(min((at + 1) * block_ms, turn.end_ms) - max(at * block_ms, turn.start_ms)),
       board: hearing.sounds[at - first],
-      podium_is_direct: podium.is_sound(level) & (level > board_echo - least_lead),
+      podium_is_direct: false,
       loudest: hearing.loudest[at - first],
     })
   }
 
+  podium_levels = podium.levels(first, end)
+  hiding = board_echoes(blocks, hearing.loudest_direct, min_interruption_ms)
+  for at, edit block in blocks {
+    level = podium_levels[at].decibels()
+    block.podium_is_direct = podium.is_sound(level) & (level > hiding[at] - least_lead)
+  }
+
   blocks
+}
+
+// The echo of the board's own sound in each block, which the speaker's voice has to stand out from.
+// An interruption's fades away. That of any other unbroken sound is cut off soon after it ends.
+fn board_echoes(
+  blocks: [Block],
+  loudest_direct: [i16],
+  min_interruption_ms: Size,
+) -> List<Decibels> {
+  interrupts = tally.board_talk(blocks, min_interruption_ms)
+  var found = List.filled(blocks.size, muted), lasting = muted, brief = muted
+  for at, block in blocks {
+    level = Decibels.units(loudest_direct[at])
+    lasting = next_echo(lasting, if interrupts[at] { level } else { muted })
+    found[at] = max(found[at], lasting)
+    if interrupts[at] or block.board != :direct {
+      brief = muted
+      continue
+    }
+
+    brief = next_echo(brief, level)
+    for later in at..min(at + 1 + brief_echo_blocks, blocks.size) {
+      found[later] = max(found[later], brief - echo_fade * (later - at))
+    }
+  }
+
+  found
 }
 
 fn hear_board(podium: Track, board: [Track], turn: Turn) -> Hearing {

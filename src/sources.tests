@@ -9,7 +9,7 @@ fn track_of(seconds: [Decibels]) -> Track {
 }
 
 fn blocks_of(podium: Track, board: [Track], start_ms: Size = 0) -> List<Block> {
-  classify(podium, board, Turn { speaker: "Ann", start_ms, end_ms: podium.length_ms })
+  classify(podium, board, Turn { speaker: "Ann", start_ms, end_ms: podium.length_ms }, 300)
 }
 
 // What the board heard at the end of each second, with a + if the podium had direct sound.
@@ -140,10 +140,37 @@ test "leakage that arrives late is leakage, even if its source was before the tu
   expect not blocks.any(block => block.board == :direct)
 }
 
+// How long these sounds at the board hide a speaker who's 30 dB under full scale.
+fn hidden_ms(sounds: [Decibels]) -> Int {
+  board = track_with(held(-70.0, 2000) + sounds + held(-70.0, 2000))
+  podium = track_with(held(-70.0, 1000) + held(-30.0, board.length_ms - 1000))
+  blocks_of(podium, [board], 1000).count(block => not block.podium_is_direct) * block_ms
+}
+
+test "a brief sound hides the speaker for 100 ms more, and an interruption until its echo fades" {
+  expect hidden_ms(held(0.0, 20)) == 20 + 100
+  expect hidden_ms(held(0.0, 280)) == 280 + 100
+  expect hidden_ms(held(0.0, 300)) == 300 + 900
+}
+
+test "a brief sound's echo fades as any other does, for as long as it's kept" {
+  expect hidden_ms(held(-25.8, 20)) == 20 + 40
+  expect hidden_ms(held(0.0, 20) + held(-30.0, 200)) == 220 + 100
+}
+
+test "a brief sound doesn't lengthen the echo of another, or cut an interruption's short" {
+  expect hidden_ms(held(0.0, 20) + held(-70.0, 60) + held(-30.0, 20)) == 20 + 100
+  expect hidden_ms(held(0.0, 300) + held(-70.0, 400) + held(-10.0, 20)) == 300 + 900
+}
+
+test "a tap that's part of an interruption hides the speaker until its echo fades" {
+  expect hidden_ms(held(0.0, 20) + held(-70.0, 300) + held(-30.0, 280)) == 20 + 900
+}
+
 test "a turn gets just its own part of the blocks at its ends" {
   quiet = track_of([-60])
-  long = classify(quiet, [quiet], Turn { speaker: "Ann", start_ms: 15, end_ms: 47 })
-  short = classify(quiet, [quiet], Turn { speaker: "Ann", start_ms: 22, end_ms: 23 })
+  long = classify(quiet, [quiet], Turn { speaker: "Ann", start_ms: 15, end_ms: 47 }, 300)
+  short = classify(quiet, [quiet], Turn { speaker: "Ann", start_ms: 22, end_ms: 23 }, 300)
   expect long.map(block => block.ms) == [5, 20, 7]
   expect short.map(block => block.ms) == [1]
 }
@@ -188,8 +215,10 @@ test "generated turns match the plain version" (seed: u32) {
 
   start_ms = rng.below(10_000)
   turn = Turn { speaker: "Ann", start_ms, end_ms: rng.between(start_ms + 1, 10_000) }
-  expect classify(fast_track(podium), board.map(fast_track), turn)
-    == plain_sources.classify(podium, board, turn)
+  for min_ms in [0, 300, rng.below(3000)] {
+    expect classify(fast_track(podium), board.map(fast_track), turn, min_ms)
+      == plain_sources.classify(podium, board, turn, min_ms)
+  }
 }
 
 test "noise that only the podium hears, for under half a turn, isn't an interruption" (seed: u32) {

@@ -51,8 +51,8 @@ fn check_meeting(edit rng: Rng, scene_ms: [Int], rates: [Int], listed: [Turn]) {
   (tracks, plain) = (measure(files, listed), plain_background.tracks(heard))
   expect tracks.map(each => each.background) == plain.map(each => each.background)
   for turn in listed {
-    expect sources.classify(tracks[0], tracks[1..], turn)
-      == plain_sources.classify(plain[0], plain[1..], turn)
+    expect sources.classify(tracks[0], tracks[1..], turn, 300)
+      == plain_sources.classify(plain[0], plain[1..], turn, 300)
   }
 }
 

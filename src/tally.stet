@@ -73,11 +73,16 @@ pub fn categorize(blocks: [Block], min_interruption_ms: Size) -> List<Category> 
       and (found == :speaking) == rules.is_speaking(blocks, min_interruption_ms, at)
   }
 
-  board_talks = talking(blocks, min_interruption_ms, block => block.board == :direct)
+  board_talks = board_talk(blocks, min_interruption_ms)
   speaker_talks = talking(blocks, min_speech_ms, block => block.podium_is_direct)
   List.filled_by(blocks.size, at => {
     category(board_talks[at], blocks[at].board, blocks[at].podium_is_direct, speaker_talks[at])
   })
+}
+
+// Says of each block whether it's within a stretch of the board's talk that's long enough to count.
+pub fn board_talk(blocks: [Block], min_interruption_ms: Size) -> List<Bool> {
+  talking(blocks, min_interruption_ms, block => block.board == :direct)
 }
 
 table category(
