@@ -159,3 +159,45 @@ test "generated tracks match the plain version, whichever parts are kept" (seed:
       == plain_background.tracks(heard).map(each => each.background)
   }
 }
+
+locked type Meter { blocks: Size = 0 }
+
+port Reads {
+  add(blocks: Size)
+}
+
+Meter is Reads {
+  fn add(edit self, blocks: Size) { @blocks += blocks }
+}
+
+// How many blocks are measured to find the backgrounds, for each 100 that the tracks have.
+fn percent_read(heard: [List<Decibels>], is_kept: fn(Int, Int) -> Bool) -> Int {
+  levels = heard.map(each => each.map(to_level))
+  tracks =
+    List.filled_by(heard.size, at => excerpts_of(levels[at], excerpt => is_kept(at, excerpt)))
+  with Reads = Meter {} {
+    _ = find(tracks, (at, blocks) => {
+      Reads.add(blocks.end - blocks.first)
+      copy levels[at][blocks.first..blocks.end]
+    })
+
+    100 * Reads.blocks / heard.sum(each => each.size)
+  }
+}
+
+// The members take turns to talk for 24 s, and the only long quiet is at the end.
+fn noisy_room(microphones: Size, noise: Decibels) -> List<List<Decibels>> {
+  List.filled_by(microphones, at => {
+    var heard = List<Decibels>()
+    for remark in 0..microphones {
+      heard += if remark == at { speech(-20.0) + speech(-20.0) } else { held(noise + 2.0, 24_000) }
+      heard += held(noise, 1400)
+    }
+
+    heard + held(noise, 20_000)
+  })
+}
+
+test "a noisy room's tracks are read about once" {
+  expect percent_read(noisy_room(13, -42.0), (_, _) => false) <= 110
+}
