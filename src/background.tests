@@ -198,6 +198,14 @@ fn noisy_room(microphones: Size, noise: Decibels) -> List<List<Decibels>> {
   })
 }
 
+test "no tracks are read much more than once, whichever parts are kept" (seed: u32) {
+  var rng = random.new(seed)
+  scene_spans = List.filled_by(rng.between(1, 8), _ => rng.between(1, 300))
+  heard = List.filled_by(rng.between(2, 6), _ => any_track(edit rng, scene_spans))
+  share_kept = rng.below(4)
+  expect percent_read(heard, (_, _) => rng.below(4) < share_kept) <= 110
+}
+
 test "a noisy room's tracks are read about once" {
   expect percent_read(noisy_room(13, -42.0), (_, _) => false) <= 110
 }
