@@ -23,6 +23,7 @@
 17. `--total-cap` changes no measured time, listed interruption or excused span.
 18. Steady leakage that a board microphone hears in over half of its measuring spans never counts as an interruption, whatever the podium picks up in the rest.
 19. No turn or span that the clerk lists is dropped without a refusal, by ditto marks or a repeated option.
+20. Listing fewer turns never makes an audit much slower than reading every sample once.
 
 ## Other rules
 - By default, the board's policy gives all interrupted time back, rounded up to a whole second. Options set a threshold, another step and a cap.

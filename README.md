@@ -131,9 +131,9 @@ The report states each of these that's given, so that the audit can be repeated.
 6. What's left earns an extension, which is shortened if the meeting's don't fit in `--total-cap` (src/policy.stet).
 
 ## Speed
-Four hours from eight microphones at 48 kHz (11 GB), with 70 turns of three minutes, take about 0.45 s and 11 MB on four cores, if the files are already cached. Four fifths of that time is the kernel copying the samples. From disk, it goes at the disk's speed. `--details` and `--excuse` read no more samples, and with 143 spans they add no time that can be measured. A thousand times as many add about 0.4 s and 60 MB. `--total-cap` adds no time that can be measured, even with 280,000 turns and a step of 1 ms.
+Four hours from eight microphones at 48 kHz (11 GB), with 70 turns of three minutes, take about 0.45 s and 15 MB on four cores, if the files are already cached. Four fifths of that time is the kernel copying the samples. From disk, it goes at the disk's speed. `--details` and `--excuse` read no more samples, and with 143 spans they add no time that can be measured. A thousand times as many add about 0.4 s and 60 MB. `--total-cap` adds no time that can be measured, even with 280,000 turns and a step of 1 ms.
 
-Every sample in a turn is read, and its block's level is kept in 10 bits. The time between turns only bears on the backgrounds, so just enough of it is read to be sure of them (src/survey.stet). The answers are the same as if all of it were.
+Every sample in a turn is read, and its block's level is kept in 10 bits. The time between turns only bears on the backgrounds, so just enough of it is read to be sure of them (src/background.stet). The answers are the same as if all of it were. A noisy room may need all of it, but what's been read is remembered, and at most a tenth is read twice. So listing fewer turns never takes much longer than one turn that covers the whole meeting. Four hours from 13 microphones with noise at -42 dB (18 GB) take about 1.2 s either way.
 
 To time it:
 
@@ -195,7 +195,7 @@ Here interrupted time is what's left after excusing. What a turn is "due" is its
 - Every level that a turn needs is kept in memory, and packing levels into 10 bits changes none of them.
 
 ## What's only tested
-Reading the files, turning a block's energy into its level, keeping each level under the right microphone, guessing backgrounds, and printing the report. So is the rule that leaving samples unread never changes an answer. The program as a whole isn't proved never to panic: some indexes, sums and ranges are checked as it runs.
+Reading the files, turning a block's energy into its level, keeping each level under the right microphone, guessing backgrounds, and printing the report. So are the rule that leaving samples unread never changes an answer, and how much is read. The program as a whole isn't proved never to panic: some indexes, sums and ranges are checked as it runs.
 
 The fast code for levels, backgrounds and classification is compared with plain versions that look at every block, on generated tracks and files (src/decibels.tests, src/plain_background.tests, src/plain_sources.tests, src/survey.tests). src/main.tests reads the report back for generated lists of turns, and runs the command on a failing disk. src/guesses.tests compares the report's times, backgrounds and warnings with the plain versions', with `--quiet-at`, `--gains`, both and neither. src/plain_complaints.tests compares the tables and warnings of `--details`, `--excuse` and `--total-cap` with a version that goes through each millisecond. It and src/plain_policy.tests compare the extensions with a version that shortens them one step at a time.
 

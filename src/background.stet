@@ -1,10 +1,11 @@
 // Finds each track's background level. The answer is exact, but of the blocks that aren't kept, it
-// only measures enough to be sure of it.
+// only measures enough to be sure of it, and it remembers what it has measured.
 import cores
-import ./census { Census }
+import ./census { Census, Floor }
 import ./decibels { Decibels, Level, muted }
 import ./excerpts { Excerpts }
 import ./levels { Blocks, blocks_per_span }
+import ./peaks { Peaks }
 import ./track { sound_margin }
 
 // A window of five seconds that's this even and this quiet may be noise.
@@ -17,8 +18,9 @@ const pause_spans = 5
 
 const level_step: Decibels = 0.1
 
-// What's known of a track's floor.
-data Floor { at_most: Decibels, is_exact: Bool }
+// A core searches this much of every track at a time. The last window that begins in a stretch runs
+// into the next, so up to a tenth of the spans may be measured twice.
+const stretch_spans = 10 * window_spans
 
 // Whether loud noise is idle can depend on a microphone's exact floor, which may not be known yet.
 type Noise = level(Decibels) | needs_floor(microphone: Size)
@@ -32,40 +34,99 @@ pub fn find<E: Copy>(
   tracks: [Excerpts],
   measure: concurrent fn(Size, Blocks) -> List<Level> fails E,
 ) -> List<Decibels> {
-  microphones = List.filled_by(tracks.size, at => at)
-  censuses = cores.map(tracks, Census.new)
-  var floors =
-    censuses.map(each => Floor { at_most: each.highest_floor(), is_exact: each.is_complete() })
-  var noises = List<Decibels>()
+  microphones: List<Size> = List.filled_by(tracks.size, at => at)
+  var censuses = cores.map(tracks, Census.new)
 
-  // Each round either finishes or makes one more floor exact. The first nearly always finishes.
-  while noises.size < tracks.size {
-    unfinished = microphones[noises.size..]
-    for noise in cores.map(unfinished, at => loudest_noise(tracks, floors, at, measure)) {
-      match noise {
-        :level(level) => noises.push(level)
-        :needs_floor(at) => {
-          floor = censuses[at].floor_or(muted, blocks => measure(at, blocks))
-          floors[at] = Floor { at_most: floor, is_exact: true }
-          break
+  // Whatever the search finds, a floor has to be sought at least this far. Doing that first has a
+  // noisy room read in long runs, and not a span at a time.
+  for at, edit census in censuses {
+    census.seek_floor(loudest_steady_noise, blocks => measure(at, blocks))
+  }
+
+  noises = loudest_noises(edit censuses, microphones, measure)
+  var found = List<Decibels>()
+  for at, edit census in censuses {
+    census.seek_floor(noises[at], blocks => measure(at, blocks))
+    found.push(max(census.floor().at_most, noises[at]))
+  }
+
+  pauses =
+    quietest_pauses(edit censuses, microphones.filter(at => found[at] == muted), found, measure)
+  microphones.map(at => pauses[at] else found[at])
+}
+
+// The spans from `first` to `end`, which all of the tracks have.
+data Stretch { first: Size, end: Size }
+
+// Divides the meeting so that each window of `size` spans is in one stretch. A round's stretches
+// are searched at once, and can skip whatever the earlier rounds have ruled out. So the first
+// rounds are short, and later ones are longer, to keep the cores busy.
+fn rounds(censuses: [Census], size: Size) -> List<List<Stretch>> {
+  span_count = censuses.map(each => each.peaks.end()).min() else 0
+  var found: List<List<Stretch>> = [[]]
+  for first in 0..span_count by stretch_spans {
+    if found[found.size - 1].size == found.size * cores.count() { found.push([]) }
+    end = min(first + stretch_spans + size - 1, span_count)
+    found[found.size - 1].push(Stretch { first, end })
+  }
+
+  found
+}
+
+// Calls `look` for each microphone in each stretch. A look may need any track, so the cores divide
+// the time and not the microphones. Then what one look measures is there for all the others.
+fn search<R: Copy + Owned, E: Copy>(
+  edit censuses: [Census],
+  round: [Stretch],
+  microphones: [Size],
+  look: concurrent fn(edit [Peaks], Size) -> R fails E,
+) -> List<(Size, R)> {
+  searched = cores.map(round, stretch => {
+    var tracks = censuses.map(each => each.peaks.part(stretch.first, stretch.end))
+    var answers = List<(Size, R)>()
+    for at in microphones { answers.push((at, look(edit tracks, at))) }
+    (tracks, answers)
+  })
+
+  var found = List<(Size, R)>()
+  for (tracks, answers) in take searched {
+    for at, part in tracks { censuses[at].add(part) }
+    found.append(answers)
+  }
+
+  found
+}
+
+// The highest level of noise on each microphone in any idle window.
+fn loudest_noises<E: Copy>(
+  edit censuses: [Census],
+  microphones: [Size],
+  measure: concurrent fn(Size, Blocks) -> List<Level> fails E,
+) -> List<Decibels> {
+  var noises = List.filled(censuses.size, muted)
+  for round in rounds(censuses, window_spans) {
+    // Each try either finishes the round or makes one more floor exact. The first nearly always
+    // finishes.
+    loop {
+      floors = censuses.map(each => each.floor())
+      found = search(edit censuses, round, microphones, (edit tracks, at) => {
+        loudest_noise(edit tracks, floors, at, noises[at], measure)
+      })
+
+      var needed: Size? = none
+      for (microphone, noise) in found {
+        match noise {
+          :level(level) => noises[microphone] = max(noises[microphone], level)
+          :needs_floor(at) => needed = needed else at
         }
       }
+
+      at = needed else break
+      censuses[at].seek_floor(muted, blocks => measure(at, blocks))
     }
   }
 
-  found = microphones.map(at => {
-    if floors[at].is_exact { return max(floors[at].at_most, noises[at]) }
-    censuses[at].floor_or(noises[at], blocks => measure(at, blocks))
-  })
-
-  cores.map(microphones, at => {
-    if found[at] == muted { quietest_pause(tracks, found, at, measure) } else { found[at] }
-  })
-}
-
-// The number of spans that all of the tracks have.
-fn shared_spans(tracks: [Excerpts]) -> Size {
-  tracks.map(each => each.block_count.ceil_div(blocks_per_span)).min() else 0
+  noises
 }
 
 // The loudest level that may be noise, on a microphone that's known to get as quiet as `floor`.
@@ -73,24 +134,24 @@ fn noise_limit(floor: Decibels) -> Decibels {
   max(loudest_steady_noise, floor + sound_margin - level_step)
 }
 
-// The highest level of noise on one microphone in any idle window. A window's level is that of its
-// quietest span, so one span that's no louder than the best so far rules out 25 windows.
+// The same for one microphone in one stretch, or `so_far` if that's higher. A window's level is
+// that of its quietest span, so one span that's no louder than the best so far rules out 25
+// windows.
 fn loudest_noise<E>(
-  tracks: [Excerpts],
+  edit tracks: [Peaks],
   floors: [Floor],
   microphone: Size,
+  so_far: Decibels,
   measure: fn(Size, Blocks) -> List<Level> fails E,
 ) -> Noise {
-  span_count = shared_spans(tracks)
-  var peaks = tracks.map(each => Peaks { track: each })
-  var loudest = muted, start: Size = 0
-  while start + window_spans <= span_count {
-    window = judge(floors, microphone, loudest, start, (at, span) => {
-      peaks[at].get(span, blocks => measure(at, blocks))
+  var loudest = so_far, start = tracks[microphone].first, suspect = microphone
+  while start + window_spans <= tracks[microphone].end() {
+    window = judge(floors, microphone, loudest, start, suspect, (at, span) => {
+      tracks[at].get(span, blocks => measure(at, blocks))
     })
 
     match window {
-      :ruled_out(through) => start = through + 1
+      :ruled_out(through, on) => (start, suspect) = (through + 1, on)
       :idle(:needs_floor(at)) => return :needs_floor(at)
       :idle(:level(level)) => (loudest, start) = (level, start + 1)
     }
@@ -100,19 +161,21 @@ fn loudest_noise<E>(
 }
 
 // A window that's ruled out takes with it all those that begin up to the span `through`.
-type Window = idle(Noise) | ruled_out(through: Size)
+type Window = idle(Noise) | ruled_out(through: Size, microphone: Size)
 
-// Whether the window at `start` is idle on every microphone, and over `loudest` on `microphone`.
+// Whether the window at `start` is idle on every microphone, and over `loudest` on `microphone`. It
+// begins with `suspect`, since whatever ruled out the last window is likely to go on.
 fn judge<E>(
   floors: [Floor],
   microphone: Size,
   loudest: Decibels,
   start: Size,
+  suspect: Size,
   peak: fn(Size, Size) -> Decibels fails E,
 ) -> Window {
-  var noise: Noise = :level(muted)
+  var noise = muted, unsure: Size? = none
   for turn in 0..floors.size {
-    at = (microphone + turn) % floors.size
+    at = (suspect + turn) % floors.size
     least = if at == microphone { loudest + level_step } else { muted }
     most = noise_limit(floors[at].at_most)
 
@@ -121,37 +184,59 @@ fn judge<E>(
     for span in reverse start..start + window_spans {
       level = peak(at, span)
       (low, high) = (min(low, level), max(high, level))
-      if low < least or high > min(low, most) + steady_range { return :ruled_out(span) }
+      if low < least or high > min(low, most) + steady_range { return :ruled_out(span, at) }
     }
 
-    if low > most { return :ruled_out(start) }
-    if at == microphone { noise = :level(low) }
-    if low > loudest_steady_noise and not floors[at].is_exact { noise = :needs_floor(at) }
+    if low > most { return :ruled_out(start, at) }
+    if at == microphone { noise = low }
+    if low > loudest_steady_noise and not floors[at].is_exact { unsure = at }
   }
 
-  :idle(noise)
+  :idle(if unsure is some(at) { :needs_floor(at) } else { :level(noise) })
 }
 
-// A microphone's noise in the quietest pause for which it was on, or `muted` if there's none.
+// The noise on each of these microphones in the quietest pause for which it was on, if there's one.
 // Without this, the room's noise would pass for speech whenever a muted microphone was switched on.
 // A pause is too short to tell noise from a murmur, which is why the loudest one isn't used.
+fn quietest_pauses<E: Copy>(
+  edit censuses: [Census],
+  microphones: [Size],
+  backgrounds: [Decibels],
+  measure: concurrent fn(Size, Blocks) -> List<Level> fails E,
+) -> List<Decibels?> {
+  var pauses = List<Decibels?>.filled(censuses.size, none)
+  if microphones.is_empty() { return pauses }
+  for round in rounds(censuses, pause_spans) {
+    found = search(edit censuses, round, microphones, (edit tracks, at) => {
+      quietest_pause(edit tracks, backgrounds, at, pauses[at], measure)
+    })
+
+    for (at, pause) in found {
+      if pause is some(level) { pauses[at] = min(level, pauses[at] else level) }
+    }
+  }
+
+  pauses
+}
+
+// The same for one microphone in one stretch, or `so_far` if that's quieter.
 fn quietest_pause<E>(
-  tracks: [Excerpts],
+  edit tracks: [Peaks],
   backgrounds: [Decibels],
   microphone: Size,
+  so_far: Decibels?,
   measure: fn(Size, Blocks) -> List<Level> fails E,
-) -> Decibels {
-  span_count = shared_spans(tracks)
-  var peaks = tracks.map(each => Peaks { track: each })
-  var quietest = muted, most = loudest_steady_noise, start: Size = 0
-  while start + pause_spans <= span_count {
+) -> Decibels? {
+  var quietest = so_far, start = tracks[microphone].first
+  while start + pause_spans <= tracks[microphone].end() {
+    most = quietest.map(level => level - level_step) else loudest_steady_noise
     pause = judge_pause(backgrounds, microphone, most, start, (at, span) => {
-      peaks[at].get(span, blocks => measure(at, blocks))
+      tracks[at].get(span, blocks => measure(at, blocks))
     })
 
     match pause {
       :ruled_out(through) => start = through + 1
-      :level(level) => (quietest, most, start) = (level, level - level_step, start + 1)
+      :level(level) => (quietest, start) = (level, start + 1)
     }
   }
 
@@ -190,21 +275,4 @@ fn judge_pause<E>(
   }
 
   :level(high)
-}
-
-// A track's span peaks. It remembers a window's worth, since windows overlap.
-type Peaks {
-  track: read Excerpts,
-  recent: [(Size, Decibels)?; window_spans] = [none; window_spans],
-}
-
-fn Peaks.get<E>(edit self, span: Size, measure: fn(Blocks) -> List<Level> fails E) -> Decibels {
-  if @recent[span % window_spans] is some((remembered, peak)) and remembered == span { return peak }
-
-  first = span * blocks_per_span
-  blocks = Blocks { first, end: min(first + blocks_per_span, @track.block_count) }
-  found = @track.levels(blocks) else measure(blocks)
-  loudest = found.max() else panic("a span has a block")
-  @recent[span % window_spans] = (span, loudest.decibels())
-  loudest.decibels()
 }

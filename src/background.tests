@@ -160,6 +160,21 @@ test "generated tracks match the plain version, whichever parts are kept" (seed:
   }
 }
 
+test "long tracks match the plain version too" (seed: u32) {
+  var rng = random.new(seed)
+  scene_spans = List.filled_by(rng.between(20, 50), _ => rng.between(1, 60))
+  heard = List.filled_by(2, _ => any_track(edit rng, scene_spans))
+  share_kept = rng.below(4)
+  expect find_with(heard, (_, _) => rng.below(4) < share_kept)
+    == plain_background.tracks(heard).map(each => each.background)
+}
+
+test "a window or a pause is found wherever it lies between two stretches" {
+  off = held(muted, 200 * each(stretch_spans - window_spans..stretch_spans + 1))
+  expect background_level(off + held(-52.0, 5000) + held(muted, 200) + held(-60.0, 1000)) == -52.0
+  expect background_level(off + held(-60.0, 1000) + held(muted, 5000)) == -60.0
+}
+
 locked type Meter { blocks: Size = 0 }
 
 port Reads {
@@ -186,7 +201,7 @@ fn percent_read(heard: [List<Decibels>], is_kept: fn(Int, Int) -> Bool) -> Int {
 }
 
 // The members take turns to talk for 24 s, and the only long quiet is at the end.
-fn noisy_room(microphones: Size, noise: Decibels) -> List<List<Decibels>> {
+fn room_with(microphones: Size, noise: Decibels) -> List<List<Decibels>> {
   List.filled_by(microphones, at => {
     var heard = List<Decibels>()
     for remark in 0..microphones {
@@ -207,5 +222,10 @@ test "no tracks are read much more than once, whichever parts are kept" (seed: u
 }
 
 test "a noisy room's tracks are read about once" {
-  expect percent_read(noisy_room(13, -42.0), (_, _) => false) <= 110
+  expect percent_read(room_with(13, -42.0), (_, _) => false) <= 110
+}
+
+test "little is read of a long meeting in a quiet room, with one turn" {
+  heard = room_with(3, -60.0).map(each => List.filled(100, each).flat_map(part => part))
+  expect percent_read(heard, (_, excerpt) => excerpt < 60) <= 25
 }

@@ -2,69 +2,58 @@
 import cores
 import ./decibels { Decibels, Level, level_count, muted }
 import ./excerpts { Excerpts }
-import ./levels { Blocks, blocks_per_span, span_peaks }
+import ./levels { Blocks }
+import ./peaks { Peaks }
 
 const quiet_share = 50
 
-// How many of a track's spans peak at each level, apart from those that are still `uncounted`.
-pub type Census { counts: List<Size>, floor_rank: Size, uncounted: List<Blocks> }
+// All the peaks that have been measured on a track, and how many of them are at each level.
+pub type Census { pub readonly peaks: Peaks, counts: List<Size> }
+
+// What's known of a track's floor. More spans can only lower it.
+pub data Floor { at_most: Decibels, is_exact: Bool }
 
 // Counts the spans that are kept.
 pub fn Census.new(track: Excerpts) -> Census {
-  var census = Census {
-    counts: List.filled(level_count, 0),
-    floor_rank: track.block_count.ceil_div(blocks_per_span) / quiet_share,
-    uncounted: track.gaps().flat_map(gap => gap.pieces()),
-  }
-
-  var found = List<Level>()
-  for excerpt in track.list {
-    found.clear()
-    excerpt.levels.unpack(0, excerpt.levels.size, edit found)
-    census.add(span_peaks(found))
+  var census = Census { peaks: Peaks(track), counts: List.filled(level_count, 0) }
+  for known in census.peaks.known {
+    if known is some(peak) { census.counts[Int(peak)] += 1 }
   }
 
   census
 }
 
-fn Census.add(edit self, peaks: [Level]) {
-  for peak in peaks { @counts[Int(peak)] += 1 }
+// Counts any of the part's peaks that are new.
+pub fn Census.add(edit self, part: Peaks) {
+  for at, known in part.known {
+    if known is some(peak) and @peaks.known[part.first + at] is none { @counts[Int(peak)] += 1 }
+  }
+
+  @peaks.add(part)
 }
 
-pub fn Census.is_complete(self) -> Bool { @uncounted.is_empty() }
-
-// The floor is at most this, since more spans can only lower it. It's exact in a complete census.
-pub fn Census.highest_floor(self) -> Decibels {
+pub fn Census.floor(self) -> Floor {
+  span_count = @peaks.known.size
   var quieter = 0
   for step, count in @counts {
     quieter += count
-    if quieter > @floor_rank { return muted + Decibels.units(step) }
+    if quieter > span_count / quiet_share {
+      is_exact = step == 0 or @counts.sum() == span_count
+      return Floor { at_most: muted + Decibels.units(step), is_exact }
+    }
   }
 
-  0.0
+  Floor { at_most: 0.0, is_exact: false }
 }
 
-type FloorIsLower {}
-
-// Returns the floor, or `least` if that's higher. It stops measuring as soon as it knows that.
-pub fn Census.floor_or<E: Copy>(
-  self,
+// Measures more of the track, until the floor is exact or is known to be at most `least`.
+pub fn Census.seek_floor<E: Copy>(
+  edit self,
   least: Decibels,
   measure: concurrent fn(Blocks) -> List<Level> fails E,
-) -> Decibels {
-  if @highest_floor() <= least { return least }
-  complete = cores.fold(
-    @uncounted,
-    :any_order,
-    self,
-    piece => span_peaks(measure(piece)),
-    (edit census, take peaks) => {
-      census.add(peaks)
-      if census.highest_floor() <= least { fail FloorIsLower {} }
-    },
-  ) catch FloorIsLower(_) {
-    return least
+) {
+  for round in @peaks.unfinished_parts().chunks(cores.count()) {
+    if @floor().at_most <= least { return }
+    for part in cores.map(round, each => each.finished(measure)) { @add(part) }
   }
-
-  complete.highest_floor()
 }

@@ -72,15 +72,3 @@ pub fn Excerpts.levels(self, blocks: Blocks) -> List<Level>? {
 
   if at == blocks.end { found } else { none }
 }
-
-// The blocks that aren't kept.
-pub fn Excerpts.gaps(self) -> List<Blocks> {
-  var gaps = List<Blocks>(), first = 0
-  for excerpt in @list {
-    if first < excerpt.first { gaps.push(Blocks { first, end: excerpt.first }) }
-    first = excerpt.end()
-  }
-
-  if first < @block_count { gaps.push(Blocks { first, end: @block_count }) }
-  gaps
-}

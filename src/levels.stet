@@ -9,8 +9,9 @@ pub const blocks_per_second = 1000 / block_ms
 // blocks do when the sound is a low rumble or has crossed a room.
 pub const blocks_per_span = 10
 
-// Each core takes up to this many blocks at a time, which is 200 seconds.
-const blocks_per_piece = 1000 * blocks_per_span
+// Each core takes up to this much at a time, which is 200 seconds.
+pub const spans_per_piece = 1000
+const blocks_per_piece = spans_per_piece * blocks_per_span
 
 // Powers become levels this many at a time, so that their table lookups overlap.
 const batch_blocks = 64
