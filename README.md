@@ -156,7 +156,8 @@ A block is 20 ms of a track, and it holds "sound" if it's at least 10 dB over th
 - A block's SIMD energy is exactly the plain version's.
 - Each turn's speaking, silent, interrupted and excused time add up to its length, to the millisecond.
 - Each block of a turn is classified just as src/sound_rules.stet says, for any number of board microphones. Direct sound on one microphone is enough, and leakage on many never adds up to it.
-- A turn's interrupted and speaking time follow from its blocks just as src/time_rules.stet says. Finding which blocks have the speaker's own voice is only tested. That decides the speaking time, and whether a gap between the board's words counts as interrupted.
+- A turn's interrupted and speaking time follow from its blocks just as src/time_rules.stet says. Which blocks have the speaker's own voice decides the speaking time, and whether a gap between the board's words counts as interrupted.
+- Only sound at the podium is the speaker's voice. Until a turn's first interruption, all such sound is, except during the board's direct sound and for 100 ms after. Whether the voice is heard in that time, or after an interruption, is only tested.
 - A block that's classified as leakage is never interrupted time. A turn with no direct sound has no interrupted time.
 - Unbroken direct sound that lasts for `--min-interruption` inside one turn is counted in full. Any part of it outside that turn doesn't help it to reach that length.
 - Board sound is always direct if, allowing for gain, it's less than 3 dB under the podium's echo. That echo is the podium's recent sound, fading by 30 dB a second.

@@ -3,6 +3,7 @@ import ./decibels { Decibels, Level, muted, to_level }
 import ./levels { block_ms, blocks_per_span, span_peaks }
 import ./sound_rules as rules
 import ./tally
+import ./time_rules
 import ./track { Track }
 import ./turns { Turn }
 
@@ -88,6 +89,13 @@ pub fn classify(
   // Each of the turn's blocks has what the rules say that the board heard.
   claim are_blocks_of(result, podium, board, turn)
 
+  // The podium's sound is the speaker's voice, unless the board's own sound may hide it.
+  claim every at, block in result {
+    has_sound = rules.is_sound(podium, rules.level(podium, turn.first_block() + at))
+    block.podium_is_direct == has_sound
+      or (has_sound and time_rules.may_hide_voice(result, min_interruption_ms, at))
+  }
+
   (first, end) = (turn.first_block(), turn.end_block())
   hearing = hear_board(podium, board, turn)
   var blocks = List<Block>()
@@ -109,11 +117,13 @@ pub fn classify(
 
   podium_levels = podium.levels(first, end)
   hiding = board_echoes(blocks, hearing.loudest_direct, min_interruption_ms)
+  spec unmarked = blocks
   for at, edit block in blocks {
     level = podium_levels[at].decibels()
     block.podium_is_direct = podium.is_sound(level) & (level > hiding[at] - least_lead)
   }
 
+  proof time_rules.hiding_ignores_the_podium(unmarked, blocks, min_interruption_ms)
   blocks
 }
 
@@ -124,9 +134,18 @@ fn board_echoes(
   loudest_direct: [i16],
   min_interruption_ms: Size,
 ) -> List<Decibels> {
+  claim result.size == blocks.size and every at, echo in result {
+    echo == muted or time_rules.may_hide_voice(blocks, min_interruption_ms, at)
+  }
+
   interrupts = tally.board_talk(blocks, min_interruption_ms)
   var found = List.filled(blocks.size, muted), lasting = muted, brief = muted
   for at, block in blocks {
+    invariant lasting == muted or any earlier in 0..at { interrupts[earlier] }
+    invariant found.size == blocks.size and every i, echo in found {
+      echo == muted or time_rules.may_hide_voice(blocks, min_interruption_ms, i)
+    }
+
     level = Decibels.units(loudest_direct[at])
     lasting = next_echo(lasting, if interrupts[at] { level } else { muted })
     found[at] = max(found[at], lasting)

@@ -74,6 +74,16 @@ pub spec fn is_speaking(blocks: [Block], min_ms: Int, at: Int) -> Bool {
     and not is_interrupted(blocks, min_ms, at)
 }
 
+// Whether the board has direct sound in this block or the 100 ms before it, or has interrupted yet.
+pub spec fn may_hide_voice(blocks: [Block], min_ms: Int, at: Int) -> Bool {
+  require 0 <= at < blocks.size
+
+  (any earlier in max(at - 5, 0)..at + 1 { blocks[earlier].board == :direct })
+    or any earlier in 0..at + 1 {
+      is_talk(blocks, block => block.board == :direct, min_ms, earlier)
+    }
+}
+
 pub spec fn interrupted_ms(blocks: [Block], min_ms: Int, end: Int) -> Int {
   require end <= blocks.size
   decreases end
@@ -102,4 +112,22 @@ pub proof fn unbroken_talk_counts(blocks: [Block], min_ms: Int, first: Int, end:
     >= blocks[first..end].sum(block => Int(block.ms))
 
   prove is_stretch(blocks, block => block.board == :direct, min_ms, first, end)
+}
+
+pub proof fn hiding_ignores_the_podium(a: [Block], b: [Block], min_ms: Int) {
+  require a.size == b.size
+  require every at in 0..a.size { a[at].ms == b[at].ms and a[at].board == b[at].board }
+  claim every at in 0..a.size {
+    if may_hide_voice(a, min_ms, at) { may_hide_voice(b, min_ms, at) }
+  }
+
+  prove every end in 0..a.size + 1 {
+    sound_ms(a, block => block.board == :direct, end)
+      == sound_ms(b, block => block.board == :direct, end)
+  }
+
+  prove every end in 0..a.size + 1 {
+    gap_ms(a, block => block.board == :direct, end)
+      == gap_ms(b, block => block.board == :direct, end)
+  }
 }
