@@ -1,7 +1,7 @@
 # Notes
 
 ## Open questions
-- **Who is shortened when several extensions tie for the longest under `--total-cap`?** The ticket shortens "the longest" and stops as soon as they fit. Taken one turn at a time, that could break rules 4 and 5, so those rules decide. The turn that lost the least time goes first, and turns that lost exactly the same time go together, even if shortening just one would fit. So two turns that each lost 5.2 s get 5 s each under a limit of 11 s, and a second goes unused. If one lost 5.3 s, it keeps 6 s. The other way to keep both rules is to shorten all of the longest at once, which leaves more of the limit unused.
+- **Should knocks on the podium during the speech be allowed for?** Rule 18 is taken to be about spans in which the board's microphone has no sound. If the podium is knocked while the speaker talks, those spans hold her leakage, so the owner's one rule keeps them. Loud knocks in over a quarter of them can still make her interrupt herself, as README.md says.
 
 ## Rules that must always hold
 1. The fast energy of a block is exactly the plain sum of its squared samples.
@@ -28,6 +28,7 @@
 ## Other rules
 - By default, the board's policy gives all interrupted time back, rounded up to a whole second. Options set a threshold, another step and a cap.
 - While the extensions add up to more than `--total-cap`, the longest is shortened to the next lower multiple of the rounding step. Any of the limit that's then left over isn't given out.
+- If several extensions tie for the longest, the turn that lost the least time is shortened first. Turns that lost exactly the same time are shortened together, even if shortening just one would fit.
 - A turn that ran long earns no less, so the promised length of a turn isn't an input.
 - A board member who talks while the speaker is quiet interrupts, since a speaker who yields has still lost the time. So an answer that the speaker asked for counts too, unless the clerk excuses it.
 - A cut podium microphone is judged like any other time: interrupted while the board's microphones hear the speaker go on, and otherwise silent.
