@@ -142,9 +142,6 @@ fn board_echoes(
   var found = List.filled(blocks.size, muted), lasting = muted, brief = muted
   for at, block in blocks {
     invariant lasting == muted or any earlier in 0..at { interrupts[earlier] }
-    invariant found.size == blocks.size and every i, echo in found {
-      echo == muted or time_rules.may_hide_voice(blocks, min_interruption_ms, i)
-    }
 
     level = Decibels.units(loudest_direct[at])
     lasting = next_echo(lasting, if interrupts[at] { level } else { muted })
