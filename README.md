@@ -208,7 +208,7 @@ Energy doesn't say what a sound is, so listen to a turn that's disputed:
 - A board microphone with a louder background than the podium's is taken to be turned up, even if the cause is a fan, a hum or a DC offset. On one that's muted in every pause, a second of mumbling can do the same. With some 20 dB between them, a member who takes over most of a turn can be counted as the speaker. Use `--gains`.
 - If a muted microphone is never on for a second when nobody talks, or its noise is over -45 dB, its background is shown as -90.3 dB. Padding over 2% of a track with digital silence counts as muting it. Its noise and gain are then unknown, so the speaker's pauses or loud leakage can count as an interruption. The same goes for a mute that hisses, without five seconds of quiet, and that may get no warning. Use `--gains`, and `--quiet-at` if the microphone was ever on for a quiet second.
 - If a mixer turns a board microphone up by more than 9 dB during a turn, the speaker's own leakage can count as an interruption from then on.
-- Noise that only the podium's microphone hears, such as shuffled papers, can still make the speech count as an interruption if it goes on for as long as the speech does. So can knocks on the podium that are louder than the voice, if they come all through the speech. Use `--excuse`.
+- Noise that only the podium's microphone hears, such as shuffled papers, can still make the speech count as an interruption if it goes on for as long as the speech does. A quarter of the turn can be enough if the board's microphone has any sound at those times, as when the podium is knocked during the speech. Use `--excuse`.
 - Soft crosstalk for over half of a turn can be missed on a microphone that never hears the speaker, since it looks just like leakage after such noise.
 - Soft crosstalk is undercounted, most of all where microphones are close together. Most of it can be missed if a member unmutes only to talk, or talks for over three quarters of the turn, and their microphone has less gain than the podium's. Use `--gains`.
 - A louder member's brief remarks can still show as silence. Board sound that's briefer than `--min-interruption` isn't an interruption, but it hides a softer speaker's voice while it lasts and for 100 ms after. If that's over 300 ms in all, it's silent time.
