@@ -4,7 +4,7 @@
 1. The fast energy of a block is exactly the plain sum of its squared samples.
 2. A turn's speaking, silent, interrupted and excused time add up to its length. Its listed interruptions add up to exactly its interrupted and its excused time.
 3. Sound classified as leakage from the podium never counts as an interruption.
-4. Steady leakage is never direct sound, if the board's microphone has sound in over half of the spans that measure its leakage in the turn. It's steady if, throughout every span in which it has sound, that microphone follows the podium's level within a range of 9 dB and stays at least 3 dB under it, allowing for gain. The podium may pick up anything in the spans in which that microphone has no sound.
+4. Steady leakage is never direct sound, if the board's microphone has sound in over half of the frames that measure its leakage in the turn. It's steady if, throughout every frame in which it has sound, that microphone follows the podium's level within a range of 9 dB and stays at least 3 dB under it, allowing for gain. The podium may pick up anything in the frames in which that microphone has no sound.
 5. Unbroken direct sound from the board that lasts for `--min-interruption` inside a turn always counts, as interrupted or excused time, whichever microphone hears it.
 6. Equal interrupted time always earns an equal extension, and more never earns less.
 7. Nobody gets back less than they lost, unless the board's threshold, cap or total cap says so. Excused time isn't lost.
@@ -35,8 +35,8 @@
 - A guessed gain is 0 dB if the microphone's background is under the podium's, or the podium's is -90.3 dB.
 
 ### Leakage and direct sound
-- Leakage is measured in the spans of 200 ms in which the podium leads by 6 dB, and the board's microphone is never muted. It's muted at digital silence, or at -75 dB or less if that's 10 dB under its background.
-- If a board microphone holds sound in more than half of those spans in a turn, its leakage is measured in just the ones with sound. A span holds sound if any of its blocks does.
+- Leakage is measured in the frames of 200 ms in which the podium leads by 6 dB, and the board's microphone is never muted. It's muted at digital silence, or at -75 dB or less if that's 10 dB under its background.
+- If a board microphone holds sound in more than half of those frames in a turn, its leakage is measured in just the ones with sound. A frame holds sound if any of its blocks does.
 - Board sound is direct if it's more than 9 dB over the turn's measured leakage. For 300 ms after any sound that's direct by that rule or by its lead over the podium's echo, 3 dB over the leakage is enough.
 - The board's direct sound hides any voice at the podium that's at least 3 dB under its echo. If it's part of an interruption, excused or not, that lasts until the echo has faded.
 - Nothing detects a cut podium microphone, so that time is judged like any other. A speaker who goes on is interrupted only while her voice is direct sound at a board microphone. If it's faint and even there, it can raise that microphone's background instead, and the time is then silent.

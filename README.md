@@ -162,7 +162,7 @@ A block is 20 ms of a track, and it holds "sound" if it's at least 10 dB over th
 - Unbroken direct sound that lasts for `--min-interruption` inside one turn is counted in full. Any part of it outside that turn doesn't help it to reach that length.
 - Board sound is always direct if, allowing for gain, it's less than 3 dB under the podium's echo. That echo is the podium's recent sound, fading by 30 dB a second.
 - Steady leakage is never direct. That means a microphone which, whenever it isn't muted in a turn, follows the podium's level within a range of 9 dB, and stays at least 3 dB under it, allowing for gain. Leakage that arrives late or lingers, as it does in a room, is only tested.
-- Nor is it direct if the podium also picks up something else, such as papers. The microphone has to hold sound in over half of the 200 ms spans that measure its leakage in the turn, and follow the podium's level as above throughout every span in which it has sound. The podium may have anything in the other spans.
+- Nor is it direct if the podium also picks up something else, such as papers. The microphone has to hold sound in over half of the 200 ms frames that measure its leakage in the turn, and follow the podium's level as above throughout every frame in which it has sound. The podium may have anything in the other frames.
 
 **Backgrounds, gains and warnings**
 - There's a track for each board file, and no track is accepted whose background would hide even the loudest sound.

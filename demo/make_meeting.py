@@ -22,10 +22,10 @@ PODIUM = [(6, 20), (22, 35), (37, 50), (58.5, 67), (69, 99)]
 CHAIR = [(50, 57.5), (80, 84)]
 
 
-def voice(spans, pitch):
+def voice(remarks, pitch):
     """A tone that swells and fades four times a second, like syllables."""
     samples = [0.0] * (RATE * SECONDS)
-    for start, end in spans:
+    for start, end in remarks:
         for at in range(int(start * RATE), int(end * RATE)):
             time = at / RATE
             loudness = 4000 + 2500 * math.sin(math.tau * 4 * time + pitch)

@@ -4,23 +4,23 @@ import cores
 import ./census { Census, Floor }
 import ./decibels { Decibels, Level, muted }
 import ./excerpts { Excerpts }
-import ./levels { Blocks, blocks_per_span }
+import ./levels { Blocks, blocks_per_frame }
 import ./peaks { Peaks }
 import ./track { sound_margin }
 
 // A window of five seconds that's this even and this quiet may be noise.
-const window_spans = 25
+const window_frames = 25
 const steady_range: Decibels = 6.0
 const loudest_steady_noise: Decibels = -45.0
 
 // A pause of one second has to do for a microphone that's muted in every such window.
-const pause_spans = 5
+const pause_frames = 5
 
 const level_step: Decibels = 0.1
 
-// A core searches this much of every track at a time. The last window that begins in a stretch runs
-// into the next, so up to a tenth of the spans may be measured twice.
-const stretch_spans = 10 * window_spans
+// A core searches this much of every track at a time. The last window that begins in a region runs
+// into the next, so up to a tenth of the frames may be measured twice.
+const region_frames = 10 * window_frames
 
 // Whether loud noise is idle can depend on a microphone's exact floor, which may not be known yet.
 type Noise = level(Decibels) | needs_floor(microphone: Size)
@@ -38,7 +38,7 @@ pub fn find<E: Copy>(
   var censuses = cores.map(tracks, Census.new)
 
   // Whatever the search finds, a floor has to be sought at least this far. Doing that first has a
-  // noisy room read in long runs, and not a span at a time.
+  // noisy room read in long runs, and not a frame at a time.
   for at, edit census in censuses {
     census.seek_floor(loudest_steady_noise, blocks => measure(at, blocks))
   }
@@ -55,34 +55,34 @@ pub fn find<E: Copy>(
   microphones.map(at => pauses[at] else found[at])
 }
 
-// The spans from `first` to `end`, which all of the tracks have.
-data Stretch { first: Size, end: Size }
+// A core's share of the search: the frames from `first` to `end`, which all of the tracks have.
+data Region { first: Size, end: Size }
 
-// Divides the meeting so that each window of `size` spans is in one stretch. A round's stretches
+// Divides the meeting so that each window of `size` frames is in one region. A round's regions
 // are searched at once, and can skip whatever the earlier rounds have ruled out. So the first
 // rounds are short, and later ones are longer, to keep the cores busy.
-fn rounds(censuses: [Census], size: Size) -> List<List<Stretch>> {
-  span_count = censuses.map(each => each.peaks.end()).min() else 0
-  var found: List<List<Stretch>> = [[]]
-  for first in 0..span_count by stretch_spans {
+fn rounds(censuses: [Census], size: Size) -> List<List<Region>> {
+  frame_count = censuses.map(each => each.peaks.end()).min() else 0
+  var found: List<List<Region>> = [[]]
+  for first in 0..frame_count by region_frames {
     if found[found.size - 1].size == found.size * cores.count() { found.push([]) }
-    end = min(first + stretch_spans + size - 1, span_count)
-    found[found.size - 1].push(Stretch { first, end })
+    end = min(first + region_frames + size - 1, frame_count)
+    found[found.size - 1].push(Region { first, end })
   }
 
   found
 }
 
-// Calls `look` for each microphone in each stretch. A look may need any track, so the cores divide
+// Calls `look` for each microphone in each region. A look may need any track, so the cores divide
 // the time and not the microphones. Then what one look measures is there for all the others.
 fn search<R: Copy + Owned, E: Copy>(
   edit censuses: [Census],
-  round: [Stretch],
+  round: [Region],
   microphones: [Size],
   look: concurrent fn(edit [Peaks], Size) -> R fails E,
 ) -> List<(Size, R)> {
-  searched = cores.map(round, stretch => {
-    var tracks = censuses.map(each => each.peaks.part(stretch.first, stretch.end))
+  searched = cores.map(round, region => {
+    var tracks = censuses.map(each => each.peaks.part(region.first, region.end))
     var answers = List<(Size, R)>()
     for at in microphones { answers.push((at, look(edit tracks, at))) }
     (tracks, answers)
@@ -104,7 +104,7 @@ fn loudest_noises<E: Copy>(
   measure: concurrent fn(Size, Blocks) -> List<Level> fails E,
 ) -> List<Decibels> {
   var noises = List.filled(censuses.size, muted)
-  for round in rounds(censuses, window_spans) {
+  for round in rounds(censuses, window_frames) {
     // Each try either finishes the round or makes one more floor exact. The first nearly always
     // finishes.
     loop {
@@ -134,9 +134,9 @@ fn noise_limit(floor: Decibels) -> Decibels {
   max(loudest_steady_noise, floor + sound_margin - level_step)
 }
 
-// The same for one microphone in one stretch, or `so_far` if that's higher. A window's level is
-// that of its quietest span, so one span that's no louder than the best so far rules out 25
-// windows.
+// The highest level of noise on one microphone in a region's idle windows, or `so_far` if that's
+// higher. A window's level is that of its quietest frame, so one frame that's no louder than the
+// best so far rules out 25 windows.
 fn loudest_noise<E>(
   edit tracks: [Peaks],
   floors: [Floor],
@@ -145,9 +145,9 @@ fn loudest_noise<E>(
   measure: fn(Size, Blocks) -> List<Level> fails E,
 ) -> Noise {
   var loudest = so_far, start = tracks[microphone].first, suspect = microphone
-  while start + window_spans <= tracks[microphone].end() {
-    window = judge(floors, microphone, loudest, start, suspect, (at, span) => {
-      tracks[at].get(span, blocks => measure(at, blocks))
+  while start + window_frames <= tracks[microphone].end() {
+    window = judge_window(floors, microphone, loudest, start, suspect, (at, frame) => {
+      tracks[at].get(frame, blocks => measure(at, blocks))
     })
 
     match window {
@@ -160,12 +160,12 @@ fn loudest_noise<E>(
   :level(loudest)
 }
 
-// A window that's ruled out takes with it all those that begin up to the span `through`.
+// A window that's ruled out takes with it all those that begin up to the frame `through`.
 type Window = idle(Noise) | ruled_out(through: Size, microphone: Size)
 
 // Whether the window at `start` is idle on every microphone, and over `loudest` on `microphone`. It
 // begins with `suspect`, since whatever ruled out the last window is likely to go on.
-fn judge<E>(
+fn judge_window<E>(
   floors: [Floor],
   microphone: Size,
   loudest: Decibels,
@@ -174,17 +174,17 @@ fn judge<E>(
   peak: fn(Size, Size) -> Decibels fails E,
 ) -> Window {
   var noise = muted, unsure: Size? = none
-  for turn in 0..floors.size {
-    at = (suspect + turn) % floors.size
+  for tried in 0..floors.size {
+    at = (suspect + tried) % floors.size
     least = if at == microphone { loudest + level_step } else { muted }
     most = noise_limit(floors[at].at_most)
 
-    // Going backward, the first span that doesn't fit rules out as many windows as it can.
+    // Going backward, the first frame that doesn't fit rules out as many windows as it can.
     var low: Decibels = 0.0, high = muted
-    for span in reverse start..start + window_spans {
-      level = peak(at, span)
+    for frame in reverse start..start + window_frames {
+      level = peak(at, frame)
       (low, high) = (min(low, level), max(high, level))
-      if low < least or high > min(low, most) + steady_range { return :ruled_out(span, at) }
+      if low < least or high > min(low, most) + steady_range { return :ruled_out(frame, at) }
     }
 
     if low > most { return :ruled_out(start, at) }
@@ -206,7 +206,7 @@ fn quietest_pauses<E: Copy>(
 ) -> List<Decibels?> {
   var pauses = List<Decibels?>.filled(censuses.size, none)
   if microphones.is_empty() { return pauses }
-  for round in rounds(censuses, pause_spans) {
+  for round in rounds(censuses, pause_frames) {
     found = search(edit censuses, round, microphones, (edit tracks, at) => {
       quietest_pause(edit tracks, backgrounds, at, pauses[at], measure)
     })
@@ -219,7 +219,7 @@ fn quietest_pauses<E: Copy>(
   pauses
 }
 
-// The same for one microphone in one stretch, or `so_far` if that's quieter.
+// The noise on one microphone in a region's quietest pause, or `so_far` if that's quieter.
 fn quietest_pause<E>(
   edit tracks: [Peaks],
   backgrounds: [Decibels],
@@ -228,10 +228,10 @@ fn quietest_pause<E>(
   measure: fn(Size, Blocks) -> List<Level> fails E,
 ) -> Decibels? {
   var quietest = so_far, start = tracks[microphone].first
-  while start + pause_spans <= tracks[microphone].end() {
+  while start + pause_frames <= tracks[microphone].end() {
     most = quietest.map(level => level - level_step) else loudest_steady_noise
-    pause = judge_pause(backgrounds, microphone, most, start, (at, span) => {
-      tracks[at].get(span, blocks => measure(at, blocks))
+    pause = judge_pause(backgrounds, microphone, most, start, (at, frame) => {
+      tracks[at].get(frame, blocks => measure(at, blocks))
     })
 
     match pause {
@@ -243,10 +243,10 @@ fn quietest_pause<E>(
   quietest
 }
 
-// A pause's level is that of its loudest span, since the microphone may be on for part of another.
+// A pause's level is that of its loudest frame, since the microphone may be on for part of another.
 type Pause = level(Decibels) | ruled_out(through: Size)
 
-// Whether the spans from `start` are steady noise of at most `most` on `microphone`, and no other
+// Whether the frames from `start` are steady noise of at most `most` on `microphone`, and no other
 // has sound. One whose own noise is unknown may have anything that could be noise.
 fn judge_pause<E>(
   backgrounds: [Decibels],
@@ -256,10 +256,10 @@ fn judge_pause<E>(
   peak: fn(Size, Size) -> Decibels fails E,
 ) -> Pause {
   var low: Decibels = 0.0, high = muted
-  for span in reverse start..start + pause_spans {
-    level = peak(microphone, span)
+  for frame in reverse start..start + pause_frames {
+    level = peak(microphone, frame)
     (low, high) = (min(low, level), max(high, level))
-    if low == muted or high > min(most, low + steady_range) { return :ruled_out(span) }
+    if low == muted or high > min(most, low + steady_range) { return :ruled_out(frame) }
   }
 
   for at, background in backgrounds {
@@ -269,8 +269,8 @@ fn judge_pause<E>(
       background + sound_margin - level_step
     }
 
-    for span in reverse start..start + pause_spans {
-      if peak(at, span) > limit { return :ruled_out(span) }
+    for frame in reverse start..start + pause_frames {
+      if peak(at, frame) > limit { return :ruled_out(frame) }
     }
   }
 

@@ -73,10 +73,12 @@ test "a pause may have anything short of sound on the other microphones" {
 }
 
 // Talk at a microphone whose noise is known, and how much softer it is at one that's often muted.
-data Remark { over_noise_db: SoundDb, loss_db: SoundDb, spans: RemarkSpans }
+data Remark { over_noise_db: SoundDb, loss_db: SoundDb, frames: RemarkFrames }
 type SoundDb = Int where 10 <= it <= 45
 type NoiseDb = Int where -90 <= it <= -45
-type RemarkSpans = Int where 1 <= it < window_spans  // Any longer, and an even sound may be a fan.
+
+// Any longer, and an even sound may be a fan.
+type RemarkFrames = Int where 1 <= it < window_frames
 
 test "leakage is never a muted microphone's noise" (noise_db: NoiseDb, remarks: List<Remark>) {
   noise = Decibels(noise_db)
@@ -84,8 +86,8 @@ test "leakage is never a muted microphone's noise" (noise_db: NoiseDb, remarks: 
   for remark in remarks {
     talk = noise + Decibels(remark.over_noise_db)
     leakage = max(talk - Decibels(remark.loss_db), muted)
-    source += held(talk, 200 * remark.spans) + held(noise, 1000)
-    leaked += held(leakage, 200 * remark.spans) + held(muted, 1000)
+    source += held(talk, 200 * remark.frames) + held(noise, 1000)
+    leaked += held(leakage, 200 * remark.frames) + held(muted, 1000)
   }
 
   expect backgrounds(source, leaked) == (noise, muted)
@@ -128,19 +130,19 @@ test "loud, even noise is background if it's within 10 dB of the floor" {
 }
 
 // A scene is a few seconds at about one level, which is often near a limit on steady noise.
-fn any_track(edit rng: Rng, scene_spans: [Int]) -> List<Decibels> {
+fn any_track(edit rng: Rng, scene_frames: [Int]) -> List<Decibels> {
   base = [-903, -700, -560, -500, -450, -300][rng.below(6)]
   has_mute_button = rng.below(3) == 0
   var heard = List<Decibels>()
-  for spans in scene_spans {
+  for frames in scene_frames {
     if has_mute_button and rng.below(2) == 0 {
-      heard.extend(held(muted, 200 * spans))
+      heard.extend(held(muted, 200 * frames))
       continue
     }
 
     low = base + if rng.below(8) == 0 { rng.below(300) } else { rng.below(110) }
     spread = [0, 10, 30, 60, 61, 70][rng.below(6)]
-    for _ in 0..spans {
+    for _ in 0..frames {
       heard.extend(held(Decibels.units(min(low + rng.between(0, spread), 0)), 200))
     }
   }
@@ -152,8 +154,8 @@ fn any_track(edit rng: Rng, scene_spans: [Int]) -> List<Decibels> {
 test "generated tracks match the plain version, whichever parts are kept" (seed: u32) {
   var rng = random.new(seed)
   for _ in 0..5 {
-    scene_spans = List.filled_by(rng.between(1, 8), _ => rng.between(1, 60))
-    heard = List.filled_by(rng.between(2, 3), _ => any_track(edit rng, scene_spans))
+    scene_frames = List.filled_by(rng.between(1, 8), _ => rng.between(1, 60))
+    heard = List.filled_by(rng.between(2, 3), _ => any_track(edit rng, scene_frames))
     share_kept = rng.below(5)
     expect find_with(heard, (_, _) => rng.below(4) < share_kept)
       == plain_background.tracks(heard).map(each => each.background)
@@ -162,15 +164,15 @@ test "generated tracks match the plain version, whichever parts are kept" (seed:
 
 test "long tracks match the plain version too" (seed: u32) {
   var rng = random.new(seed)
-  scene_spans = List.filled_by(rng.between(20, 50), _ => rng.between(1, 60))
-  heard = List.filled_by(2, _ => any_track(edit rng, scene_spans))
+  scene_frames = List.filled_by(rng.between(20, 50), _ => rng.between(1, 60))
+  heard = List.filled_by(2, _ => any_track(edit rng, scene_frames))
   share_kept = rng.below(4)
   expect find_with(heard, (_, _) => rng.below(4) < share_kept)
     == plain_background.tracks(heard).map(each => each.background)
 }
 
-test "a window or a pause is found wherever it lies between two stretches" {
-  off = held(muted, 200 * each(stretch_spans - window_spans..stretch_spans + 1))
+test "a window or a pause is found wherever it lies between two regions" {
+  off = held(muted, 200 * each(region_frames - window_frames..region_frames + 1))
   expect background_level(off + held(-52.0, 5000) + held(muted, 200) + held(-60.0, 1000)) == -52.0
   expect background_level(off + held(-60.0, 1000) + held(muted, 5000)) == -60.0
 }
@@ -215,8 +217,8 @@ fn room_with(microphones: Size, noise: Decibels) -> List<List<Decibels>> {
 
 test "no tracks are read much more than once, whichever parts are kept" (seed: u32) {
   var rng = random.new(seed)
-  scene_spans = List.filled_by(rng.between(1, 8), _ => rng.between(1, 300))
-  heard = List.filled_by(rng.between(2, 6), _ => any_track(edit rng, scene_spans))
+  scene_frames = List.filled_by(rng.between(1, 8), _ => rng.between(1, 300))
+  heard = List.filled_by(rng.between(2, 6), _ => any_track(edit rng, scene_frames))
   share_kept = rng.below(4)
   expect percent_read(heard, (_, _) => rng.below(4) < share_kept) <= 110
 }

@@ -1,4 +1,4 @@
-// Finds a track's floor, which is the level that its quietest 1 in 50 spans stay under.
+// Finds a track's floor, which is the level that its quietest 1 in 50 frames stay under.
 import cores
 import ./decibels { Decibels, Level, level_count, muted }
 import ./excerpts { Excerpts }
@@ -10,10 +10,10 @@ const quiet_share = 50
 // All the peaks that have been measured on a track, and how many of them are at each level.
 pub type Census { pub readonly peaks: Peaks, counts: List<Size> }
 
-// What's known of a track's floor. More spans can only lower it.
+// What's known of a track's floor. More frames can only lower it.
 pub data Floor { at_most: Decibels, is_exact: Bool }
 
-// Counts the spans that are kept.
+// Counts the frames that are kept.
 pub fn Census.new(track: Excerpts) -> Census {
   var census = Census { peaks: Peaks(track), counts: List.filled(level_count, 0) }
   for known in census.peaks.known {
@@ -33,12 +33,12 @@ pub fn Census.add(edit self, part: Peaks) {
 }
 
 pub fn Census.floor(self) -> Floor {
-  span_count = @peaks.known.size
+  frame_count = @peaks.known.size
   var quieter = 0
   for step, count in @counts {
     quieter += count
-    if quieter > span_count / quiet_share {
-      is_exact = step == 0 or @counts.sum() == span_count
+    if quieter > frame_count / quiet_share {
+      is_exact = step == 0 or @counts.sum() == frame_count
       return Floor { at_most: muted + Decibels.units(step), is_exact }
     }
   }
@@ -46,14 +46,14 @@ pub fn Census.floor(self) -> Floor {
   Floor { at_most: 0.0, is_exact: false }
 }
 
-// Measures more of the track, until the floor is exact or is known to be at most `least`.
+// Measures more of the track, until the floor is exact or is known to be at most `low_enough`.
 pub fn Census.seek_floor<E: Copy>(
   edit self,
-  least: Decibels,
+  low_enough: Decibels,
   measure: concurrent fn(Blocks) -> List<Level> fails E,
 ) {
   for round in @peaks.unfinished_parts().chunks(cores.count()) {
-    if @floor().at_most <= least { return }
+    if @floor().at_most <= low_enough { return }
     for part in cores.map(round, each => each.finished(measure)) { @add(part) }
   }
 }

@@ -3,7 +3,7 @@ import ./decibels { Level }
 import ./levels { Blocks }
 import ./packed_levels { PackedLevels }
 
-// The levels of a run of whole spans.
+// The levels of a run of whole frames.
 pub data Excerpt { first: Size, levels: PackedLevels }
 
 pub fn Excerpt.end(self) -> Int { @first + @levels.size }

@@ -36,10 +36,10 @@ data Hall { seats: List<Seat>, first: Size, second: Size, seed: u32 }
 // The first member talks over the speaker, and the second joins in and goes on alone. Later the
 // second stops the speaker altogether.
 fn Hall.talk_at(self, seat: Size) -> List<(Int, Int)> {
-  var spans = List<(Int, Int)>()
-  if seat == @first { spans.push((15_000, 17_500)) }
-  if seat == @second { spans.extend([(17_000, 19_000), (25_000, 29_000)]) }
-  spans
+  var remarks = List<(Int, Int)>()
+  if seat == @first { remarks.push((15_000, 17_500)) }
+  if seat == @second { remarks.extend([(17_000, 19_000), (25_000, 29_000)]) }
+  remarks
 }
 
 fn Hall.is_muted(self, seat: Size, ms: Int) -> Bool {
@@ -156,7 +156,7 @@ test "a microphone that's switched on late doesn't interrupt" {
   })
 }
 
-// The span in which it came on was once taken for a sample of very faint leakage.
+// The frame in which it came on was once taken for a sample of very faint leakage.
 test "a microphone that's switched on for the speaker's last word doesn't interrupt" {
   open = Seat { leakage_db: -14, gain_db: 0, delay_ms: 0 }
   check_hall(Hall {

@@ -5,13 +5,13 @@ import ./energy
 pub const block_ms = 20
 pub const blocks_per_second = 1000 / block_ms
 
-// A span is 200 ms. Spans are compared by their loudest blocks, which vary far less than single
+// A frame is 200 ms. Frames are compared by their loudest blocks, which vary far less than single
 // blocks do when the sound is a low rumble or has crossed a room.
-pub const blocks_per_span = 10
+pub const blocks_per_frame = 10
 
 // Each core takes up to this much at a time, which is 200 seconds.
-pub const spans_per_piece = 1000
-const blocks_per_piece = spans_per_piece * blocks_per_span
+pub const frames_per_piece = 1000
+const blocks_per_piece = frames_per_piece * blocks_per_frame
 
 // Powers become levels this many at a time, so that their table lookups overlap.
 const batch_blocks = 64
@@ -77,21 +77,26 @@ pub spec fn is_peak(peak: Level, levels: [Level], first: Int, end: Int) -> Bool 
   (every at in first..end { levels[at] <= peak }) and any at in first..end { levels[at] == peak }
 }
 
-// The level of the loudest block in each span. The last span may be short.
-pub simd fn span_peaks(levels: [Level]) -> List<Level> {
-  claim result.size == levels.size.ceil_div(blocks_per_span)
-  claim every span, peak in result {
-    is_peak(peak, levels, span * blocks_per_span, min((span + 1) * blocks_per_span, levels.size))
+// The level of the loudest block in each frame. The last frame may be short.
+pub simd fn frame_peaks(levels: [Level]) -> List<Level> {
+  claim result.size == levels.size.ceil_div(blocks_per_frame)
+  claim every frame, peak in result {
+    is_peak(
+      peak,
+      levels,
+      frame * blocks_per_frame,
+      min((frame + 1) * blocks_per_frame, levels.size),
+    )
   }
 
-  whole = levels.size / blocks_per_span
-  var peaks = List.filled_by(whole, span => {
-    blocks = levels[span * blocks_per_span..][..blocks_per_span]
+  whole = levels.size / blocks_per_frame
+  var peaks = List.filled_by(whole, frame => {
+    blocks = levels[frame * blocks_per_frame..][..blocks_per_frame]
     var peak = blocks[0]
-    for at in 1..blocks_per_span { peak = max(peak, blocks[at]) }
+    for at in 1..blocks_per_frame { peak = max(peak, blocks[at]) }
     peak
   })
 
-  if levels[whole * blocks_per_span..].max() is some(peak) { peaks.push(peak) }
+  if levels[whole * blocks_per_frame..].max() is some(peak) { peaks.push(peak) }
   peaks
 }

@@ -111,7 +111,7 @@ test "known limit: soft crosstalk for over half a turn is missed where nothing l
     with scenarios {
   (talk_ms, times) = each(
     (10_000, "10.000s 0.000s 10.000s 10.000s"),
-    (10_020, "20.000s 0.000s 0.000s 0.000s"),  // One block is enough for a span to hold sound.
+    (10_020, "20.000s 0.000s 0.000s 0.000s"),  // One block is enough for a frame to hold sound.
   )
 
   scenarios.run(main.main, autostart: false, () => {

@@ -1,10 +1,10 @@
-// The plain version of src/background.stet, which looks at every span of every track.
+// The plain version of src/background.stet, which looks at every frame of every track.
 import ./decibels { Decibels, muted }
-import ./plain_sources { Track, span_peaks }
+import ./plain_sources { Track, frame_peaks }
 
 const quiet_share = 50
-const steady_spans = 25
-const pause_spans = 5
+const steady_frames = 25
+const pause_frames = 5
 const steady_range: Decibels = 6.0
 const loudest_steady_noise: Decibels = -45.0
 
@@ -31,12 +31,12 @@ pub fn given_quiet(track: Track, start_ms: Int) -> Decibels {
   overlapping.max() else panic("the second was recorded")
 }
 
-// The loudest span of each second in which the track has steady noise, and none has any more.
+// The loudest frame of each second in which the track has steady noise, and none has any more.
 fn pauses(track: Track, all: [Track]) -> List<Decibels> {
-  peaks = span_peaks(track.levels)
+  peaks = frame_peaks(track.levels)
   var is_lull = peaks.map(peak => peak != muted)
   for each in all {
-    heard = span_peaks(each.levels)
+    heard = frame_peaks(each.levels)
     is_lull.truncate(heard.size)
     for at, edit lull in is_lull {
       may_be_noise = each.background == muted and heard[at] <= loudest_steady_noise
@@ -45,10 +45,10 @@ fn pauses(track: Track, all: [Track]) -> List<Decibels> {
   }
 
   var found = List<Decibels>()
-  for end in pause_spans..=is_lull.size {
-    second = peaks[end - pause_spans..end].sorted()
-    (low, high) = (second[0], second[pause_spans - 1])
-    if not is_lull[end - pause_spans..end].has(false) and high - low <= steady_range {
+  for end in pause_frames..=is_lull.size {
+    second = peaks[end - pause_frames..end].sorted()
+    (low, high) = (second[0], second[pause_frames - 1])
+    if not is_lull[end - pause_frames..end].has(false) and high - low <= steady_range {
       found.push(high)
     }
   }
@@ -57,7 +57,7 @@ fn pauses(track: Track, all: [Track]) -> List<Decibels> {
 }
 
 pub fn quietest_level(levels: [Decibels]) -> Decibels {
-  peaks = span_peaks(levels)
+  peaks = frame_peaks(levels)
   peaks.sorted()[peaks.size / quiet_share]
 }
 
@@ -84,10 +84,10 @@ fn loudest_noise(track: Track, is_idle: [Bool]) -> Decibels {
 }
 
 fn steady_noise(track: Track) -> List<Decibels?> {
-  peaks = span_peaks(track.levels)
+  peaks = frame_peaks(track.levels)
   var noises = List<Decibels?>()
-  for end in steady_spans..=peaks.size {
-    noises.push(noise_level(track, peaks[end - steady_spans..end]))
+  for end in steady_frames..=peaks.size {
+    noises.push(noise_level(track, peaks[end - steady_frames..end]))
   }
 
   noises

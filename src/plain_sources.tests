@@ -21,8 +21,8 @@ fn Track.is_muted(self, level: Decibels) -> Bool {
   level == muted or (level <= -75.0 and level <= @background - 10.0)
 }
 
-pub fn span_peaks(levels: [Decibels]) -> List<Decibels> {
-  levels.chunks(10).filter_map(span => span.max())
+pub fn frame_peaks(levels: [Decibels]) -> List<Decibels> {
+  levels.chunks(10).filter_map(frame => frame.max())
 }
 
 type Microphone {
@@ -76,11 +76,11 @@ fn hide_voice(edit blocks: [Block], voice: [Decibels], own: [Decibels], min_inte
 
 fn calibrate(podium: Track, board: Track, first: Size, end: Size) -> Microphone {
   gain = extra_gain(podium, board)
-  board_peaks = span_peaks(board.levels[first..end])
+  board_peaks = frame_peaks(board.levels[first..end])
   var measuring = List<(Decibels, Bool)>()
-  for span, source in span_peaks(podium.levels[first..end]) {
-    leaked = board_peaks[span]
-    blocks = board.levels[first..end][10 * span..].first_items(10)
+  for frame, source in frame_peaks(podium.levels[first..end]) {
+    leaked = board_peaks[frame]
+    blocks = board.levels[first..end][10 * frame..].first_items(10)
     was_on = not blocks.any(level => board.is_muted(level))
     if podium.is_sound(source) and was_on and leaked - gain <= source - sample_lead {
       holds_sound = blocks.any(level => board.is_sound(level))
@@ -88,8 +88,8 @@ fn calibrate(podium: Track, board: Track, first: Size, end: Size) -> Microphone 
     }
   }
 
-  if measuring.count(span => span.1) > measuring.size / 2 { measuring.retain(span => span.1) }
-  samples = measuring.map(span => span.0)
+  if measuring.count(frame => frame.1) > measuring.size / 2 { measuring.retain(frame => frame.1) }
+  samples = measuring.map(frame => frame.0)
   leakage = samples.sorted().get(samples.size / 4) else (gain - least_lead)
   Microphone { track: board, extra_gain: gain, leakage }
 }

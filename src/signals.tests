@@ -39,13 +39,13 @@ pub fn chunk(id: Str, body: [u8]) -> List<u8> {
 }
 
 pub fn wav_format(rate: u32, channels: u16 = 1, bits: u16 = 16, tag: u16 = 1) -> List<u8> {
-  frame_size = channels * bits / 8
+  sample_bytes = channels * bits / 8
   var body = List<u8>()
   body.put_le16(tag)
   body.put_le16(channels)
   body.put_le32(rate)
-  body.put_le32(rate * frame_size)
-  body.put_le16(frame_size)
+  body.put_le32(rate * sample_bytes)
+  body.put_le16(sample_bytes)
   body.put_le16(bits)
   body
 }

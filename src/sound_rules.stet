@@ -36,14 +36,14 @@ pub spec fn echo(podium: Track, start: Int, block: Int) -> Int {
   }
 }
 
-// A turn's spans are counted from its first block, and the last may be short.
-pub spec fn span_first(turn: Turn, span: Int) -> Int { turn.first_block() + 10 * span }
+// A turn's frames are counted from its first block, and the last may be short.
+pub spec fn frame_first(turn: Turn, frame: Int) -> Int { turn.first_block() + 10 * frame }
 
-pub spec fn span_end(turn: Turn, span: Int) -> Int {
-  min(span_first(turn, span + 1), turn.end_block())
+pub spec fn frame_end(turn: Turn, frame: Int) -> Int {
+  min(frame_first(turn, frame + 1), turn.end_block())
 }
 
-pub spec fn span_count(turn: Turn) -> Int { (turn.end_block() - turn.first_block()).ceil_div(10) }
+pub spec fn frame_count(turn: Turn) -> Int { (turn.end_block() - turn.first_block()).ceil_div(10) }
 
 // The level of the loudest block from `first` to `end`.
 pub spec fn peak(track: Track, first: Int, end: Int) -> Int {
@@ -55,41 +55,41 @@ pub spec fn peak(track: Track, first: Int, end: Int) -> Int {
   if end <= first { -903 } else { max(peak(track, first, end - 1), level(track, end - 1)) }
 }
 
-pub spec fn span_peak(track: Track, turn: Turn, span: Int) -> Int {
-  peak(track, span_first(turn, span), span_end(turn, span))
+pub spec fn frame_peak(track: Track, turn: Turn, frame: Int) -> Int {
+  peak(track, frame_first(turn, frame), frame_end(turn, frame))
 }
 
-// A span measures leakage if the podium has sound and leads by 6 dB, and the microphone is never
+// A frame measures leakage if the podium has sound and leads by 6 dB, and the microphone is never
 // muted.
-pub spec fn measures_leakage(podium: Track, microphone: Track, turn: Turn, span: Int) -> Bool {
-  source = span_peak(podium, turn, span)
+pub spec fn measures_leakage(podium: Track, microphone: Track, turn: Turn, frame: Int) -> Bool {
+  source = frame_peak(podium, turn, frame)
   is_sound(podium, source)
-    and span_peak(microphone, turn, span) - extra_gain(podium, microphone) <= source - 60
-    and every block in span_first(turn, span)..span_end(turn, span) {
+    and frame_peak(microphone, turn, frame) - extra_gain(podium, microphone) <= source - 60
+    and every block in frame_first(turn, frame)..frame_end(turn, frame) {
       not is_muted(microphone, level(microphone, block))
     }
 }
 
-// How the microphone compares with the podium's, in each of the turn's first spans that measures
+// How the microphone compares with the podium's, in each of the turn's first frames that measures
 // its leakage.
-pub spec fn leakage_samples(podium: Track, microphone: Track, turn: Turn, spans: Int) -> [Int] {
-  decreases spans
+pub spec fn leakage_samples(podium: Track, microphone: Track, turn: Turn, frames: Int) -> [Int] {
+  decreases frames
 
-  if spans <= 0 { return [] }
-  earlier = leakage_samples(podium, microphone, turn, spans - 1)
-  sample = span_peak(microphone, turn, spans - 1) - span_peak(podium, turn, spans - 1)
-  if measures_leakage(podium, microphone, turn, spans - 1) { earlier + [sample] } else { earlier }
+  if frames <= 0 { return [] }
+  earlier = leakage_samples(podium, microphone, turn, frames - 1)
+  sample = frame_peak(microphone, turn, frames - 1) - frame_peak(podium, turn, frames - 1)
+  if measures_leakage(podium, microphone, turn, frames - 1) { earlier + [sample] } else { earlier }
 }
 
-// Those of the same samples whose spans hold sound on the microphone.
-pub spec fn samples_with_sound(podium: Track, microphone: Track, turn: Turn, spans: Int) -> [Int] {
-  decreases spans
+// Those of the same samples whose frames hold sound on the microphone.
+pub spec fn samples_with_sound(podium: Track, microphone: Track, turn: Turn, frames: Int) -> [Int] {
+  decreases frames
 
-  if spans <= 0 { return [] }
-  earlier = samples_with_sound(podium, microphone, turn, spans - 1)
-  leaked = span_peak(microphone, turn, spans - 1)
-  if measures_leakage(podium, microphone, turn, spans - 1) and is_sound(microphone, leaked) {
-    earlier + [leaked - span_peak(podium, turn, spans - 1)]
+  if frames <= 0 { return [] }
+  earlier = samples_with_sound(podium, microphone, turn, frames - 1)
+  leaked = frame_peak(microphone, turn, frames - 1)
+  if measures_leakage(podium, microphone, turn, frames - 1) and is_sound(microphone, leaked) {
+    earlier + [leaked - frame_peak(podium, turn, frames - 1)]
   } else {
     earlier
   }
@@ -108,8 +108,8 @@ pub spec fn lower_quartile(samples: [Int], low: Int) -> Int {
 pub spec fn leakage(podium: Track, microphone: Track, turn: Turn) -> Int {
   opaque
 
-  samples = leakage_samples(podium, microphone, turn, span_count(turn))
-  with_sound = samples_with_sound(podium, microphone, turn, span_count(turn))
+  samples = leakage_samples(podium, microphone, turn, frame_count(turn))
+  with_sound = samples_with_sound(podium, microphone, turn, frame_count(turn))
   if samples.size == 0 { return extra_gain(podium, microphone) - 30 }
   lower_quartile(if 2 * with_sound.size > samples.size { with_sound } else { samples }, -903)
 }
@@ -221,22 +221,22 @@ pub proof fn steady_leakage_is_never_direct(
     not hears_direct(podium, microphone, turn, block)
   }
 
-  prove every spans in 0..span_count(turn) + 1 {
-    every sample in leakage_samples(podium, microphone, turn, spans) { -loss <= sample <= 903 }
+  prove every frames in 0..frame_count(turn) + 1 {
+    every sample in leakage_samples(podium, microphone, turn, frames) { -loss <= sample <= 903 }
   }
 
-  prove every spans in 0..span_count(turn) + 1 {
-    every sample in samples_with_sound(podium, microphone, turn, spans) { -loss <= sample <= 903 }
+  prove every frames in 0..frame_count(turn) + 1 {
+    every sample in samples_with_sound(podium, microphone, turn, frames) { -loss <= sample <= 903 }
   }
 
-  spec samples = leakage_samples(podium, microphone, turn, span_count(turn))
-  spec with_sound = samples_with_sound(podium, microphone, turn, span_count(turn))
+  spec samples = leakage_samples(podium, microphone, turn, frame_count(turn))
+  spec with_sound = samples_with_sound(podium, microphone, turn, frame_count(turn))
   if samples.size > 0 { quartile_is_at_least(samples, -903, -loss) }
   if with_sound.size > 0 { quartile_is_at_least(with_sound, -903, -loss) }
 }
 
 // Nor can they by making a noise that only the podium's microphone hears. Here the leakage is just
-// as steady, but only in the spans that hold sound on the microphone, which are over half of those
+// as steady, but only in the frames that hold sound on the microphone, which are over half of those
 // that measure it. The podium may have anything in the rest.
 pub proof fn podium_noise_never_makes_leakage_direct(
   podium: Track,
@@ -244,11 +244,11 @@ pub proof fn podium_noise_never_makes_leakage_direct(
   turn: Turn,
   loss: Int,
 ) {
-  require 2 * samples_with_sound(podium, microphone, turn, span_count(turn)).size
-    > leakage_samples(podium, microphone, turn, span_count(turn)).size
-  require every span in 0..span_count(turn) {
-    not is_sound(microphone, span_peak(microphone, turn, span))
-      or span_peak(microphone, turn, span) >= span_peak(podium, turn, span) - loss
+  require 2 * samples_with_sound(podium, microphone, turn, frame_count(turn)).size
+    > leakage_samples(podium, microphone, turn, frame_count(turn)).size
+  require every frame in 0..frame_count(turn) {
+    not is_sound(microphone, frame_peak(microphone, turn, frame))
+      or frame_peak(microphone, turn, frame) >= frame_peak(podium, turn, frame) - loss
   }
 
   require every block in turn.first_block()..turn.end_block() {
@@ -261,11 +261,11 @@ pub proof fn podium_noise_never_makes_leakage_direct(
     not hears_direct(podium, microphone, turn, block)
   }
 
-  prove every spans in 0..span_count(turn) + 1 {
-    every sample in samples_with_sound(podium, microphone, turn, spans) { -loss <= sample <= 903 }
+  prove every frames in 0..frame_count(turn) + 1 {
+    every sample in samples_with_sound(podium, microphone, turn, frames) { -loss <= sample <= 903 }
   }
 
-  quartile_is_at_least(samples_with_sound(podium, microphone, turn, span_count(turn)), -903, -loss)
+  quartile_is_at_least(samples_with_sound(podium, microphone, turn, frame_count(turn)), -903, -loss)
 }
 
 proof fn quartile_is_at_least(samples: [Int], low: Int, least: Int) {

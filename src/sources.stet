@@ -1,6 +1,6 @@
 // Works out where the sound in each block of a turn came from, by comparing the microphones.
 import ./decibels { Decibels, Level, muted, to_level }
-import ./levels { block_ms, blocks_per_span, span_peaks }
+import ./levels { block_ms, blocks_per_frame, frame_peaks }
 import ./sound_rules as rules
 import ./tally
 import ./time_rules
@@ -17,7 +17,7 @@ pub const echo_blocks = (-muted).units.ceil_div(echo_fade.units)
 // Board sound that's too brief to interrupt hides the speaker for only this long after it ends.
 const brief_echo_blocks = 100 / block_ms
 
-// A span is a sample of leakage only if the podium leads by at least this much.
+// A frame is a sample of leakage only if the podium leads by at least this much.
 const sample_lead: Decibels = 6.0
 
 // How much louder than its measured level leakage may get, as the speaker moves or changes pitch.
@@ -168,7 +168,7 @@ fn hear_board(podium: Track, board: [Track], turn: Turn) -> Hearing {
   }
 
   (first, end) = (turn.first_block(), turn.end_block())
-  podium_peaks = span_peaks(podium.levels(first, end))
+  podium_peaks = frame_peaks(podium.levels(first, end))
   podium_echoes = echoes(podium, first, end)
   var hearing = Hearing {
     sounds: List.filled(end - first, BoardSound.quiet),
@@ -216,9 +216,9 @@ spec fn are_levels(found: [Level], track: Track, turn: Turn) -> Bool {
 }
 
 spec fn are_peaks(found: [Level], track: Track, turn: Turn) -> Bool {
-  found.size == rules.span_count(turn) and every span, peak in found {
+  found.size == rules.frame_count(turn) and every frame, peak in found {
     peak.decibels().units
-      == rules.peak(track, rules.span_first(turn, span), rules.span_end(turn, span))
+      == rules.peak(track, rules.frame_first(turn, frame), rules.frame_end(turn, frame))
   }
 }
 
@@ -236,19 +236,19 @@ fn calibrate(
   claim result.extra_gain.units == rules.extra_gain(podium, board)
   claim result.leakage.units == rules.leakage(podium, board, turn)
 
-  (gain, board_peaks) = (extra_gain(podium, board), span_peaks(heard))
+  (gain, board_peaks) = (extra_gain(podium, board), frame_peaks(heard))
   muted_up_to = to_level(board.muted_up_to())
   var samples = List<i16>(), with_sound = List<i16>()
   samples.reserve(podium_peaks.size)
   with_sound.reserve(podium_peaks.size)
-  for span, peak in podium_peaks {
-    invariant samples.map(each => Int(each)) == rules.leakage_samples(podium, board, turn, span)
+  for frame, peak in podium_peaks {
+    invariant samples.map(each => Int(each)) == rules.leakage_samples(podium, board, turn, frame)
     invariant with_sound.map(each => Int(each))
-      == rules.samples_with_sound(podium, board, turn, span)
+      == rules.samples_with_sound(podium, board, turn, frame)
 
-    (source, leaked) = (peak.decibels(), board_peaks[span].decibels())
+    (source, leaked) = (peak.decibels(), board_peaks[frame].decibels())
     podium_leads = podium.is_sound(source) and leaked - gain <= source - sample_lead
-    if podium_leads and was_on(heard, span, muted_up_to) {
+    if podium_leads and was_on(heard, frame, muted_up_to) {
       sample = i16((leaked - source).units)
       samples.push(sample)
       if board.is_sound(leaked) { with_sound.push(sample) }
@@ -266,10 +266,10 @@ fn calibrate(
   Microphone { sound_from: board.sound_from(), extra_gain: gain, leakage }
 }
 
-// A microphone that's muted for part of a span may miss the loudest of the leakage.
-fn was_on(heard: [Level], span: Size, muted_up_to: Level) -> Bool {
-  first = span * blocks_per_span
-  heard[first..min(first + blocks_per_span, heard.size)].all(level => level > muted_up_to)
+// A microphone that's muted for part of a frame may miss the loudest of the leakage.
+fn was_on(heard: [Level], frame: Size, muted_up_to: Level) -> Bool {
+  first = frame * blocks_per_frame
+  heard[first..min(first + blocks_per_frame, heard.size)].all(level => level > muted_up_to)
 }
 
 // Takes differences between levels, in tenths. Bisecting their range is much quicker than a sort.

@@ -223,12 +223,12 @@ test "generated turns match the plain version" (seed: u32) {
 
 test "noise that only the podium hears, for under half a turn, isn't an interruption" (seed: u32) {
   var rng = random.new(seed)
-  (talk_spans, loss) = (rng.between(1, 30), Decibels(rng.between(15, 25)))
-  var is_talk = List.filled(talk_spans, true) + List.filled(rng.below(talk_spans), false)
+  (talk_frames, loss) = (rng.between(1, 30), Decibels(rng.between(15, 25)))
+  var is_talk = List.filled(talk_frames, true) + List.filled(rng.below(talk_frames), false)
   rng.shuffle(edit is_talk)
   var source = List<Level>(), leaked = List<Level>()
   for talks in is_talk {
-    for _ in 0..blocks_per_span {
+    for _ in 0..blocks_per_frame {
       level = Decibels.units(rng.between(if talks { -300 } else { -700 }, 0))
       leakage = level - loss + Decibels.units(rng.between(0, 90))
       source.push(to_level(level))

@@ -4,7 +4,7 @@ import cores
 import ./background
 import ./decibels { Decibels }
 import ./excerpts { Excerpt, Excerpts }
-import ./levels { Blocks, are_apart, blocks_per_second, blocks_per_span }
+import ./levels { Blocks, are_apart, blocks_per_second, blocks_per_frame }
 import ./packed_levels { PackedLevels }
 import ./quiet_second { QuietSecond }
 import ./sources
@@ -235,7 +235,7 @@ fn pieces_of(microphone: Size, runs: [Blocks]) -> List<Piece> {
   pieces
 }
 
-// Runs of whole spans that cover each turn, and the `lead` blocks before it.
+// Runs of whole frames that cover each turn, and the `lead` blocks before it.
 fn needed_runs(turns: [Turn], lead: Size, block_count: Size) -> List<Blocks> {
   proved require in_order(turns) and every turn in turns { turn.end_block() <= block_count }
   claim are_apart(result)
@@ -249,11 +249,11 @@ fn needed_runs(turns: [Turn], lead: Size, block_count: Size) -> List<Blocks> {
   for at, turn in turns {
     invariant every run in runs {
       run.first <= first_needed(turns[at - 1], lead)
-        and run.end <= min(turns[at - 1].end_block().round_up(blocks_per_span), block_count)
+        and run.end <= min(turns[at - 1].end_block().round_up(blocks_per_frame), block_count)
     }
 
-    first = max(turn.first_block() - lead, 0) / blocks_per_span * blocks_per_span
-    end = min(turn.end_block().round_up(blocks_per_span), block_count)
+    first = max(turn.first_block() - lead, 0) / blocks_per_frame * blocks_per_frame
+    end = min(turn.end_block().round_up(blocks_per_frame), block_count)
     if edit runs.last() is some(previous) and first < previous.end + min_gap_blocks {
       previous.end = end
     } else {

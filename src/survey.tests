@@ -14,7 +14,7 @@ fn runs_for(times: [(Size, Size)], lead_blocks: Size) -> List<(Size, Size)> {
   needed_runs(listed, lead_blocks, 1005).map(run => (run.first, run.end))
 }
 
-test "runs are whole spans inside the track, and join across short gaps" {
+test "runs are whole frames inside the track, and join across short gaps" {
   times: List<(Size, Size)> = [(399, 1001), (2199, 3000), (4000, 5000), (19_000, 20_090)]
   expect runs_for(times, 0) == [(10, 150), (200, 250), (950, 1005)]
   expect runs_for(times, 151) == [(0, 250), (790, 1005)]

@@ -10,10 +10,10 @@ pub type DelayMs = Int where 0 <= it <= 60
 
 fn amplitude(db: Int) -> F64 { 10.0.pow(F64(db) / 20.0) }
 
-// Syllables of noise with varying length and loudness, during each span of milliseconds.
-pub fn voice(edit rng: Rng, spans: [(Int, Int)], length_ms: Size) -> List<F64> {
+// Syllables of noise with varying length and loudness, from the start to the end of each remark.
+pub fn voice(edit rng: Rng, remarks: [(Int, Int)], length_ms: Size) -> List<F64> {
   var samples = List.filled(length_ms, 0.0)
-  for (start, end) in spans {
+  for (start, end) in remarks {
     var at = start
     while at < end {
       syllable_end = min(at + rng.between(100, 300), end)
