@@ -1,12 +1,7 @@
 // Runs the real main as a clerk does to settle a complaint.
-import server/scenarios { CommandResult, run_command, write_file }
+import server/scenarios { CommandResult, write_file }
+import ./commands { run_audit, write_spans, write_track }
 import ./main
-import ./signals { write_track }
-
-fn run_audit(rows: Str, options: Str, board: Str = "chair.raw") -> CommandResult {
-  write_file("turns.csv", "speaker,start,end\n{rows}\n")
-  run_command("--rate=50 {options} turns.csv podium.raw {board}")
-}
 
 const ann_and_bo = "Ann,2,12.01\nBo,12.01,16"
 
@@ -32,7 +27,7 @@ fn with_a_busy_chair(
     (100, 2000),
   ])
 
-  run_audit(rows, options, "'{name}'")
+  run_audit(rows, options, "podium.raw '{name}'")
 }
 
 test "each interruption is listed within its own turn" with scenarios {
@@ -108,7 +103,7 @@ test "each interruption names the tracks to hear it on" with scenarios {
       (120, 3000),
     ])
 
-    expect run_audit("Cy,2,20", "--details --gains=0,10", "chair.raw vice.raw")
+    expect run_audit("Cy,2,20", "--details --gains=0,10", "podium.raw chair.raw vice.raw")
       == CommandResult { stdout: expected }
   })
 }
@@ -171,8 +166,6 @@ test "excused time is on the record, and the threshold goes by what's left" with
   })
 }
 
-fn write_spans(rows: Str) { write_file("excused.csv", "start,end,reason\n{rows}\n") }
-
 test "excused interruptions stay listed, and idle spans are warned of" with scenarios {
   expected = """
     Speaker        Start  Length  Speaking  Silent  Interrupted  Excused  Extension
@@ -233,7 +226,7 @@ test "excused interruptions stay listed, and idle spans are warned of" with scen
     expect run_audit(
       "Flo,2,11\nGus,11.5,14",
       "--excuse=excused.csv --details",
-      "spare.raw chair.raw vice.raw",
+      "podium.raw spare.raw chair.raw vice.raw",
     ) == CommandResult { stdout: expected }
   })
 }
@@ -258,7 +251,7 @@ test "a wrong list of spans is refused, with its name and line" with scenarios {
     write_spans("11,16,Applause")
     expect with_a_busy_chair(options).exit_code == 0
     write_track("short.raw", [(10, 15_980)])
-    expect run_audit("Ann,2,5", options, "short.raw chair.raw")
+    expect run_audit("Ann,2,5", options, "podium.raw short.raw chair.raw")
       == refusal("line 2: the span runs past a track's end at 0:00:15.980")
   })
 }

@@ -1,31 +1,20 @@
 // Runs the real main on meetings whose noise or gain is guessed wrongly.
 import random { Rng }
-import server/scenarios { CommandResult, run_command, write_file }
+import server/scenarios { CommandResult }
+import ./commands { run_audit, track_names, write_any_tracks, write_track }
 import ./decibels { Decibels }
 import ./main
 import ./plain_background
 import ./plain_sources
-import ./signals { any_samples, plain_levels, printed_seconds, to_pcm }
+import ./signals { printed_seconds }
 import ./tally
 import ./timecode
 import ./turns { Turn }
 
-// At 50 samples a second, a sample is a block. Each amplitude is held for its number of blocks.
-fn samples_of(parts: [(i16, Int)]) -> List<i16> {
-  parts.flat_map(((amplitude, blocks)) => List.filled(blocks, amplitude))
-}
-
-fn write_track(name: Str, parts: [(i16, Int)]) { write_file(name, to_pcm(samples_of(parts))) }
-
-fn run_audit(rows: Str, options: Str, tracks: Str = "podium.raw chair.raw") -> CommandResult {
-  write_file("turns.csv", "speaker,start,end\n{rows}\n")
-  run_command("--rate=50 {options} turns.csv {tracks}")
-}
-
 // A fan runs at the chair's microphone before Ann's turn. The chair talks softly for 4 s of it.
 fn after_a_fan(options: Str) -> CommandResult {
-  write_track("podium.raw", [(10, 600), (2048, 200), (30, 200)])
-  write_track("chair.raw", [(120, 300), (10, 300), (100, 200), (300, 200)])
+  write_track("podium.raw", [(10, 12_000), (2048, 4000), (30, 4000)])
+  write_track("chair.raw", [(120, 6000), (10, 6000), (100, 4000), (300, 4000)])
   run_audit("Ann,12,20", options)
 }
 
@@ -71,8 +60,8 @@ test "a quiet second shows the soft talk that a fan hid" with scenarios {
 
 // The chair's microphone is noisy, but has the podium's gain. The chair takes 9 s of Bo's 10 s.
 fn with_a_noisy_chair(options: Str) -> CommandResult {
-  write_track("podium.raw", [(10, 300), (2048, 50), (512, 450)])
-  write_track("chair.raw", [(120, 300), (512, 50), (2048, 450)])
+  write_track("podium.raw", [(10, 6000), (2048, 1000), (512, 9000)])
+  write_track("chair.raw", [(120, 6000), (512, 1000), (2048, 9000)])
   run_audit("Bo,6,16", options)
 }
 
@@ -115,9 +104,9 @@ test "long crosstalk is heard on a microphone that's given less gain" with scena
 
     """
   scenarios.run(main.main, autostart: false, () => {
-    write_track("podium.raw", [(10, 300), (8000, 500)])
-    write_track("spare.raw", [(0, 800)])
-    write_track("chair.raw", [(10, 300), (256, 100), (2560, 400)])
+    write_track("podium.raw", [(10, 6000), (8000, 10_000)])
+    write_track("spare.raw", [(0, 16_000)])
+    write_track("chair.raw", [(10, 6000), (256, 2000), (2560, 8000)])
     expect run_audit("Cy,6,16", "--gains=0,-10", "podium.raw spare.raw chair.raw")
       == CommandResult { stdout: expected }
   })
@@ -142,8 +131,8 @@ test "a quiet second shows the loud room that digital silence hid" with scenario
 
     """
   scenarios.run(main.main, autostart: false, () => {
-    write_track("podium.raw", [(256, 400), (8000, 200)])
-    write_track("chair.raw", [(0, 150), (256, 230), (270, 20), (800, 200)])
+    write_track("podium.raw", [(256, 8000), (8000, 4000)])
+    write_track("chair.raw", [(0, 3000), (256, 4600), (270, 400), (800, 4000)])
     expect run_audit("Di,6,12", "--gains=0 --quiet-at=3.5") == CommandResult { stdout: expected }
   })
 }
@@ -163,8 +152,8 @@ test "a quiet second's loudest block counts, unless the track is muted in it" wi
 
     """
   scenarios.run(main.main, autostart: false, () => {
-    write_track("podium.raw", [(20, 50), (25, 1), (10, 349), (2048, 200)])
-    write_track("chair.raw", [(40, 25), (0, 25), (10, 350), (100, 100), (4096, 100)])
+    write_track("podium.raw", [(20, 1000), (25, 20), (10, 6980), (2048, 4000)])
+    write_track("chair.raw", [(40, 500), (0, 500), (10, 7000), (100, 2000), (4096, 2000)])
     expect run_audit("Ed,8,12", "--quiet-at=0.01") == CommandResult { stdout: expected }
   })
 }
@@ -203,7 +192,7 @@ test "a quiet second has to fit in every track" with scenarios {
     check_refusal(with_a_noisy_chair("--quiet-at=72057594037927.936"), message)
     expect with_a_noisy_chair("--quiet-at=15").exit_code == 0
 
-    write_track("short.raw", [(10, 799)])
+    write_track("short.raw", [(10, 15_980)])
     for tracks in ["short.raw chair.raw", "podium.raw short.raw chair.raw"] {
       check_refusal(run_audit("Bo,6,8", "--quiet-at=15", tracks), "{message} 0:00:15.980")
     }
@@ -219,12 +208,12 @@ test "a quiet second is refused unless it's written as a turn's time is" with sc
 
 test "the quiet second's background decides whether a track is too noisy" with scenarios {
   scenarios.run(main.main, autostart: false, () => {
-    write_track("podium.raw", [(10, 5000)])
-    write_track("chair.raw", [(10, 50), (20_000, 4950)])
+    write_track("podium.raw", [(10, 100_000)])
+    write_track("chair.raw", [(10, 1000), (20_000, 99_000)])
     check_refusal(run_audit("Ann,0,1", ""), "chair.raw: the track is too noisy")
     expect run_audit("Ann,0,1", "--quiet-at=0").exit_code == 0
 
-    write_track("chair.raw", [(10, 4999), (20_000, 1)])
+    write_track("chair.raw", [(10, 99_980), (20_000, 20)])
     expect run_audit("Ann,0,1", "").exit_code == 0
     outcome = run_audit("Ann,0,1", "--quiet-at=99")
     check_refusal(outcome, "chair.raw: the track is too noisy")
@@ -246,8 +235,6 @@ table Noise | amplitude: i16 | level: Decibels {
 
 // The podium's comes first.
 type Noises = List<Noise> where 2 <= it.size <= 5
-
-fn track_names(count: Size) -> Text { List.filled_by(count, at => "{at}.raw").join(" ") }
 
 // The parts of a report, which blank lines divide.
 fn sections_of(outcome: CommandResult) -> List<Text> {
@@ -281,7 +268,7 @@ fn check_warnings(sections: [Text], backgrounds: [Decibels], has_gains: Bool) {
 
 fn check_noises(noises: [Noise]) {
   // The lengths differ, so that no track is the same as the podium's.
-  for at, noise in noises { write_track("{at}.raw", [(noise.amplitude, 50 + at)]) }
+  for at, noise in noises { write_track("{at}.raw", [(noise.amplitude, 1000 + 20 * at)]) }
   sections = sections_of(run_audit("Ann,0,1", "", track_names(noises.size)))
   check_warnings(sections, noises.map(noise => noise.level), has_gains: false)
 }
@@ -300,8 +287,8 @@ test "every track gets its own warnings, in order" (noises: Noises) with scenari
 
 test "a track's name can't break a warning's line" with scenarios {
   scenarios.run(main.main, autostart: false, () => {
-    write_track("podium.raw", [(10, 50)])
-    write_track("a\nb\u{1b}.raw", [(0, 50)])
+    write_track("podium.raw", [(10, 1000)])
+    write_track("a\nb\u{1b}.raw", [(0, 1000)])
     expect sections_of(run_audit("Ann,0,1", "", "podium.raw 'a\nb\u{1b}.raw'"))[3]
       .starts_with("Warning: a\u{fffd}b\u{fffd}.raw was muted or dead")
   })
@@ -311,14 +298,7 @@ const meeting_ms = 12_000
 
 // Audits a generated meeting, and compares the report with the plain versions' answers.
 fn check_meeting(edit rng: Rng, board_size: Size, quiet_ms: Size?, gains: List<Gain>?) {
-  var heard = List<List<Decibels>>()
-  for at in 0..=board_size {
-    samples = any_samples(edit rng, meeting_ms / 20 + at)
-    write_file("{at}.raw", to_pcm(samples))
-    heard.push(plain_levels(samples, 50))
-  }
-
-  var tracks = plain_background.tracks(heard)
+  var tracks = write_any_tracks(edit rng, board_size + 1, meeting_ms)
   var options = "--cap=1m", stated: List<Text> = ["No extension is longer than 60.000s."]
   if quiet_ms is some(start) {
     for edit each in tracks { each.background = plain_background.given_quiet(each, start) }

@@ -1,25 +1,35 @@
 // These tests run the real main on a simulated machine.
 import random
 import server/scenarios { CommandResult, run_command, start_command, write_file }
-import ./signals { to_pcm, wav_file, wav_format }
+import ./commands { write_spans, write_track }
+import ./signals { held_pcm, printed_seconds, to_pcm, wav_file, wav_format }
 
 // At this rate a block has two samples, which keeps the files small.
 const rate = 100
 
-// Each amplitude is held for its number of seconds.
-fn pcm(parts: [(i16, Int)]) -> List<u8> {
-  to_pcm(parts.flat_map(((amplitude, seconds)) => List.filled(seconds * rate, amplitude)))
-}
+const podium_parts: List<(i16, Int)> = [
+  (30, 10_000),
+  (8000, 30_000),
+  (30, 10_000),
+  (8000, 30_000),
+  (30, 10_000),
+]
 
-// Ann speaks from 0:10 to 0:40. Bo speaks from 0:50 to 1:20, and is talked over from 0:58 to 1:05,
-// across the end of the first piece that's read.
+// Ann speaks from 0:10 to 0:40. Bo speaks from 0:50 to 1:20, and is talked over from 0:58 to 1:05.
 fn with_meeting(scene: fn()) {
-  podium = pcm([(30, 10), (8000, 30), (30, 10), (8000, 30), (30, 10)])
-  chair = pcm([(20, 10), (800, 30), (20, 10), (800, 8), (7000, 7), (800, 15), (20, 10)])
+  chair = [
+    (i16(20), 10_000),
+    (800, 30_000),
+    (20, 10_000),
+    (800, 8000),
+    (7000, 7000),
+    (800, 15_000),
+    (20, 10_000),
+  ]
   scenarios.run(main, autostart: false, () => {
-    write_file("podium.wav", wav_file(wav_format(rate), podium))
-    write_file("chair.wav", wav_file(wav_format(rate), chair))
-    write_file("chair.raw", chair)
+    write_track("podium.wav", podium_parts, rate)
+    write_track("chair.wav", chair, rate)
+    write_track("chair.raw", chair, rate)
     write_file("turns.csv", "speaker,start,end\nAnn,0:08.505,0:41\nBo,0:50,1:20\n")
     scene()
   })
@@ -70,7 +80,7 @@ test "each option changes the policy" with scenarios {
 
 test "turns have to fit in the shortest track" with scenarios {
   with_meeting(() => {
-    write_file("short.wav", wav_file(wav_format(rate), pcm([(20, 79)])))
+    write_track("short.wav", [(20, 79_000)], rate)
     expect run_command("turns.csv podium.wav short.wav chair.wav")
       == refusal("turns.csv: line 3: the turn runs past a track's end at 0:01:19.000")
   })
@@ -93,7 +103,7 @@ test "the podium can't also be a board microphone" with scenarios {
 
 test "a track is the podium's only if every block has the same level" with scenarios {
   with_meeting(() => {
-    var samples = pcm([(30, 10), (8000, 30), (30, 10), (8000, 30), (30, 10)])
+    var samples = held_pcm(podium_parts, rate)
     write_file("copy.raw", samples)
     expect run_command("turns.csv podium.wav copy.raw missing.wav --rate 100")
       == refusal("copy.raw: the track is the same as the podium's")
@@ -143,7 +153,7 @@ test "compressed sound isn't taken for samples" with scenarios {
 test "a track's background may be as loud as -10 dB" with scenarios {
   (amplitude, exit_code) = each((i16(10_362), 0), (i16(10_482), 2))
   with_meeting(() => {
-    write_file("noisy.raw", pcm([(amplitude, 90)]))
+    write_track("noisy.raw", [(amplitude, 90_000)], rate)
     expect run_command("turns.csv podium.wav noisy.raw --rate 100").exit_code == exit_code
   })
 }
@@ -172,14 +182,14 @@ table sample_value(option: Str) -> Str {
   "--rate"     => "100"
   "--quiet-at" => "1"
   "--gains"    => "0"
-  "--excuse"   => "a.csv"
+  "--excuse"   => "excused.csv"
   else         => "1s"
 }
 
 // The options come from the help, so that any new one is tried too.
 test "every option that takes a value is refused if it's given twice" with scenarios {
   with_meeting(() => {
-    write_file("a.csv", "start,end,reason\n0:59,1:01,Answer\n")
+    write_spans("0:59,1:01,Answer")
     usages = run_command("--help").stdout.lines().map(line => "{line.trim().cut_text("  ").0}")
     with_values = usages.filter(usage => usage.starts_with("--") and usage.has(' '))
     expect with_values.size >= 9
@@ -244,7 +254,7 @@ test "each listed turn is printed, in order, and its times add up" (entries: Ent
     expected.push([
       entry.name.printed,
       "0:{minutes_and_seconds(start)}",
-      "{decimal_seconds(end - start)}s",
+      printed_seconds(end - start),
     ])
   }
 
@@ -272,7 +282,7 @@ fn printed_ms(cell: Str) -> Int {
 
 test "each track is printed with its own length and background" with scenarios {
   with_meeting(() => {
-    write_file("muted.wav", wav_file(wav_format(rate), pcm([(0, 85)])))
+    write_track("muted.wav", [(0, 85_000)], rate)
     output = run_command("turns.csv podium.wav muted.wav chair.wav").stdout
     expect output.lines()[8..11] == [
       "podium      podium.wav  0:01:30.000    -60.8 dB",
@@ -303,8 +313,8 @@ test "ditto marks don't hide a turn or a span" with scenarios {
 
 test "a failed read or write never passes for a report" with scenarios {
   with_meeting(() => {
-    write_file("spans.csv", "start,end,reason\n0:59,1:01,Applause\n")
-    command = "turns.csv podium.wav chair.wav" + each("", " --details --excuse spans.csv")
+    write_spans("0:59,1:01,Applause")
+    command = "turns.csv podium.wav chair.wav" + each("", " --details --excuse excused.csv")
     right = run_command(command)
     outcome = simulate(only: [:error], () => run_command(command))
     match outcome.exit_code {
@@ -318,8 +328,8 @@ test "a failed read or write never passes for a report" with scenarios {
 // Checks the speaking, silent and interrupted time of Bo's turn, which is from 0:50 to 1:20.
 fn check_times(podium: [(i16, Int)], chair: [(i16, Int)], expected: Str) {
   with_meeting(() => {
-    write_file("podium.wav", wav_file(wav_format(rate), pcm(podium)))
-    write_file("chair.wav", wav_file(wav_format(rate), pcm(chair)))
+    write_track("podium.wav", podium, rate)
+    write_track("chair.wav", chair, rate)
     output = run_command("turns.csv podium.wav chair.wav").stdout
     expect output.lines()[2].words().list()[3..6].join(" ") == expected
   })
@@ -327,8 +337,8 @@ fn check_times(podium: [(i16, Int)], chair: [(i16, Int)], expected: Str) {
 
 test "a member who was unmuted while someone spoke softly is still heard" with scenarios {
   check_times(
-    [(5, 20), (160, 3), (5, 27), (8000, 30), (5, 10)],
-    [(0, 20), (40, 3), (0, 35), (7000, 7), (0, 25)],
+    [(5, 20_000), (160, 3000), (5, 27_000), (8000, 30_000), (5, 10_000)],
+    [(0, 20_000), (40, 3000), (0, 35_000), (7000, 7000), (0, 25_000)],
     "23.000s 0.000s 7.000s",
   )
 }
@@ -337,32 +347,32 @@ test "a member who was unmuted while someone spoke softly is still heard" with s
 // similar one that isn't. The second answers aren't wanted, so change them if they improve.
 
 test "known limit: a fan before the turn hides a soft member" with scenarios {
-  podium = [(i16(10), 50), (2000, 20), (30, 10), (10, 10)]
-  rest: List<(i16, Int)> = [(10, 44), (200, 20), (300, 10), (10, 10)]
-  check_times(podium, [(10, 6)] + rest, "20.000s 0.180s 9.820s")  // Bo's echo covers 0.18 s.
-  check_times(podium, [(150, 6)] + rest, "20.000s 10.000s 0.000s")
+  podium = [(i16(10), 50_000), (2000, 20_000), (30, 10_000), (10, 10_000)]
+  rest: List<(i16, Int)> = [(10, 44_000), (200, 20_000), (300, 10_000), (10, 10_000)]
+  check_times(podium, [(10, 6000)] + rest, "20.000s 0.180s 9.820s")  // Bo's echo covers 0.18 s.
+  check_times(podium, [(150, 6000)] + rest, "20.000s 10.000s 0.000s")
 }
 
 test "known limit: a noisy board microphone is taken to be turned up" with scenarios {
-  podium = [(i16(10), 50), (2000, 3), (400, 27), (10, 10)]
-  check_times(podium, [(10, 50), (400, 3), (2000, 27)], "3.000s 0.000s 27.000s")
-  check_times(podium, [(150, 50), (400, 3), (2000, 27)], "30.000s 0.000s 0.000s")
+  podium = [(i16(10), 50_000), (2000, 3000), (400, 27_000), (10, 10_000)]
+  check_times(podium, [(10, 50_000), (400, 3000), (2000, 27_000)], "3.000s 0.000s 27.000s")
+  check_times(podium, [(150, 50_000), (400, 3000), (2000, 27_000)], "30.000s 0.000s 0.000s")
 }
 
 test "known limit: a mixer that turns a microphone up interrupts the speaker" with scenarios {
-  podium = [(i16(10), 50), (8000, 30)]
-  check_times(podium, [(10, 50), (800, 10), (800, 20)], "30.000s 0.000s 0.000s")
-  check_times(podium, [(10, 50), (140, 10), (800, 20)], "10.000s 0.000s 20.000s")
+  podium = [(i16(10), 50_000), (8000, 30_000)]
+  check_times(podium, [(10, 50_000), (800, 10_000), (800, 20_000)], "30.000s 0.000s 0.000s")
+  check_times(podium, [(10, 50_000), (140, 10_000), (800, 20_000)], "10.000s 0.000s 20.000s")
 }
 
 test "known limit: digital silence hides a loud background" with scenarios {
-  podium = [(i16(200), 60), (8000, 20)]
-  check_times(podium, [(200, 3), (200, 57), (800, 20)], "20.000s 10.000s 0.000s")
-  check_times(podium, [(0, 3), (200, 57), (800, 20)], "20.000s 0.000s 10.000s")
+  podium = [(i16(200), 60_000), (8000, 20_000)]
+  check_times(podium, [(200, 3000), (200, 57_000), (800, 20_000)], "20.000s 10.000s 0.000s")
+  check_times(podium, [(0, 3000), (200, 57_000), (800, 20_000)], "20.000s 0.000s 10.000s")
 }
 
 test "known limit: soft crosstalk for over three quarters of a turn is missed" with scenarios {
-  podium = [(i16(10), 50), (8000, 30)]
-  check_times(podium, [(10, 50), (250, 8), (2500, 22)], "8.000s 0.000s 22.000s")
-  check_times(podium, [(10, 50), (250, 7), (2500, 23)], "30.000s 0.000s 0.000s")
+  podium = [(i16(10), 50_000), (8000, 30_000)]
+  check_times(podium, [(10, 50_000), (250, 8000), (2500, 22_000)], "8.000s 0.000s 22.000s")
+  check_times(podium, [(10, 50_000), (250, 7000), (2500, 23_000)], "30.000s 0.000s 0.000s")
 }

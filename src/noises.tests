@@ -1,17 +1,8 @@
 // Runs the real main on meetings with noises that only one microphone hears.
-import server/scenarios { run_command, write_file }
+import server/scenarios
+import ./commands { rows_of, run_audit, write_spans, write_track }
 import ./main
-import ./signals { write_track }
 import ./timecode
-
-// The rows of the report's tables, up to the lines on policy, with one space between cells.
-fn audited(rows: Str, arguments: Str = "chair.raw") -> List<Text> {
-  write_file("turns.csv", "speaker,start,end\n{rows}\n")
-  outcome = run_command("--rate=50 turns.csv podium.raw {arguments}")
-  expect outcome.exit_code == 0
-  tables = outcome.stdout.cut_text("An interruption is").0.lines()
-  tables.filter(line => line.contains(":")).map(line => line.words().list().join(" "))
-}
 
 // Ann sorts papers for 6 s, and then talks for 14 s.
 fn write_papers() {
@@ -22,7 +13,8 @@ test "sorting papers doesn't turn the speech after it into an interruption" with
   scenarios.run(main.main, autostart: false, () => {
     write_papers()
     write_track("chair.raw", [(10, 8000), (256, 14_000)])
-    expect audited("Ann,2,22") == ["Ann 0:00:02.000 20.000s 20.000s 0.000s 0.000s 0.000s"]
+    expect rows_of(run_audit("Ann,2,22"))
+      == ["Ann 0:00:02.000 20.000s 20.000s 0.000s 0.000s 0.000s"]
   })
 }
 
@@ -31,7 +23,7 @@ test "members still interrupt after it, whether or not they hear the speaker" wi
     write_papers()
     write_track("chair.raw", [(10, 8000), (256, 4000), (4096, 3000), (256, 7000)])
     write_track("vice.raw", [(10, 18_000), (512, 2000), (10, 2000)])
-    expect audited("Ann,2,22", "chair.raw vice.raw --details") == [
+    expect rows_of(run_audit("Ann,2,22", "--details", "podium.raw chair.raw vice.raw")) == [
       "Ann 0:00:02.000 20.000s 14.980s 0.020s 5.000s 5.000s",
       "Ann 0:00:12.000 0:00:15.000 3.000s chair.raw",
       "Ann 0:00:18.000 0:00:20.000 2.000s vice.raw",
@@ -57,7 +49,7 @@ test "taps don't make a speaker silent, and a brief remark isn't the speaker's" 
       "chair.raw",
       [(i16(10), 2000)] + taps + [(256, 3000), (10, 1000), (4096, 200), (10, 1800), (256, 4000)],
     )
-    expect audited("Ann,2,12\nBo,12,22") == [
+    expect rows_of(run_audit("Ann,2,12\nBo,12,22")) == [
       "Ann 0:00:02.000 10.000s 10.000s 0.000s 0.000s 0.000s",
       "Bo 0:00:12.000 10.000s 7.000s 3.000s 0.000s 0.000s",
     ]
@@ -68,11 +60,11 @@ test "an interruption hides the speaker for as long, even if it's excused" with 
   scenarios.run(main.main, autostart: false, () => {
     write_track("podium.raw", [(10, 2000), (2560, 10_000)])
     write_track("chair.raw", [(10, 2000), (256, 4000), (16_384, 1000), (256, 5000)])
-    write_file("spans.csv", "start,end,reason\n6,7,Gavel\n")
-    expect audited("Ann,2,12") == ["Ann 0:00:02.000 10.000s 8.580s 0.420s 1.000s 1.000s"]
-    expect audited("Ann,2,12", "chair.raw --excuse=spans.csv")[0]
+    write_spans("6,7,Gavel")
+    expect rows_of(run_audit("Ann,2,12")) == ["Ann 0:00:02.000 10.000s 8.580s 0.420s 1.000s 1.000s"]
+    expect rows_of(run_audit("Ann,2,12", "--excuse=excused.csv"))[0]
       == "Ann 0:00:02.000 10.000s 8.580s 0.420s 0.000s 1.000s 0.000s"
-    expect audited("Ann,2,12", "chair.raw --min-interruption=2s")
+    expect rows_of(run_audit("Ann,2,12", "--min-interruption=2s"))
       == ["Ann 0:00:02.000 10.000s 8.900s 1.100s 0.000s 0.000s"]
   })
 }
@@ -99,7 +91,7 @@ test "a sound that's too brief to interrupt costs a speaker at most 100 ms more 
     write_track("podium.raw", [(2, 2000), (voice, end_ms - 2000)])
     write_track("chair.raw", chair)
     rows =
-      audited("Ann,2,{timecode.format(end_ms)}", "chair.raw --min-interruption=2s --quiet-at=0")
+      rows_of(run_audit("Ann,2,{timecode.format(end_ms)}", "--min-interruption=2s --quiet-at=0"))
     [_, _, _, _, silent, "0.000s", _] = rows[0].words().list() else panic("nobody interrupts")
     expect timecode.parse(silent.trim_suffix("s")) is some(ms) and ms <= most_silent_ms
   })
@@ -117,7 +109,7 @@ test "known limit: soft crosstalk for over half a turn is missed where nothing l
   scenarios.run(main.main, autostart: false, () => {
     write_track("podium.raw", [(10, 2000), (2560, 20_000)])
     write_track("chair.raw", [(10, 8000), (1024, talk_ms), (10, 14_000 - talk_ms)])
-    expect audited("Ann,2,22") == ["Ann 0:00:02.000 20.000s {times}"]
+    expect rows_of(run_audit("Ann,2,22")) == ["Ann 0:00:02.000 20.000s {times}"]
   })
 }
 
@@ -128,6 +120,6 @@ test "known limit: sorting papers for half a turn interrupts the speaker" with s
   scenarios.run(main.main, autostart: false, () => {
     write_track("podium.raw", [(10, 2000), (1024, papers_ms), (2560, 20_000 - papers_ms)])
     write_track("chair.raw", [(10, 2000 + papers_ms), (256, 20_000 - papers_ms)])
-    expect audited("Ann,2,22") == ["Ann 0:00:02.000 20.000s {times}"]
+    expect rows_of(run_audit("Ann,2,22")) == ["Ann 0:00:02.000 20.000s {times}"]
   })
 }

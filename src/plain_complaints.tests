@@ -2,12 +2,12 @@
 // through a generated meeting one millisecond at a time.
 import random { Rng }
 import server/scenarios { run_command, write_file }
+import ./commands { track_names, write_any_tracks }
 import ./decibels { Decibels }
 import ./main
-import ./plain_background
 import ./plain_policy
 import ./plain_sources { Track }
-import ./signals { any_samples, plain_levels, printed_seconds, to_pcm }
+import ./signals { printed_seconds }
 import ./tally
 import ./timecode
 import ./turns { Turn }
@@ -138,15 +138,9 @@ fn write_list(edit rng: Rng, label: Str, longest_ms: Int) -> List<Turn> {
 
 // Returns the tracks, and the arguments that give them and any gains.
 fn write_tracks(edit rng: Rng) -> (List<Track>, Text) {
-  var heard = List<List<Decibels>>(), arguments = "--rate=50"
-  for at in 0..=rng.between(1, 5) {
-    samples = any_samples(edit rng, meeting_ms / 20 + at)
-    write_file("{at}.raw", to_pcm(samples))
-    heard.push(plain_levels(samples, 50))
-    arguments.add(" {at}.raw")
-  }
-
-  var tracks = plain_background.tracks(heard)
+  count = rng.between(1, 5) + 1
+  var tracks = write_any_tracks(edit rng, count, meeting_ms)
+  var arguments = "--rate=50 {track_names(count)}"
   if rng.below(2) == 0 {
     gains = List.filled_by(tracks.size - 1, _ => rng.between(-40, 40))
     for at, gain in gains { tracks[at + 1].given_gain = Decibels(gain) }

@@ -1,6 +1,5 @@
 // Test helpers that make sound.
 import random { Rng }
-import server/scenarios { write_file }
 import ./decibels { Decibels, Level, muted, to_level }
 import ./packed_levels { PackedLevels }
 import ./excerpts { Excerpt, Excerpts }
@@ -14,9 +13,9 @@ pub fn to_pcm(samples: [i16]) -> List<u8> {
   pcm
 }
 
-// At 50 samples a second, a sample is a block. Each amplitude is held for its milliseconds.
-pub fn write_track(name: Str, parts: [(i16, Int)]) {
-  write_file(name, to_pcm(parts.flat_map(((amplitude, ms)) => List.filled(ms / 20, amplitude))))
+// Each amplitude is held for its milliseconds.
+pub fn held_pcm(parts: [(i16, Int)], rate: Int) -> List<u8> {
+  to_pcm(parts.flat_map(((amplitude, ms)) => List.filled(ms * rate / 1000, amplitude)))
 }
 
 pub fn levels_in(samples: [i16], rate: Rate) -> List<Level> {

@@ -1,12 +1,12 @@
 // Runs the real main with a limit on the extensions that one meeting gives out.
-import server/scenarios { CommandResult, run_command, write_file }
+import server/scenarios { CommandResult, run_command }
+import ./commands { run_audit, write_spans, write_track }
 import ./main
-import ./signals { write_track }
 
 const four_turns = "Ann,2,12\nBo,12,28\nCy,28,36\nDi,36,40"
 
 // The chair talks from 4 to 9.2 s, 14 to 23.5 s and 30 to 31.3 s.
-fn run_audit(options: Str, rows: Str = four_turns) -> CommandResult {
+fn with_three_remarks(options: Str, rows: Str = four_turns) -> CommandResult {
   write_track("podium.raw", [(10, 2000), (2048, 38_000)])
   write_track("chair.raw", [
     (10, 2000),
@@ -19,8 +19,7 @@ fn run_audit(options: Str, rows: Str = four_turns) -> CommandResult {
     (100, 8700),
   ])
 
-  write_file("turns.csv", "speaker,start,end\n{rows}\n")
-  run_command("--rate=50 {options} turns.csv podium.raw chair.raw")
+  run_audit(rows, options)
 }
 
 // A whole report, given what comes before its table of tracks.
@@ -46,7 +45,7 @@ test "what's due is shown and given if it just fits" with scenarios {
     The extensions add up to at most 18.000s.
     """
   scenarios.run(main.main, autostart: false, () => {
-    expect run_audit("--total-cap=18s") == report_of(expected)
+    expect with_three_remarks("--total-cap=18s") == report_of(expected)
   })
 }
 
@@ -63,7 +62,7 @@ test "only the longest extension is shortened if that's enough" with scenarios {
     The extensions add up to at most 15.500s.
     """
   scenarios.run(main.main, autostart: false, () => {
-    expect run_audit("--total-cap=15500ms") == report_of(expected)
+    expect with_three_remarks("--total-cap=15500ms") == report_of(expected)
   })
 }
 
@@ -80,7 +79,7 @@ test "the second longest is shortened once the longest is down to it" with scena
     The extensions add up to at most 10.000s.
     """
   scenarios.run(main.main, autostart: false, () => {
-    expect run_audit("--total-cap=10s") == report_of(expected)
+    expect with_three_remarks("--total-cap=10s") == report_of(expected)
   })
 }
 
@@ -100,8 +99,9 @@ test "the limit comes after the threshold, rounding and cap" with scenarios {
     The second from 0:00:00.000 was given as quiet.
     """
   scenarios.run(main.main, autostart: false, () => {
-    expect run_audit("--total-cap=13s --cap=7500ms --round-up=2s --threshold=2s --quiet-at=0")
-      == report_of(expected)
+    expect with_three_remarks(
+      "--total-cap=13s --cap=7500ms --round-up=2s --threshold=2s --quiet-at=0"
+    ) == report_of(expected)
   })
 }
 
@@ -115,7 +115,7 @@ test "the limit may be zero" with scenarios {
     The extensions add up to at most 0.000s.
     """
   scenarios.run(main.main, autostart: false, () => {
-    expect run_audit("--total-cap=0s", "Bo,12,28") == report_of(expected)
+    expect with_three_remarks("--total-cap=0s", "Bo,12,28") == report_of(expected)
   })
 }
 
@@ -140,15 +140,16 @@ test "excusing leaves more of the limit for other turns" with scenarios {
     The extensions add up to at most 10.000s.
     """
   scenarios.run(main.main, autostart: false, () => {
-    write_file("excused.csv", "start,end,reason\n17,24,Answer\n")
-    expect run_audit("--total-cap=10s --details --excuse=excused.csv") == report_of(expected)
+    write_spans("17,24,Answer")
+    expect with_three_remarks("--total-cap=10s --details --excuse=excused.csv")
+      == report_of(expected)
   })
 }
 
 test "a tie goes by the time that was lost, and equal losses earn the same" with scenarios {
   (bo_ends, bo_gets) = each(("19.2", "5.000s"), ("19.201", "6.000s"))
   scenarios.run(main.main, autostart: false, () => {
-    output = run_audit("--total-cap=11s", "Ann,2,12\nBo,12,{bo_ends}").stdout
+    output = with_three_remarks("--total-cap=11s", "Ann,2,12\nBo,12,{bo_ends}").stdout
     expect output.lines()[1].words().list()[6..] == ["6.000s", "5.000s"]
     expect output.lines()[2].words().list()[6..] == ["6.000s", bo_gets]
   })
@@ -157,9 +158,9 @@ test "a tie goes by the time that was lost, and equal losses earn the same" with
 test "a wrong limit is refused just as a wrong cap is" with scenarios {
   time = each("-1s", "1500us", "soon", "15", "", "99999999999999h")
   scenarios.run(main.main, autostart: false, () => {
-    stderr = run_audit("--cap={time}").stderr.replace("--cap", "--total-cap")
+    stderr = with_three_remarks("--cap={time}").stderr.replace("--cap", "--total-cap")
     expect stderr.contains("--total-cap")
-    expect run_audit("--total-cap={time}") == CommandResult { exit_code: 2, stderr }
+    expect with_three_remarks("--total-cap={time}") == CommandResult { exit_code: 2, stderr }
   })
 }
 

@@ -1,0 +1,52 @@
+// Test helpers that write a meeting's files, and run the real main on them.
+import random { Rng }
+import server/scenarios { CommandResult, run_command, write_file }
+import ./decibels { Decibels }
+import ./plain_background
+import ./plain_sources { Track }
+import ./signals { any_samples, held_pcm, plain_levels, to_pcm, wav_file, wav_format }
+
+// At this rate a sample is a block.
+const block_rate = 50
+
+// Each amplitude is held for its milliseconds. A name that ends in .wav gets a header.
+pub fn write_track(name: Str, parts: [(i16, Int)], rate: u32 = block_rate) {
+  pcm = held_pcm(parts, rate)
+  write_file(name, if name.ends_with(".wav") { wav_file(wav_format(rate), pcm) } else { pcm })
+}
+
+// Writes `count` generated tracks, and returns them as the plain version finds them. Their lengths
+// differ, so that none is the same as the podium's.
+pub fn write_any_tracks(edit rng: Rng, count: Size, least_ms: Size) -> List<Track> {
+  var heard = List<List<Decibels>>()
+  for at in 0..count {
+    samples = any_samples(edit rng, least_ms / 20 + at)
+    write_file("{at}.raw", to_pcm(samples))
+    heard.push(plain_levels(samples, block_rate))
+  }
+
+  plain_background.tracks(heard)
+}
+
+// The arguments that name such tracks.
+pub fn track_names(count: Size) -> Text { List.filled_by(count, at => "{at}.raw").join(" ") }
+
+// Writes the list for --excuse=excused.csv.
+pub fn write_spans(rows: Str) { write_file("excused.csv", "start,end,reason\n{rows}\n") }
+
+// `rows` are the turns, each as speaker, start and end.
+pub fn run_audit(
+  rows: Str,
+  options: Str = "",
+  tracks: Str = "podium.raw chair.raw",
+) -> CommandResult {
+  write_file("turns.csv", "speaker,start,end\n{rows}\n")
+  run_command("--rate={block_rate} {options} turns.csv {tracks}")
+}
+
+// The rows of a report's tables, up to the lines on policy, with one space between cells.
+pub fn rows_of(outcome: CommandResult) -> List<Text> {
+  expect outcome.exit_code == 0
+  tables = outcome.stdout.cut_text("An interruption is").0.lines()
+  tables.filter(line => line.contains(":")).map(line => line.words().list().join(" "))
+}
