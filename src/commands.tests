@@ -44,6 +44,17 @@ pub fn run_audit(
   run_command("--rate={block_rate} {options} turns.csv {tracks}")
 }
 
+// All that a run gives if it refuses an input.
+pub fn refusal(message: Str) -> CommandResult {
+  CommandResult { exit_code: 2, stderr: "comment-audit: {message}\n" }
+}
+
+// A wrong command line is refused in the same way, but points to the help.
+pub fn usage_refusal(message: Str) -> CommandResult { refusal("{message} (see --help)") }
+
+pub const too_noisy = "the track is too noisy to hear anyone, so it may not be 16-bit PCM"
+pub const not_a_length = "has to be a length of time, such as 250ms, 30s or 1h30m"
+
 // The rows of a report's tables, up to the lines on policy, with one space between cells.
 pub fn rows_of(outcome: CommandResult) -> List<Text> {
   expect outcome.exit_code == 0

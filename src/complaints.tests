@@ -1,6 +1,6 @@
 // Runs the real main as a clerk does to settle a complaint.
 import server/scenarios { CommandResult, write_file }
-import ./commands { run_audit, write_spans, write_track }
+import ./commands { refusal, run_audit, write_spans, write_track }
 import ./main
 
 const ann_and_bo = "Ann,2,12.01\nBo,12.01,16"
@@ -231,28 +231,24 @@ test "excused interruptions stay listed, and idle spans are warned of" with scen
   })
 }
 
-fn refusal(problem: Str) -> CommandResult {
-  CommandResult { exit_code: 2, stderr: "comment-audit: excused.csv: {problem}\n" }
-}
-
 test "a wrong list of spans is refused, with its name and line" with scenarios {
   options = each("--excuse=excused.csv", "--excuse=excused.csv --details")
   scenarios.run(main.main, autostart: false, () => {
-    expect with_a_busy_chair(options) == refusal("no such file or folder")
+    expect with_a_busy_chair(options) == refusal("excused.csv: no such file or folder")
     write_spans("4,6.001,Gavel\n6,7,Applause")
     expect with_a_busy_chair(options)
-      == refusal("line 3: the span starts before the one on line 2 has ended")
+      == refusal("excused.csv: line 3: the span starts before the one on line 2 has ended")
     write_spans("4,5, ")
-    expect with_a_busy_chair(options) == refusal("line 2: the span has no reason")
+    expect with_a_busy_chair(options) == refusal("excused.csv: line 2: the span has no reason")
     write_spans("11,16.001,Applause")
     expect with_a_busy_chair(options)
-      == refusal("line 2: the span runs past a track's end at 0:00:16.000")
+      == refusal("excused.csv: line 2: the span runs past a track's end at 0:00:16.000")
 
     write_spans("11,16,Applause")
     expect with_a_busy_chair(options).exit_code == 0
     write_track("short.raw", [(10, 15_980)])
     expect run_audit("Ann,2,5", options, "podium.raw short.raw chair.raw")
-      == refusal("line 2: the span runs past a track's end at 0:00:15.980")
+      == refusal("excused.csv: line 2: the span runs past a track's end at 0:00:15.980")
   })
 }
 

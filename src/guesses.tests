@@ -1,7 +1,9 @@
 // Runs the real main on meetings whose noise or gain is guessed wrongly.
 import random { Rng }
 import server/scenarios { CommandResult }
-import ./commands { run_audit, track_names, write_any_tracks, write_track }
+import ./commands {
+  refusal, run_audit, too_noisy, track_names, usage_refusal, write_any_tracks, write_track,
+}
 import ./decibels { Decibels }
 import ./main
 import ./plain_background
@@ -158,23 +160,19 @@ test "a quiet second's loudest block counts, unless the track is muted in it" wi
   })
 }
 
-fn check_refusal(outcome: CommandResult, message: Str) {
-  expect outcome.exit_code == 2 and outcome.stdout.is_empty()
-  expect outcome.stderr.lines()[0].contains(message)
-}
-
 test "gains are refused unless there's one for each board track" with scenarios {
   scenarios.run(main.main, autostart: false, () => {
-    message = "--gains needs one gain for each board track"
-    check_refusal(with_a_noisy_chair("--gains=0,0"), message)
-    check_refusal(run_audit("Bo,6,16", "--gains=0", "podium.raw chair.raw chair.raw"), message)
+    refused = usage_refusal("--gains needs one gain for each board track")
+    expect with_a_noisy_chair("--gains=0,0") == refused
+    expect run_audit("Bo,6,16", "--gains=0", "podium.raw chair.raw chair.raw") == refused
   })
 }
 
 test "a gain is refused unless it's whole decibels from -40 to 40" with scenarios {
   gains = each("", "41", "-41", "1.5", "1.0", "3dB", " 3", "0,", ",0", "-", "9".repeat(30))
   scenarios.run(main.main, autostart: false, () => {
-    check_refusal(with_a_noisy_chair("'--gains={gains}'"), "--gains has to be whole decibels")
+    expect with_a_noisy_chair("'--gains={gains}'")
+      == usage_refusal("--gains has to be whole decibels from -40 to 40, as in 0,-10")
   })
 }
 
@@ -188,13 +186,13 @@ test "a gain may have either sign, even as a separate argument" with scenarios {
 test "a quiet second has to fit in every track" with scenarios {
   scenarios.run(main.main, autostart: false, () => {
     message = "--quiet-at names a second that runs past a track's end at"
-    check_refusal(with_a_noisy_chair("--quiet-at=15.001"), "{message} 0:00:16.000")
-    check_refusal(with_a_noisy_chair("--quiet-at=72057594037927.936"), message)
+    expect with_a_noisy_chair("--quiet-at=15.001") == refusal("{message} 0:00:16.000")
+    expect with_a_noisy_chair("--quiet-at=72057594037927.936") == refusal("{message} 0:00:16.000")
     expect with_a_noisy_chair("--quiet-at=15").exit_code == 0
 
     write_track("short.raw", [(10, 15_980)])
     for tracks in ["short.raw chair.raw", "podium.raw short.raw chair.raw"] {
-      check_refusal(run_audit("Bo,6,8", "--quiet-at=15", tracks), "{message} 0:00:15.980")
+      expect run_audit("Bo,6,8", "--quiet-at=15", tracks) == refusal("{message} 0:00:15.980")
     }
   })
 }
@@ -202,22 +200,24 @@ test "a quiet second has to fit in every track" with scenarios {
 test "a quiet second is refused unless it's written as a turn's time is" with scenarios {
   start = each("", "-1", "8s", "0:8", "1.2345", "1,2", "soon", "9".repeat(30))
   scenarios.run(main.main, autostart: false, () => {
-    check_refusal(with_a_noisy_chair("--quiet-at={start}"), "--quiet-at has to be a time")
+    expect with_a_noisy_chair("--quiet-at={start}")
+      == usage_refusal("--quiet-at has to be a time such as 95.5, 1:35 or 0:01:35.500")
   })
 }
+
+const or_loud_second = ", or --quiet-at may name a loud second"
 
 test "the quiet second's background decides whether a track is too noisy" with scenarios {
   scenarios.run(main.main, autostart: false, () => {
     write_track("podium.raw", [(10, 100_000)])
     write_track("chair.raw", [(10, 1000), (20_000, 99_000)])
-    check_refusal(run_audit("Ann,0,1", ""), "chair.raw: the track is too noisy")
+    expect run_audit("Ann,0,1") == refusal("chair.raw: {too_noisy}")
     expect run_audit("Ann,0,1", "--quiet-at=0").exit_code == 0
 
     write_track("chair.raw", [(10, 99_980), (20_000, 20)])
-    expect run_audit("Ann,0,1", "").exit_code == 0
-    outcome = run_audit("Ann,0,1", "--quiet-at=99")
-    check_refusal(outcome, "chair.raw: the track is too noisy")
-    check_refusal(outcome, "--quiet-at")
+    expect run_audit("Ann,0,1").exit_code == 0
+    expect run_audit("Ann,0,1", "--quiet-at=99")
+      == refusal("chair.raw: {too_noisy}{or_loud_second}")
   })
 }
 
@@ -324,7 +324,9 @@ fn check_meeting(edit rng: Rng, board_size: Size, quiet_ms: Size?, gains: List<G
 
   outcome = run_audit(rows.join("\n"), options, track_names(tracks.size))
   if tracks.find_where(each => each.background > -10.0) is some(at) {
-    return check_refusal(outcome, "{at}.raw: the track is too noisy")
+    hint = if quiet_ms is none { "" } else { or_loud_second }
+    expect outcome == refusal("{at}.raw: {too_noisy}{hint}")
+    return
   }
 
   sections = sections_of(outcome)

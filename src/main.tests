@@ -1,7 +1,7 @@
 // These tests run the real main on a simulated machine.
 import random
 import server/scenarios { CommandResult, run_command, start_command, write_file }
-import ./commands { write_spans, write_track }
+import ./commands { not_a_length, refusal, too_noisy, usage_refusal, write_spans, write_track }
 import ./signals { held_pcm, printed_seconds, to_pcm, wav_file, wav_format }
 
 // At this rate a block has two samples, which keeps the files small.
@@ -33,10 +33,6 @@ fn with_meeting(scene: fn()) {
     write_file("turns.csv", "speaker,start,end\nAnn,0:08.505,0:41\nBo,0:50,1:20\n")
     scene()
   })
-}
-
-fn refusal(message: Str) -> CommandResult {
-  CommandResult { exit_code: 2, stderr: "comment-audit: {message}\n" }
 }
 
 test "the report of a meeting" with scenarios {
@@ -145,25 +141,32 @@ test "compressed sound isn't taken for samples" with scenarios {
   with_meeting(() => {
     write_file("track.mp3", mp3)
     tracks = each("podium.wav chair.wav track.mp3", "track.mp3 chair.wav")
-    expect run_command("turns.csv {tracks} --rate 100")
-      == refusal("track.mp3: the track is too noisy to hear anyone, so it may not be 16-bit PCM")
+    expect run_command("turns.csv {tracks} --rate 100") == refusal("track.mp3: {too_noisy}")
   })
 }
 
 test "a track's background may be as loud as -10 dB" with scenarios {
-  (amplitude, exit_code) = each((i16(10_362), 0), (i16(10_482), 2))
   with_meeting(() => {
-    write_track("noisy.raw", [(amplitude, 90_000)], rate)
-    expect run_command("turns.csv podium.wav noisy.raw --rate 100").exit_code == exit_code
+    command = "turns.csv podium.wav noisy.raw --rate 100"
+    write_track("noisy.raw", [(10_362, 90_000)], rate)
+    expect run_command(command).exit_code == 0
+    write_track("noisy.raw", [(10_482, 90_000)], rate)
+    expect run_command(command) == refusal("noisy.raw: {too_noisy}")
   })
 }
 
 test "a wrong command line is refused" with scenarios {
   with_meeting(() => {
-    expect run_command("turns.csv podium.wav").exit_code == 2
-    expect run_command("turns.csv podium.wav chair.raw --rate 49").exit_code == 2
-    for option in ["--round-up 0s", "--round-up 50us", "--cap=-1s", "--threshold soon"] {
-      expect run_command("turns.csv podium.wav chair.wav {option}").exit_code == 2
+    expect run_command("turns.csv podium.wav")
+      == usage_refusal("too few arguments for TURNS PODIUM BOARD...: expected at least 3")
+    for (option, message) in [
+      ("--rate 49", "--rate must be 50 to 4294967295"),
+      ("--round-up 0s", "--round-up: has to be more than zero"),
+      ("--round-up 50us", "--round-up: has to be zero or more whole milliseconds"),
+      ("--cap=-1s", "--cap {not_a_length}"),
+      ("--threshold soon", "--threshold {not_a_length}"),
+    ] {
+      expect run_command("turns.csv podium.wav chair.wav {option}") == usage_refusal(message)
     }
 
     expect run_command("--help").stdout.contains("usage")
@@ -174,7 +177,8 @@ test "a second list of spans is refused, and doesn't replace the first" with sce
   with_meeting(() => {
     write_file("a.csv", "start,end,reason\n0:59,1:01,Answer\n")
     write_file("b.csv", "start,end,reason\n1:02,1:03,Gavel\n")
-    check_repeat_is_refused("--excuse", "--excuse a.csv --excuse b.csv")
+    expect run_command("turns.csv podium.wav chair.wav --excuse a.csv --excuse b.csv")
+      == usage_refusal("--excuse was given twice")
   })
 }
 
@@ -196,8 +200,10 @@ test "every option that takes a value is refused if it's given twice" with scena
     for usage in with_values {
       option = usage.cut(' ').0
       value = sample_value(option)
-      expect run_command("turns.csv podium.wav chair.wav {option} {value}").exit_code == 0
-      check_repeat_is_refused(option, "{option} {value} --details {option}={value}")
+      command = "turns.csv podium.wav chair.wav {option} {value}"
+      expect run_command(command).exit_code == 0
+      expect run_command("{command} --details {option}={value}")
+        == usage_refusal("{option} was given twice")
     }
   })
 }
@@ -208,12 +214,6 @@ test "a flag may be given twice" with scenarios {
     expect once.exit_code == 0
     expect run_command("--details turns.csv podium.wav chair.wav --details") == once
   })
-}
-
-fn check_repeat_is_refused(option: Str, options: Str) {
-  outcome = run_command("turns.csv podium.wav chair.wav {options}")
-  expect outcome.exit_code == 2 and outcome.stdout.is_empty()
-  expect outcome.stderr.lines()[0].contains("{option} was given twice")
 }
 
 test "a reader that goes away ends the tool with 141" with scenarios {

@@ -1,6 +1,6 @@
 // Runs the real main with a limit on the extensions that one meeting gives out.
 import server/scenarios { CommandResult, run_command }
-import ./commands { run_audit, write_spans, write_track }
+import ./commands { not_a_length, run_audit, usage_refusal, write_spans, write_track }
 import ./main
 
 const four_turns = "Ann,2,12\nBo,12,28\nCy,28,36\nDi,36,40"
@@ -157,10 +157,16 @@ test "a tie goes by the time that was lost, and equal losses earn the same" with
 
 test "a wrong limit is refused just as a wrong cap is" with scenarios {
   time = each("-1s", "1500us", "soon", "15", "", "99999999999999h")
+  problem = if time == "1500us" {
+    ": has to be zero or more whole milliseconds"
+  } else {
+    " {not_a_length}"
+  }
+
   scenarios.run(main.main, autostart: false, () => {
-    stderr = with_three_remarks("--cap={time}").stderr.replace("--cap", "--total-cap")
-    expect stderr.contains("--total-cap")
-    expect with_three_remarks("--total-cap={time}") == CommandResult { exit_code: 2, stderr }
+    for option in ["--cap", "--total-cap"] {
+      expect with_three_remarks("{option}={time}") == usage_refusal("{option}{problem}")
+    }
   })
 }
 
