@@ -2,7 +2,7 @@
 import random { Rng }
 import server/scenarios { CommandResult }
 import ./commands {
-  refusal, run_audit, too_noisy, track_names, usage_refusal, write_any_tracks, write_track,
+  refusal, rows_of, run_audit, too_noisy, track_names, usage_refusal, write_any_tracks, write_track,
 }
 import ./decibels { Decibels }
 import ./main
@@ -157,6 +157,14 @@ test "a quiet second's loudest block counts, unless the track is muted in it" wi
     write_track("podium.raw", [(20, 1000), (25, 20), (10, 6980), (2048, 4000)])
     write_track("chair.raw", [(40, 500), (0, 500), (10, 7000), (100, 2000), (4096, 2000)])
     expect run_audit("Ed,8,12", "--quiet-at=0.01") == CommandResult { stdout: expected }
+  })
+}
+
+test "a member who was unmuted while someone spoke softly is still heard" with scenarios {
+  scenarios.run(main.main, autostart: false, () => {
+    write_track("podium.raw", [(5, 20_000), (160, 3000), (5, 27_000), (8000, 30_000), (5, 10_000)])
+    write_track("chair.raw", [(0, 20_000), (40, 3000), (0, 35_000), (7000, 7000), (0, 25_000)])
+    expect rows_of(run_audit("Bo,50,80")) == ["Bo 0:00:50.000 30.000s 23.000s 0.000s 7.000s 7.000s"]
   })
 }
 

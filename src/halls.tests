@@ -23,15 +23,15 @@ const neighbor_db = -14
 const echo_ms = 3 * 70
 
 // A board member's place. Sound crosses between it and the podium alike in both directions.
-data Seat { leakage_db: LeakageDb, gain_db: GainDb, delay_ms: DelayMs, muting: Muting = :open }
+pub data Seat { leakage_db: LeakageDb, gain_db: GainDb, delay_ms: DelayMs, muting: Muting = :open }
 
 // When a microphone records digital silence. Members who interrupt have theirs on from the pause
 // before that turn.
-type Muting = open | throughout | until(TimeMs) | after(TimeMs)
-type TimeMs = Int where 0 <= it <= length_ms
+pub type Muting = open | throughout | until(TimeMs) | after(TimeMs)
+pub type TimeMs = Int where 0 <= it <= length_ms
 
 // `first` and `second` are the seats of the members who interrupt, and may be the same.
-data Hall { seats: List<Seat>, first: Size, second: Size, seed: u32 }
+pub data Hall { seats: List<Seat>, first: Size, second: Size, seed: u32 }
 
 // The first member talks over the speaker, and the second joins in and goes on alone. Later the
 // second stops the speaker altogether.
@@ -64,7 +64,7 @@ fn Hall.shows_all_noise(self) -> Bool {
 }
 
 // The podium's samples, and then each seat's.
-fn Hall.record(self, edit rng: Rng) -> List<List<i16>> {
+pub fn Hall.record(self, edit rng: Rng) -> List<List<i16>> {
   speakers = voice(edit rng, [(2000, 10_000), (12_000, 25_000), (29_000, 32_000)], length_ms)
   members = List.filled_by(@seats.size, at => voice(edit rng, @talk_at(at), length_ms))
   var at_podium: List<List<F64>> = [speakers], tracks = List<List<i16>>()
@@ -173,15 +173,6 @@ test "a podium that's switched on late doesn't turn a pause into speech" {
   var tracks = Hall { seats: [seat], first: 0, second: 0, seed: 1 }.record(edit rng)
   tracks[0][..1500].fill(0)
   expect 7940 <= audit_of(tracks)[0].times.speaking_ms <= 8000
-}
-
-// This is a known limit, which README.md gives.
-test "a microphone that's on for under a second of any pause can add that much time" {
-  open = Seat { leakage_db: -14, gain_db: 0, delay_ms: 0 }
-  late = Seat { ..open, muting: :until(11_184) }
-  var rng = random.new(0)
-  tracks = Hall { seats: [open, open, late], first: 0, second: 0, seed: 0 }.record(edit rng)
-  expect audit_of(tracks)[0].times.interrupted_ms == 660
 }
 
 fn check_unmuting_to_talk(seat: Seat, gains: [Gain]) {

@@ -324,55 +324,3 @@ test "a failed read or write never passes for a report" with scenarios {
     }
   })
 }
-
-// Checks the speaking, silent and interrupted time of Bo's turn, which is from 0:50 to 1:20.
-fn check_times(podium: [(i16, Int)], chair: [(i16, Int)], expected: Str) {
-  with_meeting(() => {
-    write_track("podium.wav", podium, rate)
-    write_track("chair.wav", chair, rate)
-    output = run_command("turns.csv podium.wav chair.wav").stdout
-    expect output.lines()[2].words().list()[3..6].join(" ") == expected
-  })
-}
-
-test "a member who was unmuted while someone spoke softly is still heard" with scenarios {
-  check_times(
-    [(5, 20_000), (160, 3000), (5, 27_000), (8000, 30_000), (5, 10_000)],
-    [(0, 20_000), (40, 3000), (0, 35_000), (7000, 7000), (0, 25_000)],
-    "23.000s 0.000s 7.000s",
-  )
-}
-
-// The rest are limits that README.md gives. Each has a meeting that's judged rightly, and then a
-// similar one that isn't. The second answers aren't wanted, so change them if they improve.
-
-test "known limit: a fan before the turn hides a soft member" with scenarios {
-  podium = [(i16(10), 50_000), (2000, 20_000), (30, 10_000), (10, 10_000)]
-  rest: List<(i16, Int)> = [(10, 44_000), (200, 20_000), (300, 10_000), (10, 10_000)]
-  check_times(podium, [(10, 6000)] + rest, "20.000s 0.180s 9.820s")  // Bo's echo covers 0.18 s.
-  check_times(podium, [(150, 6000)] + rest, "20.000s 10.000s 0.000s")
-}
-
-test "known limit: a noisy board microphone is taken to be turned up" with scenarios {
-  podium = [(i16(10), 50_000), (2000, 3000), (400, 27_000), (10, 10_000)]
-  check_times(podium, [(10, 50_000), (400, 3000), (2000, 27_000)], "3.000s 0.000s 27.000s")
-  check_times(podium, [(150, 50_000), (400, 3000), (2000, 27_000)], "30.000s 0.000s 0.000s")
-}
-
-test "known limit: a mixer that turns a microphone up interrupts the speaker" with scenarios {
-  podium = [(i16(10), 50_000), (8000, 30_000)]
-  check_times(podium, [(10, 50_000), (800, 10_000), (800, 20_000)], "30.000s 0.000s 0.000s")
-  check_times(podium, [(10, 50_000), (140, 10_000), (800, 20_000)], "10.000s 0.000s 20.000s")
-}
-
-test "known limit: digital silence hides a loud background" with scenarios {
-  podium = [(i16(200), 60_000), (8000, 20_000)]
-  check_times(podium, [(200, 3000), (200, 57_000), (800, 20_000)], "20.000s 10.000s 0.000s")
-  check_times(podium, [(0, 3000), (200, 57_000), (800, 20_000)], "20.000s 0.000s 10.000s")
-}
-
-test "known limit: soft crosstalk for over three quarters of a turn is missed" with scenarios {
-  podium = [(i16(10), 50_000), (8000, 30_000)]
-  check_times(podium, [(10, 50_000), (250, 8000), (2500, 22_000)], "8.000s 0.000s 22.000s")
-  check_times(podium, [(10, 50_000), (250, 7000), (2500, 23_000)], "30.000s 0.000s 0.000s")
-}

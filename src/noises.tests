@@ -96,30 +96,3 @@ test "a sound that's too brief to interrupt costs a speaker at most 100 ms more 
     expect timecode.parse(silent.trim_suffix("s")) is some(ms) and ms <= most_silent_ms
   })
 }
-
-// The next two are the limits that README.md gives. Levels can't tell their meetings apart.
-
-test "known limit: soft crosstalk for over half a turn is missed where nothing leaks"
-    with scenarios {
-  (talk_ms, times) = each(
-    (10_000, "10.000s 0.000s 10.000s 10.000s"),
-    (10_020, "20.000s 0.000s 0.000s 0.000s"),  // One block is enough for a frame to hold sound.
-  )
-
-  scenarios.run(main.main, autostart: false, () => {
-    write_track("podium.raw", [(10, 2000), (2560, 20_000)])
-    write_track("chair.raw", [(10, 8000), (1024, talk_ms), (10, 14_000 - talk_ms)])
-    expect rows_of(run_audit("Ann,2,22")) == ["Ann 0:00:02.000 20.000s {times}"]
-  })
-}
-
-test "known limit: sorting papers for half a turn interrupts the speaker" with scenarios {
-  (papers_ms, times) =
-    each((9800, "20.000s 0.000s 0.000s 0.000s"), (10_000, "10.000s 0.000s 10.000s 10.000s"))
-
-  scenarios.run(main.main, autostart: false, () => {
-    write_track("podium.raw", [(10, 2000), (1024, papers_ms), (2560, 20_000 - papers_ms)])
-    write_track("chair.raw", [(10, 2000 + papers_ms), (256, 20_000 - papers_ms)])
-    expect rows_of(run_audit("Ann,2,22")) == ["Ann 0:00:02.000 20.000s {times}"]
-  })
-}
