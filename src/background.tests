@@ -52,6 +52,15 @@ test "a muted microphone's background is its quietest pause of a second" {
   expect background_level(off + held(-60.0, 800) + off) == muted
 }
 
+// These are the times that README.md gives. They hold enough whole frames wherever they start.
+test "a quiet 1.2 s shows a muted microphone's noise, and 5.2 s if the mute hisses" {
+  (off, quiet_ms) = each((muted, 1200), (Decibels(-80), 5200))
+  before = held(off, 2000 + block_ms * each(0..levels.blocks_per_frame))
+  heard = before + held(-60.0, quiet_ms) + held(off, 2000)
+  talk = held(-20.0, before.size * block_ms) + held(-60.0, quiet_ms) + held(-20.0, 2000)
+  expect backgrounds(talk, heard) == (-60.0, -60.0)
+}
+
 test "a pause may vary by 6 dB" {
   start = held(muted, 2000) + held(-60.0, 800)
   expect background_level(start + held(-54.0, 200)) == -54.0

@@ -160,6 +160,34 @@ test "a quiet second's loudest block counts, unless the track is muted in it" wi
   })
 }
 
+test "a muted microphone's noise shows in 1.2 s of quiet" with scenarios {
+  expected = """
+    Speaker        Start   Length  Speaking  Silent  Interrupted  Extension
+    Ann      0:00:04.000  17.000s   15.000s  2.000s       0.000s     0.000s
+
+    An interruption is at least 0.300s of the board's own sound.
+    Interrupted time is given back, rounded up to a multiple of 1.000s.
+
+    Microphone  Track            Length  Background
+    podium      podium.raw  0:00:21.000    -70.3 dB
+    board       chair.raw   0:00:21.000    -64.3 dB
+
+    """
+  scenarios.run(main.main, autostart: false, () => {
+    write_track("podium.raw", [(10, 4000), (2560, 11_000), (10, 2000), (2560, 4000)])
+    write_track("chair.raw", [
+      (0, 2020),
+      (20, 1200),
+      (0, 9780),
+      (256, 2000),
+      (20, 800),
+      (0, 1200),
+      (256, 4000),
+    ])
+    expect run_audit("Ann,4,21") == CommandResult { stdout: expected }
+  })
+}
+
 test "a member who was unmuted while someone spoke softly is still heard" with scenarios {
   scenarios.run(main.main, autostart: false, () => {
     write_track("podium.raw", [(5, 20_000), (160, 3000), (5, 27_000), (8000, 30_000), (5, 10_000)])
