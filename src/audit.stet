@@ -11,7 +11,7 @@ import ./sources { Block }
 import ./tally { Tally }
 import ./time_rules
 import ./track { Track }
-import ./turns { Turn }
+import ./turns { Turn, periods_of }
 
 pub type Meeting {
   pub readonly podium: Track,
@@ -20,8 +20,8 @@ pub type Meeting {
   pub readonly spans: List<Span> = [],
 }
   // All the levels that the turns need were kept.
-  claim every turn in @turns { sources.has_levels(@podium, @board, turn) }
-  claim turns.in_order(@turns) and periods.in_order(@spans.map(span => span.period))
+  claim every turn in @turns { sources.has_levels(@podium, @board, turn.period) }
+  claim periods.in_order(periods_of(@turns)) and periods.in_order(@spans.map(span => span.period))
 
 pub fn Meeting.new(
   take podium: Track,
@@ -29,8 +29,9 @@ pub fn Meeting.new(
   take listed: List<Turn>,
   take spans: List<Span> = [],
 ) -> Meeting {
-  proved require every turn in listed { sources.has_levels(podium, board, turn) }
-  proved require turns.in_order(listed) and periods.in_order(spans.map(span => span.period))
+  proved require every turn in listed { sources.has_levels(podium, board, turn.period) }
+  proved require periods.in_order(periods_of(listed))
+    and periods.in_order(spans.map(span => span.period))
 
   Meeting { podium, board, turns: listed, spans }
 }
@@ -51,14 +52,14 @@ pub fn Meeting.findings(self, min_interruption_ms: Size, rules: Policy) -> List<
         + found.times.silent_ms
         + found.times.interrupted_ms
         + found.times.excused_ms
-      == found.turn.end_ms - found.turn.start_ms
+      == found.turn.period.end_ms - found.turn.period.start_ms
   }
 
   // Each turn's times are those that the rules give for its own blocks.
   claim every found in result {
     @follows_rules(
       found,
-      sources.classify(@podium, @board, found.turn, min_interruption_ms),
+      sources.classify(@podium, @board, found.turn.period, min_interruption_ms),
       min_interruption_ms,
     )
   }
@@ -72,7 +73,7 @@ pub fn Meeting.findings(self, min_interruption_ms: Size, rules: Policy) -> List<
   claim every found in result {
     lists_time(
       found,
-      sources.classify(@podium, @board, found.turn, min_interruption_ms),
+      sources.classify(@podium, @board, found.turn.period, min_interruption_ms),
       min_interruption_ms,
     )
   }
@@ -129,39 +130,43 @@ fn losses_of(findings: [Finding]) -> List<Size> {
 }
 
 spec fn Meeting.follows_rules(self, found: Finding, blocks: [Block], min_ms: Int) -> Bool {
-  sources.are_blocks_of(blocks, @podium, @board, found.turn)
+  sources.are_blocks_of(blocks, @podium, @board, found.turn.period)
     and found.times.heard_ms() == time_rules.interrupted_ms(blocks, min_ms, blocks.size)
     and found.times.speaking_ms == time_rules.speaking_ms(blocks, min_ms, blocks.size)
 }
 
 spec fn lists_time(found: Finding, blocks: [Block], min_ms: Int) -> Bool {
-  interruptions.is_interrupted_time(parts_of(found.interruptions), found.turn, blocks, min_ms)
-    and interruptions.are_joined(found.interruptions.map(each => each.parts))
+  interruptions.is_interrupted_time(
+    parts_of(found.interruptions),
+    found.turn.period,
+    blocks,
+    min_ms,
+  ) and interruptions.are_joined(found.interruptions.map(each => each.parts))
 }
 
 spec fn is_excused_by(found: Finding, excused: [Period]) -> Bool {
-  interruptions.are_inside(parts_of(found.interruptions), found.turn)
+  interruptions.are_inside(parts_of(found.interruptions), found.turn.period)
     and found.times.excused_ms == periods.total_shared_ms(parts_of(found.interruptions), excused)
     and every each in found.interruptions {
       each.excused_ms == periods.total_shared_ms(each.parts, excused)
     }
 }
 
-spec fn Meeting.time_with(self, sound: sources.BoardSound, turn: Turn) -> Int {
+spec fn Meeting.time_with(self, sound: sources.BoardSound, turn: Period) -> Int {
   sound_rules.time_with(sound, @podium, @board, turn, turn.end_block())
 }
 
 // Interrupted time fits in the time that isn't leakage, and there's none without direct sound.
 spec fn Meeting.leaves_out_leakage(self, found: Finding) -> Bool {
-  found.times.heard_ms() <= found.turn.length_ms() - @time_with(:leakage, found.turn)
-    and (found.times.heard_ms() == 0 or @time_with(:direct, found.turn) > 0)
+  found.times.heard_ms() <= found.turn.period.length_ms() - @time_with(:leakage, found.turn.period)
+    and (found.times.heard_ms() == 0 or @time_with(:direct, found.turn.period) > 0)
 }
 
 // Any unbroken talk from the board that lasts for `min_ms` is counted in full.
 spec fn Meeting.counts_board_talk(self, found: Finding, min_ms: Int) -> Bool {
-  every from_ms in found.turn.start_ms..found.turn.end_ms {
-    every to_ms in from_ms + min_ms..found.turn.end_ms + 1 {
-      if sound_rules.board_talks(@podium, @board, found.turn, from_ms, to_ms) {
+  every from_ms in found.turn.period.start_ms..found.turn.period.end_ms {
+    every to_ms in from_ms + min_ms..found.turn.period.end_ms + 1 {
+      if sound_rules.board_talks(@podium, @board, found.turn.period, from_ms, to_ms) {
         found.times.heard_ms() >= to_ms - from_ms
       }
     }
@@ -181,7 +186,7 @@ fn Meeting.finding(
   claim @leaves_out_leakage(result) and @counts_board_talk(result, min_interruption_ms)
   claim lists_time(
     result,
-    sources.classify(@podium, @board, result.turn, min_interruption_ms),
+    sources.classify(@podium, @board, result.turn.period, min_interruption_ms),
     min_interruption_ms,
   )
   claim result.interruptions.sum(each => each.heard_ms() - each.excused_ms)
@@ -190,8 +195,8 @@ fn Meeting.finding(
   claim result.due_ms <= rules.due_ms(result.times.heard_ms())
 
   turn = @turns[at]
-  blocks = sources.classify(@podium, @board, turn, min_interruption_ms)
-  listed = interruptions.find(turn, blocks, min_interruption_ms, excused)
+  blocks = sources.classify(@podium, @board, turn.period, min_interruption_ms)
+  listed = interruptions.find(turn.period, blocks, min_interruption_ms, excused)
   var times = tally.count(blocks, min_interruption_ms)
   times.excuse(listed.sum(each => each.excused_ms))
   due_ms = rules.due_ms(times.interrupted_ms)
@@ -222,7 +227,7 @@ pub fn Meeting.rulings(self, findings: [Finding]) -> List<Ruling> {
   var heard = List<Period>()
   for at, found in findings {
     invariant heard == all_parts(findings[..at]) and periods.in_order(heard)
-    invariant every part in heard { at > 0 and part.end_ms <= @turns[at - 1].end_ms }
+    invariant every part in heard { at > 0 and part.end_ms <= @turns[at - 1].period.end_ms }
     invariant periods.total_shared_ms(heard, excused)
       == findings[..at].sum(each => each.times.excused_ms)
 

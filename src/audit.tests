@@ -32,9 +32,9 @@ fn check_room(room: Room) {
     podium: whole_track(heard[0], backgrounds[0]),
     board: [whole_track(heard[1], backgrounds[1])],
     turns: [
-      Turn { speaker: "left alone", start_ms: 2000, end_ms: 12_000 },
-      Turn { speaker: "talked over", start_ms: 12_000, end_ms: 22_000 },
-      Turn { speaker: "stopped", start_ms: 22_000, end_ms: 32_000 },
+      Turn { speaker: "left alone", period: Period { start_ms: 2000, end_ms: 12_000 } },
+      Turn { speaker: "talked over", period: Period { start_ms: 12_000, end_ms: 22_000 } },
+      Turn { speaker: "stopped", period: Period { start_ms: 22_000, end_ms: 32_000 } },
     ],
   }
 
@@ -64,8 +64,8 @@ test "a span is shared among its turns, and the extension goes by what's left" {
     podium: track_with(held(-70.0, 5000)),
     board: [track_with(held(-70.0, 1000) + held(-20.0, 4000))],
     turns: [
-      Turn { speaker: "Ann", start_ms: 0, end_ms: 3000 },
-      Turn { speaker: "Bo", start_ms: 3500, end_ms: 5000 },
+      Turn { speaker: "Ann", period: Period { start_ms: 0, end_ms: 3000 } },
+      Turn { speaker: "Bo", period: Period { start_ms: 3500, end_ms: 5000 } },
     ],
     spans: [span],
   }

@@ -7,9 +7,9 @@ proof fn rules_are_fair(meeting: Meeting, found: Finding, blocks: [Block], min_m
   claim meeting.leaves_out_leakage(found) and meeting.counts_board_talk(found, min_ms)
 
   leakage_is_left_out(meeting, found, blocks, min_ms)
-  prove every from_ms in found.turn.start_ms..found.turn.end_ms {
-    every to_ms in from_ms + min_ms..found.turn.end_ms + 1 {
-      if sound_rules.board_talks(meeting.podium, meeting.board, found.turn, from_ms, to_ms) {
+  prove every from_ms in found.turn.period.start_ms..found.turn.period.end_ms {
+    every to_ms in from_ms + min_ms..found.turn.period.end_ms + 1 {
+      if sound_rules.board_talks(meeting.podium, meeting.board, found.turn.period, from_ms, to_ms) {
         found.times.heard_ms() >= to_ms - from_ms
       }
     }
@@ -22,7 +22,7 @@ proof fn leakage_is_left_out(meeting: Meeting, found: Finding, blocks: [Block], 
   require meeting.follows_rules(found, blocks, min_ms)
   claim meeting.leaves_out_leakage(found)
 
-  spec turn = found.turn
+  spec turn = found.turn.period
   spec first = turn.first_block()
   prove every done in 0..blocks.size + 1 {
     time_rules.interrupted_ms(blocks, min_ms, done)
@@ -46,10 +46,10 @@ proof fn board_talk_is_counted(
   to_ms: Int,
 ) {
   require meeting.follows_rules(found, blocks, min_ms), to_ms - from_ms >= min_ms
-  require sound_rules.board_talks(meeting.podium, meeting.board, found.turn, from_ms, to_ms)
+  require sound_rules.board_talks(meeting.podium, meeting.board, found.turn.period, from_ms, to_ms)
   claim found.times.heard_ms() >= to_ms - from_ms
 
-  spec origin = found.turn.first_block()
+  spec origin = found.turn.period.first_block()
   spec first = from_ms / 20 - origin
   spec end = to_ms.ceil_div(20) - origin
   prove every at in first..end + 1 {

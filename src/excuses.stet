@@ -9,9 +9,7 @@ pub spec fn are_listed(spans: [Span], sheet: Sheet) -> Bool {
   sheet.lists(spans.map(as_row), "reason")
 }
 
-spec fn as_row(span: Span) -> Turn {
-  Turn { speaker: span.reason, start_ms: span.period.start_ms, end_ms: span.period.end_ms }
-}
+spec fn as_row(span: Span) -> Turn { Turn { speaker: span.reason, period: span.period } }
 
 // Returns the spans in order of time. `recorded_ms` is the length of the shortest track.
 pub fn parse(text: Str, recorded_ms: Size) -> List<Span> {
@@ -24,7 +22,6 @@ pub fn parse(text: Str, recorded_ms: Size) -> List<Span> {
     every span in result { span.period.end_ms <= recorded_ms }
   }
 
-  turns.parse(text, recorded_ms, :span).map(row => {
-    Span { period: Period { start_ms: row.start_ms, end_ms: row.end_ms }, reason: row.speaker }
-  })
+  turns.parse(text, recorded_ms, :span)
+    .map(row => { Span { period: row.period, reason: row.speaker } })
 }

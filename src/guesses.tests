@@ -6,6 +6,7 @@ import ./commands {
 }
 import ./decibels { Decibels }
 import ./main
+import ./periods { Period }
 import ./plain_background
 import ./plain_sources
 import ./signals { printed_seconds }
@@ -350,12 +351,15 @@ fn check_meeting(edit rng: Rng, board_size: Size, quiet_ms: Size?, gains: List<G
 
   middle = rng.between(1, meeting_ms - 1)
   listed = [
-    Turn { speaker: "Ann", start_ms: 0, end_ms: middle },
-    Turn { speaker: "Bo", start_ms: rng.between(middle, meeting_ms - 1), end_ms: meeting_ms },
+    Turn { speaker: "Ann", period: Period { start_ms: 0, end_ms: middle } },
+    Turn {
+      speaker: "Bo",
+      period: Period { start_ms: rng.between(middle, meeting_ms - 1), end_ms: meeting_ms },
+    },
   ]
 
   rows = listed.map(turn => {
-    "{turn.speaker},{timecode.format(turn.start_ms)},{timecode.format(turn.end_ms)}"
+    "{turn.speaker},{timecode.format(turn.period.start_ms)},{timecode.format(turn.period.end_ms)}"
   })
 
   outcome = run_audit(rows.join("\n"), options, track_names(tracks.size))
@@ -376,7 +380,7 @@ fn check_meeting(edit rng: Rng, board_size: Size, quiet_ms: Size?, gains: List<G
 
 fn check_times(findings: Str, tracks: [plain_sources.Track], listed: [Turn]) {
   for at, turn in listed {
-    times = tally.count(plain_sources.classify(tracks[0], tracks[1..], turn, 300), 300)
+    times = tally.count(plain_sources.classify(tracks[0], tracks[1..], turn.period, 300), 300)
     expect findings.lines()[at + 1].words().list()[3..6].join(" ")
       == [times.speaking_ms, times.silent_ms, times.interrupted_ms].map(printed_seconds).join(" ")
   }

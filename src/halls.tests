@@ -4,6 +4,7 @@ import random { Rng }
 import system { FakeDisk }
 import ./audit { Finding, Meeting }
 import ./gains { Gain }
+import ./periods { Period }
 import ./policy { Policy }
 import ./quiet_second { QuietSecond }
 import ./signals { to_pcm, wav_file, wav_format }
@@ -98,12 +99,12 @@ fn audit_of(tracks: [List<i16>], quiet: QuietSecond? = none, gains: [Gain] = [])
   })
 
   listed: List<Turn> = [
-    Turn { speaker: "left alone", start_ms: 2000, end_ms: 12_000 },
-    Turn { speaker: "talked over", start_ms: 12_000, end_ms: 22_000 },
-    Turn { speaker: "stopped", start_ms: 22_000, end_ms: 32_000 },
+    Turn { speaker: "left alone", period: Period { start_ms: 2000, end_ms: 12_000 } },
+    Turn { speaker: "talked over", period: Period { start_ms: 12_000, end_ms: 22_000 } },
+    Turn { speaker: "stopped", period: Period { start_ms: 22_000, end_ms: 32_000 } },
   ]
 
-  var board = survey.measure(files, listed, quiet)
+  var board = survey.measure(files, turns.periods_of(listed), quiet)
   podium = board.remove(0)
   for at, gain in gains { board[at].given_gain = gain }
   rules = Policy { threshold_ms: 0, step_ms: 1000, cap_ms: none }

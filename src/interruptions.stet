@@ -4,7 +4,6 @@ import ./periods { Period }
 import ./sources { Block, Place }
 import ./tally
 import ./time_rules
-import ./turns { Turn }
 
 // Interrupted time on both sides of a gap of up to this long is one interruption.
 const max_gap_ms = 1000
@@ -31,19 +30,24 @@ pub fn Interruption.interrupted_ms(self) -> Int {
 
 pub spec fn parts_of(found: [Interruption]) -> [Period] { found.flat_map(each => each.parts) }
 
-spec fn fill(blocks: [Block], turn: Turn) -> Bool {
+spec fn fill(blocks: [Block], turn: Period) -> Bool {
   blocks.size == turn.end_block() - turn.first_block()
     and every at, block in blocks { block.ms == turn.ms_in(turn.first_block() + at) }
 }
 
-pub spec fn are_inside(parts: [Period], turn: Turn) -> Bool {
+pub spec fn are_inside(parts: [Period], turn: Period) -> Bool {
   periods.in_order(parts) and every part in parts {
     turn.start_ms <= part.start_ms and part.end_ms <= turn.end_ms
   }
 }
 
 // Whether the parts hold each millisecond that the rules call interrupted, once, and no other.
-pub spec fn is_interrupted_time(parts: [Period], turn: Turn, blocks: [Block], min_ms: Int) -> Bool {
+pub spec fn is_interrupted_time(
+  parts: [Period],
+  turn: Period,
+  blocks: [Block],
+  min_ms: Int,
+) -> Bool {
   fill(blocks, turn)
     and are_inside(parts, turn)
     and periods.total_ms(parts) == time_rules.interrupted_ms(blocks, min_ms, blocks.size)
@@ -65,7 +69,7 @@ pub spec fn are_joined(runs: [Parts]) -> Bool {
 
 // `blocks` are the turn's. The result is in order of time.
 pub fn find(
-  turn: Turn,
+  turn: Period,
   blocks: [Block],
   min_interruption_ms: Size,
   excused: [Period],
@@ -98,7 +102,7 @@ fn excused_time(parts: [Period], excused: [Period]) -> Size {
 }
 
 // Each period is an unbroken run of interrupted blocks.
-fn interrupted_time(turn: Turn, blocks: [Block], min_interruption_ms: Size) -> List<Period> {
+fn interrupted_time(turn: Period, blocks: [Block], min_interruption_ms: Size) -> List<Period> {
   proved require fill(blocks, turn)
   claim is_interrupted_time(result, turn, blocks, min_interruption_ms)
 
@@ -146,7 +150,7 @@ fn join(parts: [Period]) -> List<Parts> {
 
 // The track with the most credit, and any other with a quarter of it all. A track is credited with
 // the time in which its direct sound is the loudest.
-fn tracks_to_hear(turn: Turn, blocks: [Block], parts: [Period]) -> List<Place> {
+fn tracks_to_hear(turn: Period, blocks: [Block], parts: [Period]) -> List<Place> {
   var credits = Map<Place, Int>()
   for part in parts {
     for at in part.start_ms / block_ms..part.end_ms.ceil_div(block_ms) {

@@ -31,7 +31,7 @@ fn found_in(
     }
   }
 
-  find(Turn { speaker: "Flo", start_ms, end_ms: at_ms }, blocks, 300, excused)
+  find(Period { start_ms, end_ms: at_ms }, blocks, 300, excused)
 }
 
 // The start, end and interrupted time of each interruption.

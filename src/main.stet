@@ -6,6 +6,7 @@ import ./audit { Meeting }
 import ./excuses { Span }
 import ./gains { Gains }
 import ./levels { Rate }
+import ./periods
 import ./policy { Policy }
 import ./quiet_second { QuietSecond }
 import ./report
@@ -110,8 +111,8 @@ fn read_meeting(options: Options) -> Meeting {
   // No turn is judged on time that a track didn't record.
   claim if succeeds {
     every turn in result.turns {
-      turn.end_ms <= result.podium.length_ms
-        and every each in result.board { turn.end_ms <= each.length_ms }
+      turn.period.end_ms <= result.podium.length_ms
+        and every each in result.board { turn.period.end_ms <= each.length_ms }
     }
   }
 
@@ -176,7 +177,10 @@ fn read_meeting(options: Options) -> Meeting {
   if options.quiet_at is some(second) { check_recorded(second, recorded_ms) }
   listed = read_turns(options.turns, recorded_ms)
   spans = read_spans(options.excuse, recorded_ms)
-  var board = survey.measure(files, listed, options.quiet_at) catch e { fail read_error(e) }
+  var board = survey.measure(files, turns.periods_of(listed), options.quiet_at) catch e {
+    fail read_error(e)
+  }
+
   podium = board.remove(0)
   for at, edit each in board { each.given_gain = options.gains?.list[at] }
   check_noise(options.podium, podium, options.quiet_at)
@@ -201,7 +205,7 @@ fn run(options: Options) -> Text {
   }
 
   claim before report.findings_table(findings, _, _) {
-    turns.in_order(findings.map(found => found.turn))
+    periods.in_order(findings.map(found => found.turn.period))
   }
 
   // The findings go by the options that were given.

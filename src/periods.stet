@@ -1,11 +1,21 @@
-// Periods of a recording's time.
+// Periods of a recording's time, such as a turn's or an excused span's.
+import ./levels { block_ms }
 
-// The end is the first instant after the period.
+// Times count from the start of the tracks. The end is the first instant after the period.
 pub data Period { start_ms: Size, end_ms: Size } where start_ms < end_ms
 
 pub fn Period.length_ms(self) -> Size { @end_ms - @start_ms }
 
 pub spec fn Period.has(self, ms: Int) -> Bool { @start_ms <= ms < @end_ms }
+
+// The blocks that a period has any part of.
+pub fn Period.first_block(self) -> Size { @start_ms / block_ms }
+pub fn Period.end_block(self) -> Size { @end_ms.ceil_div(block_ms) }
+
+// How much of one of its blocks is inside the period.
+pub spec fn Period.ms_in(self, block: Int) -> Int {
+  min((block + 1) * block_ms, @end_ms) - max(block * block_ms, @start_ms)
+}
 
 pub spec fn total_ms(periods: [Period]) -> Int { periods.sum(each => each.end_ms - each.start_ms) }
 

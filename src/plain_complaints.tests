@@ -5,6 +5,7 @@ import server/scenarios { run_command, write_file }
 import ./commands { track_names, write_any_tracks }
 import ./decibels { Decibels }
 import ./main
+import ./periods { Period }
 import ./plain_policy
 import ./plain_sources { Track }
 import ./signals { printed_seconds }
@@ -18,13 +19,13 @@ const meeting_ms = 12_000
 data Instant { ms: Size, loudest: u32?, span: Int? }
 
 fn instants_of(tracks: [Track], turn: Turn, spans: [Turn]) -> List<Instant> {
-  blocks = plain_sources.classify(tracks[0], tracks[1..], turn, 300)
+  blocks = plain_sources.classify(tracks[0], tracks[1..], turn.period, 300)
   categories = tally.categorize(blocks, 300)
   var found = List<Instant>()
-  for ms in turn.start_ms..turn.end_ms {
-    at = ms / 20 - turn.start_ms / 20
+  for ms in turn.period.start_ms..turn.period.end_ms {
+    at = ms / 20 - turn.period.start_ms / 20
     if categories[at] != :interrupted { continue }
-    span = spans.find_where(each => each.start_ms <= ms < each.end_ms)
+    span = spans.find_where(each => each.period.start_ms <= ms < each.period.end_ms)
     found.push(Instant { ms, loudest: blocks[at].loudest, span })
   }
 
@@ -65,10 +66,11 @@ fn extension_cells(losses: [Size], limit_ms: Int?) -> List<Text> {
 
 // A turn's row, up to those cells.
 fn turn_row(tracks: [Track], turn: Turn, instants: [Instant], has_spans: Bool) -> Text {
-  times = tally.count(plain_sources.classify(tracks[0], tracks[1..], turn, 300), 300)
-  kept = [turn.length_ms(), times.speaking_ms, times.silent_ms].map(printed_seconds).join(" ")
+  times = tally.count(plain_sources.classify(tracks[0], tracks[1..], turn.period, 300), 300)
+  kept =
+    [turn.period.length_ms(), times.speaking_ms, times.silent_ms].map(printed_seconds).join(" ")
   lost = lost_cells(instants, has_spans)
-  "{turn.speaker} {timecode.format(turn.start_ms)} {kept} {lost}"
+  "{turn.speaker} {timecode.format(turn.period.start_ms)} {kept} {lost}"
 }
 
 // The report's tables of turns, interruptions and spans, with one space between cells, and then its
@@ -105,7 +107,7 @@ fn plain_report(
   if has_spans { lines.append(["", "Start End Excused Reason"]) }
   var warnings = List<Text>()
   for at, span in spans {
-    (start, end) = (timecode.format(span.start_ms), timecode.format(span.end_ms))
+    (start, end) = (timecode.format(span.period.start_ms), timecode.format(span.period.end_ms))
     excused_ms = everything.count(each => each.span == at)
     lines.push("{start} {end} {printed_seconds(excused_ms)} {span.speaker}")
     if excused_ms == 0 {
@@ -123,12 +125,12 @@ fn write_list(edit rng: Rng, label: Str, longest_ms: Int) -> List<Turn> {
   while start_ms < meeting_ms {
     reach_ms = (start_ms + rng.between(1, longest_ms)).round_up([1, 20][rng.below(2)])
     end_ms = min(reach_ms, meeting_ms)
-    listed.push(Turn { speaker: "{label}{listed.size}", start_ms, end_ms })
+    listed.push(Turn { speaker: "{label}{listed.size}", period: Period { start_ms, end_ms } })
     start_ms = end_ms + rng.below(2) * rng.below(1500)
   }
 
   var rows = listed.map(row => {
-    "{row.speaker},{timecode.format(row.start_ms)},{timecode.format(row.end_ms)}\n"
+    "{row.speaker},{timecode.format(row.period.start_ms)},{timecode.format(row.period.end_ms)}\n"
   })
 
   rng.shuffle(edit rows)

@@ -1,9 +1,9 @@
 // The plain version of src/sources.stet, which goes through a turn one block at a time.
 import ./decibels { Decibels, muted }
 import ./levels { block_ms }
+import ./periods { Period }
 import ./sources { Block, BoardSound }
 import ./tally
-import ./turns { Turn }
 
 const echo_fade: Decibels = 0.6
 const echo_blocks = (-muted).units.ceil_div(echo_fade.units)
@@ -35,7 +35,7 @@ type Microphone {
 pub fn classify(
   podium: Track,
   board: [Track],
-  turn: Turn,
+  turn: Period,
   min_interruption_ms: Size,
 ) -> List<Block> {
   (first, end) = (turn.start_ms / block_ms, turn.end_ms.ceil_div(block_ms))

@@ -46,8 +46,8 @@ fn findings_rows(findings: [Finding], shows_excused: Bool, shows_due: Bool) -> L
   for found in findings {
     var row: List<Text> = [
       found.turn.speaker,
-      timecode.format(found.turn.start_ms),
-      seconds(found.turn.length_ms()),
+      timecode.format(found.turn.period.start_ms),
+      seconds(found.turn.period.length_ms()),
       seconds(found.times.speaking_ms),
       seconds(found.times.silent_ms),
       seconds(found.times.interrupted_ms),
@@ -66,8 +66,8 @@ spec fn shows(headings: [Text], row: [Text], found: Finding) -> Bool {
   row.size == headings.size and every at, heading in headings {
     row[at] == match heading {
       "Speaker" => found.turn.speaker
-      "Start" => timecode.format(found.turn.start_ms)
-      "Length" => seconds(found.turn.end_ms - found.turn.start_ms)
+      "Start" => timecode.format(found.turn.period.start_ms)
+      "Length" => seconds(found.turn.period.end_ms - found.turn.period.start_ms)
       "Speaking" => seconds(found.times.speaking_ms)
       "Silent" => seconds(found.times.silent_ms)
       "Interrupted" => seconds(found.times.interrupted_ms)

@@ -1,11 +1,11 @@
 // Test helpers that make sound.
 import random { Rng }
 import ./decibels { Decibels, Level, muted, to_level }
-import ./packed_levels { PackedLevels }
 import ./excerpts { Excerpt, Excerpts }
+import ./levels { Rate, block_ms }
+import ./packed_levels { PackedLevels }
 import ./plain_background
 import ./track { Track }
-import ./levels { Rate, block_ms }
 
 pub fn to_pcm(samples: [i16]) -> List<u8> {
   var pcm = List<u8>()

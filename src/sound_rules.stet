@@ -1,9 +1,9 @@
 // The rules on leakage and direct sound, which src/sources.stet is proved to follow. Levels here
 // are in tenths of a decibel. The numbers are written out again, so that a slip in one of the
 // code's constants is caught.
+import ./periods { Period }
 import ./sources { BoardSound }
 import ./track { Track }
-import ./turns { Turn }
 
 pub spec fn level(track: Track, block: Int) -> Int {
   claim -903 <= result <= 0
@@ -37,13 +37,15 @@ pub spec fn echo(podium: Track, start: Int, block: Int) -> Int {
 }
 
 // A turn's frames are counted from its first block, and the last may be short.
-pub spec fn frame_first(turn: Turn, frame: Int) -> Int { turn.first_block() + 10 * frame }
+pub spec fn frame_first(turn: Period, frame: Int) -> Int { turn.first_block() + 10 * frame }
 
-pub spec fn frame_end(turn: Turn, frame: Int) -> Int {
+pub spec fn frame_end(turn: Period, frame: Int) -> Int {
   min(frame_first(turn, frame + 1), turn.end_block())
 }
 
-pub spec fn frame_count(turn: Turn) -> Int { (turn.end_block() - turn.first_block()).ceil_div(10) }
+pub spec fn frame_count(turn: Period) -> Int {
+  (turn.end_block() - turn.first_block()).ceil_div(10)
+}
 
 // The level of the loudest block from `first` to `end`.
 pub spec fn peak(track: Track, first: Int, end: Int) -> Int {
@@ -55,13 +57,13 @@ pub spec fn peak(track: Track, first: Int, end: Int) -> Int {
   if end <= first { -903 } else { max(peak(track, first, end - 1), level(track, end - 1)) }
 }
 
-pub spec fn frame_peak(track: Track, turn: Turn, frame: Int) -> Int {
+pub spec fn frame_peak(track: Track, turn: Period, frame: Int) -> Int {
   peak(track, frame_first(turn, frame), frame_end(turn, frame))
 }
 
 // A frame measures leakage if the podium has sound and leads by 6 dB, and the microphone is never
 // muted.
-pub spec fn measures_leakage(podium: Track, microphone: Track, turn: Turn, frame: Int) -> Bool {
+pub spec fn measures_leakage(podium: Track, microphone: Track, turn: Period, frame: Int) -> Bool {
   source = frame_peak(podium, turn, frame)
   is_sound(podium, source)
     and frame_peak(microphone, turn, frame) - extra_gain(podium, microphone) <= source - 60
@@ -72,7 +74,7 @@ pub spec fn measures_leakage(podium: Track, microphone: Track, turn: Turn, frame
 
 // How the microphone compares with the podium's, in each of the turn's first frames that measures
 // its leakage.
-pub spec fn leakage_samples(podium: Track, microphone: Track, turn: Turn, frames: Int) -> [Int] {
+pub spec fn leakage_samples(podium: Track, microphone: Track, turn: Period, frames: Int) -> [Int] {
   decreases frames
 
   if frames <= 0 { return [] }
@@ -82,7 +84,12 @@ pub spec fn leakage_samples(podium: Track, microphone: Track, turn: Turn, frames
 }
 
 // Those of the same samples whose frames hold sound on the microphone.
-pub spec fn samples_with_sound(podium: Track, microphone: Track, turn: Turn, frames: Int) -> [Int] {
+pub spec fn samples_with_sound(
+  podium: Track,
+  microphone: Track,
+  turn: Period,
+  frames: Int,
+) -> [Int] {
   decreases frames
 
   if frames <= 0 { return [] }
@@ -105,7 +112,7 @@ pub spec fn lower_quartile(samples: [Int], low: Int) -> Int {
 
 // How loudly a microphone hears the speaker during a turn, relative to the podium's. If over half
 // of the samples have sound, the rest are left out.
-pub spec fn leakage(podium: Track, microphone: Track, turn: Turn) -> Int {
+pub spec fn leakage(podium: Track, microphone: Track, turn: Period) -> Int {
   opaque
 
   samples = leakage_samples(podium, microphone, turn, frame_count(turn))
@@ -115,7 +122,7 @@ pub spec fn leakage(podium: Track, microphone: Track, turn: Turn) -> Int {
 }
 
 // The podium's echo in a block of a turn. Nothing is left of a sound after 151 blocks.
-pub spec fn echo_in(podium: Track, turn: Turn, block: Int) -> Int {
+pub spec fn echo_in(podium: Track, turn: Period, block: Int) -> Int {
   echo(podium, max(turn.first_block() - 151, 0), block)
 }
 
@@ -124,7 +131,7 @@ pub spec fn echo_in(podium: Track, turn: Turn, block: Int) -> Int {
 pub spec fn exceeds_leakage(
   podium: Track,
   microphone: Track,
-  turn: Turn,
+  turn: Period,
   block: Int,
   margin: Int,
 ) -> Bool {
@@ -135,7 +142,7 @@ pub spec fn exceeds_leakage(
 }
 
 // Sound is direct if it's 9 dB over the leakage. For the next 300 ms of the turn, 3 dB is enough.
-pub spec fn hears_direct(podium: Track, microphone: Track, turn: Turn, block: Int) -> Bool {
+pub spec fn hears_direct(podium: Track, microphone: Track, turn: Period, block: Int) -> Bool {
   exceeds_leakage(podium, microphone, turn, block, 30)
     and any earlier in max(block - 15, turn.first_block())..block + 1 {
       exceeds_leakage(podium, microphone, turn, earlier, 90)
@@ -143,7 +150,7 @@ pub spec fn hears_direct(podium: Track, microphone: Track, turn: Turn, block: In
 }
 
 // Direct sound on one microphone is enough. Leakage stays leakage, however many hear it.
-pub spec fn board_sound(podium: Track, board: [Track], turn: Turn, block: Int) -> BoardSound {
+pub spec fn board_sound(podium: Track, board: [Track], turn: Period, block: Int) -> BoardSound {
   if any each in board { hears_direct(podium, each, turn, block) } { return :direct }
   if any each in board { is_sound(each, level(each, block)) } { :leakage } else { :quiet }
 }
@@ -153,7 +160,7 @@ pub spec fn time_with(
   sound: BoardSound,
   podium: Track,
   board: [Track],
-  turn: Turn,
+  turn: Period,
   end: Int,
 ) -> Int {
   decreases end
@@ -167,7 +174,7 @@ pub spec fn time_with(
 pub spec fn board_talks(
   podium: Track,
   board: [Track],
-  turn: Turn,
+  turn: Period,
   from_ms: Int,
   to_ms: Int,
 ) -> Bool {
@@ -184,7 +191,7 @@ pub proof fn loud_talk_is_direct(
   podium: Track,
   board: [Track],
   member: Size,
-  turn: Turn,
+  turn: Period,
   block: Size,
 ) {
   require member < board.size, block >= turn.first_block()
@@ -206,7 +213,7 @@ pub proof fn loud_talk_is_direct(
 pub proof fn steady_leakage_is_never_direct(
   podium: Track,
   microphone: Track,
-  turn: Turn,
+  turn: Period,
   loss: Int,
 ) {
   require every block in turn.first_block()..turn.end_block() {
@@ -241,7 +248,7 @@ pub proof fn steady_leakage_is_never_direct(
 pub proof fn podium_noise_never_makes_leakage_direct(
   podium: Track,
   microphone: Track,
-  turn: Turn,
+  turn: Period,
   loss: Int,
 ) {
   require 2 * samples_with_sound(podium, microphone, turn, frame_count(turn)).size

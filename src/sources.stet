@@ -1,11 +1,11 @@
 // Works out where the sound in each block of a turn came from, by comparing the microphones.
 import ./decibels { Decibels, Level, muted, to_level }
 import ./levels { block_ms, blocks_per_frame, frame_peaks }
+import ./periods { Period }
 import ./sound_rules as rules
 import ./tally
 import ./time_rules
 import ./track { Track }
-import ./turns { Turn }
 
 // Leakage arrives late and lingers, so it's compared with an echo of its source, which fades by
 // this much in each block. That's 60 dB in two seconds, as in a gym.
@@ -64,12 +64,12 @@ type Hearing {
 }
 
 // Classifying a turn takes its own levels, and the podium's for as long before it as an echo lasts.
-pub spec fn has_levels(podium: Track, board: [Track], turn: Turn) -> Bool {
+pub spec fn has_levels(podium: Track, board: [Track], turn: Period) -> Bool {
   podium.kept.keeps(max(turn.first_block() - echo_blocks, 0), turn.end_block())
     and every each in board { each.kept.keeps(turn.first_block(), turn.end_block()) }
 }
 
-pub spec fn are_blocks_of(blocks: [Block], podium: Track, board: [Track], turn: Turn) -> Bool {
+pub spec fn are_blocks_of(blocks: [Block], podium: Track, board: [Track], turn: Period) -> Bool {
   blocks.size == turn.end_block() - turn.first_block() and every at, block in blocks {
     block.board == rules.board_sound(podium, board, turn, turn.first_block() + at)
       and block.ms == turn.ms_in(turn.first_block() + at)
@@ -79,7 +79,7 @@ pub spec fn are_blocks_of(blocks: [Block], podium: Track, board: [Track], turn: 
 pub fn classify(
   podium: Track,
   board: [Track],
-  turn: Turn,
+  turn: Period,
   min_interruption_ms: Size,
 ) -> List<Block> {
   require turn.end_ms <= podium.length_ms, board.all(each => turn.end_ms <= each.length_ms)
@@ -160,7 +160,7 @@ fn board_echoes(
   found
 }
 
-fn hear_board(podium: Track, board: [Track], turn: Turn) -> Hearing {
+fn hear_board(podium: Track, board: [Track], turn: Period) -> Hearing {
   proved require has_levels(podium, board, turn)
   claim result.sounds.size == turn.end_block() - turn.first_block()
   claim every at, sound in result.sounds {
@@ -210,12 +210,12 @@ fn hear_board(podium: Track, board: [Track], turn: Turn) -> Hearing {
   hearing
 }
 
-spec fn are_levels(found: [Level], track: Track, turn: Turn) -> Bool {
+spec fn are_levels(found: [Level], track: Track, turn: Period) -> Bool {
   found.size == turn.end_block() - turn.first_block()
     and every at, level in found { level == track.kept.level(turn.first_block() + at) }
 }
 
-spec fn are_peaks(found: [Level], track: Track, turn: Turn) -> Bool {
+spec fn are_peaks(found: [Level], track: Track, turn: Period) -> Bool {
   found.size == rules.frame_count(turn) and every frame, peak in found {
     peak.decibels().units
       == rules.peak(track, rules.frame_first(turn, frame), rules.frame_end(turn, frame))
@@ -229,7 +229,7 @@ fn calibrate(
   podium_peaks: [Level],
   board: Track,
   heard: [Level],
-  turn: Turn,
+  turn: Period,
 ) -> Microphone {
   proved require are_peaks(podium_peaks, podium, turn) and are_levels(heard, board, turn)
   claim result.sound_from.units == board.background.units + 100

@@ -9,7 +9,7 @@ fn track_of(seconds: [Decibels]) -> Track {
 }
 
 fn blocks_of(podium: Track, board: [Track], start_ms: Size = 0) -> List<Block> {
-  classify(podium, board, Turn { speaker: "Ann", start_ms, end_ms: podium.length_ms }, 300)
+  classify(podium, board, Period { start_ms, end_ms: podium.length_ms }, 300)
 }
 
 // What the board heard at the end of each second, with a + if the podium had direct sound.
@@ -169,8 +169,8 @@ test "a tap that's part of an interruption hides the speaker until its echo fade
 
 test "a turn gets just its own part of the blocks at its ends" {
   quiet = track_of([-60])
-  long = classify(quiet, [quiet], Turn { speaker: "Ann", start_ms: 15, end_ms: 47 }, 300)
-  short = classify(quiet, [quiet], Turn { speaker: "Ann", start_ms: 22, end_ms: 23 }, 300)
+  long = classify(quiet, [quiet], Period { start_ms: 15, end_ms: 47 }, 300)
+  short = classify(quiet, [quiet], Period { start_ms: 22, end_ms: 23 }, 300)
   expect long.map(block => block.ms) == [5, 20, 7]
   expect short.map(block => block.ms) == [1]
 }
@@ -214,7 +214,7 @@ test "generated turns match the plain version" (seed: u32) {
   }
 
   start_ms = rng.below(10_000)
-  turn = Turn { speaker: "Ann", start_ms, end_ms: rng.between(start_ms + 1, 10_000) }
+  turn = Period { start_ms, end_ms: rng.between(start_ms + 1, 10_000) }
   for min_ms in [0, 300, rng.below(3000)] {
     expect classify(fast_track(podium), board.map(fast_track), turn, min_ms)
       == plain_sources.classify(podium, board, turn, min_ms)

@@ -6,11 +6,11 @@ import ./decibels { Decibels }
 import ./excerpts { Excerpt, Excerpts }
 import ./levels { Blocks, are_apart, blocks_per_second, blocks_per_frame }
 import ./packed_levels { PackedLevels }
+import ./periods { Period, in_order }
 import ./quiet_second { QuietSecond }
 import ./sources
 import ./track { Track }
 import ./track_file { TrackFile }
-import ./turns { Turn, in_order }
 
 // A gap that's shorter than this is read with the turns around it, as that costs less than a new
 // piece.
@@ -23,9 +23,9 @@ fn lead_blocks(microphone: Size) -> Size {
   if microphone == 0 { sources.echo_blocks } else { 0 }
 }
 
-spec fn first_needed(turn: Turn, lead: Int) -> Int { max(turn.first_block() - lead, 0) }
+spec fn first_needed(turn: Period, lead: Int) -> Int { max(turn.first_block() - lead, 0) }
 
-spec fn keeps_turns(kept: Excerpts, turns: [Turn], lead: Int) -> Bool {
+spec fn keeps_turns(kept: Excerpts, turns: [Period], lead: Int) -> Bool {
   every turn in turns { kept.keeps(first_needed(turn, lead), turn.end_block()) }
 }
 
@@ -34,7 +34,7 @@ spec fn have_backgrounds(tracks: [Track], levels: [Decibels]) -> Bool {
 }
 
 // The first file is the podium's.
-pub fn measure(files: [TrackFile], turns: [Turn], quiet: QuietSecond? = none) -> List<Track> {
+pub fn measure(files: [TrackFile], turns: [Period], quiet: QuietSecond? = none) -> List<Track> {
   proved require in_order(turns)
   proved require every file in files {
     every turn in turns { turn.end_ms <= file.length_ms() }
@@ -101,7 +101,7 @@ fn overrule(guesses: [Decibels], files: [TrackFile], second: QuietSecond) -> Lis
   found
 }
 
-fn read_excerpts(files: [TrackFile], turns: [Turn]) -> List<Excerpts> {
+fn read_excerpts(files: [TrackFile], turns: [Period]) -> List<Excerpts> {
   proved require in_order(turns)
   proved require every file in files {
     every turn in turns { turn.end_ms <= file.length_ms() }
@@ -183,7 +183,7 @@ fn by_microphone(
 }
 
 // What to read of each track, which has its number of `block_counts`.
-fn needed_pieces(turns: [Turn], block_counts: [Size]) -> List<Piece> {
+fn needed_pieces(turns: [Period], block_counts: [Size]) -> List<Piece> {
   proved require in_order(turns)
   proved require every count in block_counts {
     every turn in turns { turn.end_block() <= count }
@@ -236,7 +236,7 @@ fn pieces_of(microphone: Size, runs: [Blocks]) -> List<Piece> {
 }
 
 // Runs of whole frames that cover each turn, and the `lead` blocks before it.
-fn needed_runs(turns: [Turn], lead: Size, block_count: Size) -> List<Blocks> {
+fn needed_runs(turns: [Period], lead: Size, block_count: Size) -> List<Blocks> {
   proved require in_order(turns) and every turn in turns { turn.end_block() <= block_count }
   claim are_apart(result)
   claim every turn in turns {

@@ -10,7 +10,7 @@ import ./signals { plain_levels, to_pcm, wav_file, wav_format }
 with Fs, Disk, FileInfo, FileControl = FakeDisk.new()
 
 fn runs_for(times: [(Size, Size)], lead_blocks: Size) -> List<(Size, Size)> {
-  listed = times.map(((start_ms, end_ms)) => Turn { speaker: "Ann", start_ms, end_ms })
+  listed = times.map(((start_ms, end_ms)) => Period { start_ms, end_ms })
   needed_runs(listed, lead_blocks, 1005).map(run => (run.first, run.end))
 }
 
@@ -32,14 +32,14 @@ fn any_samples(edit rng: Rng, scene_ms: [Int], rate: Int) -> List<i16> {
   samples
 }
 
-fn any_turns(edit rng: Rng, length_ms: Int) -> List<Turn> {
+fn any_turns(edit rng: Rng, length_ms: Int) -> List<Period> {
   cuts = List.filled_by(2 * rng.between(1, 4), _ => rng.between(0, length_ms)).sorted()
   cuts.chunks(2).filter_map(cut => {
-    if cut[0] < cut[1] { Turn { speaker: "Ann", start_ms: cut[0], end_ms: cut[1] } } else { none }
+    if cut[0] < cut[1] { Period { start_ms: cut[0], end_ms: cut[1] } } else { none }
   })
 }
 
-fn check_meeting(edit rng: Rng, scene_ms: [Int], rates: [Int], listed: [Turn]) {
+fn check_meeting(edit rng: Rng, scene_ms: [Int], rates: [Int], listed: [Period]) {
   var files = List<TrackFile>(), heard = List<List<Decibels>>()
   for at, rate in rates {
     samples = any_samples(edit rng, scene_ms + [rng.below(500)], rate)
@@ -66,13 +66,13 @@ test "generated meetings match the plain version" (seed: u32) {
 
 test "a turn and a gap that each take several pieces match the plain version" {
   var rng = random.new(1)
-  listed = [Turn { speaker: "Ann", start_ms: 230_010, end_ms: 450_007 }]
+  listed = [Period { start_ms: 230_010, end_ms: 450_007 }]
   check_meeting(edit rng, List.filled(76, 6000), [75, 110], listed)
 }
 
 test "a turn that takes several reads matches the plain version" {
   var rng = random.new(1)
-  listed = [Turn { speaker: "Ann", start_ms: 210, end_ms: 6900 }]
+  listed = [Period { start_ms: 210, end_ms: 6900 }]
   check_meeting(edit rng, List.filled(7, 1000), [11_025, 22_051], listed)
 }
 
@@ -80,7 +80,7 @@ test "a track that's cut short after it was opened isn't taken for silence" {
   Fs.files["cut.raw"] = List.filled(2000, u8(1))
   file = track_file.open("./cut.raw", 100)
   io.open_to_write("./cut.raw").resize(1998)
-  expect measure([file], [Turn { speaker: "Ann", start_ms: 0, end_ms: 10_000 }]) fails io.Error {
+  expect measure([file], [Period { start_ms: 0, end_ms: 10_000 }]) fails io.Error {
     reason: :changed,
     ..,
   }

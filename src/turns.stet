@@ -1,29 +1,12 @@
 // The clerk's list of turns, which is CSV with the columns speaker, start and end. The list of
 // excused spans is read here too, as if each span were a turn with its reason for a speaker.
 import csv
-import ./levels { block_ms }
+import ./periods { Period }
 import ./timecode
 
-// Times count from the start of the tracks. The end is the first instant after the turn.
-pub data Turn { speaker: Text, start_ms: Size, end_ms: Size } where start_ms < end_ms
+pub data Turn { speaker: Text, period: Period }
 
-pub fn Turn.length_ms(self) -> Size { @end_ms - @start_ms }
-
-// The blocks that a turn has any part of.
-pub fn Turn.first_block(self) -> Size { @start_ms / block_ms }
-pub fn Turn.end_block(self) -> Size { @end_ms.ceil_div(block_ms) }
-
-// How much of one of its blocks is inside the turn.
-pub spec fn Turn.ms_in(self, block: Int) -> Int {
-  min((block + 1) * block_ms, @end_ms) - max(block * block_ms, @start_ms)
-}
-
-// Whether each turn is over before the next begins.
-pub spec fn in_order(turns: [Turn]) -> Bool {
-  every later in 0..turns.size {
-    every earlier in 0..later { turns[earlier].end_ms <= turns[later].start_ms }
-  }
-}
+pub fn periods_of(turns: [Turn]) -> List<Period> { turns.map(turn => turn.period) }
 
 // What a list's rows are, and the column that says whose or what each is.
 pub table Kind | label: Str | missing_label: Str {
@@ -56,8 +39,8 @@ spec fn Sheet.time_in(self, row: Row, column: Str) -> Size? {
 
 spec fn Sheet.describes(self, row: Row, turn: Turn, label: Str) -> Bool {
   @says(row, label, turn.speaker)
-    and @time_in(row, "start") == turn.start_ms
-    and @time_in(row, "end") == turn.end_ms
+    and @time_in(row, "start") == turn.period.start_ms
+    and @time_in(row, "end") == turn.period.end_ms
 }
 
 // Whether there's one turn for each row that isn't blank, with its name and times, and no other.
@@ -78,11 +61,11 @@ pub fn parse(text: Str, recorded_ms: Size, kind: Kind = :turn) -> List<Turn> {
     read_sheet(text) returns sheet and sheet.lists(result, kind.label)
   }
 
-  claim if succeeds { in_order(result) }
+  claim if succeeds { periods.in_order(periods_of(result)) }
 
   // No turn is judged on time that wasn't recorded.
   claim if succeeds {
-    every turn in result { turn.end_ms <= recorded_ms }
+    every turn in result { turn.period.end_ms <= recorded_ms }
   }
 
   sheet = read_sheet(text) catch csv.ParseError(e) { fail InvalidTurns { message: "{e}" } }
@@ -94,29 +77,31 @@ pub fn parse(text: Str, recorded_ms: Size, kind: Kind = :turn) -> List<Turn> {
 fn put_in_order(take rows: List<NumberedTurn>, recorded_ms: Size, kind: Kind) -> List<Turn> {
   claim if succeeds { is_permutation(result, (old rows).map(row => row.turn)) }
   claim if succeeds {
-    in_order(result) and every turn in result { turn.end_ms <= recorded_ms }
+    periods.in_order(periods_of(result))
+      and every turn in result { turn.period.end_ms <= recorded_ms }
   }
 
   // Turns that fit in the recording and don't overlap are never refused.
   claim if fails {
     any later, row in old rows {
-      row.turn.end_ms > recorded_ms or any other in (old rows)[..later] {
-        other.turn.start_ms < row.turn.end_ms and row.turn.start_ms < other.turn.end_ms
+      row.turn.period.end_ms > recorded_ms or any other in (old rows)[..later] {
+        other.turn.period.start_ms < row.turn.period.end_ms
+          and row.turn.period.start_ms < other.turn.period.end_ms
       }
     }
   }
 
-  rows.sort_by(row => row.turn.start_ms)
+  rows.sort_by(row => row.turn.period.start_ms)
   var found = List<Turn>()
   for at, row in rows {
     invariant found == rows[..at].map(each => each.turn)
 
-    if row.turn.end_ms > recorded_ms {
+    if row.turn.period.end_ms > recorded_ms {
       end = timecode.format(recorded_ms)
       fail invalid(row.line, "the {kind.name} runs past a track's end at {end}")
     }
 
-    if found.last() is some(previous) and row.turn.start_ms < previous.end_ms {
+    if found.last() is some(previous) and row.turn.period.start_ms < previous.period.end_ms {
       earlier = match kind {
         :turn => "{previous.speaker}'s"
         :span => "the one on line {rows[at - 1].line}"
@@ -194,7 +179,7 @@ fn Sheet.turn_in(self, row: Row, kind: Kind) -> Turn {
     fail invalid(row.line, "the {kind.name} has to end after it starts")
   }
 
-  Turn { speaker, start_ms, end_ms }
+  Turn { speaker, period: Period { start_ms, end_ms } }
 }
 
 fn Sheet.cell(self, row: Row, column: Str) -> Str {

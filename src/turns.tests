@@ -9,8 +9,8 @@ test "a spreadsheet's file is read, and put in order of time" {
   text =
     "\u{feff}Start, End ,Topic,Speaker\r\n0:30, 1:00,buses,\"Li, Bo\"\r\n,,,\r\n1.5,30,,Ann\r\n"
   expect parse(text, 60_000) == [
-    Turn { speaker: "Ann", start_ms: 1500, end_ms: 30_000 },
-    Turn { speaker: "Li, Bo", start_ms: 30_000, end_ms: 60_000 },
+    Turn { speaker: "Ann", period: Period { start_ms: 1500, end_ms: 30_000 } },
+    Turn { speaker: "Li, Bo", period: Period { start_ms: 30_000, end_ms: 60_000 } },
   ]
 }
 
@@ -61,7 +61,7 @@ test "so is one in the header or a blank row, and it's named before a later mist
 test "other cells may have line breaks, or begin with a comma" {
   cell = each("Buses,\nand the budget", " Buses\r\n", "\"\"\n", ", and buses", ",")
   expect parse("{with_notes}\nAnn,2,22,\"{cell}\"\n", 60_000)
-    == [Turn { speaker: "Ann", start_ms: 2000, end_ms: 22_000 }]
+    == [Turn { speaker: "Ann", period: Period { start_ms: 2000, end_ms: 22_000 } }]
 }
 
 table Filler | cell: Str {
@@ -93,8 +93,8 @@ test "the turns don't depend on anything else" (
   }
 
   expect parse(lines.join("\n"), 60_000) == [
-    Turn { speaker: "Ann", start_ms: 0, end_ms: 5000 },
-    Turn { speaker: "Bo", start_ms: 6000, end_ms: 9000 },
+    Turn { speaker: "Ann", period: Period { start_ms: 0, end_ms: 5000 } },
+    Turn { speaker: "Bo", period: Period { start_ms: 6000, end_ms: 9000 } },
   ]
 }
 
@@ -133,7 +133,7 @@ test "wherever a list has ditto marks, it's refused or no row is lost" (seed: u3
         continue
       }
 
-      expect found.map(turn => turn.start_ms) == List.filled_by(row_count, row => 1000 * row)
+      expect found.map(turn => turn.period.start_ms) == List.filled_by(row_count, row => 1000 * row)
     }
   }
 }
