@@ -2,9 +2,11 @@
 import random { Rng }
 import server/scenarios { CommandResult, run_command, write_file }
 import ./decibels { Decibels }
+import ./periods { Period }
 import ./plain_background
 import ./plain_sources { Track }
 import ./signals { any_samples, held_pcm, plain_levels, to_pcm, wav_file, wav_format }
+import ./timecode
 
 // At this rate a sample is a block.
 const block_rate = 50
@@ -30,6 +32,10 @@ pub fn write_any_tracks(edit rng: Rng, count: Size, least_ms: Size) -> List<Trac
 
 // The arguments that name such tracks.
 pub fn track_names(count: Size) -> Text { List.filled_by(count, at => "{at}.raw").join(" ") }
+
+pub fn list_row(label: Str, period: Period) -> Text {
+  "{label},{timecode.format(period.start_ms)},{timecode.format(period.end_ms)}"
+}
 
 // Writes the list for --excuse=excused.csv.
 pub fn write_spans(rows: Str) { write_file("excused.csv", "start,end,reason\n{rows}\n") }

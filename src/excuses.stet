@@ -1,20 +1,18 @@
 // The spans of time that the clerk has heard and ruled out.
 import ./periods { Period }
-import ./turns { Sheet, Turn }
+import ./sheets { Entry, Sheet, Wording }
 
 pub data Span { period: Period, reason: Text }
 
 // Whether there's one span for each row that isn't blank, with its reason and times, and no other.
 pub spec fn are_listed(spans: [Span], sheet: Sheet) -> Bool {
-  sheet.lists(spans.map(as_row), "reason")
+  sheet.lists(spans, (row, span) => sheet.describes(row, "reason", span.reason, span.period))
 }
-
-spec fn as_row(span: Span) -> Turn { Turn { speaker: span.reason, period: span.period } }
 
 // Returns the spans in order of time. `recorded_ms` is the length of the shortest track.
 pub fn parse(text: Str, recorded_ms: Size) -> List<Span> {
   claim if succeeds {
-    turns.read_sheet(text) returns sheet and are_listed(result, sheet)
+    sheets.read_sheet(text) returns sheet and are_listed(result, sheet)
   }
 
   claim if succeeds { periods.in_order(result.map(span => span.period)) }
@@ -22,6 +20,15 @@ pub fn parse(text: Str, recorded_ms: Size) -> List<Span> {
     every span in result { span.period.end_ms <= recorded_ms }
   }
 
-  turns.parse(text, recorded_ms, :span)
-    .map(row => { Span { period: row.period, reason: row.speaker } })
+  wording = Wording {
+    noun: "span",
+    label_column: "reason",
+    missing_label: "the span has no reason",
+    name_earlier: by_line,
+  }
+
+  entries = sheets.parse(text, recorded_ms, wording)
+  entries.map(entry => Span { period: entry.period, reason: entry.label })
 }
+
+fn by_line(entry: Entry) -> Text { "the one on line {entry.line}" }

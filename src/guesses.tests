@@ -2,7 +2,8 @@
 import random { Rng }
 import server/scenarios { CommandResult }
 import ./commands {
-  refusal, rows_of, run_audit, too_noisy, track_names, usage_refusal, write_any_tracks, write_track,
+  list_row, refusal, rows_of, run_audit, too_noisy, track_names, usage_refusal, write_any_tracks,
+  write_track,
 }
 import ./decibels { Decibels }
 import ./main
@@ -358,10 +359,7 @@ fn check_meeting(edit rng: Rng, board_size: Size, quiet_ms: Size?, gains: List<G
     },
   ]
 
-  rows = listed.map(turn => {
-    "{turn.speaker},{timecode.format(turn.period.start_ms)},{timecode.format(turn.period.end_ms)}"
-  })
-
+  rows = listed.map(turn => list_row(turn.speaker, turn.period))
   outcome = run_audit(rows.join("\n"), options, track_names(tracks.size))
   if tracks.find_where(each => each.background > -10.0) is some(at) {
     hint = if quiet_ms is none { "" } else { or_loud_second }

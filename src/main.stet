@@ -10,6 +10,7 @@ import ./periods
 import ./policy { Policy }
 import ./quiet_second { QuietSecond }
 import ./report
+import ./sheets
 import ./sound_rules
 import ./survey
 import ./timecode
@@ -134,8 +135,8 @@ fn read_meeting(options: Options) -> Meeting {
   claim if succeeds {
     any io.read_text(path, _) returned text {
       path == options.turns.path()
-        and turns.read_sheet(text) returns sheet
-        and sheet.lists(result.turns, "speaker")
+        and sheets.read_sheet(text) returns sheet
+        and turns.are_listed(result.turns, sheet)
     }
   }
 
@@ -144,7 +145,7 @@ fn read_meeting(options: Options) -> Meeting {
   claim if succeeds and options.excuse is some(file) {
     any io.read_text(path, _) returned text {
       path == file.path()
-        and turns.read_sheet(text) returns sheet
+        and sheets.read_sheet(text) returns sheet
         and excuses.are_listed(result.spans, sheet)
     }
   }
@@ -199,8 +200,8 @@ fn run(options: Options) -> Text {
   claim before report.findings_table(findings, _, _) {
     any io.read_text(path, _) returned text {
       path == options.turns.path()
-        and turns.read_sheet(text) returns sheet
-        and sheet.lists(findings.map(found => found.turn), "speaker")
+        and sheets.read_sheet(text) returns sheet
+        and turns.are_listed(findings.map(found => found.turn), sheet)
     }
   }
 

@@ -2,8 +2,9 @@
 // through a generated meeting one millisecond at a time.
 import random { Rng }
 import server/scenarios { run_command, write_file }
-import ./commands { track_names, write_any_tracks }
+import ./commands { list_row, track_names, write_any_tracks }
 import ./decibels { Decibels }
+import ./excuses { Span }
 import ./main
 import ./periods { Period }
 import ./plain_policy
@@ -18,7 +19,7 @@ const meeting_ms = 12_000
 // A millisecond that the sound shows to be interrupted, and the span that it's in.
 data Instant { ms: Size, loudest: u32?, span: Int? }
 
-fn instants_of(tracks: [Track], turn: Turn, spans: [Turn]) -> List<Instant> {
+fn instants_of(tracks: [Track], turn: Turn, spans: [Span]) -> List<Instant> {
   blocks = plain_sources.classify(tracks[0], tracks[1..], turn.period, 300)
   categories = tally.categorize(blocks, 300)
   var found = List<Instant>()
@@ -78,7 +79,7 @@ fn turn_row(tracks: [Track], turn: Turn, instants: [Instant], has_spans: Bool) -
 fn plain_report(
   tracks: [Track],
   listed: [Turn],
-  spans: [Turn],
+  spans: [Span],
   has_details: Bool,
   limit_ms: Int?,
 ) -> (List<Text>, List<Text>) {
@@ -109,7 +110,7 @@ fn plain_report(
   for at, span in spans {
     (start, end) = (timecode.format(span.period.start_ms), timecode.format(span.period.end_ms))
     excused_ms = everything.count(each => each.span == at)
-    lines.push("{start} {end} {printed_seconds(excused_ms)} {span.speaker}")
+    lines.push("{start} {end} {printed_seconds(excused_ms)} {span.reason}")
     if excused_ms == 0 {
       warnings.push("Warning: nothing was excused from {start} to {end}.")
     }
@@ -118,23 +119,20 @@ fn plain_report(
   (lines, warnings)
 }
 
-// Writes a list in any order, and returns it in order of time. Its rows often touch, or lie on the
-// edges of blocks.
-fn write_list(edit rng: Rng, label: Str, longest_ms: Int) -> List<Turn> {
-  var listed = List<Turn>(), start_ms = rng.below(2000)
+// Writes a list in any order, and returns its labels and periods in order of time. Its rows often
+// touch, or lie on the edges of blocks.
+fn write_list(edit rng: Rng, column: Str, longest_ms: Int) -> List<(Text, Period)> {
+  var listed = List<(Text, Period)>(), start_ms = rng.below(2000)
   while start_ms < meeting_ms {
     reach_ms = (start_ms + rng.between(1, longest_ms)).round_up([1, 20][rng.below(2)])
     end_ms = min(reach_ms, meeting_ms)
-    listed.push(Turn { speaker: "{label}{listed.size}", period: Period { start_ms, end_ms } })
+    listed.push(("{column}{listed.size}", Period { start_ms, end_ms }))
     start_ms = end_ms + rng.below(2) * rng.below(1500)
   }
 
-  var rows = listed.map(row => {
-    "{row.speaker},{timecode.format(row.period.start_ms)},{timecode.format(row.period.end_ms)}\n"
-  })
-
+  var rows = listed.map(((label, period)) => "{list_row(label, period)}\n")
   rng.shuffle(edit rows)
-  write_file("{label}s.csv", "{label},start,end\n" + rows.join(""))
+  write_file("{column}s.csv", "{column},start,end\n" + rows.join(""))
   listed
 }
 
@@ -157,9 +155,11 @@ test "the tables match the plain version's, with every mix of the options" (seed
   scenarios.run(main.main, autostart: false, () => {
     var rng = random.new(seed)
     (tracks, arguments) = write_tracks(edit rng)
-    listed = write_list(edit rng, "speaker", 9000)
+    listed =
+      write_list(edit rng, "speaker", 9000).map(((speaker, period)) => Turn { speaker, period })
     longest_ms = [30, 1000, 9000][rng.below(3)]
-    spans = write_list(edit rng, "reason", longest_ms)
+    spans =
+      write_list(edit rng, "reason", longest_ms).map(((reason, period)) => Span { period, reason })
     for mix in 0..8 {
       (has_details, has_spans) = ((mix & 1) != 0, (mix & 2) != 0)
       limit_ms: Int? = if (mix & 4) != 0 { rng.below(1500 * listed.size) } else { none }

@@ -1,5 +1,3 @@
-import random { Rng }
-
 fn problem(rows: Str, header: Str = "speaker,start,end") -> Text {
   _ = parse("{header}\n{rows}", 60_000) catch e { return e.message }
   "accepted"
@@ -96,44 +94,4 @@ test "the turns don't depend on anything else" (
     Turn { speaker: "Ann", period: Period { start_ms: 0, end_ms: 5000 } },
     Turn { speaker: "Bo", period: Period { start_ms: 6000, end_ms: 9000 } },
   ]
-}
-
-// A clerk's list, as lines of cells. Any cell under the header may be a ditto mark.
-fn list_with_dittos(edit rng: Rng, kind: Kind, row_count: Size) -> Text {
-  var columns: List<Text> = [kind.label, "start", "end"] + List.filled(rng.below(3), "notes")
-  rng.shuffle(edit columns)
-  var lines: List<Text> = [columns.join(",")]
-  dittoed = columns[rng.below(columns.size)]
-  for row in 0..row_count {
-    var cells = List<Text>()
-    for column in columns {
-      is_ditto = rng.below(if column == dittoed { 2 } else { 30 }) == 0
-      padding = ["", "", "", " ", "\t", " \u{a0}"][rng.below(6)]
-      cells.push(match column {
-        _ if is_ditto => "\"{padding}"
-        "start" => "{row}"
-        "end" => "{row + 1}"
-        else => "Ann"
-      })
-    }
-
-    lines.push(cells.join(","))
-  }
-
-  lines.join(["\n", "\r\n", "\n\n"][rng.below(3)])
-}
-
-test "wherever a list has ditto marks, it's refused or no row is lost" (seed: u32) {
-  var rng = random.new(seed)
-  for kind in Kind.all {
-    for row_count in 1..=6 {
-      text = list_with_dittos(edit rng, kind, row_count)
-      found = parse(text, 60_000, kind) catch _ {
-        expect text.has('"')
-        continue
-      }
-
-      expect found.map(turn => turn.period.start_ms) == List.filled_by(row_count, row => 1000 * row)
-    }
-  }
 }
