@@ -2,12 +2,14 @@
 part audit_proofs
 
 import cores
+import ./board_sound { Block, BoardSound }
 import ./excuses { Span }
+import ./hearing
 import ./interruptions { Interruption, parts_of }
 import ./periods { Period }
 import ./policy { Policy }
 import ./sound_rules
-import ./sources { Block }
+import ./sources
 import ./tally { Tally }
 import ./time_rules
 import ./track { Track }
@@ -20,7 +22,7 @@ pub type Meeting {
   pub readonly spans: List<Span> = [],
 }
   // All the levels that the turns need were kept.
-  claim every turn in @turns { sources.has_levels(@podium, @board, turn.period) }
+  claim every turn in @turns { hearing.has_levels(@podium, @board, turn.period) }
   claim periods.in_order(periods_of(@turns)) and periods.in_order(@spans.map(span => span.period))
 
 pub fn Meeting.new(
@@ -29,7 +31,7 @@ pub fn Meeting.new(
   take listed: List<Turn>,
   take spans: List<Span> = [],
 ) -> Meeting {
-  proved require every turn in listed { sources.has_levels(podium, board, turn.period) }
+  proved require every turn in listed { hearing.has_levels(podium, board, turn.period) }
   proved require periods.in_order(periods_of(listed))
     and periods.in_order(spans.map(span => span.period))
 
@@ -152,7 +154,7 @@ spec fn is_excused_by(found: Finding, excused: [Period]) -> Bool {
     }
 }
 
-spec fn Meeting.time_with(self, sound: sources.BoardSound, turn: Period) -> Int {
+spec fn Meeting.time_with(self, sound: BoardSound, turn: Period) -> Int {
   sound_rules.time_with(sound, @podium, @board, turn, turn.end_block())
 }
 

@@ -1,7 +1,7 @@
 // Says when a turn was interrupted, and on which tracks to listen.
+import ./board_sound { Block, Place }
 import ./levels { block_ms }
 import ./periods { Period }
-import ./sources { Block, Place }
 import ./tally
 import ./time_rules
 

@@ -1,11 +1,11 @@
-table Scene | board: sources.BoardSound | podium_is_direct: Bool | loudest: Place? {
-  nobody    | :quiet                    | false                  | none
-  speaker   | :leakage                  | true                   | none
-  ann       | :direct                   | false                  | 0
-  bo        | :direct                   | true                   | 1
-  cy        | :direct                   | false                  | 2
-  di        | :direct                   | false                  | 3
-  ed        | :direct                   | false                  | 4
+table Scene | board: board_sound.BoardSound | podium_is_direct: Bool | loudest: Place? {
+  nobody    | :quiet                        | false                  | none
+  speaker   | :leakage                      | true                   | none
+  ann       | :direct                       | false                  | 0
+  bo        | :direct                       | true                   | 1
+  cy        | :direct                       | false                  | 2
+  di        | :direct                       | false                  | 3
+  ed        | :direct                       | false                  | 4
 }
 
 // Each scene lasts for its number of milliseconds, from the start of a turn at `start_ms`. Only the

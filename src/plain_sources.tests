@@ -1,8 +1,8 @@
 // The plain version of src/sources.stet, which goes through a turn one block at a time.
+import ./board_sound { Block, BoardSound }
 import ./decibels { Decibels, muted }
 import ./levels { block_ms }
 import ./periods { Period }
-import ./sources { Block, BoardSound }
 import ./tally
 
 const echo_fade: Decibels = 0.6

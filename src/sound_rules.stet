@@ -1,8 +1,8 @@
-// The rules on leakage and direct sound, which src/sources.stet is proved to follow. Levels here
-// are in tenths of a decibel. The numbers are written out again, so that a slip in one of the
-// code's constants is caught.
+// The rules on leakage and direct sound, which src/leakage.stet and src/hearing.stet are proved to
+// follow. Levels here are in tenths of a decibel. The numbers are written out again, so that a slip
+// in one of the code's constants is caught.
+import ./board_sound { BoardSound }
 import ./periods { Period }
-import ./sources { BoardSound }
 import ./track { Track }
 
 pub spec fn level(track: Track, block: Int) -> Int {

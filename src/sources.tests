@@ -1,5 +1,8 @@
 import random { Rng }
+import ./board_sound { BoardSound, Place }
+import ./decibels { Level, to_level }
 import ./gains { Gain }
+import ./levels { blocks_per_frame }
 import ./plain_sources
 import ./signals { held, track_with, whole_track }
 

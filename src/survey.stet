@@ -3,12 +3,13 @@
 import cores
 import ./background
 import ./decibels { Decibels }
+import ./echoes
 import ./excerpts { Excerpt, Excerpts }
+import ./hearing
 import ./levels { Blocks, are_apart, blocks_per_second, blocks_per_frame }
 import ./packed_levels { PackedLevels }
 import ./periods { Period, in_order }
 import ./quiet_second { QuietSecond }
-import ./sources
 import ./track { Track }
 import ./track_file { TrackFile }
 
@@ -20,7 +21,7 @@ data Piece { microphone: Size, blocks: Blocks }
 
 // How many blocks before a turn are needed from a microphone. The first is the podium's.
 fn lead_blocks(microphone: Size) -> Size {
-  if microphone == 0 { sources.echo_blocks } else { 0 }
+  if microphone == 0 { echoes.echo_blocks } else { 0 }
 }
 
 spec fn first_needed(turn: Period, lead: Int) -> Int { max(turn.first_block() - lead, 0) }
@@ -47,7 +48,7 @@ pub fn measure(files: [TrackFile], turns: [Period], quiet: QuietSecond? = none) 
 
   // All the levels that the turns need are kept.
   claim if succeeds and files.size > 0 {
-    every turn in turns { sources.has_levels(result[0], result[1..], turn) }
+    every turn in turns { hearing.has_levels(result[0], result[1..], turn) }
   }
 
   // The backgrounds are the guesses, unless a quiet second overrules them.

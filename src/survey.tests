@@ -6,6 +6,7 @@ import ./decibels { Decibels }
 import ./plain_background
 import ./plain_sources
 import ./signals { plain_levels, to_pcm, wav_file, wav_format }
+import ./sources
 
 with Fs, Disk, FileInfo, FileControl = FakeDisk.new()
 

@@ -1,10 +1,10 @@
-table Scene    | board: sources.BoardSound | podium_is_direct: Bool {
-  nobody       | :quiet                    | false
-  echo         | :leakage                  | false
-  soft_speaker | :quiet                    | true
-  speaker      | :leakage                  | true
-  chair        | :direct                   | false
-  both         | :direct                   | true
+table Scene    | board: BoardSound | podium_is_direct: Bool {
+  nobody       | :quiet            | false
+  echo         | :leakage          | false
+  soft_speaker | :quiet            | true
+  speaker      | :leakage          | true
+  chair        | :direct           | false
+  both         | :direct           | true
 }
 
 // Each scene lasts for its number of milliseconds.
@@ -71,6 +71,5 @@ type ShortMs = Int where 0 <= it <= 700
 
 test "stretches of talk match the model" (scenes: List<(Scene, ShortMs)>, min_sound_ms: ShortMs) {
   blocks = blocks_of(scenes.map(((scene, ms)) => (scene, Int(ms))))
-  expect talking(blocks, min_sound_ms, block => block.board == :direct)
-    == model_talking(blocks, min_sound_ms)
+  expect talk.of_board(blocks, min_sound_ms) == model_talking(blocks, min_sound_ms)
 }

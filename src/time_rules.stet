@@ -1,5 +1,6 @@
-// The rules on speaking and interrupted time, which src/tally.stet is proved to follow.
-import ./sources { Block }
+// The rules on speaking and interrupted time, which src/talk.stet and src/tally.stet are proved to
+// follow.
+import ./board_sound { Block }
 
 // How long the first `end` blocks have had the sound for.
 pub spec fn sound_ms(blocks: [Block], has_sound: pure fn(Block) -> Bool, end: Int) -> Int {
