@@ -2,14 +2,14 @@
 part audit_proofs
 
 import cores
-import ./board_sound { Block, BoardSound }
+import ./board_sound { BoardSound }
 import ./excuses { Span }
 import ./hearing
 import ./interruptions { Interruption, parts_of }
 import ./periods { Period }
 import ./policy { Policy }
 import ./sound_rules
-import ./sources
+import ./sources { Sources }
 import ./tally { Tally }
 import ./time_rules
 import ./track { Track }
@@ -73,11 +73,7 @@ pub fn Meeting.findings(self, min_interruption_ms: Size, rules: Policy) -> List<
 
   // A turn's interruptions hold just the time that the rules call interrupted, and add up to it.
   claim every found in result {
-    lists_time(
-      found,
-      sources.classify(@podium, @board, found.turn.period, min_interruption_ms),
-      min_interruption_ms,
-    )
+    lists_time(found, sources.classify(@podium, @board, found.turn.period, min_interruption_ms))
   }
 
   claim every found in result {
@@ -131,19 +127,16 @@ fn losses_of(findings: [Finding]) -> List<Size> {
   findings.map(found => found.times.interrupted_ms)
 }
 
-spec fn Meeting.follows_rules(self, found: Finding, blocks: [Block], min_ms: Int) -> Bool {
-  sources.are_blocks_of(blocks, @podium, @board, found.turn.period)
-    and found.times.heard_ms() == time_rules.interrupted_ms(blocks, min_ms, blocks.size)
-    and found.times.speaking_ms == time_rules.speaking_ms(blocks, min_ms, blocks.size)
+spec fn Meeting.follows_rules(self, found: Finding, heard: Sources, min_ms: Int) -> Bool {
+  heard.min_interruption_ms == min_ms
+    and hearing.are_blocks_of(heard.blocks, @podium, @board, found.turn.period)
+    and found.times.heard_ms() == time_rules.interrupted_ms(heard, heard.blocks.size)
+    and found.times.speaking_ms == time_rules.speaking_ms(heard, heard.blocks.size)
 }
 
-spec fn lists_time(found: Finding, blocks: [Block], min_ms: Int) -> Bool {
-  interruptions.is_interrupted_time(
-    parts_of(found.interruptions),
-    found.turn.period,
-    blocks,
-    min_ms,
-  ) and interruptions.are_joined(found.interruptions.map(each => each.parts))
+spec fn lists_time(found: Finding, heard: Sources) -> Bool {
+  interruptions.is_interrupted_time(parts_of(found.interruptions), found.turn.period, heard)
+    and interruptions.are_joined(found.interruptions.map(each => each.parts))
 }
 
 spec fn is_excused_by(found: Finding, excused: [Period]) -> Bool {
@@ -189,7 +182,6 @@ fn Meeting.finding(
   claim lists_time(
     result,
     sources.classify(@podium, @board, result.turn.period, min_interruption_ms),
-    min_interruption_ms,
   )
   claim result.interruptions.sum(each => each.heard_ms() - each.excused_ms)
       == result.times.interrupted_ms
@@ -197,15 +189,15 @@ fn Meeting.finding(
   claim result.due_ms <= rules.due_ms(result.times.heard_ms())
 
   turn = @turns[at]
-  blocks = sources.classify(@podium, @board, turn.period, min_interruption_ms)
-  listed = interruptions.find(turn.period, blocks, min_interruption_ms, excused)
-  var times = tally.count(blocks, min_interruption_ms)
+  heard = sources.classify(@podium, @board, turn.period, min_interruption_ms)
+  listed = interruptions.find(turn.period, heard, excused)
+  var times = tally.count(heard)
   times.excuse(listed.sum(each => each.excused_ms))
   due_ms = rules.due_ms(times.interrupted_ms)
   found = Finding { turn, times, interruptions: listed, due_ms, extension_ms: due_ms }
 
   proof interruptions_add_up(found.interruptions, excused)
-  proof rules_are_fair(self, found, blocks, min_interruption_ms)
+  proof rules_are_fair(self, found, heard, min_interruption_ms)
   found
 }
 

@@ -2,11 +2,11 @@
 // Also shows that its interruptions add up to its times.
 part of audit
 
-proof fn rules_are_fair(meeting: Meeting, found: Finding, blocks: [Block], min_ms: Int) {
-  require meeting.follows_rules(found, blocks, min_ms)
+proof fn rules_are_fair(meeting: Meeting, found: Finding, heard: Sources, min_ms: Int) {
+  require meeting.follows_rules(found, heard, min_ms)
   claim meeting.leaves_out_leakage(found) and meeting.counts_board_talk(found, min_ms)
 
-  leakage_is_left_out(meeting, found, blocks, min_ms)
+  leakage_is_left_out(meeting, found, heard, min_ms)
   prove every from_ms in found.turn.period.start_ms..found.turn.period.end_ms {
     every to_ms in from_ms + min_ms..found.turn.period.end_ms + 1 {
       if sound_rules.board_talks(meeting.podium, meeting.board, found.turn.period, from_ms, to_ms) {
@@ -14,38 +14,38 @@ proof fn rules_are_fair(meeting: Meeting, found: Finding, blocks: [Block], min_m
       }
     }
   } by {
-    board_talk_is_counted(meeting, found, blocks, min_ms, from_ms, to_ms)
+    board_talk_is_counted(meeting, found, heard, min_ms, from_ms, to_ms)
   }
 }
 
-proof fn leakage_is_left_out(meeting: Meeting, found: Finding, blocks: [Block], min_ms: Int) {
-  require meeting.follows_rules(found, blocks, min_ms)
+proof fn leakage_is_left_out(meeting: Meeting, found: Finding, heard: Sources, min_ms: Int) {
+  require meeting.follows_rules(found, heard, min_ms)
   claim meeting.leaves_out_leakage(found)
 
   spec turn = found.turn.period
   spec first = turn.first_block()
-  prove every done in 0..blocks.size + 1 {
-    time_rules.interrupted_ms(blocks, min_ms, done)
+  prove every done in 0..heard.blocks.size + 1 {
+    time_rules.interrupted_ms(heard, done)
         + sound_rules.time_with(:leakage, meeting.podium, meeting.board, turn, first + done)
       <= min(max((first + done) * 20, turn.start_ms), turn.end_ms) - turn.start_ms
   }
 
-  prove every done in 0..blocks.size + 1 {
+  prove every done in 0..heard.blocks.size + 1 {
     sound_rules.time_with(:direct, meeting.podium, meeting.board, turn, first + done) >= 0
       and (sound_rules.time_with(:direct, meeting.podium, meeting.board, turn, first + done) > 0
-        or every at in 0..done { blocks[at].board != :direct })
+        or every at in 0..done { heard.blocks[at].board != :direct })
   }
 }
 
 proof fn board_talk_is_counted(
   meeting: Meeting,
   found: Finding,
-  blocks: [Block],
+  heard: Sources,
   min_ms: Int,
   from_ms: Int,
   to_ms: Int,
 ) {
-  require meeting.follows_rules(found, blocks, min_ms), to_ms - from_ms >= min_ms
+  require meeting.follows_rules(found, heard, min_ms), to_ms - from_ms >= min_ms
   require sound_rules.board_talks(meeting.podium, meeting.board, found.turn.period, from_ms, to_ms)
   claim found.times.heard_ms() >= to_ms - from_ms
 
@@ -53,10 +53,10 @@ proof fn board_talk_is_counted(
   spec first = from_ms / 20 - origin
   spec end = to_ms.ceil_div(20) - origin
   prove every at in first..end + 1 {
-    blocks[first..at].sum(block => Int(block.ms)) >= min((origin + at) * 20, to_ms) - from_ms
+    heard.blocks[first..at].sum(block => Int(block.ms)) >= min((origin + at) * 20, to_ms) - from_ms
   }
 
-  time_rules.unbroken_talk_counts(blocks, min_ms, first, end)
+  time_rules.unbroken_talk_counts(heard, first, end)
 }
 
 proof fn interruptions_add_up(listed: [Interruption], excused: [Period]) {

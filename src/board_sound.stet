@@ -7,7 +7,6 @@ pub type BoardSound = quiet | leakage | direct
 pub data Block {
   ms: BlockMs,  // This is less than a whole block where the turn starts or ends inside one.
   board: BoardSound,
-  podium_is_direct: Bool,
   loudest: Place? = none,  // The microphone with the loudest direct sound, allowing for gain.
 }
 

@@ -378,7 +378,7 @@ fn check_meeting(edit rng: Rng, board_size: Size, quiet_ms: Size?, gains: List<G
 
 fn check_times(findings: Str, tracks: [plain_sources.Track], listed: [Turn]) {
   for at, turn in listed {
-    times = tally.count(plain_sources.classify(tracks[0], tracks[1..], turn.period, 300), 300)
+    times = tally.count(plain_sources.classify(tracks[0], tracks[1..], turn.period, 300))
     expect findings.lines()[at + 1].words().list()[3..6].join(" ")
       == [times.speaking_ms, times.silent_ms, times.interrupted_ms].map(printed_seconds).join(" ")
   }

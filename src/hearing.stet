@@ -1,5 +1,5 @@
 // Marks the sound at the board's microphones as leakage from the podium, or as the board's own.
-import ./board_sound { BoardSound, Place }
+import ./board_sound { Block, BoardSound, Place }
 import ./decibels { Decibels, Level, muted }
 import ./echoes { echo_blocks }
 import ./leakage { are_levels, are_peaks, least_lead }
@@ -25,43 +25,44 @@ type Microphone {
 
 // What the board's microphones heard in each block of a turn.
 pub data Hearing {
-  sounds: List<BoardSound>,
+  blocks: List<Block>,
 
   // The level of the board's own sound at the podium's gain, in tenths. It isn't a Level, since a
   // gain can put it over full scale, or under digital silence.
   loudest_direct: List<i16>,
-  loudest: List<Place?>,
 }
 
-// Classifying a turn takes its own levels, and the podium's for as long before it as an echo lasts.
+// Hearing a turn takes its own levels, and the podium's for as long before it as an echo lasts.
 pub spec fn has_levels(podium: Track, board: [Track], turn: Period) -> Bool {
   podium.kept.keeps(max(turn.first_block() - echo_blocks, 0), turn.end_block())
     and every each in board { each.kept.keeps(turn.first_block(), turn.end_block()) }
 }
 
+pub spec fn are_blocks_of(blocks: [Block], podium: Track, board: [Track], turn: Period) -> Bool {
+  blocks.size == turn.end_block() - turn.first_block() and every at, block in blocks {
+    block.board == rules.board_sound(podium, board, turn, turn.first_block() + at)
+      and block.ms == turn.ms_in(turn.first_block() + at)
+  }
+}
+
 pub fn hear_board(podium: Track, board: [Track], turn: Period) -> Hearing {
   proved require has_levels(podium, board, turn)
-  claim result.sounds.size == turn.end_block() - turn.first_block()
-  claim every at, sound in result.sounds {
-    sound == rules.board_sound(podium, board, turn, turn.first_block() + at)
-  }
+  claim are_blocks_of(result.blocks, podium, board, turn)
+  claim result.blocks.sum(block => Int(block.ms)) == turn.end_ms - turn.start_ms
 
   (first, end) = (turn.first_block(), turn.end_block())
   podium_peaks = frame_peaks(podium.levels(first, end))
   podium_echoes = echoes.of_podium(podium, first, end)
-  var hearing = Hearing {
-    sounds: List.filled(end - first, BoardSound.quiet),
-    loudest_direct: List.filled(end - first, i16(muted.units)),
-    loudest: List.filled(end - first, none),
-  }
-
+  var sounds = List.filled(end - first, BoardSound.quiet)
+  var loudest_direct = List.filled(end - first, i16(muted.units))
+  var loudest = List<Place?>.filled(end - first, none)
   for done, each in board {
-    invariant hearing.sounds.size == end - first and every at, sound in hearing.sounds {
+    invariant sounds.size == end - first and every at, sound in sounds {
       (sound == :direct)
         == any i in 0..done { rules.hears_direct(podium, board[i], turn, first + at) }
     }
 
-    invariant every at, sound in hearing.sounds {
+    invariant every at, sound in sounds {
       (sound != :quiet)
         == any i in 0..done { rules.is_sound(board[i], rules.level(board[i], first + at)) }
     }
@@ -75,18 +76,45 @@ pub fn hear_board(podium: Track, board: [Track], turn: Period) -> Hearing {
           == rules.exceeds_leakage(podium, each, turn, first + at, 30)
     }
 
-    microphone.mark_sound(heard, edit hearing.sounds)
+    microphone.mark_sound(heard, edit sounds)
     microphone.mark_direct(
       Place(done),
       heard,
       podium_echoes,
-      edit hearing.sounds,
-      edit hearing.loudest_direct,
-      edit hearing.loudest,
+      edit sounds,
+      edit loudest_direct,
+      edit loudest,
     )
   }
 
-  hearing
+  Hearing { blocks: blocks_of(turn, sounds, loudest), loudest_direct }
+}
+
+fn blocks_of(turn: Period, sounds: [BoardSound], loudest: [Place?]) -> List<Block> {
+  require sounds.size == turn.end_block() - turn.first_block(), loudest.size == sounds.size
+  claim result.sum(block => Int(block.ms)) == turn.end_ms - turn.start_ms
+  claim result.size == sounds.size and every at, block in result {
+    block.board == sounds[at] and block.ms == turn.ms_in(turn.first_block() + at)
+  }
+
+  (first, end) = (turn.first_block(), turn.end_block())
+  var blocks = List<Block>()
+  blocks.reserve(end - first)
+  for at in first..end {
+    invariant blocks.sum(block => Int(block.ms))
+      == min(max(at * block_ms, turn.start_ms), turn.end_ms) - turn.start_ms
+    invariant blocks.size == at - first and every i, block in blocks {
+      block.board == sounds[i] and block.ms == turn.ms_in(first + i)
+    }
+
+    blocks.push(Block {
+      ms: u8(min((at + 1) * block_ms, turn.end_ms) - max(at * block_ms, turn.start_ms)),
+      board: sounds[at - first],
+      loudest: loudest[at - first],
+    })
+  }
+
+  blocks
 }
 
 fn calibrate(
@@ -167,16 +195,7 @@ fn Microphone.mark_direct(
     loudest_direct.size == heard.size,
     loudest.size == heard.size
 
-  // Sound is direct if it passes the wide margin, and never unless it passes the narrow one.
-  claim every at, level in heard {
-    if @exceeds_leakage(level, podium_echoes[at], leakage_margin) { sounds[at] == :direct }
-  }
-
-  claim every at, level in heard {
-    sounds[at] == (old sounds)[at]
-      or (sounds[at] == :direct and @exceeds_leakage(level, podium_echoes[at], talking_margin))
-  }
-
+  // Just the sound that passes the wide margin, or the narrow one soon after that, becomes direct.
   claim every at in 0..heard.size {
     sounds[at] == if @is_direct(heard, podium_echoes, at) { :direct } else { (old sounds)[at] }
   }

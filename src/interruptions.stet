@@ -2,6 +2,7 @@
 import ./board_sound { Block, Place }
 import ./levels { block_ms }
 import ./periods { Period }
+import ./sources { Sources }
 import ./tally
 import ./time_rules
 
@@ -42,18 +43,13 @@ pub spec fn are_inside(parts: [Period], turn: Period) -> Bool {
 }
 
 // Whether the parts hold each millisecond that the rules call interrupted, once, and no other.
-pub spec fn is_interrupted_time(
-  parts: [Period],
-  turn: Period,
-  blocks: [Block],
-  min_ms: Int,
-) -> Bool {
-  fill(blocks, turn)
+pub spec fn is_interrupted_time(parts: [Period], turn: Period, heard: Sources) -> Bool {
+  fill(heard.blocks, turn)
     and are_inside(parts, turn)
-    and periods.total_ms(parts) == time_rules.interrupted_ms(blocks, min_ms, blocks.size)
+    and periods.total_ms(parts) == time_rules.interrupted_ms(heard, heard.blocks.size)
     and every ms in turn.start_ms..turn.end_ms {
       (any part in parts { part.has(ms) })
-        == time_rules.is_interrupted(blocks, min_ms, ms / 20 - turn.first_block())
+        == time_rules.is_interrupted(heard, ms / 20 - turn.first_block())
     }
 }
 
@@ -67,24 +63,19 @@ pub spec fn are_joined(runs: [Parts]) -> Bool {
     }
 }
 
-// `blocks` are the turn's. The result is in order of time.
-pub fn find(
-  turn: Period,
-  blocks: [Block],
-  min_interruption_ms: Size,
-  excused: [Period],
-) -> List<Interruption> {
-  proved require fill(blocks, turn) and periods.in_order(excused)
-  claim is_interrupted_time(parts_of(result), turn, blocks, min_interruption_ms)
+// `heard` is the turn's. The result is in order of time.
+pub fn find(turn: Period, heard: Sources, excused: [Period]) -> List<Interruption> {
+  proved require fill(heard.blocks, turn) and periods.in_order(excused)
+  claim is_interrupted_time(parts_of(result), turn, heard)
   claim are_joined(result.map(each => each.parts))
   claim every each in result {
     each.excused_ms == periods.total_shared_ms(each.parts, excused)
   }
 
-  runs = join(interrupted_time(turn, blocks, min_interruption_ms))
+  runs = join(interrupted_time(turn, heard))
   found = runs.map(parts => Interruption {
     parts,
-    tracks: tracks_to_hear(turn, blocks, parts),
+    tracks: tracks_to_hear(turn, heard.blocks, parts),
     excused_ms: excused_time(parts, excused),
   })
 
@@ -102,24 +93,23 @@ fn excused_time(parts: [Period], excused: [Period]) -> Size {
 }
 
 // Each period is an unbroken run of interrupted blocks.
-fn interrupted_time(turn: Period, blocks: [Block], min_interruption_ms: Size) -> List<Period> {
-  proved require fill(blocks, turn)
-  claim is_interrupted_time(result, turn, blocks, min_interruption_ms)
+fn interrupted_time(turn: Period, heard: Sources) -> List<Period> {
+  proved require fill(heard.blocks, turn)
+  claim is_interrupted_time(result, turn, heard)
 
-  categories = tally.categorize(blocks, min_interruption_ms)
   var found = List<Period>(), end_ms = turn.start_ms
-  for at, block in blocks {
+  for at, block in heard.blocks {
     invariant end_ms == min(max((turn.first_block() + at) * 20, turn.start_ms), turn.end_ms)
     invariant are_inside(found, turn) and every part in found { part.end_ms <= end_ms }
-    invariant periods.total_ms(found) == time_rules.interrupted_ms(blocks, min_interruption_ms, at)
+    invariant periods.total_ms(found) == time_rules.interrupted_ms(heard, at)
     invariant every ms in turn.start_ms..end_ms {
       (any part in found { part.has(ms) })
-        == (categories[ms / 20 - turn.first_block()] == :interrupted)
+        == time_rules.is_interrupted(heard, ms / 20 - turn.first_block())
     }
 
     start_ms = end_ms
     end_ms += block.ms
-    if categories[at] != :interrupted { continue }
+    if not tally.is_interrupted(heard, at) { continue }
     if found.last()?.end_ms == start_ms {
       found[found.size - 1].end_ms = end_ms
     } else {

@@ -1,11 +1,13 @@
-table Scene | board: board_sound.BoardSound | podium_is_direct: Bool | loudest: Place? {
-  nobody    | :quiet                        | false                  | none
-  speaker   | :leakage                      | true                   | none
-  ann       | :direct                       | false                  | 0
-  bo        | :direct                       | true                   | 1
-  cy        | :direct                       | false                  | 2
-  di        | :direct                       | false                  | 3
-  ed        | :direct                       | false                  | 4
+import ./talk
+
+table Scene | board: board_sound.BoardSound | has_voice: Bool | loudest: Place? {
+  nobody    | :quiet                        | false           | none
+  speaker   | :leakage                      | true            | none
+  ann       | :direct                       | false           | 0
+  bo        | :direct                       | true            | 1
+  cy        | :direct                       | false           | 2
+  di        | :direct                       | false           | 3
+  ed        | :direct                       | false           | 4
 }
 
 // Each scene lasts for its number of milliseconds, from the start of a turn at `start_ms`. Only the
@@ -15,23 +17,19 @@ fn found_in(
   start_ms: Size = 0,
   excused: [Period] = [],
 ) -> List<Interruption> {
-  var blocks = List<Block>(), at_ms = start_ms
+  var blocks = List<Block>(), has_voice = List<Bool>(), at_ms = start_ms
   for (scene, ms) in scenes {
     end_ms = at_ms + ms
     while at_ms < end_ms {
       next_ms = min((at_ms + 1).round_up(20), end_ms)
-      blocks.push(Block {
-        ms: u8(next_ms - at_ms),
-        board: scene.board,
-        podium_is_direct: scene.podium_is_direct,
-        loudest: scene.loudest,
-      })
-
+      blocks.push(Block { ms: u8(next_ms - at_ms), board: scene.board, loudest: scene.loudest })
+      has_voice.push(scene.has_voice)
       at_ms = next_ms
     }
   }
 
-  find(Period { start_ms, end_ms: at_ms }, blocks, 300, excused)
+  heard = Sources(blocks, has_voice, talk.of_board(blocks, 300), 300)
+  find(Period { start_ms, end_ms: at_ms }, heard, excused)
 }
 
 // The start, end and interrupted time of each interruption.

@@ -20,14 +20,14 @@ const meeting_ms = 12_000
 data Instant { ms: Size, loudest: u32?, span: Int? }
 
 fn instants_of(tracks: [Track], turn: Turn, spans: [Span]) -> List<Instant> {
-  blocks = plain_sources.classify(tracks[0], tracks[1..], turn.period, 300)
-  categories = tally.categorize(blocks, 300)
+  heard = plain_sources.classify(tracks[0], tracks[1..], turn.period, 300)
+  categories = tally.categorize(heard)
   var found = List<Instant>()
   for ms in turn.period.start_ms..turn.period.end_ms {
     at = ms / 20 - turn.period.start_ms / 20
     if categories[at] != :interrupted { continue }
     span = spans.find_where(each => each.period.start_ms <= ms < each.period.end_ms)
-    found.push(Instant { ms, loudest: blocks[at].loudest, span })
+    found.push(Instant { ms, loudest: heard.blocks[at].loudest, span })
   }
 
   found
@@ -67,7 +67,7 @@ fn extension_cells(losses: [Size], limit_ms: Int?) -> List<Text> {
 
 // A turn's row, up to those cells.
 fn turn_row(tracks: [Track], turn: Turn, instants: [Instant], has_spans: Bool) -> Text {
-  times = tally.count(plain_sources.classify(tracks[0], tracks[1..], turn.period, 300), 300)
+  times = tally.count(plain_sources.classify(tracks[0], tracks[1..], turn.period, 300))
   kept =
     [turn.period.length_ms(), times.speaking_ms, times.silent_ms].map(printed_seconds).join(" ")
   lost = lost_cells(instants, has_spans)

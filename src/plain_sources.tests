@@ -1,9 +1,10 @@
-// The plain version of src/sources.stet, which goes through a turn one block at a time.
+// The plain version of src/sources.stet and the steps that it calls. It goes through a turn one
+// block at a time.
 import ./board_sound { Block, BoardSound }
 import ./decibels { Decibels, muted }
 import ./levels { block_ms }
 import ./periods { Period }
-import ./tally
+import ./sources { Sources }
 
 const echo_fade: Decibels = 0.6
 const echo_blocks = (-muted).units.ceil_div(echo_fade.units)
@@ -32,43 +33,58 @@ type Microphone {
   talking_until: Size = 0,
 }
 
-pub fn classify(
-  podium: Track,
-  board: [Track],
-  turn: Period,
-  min_interruption_ms: Size,
-) -> List<Block> {
+pub fn classify(podium: Track, board: [Track], turn: Period, min_interruption_ms: Size) -> Sources {
   (first, end) = (turn.start_ms / block_ms, turn.end_ms.ceil_div(block_ms))
   var microphones = board.map(each => calibrate(podium, each, first, end))
   var blocks = List<Block>(), podium_echo = echo_before(podium, first), own = List<Decibels>()
   for at in first..end {
-    level = podium.levels[at]
-    podium_echo = next_echo(podium_echo, level)
+    podium_echo = next_echo(podium_echo, podium.levels[at])
     for edit microphone in microphones { microphone.notice_talk(at, podium_echo) }
     own.push(loudest_direct(microphones, at, podium_echo))
     blocks.push(Block {
       ms: u8(min((at + 1) * block_ms, turn.end_ms) - max(at * block_ms, turn.start_ms)),
       board: board_sound(microphones, at, podium_echo),
-      podium_is_direct: podium.is_sound(level),
       loudest: loudest_place(microphones, at, podium_echo),
     })
   }
 
-  hide_voice(edit blocks, podium.levels[first..end], own, min_interruption_ms)
-  blocks
+  board_talks = board_talk(blocks, min_interruption_ms)
+  voice = podium.levels[first..end]
+  var has_voice = voice.map(level => podium.is_sound(level))
+  hide_voice(edit has_voice, blocks, board_talks, voice, own)
+  Sources(blocks, has_voice, board_talks, min_interruption_ms)
+}
+
+// First groups the blocks that have direct sound, and then judges each group.
+pub fn board_talk(blocks: [Block], min_sound_ms: Size) -> List<Bool> {
+  var groups = List<List<Int>>(), previous: Int? = none
+  for at, block in blocks {
+    if block.board != :direct { continue }
+    is_near = previous is some(last) and blocks[last + 1..at].sum(each => Int(each.ms)) <= 300
+    if is_near { groups[groups.size - 1].push(at) } else { groups.push([at]) }
+    previous = at
+  }
+
+  groups.retain(group => group.sum(at => Int(blocks[at].ms)) >= min_sound_ms)
+  List.filled_by(blocks.size, at => groups.any(group => group[0] <= at <= group[group.size - 1]))
 }
 
 // Each block of the board's own sound hides any voice that's 3 dB under its echo. If it isn't part
 // of an interruption, it does so only until 100 ms after that sound has ended.
-fn hide_voice(edit blocks: [Block], voice: [Decibels], own: [Decibels], min_interruption_ms: Size) {
-  categories = tally.categorize(blocks, min_interruption_ms)
+fn hide_voice(
+  edit has_voice: [Bool],
+  blocks: [Block],
+  board_talks: [Bool],
+  voice: [Decibels],
+  own: [Decibels],
+) {
   for source in 0..blocks.size {
     if blocks[source].board != :direct { continue }
     var echo = own[source], after_ms = 0
     for at in source..blocks.size {
       if after_ms > 0 or blocks[at].board != :direct { after_ms += block_ms }
-      if echo < muted or (after_ms > 100 and categories[source] != :interrupted) { break }
-      if voice[at] <= echo - least_lead { blocks[at].podium_is_direct = false }
+      if echo < muted or (after_ms > 100 and not board_talks[source]) { break }
+      if voice[at] <= echo - least_lead { has_voice[at] = false }
       echo -= echo_fade
     }
   }

@@ -1,8 +1,8 @@
 import random { Rng }
 import ./board_sound { BoardSound, Place }
-import ./decibels { Level, to_level }
+import ./decibels { Decibels, Level, muted, to_level }
 import ./gains { Gain }
-import ./levels { blocks_per_frame }
+import ./levels { block_ms, blocks_per_frame, blocks_per_second }
 import ./plain_sources
 import ./signals { held, track_with, whole_track }
 
@@ -11,15 +11,21 @@ fn track_of(seconds: [Decibels]) -> Track {
   track_with(seconds.flat_map(level => held(level, 1000)))
 }
 
-fn blocks_of(podium: Track, board: [Track], start_ms: Size = 0) -> List<Block> {
+fn sources_of(podium: Track, board: [Track], start_ms: Size = 0) -> Sources {
   classify(podium, board, Period { start_ms, end_ms: podium.length_ms }, 300)
 }
 
-// What the board heard at the end of each second, with a + if the podium had direct sound.
+fn blocks_of(podium: Track, board: [Track], start_ms: Size = 0) -> List<Block> {
+  sources_of(podium, board, start_ms).blocks
+}
+
+// What the board heard at the end of each second, with a + if the podium had the speaker's voice.
 fn heard(podium: [Decibels], board: [List<Decibels>], from_second: Size = 0) -> Text {
-  blocks = blocks_of(track_of(podium), board.map(each => track_of(each)), 1000 * from_second)
-  ends = blocks.chunks(levels.blocks_per_second).map(second => second[second.size - 1])
-  ends.map(block => "{block.board.name}{if block.podium_is_direct { "+" } else { "" }}").join(" ")
+  found = sources_of(track_of(podium), board.map(each => track_of(each)), 1000 * from_second)
+  ends = List.filled_by(podium.size - from_second, second => (second + 1) * blocks_per_second - 1)
+  ends
+    .map(at => "{found.blocks[at].board.name}{if found.has_voice[at] { "+" } else { "" }}")
+    .join(" ")
 }
 
 test "silence, the speaker, both and the board are told apart" {
@@ -85,26 +91,26 @@ test "a podium with a noise gate says nothing about the board's gain" {
   expect heard([muted, -38], [[-55, -20]]) == "quiet direct"
 }
 
-// The last block of a second of sound on each microphone, which are both muted before it.
-fn block_with_gain(podium: Decibels, board: Decibels, gain: Gain) -> Block {
-  microphone = Track { ..track_of([muted, board]), given_gain: gain }
-  blocks_of(track_of([muted, podium]), [microphone]).last() else panic("a turn has a block")
+// A second of sound on each microphone, which are both muted before it.
+fn with_gain(podium: Decibels, board: Decibels, gain: Gain) -> Sources {
+  sources_of(track_of([muted, podium]), [Track { ..track_of([muted, board]), given_gain: gain }])
 }
 
 test "a microphone that's turned down can hear more than the podium's full scale" {
-  expect block_with_gain(-1.0, -5.0, -6).podium_is_direct
-  expect not block_with_gain(-1.0, -5.0, each(-7, -40)).podium_is_direct
+  expect with_gain(-1.0, -5.0, -6).has_voice.last() == true
+  expect with_gain(-1.0, -5.0, each(-7, -40)).has_voice.last() == false
 }
 
 test "a given gain applies even if the podium has a noise gate" {
-  expect block_with_gain(-40.0, -20.0, 40).board == :leakage
-  expect block_with_gain(-40.0, -20.0, 0).board == :direct
+  expect with_gain(-40.0, -20.0, 40).blocks.last()?.board == :leakage
+  expect with_gain(-40.0, -20.0, 0).blocks.last()?.board == :direct
 }
 
 test "a microphone that's turned up can hear less than the podium's digital silence" {
   board = Track { ..track_of([muted, -85, -60]), given_gain: 40 }
-  last = blocks_of(track_of([muted, -50, -50]), [board]).last()
-  expect last == Block { ms: 20, board: :direct, podium_is_direct: true, loudest: 0 }
+  found = sources_of(track_of([muted, -50, -50]), [board])
+  expect found.blocks.last() == Block { ms: 20, board: :direct, loudest: 0 }
+  expect found.has_voice.last() == true
 }
 
 test "direct sound on any one microphone is enough" {
@@ -147,7 +153,7 @@ test "leakage that arrives late is leakage, even if its source was before the tu
 fn hidden_ms(sounds: [Decibels]) -> Int {
   board = track_with(held(-70.0, 2000) + sounds + held(-70.0, 2000))
   podium = track_with(held(-70.0, 1000) + held(-30.0, board.length_ms - 1000))
-  blocks_of(podium, [board], 1000).count(block => not block.podium_is_direct) * block_ms
+  sources_of(podium, [board], 1000).has_voice.count(has_voice => not has_voice) * block_ms
 }
 
 test "a brief sound hides the speaker for 100 ms more, and an interruption until its echo fades" {
@@ -174,8 +180,8 @@ test "a turn gets just its own part of the blocks at its ends" {
   quiet = track_of([-60])
   long = classify(quiet, [quiet], Period { start_ms: 15, end_ms: 47 }, 300)
   short = classify(quiet, [quiet], Period { start_ms: 22, end_ms: 23 }, 300)
-  expect long.map(block => block.ms) == [5, 20, 7]
-  expect short.map(block => block.ms) == [1]
+  expect long.blocks.map(block => block.ms) == [5, 20, 7]
+  expect short.blocks.map(block => block.ms) == [1]
 }
 
 // Levels that hold for a few blocks. They're near `source`'s less `loss`, or now and then anywhere.

@@ -10,19 +10,22 @@ const min_speech_ms = 100
 
 // Says of each block whether it's within a stretch of the board's talk that's long enough to count.
 pub fn of_board(blocks: [Block], min_interruption_ms: Size) -> List<Bool> {
-  talking(blocks, min_interruption_ms, block => block.board == :direct)
+  claim rules.marks_board_talk(result, blocks, min_interruption_ms)
+
+  talking(blocks, min_interruption_ms, blocks.map(block => block.board == :direct))
 }
 
 // Says of each block whether it's within a stretch of the speaker's talk.
-pub fn of_speaker(blocks: [Block]) -> List<Bool> {
-  talking(blocks, min_speech_ms, block => block.podium_is_direct)
+pub fn of_speaker(blocks: [Block], has_voice: [Bool]) -> List<Bool> {
+  talking(blocks, min_speech_ms, has_voice)
 }
 
 // Says of each block whether it's within a stretch of talk. A stretch joins sounds across short
 // gaps, and has at least `min_sound_ms` of sound, so that a row of clicks doesn't soon become one.
-fn talking(blocks: [Block], min_sound_ms: Size, has_sound: pure fn(Block) -> Bool) -> List<Bool> {
+fn talking(blocks: [Block], min_sound_ms: Size, has_sound: [Bool]) -> List<Bool> {
+  require has_sound.size == blocks.size
   claim result.size == blocks.size
-  claim if result.has(true) { blocks.any(block => has_sound(block)) }
+  claim if result.has(true) { has_sound.has(true) }
   claim every at, is_marked in result {
     is_marked == rules.is_talk(blocks, has_sound, min_sound_ms, at)
   }
@@ -58,7 +61,7 @@ fn talking(blocks: [Block], min_sound_ms: Size, has_sound: pure fn(Block) -> Boo
       }
     }
 
-    if not has_sound(block) {
+    if not has_sound[at] {
       gap_ms += block.ms
       if gap_ms > max_gap_ms { sound_ms = 0 }
       continue

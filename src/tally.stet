@@ -1,5 +1,6 @@
 // Divides a turn's time into speaking, silent, interrupted and excused.
-import ./board_sound { Block, BoardSound }
+import ./board_sound { BoardSound }
+import ./sources { Sources }
 import ./talk
 import ./time_rules as rules
 
@@ -22,27 +23,26 @@ pub fn Tally.excuse(edit self, ms: Size) {
   @excused_ms += ms
 }
 
-// A stretch of the board's sound is ignored if it adds up to less than `min_interruption_ms`.
-pub fn count(blocks: [Block], min_interruption_ms: Size) -> Tally {
+pub fn count(heard: Sources) -> Tally {
   // The categories add up to the turn's length.
   claim result.speaking_ms + result.silent_ms + result.interrupted_ms
-    == blocks.sum(block => Int(block.ms))
+    == heard.blocks.sum(block => Int(block.ms))
   claim result.excused_ms == 0
 
   // None of the interrupted time is leakage, and there's none unless the board made a sound.
   claim result.interrupted_ms
-    <= blocks.sum(block => if block.board == :leakage { 0 } else { Int(block.ms) })
-  claim if blocks.all(block => block.board != :direct) { result.interrupted_ms == 0 }
+    <= heard.blocks.sum(block => if block.board == :leakage { 0 } else { Int(block.ms) })
+  claim if heard.blocks.all(block => block.board != :direct) { result.interrupted_ms == 0 }
 
   // All of the time that the rules call interrupted or speaking is counted, and no more.
-  claim result.interrupted_ms == rules.interrupted_ms(blocks, min_interruption_ms, blocks.size)
-  claim result.speaking_ms == rules.speaking_ms(blocks, min_interruption_ms, blocks.size)
+  claim result.interrupted_ms == rules.interrupted_ms(heard, heard.blocks.size)
+  claim result.speaking_ms == rules.speaking_ms(heard, heard.blocks.size)
 
-  categories = categorize(blocks, min_interruption_ms)
+  categories = categorize(heard)
   var tally = Tally {}
-  for at, block in blocks {
-    invariant tally.interrupted_ms == rules.interrupted_ms(blocks, min_interruption_ms, at)
-    invariant tally.speaking_ms == rules.speaking_ms(blocks, min_interruption_ms, at)
+  for at, block in heard.blocks {
+    invariant tally.interrupted_ms == rules.interrupted_ms(heard, at)
+    invariant tally.speaking_ms == rules.speaking_ms(heard, at)
 
     match categories[at] {
       :speaking => tally.speaking_ms += block.ms
@@ -54,35 +54,36 @@ pub fn count(blocks: [Block], min_interruption_ms: Size) -> Tally {
   tally
 }
 
-pub fn categorize(blocks: [Block], min_interruption_ms: Size) -> List<Category> {
-  claim result.size == blocks.size
+pub fn categorize(heard: Sources) -> List<Category> {
+  claim result.size == heard.blocks.size
 
   // Leakage from the podium is never an interruption, even between a board member's words.
-  claim every at, block in blocks {
+  claim every at, block in heard.blocks {
     if block.board == :leakage { result[at] != :interrupted }
   }
 
-  claim if blocks.all(block => block.board != :direct) { not result.has(:interrupted) }
+  claim if heard.blocks.all(block => block.board != :direct) { not result.has(:interrupted) }
   claim every at, found in result {
-    (found == :interrupted) == rules.is_interrupted(blocks, min_interruption_ms, at)
-      and (found == :speaking) == rules.is_speaking(blocks, min_interruption_ms, at)
+    (found == :interrupted) == rules.is_interrupted(heard, at)
+      and (found == :speaking) == rules.is_speaking(heard, at)
   }
 
-  board_talks = talk.of_board(blocks, min_interruption_ms)
-  speaker_talks = talk.of_speaker(blocks)
-  List.filled_by(blocks.size, at => {
-    category(board_talks[at], blocks[at].board, blocks[at].podium_is_direct, speaker_talks[at])
+  speaker_talks = talk.of_speaker(heard.blocks, heard.has_voice)
+  List.filled_by(speaker_talks.size, at => {
+    if is_interrupted(heard, at) { return :interrupted }
+    if speaker_talks[at] { :speaking } else { :silent }
   })
 }
 
-table category(
-  board_talks: Bool,
-  board: BoardSound,
-  podium_is_direct: Bool,
-  speaker_talks: Bool,
-) -> Category {
-  true | :direct | _     | _     => :interrupted
-  true | :quiet  | false | _     => :interrupted  // a gap in the board's words that the speaker didn't use
-  _    | _       | _     | true  => :speaking
-  _    | _       | _     | false => :silent
+pub fn is_interrupted(heard: Sources, at: Size) -> Bool {
+  require at < heard.blocks.size
+  claim result == rules.is_interrupted(heard, at)
+
+  interrupts(heard.board_talks[at], heard.blocks[at].board, heard.has_voice[at])
+}
+
+table interrupts(board_talks: Bool, board: BoardSound, has_voice: Bool) -> Bool {
+  true | :direct | _     => true
+  true | :quiet  | false => true  // a gap in the board's words that the speaker didn't use
+  _    | _       | _     => false
 }

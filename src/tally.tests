@@ -1,4 +1,7 @@
-table Scene    | board: BoardSound | podium_is_direct: Bool {
+import ./board_sound { Block }
+import ./plain_sources
+
+table Scene    | board: BoardSound | has_voice: Bool {
   nobody       | :quiet            | false
   echo         | :leakage          | false
   soft_speaker | :quiet            | true
@@ -8,17 +11,19 @@ table Scene    | board: BoardSound | podium_is_direct: Bool {
 }
 
 // Each scene lasts for its number of milliseconds.
-fn blocks_of(scenes: [(Scene, Int)]) -> List<Block> {
-  scenes.flat_map(((scene, ms)) => List.filled_by(ms.ceil_div(20), i => {
-    Block {
-      ms: u8(min(20, ms - 20 * i)),
-      board: scene.board,
-      podium_is_direct: scene.podium_is_direct,
+fn heard_in(scenes: [(Scene, Int)], min_interruption_ms: Size) -> Sources {
+  var blocks = List<Block>(), has_voice = List<Bool>()
+  for (scene, ms) in scenes {
+    for start_ms in 0..ms by 20 {
+      blocks.push(Block { ms: u8(min(20, ms - start_ms)), board: scene.board })
+      has_voice.push(scene.has_voice)
     }
-  }))
+  }
+
+  Sources(blocks, has_voice, talk.of_board(blocks, min_interruption_ms), min_interruption_ms)
 }
 
-fn tally_of(scenes: [(Scene, Int)]) -> Tally { count(blocks_of(scenes), 300) }
+fn tally_of(scenes: [(Scene, Int)]) -> Tally { count(heard_in(scenes, 300)) }
 
 expect tally_of([]) == Tally {}
 
@@ -53,23 +58,9 @@ test "the speaker's sound between a board member's words isn't an interruption" 
     == Tally { silent_ms: 200, interrupted_ms: 800 }
 }
 
-// A slow model, which first groups the blocks that have sound, and then judges each group.
-fn model_talking(blocks: [Block], min_sound_ms: Size) -> List<Bool> {
-  var groups = List<List<Int>>(), previous: Int? = none
-  for at, block in blocks {
-    if block.board != :direct { continue }
-    is_near = previous is some(last) and blocks[last + 1..at].sum(each => Int(each.ms)) <= 300
-    if is_near { groups[groups.size - 1].push(at) } else { groups.push([at]) }
-    previous = at
-  }
-
-  groups.retain(group => group.sum(at => Int(blocks[at].ms)) >= min_sound_ms)
-  List.filled_by(blocks.size, at => groups.any(group => group[0] <= at <= group[group.size - 1]))
-}
-
 type ShortMs = Int where 0 <= it <= 700
 
 test "stretches of talk match the model" (scenes: List<(Scene, ShortMs)>, min_sound_ms: ShortMs) {
-  blocks = blocks_of(scenes.map(((scene, ms)) => (scene, Int(ms))))
-  expect talk.of_board(blocks, min_sound_ms) == model_talking(blocks, min_sound_ms)
+  heard = heard_in(scenes.map(((scene, ms)) => (scene, Int(ms))), min_sound_ms)
+  expect heard.board_talks == plain_sources.board_talk(heard.blocks, min_sound_ms)
 }
