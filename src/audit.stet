@@ -60,7 +60,8 @@ pub fn Meeting.findings(self, min_interruption_ms: Size, rules: Policy) -> List<
   // Each turn's times are those that the rules give for its own blocks.
   claim every found in result {
     @follows_rules(
-      found,
+      found.turn.period,
+      found.times,
       sources.classify(@podium, @board, found.turn.period, min_interruption_ms),
       min_interruption_ms,
     )
@@ -68,12 +69,17 @@ pub fn Meeting.findings(self, min_interruption_ms: Size, rules: Policy) -> List<
 
   // Leakage from the podium never counts as an interruption, and the board's unbroken talk does.
   claim every found in result {
-    @leaves_out_leakage(found) and @counts_board_talk(found, min_interruption_ms)
+    @leaves_out_leakage(found.turn.period, found.times)
+      and @counts_board_talk(found.turn.period, found.times, min_interruption_ms)
   }
 
   // A turn's interruptions hold just the time that the rules call interrupted, and add up to it.
   claim every found in result {
-    lists_time(found, sources.classify(@podium, @board, found.turn.period, min_interruption_ms))
+    lists_time(
+      found.interruptions,
+      found.turn.period,
+      sources.classify(@podium, @board, found.turn.period, min_interruption_ms),
+    )
   }
 
   claim every found in result {
@@ -82,7 +88,14 @@ pub fn Meeting.findings(self, min_interruption_ms: Size, rules: Policy) -> List<
   }
 
   // Just the part of that time that's inside the spans is excused.
-  claim every found in result { is_excused_by(found, @spans.map(span => span.period)) }
+  claim every found in result {
+    is_excused_by(
+      found.turn.period,
+      found.times,
+      found.interruptions,
+      @spans.map(span => span.period),
+    )
+  }
 
   // What a turn is due never grows by it.
   claim every found in result { found.due_ms <= rules.due_ms(found.times.heard_ms()) }
@@ -101,9 +114,11 @@ pub fn Meeting.findings(self, min_interruption_ms: Size, rules: Policy) -> List<
 
   // The total cap changes nothing in a finding but its extension.
   spec unlimited = Policy { ..rules, total_cap_ms: none }
-  claim every at, found in result {
-    Finding { ..found, extension_ms: found.due_ms }
-      == @finding(at, min_interruption_ms, unlimited, @spans.map(span => span.period))
+  claim every found in result {
+    measured = @measure(found.turn.period, min_interruption_ms, @spans.map(span => span.period))
+    found.times == measured.times
+      and found.interruptions == measured.interruptions
+      and found.due_ms == unlimited.due_ms(measured.times.interrupted_ms)
   }
 
   // Equal interrupted time earns an equal extension.
@@ -114,12 +129,45 @@ pub fn Meeting.findings(self, min_interruption_ms: Size, rules: Policy) -> List<
   }
 
   excused = @spans.map(span => span.period)
-  var all = cores.map(List.filled_by(@turns.size, at => at), at => {
-    @finding(at, min_interruption_ms, rules, excused)
+  measurements = cores.map(List.filled_by(@turns.size, at => at), at => {
+    @measure(@turns[at].period, min_interruption_ms, excused)
   })
 
-  extensions = rules.extensions(losses_of(all))
-  for at, edit found in all { found.extension_ms = extensions[at] }
+  with_extensions(@turns, measurements, rules)
+}
+
+// Adds what the policy gives for each turn's measurement.
+fn with_extensions(
+  listed: [Turn],
+  take measurements: List<Measurement>,
+  rules: Policy,
+) -> List<Finding> {
+  require measurements.size == listed.size
+  claim result.size == listed.size and every at, found in result {
+    found.turn == listed[at]
+      and found.times == (old measurements)[at].times
+      and found.interruptions == (old measurements)[at].interruptions
+      and found.due_ms == rules.due_ms(found.times.interrupted_ms)
+  }
+
+  claim result.map(found => found.extension_ms) == rules.extensions(losses_of(result))
+
+  losses = measurements.map(each => each.times.interrupted_ms)
+  extensions = rules.extensions(losses)
+  var all = List<Finding>()
+  all.reserve(listed.size)
+  for at, measured in take measurements {
+    all.push(Finding {
+      turn: listed[at],
+      times: measured.times,
+      interruptions: measured.interruptions,
+      due_ms: rules.due_ms(losses[at]),
+      extension_ms: extensions[at],
+    })
+  }
+
+  prove losses_of(all) == losses
+  prove all.map(found => found.extension_ms) == extensions
   all
 }
 
@@ -127,22 +175,33 @@ fn losses_of(findings: [Finding]) -> List<Size> {
   findings.map(found => found.times.interrupted_ms)
 }
 
-spec fn Meeting.follows_rules(self, found: Finding, heard: Sources, min_ms: Int) -> Bool {
+spec fn Meeting.follows_rules(
+  self,
+  turn: Period,
+  times: Tally,
+  heard: Sources,
+  min_ms: Int,
+) -> Bool {
   heard.min_interruption_ms == min_ms
-    and hearing.are_blocks_of(heard.blocks, @podium, @board, found.turn.period)
-    and found.times.heard_ms() == time_rules.interrupted_ms(heard, heard.blocks.size)
-    and found.times.speaking_ms == time_rules.speaking_ms(heard, heard.blocks.size)
+    and hearing.are_blocks_of(heard.blocks, @podium, @board, turn)
+    and times.heard_ms() == time_rules.interrupted_ms(heard, heard.blocks.size)
+    and times.speaking_ms == time_rules.speaking_ms(heard, heard.blocks.size)
 }
 
-spec fn lists_time(found: Finding, heard: Sources) -> Bool {
-  interruptions.is_interrupted_time(parts_of(found.interruptions), found.turn.period, heard)
-    and interruptions.are_joined(found.interruptions.map(each => each.parts))
+spec fn lists_time(listed: [Interruption], turn: Period, heard: Sources) -> Bool {
+  interruptions.is_interrupted_time(parts_of(listed), turn, heard)
+    and interruptions.are_joined(listed.map(each => each.parts))
 }
 
-spec fn is_excused_by(found: Finding, excused: [Period]) -> Bool {
-  interruptions.are_inside(parts_of(found.interruptions), found.turn.period)
-    and found.times.excused_ms == periods.total_shared_ms(parts_of(found.interruptions), excused)
-    and every each in found.interruptions {
+spec fn is_excused_by(
+  turn: Period,
+  times: Tally,
+  listed: [Interruption],
+  excused: [Period],
+) -> Bool {
+  interruptions.are_inside(parts_of(listed), turn)
+    and times.excused_ms == periods.total_shared_ms(parts_of(listed), excused)
+    and every each in listed {
       each.excused_ms == periods.total_shared_ms(each.parts, excused)
     }
 }
@@ -152,53 +211,52 @@ spec fn Meeting.time_with(self, sound: BoardSound, turn: Period) -> Int {
 }
 
 // Interrupted time fits in the time that isn't leakage, and there's none without direct sound.
-spec fn Meeting.leaves_out_leakage(self, found: Finding) -> Bool {
-  found.times.heard_ms() <= found.turn.period.length_ms() - @time_with(:leakage, found.turn.period)
-    and (found.times.heard_ms() == 0 or @time_with(:direct, found.turn.period) > 0)
+spec fn Meeting.leaves_out_leakage(self, turn: Period, times: Tally) -> Bool {
+  times.heard_ms() <= turn.length_ms() - @time_with(:leakage, turn)
+    and (times.heard_ms() == 0 or @time_with(:direct, turn) > 0)
 }
 
 // Any unbroken talk from the board that lasts for `min_ms` is counted in full.
-spec fn Meeting.counts_board_talk(self, found: Finding, min_ms: Int) -> Bool {
-  every from_ms in found.turn.period.start_ms..found.turn.period.end_ms {
-    every to_ms in from_ms + min_ms..found.turn.period.end_ms + 1 {
-      if sound_rules.board_talks(@podium, @board, found.turn.period, from_ms, to_ms) {
-        found.times.heard_ms() >= to_ms - from_ms
+spec fn Meeting.counts_board_talk(self, turn: Period, times: Tally, min_ms: Int) -> Bool {
+  every from_ms in turn.start_ms..turn.end_ms {
+    every to_ms in from_ms + min_ms..turn.end_ms + 1 {
+      if sound_rules.board_talks(@podium, @board, turn, from_ms, to_ms) {
+        times.heard_ms() >= to_ms - from_ms
       }
     }
   }
 }
 
-// The extension is all that's due, since the total cap can't be applied to one turn alone.
-fn Meeting.finding(
+// What the tracks and the spans show of one turn. Its extension depends on the other turns too.
+data Measurement { times: Tally, interruptions: List<Interruption> }
+
+fn Meeting.measure(
   self,
-  at: Size,
+  turn: Period,
   min_interruption_ms: Size,
-  rules: Policy,
   excused: [Period],
-) -> Finding {
-  proved require periods.in_order(excused)
-  claim result.turn == @turns[at] and is_excused_by(result, excused)
-  claim @leaves_out_leakage(result) and @counts_board_talk(result, min_interruption_ms)
+) -> Measurement {
+  proved require hearing.has_levels(@podium, @board, turn) and periods.in_order(excused)
+  claim is_excused_by(turn, result.times, result.interruptions, excused)
+  claim @leaves_out_leakage(turn, result.times)
+    and @counts_board_talk(turn, result.times, min_interruption_ms)
   claim lists_time(
-    result,
-    sources.classify(@podium, @board, result.turn.period, min_interruption_ms),
+    result.interruptions,
+    turn,
+    sources.classify(@podium, @board, turn, min_interruption_ms),
   )
   claim result.interruptions.sum(each => each.heard_ms() - each.excused_ms)
       == result.times.interrupted_ms
     and result.interruptions.sum(each => each.excused_ms) == result.times.excused_ms
-  claim result.due_ms <= rules.due_ms(result.times.heard_ms())
 
-  turn = @turns[at]
-  heard = sources.classify(@podium, @board, turn.period, min_interruption_ms)
-  listed = interruptions.find(turn.period, heard, excused)
+  heard = sources.classify(@podium, @board, turn, min_interruption_ms)
+  listed = interruptions.find(turn, heard, excused)
   var times = tally.count(heard)
   times.excuse(listed.sum(each => each.excused_ms))
-  due_ms = rules.due_ms(times.interrupted_ms)
-  found = Finding { turn, times, interruptions: listed, due_ms, extension_ms: due_ms }
 
-  proof interruptions_add_up(found.interruptions, excused)
-  proof rules_are_fair(self, found, heard, min_interruption_ms)
-  found
+  proof interruptions_add_up(listed, excused)
+  proof rules_are_fair(self, turn, times, heard, min_interruption_ms)
+  Measurement { times, interruptions: listed }
 }
 
 // How much a span excused, in all the turns together.
@@ -206,7 +264,14 @@ pub data Ruling { span: Span, excused_ms: Size }
 
 pub fn Meeting.rulings(self, findings: [Finding]) -> List<Ruling> {
   proved require findings.map(found => found.turn) == @turns
-  proved require every found in findings { is_excused_by(found, @spans.map(span => span.period)) }
+  proved require every found in findings {
+    is_excused_by(
+      found.turn.period,
+      found.times,
+      found.interruptions,
+      @spans.map(span => span.period),
+    )
+  }
 
   // Every span is recorded, with the interrupted time that's inside it.
   claim result.size == @spans.size and every at, ruling in result {

@@ -1,28 +1,33 @@
-// Shows that a finding which follows the rules leaves out leakage, and counts the board's talk.
-// Also shows that its interruptions add up to its times.
+// Shows that times which follow the rules leave out leakage, and count the board's talk.
+// Also shows that a turn's interruptions add up to its times.
 part of audit
 
-proof fn rules_are_fair(meeting: Meeting, found: Finding, heard: Sources, min_ms: Int) {
-  require meeting.follows_rules(found, heard, min_ms)
-  claim meeting.leaves_out_leakage(found) and meeting.counts_board_talk(found, min_ms)
+proof fn rules_are_fair(meeting: Meeting, turn: Period, times: Tally, heard: Sources, min_ms: Int) {
+  require meeting.follows_rules(turn, times, heard, min_ms)
+  claim meeting.leaves_out_leakage(turn, times) and meeting.counts_board_talk(turn, times, min_ms)
 
-  leakage_is_left_out(meeting, found, heard, min_ms)
-  prove every from_ms in found.turn.period.start_ms..found.turn.period.end_ms {
-    every to_ms in from_ms + min_ms..found.turn.period.end_ms + 1 {
-      if sound_rules.board_talks(meeting.podium, meeting.board, found.turn.period, from_ms, to_ms) {
-        found.times.heard_ms() >= to_ms - from_ms
+  leakage_is_left_out(meeting, turn, times, heard, min_ms)
+  prove every from_ms in turn.start_ms..turn.end_ms {
+    every to_ms in from_ms + min_ms..turn.end_ms + 1 {
+      if sound_rules.board_talks(meeting.podium, meeting.board, turn, from_ms, to_ms) {
+        times.heard_ms() >= to_ms - from_ms
       }
     }
   } by {
-    board_talk_is_counted(meeting, found, heard, min_ms, from_ms, to_ms)
+    board_talk_is_counted(meeting, turn, times, heard, min_ms, from_ms, to_ms)
   }
 }
 
-proof fn leakage_is_left_out(meeting: Meeting, found: Finding, heard: Sources, min_ms: Int) {
-  require meeting.follows_rules(found, heard, min_ms)
-  claim meeting.leaves_out_leakage(found)
+proof fn leakage_is_left_out(
+  meeting: Meeting,
+  turn: Period,
+  times: Tally,
+  heard: Sources,
+  min_ms: Int,
+) {
+  require meeting.follows_rules(turn, times, heard, min_ms)
+  claim meeting.leaves_out_leakage(turn, times)
 
-  spec turn = found.turn.period
   spec first = turn.first_block()
   prove every done in 0..heard.blocks.size + 1 {
     time_rules.interrupted_ms(heard, done)
@@ -39,17 +44,18 @@ proof fn leakage_is_left_out(meeting: Meeting, found: Finding, heard: Sources, m
 
 proof fn board_talk_is_counted(
   meeting: Meeting,
-  found: Finding,
+  turn: Period,
+  times: Tally,
   heard: Sources,
   min_ms: Int,
   from_ms: Int,
   to_ms: Int,
 ) {
-  require meeting.follows_rules(found, heard, min_ms), to_ms - from_ms >= min_ms
-  require sound_rules.board_talks(meeting.podium, meeting.board, found.turn.period, from_ms, to_ms)
-  claim found.times.heard_ms() >= to_ms - from_ms
+  require meeting.follows_rules(turn, times, heard, min_ms), to_ms - from_ms >= min_ms
+  require sound_rules.board_talks(meeting.podium, meeting.board, turn, from_ms, to_ms)
+  claim times.heard_ms() >= to_ms - from_ms
 
-  spec origin = found.turn.period.first_block()
+  spec origin = turn.first_block()
   spec first = from_ms / 20 - origin
   spec end = to_ms.ceil_div(20) - origin
   prove every at in first..end + 1 {
