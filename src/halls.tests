@@ -3,7 +3,7 @@
 import random { Rng }
 import system { FakeDisk }
 import ./audit { Finding, Meeting }
-import ./gains { Gain }
+import ./gains { Gain, Gains }
 import ./periods { Period }
 import ./policy { Policy }
 import ./quiet_second { QuietSecond }
@@ -92,7 +92,11 @@ pub fn Hall.record(self, edit rng: Rng) -> List<List<i16>> {
   [recorded(edit rng, at_podium, 0)] + tracks
 }
 
-fn audit_of(tracks: [List<i16>], quiet: QuietSecond? = none, gains: [Gain] = []) -> List<Finding> {
+fn audit_of(
+  tracks: [List<i16>],
+  quiet: QuietSecond? = none,
+  gains: Gains? = none,
+) -> List<Finding> {
   files = List.filled_by(tracks.size, at => {
     Fs.files["{at}.wav"] = wav_file(wav_format(rate), to_pcm(tracks[at]))
     track_file.open("./{at}.wav", none)
@@ -104,11 +108,9 @@ fn audit_of(tracks: [List<i16>], quiet: QuietSecond? = none, gains: [Gain] = [])
     Turn { speaker: "stopped", period: Period { start_ms: 22_000, end_ms: 32_000 } },
   ]
 
-  var board = survey.measure(files, turns.periods_of(listed), quiet)
-  podium = board.remove(0)
-  for at, gain in gains { board[at].given_gain = gain }
+  measured = survey.measure(files, turns.periods_of(listed), quiet, gains)
   rules = Policy { threshold_ms: 0, step_ms: 1000, cap_ms: none }
-  Meeting(podium, board, listed).findings(300, rules)
+  Meeting(measured.podium, measured.board, listed).findings(300, rules)
 }
 
 fn check_hall(hall: Hall) {
@@ -140,7 +142,7 @@ test "any member's interruption counts, and only once" (seats: Seats, a: u8, b: 
 test "true gains and a true quiet second do no harm" (seats: Seats, a: u8, b: u8, seed: u32) {
   hall = Hall { seats, first: Int(a) % seats.size, second: Int(b) % seats.size, seed }
   var rng = random.new(seed)
-  gains = seats.map(seat => Gain(seat.gain_db))
+  gains = Gains { list: seats.map(seat => Gain(seat.gain_db)) }
   findings = audit_of(hall.record(edit rng), QuietSecond { start_ms: 11_000 }, gains)
   check_findings(findings, hall.shows_all_noise())
 }
@@ -176,7 +178,7 @@ test "a podium that's switched on late doesn't turn a pause into speech" {
   expect 7940 <= audit_of(tracks)[0].times.speaking_ms <= 8000
 }
 
-fn check_unmuting_to_talk(seat: Seat, gains: [Gain]) {
+fn check_unmuting_to_talk(seat: Seat, gains: Gains?) {
   var rng = random.new(1)
   var tracks = Hall { seats: [seat], first: 0, second: 0, seed: 1 }.record(edit rng)
   for (start, end) in [(0, 14_700), (19_300, 24_700), (29_300, length_ms)] {
@@ -190,12 +192,12 @@ fn check_unmuting_to_talk(seat: Seat, gains: [Gain]) {
 // With less gain than the podium's, its crosstalk looks just like leakage, as README.md says.
 test "a member who unmutes only to talk is counted" {
   seat = Seat { leakage_db: each(-35, -20, -14), gain_db: each(0, 10), delay_ms: 5 }
-  check_unmuting_to_talk(seat, [])
+  check_unmuting_to_talk(seat, none)
 }
 
 test "a member who unmutes only to talk is counted at less gain, if that's given" {
   seat = Seat { leakage_db: each(-35, -20, -14), gain_db: -10, delay_ms: 5 }
-  check_unmuting_to_talk(seat, [-10])
+  check_unmuting_to_talk(seat, Gains { list: [-10] })
 }
 
 // The recording goes on for six seconds in which nobody talks, and every microphone is on.

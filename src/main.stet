@@ -14,7 +14,7 @@ import ./sheets
 import ./sound_rules
 import ./survey
 import ./timecode
-import ./track { Track }
+import ./track { Track, Tracks, has_gains }
 import ./track_file { TrackFile }
 import ./turns { Turn }
 import ./wav
@@ -76,6 +76,33 @@ fn open_track(file: cli.File, raw_rate: Rate?) -> TrackFile {
   }
 }
 
+// Opens the podium's track, and then the board's.
+fn open_tracks(options: Options) -> List<TrackFile> {
+  claim if succeeds { result.size == options.board.size + 1 }
+
+  var files: List<TrackFile> = [open_track(options.podium, options.rate)]
+  for file in options.board {
+    opened = open_track(file, options.rate)
+
+    // A pattern such as *.wav can name the podium again, and the speakers would interrupt
+    // themselves.
+    is_podium = track_file.sound_the_same(files[0], opened) catch e { fail read_error(e) }
+    if is_podium {
+      fail input_error(file, "the track is the same as the podium's")
+    }
+
+    files.push(opened)
+  }
+
+  files
+}
+
+fn shortest_ms(files: [TrackFile]) -> Size {
+  claim every file in files { result <= file.length_ms() }
+
+  files.map(file => file.length_ms()).min() else panic("the podium has a track")
+}
+
 fn read_turns(file: cli.File, recorded_ms: Size) -> List<Turn> {
   text = io.read_text(file.path()) catch e { fail read_error(e) }
   turns.parse(text, recorded_ms) catch e { fail input_error(file, e.message) }
@@ -102,10 +129,9 @@ fn check_noise(file: cli.File, recorded: Track, quiet: QuietSecond?) {
   fail input_error(file, problem)
 }
 
-// Whether each microphone has the gain that was given in its place, or else none has any.
-spec fn has_gains(board: [Track], gains: Gains?) -> Bool {
-  given = gains else return every each in board { each.given_gain is none }
-  given.list.size == board.size and every at, each in board { each.given_gain == given.list[at] }
+fn check_noises(options: Options, tracks: Tracks) {
+  check_noise(options.podium, tracks.podium, options.quiet_at)
+  for at, each in tracks.board { check_noise(options.board[at], each, options.quiet_at) }
 }
 
 fn read_meeting(options: Options) -> Meeting {
@@ -157,36 +183,22 @@ fn read_meeting(options: Options) -> Meeting {
     }
   }
 
-  var files: List<TrackFile> = [open_track(options.podium, options.rate)]
-  var recorded_ms = files[0].length_ms()
-  for file in options.board {
-    invariant files.size > 0 and every each in files { recorded_ms <= each.length_ms() }
-
-    opened = open_track(file, options.rate)
-
-    // A pattern such as *.wav can name the podium again, and the speakers would interrupt
-    // themselves.
-    is_podium = track_file.sound_the_same(files[0], opened) catch e { fail read_error(e) }
-    if is_podium {
-      fail input_error(file, "the track is the same as the podium's")
-    }
-
-    recorded_ms = min(recorded_ms, opened.length_ms())
-    files.push(opened)
-  }
-
+  files = open_tracks(options)
+  recorded_ms = shortest_ms(files)
   if options.quiet_at is some(second) { check_recorded(second, recorded_ms) }
   listed = read_turns(options.turns, recorded_ms)
   spans = read_spans(options.excuse, recorded_ms)
-  var board = survey.measure(files, turns.periods_of(listed), options.quiet_at) catch e {
+  tracks = survey.measure(
+    files,
+    turns.periods_of(listed),
+    options.quiet_at,
+    options.gains,
+  ) catch e {
     fail read_error(e)
   }
 
-  podium = board.remove(0)
-  for at, edit each in board { each.given_gain = options.gains?.list[at] }
-  check_noise(options.podium, podium, options.quiet_at)
-  for at, each in board { check_noise(options.board[at], each, options.quiet_at) }
-  Meeting(podium, board, listed, spans)
+  check_noises(options, tracks)
+  Meeting(tracks.podium, tracks.board, listed, spans)
 }
 
 spec fn are_names(options: Options, podium: [u8], board: [Str]) -> Bool {

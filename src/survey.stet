@@ -5,12 +5,13 @@ import ./background
 import ./decibels { Decibels }
 import ./echoes
 import ./excerpts { Excerpt, Excerpts }
+import ./gains { Gains }
 import ./hearing
 import ./levels { Blocks, are_apart, blocks_per_second, blocks_per_frame }
 import ./packed_levels { PackedLevels }
 import ./periods { Period, in_order }
 import ./quiet_second { QuietSecond }
-import ./track { Track }
+import ./track { Track, Tracks, has_gains }
 import ./track_file { TrackFile }
 
 // A gap that's shorter than this is read with the turns around it, as that costs less than a new
@@ -30,25 +31,35 @@ spec fn keeps_turns(kept: Excerpts, turns: [Period], lead: Int) -> Bool {
   every turn in turns { kept.keeps(first_needed(turn, lead), turn.end_block()) }
 }
 
-spec fn have_backgrounds(tracks: [Track], levels: [Decibels]) -> Bool {
-  every at, each in tracks { each.background == levels.get(at) }
+spec fn have_backgrounds(tracks: Tracks, levels: [Decibels]) -> Bool {
+  tracks.podium.background == levels.get(0)
+    and every at, each in tracks.board { each.background == levels.get(at + 1) }
 }
 
-// The first file is the podium's.
-pub fn measure(files: [TrackFile], turns: [Period], quiet: QuietSecond? = none) -> List<Track> {
+// The first file is the podium's, and the rest are the board's.
+pub fn measure(
+  files: [TrackFile],
+  turns: [Period],
+  quiet: QuietSecond? = none,
+  gains: Gains? = none,
+) -> Tracks {
+  require files.size > 0, gains is none or gains?.list.size == files.size - 1
   proved require in_order(turns)
   proved require every file in files {
     every turn in turns { turn.end_ms <= file.length_ms() }
   }
 
   claim if succeeds {
-    result.size == files.size
-      and every at, each in result { each.length_ms == files[at].length_ms() }
+    result.podium.length_ms == files[0].length_ms()
+      and result.board.size == files.size - 1
+      and every at, each in result.board { each.length_ms == files[at + 1].length_ms() }
   }
 
+  claim if succeeds { has_gains(result.board, gains) }
+
   // All the levels that the turns need are kept.
-  claim if succeeds and files.size > 0 {
-    every turn in turns { hearing.has_levels(result[0], result[1..], turn) }
+  claim if succeeds {
+    every turn in turns { hearing.has_levels(result.podium, result.board, turn) }
   }
 
   // The backgrounds are the guesses, unless a quiet second overrules them.
@@ -62,20 +73,30 @@ pub fn measure(files: [TrackFile], turns: [Period], quiet: QuietSecond? = none) 
       and have_backgrounds(result, levels)
   }
 
-  kept = read_excerpts(files, turns)
+  var kept = read_excerpts(files, turns)
   guesses = background.find(kept, (microphone, blocks) => files[microphone].measure(blocks))
   backgrounds = if quiet is some(second) { overrule(guesses, files, second) } else { guesses }
-  var tracks = List<Track>()
-  for at, each in take kept {
-    invariant tracks.size == at and every microphone, track in tracks {
-      track.length_ms == files[microphone].length_ms()
-        and keeps_turns(track.kept, turns, lead_blocks(microphone))
-    }
-
-    tracks.push(Track { kept: each, length_ms: files[at].length_ms(), background: backgrounds[at] })
+  podium = Track {
+    kept: kept.remove(0),
+    length_ms: files[0].length_ms(),
+    background: backgrounds[0],
   }
 
-  tracks
+  var board = List<Track>()
+  for at, each in take kept {
+    invariant board.size == at and every place, track in board {
+      track.length_ms == files[place + 1].length_ms() and keeps_turns(track.kept, turns, 0)
+    }
+
+    board.push(Track {
+      kept: each,
+      length_ms: files[at + 1].length_ms(),
+      background: backgrounds[at + 1],
+      given_gain: gains?.list[at],
+    })
+  }
+
+  Tracks { podium, board }
 }
 
 // Takes the guesses once they're all made, since each depends on the others. So a track that's

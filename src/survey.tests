@@ -50,9 +50,10 @@ fn check_meeting(edit rng: Rng, scene_ms: [Int], rates: [Int], listed: [Period])
   }
 
   (tracks, plain) = (measure(files, listed), plain_background.tracks(heard))
-  expect tracks.map(each => each.background) == plain.map(each => each.background)
+  expect ([tracks.podium] + tracks.board).map(each => each.background)
+    == plain.map(each => each.background)
   for turn in listed {
-    expect sources.classify(tracks[0], tracks[1..], turn, 300)
+    expect sources.classify(tracks.podium, tracks.board, turn, 300)
       == plain_sources.classify(plain[0], plain[1..], turn, 300)
   }
 }

@@ -1,7 +1,7 @@
 // One microphone's recording, and its background level.
 import ./decibels { Decibels, Level, muted }
 import ./excerpts { Excerpts }
-import ./gains { Gain }
+import ./gains { Gain, Gains }
 import ./levels { Blocks, block_ms }
 
 // How far above the background a block has to be to count as sound.
@@ -16,6 +16,15 @@ pub data Track {
   background: Decibels,
   given_gain: Gain? = none,  // Only a board microphone has one, and it replaces the guess.
 } where length_ms <= kept.block_count * block_ms, muted <= background <= 0.0
+
+// All of a meeting's tracks. The board's are in the order that they were given.
+pub data Tracks { podium: Track, board: List<Track> }
+
+// Whether each microphone has the gain that was given in its place, or else none has any.
+pub spec fn has_gains(board: [Track], gains: Gains?) -> Bool {
+  given = gains else return every each in board { each.given_gain is none }
+  given.list.size == board.size and every at, each in board { each.given_gain == given.list[at] }
+}
 
 pub fn Track.levels(self, first: Size, end: Size) -> List<Level> {
   // Every caller has to prove that these were kept, so the panic below can't happen.
