@@ -15,13 +15,44 @@ type Seconds = Decimal(3)
 // Times are printed to the millisecond, so that the printed columns add up too.
 fn seconds(ms: Int) -> Text { "{Seconds.units(ms)}s" }
 
+// The columns that the table of turns can have, in order.
+table TurnColumn | heading: Str  | align: unicode.Align {
+  speaker        | "Speaker"     | :left
+  start          | "Start"       | :right
+  length         | "Length"      | :right
+  speaking       | "Speaking"    | :right
+  silent         | "Silent"      | :right
+  interrupted    | "Interrupted" | :right
+  excused        | "Excused"     | :right
+  due            | "Due"         | :right
+  extension      | "Extension"   | :right
+}
+
+fn turn_columns(shows_excused: Bool, shows_due: Bool) -> List<TurnColumn> {
+  TurnColumn.all.filter(column => match column {
+    :excused => shows_excused
+    :due => shows_due
+    else => true
+  })
+}
+
+fn TurnColumn.cell(self, found: Finding) -> Text {
+  match self {
+    :speaker => found.turn.speaker
+    :start => timecode.format(found.turn.period.start_ms)
+    :length => seconds(found.turn.period.length_ms())
+    :speaking => seconds(found.times.speaking_ms)
+    :silent => seconds(found.times.silent_ms)
+    :interrupted => seconds(found.times.interrupted_ms)
+    :excused => seconds(found.times.excused_ms)
+    :due => seconds(found.due_ms)
+    :extension => seconds(found.extension_ms)
+  }
+}
+
 pub fn findings_table(findings: [Finding], shows_excused: Bool, shows_due: Bool) -> Text {
-  rows = findings_rows(findings, shows_excused, shows_due)
-  unicode.format_table(rows, List.filled_by(rows[0].size, at => if at == 0 {
-    :left
-  } else {
-    :right
-  }))
+  alignments = turn_columns(shows_excused, shows_due).map(column => column.align)
+  unicode.format_table(findings_rows(findings, shows_excused, shows_due), alignments)
 }
 
 fn findings_rows(findings: [Finding], shows_excused: Bool, shows_due: Bool) -> List<List<Text>> {
@@ -37,28 +68,9 @@ fn findings_rows(findings: [Finding], shows_excused: Bool, shows_due: Bool) -> L
 
   claim every at, found in findings { shows(result[0], result[at + 1], found) }
 
-  var headings: List<Text> = ["Speaker", "Start", "Length", "Speaking", "Silent", "Interrupted"]
-  if shows_excused { headings.push("Excused") }
-  if shows_due { headings.push("Due") }
-  headings.push("Extension")
-
-  var rows: List<List<Text>> = [headings]
-  for found in findings {
-    var row: List<Text> = [
-      found.turn.speaker,
-      timecode.format(found.turn.period.start_ms),
-      seconds(found.turn.period.length_ms()),
-      seconds(found.times.speaking_ms),
-      seconds(found.times.silent_ms),
-      seconds(found.times.interrupted_ms),
-    ]
-
-    if shows_excused { row.push(seconds(found.times.excused_ms)) }
-    if shows_due { row.push(seconds(found.due_ms)) }
-    row.push(seconds(found.extension_ms))
-    rows.push(row)
-  }
-
+  columns = turn_columns(shows_excused, shows_due)
+  var rows: List<List<Text>> = [columns.map(column => "{column.heading}")]
+  for found in findings { rows.push(columns.map(column => column.cell(found))) }
   rows
 }
 
@@ -78,40 +90,38 @@ spec fn shows(headings: [Text], row: [Text], found: Finding) -> Bool {
   }
 }
 
-pub fn interruptions_table(findings: [Finding], board_names: [Str], shows_excused: Bool) -> Text {
-  var headings: List<Text> = ["Speaker", "Start", "End", "Interrupted"]
-  if shows_excused { headings.push("Excused") }
-  headings.push("Tracks")
+// The columns that the table of interruptions can have, in order.
+table InterruptionColumn | heading: Str  | align: unicode.Align {
+  speaker                | "Speaker"     | :left
+  start                  | "Start"       | :right
+  end                    | "End"         | :right
+  interrupted            | "Interrupted" | :right
+  excused                | "Excused"     | :right
+  tracks                 | "Tracks"      | :left
+}
 
-  var rows: List<List<Text>> = [headings]
+fn InterruptionColumn.cell(self, speaker: Str, found: Interruption, board_names: [Str]) -> Text {
+  match self {
+    :speaker => speaker
+    :start => timecode.format(found.start_ms())
+    :end => timecode.format(found.end_ms())
+    :interrupted => seconds(found.interrupted_ms())
+    :excused => seconds(found.excused_ms)
+    :tracks => found.tracks.map(place => board_names[place]).join(", ")
+  }
+}
+
+pub fn interruptions_table(findings: [Finding], board_names: [Str], shows_excused: Bool) -> Text {
+  columns = InterruptionColumn.all.filter(column => column != :excused or shows_excused)
+  var rows: List<List<Text>> = [columns.map(column => "{column.heading}")]
   for found in findings {
     for each in found.interruptions {
-      rows.push(interruption_row(found.turn.speaker, each, board_names, shows_excused))
+      rows.push(columns.map(column => column.cell(found.turn.speaker, each, board_names)))
     }
   }
 
   if rows.size == 1 { return "No interruptions were found.\n" }
-  alignments: List<unicode.Align> =
-    headings.map(heading => if heading is "Speaker" | "Tracks" { :left } else { :right })
-  trim_lines(unicode.format_table(rows, alignments))
-}
-
-fn interruption_row(
-  speaker: Str,
-  found: Interruption,
-  board_names: [Str],
-  shows_excused: Bool,
-) -> List<Text> {
-  var row: List<Text> = [
-    speaker,
-    timecode.format(found.start_ms()),
-    timecode.format(found.end_ms()),
-    seconds(found.interrupted_ms()),
-  ]
-
-  if shows_excused { row.push(seconds(found.excused_ms)) }
-  row.push(found.tracks.map(place => board_names[place]).join(", "))
-  row
+  trim_lines(unicode.format_table(rows, columns.map(column => column.align)))
 }
 
 pub fn rulings_table(rulings: [Ruling]) -> Text {
