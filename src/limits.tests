@@ -8,6 +8,9 @@ import ./main
 import ./signals { to_pcm, wav_file, wav_format }
 import ./voices
 
+// The room's noise until the turn begins.
+const before_turn: List<(i16, Int)> = [(10, 50_000)]
+
 // Checks the speaking, silent and interrupted time of a turn from 0:50 to 1:20.
 fn check_times(podium: [(i16, Int)], chair: [(i16, Int)], expected: Str) {
   scenarios.run(main.main, autostart: false, () => {
@@ -46,6 +49,65 @@ test "known limit: soft crosstalk for over three quarters of a turn is missed" w
   podium = [(i16(10), 50_000), (8000, 30_000)]
   check_times(podium, [(10, 50_000), (250, 8000), (2500, 22_000)], "8.000s 0.000s 22.000s")
   check_times(podium, [(10, 50_000), (250, 7000), (2500, 23_000)], "30.000s 0.000s 0.000s")
+}
+
+const steady_leakage: List<(i16, Int)> = before_turn + [(200, 30_000)]
+
+test "known limit: a speaker who leans in interrupts herself" with scenarios {
+  (amplitude, times) = each((i16(4000), "30.000s 0.000s 0.000s"), (6400, "10.300s 0.000s 19.700s"))
+  check_times(before_turn + [(amplitude, 10_000), (2000, 20_000)], steady_leakage, times)
+}
+
+test "known limit: a speaker who overloads the podium's microphone interrupts herself"
+    with scenarios {
+  podium = before_turn + [(8000, 20_000), (32_767, 10_000)]
+  check_times(podium, before_turn + [(400, 20_000), (1600, 10_000)], "30.000s 0.000s 0.000s")
+  check_times(podium, before_turn + [(400, 20_000), (6400, 10_000)], "20.000s 0.000s 10.000s")
+}
+
+// Two parts, which take turns until the turn's end.
+fn alternating(first: (i16, Int), second: (i16, Int)) -> List<(i16, Int)> {
+  List.filled_by(2 * 30_000 / (first.1 + second.1), at => if at % 2 == 0 { first } else { second })
+}
+
+test "known limit: knocks on the podium during the speech interrupt it" with scenarios {
+  (between_ms, times) = each((1980, "30.000s 0.000s 0.000s"), (580, "6.880s 0.000s 23.120s"))
+  check_times(before_turn + alternating((2000, between_ms), (16_000, 20)), steady_leakage, times)
+}
+
+test "known limit: recorders that drift apart interrupt the speaker" with scenarios {
+  podium = before_turn + alternating((8000, 2000), (10, 1000))
+  leakage = alternating((800, 2000), (10, 1000)) + [(10, 400)]
+  check_times(podium, before_turn + leakage, "20.000s 10.000s 0.000s")
+  check_times(podium, [(10, 49_600)] + leakage, "20.000s 6.400s 3.600s")
+}
+
+test "known limit: a trimmed copy of the podium's track interrupts the speaker" with scenarios {
+  podium = before_turn + [(8000, 31_000)]
+  check_times(podium, before_turn + [(8000, 30_000)], "0.000s 0.000s 30.000s")
+}
+
+test "known limit: a cut podium microphone may count as interrupted or as silent" with scenarios {
+  podium = before_turn + [(2000, 20_000), (0, 10_000)]
+  check_times(podium, steady_leakage, "20.000s 0.300s 9.700s")
+  check_times(podium, before_turn + [(150, 30_000)], "20.000s 10.000s 0.000s")
+}
+
+test "known limit: a board microphone that dies hides its member" with scenarios {
+  podium = before_turn + [(8000, 20_000), (800, 10_000)]
+  check_times(podium, before_turn + [(800, 20_000), (8000, 10_000)], "20.000s 0.000s 10.000s")
+  check_times(podium, before_turn + [(800, 15_000), (0, 15_000)], "30.000s 0.000s 0.000s")
+}
+
+test "known limit: a board microphone that's 5 dB noisier hides its member" with scenarios {
+  (noise, times) = each((i16(10), "5.000s 0.000s 25.000s"), (18, "30.000s 0.000s 0.000s"))
+  check_times(before_turn + [(8000, 30_000)], [(noise, 50_000), (800, 5000), (6000, 25_000)], times)
+}
+
+test "known limit: a dropout on every track is silence" with scenarios {
+  podium = before_turn + [(8000, 10_000), (0, 10_000), (8000, 10_000)]
+  chair = before_turn + [(800, 10_000), (0, 10_000), (800, 10_000)]
+  check_times(podium, chair, "20.000s 10.000s 0.000s")
 }
 
 // Levels can't tell the meetings of the next two tests apart.
