@@ -20,10 +20,12 @@
 ## Other rules
 
 ### Input
-- Turns that overlap, are empty or have no name are refused, and so is a list with none.
+- An option that takes a value can be given only once. `--total-cap` may be `0s`.
+- Turns may come in any order, and may touch. Turns that overlap, are empty or have no name are refused, and so is a list with none.
+- The list of spans is read and refused by the same rules, with `reason` in place of `speaker`.
 - Someone who speaks twice gets a row and an extension for each turn.
 - A list's column names ignore case and spaces. Other columns and blank rows are ignored. A list is refused if it has one of its three columns twice, or a row with more or fewer cells than the header.
-- The rule on ditto marks covers the header and blank rows too. Any white space counts as spaces there, and a lone CR as a line break.
+- CSV reads two ditto marks as the quotes around one cell. So a list is refused if any cell, even in the header or a blank row, runs over more than one line and begins with a comma or a line break, apart from white space. A lone CR counts as a line break.
 - Tracks may differ in length, and WAV tracks in rate. `--rate` never overrides a header.
 - A track has to be an ordinary file. One that's cut short, in another known format, or the same as the podium's is refused. So is one whose background is over -10 dB, even by `--quiet-at`, since nothing on it could count as sound.
 - A disk error in samples that the answer doesn't need may go unreported, since they may not be read.
@@ -32,13 +34,14 @@
 ### Backgrounds and gains
 - The guess at a track's background is the level of its quietest 2%. Five seconds of steady noise at -45 dB or less raise it, if no microphone hears anything else then.
 - If that leaves the guess at digital silence (-90.3 dB), as muting does, it's the quietest second of such noise for which the microphone was on, and no other had sound. With no such second, it stays at digital silence.
-- A guessed gain is 0 dB if the microphone's background is under the podium's, or the podium's is -90.3 dB.
+- The second that `--quiet-at` gives may be inside a turn. Its backgrounds hold for the whole meeting and in every rule.
+- A board microphone's guessed gain is how far its background is over the podium's. It's 0 dB if that's negative, or the podium's background is -90.3 dB. `--gains` replaces the guesses in every rule, and changes no background.
 
 ### Leakage and direct sound
-- Leakage is measured in the frames of 200 ms in which the podium leads by 6 dB, and the board's microphone is never muted. It's muted at digital silence, or at -75 dB or less if that's 10 dB under its background.
+- Leakage is measured again for each turn, in the frames of 200 ms in which the podium leads by 6 dB, and the board's microphone is never muted. It's muted at digital silence, or at -75 dB or less if that's 10 dB under its background.
 - If a board microphone holds sound in more than half of those frames in a turn, its leakage is measured in just the ones with sound. A frame holds sound if any of its blocks does.
 - Board sound is direct if it's more than 9 dB over the turn's measured leakage. For 300 ms after any sound that's direct by that rule or by its lead over the podium's echo, 3 dB over the leakage is enough.
-- The board's direct sound hides any voice at the podium that's at least 3 dB under its echo. If it's part of an interruption, excused or not, that lasts until the echo has faded.
+- The board's direct sound hides any voice at the podium that's at least 3 dB under its echo. If it's part of an interruption, excused or not, that lasts until the echo has faded. Any other unbroken direct sound hides the voice only while it lasts and for 100 ms after.
 - Nothing detects a cut podium microphone, so that time is judged like any other. A speaker who goes on is interrupted only while her voice is direct sound at a board microphone. If it's faint and even there, it can raise that microphone's background instead, and the time is then silent.
 
 ### Time
@@ -46,10 +49,17 @@
 - A gap of up to 300 ms between the speaker's words is speaking time. Less than 100 ms of sound at the podium is silent time.
 - A gap of up to 300 ms between the board's words is interrupted time, unless it holds the speaker's voice or its leakage.
 - `--min-interruption` is compared with the direct sound in one stretch of the board's talk, leaving out its gaps and any part outside the turn.
+
+### Excusing and extensions
+- A span may cover part of an interruption or several turns, and excuses every track's sound in that time. What's left counts, even if it's briefer than `--min-interruption`.
 - A turn that ran long earns no less, so the promised length of a turn isn't an input.
+- While the extensions add up to more than `--total-cap`, the longest is shortened to the next lower multiple of the rounding step. In a tie, the turn that lost the least time goes first. Any of the limit that's left over isn't given out, and there's no warning for a speaker who's left short.
 
 ### The report
-- Interruptions are found before anything is excused, so excusing changes no row's Start, End or Tracks.
-- Tracks credits each millisecond of an interruption's direct sound to one microphone, and lists those with the most credit first. Every tie goes to the track that was given first.
+- A row of `--details` leaves its gaps out of Interrupted. Interruptions are found before anything is excused, so excusing changes no row's Start, End or Tracks.
+- Each millisecond of an interruption's time that has direct sound is credited to the board microphone whose direct sound is loudest, allowing for gain. Tracks has the one with the most credit, and any other with at least a quarter of it all, most first. Every tie goes to the track that was given first.
+- The report states the policy, and any quiet second or gains that were given, so that the audit can be repeated. It has the column Excused exactly when `--excuse` is given, and Due exactly when `--total-cap` is.
+- A track "was muted or dead" if its background is -90.3 dB, and isn't refused, since a noise gate looks the same. Its background is "loud" if it's over -50.0 dB. It's "unlike the podium's" if they're at least 10.0 dB apart, neither is -90.3 dB and no gains were given.
+- Warnings go by track, podium first, and in that order for each. Those about spans come last. The exit code is still 0.
 - A warning names its track just as the table of tracks does, with U+FFFD for any control character.
 - No line of the report ends in a space, even if a reason or a track's name does.
