@@ -129,6 +129,8 @@ pub fn Meeting.findings(self, min_interruption_ms: Size, rules: Policy) -> List<
   }
 
   excused = @spans.map(span => span.period)
+
+  // This goes by index, since a proof can't tell that what `cores.map` passes is one of the turns.
   measurements = cores.map(List.filled_by(@turns.size, at => at), at => {
     @measure(@turns[at].period, min_interruption_ms, excused)
   })

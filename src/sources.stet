@@ -12,7 +12,7 @@ import ./track { Track }
 pub type Sources {
   pub readonly blocks: List<Block>,
   pub readonly has_voice: List<Bool>,    // Whether the podium has the speaker's own voice.
-  pub readonly board_talks: List<Bool>,  // Whether it's in a stretch that's long enough to count.
+  pub readonly board_talks: List<Bool>,  // Whether the board talks, for long enough to count.
   pub readonly min_interruption_ms: Size,
 } where has_voice.size == blocks.size, board_talks.size == blocks.size
   claim time_rules.marks_board_talk(@board_talks, @blocks, @min_interruption_ms)
