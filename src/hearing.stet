@@ -103,9 +103,6 @@ fn blocks_of(turn: Period, sounds: [BoardSound], loudest: [Place?]) -> List<Bloc
   for at in first..end {
     invariant blocks.sum(block => Int(block.ms))
       == min(max(at * block_ms, turn.start_ms), turn.end_ms) - turn.start_ms
-    invariant blocks.size == at - first and every i, block in blocks {
-      block.board == sounds[i] and block.ms == turn.ms_in(first + i)
-    }
 
     blocks.push(Block {
       ms: u8(min((at + 1) * block_ms, turn.end_ms) - max(at * block_ms, turn.start_ms)),

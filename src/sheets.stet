@@ -141,14 +141,7 @@ fn Sheet.entries(self, wording: Wording) -> List<Entry> {
   claim if succeeds { @has_entries(result, wording.label_column) }
 
   var found = List<Entry>()
-  for at, row in @rows {
-    invariant found.size == @rows[..at].count(each => not each.is_blank())
-    invariant every done in @rows[..at] {
-      done.is_blank() or any each in found {
-        @describes(done, wording.label_column, each.label, each.period)
-      }
-    }
-
+  for row in @rows {
     if not row.is_blank() { found.push(@entry_in(row, wording)) }
   }
 

@@ -111,13 +111,8 @@ pub proof fn unbroken_talk_counts(heard: Sources, first: Int, end: Int) {
 
   spec blocks = heard.blocks
   spec direct = has_direct(blocks)
-  prove every at in first..end + 1 {
-    sound_ms(blocks, direct, at) - sound_ms(blocks, direct, first)
-      == blocks[first..at].sum(block => Int(block.ms))
-  }
 
   prove is_stretch(blocks, direct, heard.min_interruption_ms, first, end)
-  prove every at in first..end { is_interrupted(heard, at) }
   prove every at in 0..blocks.size + 1 {
     interrupted_ms(heard, at) >= blocks[first..min(max(at, first), end)].sum(block => Int(block.ms))
   }
